@@ -1,0 +1,53 @@
+// The walkway, and who is on it.
+//
+// Places are numbered from the west. Place 0 and the far end are solid ground, and the places
+// between them are planks. A hiker is known by their position in `hikers`.
+
+pub table Hat | label: Str {
+  red         | "Red"
+  blue        | "Blue"
+  yellow      | "Yellow"
+  green       | "Green"
+  purple      | "Purple"
+}
+
+pub type Heading = east | west
+
+pub data Hiker { hat: Hat, heading: Heading }
+
+pub data Trail { planks: Size, niches: List<Int>, last_minute: Size, hikers: List<Hiker> }
+
+// How many steps a hiker has taken, by each minute from 0 to the last.
+pub type Route = List<Int>
+
+// The place at the east end, which is also how many steps it takes to cross.
+pub fn Trail.far_end(self) -> Int { @planks + 1 }
+
+pub fn Trail.minutes(self) -> List<Int> { List.filled_by(@last_minute + 1, minute => minute) }
+
+pub fn Trail.is_plank(self, place: Int) -> Bool { 1 <= place <= @planks }
+
+pub fn Trail.has_niche(self, place: Int) -> Bool { @is_plank(place) and @niches.has(place) }
+
+pub fn Trail.are_opposed(self, one: Int, other: Int) -> Bool {
+  @hikers[one].heading != @hikers[other].heading
+}
+
+// Where a hiker is after so many steps.
+pub fn Trail.place_after(self, hiker: Int, steps: Int) -> Int {
+  if @hikers[hiker].heading == :east { steps } else { @far_end() - steps }
+}
+
+// How many steps take a hiker to a place.
+pub fn Trail.steps_to(self, hiker: Int, place: Int) -> Int {
+  claim @place_after(hiker, result) == place
+
+  if @hikers[hiker].heading == :east { place } else { @far_end() - place }
+}
+
+// A route goes all the way across, and in each minute it takes one step forward or waits.
+pub fn Trail.is_route(self, route: [Int]) -> Bool {
+  if route.size != @last_minute + 1 { return false }
+  if route[0] != 0 or route[@last_minute] != @far_end() { return false }
+  every minute in 1..route.size { 0 <= route[minute] - route[minute - 1] <= 1 }
+}
