@@ -4,6 +4,9 @@
 //   Red      0 1 2 2 3 4 5 5 5      Red stands aside for Blue at minute 3.
 //   Blue     5 4 3 2 1 0 0 0 0      Yellow stands aside for Red at minute 4.
 //   Yellow   5 5 4 3 3 2 1 1 0      Yellow also waits on plank 1.
+import ./crossing { Crossing }
+import ./marks { Mark, Marks }
+import ./sketch { Sketch }
 import ./trail { Hiker, Route, Trail }
 
 pub const red = 0
@@ -26,3 +29,23 @@ pub const sample_routes: List<Route> = [
   [0, 1, 2, 3, 4, 5, 5, 5, 5],
   [0, 0, 1, 2, 2, 3, 4, 4, 5],
 ]
+
+pub fn sample_crossing() -> Crossing {
+  Crossing.of(sample_trail, sample_routes) else panic("the sample is lawful")
+}
+
+pub fn mark(hiker: Int, minute: Int, place: Int) -> Mark { Mark { hiker, minute, place } }
+
+pub fn sketch_of(marks: [Mark]) -> Sketch { Sketch.of(Marks.of(sample_trail, marks)) }
+
+// Every route along a trail, found by trying each choice of the minutes in which to step.
+pub fn all_routes(trail: Trail) -> List<Route> {
+  var routes = List<Route>()
+  for choice in 0..(1 << trail.last_minute) {
+    var route: Route = [0]
+    for minute in 0..trail.last_minute { route.push(route[minute] + ((choice >> minute) & 1)) }
+    if route[trail.last_minute] == trail.planks + 1 { routes.push(route) }
+  }
+
+  routes
+}

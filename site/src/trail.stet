@@ -25,6 +25,13 @@ pub fn Trail.far_end(self) -> Int { @planks + 1 }
 
 pub fn Trail.minutes(self) -> List<Int> { List.filled_by(@last_minute + 1, minute => minute) }
 
+pub fn Trail.everyone(self) -> List<Int> { List.filled_by(@hikers.size, hiker => hiker) }
+
+// Each two hikers, once.
+pub fn Trail.pairs(self) -> List<(Int, Int)> {
+  @everyone().flat_map(one => @everyone()[one + 1..].map(other => (one, other)))
+}
+
 pub fn Trail.is_plank(self, place: Int) -> Bool { 1 <= place <= @planks }
 
 pub fn Trail.has_niche(self, place: Int) -> Bool { @is_plank(place) and @niches.has(place) }

@@ -1,0 +1,68 @@
+// What the player has written in the grid.
+import ./trail { Trail }
+
+pub data Mark { hiker: Int, minute: Int, place: Int }
+
+// Whether the hiker has time to get to the mark, and then to get across.
+pub fn Mark.is_within_reach(self, trail: Trail) -> Bool {
+  if not (0 <= @hiker < trail.hikers.size and 0 <= @minute <= trail.last_minute) { return false }
+  if not (0 <= @place <= trail.far_end()) { return false }
+  steps = trail.steps_to(@hiker, @place)
+  steps <= @minute and trail.far_end() - steps <= trail.last_minute - @minute
+}
+
+// Whether a hiker could get from one mark to the other without running or stepping backward.
+pub fn Mark.fits(self, other: Mark, trail: Trail) -> Bool {
+  if @hiker != other.hiker { return true }
+  steps = trail.steps_to(@hiker, other.place) - trail.steps_to(@hiker, @place)
+  minutes = other.minute - @minute
+  0 <= steps <= minutes or minutes <= steps <= 0
+}
+
+// No set of marks has anyone stepping backward, so that mistake can't be made.
+pub type Marks { pub readonly trail: Trail, pub readonly all: List<Mark> }
+  claim every mark in @all { mark.is_within_reach(@trail) }
+  claim every one in @all {
+    every other in @all { one.fits(other, @trail) }
+  }
+
+pub fn Marks.new(trail: Trail) -> Marks { Marks { trail, all: [] } }
+
+// The newest mark wins, and rubs out those that it can't be joined to. Returns false if the hiker
+// could never be there.
+pub fn Marks.add(edit self, mark: Mark) -> ignorable Bool {
+  claim result == mark.is_within_reach(@trail) and @trail == old @trail
+  claim if result { @all.has(mark) } else { identical(self, old self) }
+  claim every kept in old @all {
+    if result and kept.fits(mark, @trail) { @all.has(kept) }
+  }
+
+  claim every present in @all { present == mark or (old @all).has(present) }
+
+  if not mark.is_within_reach(@trail) { return false }
+  @all = @all.filter(kept => kept.fits(mark, @trail))
+  if not @all.has(mark) { @all.push(mark) }
+  true
+}
+
+pub fn Marks.remove(edit self, mark: Mark) {
+  claim @all == (old @all).filter(kept => kept != mark)
+
+  @all.retain(kept => kept != mark)
+}
+
+// Adds the marks in order, and leaves out any that can't be added.
+pub fn Marks.of(trail: Trail, marks: [Mark]) -> Marks {
+  var added = Marks(trail)
+  for mark in marks { added.add(mark) }
+  added
+}
+
+pub proof fn marks_never_go_backward(marks: Marks, early: Mark, late: Mark) {
+  require marks.all.has(early) and marks.all.has(late)
+  require early.hiker == late.hiker and early.minute <= late.minute
+  claim match marks.trail.hikers[early.hiker].heading {
+    :east => early.place <= late.place
+    :west => early.place >= late.place
+  }
+}

@@ -1,0 +1,91 @@
+// All that some marks say about where each hiker could have been.
+import ./crossing { Clash, Crossing, Move, clash }
+import ./marks { Mark, Marks }
+import ./trail { Route, Trail }
+import ./verdict { Bounds, Verdict }
+
+// The two extreme routes through a hiker's marks. Every other route lies between them.
+pub data Reach { slowest: Route, fastest: Route }
+
+pub data Sketch { trail: Trail, reaches: List<Reach> }
+
+// A rule that's broken however the rest of the grid is filled in.
+pub data Fault { clash: Clash, one: Mark, other: Mark }
+
+pub fn Sketch.blank(trail: Trail) -> Sketch {
+  reach = Reach {
+    slowest: trail.minutes().map(minute => max(0, trail.far_end() - (trail.last_minute - minute))),
+    fastest: trail.minutes().map(minute => min(minute, trail.far_end())),
+  }
+
+  Sketch { trail, reaches: List.filled(trail.hikers.size, reach) }
+}
+
+pub fn Sketch.of(marks: Marks) -> Sketch {
+  var sketch = Sketch.blank(marks.trail)
+  for mark in marks.all { sketch.pin(mark) }
+  sketch
+}
+
+pub fn Sketch.complete(crossing: Crossing) -> Sketch {
+  reaches = crossing.routes.map(route => Reach { slowest: route, fastest: route })
+  Sketch { trail: crossing.trail, reaches }
+}
+
+// Narrows the reach to the routes that have taken `steps` at `minute`.
+pub fn Reach.pin(edit self, minute: Int, steps: Int) {
+  for at, edit slow in @slowest { slow = max(slow, steps - max(0, minute - at)) }
+  for at, edit fast in @fastest { fast = min(fast, steps + max(0, at - minute)) }
+}
+
+pub fn Sketch.pin(edit self, mark: Mark) {
+  require @verdict(mark) != :no
+
+  steps = @trail.steps_to(mark.hiker, mark.place)
+  @reaches[mark.hiker].pin(mark.minute, steps)
+}
+
+pub fn Sketch.is_at(self, hiker: Int, minute: Int, place: Int) -> Verdict {
+  reach = @reaches[hiker]
+  steps = Bounds { least: reach.slowest[minute], most: reach.fastest[minute] }
+  steps.equals(@trail.steps_to(hiker, place))
+}
+
+pub fn Sketch.verdict(self, mark: Mark) -> Verdict { @is_at(mark.hiker, mark.minute, mark.place) }
+
+// Where a hiker was, if the marks leave only one place.
+pub fn Sketch.place(self, hiker: Int, minute: Int) -> Int? {
+  reach = @reaches[hiker]
+  if reach.slowest[minute] != reach.fastest[minute] { return none }
+  @trail.place_after(hiker, reach.slowest[minute])
+}
+
+pub fn Sketch.move(self, hiker: Int, minute: Int) -> Move? {
+  Move { to: try @place(hiker, minute), from: @place(hiker, max(minute - 1, 0)) }
+}
+
+// The minutes at which a hiker's place is still open.
+pub fn Sketch.gaps(self, hiker: Int) -> List<Int> {
+  @trail.minutes().filter(minute => @place(hiker, minute) is none)
+}
+
+pub fn Sketch.fault(self, one: Int, other: Int, minute: Int) -> Fault? {
+  moves = (try @move(one, minute), try @move(other, minute))
+  Fault {
+    clash: try clash(@trail, moves.0, moves.1, @trail.are_opposed(one, other)),
+    one: Mark { hiker: one, minute, place: moves.0.to },
+    other: Mark { hiker: other, minute, place: moves.1.to },
+  }
+}
+
+// Every fault, earliest first.
+pub fn Sketch.faults(self) -> List<Fault> {
+  pairs = @trail.pairs()
+  @trail.minutes().flat_map(minute => pairs.filter_map(pair => @fault(pair.0, pair.1, minute)))
+}
+
+// The crossing that's been drawn, if the grid is full and no rule is broken.
+pub fn Sketch.crossing(self) -> Crossing? {
+  if @reaches.any(reach => reach.slowest != reach.fastest) { return none }
+  Crossing.of(@trail, @reaches.map(reach => reach.slowest))
+}
