@@ -2,7 +2,7 @@
 import ./crossing { Clash, Crossing, Move, clash }
 import ./marks { Mark, Marks }
 import ./trail { Route, Trail }
-import ./verdict { Bounds, Verdict }
+import ./verdict { Bounds, Verdict, both }
 
 // The two extreme routes through a hiker's marks. Every other route lies between them.
 pub data Reach { slowest: Route, fastest: Route }
@@ -49,6 +49,10 @@ pub fn Sketch.is_at(self, hiker: Int, minute: Int, place: Int) -> Verdict {
   reach = @reaches[hiker]
   steps = Bounds { least: reach.slowest[minute], most: reach.fastest[minute] }
   steps.equals(@trail.steps_to(hiker, place))
+}
+
+pub fn Sketch.waits_at(self, hiker: Int, minute: Int, place: Int) -> Verdict {
+  both(@is_at(hiker, minute - 1, place), @is_at(hiker, minute, place))
 }
 
 pub fn Sketch.verdict(self, mark: Mark) -> Verdict { @is_at(mark.hiker, mark.minute, mark.place) }

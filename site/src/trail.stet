@@ -36,8 +36,22 @@ pub fn Trail.is_plank(self, place: Int) -> Bool { 1 <= place <= @planks }
 
 pub fn Trail.has_niche(self, place: Int) -> Bool { @is_plank(place) and @niches.has(place) }
 
+pub fn Trail.places(self) -> List<Int> { List.filled_by(@planks + 2, place => place) }
+
+pub fn Trail.bare_planks(self) -> List<Int> {
+  @places().filter(place => @is_plank(place) and not @has_niche(place))
+}
+
 pub fn Trail.are_opposed(self, one: Int, other: Int) -> Bool {
   @hikers[one].heading != @hikers[other].heading
+}
+
+pub fn Trail.opposed_pairs(self) -> List<(Int, Int)> {
+  @pairs().filter(pair => @are_opposed(pair.0, pair.1))
+}
+
+pub fn Trail.oncoming(self, hiker: Int) -> List<Int> {
+  @everyone().filter(other => @are_opposed(hiker, other))
 }
 
 // Where a hiker is after so many steps.

@@ -1,0 +1,125 @@
+// What the hikers say afterward, and whether a grid bears it out.
+import ./meeting { met, minute_met }
+import ./sketch { Sketch }
+import ./trail { Trail }
+import ./verdict { Bounds, Verdict, either, opposite }
+
+pub type Fact =
+  | waited(times: Int)
+  | set_off(minute: Int)
+  | arrived(minute: Int)
+  | set_off_before(other: Int)
+  | arrived_before(other: Int)
+  | froze(place: Int)
+  | never_froze
+  | never_in_niche
+  | seen(minute: Int, place: Int)
+  | met_nth(other: Int, rank: Int)
+  | met_at(other: Int, place: Int)
+  | stood_aside_for(other: Int)
+
+pub data Remark { speaker: Int, fact: Fact }
+
+// It's `no` only if every way to finish the grid makes the remark false, and `yes` only if every
+// lawful way makes it true. For a full grid it's never `maybe`.
+pub fn Remark.verdict(self, sketch: Sketch) -> Verdict {
+  me = @speaker
+  trail = sketch.trail
+  match @fact {
+    :waited(times) => waits(sketch, me).equals(times)
+    :set_off(minute) => start(sketch, me).equals(minute)
+    :arrived(minute) => finish(sketch, me).equals(minute)
+    :set_off_before(other) => start(sketch, me).is_below(start(sketch, other))
+    :arrived_before(other) => finish(sketch, me).is_below(finish(sketch, other))
+    :froze(place) => waited_at(sketch, me, [place])
+    :never_froze => opposite(waited_at(sketch, me, trail.bare_planks()))
+    :never_in_niche => opposite(waited_at(sketch, me, trail.niches))
+    :seen(minute, place) => sketch.is_at(me, minute, place)
+    :met_nth(other, rank) => rank_met(sketch, me, other)?.equals(rank) else :no
+    :met_at(other, place) => met(sketch, me, other, meeting => meeting.place == place)
+    :stood_aside_for(other) => met(sketch, me, other, meeting => meeting.aside == me)
+  }
+}
+
+// Whether a hiker's route has any bearing on the remark.
+pub fn Remark.concerns(self, sketch: Sketch, hiker: Int) -> Bool {
+  hiker == @speaker or match @fact {
+    :set_off_before(other) | :arrived_before(other) => hiker == other
+    :met_at(other, _) | :stood_aside_for(other) => hiker == other
+    :met_nth(_, _) => sketch.trail.are_opposed(@speaker, hiker)
+    else => false
+  }
+}
+
+// The first minute by which a hiker had taken so many steps.
+fn minute_after(sketch: Sketch, hiker: Int, steps: Int) -> Bounds {
+  reach = sketch.reaches[hiker]
+  Bounds {
+    least: reach.fastest.partition_point(taken => taken < steps),
+    most: reach.slowest.partition_point(taken => taken < steps),
+  }
+}
+
+fn start(sketch: Sketch, hiker: Int) -> Bounds { minute_after(sketch, hiker, 1) }
+
+fn finish(sketch: Sketch, hiker: Int) -> Bounds {
+  minute_after(sketch, hiker, sketch.trail.far_end())
+}
+
+// Each minute on the walkway, beyond one for each plank, is a wait.
+fn waits(sketch: Sketch, hiker: Int) -> Bounds {
+  (from, to) = (start(sketch, hiker), finish(sketch, hiker))
+  planks = sketch.trail.planks
+  Bounds { least: max(0, to.least - from.most - planks), most: to.most - from.least - planks }
+}
+
+// Whether a hiker ever waited at one of these planks.
+fn waited_at(sketch: Sketch, hiker: Int, places: [Int]) -> Verdict {
+  var verdict = Verdict.no
+  for place in places {
+    steps = sketch.trail.steps_to(hiker, place)
+    (came, left) = (minute_after(sketch, hiker, steps), minute_after(sketch, hiker, steps + 1))
+    verdict = either(verdict, Bounds { least: came.least + 1, most: came.most + 1 }.is_below(left))
+  }
+
+  verdict
+}
+
+// Whether `other` was the first, second or third oncoming hiker that `me` met.
+fn rank_met(sketch: Sketch, me: Int, other: Int) -> Bounds? {
+  minute = try minute_met(sketch, me, other)
+  var rank = Bounds { least: 1, most: 1 }
+  for rival in sketch.trail.oncoming(me) {
+    if rival == other { continue }
+    was_earlier = (try minute_met(sketch, me, rival)).is_below(minute)
+    if was_earlier == :yes { rank.least += 1 }
+    if was_earlier != :no { rank.most += 1 }
+  }
+
+  rank
+}
+
+// Everything that a hiker could say about a crossing on this trail, whether true or not.
+pub fn all_remarks(trail: Trail, speaker: Int) -> List<Remark> {
+  var facts: List<Fact> = [:never_froze, :never_in_niche]
+  for minute in trail.minutes() {
+    facts.extend([:waited(minute), :set_off(minute), :arrived(minute)])
+    for place in 1..=trail.planks { facts.push(:seen(minute, place)) }
+  }
+
+  for place in trail.bare_planks() { facts.push(:froze(place)) }
+  for other in trail.everyone() {
+    if other != speaker {
+      facts.extend([:set_off_before(other), :arrived_before(other)])
+    }
+  }
+
+  oncoming = trail.oncoming(speaker)
+  for other in oncoming {
+    facts.push(:stood_aside_for(other))
+    for place in trail.niches { facts.push(:met_at(other, place)) }
+    for rank in 1..=oncoming.size { facts.push(:met_nth(other, rank)) }
+  }
+
+  facts.map(fact => Remark { speaker, fact })
+}
