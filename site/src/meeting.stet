@@ -76,3 +76,8 @@ pub fn all_drawn(sketch: Sketch) -> List<Meeting> {
   meetings = sketch.trail.opposed_pairs().filter_map(pair => drawn(sketch, pair.0, pair.1))
   meetings.sorted_by(meeting => (meeting.minute, meeting.place))
 }
+
+// The opposed hikers whose meeting isn't in the grid yet.
+pub fn open_pairs(sketch: Sketch) -> List<(Int, Int)> {
+  sketch.trail.opposed_pairs().filter(pair => drawn(sketch, pair.0, pair.1) is none)
+}

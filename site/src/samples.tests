@@ -6,6 +6,7 @@
 //   Yellow   5 5 4 3 3 2 1 1 0      Yellow also waits on plank 1.
 import ./crossing { Crossing }
 import ./marks { Mark, Marks }
+import ./remark { Remark }
 import ./sketch { Sketch }
 import ./trail { Hiker, Route, Trail }
 
@@ -28,6 +29,16 @@ pub const sample_routes: List<Route> = [
   [0, 1, 2, 2, 3, 4, 5, 5, 5],
   [0, 1, 2, 3, 4, 5, 5, 5, 5],
   [0, 0, 1, 2, 2, 3, 4, 4, 5],
+]
+
+// Only the sample crossing makes all of these true.
+pub const sample_remarks: List<Remark> = [
+  Remark { speaker: red, fact: :waited(1) },
+  Remark { speaker: red, fact: :set_off(1) },
+  Remark { speaker: red, fact: :met_nth(yellow, 2) },
+  Remark { speaker: blue, fact: :arrived(5) },
+  Remark { speaker: yellow, fact: :froze(1) },
+  Remark { speaker: yellow, fact: :set_off(2) },
 ]
 
 pub fn sample_crossing() -> Crossing {

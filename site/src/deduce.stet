@@ -1,0 +1,106 @@
+// The reasoning that a player is expected to manage.
+//
+// It thinks about one hiker at a time: is there a route for them that keeps the rules and the
+// remarks, given the marks for everyone else? It never searches two routes together, so what it
+// settles, a person can too.
+import ./marks { Mark }
+import ./meeting { Meeting, open_pairs, options }
+import ./remark { Remark }
+import ./sketch { Sketch }
+
+// False if a rule or a remark is already bound to fail for this hiker.
+pub fn holds_up(sketch: Sketch, remarks: [Remark], hiker: Int) -> Bool {
+  if remarks.any(remark => remark.verdict(sketch) == :no) { return false }
+  for other in 0..sketch.reaches.size {
+    if other == hiker { continue }
+    if any minute in 1..=sketch.trail.last_minute {
+      sketch.fault(hiker, other, minute) is not none
+    } {
+      return false
+    }
+
+    if sketch.trail.are_opposed(hiker, other) and options(sketch, hiker, other).is_empty() {
+      return false
+    }
+  }
+
+  true
+}
+
+// Tries both choices at the hiker's first gap, and leaves the sketch as it found it.
+fn has_route(edit sketch: Sketch, remarks: [Remark], hiker: Int) -> Bool {
+  if not holds_up(sketch, remarks, hiker) { return false }
+  minute = sketch.gaps(hiker).first() else return true
+  reach = copy sketch.reaches[hiker]
+  for steps in reach.slowest[minute]..=reach.fastest[minute] {
+    sketch.reaches[hiker].pin(minute, steps)
+    is_found = has_route(edit sketch, remarks, hiker)
+    sketch.reaches[hiker] = reach
+    if is_found { return true }
+  }
+
+  false
+}
+
+// Whether the hiker would still have a route, if these marks were added.
+fn could_suppose(sketch: Sketch, remarks: [Remark], hiker: Int, marks: [Mark]) -> Bool {
+  var supposed = copy sketch
+  for mark in marks { supposed.pin(mark) }
+  has_route(edit supposed, remarks.filter(remark => remark.concerns(sketch, hiker)), hiker)
+}
+
+pub fn could_attend(sketch: Sketch, remarks: [Remark], hiker: Int, meeting: Meeting) -> Bool {
+  could_suppose(sketch, remarks, hiker, meeting.marks(sketch.trail))
+}
+
+fn only_one<T: Copy>(items: [T], fits: fn(T) -> Bool) -> T? {
+  at = try items.find_where(fits)
+  if items[at + 1..].any(fits) { none } else { items[at] }
+}
+
+// How two hikers met, if just one way suits them both.
+pub fn settle(sketch: Sketch, remarks: [Remark], one: Int, other: Int) -> Meeting? {
+  only_one(options(sketch, one, other), meeting => {
+    could_attend(sketch, remarks, one, meeting) and could_attend(sketch, remarks, other, meeting)
+  })
+}
+
+// Where a hiker was at some minute, if just one place leaves them a route.
+pub fn locate(sketch: Sketch, remarks: [Remark], hiker: Int, minute: Int) -> Mark? {
+  marks = sketch.trail.places().map(place => Mark { hiker, minute, place })
+  only_one(
+    marks,
+    mark => sketch.verdict(mark) != :no and could_suppose(sketch, remarks, hiker, [mark]),
+  )
+}
+
+// Settles meetings for as long as it can. Once they're all in, it fills the gaps between them.
+pub fn advance(edit sketch: Sketch, remarks: [Remark]) {
+  while settle_some(edit sketch, remarks) {}
+  if open_pairs(sketch).is_empty() {
+    while locate_some(edit sketch, remarks) {}
+  }
+}
+
+fn settle_some(edit sketch: Sketch, remarks: [Remark]) -> Bool {
+  var has_settled = false
+  for (one, other) in open_pairs(sketch) {
+    settled = settle(sketch, remarks, one, other) else continue
+    for mark in settled.marks(sketch.trail) { sketch.pin(mark) }
+    has_settled = true
+  }
+
+  has_settled
+}
+
+fn locate_some(edit sketch: Sketch, remarks: [Remark]) -> Bool {
+  var has_located = false
+  for hiker in sketch.trail.everyone() {
+    for minute in sketch.gaps(hiker) {
+      sketch.pin(locate(sketch, remarks, hiker, minute) else continue)
+      has_located = true
+    }
+  }
+
+  has_located
+}
