@@ -48,6 +48,7 @@ pub fn is_true(remark: Remark, trail: Trail, walks: [Walk]) -> Bool {
     :set_off_before(other) => set_off(mine) < set_off(walks[other])
     :arrived_before(other) => arrived(mine) < arrived(walks[other])
     :froze(place) => waited.has(place)
+    :sheltered(place, times) => waited.count(at => at == place) == times
     :never_froze => waited.all(place => trail.niches.has(place))
     :never_in_niche => not waited.any(place => trail.niches.has(place))
     :seen(minute, place) => mine[minute] == place
@@ -63,19 +64,65 @@ pub fn is_true(remark: Remark, trail: Trail, walks: [Walk]) -> Bool {
   }
 }
 
-// Every lawful crossing in which each hiker takes one of their given routes.
-pub fn crossings_from(trail: Trail, choices: [List<Route>]) -> List<Crossing> {
-  var partial: List<List<Route>> = [[]]
-  for hiker, routes in choices {
-    so_far = Trail { ..trail, hikers: trail.hikers[..hiker + 1] }
-    partial = partial.flat_map(chosen => {
-      routes.map(route => chosen + [route]).filter(all => Crossing.of(so_far, all) is not none)
-    })
+fn mentioned(remark: Remark, trail: Trail) -> List<Int> {
+  others: List<Int> = match remark.fact {
+    :set_off_before(other) | :arrived_before(other) | :stood_aside_for(other) => [other]
+    :met_at(other, _) => [other]
+    :met_nth(_, _) => trail.oncoming(remark.speaker)
+    else => []
   }
 
-  partial.filter_map(routes => Crossing.of(trail, routes))
+  others + [remark.speaker]
 }
 
-pub fn all_crossings(trail: Trail) -> List<Crossing> {
-  crossings_from(trail, List.filled(trail.hikers.size, all_routes(trail)))
+// Whether the routes of the `placed` hikers keep the rules, and the remarks that are just about
+// them.
+fn agree(trail: Trail, remarks: [Remark], routes: [Route], placed: [Int]) -> Bool {
+  party = Trail { ..trail, hikers: placed.map(hiker => trail.hikers[hiker]) }
+  if Crossing.of(party, placed.map(hiker => routes[hiker])) is none { return false }
+  walks = trail.everyone().map(hiker => routes[hiker].map(steps => trail.place_after(hiker, steps)))
+  remarks.all(remark => {
+    not mentioned(remark, trail).all(hiker => placed.has(hiker)) or is_true(remark, trail, walks)
+  })
 }
+
+fn with_route(routes: [Route], hiker: Int, route: Route) -> List<Route> {
+  var changed: List<Route> = routes
+  changed[hiker] = route
+  changed
+}
+
+// Tries each route of the hiker who has the fewest left, and drops what that rules out for the
+// rest.
+fn search(
+  trail: Trail,
+  remarks: [Remark],
+  routes: [Route],
+  placed: [Int],
+  choices: [(Int, List<Route>)],
+) -> List<Crossing> {
+  left = choices.map(((hiker, open)) => {
+    (
+      hiker,
+      open.filter(route => {
+        agree(trail, remarks, with_route(routes, hiker, route), placed + [hiker])
+      }),
+    )
+  })
+
+  (hiker, open) = left.min_by(choice => choice.1.size)
+    else return [Crossing.of(trail, routes) else panic("these routes agree")]
+  rest = left.filter(choice => choice.0 != hiker)
+  open.flat_map(route => {
+    search(trail, remarks, with_route(routes, hiker, route), placed + [hiker], rest)
+  })
+}
+
+// Every lawful crossing of which the remarks are true.
+pub fn all_answers(trail: Trail, remarks: [Remark]) -> List<Crossing> {
+  routes = all_routes(trail)
+  stand_ins = List.filled(trail.hikers.size, routes[0])
+  search(trail, remarks, stand_ins, [], trail.everyone().map(hiker => (hiker, routes)))
+}
+
+pub fn all_crossings(trail: Trail) -> List<Crossing> { all_answers(trail, []) }

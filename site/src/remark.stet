@@ -2,7 +2,7 @@
 import ./meeting { met, minute_met }
 import ./sketch { Sketch }
 import ./trail { Trail }
-import ./verdict { Bounds, Verdict, either, opposite }
+import ./verdict { Bounds, Verdict, both, opposite }
 
 pub type Fact =
   | waited(times: Int)
@@ -11,6 +11,7 @@ pub type Fact =
   | set_off_before(other: Int)
   | arrived_before(other: Int)
   | froze(place: Int)
+  | sheltered(place: Int, times: Int)
   | never_froze
   | never_in_niche
   | seen(minute: Int, place: Int)
@@ -31,9 +32,10 @@ pub fn Remark.verdict(self, sketch: Sketch) -> Verdict {
     :arrived(minute) => finish(sketch, me).equals(minute)
     :set_off_before(other) => start(sketch, me).is_below(start(sketch, other))
     :arrived_before(other) => finish(sketch, me).is_below(finish(sketch, other))
-    :froze(place) => waited_at(sketch, me, [place])
-    :never_froze => opposite(waited_at(sketch, me, trail.bare_planks()))
-    :never_in_niche => opposite(waited_at(sketch, me, trail.niches))
+    :froze(place) => opposite(never_waited(sketch, me, [place]))
+    :sheltered(place, times) => waits_at(sketch, me, place).equals(times)
+    :never_froze => never_waited(sketch, me, trail.bare_planks())
+    :never_in_niche => never_waited(sketch, me, trail.niches)
     :seen(minute, place) => sketch.is_at(me, minute, place)
     :met_nth(other, rank) => rank_met(sketch, me, other)?.equals(rank) else :no
     :met_at(other, place) => met(sketch, me, other, meeting => meeting.place == place)
@@ -66,20 +68,27 @@ fn finish(sketch: Sketch, hiker: Int) -> Bounds {
   minute_after(sketch, hiker, sketch.trail.far_end())
 }
 
-// Each minute on the walkway, beyond one for each plank, is a wait.
-fn waits(sketch: Sketch, hiker: Int) -> Bounds {
-  (from, to) = (start(sketch, hiker), finish(sketch, hiker))
-  planks = sketch.trail.planks
-  Bounds { least: max(0, to.least - from.most - planks), most: to.most - from.least - planks }
+// How often a hiker waited from their `first` step until their `last`. Each minute between the two
+// that wasn't spent on a step is a wait.
+fn waits_between(sketch: Sketch, hiker: Int, first: Int, last: Int) -> Bounds {
+  (from, to) = (minute_after(sketch, hiker, first), minute_after(sketch, hiker, last))
+  steps = last - first
+  Bounds { least: max(0, to.least - from.most - steps), most: to.most - from.least - steps }
 }
 
-// Whether a hiker ever waited at one of these planks.
-fn waited_at(sketch: Sketch, hiker: Int, places: [Int]) -> Verdict {
-  var verdict = Verdict.no
+fn waits(sketch: Sketch, hiker: Int) -> Bounds {
+  waits_between(sketch, hiker, 1, sketch.trail.far_end())
+}
+
+fn waits_at(sketch: Sketch, hiker: Int, place: Int) -> Bounds {
+  steps = sketch.trail.steps_to(hiker, place)
+  waits_between(sketch, hiker, steps, steps + 1)
+}
+
+fn never_waited(sketch: Sketch, hiker: Int, places: [Int]) -> Verdict {
+  var verdict = Verdict.yes
   for place in places {
-    steps = sketch.trail.steps_to(hiker, place)
-    (came, left) = (minute_after(sketch, hiker, steps), minute_after(sketch, hiker, steps + 1))
-    verdict = either(verdict, Bounds { least: came.least + 1, most: came.most + 1 }.is_below(left))
+    verdict = both(verdict, waits_at(sketch, hiker, place).equals(0))
   }
 
   verdict
@@ -105,6 +114,9 @@ pub fn all_remarks(trail: Trail, speaker: Int) -> List<Remark> {
   for minute in trail.minutes() {
     facts.extend([:waited(minute), :set_off(minute), :arrived(minute)])
     for place in 1..=trail.planks { facts.push(:seen(minute, place)) }
+    for place in trail.niches {
+      if minute > 0 { facts.push(:sheltered(place, minute)) }
+    }
   }
 
   for place in trail.bare_planks() { facts.push(:froze(place)) }

@@ -6,7 +6,7 @@ test "these are all the true things that Yellow can say, apart from where they w
   sketch = Sketch.complete(sample_crossing())
   said = all_remarks(sample_trail, yellow).filter(remark => remark.verdict(sketch) == :yes)
   expect said.map(remark => remark.fact).filter(fact => fact is not :seen(_, _)) == [
-    :waited(2), :set_off(2), :arrived(8), :froze(1),
+    :sheltered(3, 1), :waited(2), :set_off(2), :arrived(8), :froze(1),
     :stood_aside_for(red), :met_at(red, 3), :met_nth(red, 1),
   ]
 }

@@ -1,0 +1,78 @@
+// Turns a level and a number into a puzzle, which is the same for everyone.
+import random { Rng }
+import ./crossing { Crossing }
+import ./deduce { advance }
+import ./invent { invent_crossing }
+import ./level { Level }
+import ./remark { Fact, Remark, all_remarks }
+import ./sketch { Sketch }
+
+pub data Puzzle { answer: Crossing, remarks: List<Remark> }
+
+pub fn Puzzle.new(level: Level, number: Int) -> Puzzle {
+  var rng = random.stream(number, Int(level))
+  answer = invent_crossing(level, edit rng)
+  truths = shuffled_truths(answer, edit rng)
+  needed = without_spares(answer, enough_to_solve(answer, truths))
+  remarks = with_chatter(needed, truths, level.chatter)
+  Puzzle { answer, remarks: remarks.sorted_by(remark => remark.speaker) }
+}
+
+// How much fun a kind of remark is to work with, which sets how often it's chosen.
+table charm(fact: Fact) -> F64 {
+  :waited(_)          => 8.0
+  :met_nth(_, _)      => 4.0
+  :stood_aside_for(_) => 2.0
+  :froze(_)           => 4.0
+  :met_at(_, _)       => 1.5
+  :never_in_niche     => 2.0
+  :seen(_, _)         => 0.03
+  else                => 1.0
+}
+
+// All that could truly be said, in a random order with the more charming remarks toward the front.
+fn shuffled_truths(answer: Crossing, edit rng: Rng) -> List<Remark> {
+  full = Sketch.complete(answer)
+  remarks = answer.trail.everyone().flat_map(hiker => all_remarks(answer.trail, hiker))
+  truths = remarks.filter(remark => remark.verdict(full) == :yes)
+  drawn = truths.map(remark => (rng.float() / charm(remark.fact), remark))
+  drawn.sorted_by(draw => draw.0).map(draw => draw.1)
+}
+
+// Takes the next remark that tells something new whenever the reasoning is stuck. Among the truths
+// is every hiker's place at every minute, so the grid does get filled.
+fn enough_to_solve(answer: Crossing, truths: [Remark]) -> List<Remark> {
+  var sketch = Sketch.blank(answer.trail)
+  var chosen = List<Remark>()
+  for remark in truths {
+    if remark.verdict(sketch) == :yes { continue }
+    chosen.push(remark)
+    advance(edit sketch, chosen)
+  }
+
+  chosen
+}
+
+// Drops each remark that the puzzle can be solved without, starting with the dullest.
+fn without_spares(answer: Crossing, remarks: [Remark]) -> List<Remark> {
+  var kept: List<Remark> = remarks
+  for remark in remarks.reversed() {
+    others = kept.filter(other => other != remark)
+    var sketch = Sketch.blank(answer.trail)
+    advance(edit sketch, others)
+    if sketch.crossing() is not none { kept = others }
+  }
+
+  kept
+}
+
+// Gives the quieter hikers something to say.
+fn with_chatter(needed: [Remark], truths: [Remark], least: Int) -> List<Remark> {
+  var remarks: List<Remark> = needed
+  for remark in truths {
+    is_quiet = remarks.count(said => said.speaker == remark.speaker) < least
+    if is_quiet and not remarks.has(remark) { remarks.push(remark) }
+  }
+
+  remarks
+}
