@@ -30,7 +30,7 @@ pub fn holds_up(sketch: Sketch, remarks: [Remark], hiker: Int) -> Bool {
 // Tries both choices at the hiker's first gap, and leaves the sketch as it found it.
 fn has_route(edit sketch: Sketch, remarks: [Remark], hiker: Int) -> Bool {
   if not holds_up(sketch, remarks, hiker) { return false }
-  minute = sketch.gaps(hiker).first() else return true
+  minute = sketch.first_gap(hiker) else return true
   reach = copy sketch.reaches[hiker]
   for steps in reach.slowest[minute]..=reach.fastest[minute] {
     sketch.reaches[hiker].pin(minute, steps)
@@ -46,7 +46,10 @@ fn has_route(edit sketch: Sketch, remarks: [Remark], hiker: Int) -> Bool {
 fn could_suppose(sketch: Sketch, remarks: [Remark], hiker: Int, marks: [Mark]) -> Bool {
   var supposed = copy sketch
   for mark in marks { supposed.pin(mark) }
-  has_route(edit supposed, remarks.filter(remark => remark.concerns(sketch, hiker)), hiker)
+
+  // Remarks about meetings take the longest to judge, so the others get the first chance to fail.
+  relevant = remarks.filter(remark => remark.concerns(sketch, hiker))
+  has_route(edit supposed, relevant.sorted_by(remark => remark.is_about_meeting()), hiker)
 }
 
 pub fn could_attend(sketch: Sketch, remarks: [Remark], hiker: Int, meeting: Meeting) -> Bool {

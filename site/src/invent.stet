@@ -45,7 +45,7 @@ fn invent_niches(level: Level, edit rng: Rng) -> List<Int> {
 // Gives a hiker a random route that gets along with those so far. Returns false if there's none.
 fn wander(edit sketch: Sketch, hiker: Int, edit rng: Rng) -> Bool {
   if not holds_up(sketch, [], hiker) { return false }
-  minute = sketch.gaps(hiker).first() else return true
+  minute = sketch.first_gap(hiker) else return true
   reach = copy sketch.reaches[hiker]
   steps = reach.slowest[minute]
   would_wait = rng.chance(urge_to_wait(sketch.trail, hiker, steps))

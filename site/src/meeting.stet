@@ -33,10 +33,20 @@ pub fn Meeting.verdict(self, sketch: Sketch) -> Verdict {
   )
 }
 
+// Opposed hikers are level with each other when their steps add up to the whole way across.
+fn could_be_level(sketch: Sketch, one: Int, other: Int, minute: Int) -> Bool {
+  a = sketch.reaches[one]
+  b = sketch.reaches[other]
+  a.slowest[minute] + b.slowest[minute]
+    <= sketch.trail.far_end()
+    <= a.fastest[minute] + b.fastest[minute]
+}
+
 // The ways in which a sketch still lets two opposed hikers meet, earliest first.
 pub fn options(sketch: Sketch, one: Int, other: Int) -> List<Meeting> {
   var found = List<Meeting>()
   for minute in 1..=sketch.trail.last_minute {
+    if not could_be_level(sketch, one, other, minute) { continue }
     for place in sketch.trail.niches {
       if sketch.is_at(one, minute, place) == :no { continue }
       if sketch.is_at(other, minute, place) == :no { continue }

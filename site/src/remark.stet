@@ -43,6 +43,10 @@ pub fn Remark.verdict(self, sketch: Sketch) -> Verdict {
   }
 }
 
+pub fn Remark.is_about_meeting(self) -> Bool {
+  @fact is :met_nth(_, _) | :met_at(_, _) | :stood_aside_for(_)
+}
+
 // Whether a hiker's route has any bearing on the remark.
 pub fn Remark.concerns(self, sketch: Sketch, hiker: Int) -> Bool {
   hiker == @speaker or match @fact {

@@ -73,6 +73,14 @@ pub fn Sketch.gaps(self, hiker: Int) -> List<Int> {
   @trail.minutes().filter(minute => @place(hiker, minute) is none)
 }
 
+pub fn Sketch.first_gap(self, hiker: Int) -> Int? {
+  for minute in 0..=@trail.last_minute {
+    if @place(hiker, minute) is none { return minute }
+  }
+
+  none
+}
+
 pub fn Sketch.fault(self, one: Int, other: Int, minute: Int) -> Fault? {
   moves = (try @move(one, minute), try @move(other, minute))
   Fault {
