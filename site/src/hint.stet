@@ -1,0 +1,106 @@
+// Chooses what to tell a player who's stuck. A hint is worked out from their marks and the remarks,
+// and never read off the answer.
+import ./deduce { could_attend, locate, settle }
+import ./marks { Mark, Marks }
+import ./meeting { Meeting, all_drawn, open_pairs, options }
+import ./puzzle { Puzzle }
+import ./remark { Remark }
+import ./sketch { Sketch }
+
+pub type Insight =
+  // The witness has only these ways to meet the other hiker, who can make just one of them.
+  | how_they_met(witness: Int, ways: List<Meeting>)
+  // Every meeting is in the grid, and this hiker's way to or from one of them is forced.
+  | way_there(hiker: Int)
+  | way_on(hiker: Int)
+
+// `marks` are what the hint adds to the grid, and `remarks` are the ones that it rests on.
+pub data Hint { meeting: Meeting, insight: Insight, marks: List<Mark>, remarks: List<Remark> }
+
+// A wrong mark could settle a meeting that never happened, so it's pointed out in place of a hint.
+pub type Advice = hint(Hint) | mistake(Mark)
+
+// It's none only when the grid is finished.
+pub fn advise(puzzle: Puzzle, marks: Marks) -> Advice? {
+  claim (result is some(:mistake(_))) == marks.all.any(mark => is_wrong(puzzle, mark))
+
+  wrong = marks.all.filter(mark => is_wrong(puzzle, mark))
+  if wrong.min_by(mark => mark.minute) is some(mark) { return :mistake(mark) }
+  :hint(try hint_for(Sketch.of(marks), puzzle.remarks))
+}
+
+fn is_wrong(puzzle: Puzzle, mark: Mark) -> Bool {
+  puzzle.answer.place(mark.hiker, mark.minute) != mark.place
+}
+
+fn hint_for(sketch: Sketch, remarks: [Remark]) -> Hint? {
+  // If a meeting can be settled, the hint is about that one or an earlier one.
+  claim every pair in open_pairs(sketch) {
+    if settle(sketch, remarks, pair.0, pair.1) is some(settled) {
+      result is some(hint) and hint.meeting.minute <= settled.minute
+    }
+  }
+
+  // While a meeting is missing from the grid, a hint only ever gives one that's been settled.
+  claim if result is some(hint) and not open_pairs(sketch).is_empty() {
+    any pair in open_pairs(sketch) { settle(sketch, remarks, pair.0, pair.1) == hint.meeting }
+  }
+
+  pairs = open_pairs(sketch)
+  if pairs.is_empty() { return loose_end(sketch, remarks) }
+  meeting = try earliest_settled(sketch, remarks, pairs)
+  needed = fewest(remarks, kept => settle(sketch, kept, meeting.aside, meeting.passer) == meeting)
+  insight = explain(sketch, needed, meeting)
+  Hint { meeting, insight, marks: meeting.marks(sketch.trail), remarks: needed }
+}
+
+fn earliest_settled(sketch: Sketch, remarks: [Remark], pairs: [(Int, Int)]) -> Meeting? {
+  settled = pairs.filter_map(pair => settle(sketch, remarks, pair.0, pair.1))
+  settled.min_by(meeting => meeting.minute)
+}
+
+// Drops remarks one by one, for as long as the rest are enough.
+fn fewest(remarks: [Remark], are_enough: fn([Remark]) -> Bool) -> List<Remark> {
+  var kept: List<Remark> = remarks
+  for remark in remarks {
+    others = kept.filter(other => other != remark)
+    if are_enough(others) { kept = others }
+  }
+
+  kept
+}
+
+// The argument is shortest from the side of the hiker who has the fewest ways to meet.
+fn explain(sketch: Sketch, remarks: [Remark], meeting: Meeting) -> Insight {
+  ways = options(sketch, meeting.aside, meeting.passer)
+  for_aside = ways.filter(way => could_attend(sketch, remarks, meeting.aside, way))
+  for_passer = ways.filter(way => could_attend(sketch, remarks, meeting.passer, way))
+  if for_aside.size <= for_passer.size {
+    :how_they_met(meeting.aside, for_aside)
+  } else {
+    :how_they_met(meeting.passer, for_passer)
+  }
+}
+
+// The earliest meeting that has a gap before it, or after it if it's the hiker's last, which the
+// marks can fill.
+fn loose_end(sketch: Sketch, remarks: [Remark]) -> Hint? {
+  meetings = all_drawn(sketch)
+  for meeting in meetings {
+    for hiker in [meeting.aside, meeting.passer] {
+      is_last = meetings.last_where(other => other.involves(hiker)) == meeting
+      for minute in sketch.gaps(hiker) {
+        if minute > meeting.minute and not is_last { break }
+        mark = locate(sketch, remarks, hiker, minute) else continue
+        return Hint {
+          meeting,
+          insight: if minute < meeting.minute { :way_there(hiker) } else { :way_on(hiker) },
+          marks: [mark],
+          remarks: fewest(remarks, kept => locate(sketch, kept, hiker, minute) == mark),
+        }
+      }
+    }
+  }
+
+  none
+}
