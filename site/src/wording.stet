@@ -1,0 +1,91 @@
+// Puts times, places, remarks and faults into words.
+import ./marks { Mark }
+import ./remark { Remark }
+import ./sketch { Fault }
+import ./trail { Trail }
+
+// Each niche is known by what hangs over it, from west to east.
+pub type Ornament = fern | lantern | bell
+
+pub fn ornament_at(trail: Trail, place: Int) -> Ornament? {
+  Ornament.all[try trail.niches.find(place)]
+}
+
+pub fn clock(minute: Int) -> Text { "9:{minute.zero_pad(2)}" }
+
+pub fn name(trail: Trail, hiker: Int) -> Text { trail.hikers[hiker].hat.label }
+
+fn hat(trail: Trail, hiker: Int) -> Text { "the {trail.hikers[hiker].hat.name} hat" }
+
+pub fn place_name(trail: Trail, place: Int) -> Text {
+  if ornament_at(trail, place) is some(ornament) { return "the {ornament.name} niche" }
+  if trail.is_plank(place) {
+    "plank {place}"
+  } else if place == 0 {
+    "the west end"
+  } else {
+    "the east end"
+  }
+}
+
+pub fn at_place(trail: Trail, place: Int) -> Text {
+  is_bare = trail.is_plank(place) and not trail.has_niche(place)
+  "{if is_bare { "on" } else { "at" }} {place_name(trail, place)}"
+}
+
+pub fn where_and_when(trail: Trail, mark: Mark) -> Text {
+  "{at_place(trail, mark.place)} at {clock(mark.minute)}"
+}
+
+// Joins phrases as in "a, b or c".
+pub fn listed(phrases: [Text], last_word: Str) -> Text {
+  if phrases.size < 2 { return phrases.join("") }
+  "{phrases[..phrases.size - 1].join(", ")} {last_word} {phrases[phrases.size - 1]}"
+}
+
+table how_often(times: Int) -> Text {
+  1    => "once"
+  2    => "twice"
+  3    => "three times"
+  4    => "four times"
+  5    => "five times"
+  else => "{times} times"
+}
+
+table ordinal(rank: Int) -> Str {
+  1    => "first"
+  2    => "second"
+  else => "third"
+}
+
+pub fn say(trail: Trail, remark: Remark) -> Text {
+  match remark.fact {
+    :waited(0) => "Once I was on the planks, I never stopped."
+    :waited(times) => "I waited {how_often(times)}."
+    :set_off(minute) => "I stepped onto my first plank at {clock(minute)}."
+    :arrived(minute) => "I reached solid ground at {clock(minute)}."
+    :set_off_before(other) => "I set off before {hat(trail, other)}."
+    :arrived_before(other) => "I was across before {hat(trail, other)}."
+    :froze(place) => "I looked down on plank {place}, and had to wait."
+    :sheltered(place, times) => "I waited {how_often(times)} in {place_name(trail, place)}."
+    :never_froze => "I never waited on a bare plank."
+    :never_in_niche => "I never stood in a niche."
+    :seen(minute, place) => "At {clock(minute)} I was {at_place(trail, place)}."
+    :met_nth(other, rank) => "I met {hat(trail, other)} {ordinal(rank)}."
+    :met_at(other, place) => "I met {hat(trail, other)} {at_place(trail, place)}."
+    :stood_aside_for(other) => "I stood aside for {hat(trail, other)}."
+  }
+}
+
+pub fn describe_fault(trail: Trail, fault: Fault) -> Text {
+  both = "At {clock(fault.one.minute)}, {name(trail, fault.one.hiker)} and {name(trail, fault.other.hiker)}"
+  place = place_name(trail, fault.one.place)
+  match fault.clash {
+    :head_on => "{both} walk through each other. They can only pass at a niche."
+    :at_an_end => "{both} meet at {place}. They can only pass at a niche."
+    :no_room => "{both} are both on {place}, which has room for one."
+    :niche_full => "{both} both wait in {place}, which holds one person."
+    :nobody_aside =>
+      "{both} reach {place} together. One has to be there a minute earlier, to stand aside."
+  }
+}

@@ -1,0 +1,30 @@
+import ./remark { Fact }
+import ./samples { blue, mark, red, sample_trail, yellow }
+
+fn said(fact: Fact) -> Text { say(sample_trail, Remark { speaker: red, fact }) }
+
+test "each kind of remark says what it means" {
+  expect said(:waited(0)) == "Once I was on the planks, I never stopped."
+  expect said(:waited(2)) == "I waited twice."
+  expect said(:set_off(2)) == "I stepped onto my first plank at 9:02."
+  expect said(:arrived(11)) == "I reached solid ground at 9:11."
+  expect said(:set_off_before(blue)) == "I set off before the blue hat."
+  expect said(:arrived_before(yellow)) == "I was across before the yellow hat."
+  expect said(:froze(4)) == "I looked down on plank 4, and had to wait."
+  expect said(:sheltered(3, 1)) == "I waited once in the lantern niche."
+  expect said(:never_froze) == "I never waited on a bare plank."
+  expect said(:never_in_niche) == "I never stood in a niche."
+  expect said(:seen(3, 1)) == "At 9:03 I was on plank 1."
+  expect said(:met_nth(yellow, 2)) == "I met the yellow hat second."
+  expect said(:met_at(blue, 2)) == "I met the blue hat at the fern niche."
+  expect said(:stood_aside_for(blue)) == "I stood aside for the blue hat."
+}
+
+test "a fault names who, where and when" {
+  fault = Fault { clash: :at_an_end, one: mark(red, 5, 5), other: mark(yellow, 5, 5) }
+  expect describe_fault(sample_trail, fault)
+    == "At 9:05, Red and Yellow meet at the east end. They can only pass at a niche."
+}
+
+expect listed(["a"], "or") == "a"
+expect listed(["a", "b", "c"], "or") == "a, b or c"
