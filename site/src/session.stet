@@ -1,0 +1,121 @@
+// One player's go at one puzzle, and what each thing that they do changes.
+import extra/undo
+import ./crossing { Crossing }
+import ./marks { Mark, Marks }
+import ./puzzle { Puzzle }
+import ./sketch { Sketch }
+import ./trail { Trail }
+import ./wording { name, where_and_when }
+
+pub data Cell { minute: Int, place: Int }
+
+pub type Session {
+  pub readonly puzzle: Puzzle,
+  pub readonly marks: Marks,
+  // The hiker whose hat is being placed.
+  pub readonly hiker: Int = 0,
+  // Why the last thing that the player did had no effect, or had more than they'd expect.
+  pub readonly notice: Text? = none,
+  history: undo.History<Marks>,
+}
+
+pub fn Session.new(puzzle: Puzzle, marks: [Mark] = []) -> Session {
+  Session {
+    puzzle,
+    marks: Marks.of(puzzle.answer.trail, marks),
+    history: undo.History<Marks>.new(),
+  }
+}
+
+pub fn Session.trail(self) -> read Trail { @marks.trail }
+
+// The crossing in the grid, once it keeps every rule and bears out every remark.
+pub fn Session.solution(self) -> Crossing? {
+  sketch = Sketch.of(@marks)
+  if @puzzle.remarks.all(remark => remark.verdict(sketch) == :yes) {
+    sketch.crossing()
+  } else {
+    none
+  }
+}
+
+pub fn Session.is_solved(self) -> Bool { @solution() is not none }
+
+pub fn Session.choose(edit self, hiker: Int) {
+  @hiker = hiker
+  @notice = none
+}
+
+fn Session.mark_at(self, cell: Cell) -> Mark {
+  Mark { hiker: @hiker, minute: cell.minute, place: cell.place }
+}
+
+// Makes a change to the marks, as one step for Undo.
+fn Session.commit(edit self, marks: Marks) {
+  @notice = none
+  if marks == @marks { return }
+  @history.record(replace(edit @marks, marks))
+}
+
+// Puts the chosen hat in a cell, or takes it out. A solved grid is left alone.
+pub fn Session.toggle(edit self, cell: Cell) {
+  if @is_solved() { return }
+  mark = @mark_at(cell)
+  if not mark.is_within_reach(@trail()) {
+    @notice = why_out_of_reach(@trail(), mark)
+  } else if @marks.all.has(mark) {
+    @rub_out(mark)
+  } else {
+    @write(mark)
+  }
+}
+
+fn why_out_of_reach(trail: Trail, mark: Mark) -> Text {
+  is_too_soon = trail.steps_to(mark.hiker, mark.place) > mark.minute
+  reason = if is_too_soon {
+    "that's more than a step a minute"
+  } else {
+    "they'd never get across in time"
+  }
+
+  "{name(trail, mark.hiker)} can't be {where_and_when(trail, mark)}: {reason}."
+}
+
+fn Session.write(edit self, mark: Mark) {
+  var marks = copy @marks
+  marks.add(mark)
+  lost = @marks.all.count(kept => kept.minute != mark.minute and not marks.all.has(kept))
+  @commit(marks)
+  if lost > 0 {
+    @notice = "That rubbed out {lost.with_noun("other mark", "other marks")}, since nobody runs or steps backward."
+  }
+}
+
+fn Session.rub_out(edit self, mark: Mark) {
+  var marks = copy @marks
+  marks.remove(mark)
+  @commit(marks)
+  if Sketch.of(marks).verdict(mark) == :yes {
+    @notice = "That hat stays, since {name(@trail(), mark.hiker)} has no other way through the rest of the marks."
+  }
+}
+
+pub fn Session.clear_hiker(edit self, hiker: Int) {
+  @commit(Marks.of(@trail(), @marks.all.filter(mark => mark.hiker != hiker)))
+}
+
+pub fn Session.start_over(edit self) { @commit(Marks(@trail())) }
+
+pub fn Session.can_undo(self) -> Bool { @history.can_undo() }
+
+pub fn Session.can_redo(self) -> Bool { @history.can_redo() }
+
+pub fn Session.undo(edit self) {
+  @notice = none
+  @history.undo(edit @marks)
+}
+
+pub fn Session.redo(edit self) {
+  @notice = none
+  @history.redo(edit @marks)
+}

@@ -1,0 +1,58 @@
+import ./samples { blue, mark, red, sample_crossing, sample_remarks, yellow }
+
+fn sample_session(marks: [Mark] = []) -> Session {
+  Session(Puzzle { answer: sample_crossing(), remarks: sample_remarks }, marks: marks)
+}
+
+fn cell(minute: Int, place: Int) -> Cell { Cell { minute, place } }
+
+// All of the sample's answer, but for where Yellow was at minute 7.
+const nearly_done: List<Mark> = [
+  mark(red, 2, 2), mark(red, 3, 2), mark(red, 6, 5), mark(blue, 5, 0),
+  mark(yellow, 1, 5), mark(yellow, 3, 3), mark(yellow, 4, 3), mark(yellow, 6, 1),
+]
+
+test "a second press takes the hat out again" {
+  var session = sample_session()
+  session.toggle(cell(3, 2))
+  expect session.marks.all == [mark(red, 3, 2)]
+  session.toggle(cell(3, 2))
+  expect session.marks.all == [] and session.notice is none
+}
+
+test "a cell that's out of reach is refused, with the reason" {
+  var session = sample_session()
+  session.toggle(cell(1, 4))
+  expect session.notice == "Red can't be on plank 4 at 9:01: that's more than a step a minute."
+  session.toggle(cell(7, 1))
+  expect session.notice == "Red can't be on plank 1 at 9:07: they'd never get across in time."
+  expect not session.can_undo()
+}
+
+test "a step backward rubs out the older mark, says so, and can be undone" {
+  var session = sample_session(marks: [mark(red, 3, 3)])
+  session.toggle(cell(4, 2))
+  expect session.marks.all == [mark(red, 4, 2)]
+  expect session.notice == "That rubbed out 1 other mark, since nobody runs or steps backward."
+  session.undo()
+  expect session.marks.all == [mark(red, 3, 3)] and session.notice is none
+  session.redo()
+  expect session.marks.all == [mark(red, 4, 2)]
+}
+
+test "a lawful grid isn't solved until it suits the remarks, and is then left alone" {
+  var session = sample_session(marks: nearly_done)
+  session.choose(yellow)
+  session.toggle(cell(7, 0))
+  expect Sketch.of(session.marks).crossing() is not none and not session.is_solved()
+  session.toggle(cell(7, 1))
+  expect session.solution() == sample_crossing()
+  session.toggle(cell(7, 0))
+  expect session.is_solved()
+}
+
+test "clearing one hiker leaves the others" {
+  var session = sample_session(marks: nearly_done)
+  session.clear_hiker(yellow)
+  expect session.marks.all == nearly_done[..4]
+}
