@@ -30,11 +30,13 @@ table charm(fact: Fact) -> F64 {
   else                => 1.0
 }
 
-// All that could truly be said, in a random order with the more charming remarks toward the front.
+// All that's true and doesn't go without saying, in a random order with the more charming remarks
+// toward the front.
 fn shuffled_truths(answer: Crossing, edit rng: Rng) -> List<Remark> {
   full = Sketch.complete(answer)
+  blank = Sketch.blank(answer.trail)
   remarks = answer.trail.everyone().flat_map(hiker => all_remarks(answer.trail, hiker))
-  truths = remarks.filter(remark => remark.verdict(full) == :yes)
+  truths = remarks.filter(remark => remark.verdict(full) == :yes and remark.verdict(blank) != :yes)
   drawn = truths.map(remark => (rng.float() / charm(remark.fact), remark))
   drawn.sorted_by(draw => draw.0).map(draw => draw.1)
 }
@@ -66,12 +68,13 @@ fn without_spares(answer: Crossing, remarks: [Remark]) -> List<Remark> {
   kept
 }
 
-// Gives the quieter hikers something to say.
+// Gives the quieter hikers something more to say, of a different sort from what they've said.
 fn with_chatter(needed: [Remark], truths: [Remark], least: Int) -> List<Remark> {
   var remarks: List<Remark> = needed
   for remark in truths {
-    is_quiet = remarks.count(said => said.speaker == remark.speaker) < least
-    if is_quiet and not remarks.has(remark) { remarks.push(remark) }
+    said = remarks.filter(other => other.speaker == remark.speaker)
+    is_fresh = said.all(other => other.is_about_meeting() != remark.is_about_meeting())
+    if said.size < least and is_fresh { remarks.push(remark) }
   }
 
   remarks
