@@ -14,6 +14,8 @@ pub type Session {
   pub readonly marks: Marks,
   // The hiker whose hat is being placed.
   pub readonly hiker: Int = 0,
+  // The cell that the keys act on, whose minute is also the one in the picture.
+  pub readonly cursor: Cell = Cell { minute: 0, place: 0 },
   // Why the last thing that the player did had no effect, or had more than they'd expect.
   pub readonly notice: Text? = none,
   history: undo.History<Marks>,
@@ -46,6 +48,15 @@ pub fn Session.choose(edit self, hiker: Int) {
   @notice = none
 }
 
+pub fn Session.point_at(edit self, cell: Cell) { @cursor = cell }
+
+pub fn Session.move_cursor(edit self, minutes: Int, places: Int) {
+  @cursor = Cell {
+    minute: (@cursor.minute + minutes).clamp(0, @trail().last_minute),
+    place: (@cursor.place + places).clamp(0, @trail().far_end()),
+  }
+}
+
 fn Session.mark_at(self, cell: Cell) -> Mark {
   Mark { hiker: @hiker, minute: cell.minute, place: cell.place }
 }
@@ -59,10 +70,13 @@ fn Session.commit(edit self, marks: Marks) {
 
 // Puts the chosen hat in a cell, or takes it out. A solved grid is left alone.
 pub fn Session.toggle(edit self, cell: Cell) {
+  @cursor = cell
   if @is_solved() { return }
   mark = @mark_at(cell)
   if not mark.is_within_reach(@trail()) {
     @notice = why_out_of_reach(@trail(), mark)
+  } else if Sketch.blank(@trail()).verdict(mark) == :yes {
+    @notice = "{name(@trail(), @hiker)} has to be {where_and_when(@trail(), mark)}, so that's filled in already."
   } else if @marks.all.has(mark) {
     @rub_out(mark)
   } else {

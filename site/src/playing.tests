@@ -1,0 +1,38 @@
+// Steps that the page tests share. They mostly play the first stroll, whose answer is this:
+//
+//   minute   0 1 2 3 4 5 6 7 8 9      The fern niche is at 3, and the lantern niche at 5.
+//   Red      0 1 2 3 3 3 4 5 6 7      Red stands aside for Yellow, and then for Blue.
+//   Blue     7 7 6 5 4 3 3 2 1 0      Blue takes over the niche as Red leaves it.
+//   Yellow   7 6 5 4 3 2 1 0 0 0
+import test_tabs { BrowserTab, css, open_tab }
+
+pub fn open_game() -> BrowserTab { open_tab("/") }
+
+pub fn square(minute: Int, place: Int) -> Text { css("#cell-{minute}-{place}") }
+
+pub fn put(tab: BrowserTab, hat: Str, cells: [(Int, Int)]) {
+  tab.click(hat)
+  for (minute, place) in cells { tab.click(square(minute, place)) }
+}
+
+pub fn solve(tab: BrowserTab) {
+  put(tab, "Red", [(3, 3), (5, 3)])
+  put(tab, "Blue", [(1, 7), (5, 3), (6, 3)])
+  put(tab, "Yellow", [(7, 0)])
+}
+
+pub fn message(tab: BrowserTab) -> Text { tab.texts(css(".message")).join("") }
+
+// The places in which the grid shows a hat, minute by minute, with a dot for each gap.
+pub fn row_of(tab: BrowserTab, hat: Str) -> Text {
+  var places = ""
+  for minute in 0..=9 {
+    shown = [0, 1, 2, 3, 4, 5, 6, 7].filter(place => {
+      tab.count(css("#cell-{minute}-{place} .hat-{hat}")) == 1
+    })
+
+    places.add(if shown.is_empty() { "." } else { shown.map(place => "{place}").join("+") })
+  }
+
+  places
+}

@@ -1,0 +1,42 @@
+// The one thing that the player most needs to hear about their grid.
+import ./session { Session }
+import ./sketch { Sketch }
+import ./wording { describe_fault, name, say }
+
+pub type Tone = calm | worried | glad
+
+pub data Status { tone: Tone, text: Text }
+
+pub fn status_of(session: Session) -> Status {
+  if session.is_solved() {
+    return Status { tone: :glad, text: "Everyone is across, and every remark is true." }
+  }
+
+  if session.notice is some(text) { return Status { tone: :worried, text } }
+  if trouble(session) is some(text) { return Status { tone: :worried, text } }
+  Status { tone: :calm, text: next_step(session) }
+}
+
+fn trouble(session: Session) -> Text? {
+  sketch = Sketch.of(session.marks)
+  trail = sketch.trail
+  if sketch.faults().first() is some(fault) { return describe_fault(trail, fault) }
+
+  // A slip is easiest to see from what the chosen hiker said.
+  broken = session.puzzle.remarks.filter(remark => remark.verdict(sketch) == :no)
+  remark = try broken.min_by(remark => remark.speaker != session.hiker)
+  "{name(trail, remark.speaker)} said “{say(trail, remark)}” These marks rule that out."
+}
+
+fn next_step(session: Session) -> Text {
+  sketch = Sketch.of(session.marks)
+  who = name(sketch.trail, session.hiker)
+  gaps = sketch.gaps(session.hiker).size
+  if session.marks.all.is_empty() {
+    "Read the remarks, choose a hiker, and mark where they were. The dots show where {who} could have been."
+  } else if gaps == 0 {
+    "{who} is all the way across. Choose another hiker."
+  } else {
+    "{who} has {gaps.with_noun("minute", "minutes")} left to account for."
+  }
+}

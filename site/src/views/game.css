@@ -1,0 +1,38 @@
+.game {
+  /* The rows share whatever height the header and the picture leave. */
+  --row-height: clamp(1.75rem, (100dvh - 20rem) / var(--rows), 2.9rem);
+  display: grid;
+  grid-template-columns: minmax(0, 1fr) 25rem;
+  gap: 1.25rem;
+  align-items: start;
+}
+
+.board {
+  overflow: hidden;
+  border: 1px solid var(--rule);
+  border-radius: calc(var(--radius) * 1.5);
+  background: var(--card);
+  box-shadow: 0 8px 30px -14px rgb(60 35 10 / 0.35);
+}
+
+.desk { display: grid; gap: 0.6rem }
+.tools { display: flex; align-items: center; gap: 0.25rem }
+
+/* It has room for three lines, so that the remarks stay still as it changes. */
+.message {
+  min-height: 5.1rem;
+  margin: 0;
+  padding: 0.6rem 0.85rem;
+  border-radius: var(--radius);
+  background: var(--muted);
+  font-size: 0.93rem;
+  line-height: 1.38;
+  align-content: center;
+}
+
+.tone-worried { background: color-mix(in srgb, var(--false) 11%, var(--card)) }
+.tone-glad { background: color-mix(in srgb, var(--true) 14%, var(--card)) }
+
+@media (max-width: 56rem) {
+  .game { --row-height: 2rem; grid-template-columns: minmax(0, 1fr); gap: 0.6rem }
+}

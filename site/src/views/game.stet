@@ -1,0 +1,45 @@
+// One puzzle, with everything that's needed to play it.
+import icons { Icon }
+import ../puzzle { Puzzle }
+import ../session { Session }
+import ../sketch { Sketch }
+import ../status { status_of }
+import ./grid { Grid }
+import ./party { Party, Prose }
+
+pub view Game(puzzle: Puzzle) {
+  var session = Session(puzzle)
+  live sketch = Sketch.of(@session.marks)
+  live status = status_of(@session)
+
+  <main class="game" style.--rows={@sketch.trail.last_minute + 1}>
+    <section class="board" aria-label="The walkway">
+      <Grid session={edit @session} sketch={@sketch}/>
+    </section>
+    <div class="desk">
+      <p class="message tone-{@status.tone.name}" role="status"><Prose text={@status.text}/></p>
+      <Tools session={edit @session}/>
+      <Party session={edit @session} sketch={@sketch}/>
+    </div>
+  </main>
+}
+
+view Tools(edit session: Session) {
+  <div class="tools">
+    <button class="ghost" disabled={not @session.can_undo()} on.click={@session.undo()}>
+      <Icon name={icons.undo_2}/>"Undo"
+    </button>
+    <button
+      class="ghost icon"
+      aria-label="Redo"
+      title="Redo"
+      disabled={not @session.can_redo()}
+      on.click={@session.redo()}
+    >
+      <Icon name={icons.redo_2}/>
+    </button>
+    <button class="ghost" disabled={@session.marks.all.is_empty()} on.click={@session.start_over()}>
+      "Start over"
+    </button>
+  </div>
+}

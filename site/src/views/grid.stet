@@ -1,0 +1,153 @@
+// The grid of places against minutes, where the player puts the hats.
+import ../marks { Mark }
+import ../session { Cell, Session }
+import ../sketch { Fault, Sketch }
+import ../trail { Trail }
+import ../wording { clock, name, ornament_at, place_name }
+import ./art { HatIcon, OrnamentIcon }
+
+pub view Grid(edit session: Session, sketch: Sketch) {
+  live trail = sketch.trail
+  live faults = sketch.faults()
+
+  fn press(key: KeyEvent) {
+    if key.ctrl or key.meta or key.alt { return }
+    match key.key {
+      "ArrowUp" => @session.move_cursor(-1, 0)
+      "ArrowDown" => @session.move_cursor(1, 0)
+      "ArrowLeft" => @session.move_cursor(0, -1)
+      "ArrowRight" => @session.move_cursor(0, 1)
+      " " | "Enter" => @session.toggle(copy @session.cursor)
+      else => return
+    }
+
+    key.prevent_default()
+  }
+
+  <div
+    id="grid"
+    class="grid hat-{@trail.hikers[@session.hiker].hat.name}"
+    class.solved={@session.is_solved()}
+    role="grid"
+    aria-label="Places against minutes"
+    tabindex="0"
+    aria-activedescendant="cell-{@session.cursor.minute}-{@session.cursor.place}"
+    on.keydown={press(event)}
+  >
+    <Headings trail={@trail}/>
+    <div class="minutes" role="rowgroup">
+      <Tracks sketch={sketch} chosen={@session.hiker}/>
+      for minute in @trail.minutes() {
+        <div class="minute" role="row">
+          <div class="time" role="rowheader">{clock(minute)}</div>
+          for place in @trail.places() {
+            cell = Cell { minute, place }
+            <Square
+              cell={cell}
+              session={@session}
+              sketch={sketch}
+              is_faulty={@faults.any(fault => is_part_of(cell, fault))}
+              on.click={@session.toggle(cell)}
+            />
+          }
+        </div>
+      }
+    </div>
+  </div>
+}
+
+fn is_part_of(cell: Cell, fault: Fault) -> Bool {
+  cell.minute == fault.one.minute and [fault.one.place, fault.other.place].has(cell.place)
+}
+
+view Headings(trail: Trail) {
+  <div class="headings" role="row">
+    <div class="time" role="columnheader"><span class="sr-only">"Time"</span></div>
+    for place in trail.places() {
+      <div
+        role="columnheader"
+        aria-label={place_name(trail, place)}
+        class.niche={trail.has_niche(place)}
+      >
+        if ornament_at(trail, place) is some(ornament) {
+          <OrnamentIcon ornament={ornament}/>
+          <span class="wide-only">{ornament.name}</span>
+        } else if trail.is_plank(place) {
+          "{place}"
+        } else if place == 0 {
+          "west"
+        } else {
+          "east"
+        }
+      </div>
+    }
+  </div>
+}
+
+fn hikers_in(cell: Cell, sketch: Sketch) -> List<Int> {
+  sketch.trail.everyone().filter(hiker => sketch.place(hiker, cell.minute) == cell.place)
+}
+
+fn is_aside(sketch: Sketch, hiker: Int, minute: Int) -> Bool {
+  sketch.move(hiker, minute)?.is_in_niche(sketch.trail) else false
+}
+
+fn describe(cell: Cell, sketch: Sketch) -> Text {
+  label = "{clock(cell.minute)}, {place_name(sketch.trail, cell.place)}"
+  present = hikers_in(cell, sketch).map(hiker => {
+    name(sketch.trail, hiker)
+      + if is_aside(sketch, hiker, cell.minute) { " standing aside" } else { "" }
+  })
+
+  if present.is_empty() { label } else { "{label}: {present.join(", ")}" }
+}
+
+view Square(cell: Cell, session: Session, sketch: Sketch, is_faulty: Bool, ...div) {
+  <div
+    id="cell-{cell.minute}-{cell.place}"
+    class="square"
+    class.ground={not sketch.trail.is_plank(cell.place)}
+    class.niche={sketch.trail.has_niche(cell.place)}
+    class.open={sketch.is_at(session.hiker, cell.minute, cell.place) == :maybe}
+    class.cursor={cell == session.cursor}
+    class.faulty={is_faulty}
+    role="gridcell"
+    aria-label={describe(cell, sketch)}
+    ...
+  >
+    for hiker in hikers_in(cell, sketch) {
+      <span
+        class="token"
+        class.marked={session.marks.all.has(Mark { hiker, minute: cell.minute, place: cell.place })}
+        class.aside={is_aside(sketch, hiker, cell.minute)}
+      >
+        <HatIcon hat={sketch.trail.hikers[hiker].hat}/>
+      </span>
+    }
+  </div>
+}
+
+// A line through each hiker's known places, in which a cell is ten units square.
+fn track(sketch: Sketch, hiker: Int) -> Text {
+  var path = ""
+  for minute in 1..=sketch.trail.last_minute {
+    step = sketch.move(hiker, minute) else continue
+    from = step.from else continue
+    path.add("M{from * 10 + 5} {minute * 10 - 5}L{step.to * 10 + 5} {minute * 10 + 5}")
+  }
+
+  path
+}
+
+view Tracks(sketch: Sketch, chosen: Int) {
+  <svg
+    class="tracks"
+    viewBox="0 0 {(sketch.trail.planks + 2) * 10} {(sketch.trail.last_minute + 1) * 10}"
+    preserveAspectRatio="none"
+    aria-hidden="true"
+  >
+    for hiker, who in sketch.trail.hikers key hiker {
+      <path class="hat-{who.hat.name}" class.chosen={hiker == chosen} d={track(sketch, hiker)}/>
+    }
+  </svg>
+}

@@ -1,0 +1,74 @@
+// The hikers, and what each of them said.
+import icons { Icon }
+import ../remark { Remark }
+import ../session { Session }
+import ../sketch { Sketch }
+import ../trail { Hat }
+import ../wording { name, say }
+import ./art { HatIcon }
+
+pub view Party(edit session: Session, sketch: Sketch) {
+  <section class="party" aria-label="What the hikers said">
+    for hiker, who in sketch.trail.hikers key hiker {
+      <article class="hiker hat-{who.hat.name}" class.chosen={hiker == @session.hiker}>
+        <button
+          class="plain choose"
+          aria-label={who.hat.label}
+          aria-pressed={hiker == @session.hiker}
+          on.click={@session.choose(hiker)}
+        >
+          <span class="portrait"><HatIcon hat={who.hat}/></span>
+          <strong>{who.hat.label}</strong>
+          <small>
+            if who.heading == :east { "east →" } else { "← west" }
+          </small>
+        </button>
+        <ul>
+          for at, remark in @session.puzzle.remarks key at {
+            if remark.speaker == hiker { <Quote remark={remark} sketch={sketch}/> }
+          }
+        </ul>
+        if @session.marks.all.any(mark => mark.hiker == hiker) and not @session.is_solved() {
+          <button
+            class="ghost icon small clear"
+            aria-label="Rub out {who.hat.label}"
+            title="Rub out {who.hat.label}"
+            on.click={@session.clear_hiker(hiker)}
+          >
+            <Icon name={icons.eraser}/>
+          </button>
+        }
+      </article>
+    }
+  </section>
+}
+
+view Quote(remark: Remark, sketch: Sketch) {
+  live verdict = remark.verdict(sketch)
+
+  <li class="remark verdict-{@verdict.name}">
+    match @verdict {
+      :yes => <span role="img" aria-label="True in the grid"><Icon name={icons.check}/></span>
+      :no => <span role="img" aria-label="False in the grid"><Icon name={icons.x}/></span>
+      :maybe => <span class="undecided"></span>
+    }
+    <q><Prose text={say(sketch.trail, remark)}/></q>
+  </li>
+}
+
+fn hat_in(word: Str) -> Hat? {
+  Hat.all.first_where(hat => word.lower_ascii().starts_with(hat.name))
+}
+
+// Text in which each hat's name has its color.
+pub view Prose(text: Str) {
+  for at, word in text.split(' ').list() key at {
+    if at > 0 { " " }
+    if hat_in(word) is some(hat) {
+      <b class="hat-name hat-{hat.name}">{word[..hat.name.size]}</b>
+      {word[hat.name.size..]}
+    } else {
+      {word}
+    }
+  }
+}
