@@ -98,3 +98,20 @@ test "the arrow keys stay in the grid, and the space bar marks" {
   expect tab.attribute(css("#grid"), "aria-activedescendant") == "cell-2-2"
   expect row_of(tab, "red") == "012......7"
 }
+
+test "the picture shows the minute under the pointer, with each hiker over their column" {
+  tab = open_game()
+  expect tab.count(css(".figure")) == 3
+  put(tab, "Red", [(3, 3), (5, 3)])
+  tab.hover(square(2, 0))
+  expect tab.texts(css(".clock text")) == ["9:02"] and tab.count(css(".figure")) == 1
+
+  expect tab.count(css(".somewhere")) == 2
+
+  // The columns are 92 wide and start at 64, so plank 2 is at 294 and the fern niche at 386.
+  expect tab.attribute(css(".figure.hat-red"), "transform") == "translate(294 140) scale(1 1)"
+  expect tab.attribute(css(".somewhere.hat-blue > path"), "d") == "M754 0 H570"
+  tab.hover(square(4, 0))
+  expect tab.attribute(css(".figure.mood-hiding"), "transform")
+    == "translate(386 110) scale(0.88 0.88)"
+}

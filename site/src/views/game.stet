@@ -1,5 +1,6 @@
 // One puzzle, with everything that's needed to play it.
 import icons { Icon }
+import ./scene { Scene }
 import ../puzzle { Puzzle }
 import ../session { Session }
 import ../sketch { Sketch }
@@ -14,6 +15,7 @@ pub view Game(puzzle: Puzzle) {
 
   <main class="game" style.--rows={@sketch.trail.last_minute + 1}>
     <section class="board" aria-label="The walkway">
+      <Scene sketch={@sketch} time={F64(@session.cursor.minute)}/>
       <Grid session={edit @session} sketch={@sketch}/>
     </section>
     <div class="desk">

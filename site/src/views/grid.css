@@ -19,6 +19,7 @@
   color: var(--muted-foreground);
 }
 
+.now .time { color: var(--foreground); font-weight: 700; background: var(--muted) }
 .headings { height: 1.9rem; font-weight: 600 }
 .headings .niche { background: var(--niche); color: var(--foreground) }
 

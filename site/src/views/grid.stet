@@ -38,7 +38,7 @@ pub view Grid(edit session: Session, sketch: Sketch) {
     <div class="minutes" role="rowgroup">
       <Tracks sketch={sketch} chosen={@session.hiker}/>
       for minute in @trail.minutes() {
-        <div class="minute" role="row">
+        <div class="minute" class.now={minute == @session.cursor.minute} role="row">
           <div class="time" role="rowheader">{clock(minute)}</div>
           for place in @trail.places() {
             cell = Cell { minute, place }
@@ -47,6 +47,7 @@ pub view Grid(edit session: Session, sketch: Sketch) {
               session={@session}
               sketch={sketch}
               is_faulty={@faults.any(fault => is_part_of(cell, fault))}
+              on.pointerenter={@session.point_at(cell)}
               on.click={@session.toggle(cell)}
             />
           }
