@@ -15,6 +15,14 @@ pub fn put(tab: BrowserTab, hat: Str, cells: [(Int, Int)]) {
   for (minute, place) in cells { tab.click(square(minute, place)) }
 }
 
+// Presses on the first cell and moves through the rest, without letting go.
+pub fn drag_through(tab: BrowserTab, cells: [(Int, Int)]) {
+  for at, (minute, place) in cells {
+    tab.hover(css("#cell-{minute}-{place} .middle"))
+    if at == 0 { tab.pointer_down() }
+  }
+}
+
 pub fn solve(tab: BrowserTab) {
   put(tab, "Red", [(3, 3), (5, 3)])
   put(tab, "Blue", [(1, 7), (5, 3), (6, 3)])

@@ -4,6 +4,7 @@ import ./crossing { Crossing }
 import ./marks { Mark, Marks }
 import ./puzzle { Puzzle }
 import ./sketch { Sketch }
+import ./stroke { Stroke }
 import ./trail { Trail }
 import ./wording { name, where_and_when }
 
@@ -19,6 +20,7 @@ pub type Session {
   // Why the last thing that the player did had no effect, or had more than they'd expect.
   pub readonly notice: Text? = none,
   history: undo.History<Marks>,
+  stroke: Stroke? = none,
 }
 
 pub fn Session.new(puzzle: Puzzle, marks: [Mark] = []) -> Session {
@@ -41,9 +43,11 @@ pub fn Session.solution(self) -> Crossing? {
   }
 }
 
-pub fn Session.is_solved(self) -> Bool { @solution() is not none }
+// A drag that passes through the answer hasn't solved anything until it's let go there.
+pub fn Session.is_solved(self) -> Bool { @stroke is none and @solution() is not none }
 
 pub fn Session.choose(edit self, hiker: Int) {
+  @cancel_stroke()
   @hiker = hiker
   @notice = none
 }
@@ -70,6 +74,7 @@ fn Session.commit(edit self, marks: Marks) {
 
 // Puts the chosen hat in a cell, or takes it out. A solved grid is left alone.
 pub fn Session.toggle(edit self, cell: Cell) {
+  @cancel_stroke()
   @cursor = cell
   if @is_solved() { return }
   mark = @mark_at(cell)
@@ -114,22 +119,54 @@ fn Session.rub_out(edit self, mark: Mark) {
   }
 }
 
+pub fn Session.begin_stroke(edit self, cell: Cell) {
+  @cancel_stroke()
+  mark = @mark_at(cell)
+  if mark.is_within_reach(@trail()) and not @is_solved() { @stroke = Stroke(@marks, mark) }
+}
+
+pub fn Session.extend_stroke(edit self, cell: Cell) {
+  var stroke = @stroke.take() else return
+  stroke.reach(@mark_at(cell))
+  @marks = stroke.marks()
+  @stroke = stroke
+}
+
+// Keeps the whole drag as one step for Undo. Returns false if it was only a click.
+pub fn Session.end_stroke(edit self) -> ignorable Bool {
+  stroke = @stroke.take() else return false
+  if not stroke.has_moved() { return false }
+  @marks = stroke.before
+  @commit(stroke.marks())
+  true
+}
+
+pub fn Session.cancel_stroke(edit self) {
+  if @stroke.take() is some(stroke) { @marks = stroke.before }
+}
+
 pub fn Session.clear_hiker(edit self, hiker: Int) {
+  @cancel_stroke()
   @commit(Marks.of(@trail(), @marks.all.filter(mark => mark.hiker != hiker)))
 }
 
-pub fn Session.start_over(edit self) { @commit(Marks(@trail())) }
+pub fn Session.start_over(edit self) {
+  @cancel_stroke()
+  @commit(Marks(@trail()))
+}
 
 pub fn Session.can_undo(self) -> Bool { @history.can_undo() }
 
 pub fn Session.can_redo(self) -> Bool { @history.can_redo() }
 
 pub fn Session.undo(edit self) {
+  @cancel_stroke()
   @notice = none
   @history.undo(edit @marks)
 }
 
 pub fn Session.redo(edit self) {
+  @cancel_stroke()
   @notice = none
   @history.redo(edit @marks)
 }

@@ -33,6 +33,7 @@
   cursor: pointer;
 }
 
+.middle { position: absolute; inset: 14% 18%; border-radius: 45% }
 .square.ground { background: var(--ground) }
 .square.niche { background: var(--niche) }
 

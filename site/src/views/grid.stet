@@ -7,8 +7,25 @@ import ../wording { clock, name, ornament_at, place_name }
 import ./art { HatIcon, OrnamentIcon }
 
 pub view Grid(edit session: Session, sketch: Sketch) {
+  // A drag that comes back to its first cell ends in a click, which shouldn't count as one.
+  var was_dragged = false
   live trail = sketch.trail
   live faults = sketch.faults()
+
+  // A drag may be let go outside the grid.
+  task finish_drag {
+    loop {
+      await Window.wait_for(["mouseup"])
+      @session.end_stroke()
+    }
+  }
+
+  task abandon_drag {
+    loop {
+      await Window.wait_for(["pointercancel", "blur"])
+      @session.cancel_stroke()
+    }
+  }
 
   fn press(key: KeyEvent) {
     if key.ctrl or key.meta or key.alt { return }
@@ -18,6 +35,7 @@ pub view Grid(edit session: Session, sketch: Sketch) {
       "ArrowLeft" => @session.move_cursor(0, -1)
       "ArrowRight" => @session.move_cursor(0, 1)
       " " | "Enter" => @session.toggle(copy @session.cursor)
+      "Escape" => @session.cancel_stroke()
       else => return
     }
 
@@ -48,7 +66,12 @@ pub view Grid(edit session: Session, sketch: Sketch) {
               sketch={sketch}
               is_faulty={@faults.any(fault => is_part_of(cell, fault))}
               on.pointerenter={@session.point_at(cell)}
-              on.click={@session.toggle(cell)}
+              on.pointerdown={
+                if event.button == 0 and not event.touch { @session.begin_stroke(cell) }
+              }
+              on.cross={@session.extend_stroke(cell)}
+              on.pointerup={@was_dragged = @session.end_stroke()}
+              on.click={if not @was_dragged { @session.toggle(cell) }}
             />
           }
         </div>
@@ -103,7 +126,7 @@ fn describe(cell: Cell, sketch: Sketch) -> Text {
   if present.is_empty() { label } else { "{label}: {present.join(", ")}" }
 }
 
-view Square(cell: Cell, session: Session, sketch: Sketch, is_faulty: Bool, ...div) {
+view Square(cell: Cell, session: Session, sketch: Sketch, is_faulty: Bool, on.cross, ...div) {
   <div
     id="cell-{cell.minute}-{cell.place}"
     class="square"
@@ -116,6 +139,8 @@ view Square(cell: Cell, session: Session, sketch: Sketch, is_faulty: Bool, ...di
     aria-label={describe(cell, sketch)}
     ...
   >
+    // A diagonal drag clips the corners of other cells, so only the middle of a cell counts.
+    <span class="middle" on.pointerenter={on.cross()}></span>
     for hiker in hikers_in(cell, sketch) {
       <span
         class="token"

@@ -1,0 +1,23 @@
+import ./samples { mark, red, sample_trail }
+
+fn drag(before: [Mark], cells: [(Int, Int)]) -> List<(Int, Int)> {
+  var stroke = Stroke(Marks.of(sample_trail, before), mark(red, cells[0].0, cells[0].1))
+  for (minute, place) in cells[1..] { stroke.reach(mark(red, minute, place)) }
+  stroke.marks().all.map(drawn => (drawn.minute, drawn.place)).sorted()
+}
+
+test "a drag marks each cell on its way, downward or upward" {
+  expect drag([], [(1, 1), (2, 2), (3, 2)]) == [(1, 1), (2, 2), (3, 2)]
+  expect drag([], [(3, 2), (2, 2), (1, 1)]) == [(1, 1), (2, 2), (3, 2)]
+}
+
+test "a press that goes nowhere marks nothing" { expect drag([], [(2, 1), (2, 1), (2, 2)]) == [] }
+
+test "a drag can't go backward from where it began" {
+  expect drag([], [(2, 2), (3, 1), (4, 2)]) == [(2, 2), (4, 2)]
+}
+
+test "dragging back takes the path back, and restores what it had rubbed out" {
+  expect drag([mark(red, 4, 4)], [(1, 1), (2, 2), (3, 2)]) == [(1, 1), (2, 2), (3, 2)]
+  expect drag([mark(red, 4, 4)], [(1, 1), (2, 2), (3, 2), (2, 2)]) == [(1, 1), (2, 2), (4, 4)]
+}

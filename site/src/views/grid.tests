@@ -1,0 +1,50 @@
+import test_tabs { css }
+import ../playing { drag_through, open_game, row_of, square }
+
+with test_tabs
+
+test "a drag draws a route, and one Undo takes it all back" {
+  tab = open_game()
+  drag_through(tab, [(0, 0), (1, 1), (2, 1), (3, 2)])
+  tab.pointer_up()
+  tab.hover(css("#cell-4-3 .middle"))
+  expect row_of(tab, "red") == "0112.....7"
+  tab.click("Undo")
+  expect row_of(tab, "red") == "0........7" and tab.is_disabled("Undo")
+}
+
+test "a drag that's let go outside the grid is kept, and stops there" {
+  tab = open_game()
+  drag_through(tab, [(1, 1), (2, 2)])
+  tab.hover(css("h1"))
+  tab.pointer_up()
+  tab.hover(css("#cell-3-2 .middle"))
+  expect row_of(tab, "red") == "012......7"
+  expect not tab.is_disabled("Undo")
+}
+
+test "a drag that comes back to its start leaves one hat, which a click then removes" {
+  tab = open_game()
+  drag_through(tab, [(2, 1), (3, 2), (2, 1)])
+  tab.pointer_up()
+  expect row_of(tab, "red") == "0.1......7"
+  tab.click(square(2, 1))
+  expect row_of(tab, "red") == "0........7"
+}
+
+test "Escape abandons a drag" {
+  tab = open_game()
+  drag_through(tab, [(1, 1), (2, 2)])
+  tab.press("escape")
+  tab.pointer_up()
+  expect row_of(tab, "red") == "0........7" and tab.is_disabled("Undo")
+}
+
+test "a finger that scrolls the page leaves no mark, and a tap does" {
+  tab = open_game()
+  tab.finger_down(square(2, 1), 10.0, 10.0)
+  tab.cancel_touch()
+  expect row_of(tab, "red") == "0........7"
+  tab.tap(square(2, 1))
+  expect row_of(tab, "red") == "0.1......7"
+}
