@@ -13,6 +13,7 @@
   --ground: light-dark(#edf2df, #222f2b);
   --niche: light-dark(#f6e7cc, #37312f);
   --hollow: light-dark(#5b4030, #0c0b10);
+  --highlight: light-dark(#fdeea8, #4a4220);
   --true: light-dark(#2a7a45, #6fce8f);
   --false: light-dark(#b3261e, #ff9d94);
 }

@@ -17,15 +17,27 @@ pub type Insight =
 // `marks` are what the hint adds to the grid, and `remarks` are the ones that it rests on.
 pub data Hint { meeting: Meeting, insight: Insight, marks: List<Mark>, remarks: List<Remark> }
 
-// A wrong mark could settle a meeting that never happened, so it's pointed out in place of a hint.
-pub type Advice = hint(Hint) | mistake(Mark)
+// A wrong mark could settle a meeting that never happened, so it's pointed out in place of a hint,
+// along with the same hiker's other wrong marks.
+pub type Advice = hint(Hint) | mistake(List<Mark>)
+
+// The marks that the advice would add, or rub out.
+pub fn Advice.marks(self) -> List<Mark> {
+  match self {
+    :hint(hint) => hint.marks
+    :mistake(marks) => marks
+  }
+}
 
 // It's none only when the grid is finished.
 pub fn advise(puzzle: Puzzle, marks: Marks) -> Advice? {
   claim (result is some(:mistake(_))) == marks.all.any(mark => is_wrong(puzzle, mark))
 
   wrong = marks.all.filter(mark => is_wrong(puzzle, mark))
-  if wrong.min_by(mark => mark.minute) is some(mark) { return :mistake(mark) }
+  if wrong.min_by(mark => mark.minute) is some(first) {
+    return :mistake(wrong.filter(mark => mark.hiker == first.hiker).sorted_by(mark => mark.minute))
+  }
+
   :hint(try hint_for(Sketch.of(marks), puzzle.remarks))
 }
 

@@ -35,8 +35,8 @@ test "once the meetings are in, a hint fills the way on from one" {
 }
 
 test "the earliest wrong mark is pointed out in place of a hint" {
-  marks = [mark(yellow, 7, 0), mark(red, 1, 1), mark(blue, 2, 4)]
-  expect advice_for(marks) == :mistake(mark(blue, 2, 4))
+  marks = [mark(yellow, 7, 0), mark(blue, 4, 3), mark(red, 1, 1), mark(blue, 2, 4)]
+  expect advice_for(marks) == :mistake([mark(blue, 2, 4), mark(blue, 4, 3)])
 }
 
 test "from any right marks, the hints are true and lead to the answer" {

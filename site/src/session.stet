@@ -1,6 +1,7 @@
 // One player's go at one puzzle, and what each thing that they do changes.
 import extra/undo
 import ./crossing { Crossing }
+import ./hint { Advice, advise }
 import ./marks { Mark, Marks }
 import ./puzzle { Puzzle }
 import ./sketch { Sketch }
@@ -9,6 +10,9 @@ import ./trail { Trail }
 import ./wording { name, where_and_when }
 
 pub data Cell { minute: Int, place: Int }
+
+// Advice, and the marks that it was worked out from.
+pub data Help { advice: Advice, marks: Marks, is_revealed: Bool = false }
 
 pub type Session {
   pub readonly puzzle: Puzzle,
@@ -21,6 +25,7 @@ pub type Session {
   pub readonly notice: Text? = none,
   history: undo.History<Marks>,
   stroke: Stroke? = none,
+  asked: Help? = none,
 }
 
 pub fn Session.new(puzzle: Puzzle, marks: [Mark] = []) -> Session {
@@ -153,6 +158,37 @@ pub fn Session.clear_hiker(edit self, hiker: Int) {
 pub fn Session.start_over(edit self) {
   @cancel_stroke()
   @commit(Marks(@trail()))
+}
+
+// Advice goes stale as soon as the marks change, and then it isn't shown.
+pub fn Session.help(self) -> Help? {
+  claim if result is some(help) { help.marks == @marks }
+
+  if @asked is some(help) and help.marks == @marks { help } else { none }
+}
+
+// The first time gives a nudge, the second shows the reasoning, and the third writes it in.
+pub fn Session.ask_for_help(edit self) {
+  @cancel_stroke()
+  @notice = none
+  match @help() {
+    none => @asked = advise(@puzzle, @marks).map(advice => Help { advice, marks: @marks })
+    some(help) if not help.is_revealed => @asked = Help { ..help, is_revealed: true }
+    some(help) => @follow(help.advice)
+  }
+}
+
+fn Session.follow(edit self, advice: Advice) {
+  var marks = copy @marks
+  for mark in advice.marks() {
+    if advice is :mistake(_) { marks.remove(mark) } else { marks.add(mark) }
+  }
+
+  @commit(marks)
+  @asked = none
+  if advice.marks().last() is some(mark) {
+    @cursor = Cell { minute: mark.minute, place: mark.place }
+  }
 }
 
 pub fn Session.can_undo(self) -> Bool { @history.can_undo() }

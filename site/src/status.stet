@@ -1,9 +1,10 @@
 // The one thing that the player most needs to hear about their grid.
+import ./hint_wording { nudge, reasoning }
 import ./session { Session }
 import ./sketch { Sketch }
 import ./wording { describe_fault, name, say }
 
-pub type Tone = calm | worried | glad
+pub type Tone = calm | helpful | worried | glad
 
 pub data Status { tone: Tone, text: Text }
 
@@ -13,6 +14,12 @@ pub fn status_of(session: Session) -> Status {
   }
 
   if session.notice is some(text) { return Status { tone: :worried, text } }
+  if session.help() is some(help) {
+    trail = session.trail()
+    text = if help.is_revealed { reasoning(trail, help.advice) } else { nudge(trail, help.advice) }
+    return Status { tone: :helpful, text }
+  }
+
   if trouble(session) is some(text) { return Status { tone: :worried, text } }
   Status { tone: :calm, text: next_step(session) }
 }

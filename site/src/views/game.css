@@ -30,6 +30,9 @@
   align-content: center;
 }
 
+.hint { min-width: 7.6rem; margin-right: auto }
+
+.tone-helpful { background: var(--highlight) }
 .tone-worried { background: color-mix(in srgb, var(--false) 11%, var(--card)) }
 .tone-glad { background: color-mix(in srgb, var(--true) 14%, var(--card)) }
 

@@ -2,7 +2,7 @@
 import icons { Icon }
 import ./scene { Scene }
 import ../puzzle { Puzzle }
-import ../session { Session }
+import ../session { Help, Session }
 import ../sketch { Sketch }
 import ../status { status_of }
 import ./grid { Grid }
@@ -26,8 +26,24 @@ pub view Game(puzzle: Puzzle) {
   </main>
 }
 
+fn next_help(help: Help?) -> Str {
+  some(given) = help else return "Hint"
+  if not given.is_revealed {
+    "Show me"
+  } else if given.advice is :hint(_) {
+    "Mark it"
+  } else {
+    "Rub it out"
+  }
+}
+
 view Tools(edit session: Session) {
   <div class="tools">
+    if not @session.is_solved() {
+      <button class="primary hint" on.click={@session.ask_for_help()}>
+        <Icon name={icons.lightbulb}/>{next_help(@session.help())}
+      </button>
+    }
     <button class="ghost" disabled={not @session.can_undo()} on.click={@session.undo()}>
       <Icon name={icons.undo_2}/>"Undo"
     </button>

@@ -49,6 +49,7 @@
 }
 
 .square.faulty { background: color-mix(in srgb, var(--destructive) 22%, transparent); box-shadow: inset 0 0 0 2px var(--destructive) }
+.square.hinted { background: var(--highlight); box-shadow: inset 0 0 0 2px var(--primary) }
 .grid:focus-visible { outline: none }
 .grid:focus-visible .cursor { z-index: 3; outline: 3px solid var(--hat); outline-offset: -2px; border-radius: 6px }
 .solved .square { cursor: default }

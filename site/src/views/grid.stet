@@ -126,6 +126,12 @@ fn describe(cell: Cell, sketch: Sketch) -> Text {
   if present.is_empty() { label } else { "{label}: {present.join(", ")}" }
 }
 
+fn is_hinted(cell: Cell, session: Session) -> Bool {
+  help = session.help() else return false
+  help.is_revealed
+    and help.advice.marks().any(mark => Cell { minute: mark.minute, place: mark.place } == cell)
+}
+
 view Square(cell: Cell, session: Session, sketch: Sketch, is_faulty: Bool, on.cross, ...div) {
   <div
     id="cell-{cell.minute}-{cell.place}"
@@ -134,6 +140,7 @@ view Square(cell: Cell, session: Session, sketch: Sketch, is_faulty: Bool, on.cr
     class.niche={sketch.trail.has_niche(cell.place)}
     class.open={sketch.is_at(session.hiker, cell.minute, cell.place) == :maybe}
     class.cursor={cell == session.cursor}
+    class.hinted={is_hinted(cell, session)}
     class.faulty={is_faulty}
     role="gridcell"
     aria-label={describe(cell, sketch)}

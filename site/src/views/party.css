@@ -45,5 +45,6 @@ ul { margin: 0; padding: 0.35rem 0; list-style: none }
 .verdict-yes { color: var(--muted-foreground) }
 .verdict-yes > span { color: var(--true) }
 .verdict-no { color: var(--false); background: color-mix(in srgb, var(--false) 10%, transparent) }
+.cited { color: var(--foreground); background: var(--highlight) }
 
 .hat-name { color: var(--hat-text); font-weight: 700 }

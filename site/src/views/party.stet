@@ -8,6 +8,12 @@ import ../wording { name, say }
 import ./art { HatIcon }
 
 pub view Party(edit session: Session, sketch: Sketch) {
+  live cited: List<Remark> = if @session.help()?.advice is some(:hint(hint)) {
+    hint.remarks
+  } else {
+    []
+  }
+
   <section class="party" aria-label="What the hikers said">
     for hiker, who in sketch.trail.hikers key hiker {
       <article class="hiker hat-{who.hat.name}" class.chosen={hiker == @session.hiker}>
@@ -25,7 +31,9 @@ pub view Party(edit session: Session, sketch: Sketch) {
         </button>
         <ul>
           for at, remark in @session.puzzle.remarks key at {
-            if remark.speaker == hiker { <Quote remark={remark} sketch={sketch}/> }
+            if remark.speaker == hiker {
+              <Quote remark={remark} sketch={sketch} is_cited={@cited.has(remark)}/>
+            }
           }
         </ul>
         if @session.marks.all.any(mark => mark.hiker == hiker) and not @session.is_solved() {
@@ -43,10 +51,10 @@ pub view Party(edit session: Session, sketch: Sketch) {
   </section>
 }
 
-view Quote(remark: Remark, sketch: Sketch) {
+view Quote(remark: Remark, sketch: Sketch, is_cited: Bool) {
   live verdict = remark.verdict(sketch)
 
-  <li class="remark verdict-{@verdict.name}">
+  <li class="remark verdict-{@verdict.name}" class.cited={is_cited}>
     match @verdict {
       :yes => <span role="img" aria-label="True in the grid"><Icon name={icons.check}/></span>
       :no => <span role="img" aria-label="False in the grid"><Icon name={icons.x}/></span>

@@ -1,0 +1,54 @@
+import test_tabs { css }
+import ../playing { message, open_game, put, row_of }
+
+with test_tabs
+
+test "a hint nudges, then explains, and only then marks the meeting" {
+  tab = open_game()
+  tab.click("Hint")
+  expect message(tab)
+    == "The earliest meeting that you can settle now is between Red and Yellow. Use the highlighted remark."
+  expect tab.texts(css(".cited q")) == ["I met the blue hat second."]
+  expect tab.count(css(".hinted")) == 0
+  tab.click("Show me")
+  expect message(tab).ends_with("At 9:04, Red stood in the fern niche while Yellow edged past.")
+  expect tab.count(css(".hinted")) == 3 and tab.count(css("#cell-4-3.hinted")) == 1
+  expect row_of(tab, "red") == "0........7"
+  tab.click("Mark it")
+  expect row_of(tab, "red") == "01233....7" and row_of(tab, "yellow") == "76543....0"
+  expect tab.count(css(".cited, .hinted")) == 0
+  tab.click("Undo")
+  expect row_of(tab, "red") == "0........7" and tab.is_visible("Hint")
+}
+
+test "a hint goes when the marks change, and the next one builds on them" {
+  tab = open_game()
+  tab.click("Hint")
+  put(tab, "Red", [(3, 3), (4, 3)])
+  put(tab, "Yellow", [(4, 3)])
+  expect tab.count(css(".cited")) == 0
+  tab.click("Hint")
+  expect message(tab)
+    .starts_with("The earliest meeting that you can settle now is between Red and Blue.")
+}
+
+test "a wrong mark is pointed out, and the right ones are kept" {
+  tab = open_game()
+  put(tab, "Red", [(1, 1), (4, 2)])
+  tab.click("Hint")
+  expect message(tab) == "Your marks can't settle a meeting, because one of them is wrong."
+  tab.click("Show me")
+  expect message(tab) == "Red wasn't on plank 2 at 9:04."
+    and tab.count(css("#cell-4-2.hinted")) == 1
+  tab.click("Rub it out")
+  expect row_of(tab, "red") == "01.......7"
+}
+
+test "hints alone finish the puzzle" {
+  tab = open_game()
+  for _ in 0..30 {
+    if tab.count(css("button.hint")) == 1 { tab.click(css("button.hint")) }
+  }
+
+  expect row_of(tab, "blue") == "7765433210" and tab.count(css(".grid.solved")) == 1
+}
