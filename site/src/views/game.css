@@ -32,6 +32,10 @@
 
 .hint { min-width: 7.6rem; margin-right: auto }
 
+.playback { display: grid; grid-template-columns: 8.6rem 1fr; gap: 0.75rem; align-items: center; min-height: 2.7rem }
+.story { margin: 0; font: italic 0.95rem / 1.3 var(--font-heading) }
+.tone-glad:has(+ .playback) { min-height: 0 }
+
 .tone-helpful { background: var(--highlight) }
 .tone-worried { background: color-mix(in srgb, var(--false) 11%, var(--card)) }
 .tone-glad { background: color-mix(in srgb, var(--true) 14%, var(--card)) }

@@ -1,25 +1,78 @@
 // One puzzle, with everything that's needed to play it.
 import icons { Icon }
 import ./scene { Scene }
+import ../pose { minute_at }
 import ../puzzle { Puzzle }
-import ../session { Help, Session }
+import ../session { Cell, Help, Session }
 import ../sketch { Sketch }
 import ../status { status_of }
+import ../story { narrate }
 import ./grid { Grid }
 import ./party { Party, Prose }
+
+// How long a minute of the crossing lasts on the screen.
+const ms_a_minute = 1400.0
 
 pub view Game(puzzle: Puzzle) {
   var session = Session(puzzle)
   live sketch = Sketch.of(@session.marks)
   live status = status_of(@session)
+  live solution = if @session.is_solved() { @session.solution() } else { none }
+
+  // While the crossing plays back, this is how far it has got, in minutes.
+  var playhead: F64? = none
+  live time = @playhead else F64(@session.cursor.minute)
+  live minute = minute_at(@sketch.trail, @time)
+
+  fn watch() {
+    @playhead = 0.0
+    Window.scroll_into_view("scene")
+  }
+
+  fn stop_watching() {
+    @session.point_at(Cell { ..@session.cursor, minute: @minute })
+    @playhead = none
+  }
+
+  task watch_once_solved {
+    restart on @solution
+
+    @playhead = none
+    if @solution is not none and @session.can_undo() { watch() }
+  }
+
+  task play_back {
+    run while @playhead is not none
+
+    var last_frame = await Window.next_frame()
+    while @time < F64(@sketch.trail.last_minute) {
+      now = await Window.next_frame()
+
+      // A hidden tab gets no frames, so a long gap counts for little.
+      @playhead = @time + min(now - last_frame, 250.0) / ms_a_minute
+      last_frame = now
+    }
+
+    stop_watching()
+  }
 
   <main class="game" style.--rows={@sketch.trail.last_minute + 1}>
     <section class="board" aria-label="The walkway">
-      <Scene sketch={@sketch} time={F64(@session.cursor.minute)}/>
-      <Grid session={edit @session} sketch={@sketch}/>
+      <Scene sketch={@sketch} time={@time} solution={@solution}/>
+      <Grid session={edit @session} sketch={@sketch} now={@minute}/>
     </section>
     <div class="desk">
       <p class="message tone-{@status.tone.name}" role="status"><Prose text={@status.text}/></p>
+      if @solution is some(crossing) {
+        <div class="playback">
+          if @playhead is none {
+            <button on.click={watch()}><Icon name={icons.play}/>"Watch again"</button>
+          } else {
+            <button on.click={stop_watching()}><Icon name={icons.square}/>"Stop"</button>
+          }
+          <p class="story"><Prose text={narrate(crossing, @minute)}/></p>
+        </div>
+      }
       <Tools session={edit @session}/>
       <Party session={edit @session} sketch={@sketch}/>
     </div>

@@ -1,5 +1,5 @@
-import test_tabs { css }
-import ../playing { message, open_game, put, row_of }
+import test_tabs { css, wait }
+import ../playing { message, open_game, put, row_of, solve, square }
 
 with test_tabs
 
@@ -51,4 +51,34 @@ test "hints alone finish the puzzle" {
   }
 
   expect row_of(tab, "blue") == "7765433210" and tab.count(css(".grid.solved")) == 1
+}
+
+test "the finished grid plays back, and ends with everyone across" {
+  tab = open_game()
+  tab.set_frame_rate(10)
+  solve(tab)
+  wait(5s)
+  expect tab.texts(css(".clock text")) == ["9:04"] and tab.texts(css(".now .time")) == ["9:04"]
+  expect tab.texts(css(".story"))
+    == ["At 9:04, Red stood in the fern niche while Yellow edged past."]
+  expect tab.texts(css(".bubble")) == ["Careful!"] and tab.count(css(".hat-red.mood-hiding")) == 1
+  wait(9s)
+  expect tab.texts(css(".clock text")) == ["9:09"] and tab.count(css(".mood-resting")) == 3
+  expect tab.attribute(css(".figure.hat-red"), "transform") == "translate(754 140) scale(1 1)"
+  tab.click("Watch again")
+  wait(1s)
+  tab.click("Stop")
+  wait(5s)
+  expect tab.texts(css(".clock text")) == ["9:01"]
+}
+
+test "a solved grid can't be marked, and Undo stops the playback" {
+  tab = open_game()
+  tab.set_frame_rate(10)
+  solve(tab)
+  tab.click(square(2, 6))
+  expect row_of(tab, "yellow") == "7654321000" and tab.is_visible("Stop")
+  tab.click("Undo")
+  wait(5s)
+  expect not tab.is_visible("Stop") and tab.texts(css(".clock text")) == ["9:02"]
 }

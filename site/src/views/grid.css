@@ -20,6 +20,7 @@
 }
 
 .now .time { color: var(--foreground); font-weight: 700; background: var(--muted) }
+.solved .now .square { box-shadow: inset 0 0 0 99px color-mix(in srgb, var(--primary) 12%, transparent) }
 .headings { height: 1.9rem; font-weight: 600 }
 .headings .niche { background: var(--niche); color: var(--foreground) }
 

@@ -6,7 +6,7 @@ import ../trail { Trail }
 import ../wording { clock, name, ornament_at, place_name }
 import ./art { HatIcon, OrnamentIcon }
 
-pub view Grid(edit session: Session, sketch: Sketch) {
+pub view Grid(edit session: Session, sketch: Sketch, now: Int) {
   // A drag that comes back to its first cell ends in a click, which shouldn't count as one.
   var was_dragged = false
   live trail = sketch.trail
@@ -56,7 +56,7 @@ pub view Grid(edit session: Session, sketch: Sketch) {
     <div class="minutes" role="rowgroup">
       <Tracks sketch={sketch} chosen={@session.hiker}/>
       for minute in @trail.minutes() {
-        <div class="minute" class.now={minute == @session.cursor.minute} role="row">
+        <div class="minute" class.now={minute == now} role="row">
           <div class="time" role="rowheader">{clock(minute)}</div>
           for place in @trail.places() {
             cell = Cell { minute, place }

@@ -3,6 +3,9 @@
 .clock rect { fill: var(--card); opacity: 0.88 }
 .clock text { fill: var(--foreground); font: 700 17px var(--font-heading); text-anchor: middle }
 
+.bubble { fill: #fffdf7; filter: drop-shadow(0 1px 1px rgb(0 0 0 / 0.35)) }
+.bubble text { fill: #2b211c; font: italic 600 15px var(--font-heading); text-anchor: middle }
+
 .somewhere > path { stroke: var(--hat); stroke-width: 3.5; stroke-linecap: round; stroke-dasharray: 0.1 7 }
 
 .legs, .arm, .mouth { fill: none; stroke-linecap: round; stroke-linejoin: round }
@@ -23,9 +26,11 @@
   .mood-walking .body { animation: teeter 1.1s ease-in-out infinite alternate }
   .mood-hiding .body { animation: tremble 0.22s linear infinite alternate }
   .mood-frozen .body { animation: tremble 0.07s linear infinite alternate }
+  .bubble { animation: pop 0.25s ease-out }
   .sweat { animation: drip 0.9s ease-in infinite }
 }
 
+@keyframes pop { from { scale: 0.3; opacity: 0 } }
 @keyframes teeter { from { rotate: -2.5deg } to { rotate: 3.5deg } }
 @keyframes tremble { from { translate: -0.6px 0 } to { translate: 0.6px 0 } }
 @keyframes drip { to { translate: 2px 12px; opacity: 0 } }

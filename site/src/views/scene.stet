@@ -1,20 +1,34 @@
 // The picture over the grid, which shows the walkway at one moment.
+import ../crossing { Crossing }
 import ../pose { Pose, minute_at, poses }
 import ../sketch { Sketch }
+import ../story { exclamation }
 import ../trail { Hiker, Trail }
 import ../wording { clock }
 import ./art { HatShape }
 import ./cliff { Cliff }
 
-pub view Scene(sketch: Sketch, time: F64) {
+pub view Scene(sketch: Sketch, time: F64, solution: Crossing?) {
   live minute = minute_at(sketch.trail, time)
   live now = clock(@minute)
 
-  <svg class="scene" viewBox="0 0 {cliff.width} 200" role="img" aria-label="The walkway at {@now}">
+  <svg
+    id="scene"
+    class="scene"
+    viewBox="0 0 {cliff.width} 200"
+    role="img"
+    aria-label="The walkway at {@now}"
+  >
     <Cliff trail={sketch.trail}/>
     for pose in poses(sketch, time) key pose.hiker { <Figure trail={sketch.trail} pose={pose}/> }
     for hiker in sketch.trail.everyone() if sketch.place(hiker, @minute) is none {
       <Somewhere sketch={sketch} hiker={hiker} minute={@minute}/>
+    }
+    if solution is some(crossing) {
+      for pose in poses(sketch, time) key pose.hiker {
+        words = exclamation(crossing, pose.hiker, @minute) else continue
+        <Bubble key={@minute} trail={sketch.trail} pose={pose} words={words}/>
+      }
     }
     <g class="clock">
       <rect x="10" y="10" width="66" height="28" rx="14"/>
@@ -35,6 +49,19 @@ view Somewhere(sketch: Sketch, hiker: Int, minute: Int) {
   <g class="somewhere hat-{@hat.name}" transform="translate(0 {160 + hiker * 8})">
     <path d="M{@from} 0 H{@to}"/>
     <g transform="translate({@to} 3) scale(0.7)"><HatShape hat={@hat}/></g>
+  </g>
+}
+
+view Bubble(trail: Trail, pose: Pose, words: Str) {
+  live half = F64(words.char_count()) * 3.8 + 9.0
+  live x = min(cliff.x_of(trail, pose.x), cliff.width - @half - 2.0)
+
+  <g transform="translate({@x.round()} {(cliff.deck - 68.0 - pose.depth * 22.0).round()})">
+    <g class="bubble">
+      <rect x={-@half} y="-28" width={@half * 2.0} height="23" rx="11"/>
+      <path d="M-5 -6 L0 1 L5 -6 Z"/>
+      <text y="-11.5">{words}</text>
+    </g>
   </g>
 }
 
