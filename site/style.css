@@ -29,10 +29,8 @@ html, body { background: var(--paper) }
 
 .page { max-width: 75rem; margin-inline: auto; padding: 0 1.25rem 1rem }
 
-.masthead { display: flex; flex-wrap: wrap; align-items: center; gap: 0.4rem 1rem; padding-block: 0.7rem }
-.masthead h1 { margin: 0 auto 0 0; font-size: 1.6rem; letter-spacing: -0.01em }
+.making { display: grid; place-content: center; height: 70dvh; color: var(--muted-foreground); font: italic 1.2rem var(--font-heading) }
 
 @media (max-width: 40rem) {
   .page { padding-inline: 0.5rem }
-  .masthead h1 { font-size: 1.25rem }
 }

@@ -1,7 +1,9 @@
 // What the player has written in the grid.
+import json { Json }
 import ./trail { Trail }
 
 pub data Mark { hiker: Int, minute: Int, place: Int }
+pub Mark is Json
 
 // Whether the hiker has time to get to the mark, and then to get across.
 pub fn Mark.is_within_reach(self, trail: Trail) -> Bool {

@@ -4,9 +4,18 @@
 //   Red      0 1 2 3 3 3 4 5 6 7      Red stands aside for Yellow, and then for Blue.
 //   Blue     7 7 6 5 4 3 3 2 1 0      Blue takes over the niche as Red leaves it.
 //   Yellow   7 6 5 4 3 2 1 0 0 0
-import test_tabs { BrowserTab, css, open_tab }
+import test_tabs { BrowserTab, becomes_true, css, open_tab }
 
-pub fn open_game() -> BrowserTab { open_tab("/") }
+// Gives the worker time to make the puzzle.
+pub fn await_puzzle(tab: BrowserTab) {
+  expect becomes_true(20s, () => tab.count(css("#grid")) == 1)
+}
+
+pub fn open_game(address: Str = "/") -> BrowserTab {
+  tab = open_tab(address)
+  await_puzzle(tab)
+  tab
+}
 
 pub fn square(minute: Int, place: Int) -> Text { css("#cell-{minute}-{place}") }
 

@@ -1,7 +1,11 @@
 // One puzzle, with everything that's needed to play it.
 import icons { Icon }
+import storage
 import ./scene { Scene }
+import ../journal { address }
+import ../marks { Mark }
 import ../pose { minute_at }
+import ../progress { PuzzleId }
 import ../puzzle { Puzzle }
 import ../session { Cell, Help, Session }
 import ../sketch { Sketch }
@@ -13,8 +17,11 @@ import ./party { Party, Prose }
 // How long a minute of the crossing lasts on the screen.
 const ms_a_minute = 1400.0
 
-pub view Game(puzzle: Puzzle) {
-  var session = Session(puzzle)
+pub view Game(id: PuzzleId, puzzle: Puzzle) {
+  // Another tab's marks replace these, history and all, so that Undo can't erase its work.
+  live saved =
+    storage.slot("marks/{id.level.name}/{id.number}", List<Mark>(), on.outside_change: reload())
+  var session = Session(puzzle, marks: @saved.value)
   live sketch = Sketch.of(@session.marks)
   live status = status_of(@session)
   live solution = if @session.is_solved() { @session.solution() } else { none }
@@ -23,6 +30,14 @@ pub view Game(puzzle: Puzzle) {
   var playhead: F64? = none
   live time = @playhead else F64(@session.cursor.minute)
   live minute = minute_at(@sketch.trail, @time)
+
+  fn reload() { @session = Session(puzzle, marks: @saved.value) }
+
+  task save {
+    restart on @session.marks
+
+    if @session.marks.all != @saved.value { @saved.set(@session.marks.all) }
+  }
 
   fn watch() {
     @playhead = 0.0
@@ -34,11 +49,15 @@ pub view Game(puzzle: Puzzle) {
     @playhead = none
   }
 
-  task watch_once_solved {
+  task celebrate {
     restart on @solution
 
     @playhead = none
-    if @solution is not none and @session.can_undo() { watch() }
+    if @solution is none { return }
+    journal.note_solved(id)
+
+    // A grid that was already solved when it was opened waits to be asked.
+    if @session.can_undo() { watch() }
   }
 
   task play_back {
@@ -73,7 +92,7 @@ pub view Game(puzzle: Puzzle) {
           <p class="story"><Prose text={narrate(crossing, @minute)}/></p>
         </div>
       }
-      <Tools session={edit @session}/>
+      <Tools id={id} session={edit @session}/>
       <Party session={edit @session} sketch={@sketch}/>
     </div>
   </main>
@@ -90,9 +109,13 @@ fn next_help(help: Help?) -> Str {
   }
 }
 
-view Tools(edit session: Session) {
+view Tools(id: PuzzleId, edit session: Session) {
   <div class="tools">
-    if not @session.is_solved() {
+    if @session.is_solved() {
+      <a class="button primary onward" href={address(journal.progress.first_unsolved(id))}>
+        "Next puzzle"<Icon name={icons.arrow_right}/>
+      </a>
+    } else {
       <button class="primary hint" on.click={@session.ask_for_help()}>
         <Icon name={icons.lightbulb}/>{next_help(@session.help())}
       </button>

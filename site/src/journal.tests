@@ -1,0 +1,68 @@
+import test_tabs { css, wait }
+import ./playing { await_puzzle, open_game, put, row_of, solve }
+
+with test_tabs
+
+test "a link opens its own puzzle, and a broken link opens the latest" {
+  tab = open_game(address: "/?level=stroll&number=2")
+  expect tab.count(css(".minute")) == 11 and tab.is_visible("No. 2")
+  tab.visit(each("/", "/?level=alps", "/?level=stroll&number=0", "/?level=stroll&number=x"))
+  await_puzzle(tab)
+  expect tab.address() == "/?level=stroll&number=2"
+}
+
+test "each puzzle keeps its own marks, through a reload too" {
+  tab = open_game()
+  expect tab.is_disabled("Previous number")
+  put(tab, "Red", [(3, 3)])
+  tab.click("Next number")
+  await_puzzle(tab)
+  expect tab.is_visible("No. 2") and tab.count(css(".marked")) == 0 and tab.is_disabled("Undo")
+  tab.back()
+  tab.reload()
+  await_puzzle(tab)
+  expect row_of(tab, "red") == "0123.....7"
+}
+
+test "a solved puzzle is ticked, and its level then leads to the next" {
+  tab = open_game()
+  expect tab.count(css(".current .solved")) == 0
+  solve(tab)
+  expect tab.count(css(".current .solved")) == 1
+  expect tab.attribute("Next puzzle", "href") == "/?level=stroll&number=2"
+  tab.reload()
+  await_puzzle(tab)
+  expect tab.is_visible("Watch again")
+  tab.click("Scramble")
+  expect tab.address() == "/?level=scramble&number=1" and tab.count(css(".current .solved")) == 0
+  await_puzzle(tab)
+  expect tab.count(css(".hiker")) == 4
+  tab.click("Stroll")
+  expect tab.address() == "/?level=stroll&number=2"
+}
+
+test "two tabs share their marks, and Undo in one can't erase the other's" {
+  (first, second) = (open_game(), open_game())
+  put(first, "Red", [(3, 3)])
+  put(second, "Blue", [(2, 5)])
+  wait(1s)
+  for tab in [first, second] {
+    expect row_of(tab, "red") == "0123.....7" and row_of(tab, "blue") == "765......0"
+  }
+
+  expect first.is_disabled("Undo")
+}
+
+test "saved marks that make no sense are left out" {
+  tab = open_game()
+  marks = [
+    `{"hiker":9,"minute":1,"place":1}`,
+    `{"hiker":0,"minute":-5,"place":9007199254740991}`,
+    `{"hiker":0,"minute":3,"place":3}`,
+    `{"hiker":0,"minute":4,"place":2}`,
+  ]
+  tab.store(:local, "marks/stroll/1", "[{marks.join(",")}]")
+  tab.reload()
+  await_puzzle(tab)
+  expect row_of(tab, "red") == "0...234567"
+}
