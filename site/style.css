@@ -27,10 +27,10 @@
 
 html, body { background: var(--paper) }
 
-.page { max-width: 75rem; margin-inline: auto; padding: 0 1.25rem 1rem }
+body { max-width: 75rem; margin-inline: auto; padding: 0 1.25rem 1rem }
 
 .making { display: grid; place-content: center; height: 70dvh; color: var(--muted-foreground); font: italic 1.2rem var(--font-heading) }
 
 @media (max-width: 40rem) {
-  .page { padding-inline: 0.5rem }
+  body { padding-inline: 0.5rem }
 }

@@ -25,12 +25,10 @@ task follow_address {
 }
 
 view Page() {
-  <div class="page">
-    if @requested is some(id) {
-      <Masthead id={id}/>
-      <Maker key="{id.level.name} {id.number}" id={id}/>
-    }
-  </div>
+  if @requested is some(id) {
+    <Masthead id={id}/>
+    <Maker key="{id.level.name} {id.number}" id={id}/>
+  }
 }
 
 // The largest puzzles take a second or so to make, so a worker does that if there is one.

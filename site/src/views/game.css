@@ -7,6 +7,8 @@
   align-items: start;
 }
 
+.game:focus { outline: none }
+
 .board {
   overflow: hidden;
   border: 1px solid var(--rule);
@@ -16,6 +18,7 @@
 }
 
 .desk { display: grid; gap: 0.6rem }
+.primer { display: grid; gap: 0.4rem; justify-items: start; padding: 0.5rem 0.25rem }
 .tools { display: flex; align-items: center; gap: 0.25rem }
 
 /* It has room for three lines, so that the remarks stay still as it changes. */

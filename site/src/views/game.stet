@@ -1,7 +1,9 @@
 // One puzzle, with everything that's needed to play it.
 import icons { Icon }
 import storage
+import widgets/shortcuts
 import ./scene { Scene }
+import ../commands { Command, commands_for }
 import ../journal { address }
 import ../marks { Mark }
 import ../pose { minute_at }
@@ -12,6 +14,7 @@ import ../sketch { Sketch }
 import ../status { status_of }
 import ../story { narrate }
 import ./grid { Grid }
+import ./guide { HowToPlay, Rules }
 import ./party { Party, Prose }
 
 // How long a minute of the crossing lasts on the screen.
@@ -75,7 +78,27 @@ pub view Game(id: PuzzleId, puzzle: Puzzle) {
     stop_watching()
   }
 
-  <main class="game" style.--rows={@sketch.trail.last_minute + 1}>
+  var is_explaining = false
+  var listener = shortcuts.Listener()
+  live commands = commands_for(puzzle.answer.trail)
+
+  fn run(command: Command) {
+    match command {
+      :choose(hiker) => @session.choose(hiker)
+      :hint => @session.ask_for_help()
+      :undo => @session.undo()
+      :redo => @session.redo()
+      :explain => @is_explaining = true
+    }
+  }
+
+  <main
+    class="game"
+    tabindex="-1"
+    autofocus
+    style.--rows={@sketch.trail.last_minute + 1}
+    on.keydown={if @listener.press(event, @commands) is some(command) { run(command) }}
+  >
     <section class="board" aria-label="The walkway">
       <Scene sketch={@sketch} time={@time} solution={@solution}/>
       <Grid session={edit @session} sketch={@sketch} now={@minute}/>
@@ -94,7 +117,14 @@ pub view Game(id: PuzzleId, puzzle: Puzzle) {
       }
       <Tools id={id} session={edit @session}/>
       <Party session={edit @session} sketch={@sketch}/>
+      <section class="primer" aria-label="The rules">
+        <Rules/>
+        <button class="link" on.click={run(:explain)}>"How to play"</button>
+      </section>
     </div>
+    if @is_explaining {
+      <HowToPlay trail={@sketch.trail} on.close={@is_explaining = false}/>
+    }
   </main>
 }
 

@@ -1,5 +1,5 @@
 import test_tabs { css, wait }
-import ../playing { message, open_game, put, row_of, solve, square }
+import ../playing { await_puzzle, message, open_game, put, row_of, solve, square }
 
 with test_tabs
 
@@ -81,4 +81,35 @@ test "a solved grid can't be marked, and Undo stops the playback" {
   tab.click("Undo")
   wait(5s)
   expect not tab.is_visible("Stop") and tab.texts(css(".clock text")) == ["9:02"]
+}
+
+test "the shortcuts work before anything has the focus" {
+  tab = open_game()
+  tab.press("3")
+  expect tab.texts(css(".hiker.chosen strong")) == ["Yellow"]
+  tab.press("4")
+  expect tab.texts(css(".hiker.chosen strong")) == ["Yellow"]
+  for _ in 0..3 { tab.press("h") }
+  expect row_of(tab, "red") == "01233....7"
+  tab.press("ctrl+z")
+  expect row_of(tab, "red") == "0........7"
+  tab.press("ctrl+shift+z")
+  expect row_of(tab, "red") == "01233....7"
+}
+
+test "the guide opens and closes, and keeps the shortcuts from the grid behind it" {
+  tab = open_game()
+  tab.click("How to play")
+  expect tab.has_text(css("dialog"), "Nobody ever steps backward.")
+  tab.press("2")
+  tab.click("Back to the walkway")
+  expect tab.count(css("dialog")) == 0 and tab.texts(css(".hiker.chosen strong")) == ["Red"]
+}
+
+test "the shortcuts work straight after going to another puzzle" {
+  tab = open_game()
+  tab.click("Next number")
+  await_puzzle(tab)
+  tab.press("h")
+  expect tab.is_visible("Show me")
 }
