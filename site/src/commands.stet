@@ -1,13 +1,17 @@
 // The keyboard shortcuts, which both the game and its help are drawn from.
-import ./trail { Trail }
 import widgets/shortcuts
+import ./trail { Trail }
 
 pub type Command = choose(hiker: Int) | hint | undo | redo | explain
 
 pub fn commands_for(trail: Trail) -> List<shortcuts.Command<Command>> {
   var commands = List<shortcuts.Command<Command>>()
   for hiker, who in trail.hikers {
-    commands.push(shortcuts.Command { id: Command.choose(hiker), label: "Choose {who.hat.label}", keys: "{hiker + 1}" })
+    commands.push(shortcuts.Command {
+      id: Command.choose(hiker),
+      label: "Choose {who.hat.label}",
+      keys: "{hiker + 1}",
+    })
   }
 
   commands + [

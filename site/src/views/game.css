@@ -19,7 +19,6 @@
 
 .desk { display: grid; gap: 0.6rem }
 .primer { display: grid; gap: 0.4rem; justify-items: start; padding: 0.5rem 0.25rem }
-.tools { display: flex; align-items: center; gap: 0.25rem }
 
 /* It has room for three lines, so that the remarks stay still as it changes. */
 .message {
@@ -33,15 +32,9 @@
   align-content: center;
 }
 
-.hint, .onward { min-width: 7.6rem; margin-right: auto }
-
-.playback { display: grid; grid-template-columns: 8.6rem 1fr; gap: 0.75rem; align-items: center; min-height: 2.7rem }
-.story { margin: 0; font: italic 0.95rem / 1.3 var(--font-heading) }
-.tone-glad:has(+ .playback) { min-height: 0 }
-
 .tone-helpful { background: var(--highlight) }
 .tone-worried { background: color-mix(in srgb, var(--false) 11%, var(--card)) }
-.tone-glad { background: color-mix(in srgb, var(--true) 14%, var(--card)) }
+.tone-glad { min-height: 0; background: color-mix(in srgb, var(--true) 14%, var(--card)) }
 
 @media (max-width: 56rem) {
   .game { --row-height: 2rem; grid-template-columns: minmax(0, 1fr); gap: 0.6rem }

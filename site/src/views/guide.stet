@@ -1,23 +1,28 @@
 // The rules, and how to work the page.
+import widgets/dialog
+import widgets/shortcuts
 import ../commands { commands_for }
 import ../trail { Trail }
 import ./art { HatShape }
-import widgets/dialog
-import widgets/shortcuts
 
 pub view Rules() {
   <div class="rules">
     <ul>
-      <li>"Each minute, a hiker " <b>"steps forward or waits"</b> ". Nobody ever steps backward."</li>
       <li>
-        "A plank holds one person, and so does a niche. Whoever waits at a niche " <b>"stands in it"</b>
+        "Each minute, a hiker " <b>"steps forward or waits"</b> ". Nobody ever steps backward."
+      </li>
+      <li>
+        "A plank holds one person, and so does a niche. Whoever waits at a niche "
+        <b>"stands in it"</b>
         "."
       </li>
       <li>
         "Two hikers " <b>"pass only when one is in a niche"</b> ", and never at the two ends."
       </li>
       <li>
-        "In a remark, a " <b>"wait"</b> " is a minute spent still on the walkway, and only oncoming hikers "
+        "In a remark, a "
+        <b>"wait"</b>
+        " is a minute spent still on the walkway, and only oncoming hikers "
         <b>"meet"</b> "."
       </li>
     </ul>

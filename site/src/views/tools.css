@@ -1,0 +1,2 @@
+.tools { display: flex; align-items: center; gap: 0.25rem }
+.hint, .onward { min-width: 7.6rem; margin-right: auto }
