@@ -6,7 +6,7 @@ with test_tabs
 test "the first screen has the remarks, and everyone at the two ends" {
   tab = open_game()
   expect tab.texts(css(".hiker.hat-red q")) == ["I met the blue hat second.", "I waited twice."]
-  expect tab.count(css("q")) == 6
+  expect tab.count(css(".party q")) == 6
   expect tab.texts(css(".choose small")) == ["east →", "← west", "← west"]
   expect row_of(tab, "red") == "0........7"
   expect row_of(tab, "blue") == "7........0"

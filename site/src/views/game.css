@@ -7,10 +7,13 @@
   align-items: start;
 }
 
+/* The game takes the focus as it opens, which mustn't scroll the title away. */
+.game { scroll-margin-top: 100vh }
 .game:focus { outline: none }
 
 .board {
   overflow: hidden;
+  isolation: isolate;
   border: 1px solid var(--rule);
   border-radius: calc(var(--radius) * 1.5);
   background: var(--card);
@@ -37,5 +40,5 @@
 .tone-glad { min-height: 0; background: color-mix(in srgb, var(--true) 14%, var(--card)) }
 
 @media (max-width: 56rem) {
-  .game { --row-height: 2rem; grid-template-columns: minmax(0, 1fr); gap: 0.6rem }
+  .game { --row-height: clamp(1.8rem, (100dvh - 29rem) / var(--rows), 2.6rem); grid-template-columns: minmax(0, 1fr); gap: 0.6rem }
 }

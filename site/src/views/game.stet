@@ -12,7 +12,7 @@ import ../sketch { Sketch }
 import ../status { status_of }
 import ./grid { Grid }
 import ./guide { HowToPlay, Rules }
-import ./party { Party, Prose }
+import ./party { Dock, Party, Prose }
 import ./playback { Playback }
 import ./scene { Scene }
 import ./tools { Tools }
@@ -79,6 +79,7 @@ pub view Game(id: PuzzleId, puzzle: Puzzle) {
       <Scene sketch={@sketch} time={@time} solution={@solution}/>
       <Grid session={edit @session} sketch={@sketch} now={@minute}/>
     </section>
+    if @solution is none { <Dock session={edit @session} sketch={@sketch}/> }
     <div class="desk">
       <Tools id={id} session={edit @session}/>
       <p class="message tone-{@status.tone.name}" role="status"><Prose text={@status.text}/></p>

@@ -113,3 +113,16 @@ test "the shortcuts work straight after going to another puzzle" {
   tab.press("h")
   expect tab.is_visible("Show me")
 }
+
+test "on a phone, the chosen hiker's remarks stay in sight and nothing spills sideways" {
+  tab = open_game()
+  expect not tab.is_visible(css(".dock"))
+  tab.resize(360, 640)
+  expect tab.is_visible(css(".dock"))
+  tab.click("Choose Blue")
+  expect tab.texts(css(".dock q"))
+    == ["I waited once in the fern niche.", "I met the red hat at the fern niche."]
+  tab.click(square(2, 5))
+  expect row_of(tab, "blue") == "765......0"
+  expect not tab.overflows_horizontally(css("html"))
+}

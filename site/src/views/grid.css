@@ -97,4 +97,5 @@
 
 @media (max-width: 40rem) {
   .headings > div, .time { font-size: 0.68rem }
+  .token + .token { margin-left: -0.4rem }
 }

@@ -11,7 +11,7 @@ h1 { margin: 0 auto 0 0; font-size: 1.6rem; letter-spacing: -0.01em }
 .solved { color: var(--true) }
 
 @media (max-width: 40rem) {
-  .masthead { justify-content: space-between; gap: 0.1rem }
+  .masthead { justify-content: space-between; gap: 0.3rem 0.1rem }
   h1 { flex: 1 0 70%; font-size: 1.3rem }
   .levels a { padding-inline: 0.55rem; font-size: 0.82rem }
 }

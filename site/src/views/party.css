@@ -48,3 +48,23 @@ ul { margin: 0; padding: 0.35rem 0; list-style: none }
 .cited { color: var(--foreground); background: var(--highlight) }
 
 .hat-name { color: var(--hat-text); font-weight: 700 }
+
+.dock { display: none }
+
+@media (max-width: 56rem) {
+  .dock {
+    display: block;
+    position: sticky;
+    bottom: 0;
+    z-index: 5;
+    padding: 0.35rem 0.4rem 0;
+    border: 1px solid var(--rule);
+    border-radius: var(--radius);
+    background: var(--card);
+    box-shadow: 0 -4px 14px -8px rgb(0 0 0 / 0.3);
+  }
+
+  .hats { display: grid; grid-auto-flow: column; grid-auto-columns: 1fr; gap: 0.25rem }
+  .hats button { display: flex; align-items: center; justify-content: center; min-height: 2.6rem; border-radius: 8px; color: var(--muted-foreground) }
+  .hats [aria-pressed="true"] { background: color-mix(in srgb, var(--hat) 14%, transparent); box-shadow: inset 0 0 0 2px var(--hat) }
+}

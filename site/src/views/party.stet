@@ -4,16 +4,10 @@ import ../remark { Remark }
 import ../session { Session }
 import ../sketch { Sketch }
 import ../trail { Hat }
-import ../wording { name, say }
+import ../wording { say }
 import ./art { HatIcon }
 
 pub view Party(edit session: Session, sketch: Sketch) {
-  live cited: List<Remark> = if @session.help()?.advice is some(:hint(hint)) {
-    hint.remarks
-  } else {
-    []
-  }
-
   <section class="party" aria-label="What the hikers said">
     for hiker, who in sketch.trail.hikers key hiker {
       <article class="hiker hat-{who.hat.name}" class.chosen={hiker == @session.hiker}>
@@ -29,13 +23,7 @@ pub view Party(edit session: Session, sketch: Sketch) {
             if who.heading == :east { "east →" } else { "← west" }
           </small>
         </button>
-        <ul>
-          for at, remark in @session.puzzle.remarks key at {
-            if remark.speaker == hiker {
-              <Quote remark={remark} sketch={sketch} is_cited={@cited.has(remark)}/>
-            }
-          }
-        </ul>
+        <Quotes session={@session} sketch={sketch} hiker={hiker}/>
         if @session.marks.all.any(mark => mark.hiker == hiker) and not @session.is_solved() {
           <button
             class="ghost icon small clear"
@@ -49,6 +37,21 @@ pub view Party(edit session: Session, sketch: Sketch) {
       </article>
     }
   </section>
+}
+
+view Quotes(session: Session, sketch: Sketch, hiker: Int) {
+  live cited: List<Remark> = if session.help()?.advice is some(:hint(hint)) {
+    hint.remarks
+  } else {
+    []
+  }
+
+  <ul>
+    for at, remark in session.puzzle.remarks key at {
+      if remark.speaker != hiker { continue }
+      <Quote remark={remark} sketch={sketch} is_cited={@cited.has(remark)}/>
+    }
+  </ul>
 }
 
 view Quote(remark: Remark, sketch: Sketch, is_cited: Bool) {
@@ -79,4 +82,26 @@ pub view Prose(text: Str) {
       {word}
     }
   }
+}
+
+// On a phone the remarks are below the fold, so the hats and the chosen hiker's remarks stay in
+// sight at the bottom of the window.
+pub view Dock(edit session: Session, sketch: Sketch) {
+  <section class="dock" aria-label="The chosen hiker">
+    <div class="hats">
+      for hiker, who in sketch.trail.hikers key hiker {
+        <button
+          class="plain hat-{who.hat.name}"
+          aria-label="Choose {who.hat.label}"
+          aria-pressed={hiker == @session.hiker}
+          on.click={@session.choose(hiker)}
+        >
+          if who.heading == :west { "←" }
+          <span class="portrait"><HatIcon hat={who.hat}/></span>
+          if who.heading == :east { "→" }
+        </button>
+      }
+    </div>
+    <Quotes session={@session} sketch={sketch} hiker={@session.hiker}/>
+  </section>
 }
