@@ -61,10 +61,9 @@ test "two can't wait in one niche" {
 test "a remark that the marks rule out is crossed" {
   tab = open_game()
   put(tab, "Yellow", [(1, 6), (2, 6)])
-  expect tab.texts(css(".hat-yellow .verdict-no q"))
-    == ["Once I was on the planks, I never stopped."]
+  expect tab.texts(css(".hat-yellow .verdict-no q")) == ["Once I'd set off, I never waited."]
   expect message(tab)
-    == "Yellow said “Once I was on the planks, I never stopped.” These marks rule that out."
+    == "Yellow said “Once I'd set off, I never waited.” These marks rule that out."
 }
 
 test "a cell that's given or out of reach takes no mark" {

@@ -30,8 +30,8 @@ const gasps: List<Text> = ["Eep!", "So high…", "Gulp."]
 // What's in a hiker's speech bubble.
 pub fn exclamation(crossing: Crossing, hiker: Int, minute: Int) -> Text? {
   match try event_for(crossing, hiker, minute) {
-    :lets_by => courtesies[minute % courtesies.size]
-    :freezes => gasps[minute % gasps.size]
+    :lets_by => courtesies[(minute + hiker) % courtesies.size]
+    :freezes => gasps[(minute + hiker) % gasps.size]
     :arrives => "Phew!"
     :hides | :sets_off => none
   }

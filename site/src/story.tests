@@ -17,6 +17,6 @@ test "the sample's story is told minute by minute" {
 test "hikers speak when they make room, freeze or arrive" {
   crossing = sample_crossing()
   expect exclamation(crossing, red, 3) == "After you" and exclamation(crossing, blue, 3) is none
-  expect exclamation(crossing, yellow, 7) == "So high…"
+  expect exclamation(crossing, yellow, 7) == "Eep!"
   expect exclamation(crossing, blue, 5) == "Phew!" and exclamation(crossing, blue, 6) is none
 }

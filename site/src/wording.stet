@@ -60,13 +60,13 @@ table ordinal(rank: Int) -> Str {
 
 pub fn say(trail: Trail, remark: Remark) -> Text {
   match remark.fact {
-    :waited(0) => "Once I was on the planks, I never stopped."
+    :waited(0) => "Once I'd set off, I never waited."
     :waited(times) => "I waited {how_often(times)}."
     :set_off(minute) => "I stepped onto my first plank at {clock(minute)}."
     :arrived(minute) => "I reached solid ground at {clock(minute)}."
     :set_off_before(other) => "I set off before {hat(trail, other)}."
     :arrived_before(other) => "I was across before {hat(trail, other)}."
-    :froze(place) => "I looked down on plank {place}, and had to wait."
+    :froze(place) => "I looked down on plank {place}, and waited."
     :sheltered(place, times) => "I waited {how_often(times)} in {place_name(trail, place)}."
     :never_froze => "I never waited on a bare plank."
     :never_in_niche => "I never stood in a niche."

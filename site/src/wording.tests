@@ -4,13 +4,13 @@ import ./samples { blue, mark, red, sample_trail, yellow }
 fn said(fact: Fact) -> Text { say(sample_trail, Remark { speaker: red, fact }) }
 
 test "each kind of remark says what it means" {
-  expect said(:waited(0)) == "Once I was on the planks, I never stopped."
+  expect said(:waited(0)) == "Once I'd set off, I never waited."
   expect said(:waited(2)) == "I waited twice."
   expect said(:set_off(2)) == "I stepped onto my first plank at 9:02."
   expect said(:arrived(11)) == "I reached solid ground at 9:11."
   expect said(:set_off_before(blue)) == "I set off before the blue hat."
   expect said(:arrived_before(yellow)) == "I was across before the yellow hat."
-  expect said(:froze(4)) == "I looked down on plank 4, and had to wait."
+  expect said(:froze(4)) == "I looked down on plank 4, and waited."
   expect said(:sheltered(3, 1)) == "I waited once in the lantern niche."
   expect said(:never_froze) == "I never waited on a bare plank."
   expect said(:never_in_niche) == "I never stood in a niche."
