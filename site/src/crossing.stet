@@ -70,5 +70,8 @@ pub fn Crossing.place(self, hiker: Int, minute: Int) -> Int {
 }
 
 pub fn Crossing.is_in_niche(self, hiker: Int, minute: Int) -> Bool {
+  spec place = @place(hiker, minute)
+  claim result == (@trail.has_niche(place) and place == @place(hiker, max(minute - 1, 0)))
+
   move_at(@trail, @routes, hiker, minute).is_in_niche(@trail)
 }

@@ -32,6 +32,9 @@ pub fn Advice.marks(self) -> List<Mark> {
 // It's none only when the grid is finished.
 pub fn advise(puzzle: Puzzle, marks: Marks) -> Advice? {
   claim (result is some(:mistake(_))) == marks.all.any(mark => is_wrong(puzzle, mark))
+  claim if not marks.all.any(mark => is_wrong(puzzle, mark)) {
+    result == hint_for(Sketch.of(marks), puzzle.remarks).map(hint => Advice.hint(hint))
+  }
 
   wrong = marks.all.filter(mark => is_wrong(puzzle, mark))
   if wrong.min_by(mark => mark.minute) is some(first) {

@@ -1,5 +1,6 @@
 // What the brief says must always be true, proved of every Crossing. None of this runs.
-import ./crossing { Crossing }
+import ./crossing { Crossing, Move, clash }
+import ./trail { Trail }
 
 spec fn has_hiker(crossing: Crossing, hiker: Int) -> Bool { 0 <= hiker < crossing.routes.size }
 
@@ -65,4 +66,14 @@ pub proof fn passing_takes_a_niche(
     nobody_steps_backward(crossing, other, late, last)
     prove pass_at(crossing, one, other, next)
   }
+}
+
+// Rules that refused everything would keep the promises above, so this says what they must allow.
+pub proof fn a_proper_pass_is_allowed(trail: Trail, niche: Int, beside: Int, are_opposed: Bool) {
+  require trail.has_niche(niche) and beside != niche
+
+  spec aside = Move { from: niche, to: niche }
+  spec passer = Move { from: beside, to: niche }
+  claim clash(trail, aside, passer, are_opposed) is none
+  claim clash(trail, passer, aside, are_opposed) is none
 }

@@ -40,6 +40,10 @@ pub fn Session.trail(self) -> read Trail { @marks.trail }
 
 // The crossing in the grid, once it keeps every rule and bears out every remark.
 pub fn Session.solution(self) -> Crossing? {
+  claim if result is some(crossing) {
+    every remark in @puzzle.remarks { remark.verdict(Sketch.complete(crossing)) == :yes }
+  }
+
   sketch = Sketch.of(@marks)
   if @puzzle.remarks.all(remark => remark.verdict(sketch) == :yes) {
     sketch.crossing()
