@@ -114,3 +114,10 @@ test "the picture shows the minute under the pointer, with each hiker over their
   expect tab.attribute(css(".figure.mood-hiding"), "transform")
     == "translate(386 110) scale(0.88 0.88)"
 }
+
+test "clicking at random never breaks the page" {
+  set_time_limit(120s)
+  tab = open_game()
+  tab.set_frame_rate(4)
+  tab.run_random_steps(40)
+}

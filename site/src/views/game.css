@@ -1,6 +1,6 @@
 .game {
   /* The rows share whatever height the header and the picture leave. */
-  --row-height: clamp(1.75rem, (100dvh - 20rem) / var(--rows), 2.9rem);
+  --row-height: clamp(1.55rem, (100dvh - 18rem) / var(--rows), 2.9rem);
   display: grid;
   grid-template-columns: minmax(0, 1fr) 25rem;
   gap: 1.25rem;
