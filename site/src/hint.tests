@@ -24,6 +24,18 @@ test "the first hint is the first meeting, and rests on one remark" {
   expect hint.marks == [mark(red, 2, 2), mark(red, 3, 2), mark(blue, 2, 3), mark(blue, 3, 2)]
 }
 
+test "of two meetings that can be settled, the earlier is given" {
+  marks = [mark(yellow, 3, 3), mark(red, 4, 3)]
+  sketch = Sketch.of(Marks.of(sample_trail, marks))
+  expect settle(sketch, sample_remarks, red, yellow) == second_meeting
+  expect hint_after(marks).meeting == first_meeting
+}
+
+test "the reasoning is given from the side of the hiker who has the fewest ways" {
+  hint = hint_after([])
+  expect hint.insight == :how_they_met(blue, [first_meeting])
+}
+
 test "a meeting that's in the grid is passed over" {
   expect hint_after(first_meeting.marks(sample_trail)).meeting == second_meeting
 }

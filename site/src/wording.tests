@@ -1,3 +1,4 @@
+import ./crossing { Clash }
 import ./remark { Fact }
 import ./samples { blue, mark, red, sample_trail, yellow }
 
@@ -20,10 +21,20 @@ test "each kind of remark says what it means" {
   expect said(:stood_aside_for(blue)) == "I stood aside for the blue hat."
 }
 
+fn fault_at(place: Int, clash: Clash) -> Text {
+  fault = Fault { clash, one: mark(red, 5, place), other: mark(yellow, 5, place) }
+  describe_fault(sample_trail, fault)
+}
+
 test "a fault names who, where and when" {
-  fault = Fault { clash: :at_an_end, one: mark(red, 5, 5), other: mark(yellow, 5, 5) }
-  expect describe_fault(sample_trail, fault)
+  expect fault_at(5, :at_an_end)
     == "At 9:05, Red and Yellow meet at the east end. They can only pass at a niche."
+  expect fault_at(1, :no_room)
+    == "At 9:05, Red and Yellow are both on plank 1, which has room for one."
+  expect fault_at(2, :niche_full)
+    == "At 9:05, Red and Yellow both wait in the fern niche, which holds one person."
+  expect fault_at(3, :nobody_aside)
+    == "At 9:05, Red and Yellow reach the lantern niche together. One has to be there a minute earlier, to stand aside."
 }
 
 expect listed(["a"], "or") == "a"
