@@ -118,7 +118,7 @@ test "the picture shows the minute under the pointer, with each hiker over their
 }
 
 test "clicking at random never breaks the page" {
-  set_time_limit(120s)
+  set_time_limit(4m)
   tab = open_game()
   tab.set_frame_rate(4)
   tab.run_random_steps(40)

@@ -98,24 +98,29 @@ fn explain(sketch: Sketch, remarks: [Remark], meeting: Meeting) -> Insight {
 }
 
 // The earliest meeting that has a gap before it, or after it if it's the hiker's last, which the
-// marks can fill.
+// marks can fill. Of the marks that would help, it gives the one that fills the most.
 fn loose_end(sketch: Sketch, remarks: [Remark]) -> Hint? {
   meetings = all_drawn(sketch)
   for meeting in meetings {
     for hiker in [meeting.aside, meeting.passer] {
       is_last = meetings.last_where(other => other.involves(hiker)) == meeting
-      for minute in sketch.gaps(hiker) {
-        if minute > meeting.minute and not is_last { break }
-        mark = locate(sketch, remarks, hiker, minute) else continue
-        return Hint {
-          meeting,
-          insight: if minute < meeting.minute { :way_there(hiker) } else { :way_on(hiker) },
-          marks: [mark],
-          remarks: fewest(remarks, kept => locate(sketch, kept, hiker, minute) == mark),
-        }
+      gaps = sketch.gaps(hiker).filter(minute => minute < meeting.minute or is_last)
+      forced = gaps.filter_map(minute => locate(sketch, remarks, hiker, minute))
+      mark = forced.min_by(it => gaps_left_by(sketch, it)) else continue
+      return Hint {
+        meeting,
+        insight: if mark.minute < meeting.minute { :way_there(hiker) } else { :way_on(hiker) },
+        marks: [mark],
+        remarks: fewest(remarks, kept => locate(sketch, kept, hiker, mark.minute) == mark),
       }
     }
   }
 
   none
+}
+
+fn gaps_left_by(sketch: Sketch, mark: Mark) -> Int {
+  var supposed = copy sketch
+  supposed.pin(mark)
+  supposed.gaps(mark.hiker).size
 }

@@ -43,7 +43,7 @@ test "a meeting that's in the grid is passed over" {
 test "once the meetings are in, a hint fills the way on from one" {
   hint = hint_after(first_meeting.marks(sample_trail) + second_meeting.marks(sample_trail))
   expect hint.meeting == first_meeting and hint.insight == :way_on(blue)
-  expect hint.marks == [mark(blue, 4, 1)]
+  expect hint.marks == [mark(blue, 5, 0)]
 }
 
 test "the earliest wrong mark is pointed out in place of a hint" {

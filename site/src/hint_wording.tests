@@ -28,3 +28,17 @@ test "many ways to meet are counted" {
 
 expect reasoning(sample_trail, :mistake([mark(blue, 2, 4), mark(blue, 3, 4)]))
   == "Blue wasn't on plank 4 at 9:02. 1 later mark is wrong too."
+
+test "a hint about the way on from a meeting names the meeting, and then the place" {
+  hint = Hint {
+    meeting: way(3, 2, red),
+    insight: :way_on(blue),
+    marks: [mark(blue, 5, 0)],
+    remarks: [],
+  }
+
+  expect nudge(sample_trail, :hint(hint))
+    == "Every meeting is in. See how Blue went on from the one at 9:03. The rules are all that it takes."
+  expect reasoning(sample_trail, :hint(hint))
+    == "Blue can only have been at the west end at 9:05. From anywhere else, no route fits."
+}
