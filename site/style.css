@@ -9,7 +9,7 @@
   --paper: light-dark(#f6efe2, #171a22);
   --card: light-dark(#fffcf5, #212530);
   --muted: light-dark(#f1e8d8, #2a2f3c);
-  --secondary: light-dark(#f3e8d2, #343a4a);
+  --secondary: light-dark(#f3e8d2, #2a2f3c);
   --rule: light-dark(#e2d6bf, #373d4c);
   --ground: light-dark(#edf2df, #222f2b);
   --niche: light-dark(#f6e7cc, #37312f);
