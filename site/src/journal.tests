@@ -1,5 +1,10 @@
 import test_tabs { css, wait }
-import ./playing { await_puzzle, open_game, put, row_of, solve }
+import ./level { Level }
+import ./plain { walks_of }
+import ./playing { await_puzzle, message, open_game, put, row_of, solve }
+import ./progress { last_number }
+import ./puzzle { Puzzle }
+import ./wording { say }
 
 with test_tabs
 
@@ -65,4 +70,27 @@ test "saved marks that make no sense are left out" {
   tab.reload()
   await_puzzle(tab)
   expect row_of(tab, "red") == "0...234567"
+}
+
+// The page runs as JavaScript, and puzzle.tests pins the puzzles that native code makes.
+test "a link opens the published puzzle, and marks that were saved for it still solve it" {
+  set_time_limit(60s)
+  (level, word) = each((Level.stroll, "stroll"), (:scramble, "scramble"), (:vertigo, "vertigo"))
+  number = each(1, last_number)
+  puzzle = Puzzle(level, number)
+  trail = puzzle.answer.trail
+  tab = open_game(address: "/?level={word}&number={number}")
+  expect tab.texts(css(".choose strong")) == trail.hikers.map(hiker => copy hiker.hat.label)
+  expect tab.texts(css(".party q")) == puzzle.remarks.map(remark => say(trail, remark))
+
+  var marks = List<Text>()
+  for hiker, walk in walks_of(puzzle.answer) {
+    for minute, place in walk {
+      marks.push("\{\"hiker\":{hiker},\"minute\":{minute},\"place\":{place}}")
+    }
+  }
+
+  tab.store(:local, "marks/{word}/{number}", "[{marks.join(",")}]")
+  wait(1s)
+  expect message(tab) == "Everyone is across, and every remark is true."
 }
