@@ -1,8 +1,12 @@
 import random
+import ./level { Level }
+import ./marks { Marks }
 import ./plain { all_crossings, is_true, walks_of }
+import ./plain_reasoning { Walks }
+import ./puzzle { Puzzle }
 import ./remark { all_remarks }
 import ./samples {
-  blue, mark, red, sample_crossing, sample_remarks, sample_trail, sketch_of, yellow,
+  blue, mark, red, right_marks, sample_crossing, sample_remarks, sample_trail, sketch_of, yellow,
 }
 
 test "Blue never stopped, so Red must have stood aside at the first niche" {
@@ -42,4 +46,35 @@ test "whatever is deduced holds in every crossing that the remarks allow" {
       for minute, place in walk { expect sketch.is_at(hiker, minute, place) != :no }
     }
   }
+}
+
+test "just the meetings and places that the plain reasoning settles are settled" {
+  set_time_limit(120s)
+  (level, count) = each((Level.stroll, 80), (Level.scramble, 30), (Level.vertigo, 14))
+  var outcomes = Set<(Int, Int, Bool)>()
+  for number in 1..=count {
+    puzzle = Puzzle(level, number)
+    trail = puzzle.answer.trail
+    var rng = random.new(number)
+
+    // Hints also ask what can be settled without some of the remarks.
+    for remarks in [puzzle.remarks, puzzle.remarks.filter(_ => rng.chance(0.6))] {
+      marks = right_marks(puzzle.answer, 12, edit rng)
+      (sketch, walks) = (Sketch.of(Marks.of(trail, marks)), Walks(trail, marks))
+      for (one, other) in trail.opposed_pairs() {
+        settled = settle(sketch, remarks, one, other)
+        expect settled == walks.settle(remarks, one, other)
+        expect settled == settle(sketch, remarks, other, one)
+        outcomes.add((one, other, settled is none))
+      }
+
+      for hiker in trail.everyone() {
+        minute = rng.choice(sketch.gaps(hiker)) else continue
+        expect locate(sketch, remarks, hiker, minute) == walks.locate(remarks, hiker, minute)
+      }
+    }
+  }
+
+  // There were enough puzzles to see each two oncoming hikers both settled and not.
+  for (one, other, is_open) in outcomes { expect outcomes.has((one, other, not is_open)) }
 }

@@ -1,6 +1,9 @@
 import random
 import ./level { Level }
-import ./samples { blue, mark, red, sample_crossing, sample_remarks, sample_trail, yellow }
+import ./plain_reasoning { Walks }
+import ./samples {
+  blue, mark, red, right_marks, sample_crossing, sample_remarks, sample_trail, yellow,
+}
 
 fn advice_for(marks: [Mark]) -> Advice? {
   advise(
@@ -73,5 +76,73 @@ test "from any right marks, the hints are true and lead to the answer" {
     }
 
     expect Sketch.of(marks).crossing() == puzzle.answer
+  }
+}
+
+fn check_meeting_hint(hint: Hint, walks: Walks, remarks: [Remark]) {
+  settled = walks.open_pairs().filter_map(((one, other)) => walks.settle(remarks, one, other))
+  expect settled.has(hint.meeting) and settled.all(other => hint.meeting.minute <= other.minute)
+  expect hint.marks == walks.cells_of(hint.meeting)
+
+  Meeting { aside, passer, .. } = hint.meeting
+  expect walks.settle(hint.remarks, aside, passer) == hint.meeting
+  for spare in hint.remarks {
+    expect walks.settle(hint.remarks.filter(remark => remark != spare), aside, passer) is none
+  }
+
+  :how_they_met(witness, ways) = hint.insight else panic("a meeting is missing")
+  expect witness == aside or witness == passer
+  expect ways == walks.ways_to_meet(aside, passer).filter(way => {
+    walks.through(walks.cells_of(way)).suit(hint.remarks, witness)
+  })
+}
+
+fn check_gap_hint(hint: Hint, walks: Walks, puzzle: Puzzle) {
+  [added] = hint.marks else panic("a gap takes one mark")
+  expect walks.place(added.hiker, added.minute) is none
+  expect walks.locate(hint.remarks, added.hiker, added.minute) == added
+  for spare in hint.remarks {
+    others = hint.remarks.filter(remark => remark != spare)
+    expect walks.locate(others, added.hiker, added.minute) is none
+  }
+
+  meetings = all_drawn(Sketch.complete(puzzle.answer))
+  expect hint.meeting == meeting_by(meetings, added.hiker, added.minute)
+  is_before = added.minute < hint.meeting.minute
+  expect hint.insight == if is_before { :way_there(added.hiker) } else { :way_on(added.hiker) }
+  for hiker in walks.trail.everyone() {
+    for minute in walks.trail.minutes().filter(it => walks.place(hiker, it) is none) {
+      is_earlier = meeting_by(meetings, hiker, minute).minute < hint.meeting.minute
+      expect not is_earlier or walks.locate(puzzle.remarks, hiker, minute) is none
+    }
+  }
+}
+
+// The meeting that a hiker is on the way to, or else their last.
+fn meeting_by(meetings: [Meeting], hiker: Int, minute: Int) -> Meeting {
+  own = meetings.filter(meeting => meeting.aside == hiker or meeting.passer == hiker)
+  own.first_where(meeting => minute < meeting.minute) else own[own.size - 1]
+}
+
+test "each hint is the earliest that the plain reasoning finds, and cites just what it takes" {
+  set_time_limit(120s)
+  (level, count) = each((Level.stroll, 60), (Level.scramble, 16), (Level.vertigo, 5))
+  for number in 1..=count {
+    puzzle = Puzzle(level, number)
+    var rng = random.new(number)
+    var marks = right_marks(puzzle.answer, 8, edit rng)
+    while advise(puzzle, Marks.of(puzzle.answer.trail, marks)) is some(:hint(hint)) {
+      walks = Walks(puzzle.answer.trail, marks)
+      expect hint.remarks.all(remark => puzzle.remarks.has(remark))
+      if walks.open_pairs().is_empty() {
+        check_gap_hint(hint, walks, puzzle)
+      } else {
+        check_meeting_hint(hint, walks, puzzle.remarks)
+      }
+
+      marks.extend(hint.marks)
+    }
+
+    expect Walks(puzzle.answer.trail, marks).of.all(left => left.size == 1)
   }
 }

@@ -38,6 +38,13 @@ pub fn walks_of(crossing: Crossing) -> List<Walk> {
   trail.everyone().map(hiker => trail.minutes().map(minute => crossing.place(hiker, minute)))
 }
 
+pub fn all_walks(trail: Trail, hiker: Int) -> List<Walk> {
+  is_eastbound = trail.hikers[hiker].heading == :east
+  all_routes(trail).map(route => {
+    route.map(steps => if is_eastbound { steps } else { trail.planks + 1 - steps })
+  })
+}
+
 pub fn is_true(remark: Remark, trail: Trail, walks: [Walk]) -> Bool {
   mine = walks[remark.speaker]
   waited = places_waited(trail, mine)

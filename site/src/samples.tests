@@ -4,6 +4,7 @@
 //   Red      0 1 2 2 3 4 5 5 5      Red stands aside for Blue at minute 3.
 //   Blue     5 4 3 2 1 0 0 0 0      Yellow stands aside for Red at minute 4.
 //   Yellow   5 5 4 3 3 2 1 1 0      Yellow also waits on plank 1.
+import random { Rng }
 import ./crossing { Crossing }
 import ./marks { Mark, Marks }
 import ./remark { Remark }
@@ -59,4 +60,13 @@ pub fn all_routes(trail: Trail) -> List<Route> {
   }
 
   routes
+}
+
+// Up to `most` marks that are right, in cells chosen at random.
+pub fn right_marks(crossing: Crossing, most: Int, edit rng: Rng) -> List<Mark> {
+  trail = crossing.trail
+  List.filled_by(rng.below(most + 1), _ => {
+    (hiker, minute) = (rng.below(trail.hikers.size), rng.below(trail.last_minute + 1))
+    mark(hiker, minute, crossing.place(hiker, minute))
+  })
 }
