@@ -1,7 +1,6 @@
 import test_tabs { css, wait }
 import ./level { Level }
-import ./plain { walks_of }
-import ./playing { await_puzzle, message, open_game, put, row_of, solve }
+import ./playing { await_puzzle, message, open_game, put, row_of, save_answer, solve }
 import ./progress { last_number }
 import ./puzzle { Puzzle }
 import ./wording { say }
@@ -82,15 +81,6 @@ test "a link opens the published puzzle, and marks that were saved for it still 
   tab = open_game(address: "/?level={word}&number={number}")
   expect tab.texts(css(".choose strong")) == trail.hikers.map(hiker => copy hiker.hat.label)
   expect tab.texts(css(".party q")) == puzzle.remarks.map(remark => say(trail, remark))
-
-  var marks = List<Text>()
-  for hiker, walk in walks_of(puzzle.answer) {
-    for minute, place in walk {
-      marks.push("\{\"hiker\":{hiker},\"minute\":{minute},\"place\":{place}}")
-    }
-  }
-
-  tab.store(:local, "marks/{word}/{number}", "[{marks.join(",")}]")
-  wait(1s)
+  save_answer(tab, "marks/{word}/{number}", puzzle.answer)
   expect message(tab) == "Everyone is across, and every remark is true."
 }

@@ -4,7 +4,9 @@
 //   Red      0 1 2 3 3 3 4 5 6 7      Red stands aside for Yellow, and then for Blue.
 //   Blue     7 7 6 5 4 3 3 2 1 0      Blue takes over the niche as Red leaves it.
 //   Yellow   7 6 5 4 3 2 1 0 0 0
-import test_tabs { BrowserTab, becomes_true, css, open_tab }
+import test_tabs { BrowserTab, becomes_true, css, open_tab, wait }
+import ./crossing { Crossing }
+import ./plain { walks_of }
 
 // Gives the worker time to make the puzzle.
 pub fn await_puzzle(tab: BrowserTab) {
@@ -36,6 +38,19 @@ pub fn solve(tab: BrowserTab) {
   put(tab, "Red", [(3, 3), (5, 3)])
   put(tab, "Blue", [(1, 7), (5, 3), (6, 3)])
   put(tab, "Yellow", [(7, 0)])
+}
+
+// Fills in the whole grid, as if another tab had saved it.
+pub fn save_answer(tab: BrowserTab, key: Str, answer: Crossing) {
+  var marks = List<Text>()
+  for hiker, walk in walks_of(answer) {
+    for minute, place in walk {
+      marks.push("\{\"hiker\":{hiker},\"minute\":{minute},\"place\":{place}}")
+    }
+  }
+
+  tab.store(:local, key, "[{marks.join(",")}]")
+  wait(1s)
 }
 
 pub fn message(tab: BrowserTab) -> Text { tab.texts(css(".message")).join("") }

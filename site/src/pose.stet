@@ -40,7 +40,8 @@ fn pose_at(sketch: Sketch, hiker: Int, time: F64) -> Pose? {
 
 // Eases from one number to another as `progress` goes from 0 to 1.
 fn blend(from: F64, to: F64, progress: F64) -> F64 {
-  t = progress.clamp(0.0, 1.0)
+  if progress >= 1.0 { return to }  // The sum below can overshoot by a rounding error.
+  t = max(progress, 0.0)
   from + (to - from) * t * t * (3.0 - 2.0 * t)
 }
 

@@ -1,4 +1,6 @@
-import ./samples { blue, mark, red, sample_crossing, sketch_of, yellow }
+import ./level { Level }
+import ./plain { walks_of }
+import ./samples { blue, invented, mark, red, sample_crossing, sketch_of, yellow }
 
 fn pose_of(hiker: Int, time: F64) -> Pose {
   pose_at(Sketch.complete(sample_crossing()), hiker, time) else panic("the grid is full")
@@ -29,4 +31,69 @@ test "nobody drifts backward between the minutes" {
 
 test "a hiker whose place is open isn't shown" {
   expect poses(sketch_of([mark(blue, 2, 3)]), 2.0).map(pose => pose.hiker) == [blue]
+}
+
+fn everyone_at(sketch: Sketch, time: F64) -> List<Pose> {
+  poses(sketch, time).sorted_by(pose => pose.hiker)
+}
+
+test "in crossings of each level, everyone is where the grid says on each minute" {
+  for crossing in invented(each(Level.all), 60) {
+    trail = crossing.trail
+    sketch = Sketch.complete(crossing)
+    for minute in trail.minutes() {
+      shown = everyone_at(sketch, F64(minute))
+      expect shown.map(pose => pose.hiker) == trail.everyone()
+      for hiker, walk in walks_of(crossing) {
+        (pose, place) = (shown[hiker], walk[minute])
+        if place == 0 or place == trail.planks + 1 {
+          expect pose.mood == :resting and pose.depth == 0.0 and (pose.x - F64(place)).abs() < 0.5
+          expect shown.all(other => other.hiker == hiker or (other.x - pose.x).abs() > 0.29)
+        } else if walk[minute - 1] != place {
+          expect pose == Pose { hiker, x: F64(place), depth: 0.0, mood: :walking }
+        } else if trail.niches.has(place) {
+          expect pose == Pose { hiker, x: F64(place), depth: 1.0, mood: :hiding }
+        } else {
+          expect pose == Pose { hiker, x: F64(place), depth: 0.0, mood: :frozen }
+        }
+      }
+
+      // Whoever is in a niche is drawn first, and so behind.
+      drawn = poses(sketch, F64(minute))
+      expect drawn[..drawn.count(pose => pose.mood == :hiding)].all(pose => pose.mood == :hiding)
+    }
+  }
+}
+
+test "in crossings of each level, nobody goes backward, jumps or bumps between the minutes" {
+  set_time_limit(60s)
+  for crossing in invented(each(Level.all), 60) {
+    trail = crossing.trail
+    sketch = Sketch.complete(crossing)
+
+    // The playback's last frame comes a little after the last minute.
+    for tick in 0..trail.last_minute * 20 + 4 {
+      now = everyone_at(sketch, F64(tick) / 20.0)
+      next = everyone_at(sketch, F64(tick + 1) / 20.0)
+      for hiker, who in trail.hikers {
+        eastward = next[hiker].x - now[hiker].x
+        forward = if who.heading == :east { eastward } else { -eastward }
+        expect 0.0 <= forward < 0.12 and (next[hiker].depth - now[hiker].depth).abs() < 0.17
+      }
+
+      for (one, other) in trail.pairs() {
+        (a, b) = (now[one], now[other])
+        distance = (a.x - b.x).abs()
+        if distance > 0.35 or not (1.0 <= a.x <= F64(trail.planks)) { continue }
+
+        // As two close in, one is right inside the niche. As they part, that one is stepping out,
+        // and the other may be stepping in.
+        if (next[one].x - next[other].x).abs() < distance {
+          expect min(a.depth, b.depth) == 0.0 and max(a.depth, b.depth) == 1.0
+        } else {
+          expect 0.4 < a.depth + b.depth < 1.01
+        }
+      }
+    }
+  }
 }

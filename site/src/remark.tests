@@ -1,6 +1,11 @@
 import random
+import ./level { Level }
+import ./marks { Marks }
 import ./plain { all_crossings, is_true, walks_of }
-import ./samples { blue, mark, red, sample_crossing, sample_trail, sketch_of, yellow }
+import ./puzzle { Puzzle }
+import ./samples {
+  blue, invented, mark, red, right_marks, sample_crossing, sample_trail, sketch_of, yellow,
+}
 
 test "these are all the true things that Yellow can say, apart from where they were seen" {
   sketch = Sketch.complete(sample_crossing())
@@ -42,4 +47,37 @@ test "in every crossing of the sample trail, a verdict agrees with the plain rea
       expect remark.verdict(partial) != opposite(truth)
     }
   }
+}
+
+// In the first Vertigo, Green meets Yellow at 9:06, Purple at 9:07 and Blue at 9:09.
+test "of three oncoming hikers, each is met in just one turn" {
+  (green, yellow_hat, purple, blue_hat) = (0, 2, 3, 4)
+  sketch = Sketch.complete(Puzzle(:vertigo, 1).answer)
+  said = all_remarks(sketch.trail, green).filter(remark => remark.verdict(sketch) == :yes)
+  expect said.map(remark => remark.fact).filter(fact => fact is :met_nth(_, _))
+    == [:met_nth(yellow_hat, 1), :met_nth(purple, 2), :met_nth(blue_hat, 3)]
+}
+
+test "in crossings of each level, a verdict agrees with the plain reading" {
+  set_time_limit(60s)
+  level = each(Level.all)
+  var rng = random.new(1)
+  var ranks = Set<Int>()
+  for crossing in invented(level, 150) {
+    trail = crossing.trail
+    walks = walks_of(crossing)
+    full = Sketch.complete(crossing)
+    partials = [8, 25, 60].map(most => {
+      Sketch.of(Marks.of(trail, right_marks(crossing, most, edit rng)))
+    })
+
+    for remark in trail.everyone().flat_map(hiker => all_remarks(trail, hiker)) {
+      truth = Verdict.of(is_true(remark, trail, walks))
+      expect remark.verdict(full) == truth
+      for partial in partials { expect remark.verdict(partial) != opposite(truth) }
+      if remark.fact is :met_nth(_, rank) and truth == :yes { ranks.add(rank) }
+    }
+  }
+
+  expect ranks.size == if level == :vertigo { 3 } else { 2 }
 }

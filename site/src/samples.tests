@@ -6,6 +6,8 @@
 //   Yellow   5 5 4 3 3 2 1 1 0      Yellow also waits on plank 1.
 import random { Rng }
 import ./crossing { Crossing }
+import ./invent { invent_crossing }
+import ./level { Level }
 import ./marks { Mark, Marks }
 import ./remark { Remark }
 import ./sketch { Sketch }
@@ -69,4 +71,10 @@ pub fn right_marks(crossing: Crossing, most: Int, edit rng: Rng) -> List<Mark> {
     (hiker, minute) = (rng.below(trail.hikers.size), rng.below(trail.last_minute + 1))
     mark(hiker, minute, crossing.place(hiker, minute))
   })
+}
+
+// Crossings of each level's size, with two or three hikers who come the other way.
+pub fn invented(level: Level, count: Int) -> List<Crossing> {
+  var rng = random.new(1)
+  List.filled_by(count, _ => invent_crossing(level, edit rng))
 }

@@ -1,4 +1,6 @@
-import ./samples { blue, red, sample_crossing, sample_trail, yellow }
+import ./level { Level }
+import ./plain { walks_of }
+import ./samples { blue, invented, red, sample_crossing, sample_trail, yellow }
 
 test "the sample's story is told minute by minute" {
   expect sample_trail.minutes().map(minute => narrate(sample_crossing(), minute)) == [
@@ -19,4 +21,33 @@ test "hikers speak when they make room, freeze or arrive" {
   expect exclamation(crossing, red, 3) == "After you" and exclamation(crossing, blue, 3) is none
   expect exclamation(crossing, yellow, 7) == "Eep!"
   expect exclamation(crossing, blue, 5) == "Phew!" and exclamation(crossing, blue, 6) is none
+}
+
+test "in crossings of each level, a minute with a meeting is told as one that happened" {
+  for crossing in invented(each(Level.all), 40) {
+    trail = crossing.trail
+    walks = walks_of(crossing)
+    for minute in 1..=trail.last_minute {
+      var true_stories = List<Text>()
+      for aside, walk in walks {
+        place = walk[minute]
+        is_in_niche = trail.niches.has(place) and walk[minute - 1] == place
+        passers = trail.everyone().filter(it => it != aside and walks[it][minute] == place)
+        is_polite = courtesies.any(words => exclamation(crossing, aside, minute) == words)
+        expect is_polite == (is_in_niche and not passers.is_empty())
+        for passer in passers.filter(it => is_in_niche and walks[it][0] != walk[0]) {
+          true_stories.push(
+            "At {clock(minute)}, {name(trail, aside)} stood in {place_name(trail, place)} while {name(trail, passer)} edged past."
+          )
+        }
+      }
+
+      story = narrate(crossing, minute)
+      expect if true_stories.is_empty() {
+        not story.contains("edged")
+      } else {
+        true_stories.has(story)
+      }
+    }
+  }
 }

@@ -1,5 +1,8 @@
 import test_tabs { css, wait }
-import ../playing { await_puzzle, message, open_game, put, row_of, solve, square }
+import ../plain { walks_of }
+import ../playing { await_puzzle, message, open_game, put, row_of, save_answer, solve, square }
+import ../puzzle { Puzzle }
+import ../wording { clock }
 
 with test_tabs
 
@@ -70,6 +73,30 @@ test "the finished grid plays back, and ends with everyone across" {
   tab.click("Stop")
   wait(5s)
   expect tab.texts(css(".clock text")) == ["9:01"]
+}
+
+test "five hikers play back, each over their own column at each minute" {
+  set_time_limit(60s)
+  answer = Puzzle(:vertigo, 1).answer
+  tab = open_game(address: "/?level=vertigo&number=1")
+  save_answer(tab, "marks/vertigo/1", answer)
+  tab.set_frame_rate(20)
+  tab.click("Watch again")
+  for minute in 1..=answer.trail.last_minute {
+    // A minute takes 1.4 seconds, and everyone has come to rest a little before it ends.
+    wait(if minute == 1 { 1320ms } else { 1400ms })
+    expect tab.texts(css(".clock text")) == [clock(minute)]
+    for hiker, walk in walks_of(answer) {
+      place = walk[minute]
+      if place == 0 or place == 9 { continue }
+
+      // The ten columns are 73.6 wide and start at 64, and a niche is 30 above the planks.
+      x = (64.0 + 73.6 * (F64(place) + 0.5)).round()
+      y = if [2, 5, 6].has(place) and walk[minute - 1] == place { 110 } else { 140 }
+      figure = css(".figure.hat-{answer.trail.hikers[hiker].hat.name}")
+      expect (tab.attribute(figure, "transform") else "").starts_with("translate({x} {y})")
+    }
+  }
 }
 
 test "a solved grid can't be marked, and Undo stops the playback" {
