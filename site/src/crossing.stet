@@ -1,4 +1,5 @@
 // The rules of the walkway, and a crossing that keeps them.
+import ./marks { Mark }
 import ./trail { Route, Trail }
 
 // Where a hiker is, and where they were a minute before, if that's known.
@@ -67,6 +68,12 @@ pub fn Crossing.of(trail: Trail, routes: [Route]) -> Crossing? {
 
 pub fn Crossing.place(self, hiker: Int, minute: Int) -> Int {
   @trail.place_after(hiker, @routes[hiker][minute])
+}
+
+pub spec fn Crossing.goes_through(self, cell: Mark) -> Bool {
+  0 <= cell.hiker < @routes.size
+    and 0 <= cell.minute <= @trail.last_minute
+    and @place(cell.hiker, cell.minute) == cell.place
 }
 
 pub fn Crossing.is_in_niche(self, hiker: Int, minute: Int) -> Bool {

@@ -30,6 +30,11 @@ pub type Marks { pub readonly trail: Trail, pub readonly all: List<Mark> }
 
 pub fn Marks.new(trail: Trail) -> Marks { Marks { trail, all: [] } }
 
+// Whether a mark could be added without rubbing any out.
+pub spec fn Marks.leave_room_for(self, cell: Mark) -> Bool {
+  cell.is_within_reach(@trail) and every mark in @all { mark.fits(cell, @trail) }
+}
+
 // The newest mark wins, and rubs out those that it can't be joined to. Returns false if the hiker
 // could never be there.
 pub fn Marks.add(edit self, mark: Mark) -> ignorable Bool {

@@ -4,7 +4,7 @@ import ./crossing { Crossing }
 import ./hint { Advice, advise }
 import ./marks { Mark, Marks }
 import ./puzzle { Puzzle }
-import ./sketch { Sketch }
+import ./sketch { Sketch, only_cells_make_it_complete }
 import ./stroke { Stroke }
 import ./trail { Trail }
 import ./wording { name, where_and_when }
@@ -38,13 +38,39 @@ pub fn Session.new(puzzle: Puzzle, marks: [Mark] = []) -> Session {
 
 pub fn Session.trail(self) -> read Trail { @marks.trail }
 
+// For each hiker and minute, the marks leave room for their place in the crossing, and no other.
+spec fn spell_out(marks: Marks, crossing: Crossing) -> Bool {
+  crossing.trail == marks.trail
+    and every cell: Mark { marks.leave_room_for(cell) == crossing.goes_through(cell) }
+}
+
 // The crossing in the grid, once it keeps every rule and bears out every remark.
 pub fn Session.solution(self) -> Crossing? {
   claim if result is some(crossing) {
     every remark in @puzzle.remarks { remark.verdict(Sketch.complete(crossing)) == :yes }
   }
 
+  // It's the crossing that the player marked.
+  claim if result is some(crossing) {
+    spell_out(@marks, crossing)
+      and every mark in @marks.all { crossing.place(mark.hiker, mark.minute) == mark.place }
+  }
+
+  // No right answer is turned down.
+  claim every crossing: Crossing {
+    if spell_out(@marks, crossing)
+        and every remark in @puzzle.remarks { remark.verdict(Sketch.complete(crossing)) == :yes } {
+      result == crossing
+    }
+  }
+
   sketch = Sketch.of(@marks)
+  prove every crossing: Crossing {
+    if spell_out(@marks, crossing) { sketch == Sketch.complete(crossing) }
+  } by {
+    only_cells_make_it_complete(sketch, crossing)
+  }
+
   if @puzzle.remarks.all(remark => remark.verdict(sketch) == :yes) {
     sketch.crossing()
   } else {
@@ -53,7 +79,11 @@ pub fn Session.solution(self) -> Crossing? {
 }
 
 // A drag that passes through the answer hasn't solved anything until it's let go there.
-pub fn Session.is_solved(self) -> Bool { @stroke is none and @solution() is not none }
+pub fn Session.is_solved(self) -> Bool {
+  claim if @stroke is none { result == (@solution() is not none) } else { not result }
+
+  @stroke is none and @solution() is not none
+}
 
 pub fn Session.choose(edit self, hiker: Int) {
   @cancel_stroke()

@@ -1,6 +1,7 @@
 // All that some marks say about where each hiker could have been.
 import ./crossing { Clash, Crossing, Move, clash }
 import ./marks { Mark, Marks }
+import ./promises
 import ./trail { Route, Trail }
 import ./verdict { Bounds, Verdict, both }
 
@@ -12,7 +13,33 @@ pub data Sketch { trail: Trail, reaches: List<Reach> }
 // A rule that's broken however the rest of the grid is filled in.
 pub data Fault { clash: Clash, one: Mark, other: Mark }
 
+// There's a reach for each hiker, which covers each minute.
+pub spec fn Sketch.covers(self, trail: Trail) -> Bool {
+  @trail == trail and @reaches.size == trail.hikers.size and every reach in @reaches {
+    reach.slowest.size == trail.last_minute + 1 and reach.fastest.size == trail.last_minute + 1
+  }
+}
+
+// Whether a cell is in the grid, and between its hiker's two extreme routes.
+pub spec fn Sketch.allows(self, cell: Mark) -> Bool {
+  if not (0 <= cell.hiker < @reaches.size and 0 <= cell.minute <= @trail.last_minute) {
+    return false
+  }
+
+  reach = @reaches[cell.hiker]
+  steps = if @trail.hikers[cell.hiker].heading == :east {
+    cell.place
+  } else {
+    @trail.planks + 1 - cell.place
+  }
+
+  reach.slowest[cell.minute] <= steps <= reach.fastest[cell.minute]
+}
+
 pub fn Sketch.blank(trail: Trail) -> Sketch {
+  claim result.covers(trail)
+  claim every cell: Mark { result.allows(cell) == cell.is_within_reach(trail) }
+
   reach = Reach {
     slowest: trail.minutes().map(minute => max(0, trail.far_end() - (trail.last_minute - minute))),
     fastest: trail.minutes().map(minute => min(minute, trail.far_end())),
@@ -22,8 +49,21 @@ pub fn Sketch.blank(trail: Trail) -> Sketch {
 }
 
 pub fn Sketch.of(marks: Marks) -> Sketch {
+  claim result.covers(marks.trail)
+  claim every cell: Mark { result.allows(cell) == marks.leave_room_for(cell) }
+
   var sketch = Sketch.blank(marks.trail)
-  for mark in marks.all { sketch.pin(mark) }
+  for at, mark in marks.all {
+    invariant sketch.covers(marks.trail)
+    invariant every cell: Mark {
+      sketch.allows(cell)
+        == (cell.is_within_reach(marks.trail)
+          and every done in marks.all[..at] { done.fits(cell, marks.trail) })
+    }
+
+    sketch.pin(mark)
+  }
+
   sketch
 }
 
@@ -34,12 +74,21 @@ pub fn Sketch.complete(crossing: Crossing) -> Sketch {
 
 // Narrows the reach to the routes that have taken `steps` at `minute`.
 pub fn Reach.pin(edit self, minute: Int, steps: Int) {
+  claim @slowest.size == old @slowest.size and @fastest.size == old @fastest.size
+  claim every at, slow in old @slowest { @slowest[at] == max(slow, steps - max(0, minute - at)) }
+  claim every at, fast in old @fastest { @fastest[at] == min(fast, steps + max(0, at - minute)) }
+
   for at, edit slow in @slowest { slow = max(slow, steps - max(0, minute - at)) }
   for at, edit fast in @fastest { fast = min(fast, steps + max(0, at - minute)) }
 }
 
 pub fn Sketch.pin(edit self, mark: Mark) {
   require @verdict(mark) != :no
+  claim if (old self).covers(old @trail) {
+    @covers(old @trail) and every cell: Mark {
+      @allows(cell) == ((old self).allows(cell) and mark.fits(cell, @trail))
+    }
+  }
 
   steps = @trail.steps_to(mark.hiker, mark.place)
   @reaches[mark.hiker].pin(mark.minute, steps)
@@ -100,4 +149,23 @@ pub fn Sketch.faults(self) -> List<Fault> {
 pub fn Sketch.crossing(self) -> Crossing? {
   if @reaches.any(reach => reach.slowest != reach.fastest) { return none }
   Crossing.of(@trail, @reaches.map(reach => reach.slowest))
+}
+
+// A sketch that allows just one crossing's cells is that crossing, filled in.
+pub proof fn only_cells_make_it_complete(sketch: Sketch, crossing: Crossing) {
+  require sketch.covers(crossing.trail)
+  require every cell: Mark { sketch.allows(cell) == crossing.goes_through(cell) }
+  claim sketch == Sketch.complete(crossing)
+
+  prove every hiker, reach in sketch.reaches {
+    every minute, steps in crossing.routes[hiker] {
+      reach.slowest[minute] == steps and reach.fastest[minute] == steps
+    }
+  } by {
+    promises.nobody_steps_backward(crossing, hiker, 0, minute)
+    spec place = crossing.place(hiker, minute)
+    prove sketch.allows(Mark { hiker, minute, place })
+    prove not sketch.allows(Mark { hiker, minute, place: place - 1 })
+    prove not sketch.allows(Mark { hiker, minute, place: place + 1 })
+  }
 }
