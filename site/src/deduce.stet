@@ -56,13 +56,35 @@ pub fn could_attend(sketch: Sketch, remarks: [Remark], hiker: Int, meeting: Meet
   could_suppose(sketch, remarks, hiker, meeting.marks(sketch.trail))
 }
 
-fn only_one<T: Copy>(items: [T], fits: fn(T) -> Bool) -> T? {
+fn only_one<T: Copy + Equal>(items: [T], fits: fn(T) -> Bool) -> T? {
   at = try items.find_where(fits)
-  if items[at + 1..].any(fits) { none } else { items[at] }
+  if items[at + 1..].any(item => item != items[at] and fits(item)) { none } else { items[at] }
+}
+
+pub spec fn suits_both(sketch: Sketch, remarks: [Remark], meeting: Meeting) -> Bool {
+  meeting.is_allowed_by(sketch)
+    and could_attend(sketch, remarks, meeting.aside, meeting)
+    and could_attend(sketch, remarks, meeting.passer, meeting)
+}
+
+// No other place, minute or choice of who stood aside suits both hikers.
+pub spec fn is_settled(sketch: Sketch, remarks: [Remark], meeting: Meeting) -> Bool {
+  suits_both(sketch, remarks, meeting) and every rival: Meeting {
+    if rival.is_between(meeting.aside, meeting.passer) and suits_both(sketch, remarks, rival) {
+      rival == meeting
+    }
+  }
 }
 
 // How two hikers met, if just one way suits them both.
 pub fn settle(sketch: Sketch, remarks: [Remark], one: Int, other: Int) -> Meeting? {
+  claim if sketch.is_whole() and sketch.trail.has_oncoming(one, other) {
+    every meeting: Meeting {
+      (result == meeting)
+        == (meeting.is_between(one, other) and is_settled(sketch, remarks, meeting))
+    }
+  }
+
   only_one(options(sketch, one, other), meeting => {
     could_attend(sketch, remarks, one, meeting) and could_attend(sketch, remarks, other, meeting)
   })

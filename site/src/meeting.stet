@@ -8,6 +8,44 @@ pub data Meeting { minute: Int, place: Int, aside: Int, passer: Int }
 
 pub fn Meeting.involves(self, hiker: Int) -> Bool { hiker == @aside or hiker == @passer }
 
+pub spec fn Meeting.is_between(self, one: Int, other: Int) -> Bool {
+  (@aside == one and @passer == other) or (@aside == other and @passer == one)
+}
+
+// The hikers are oncoming, and the place is a niche.
+pub spec fn Meeting.is_on(self, trail: Trail) -> Bool {
+  trail.has_oncoming(@aside, @passer)
+    and 1 <= @minute <= trail.last_minute
+    and trail.has_niche(@place)
+}
+
+// The one who stands aside was there a minute before, when the passer was a place short of it.
+pub spec fn Meeting.cells(self, trail: Trail) -> [Mark] {
+  if not @is_on(trail) { return [] }
+  short = if trail.hikers[@passer].heading == :east { @place - 1 } else { @place + 1 }
+  [
+    Mark { hiker: @aside, minute: @minute - 1, place: @place },
+    Mark { hiker: @aside, minute: @minute, place: @place },
+    Mark { hiker: @passer, minute: @minute - 1, place: short },
+    Mark { hiker: @passer, minute: @minute, place: @place },
+  ]
+}
+
+pub spec fn Meeting.is_allowed_by(self, sketch: Sketch) -> Bool {
+  @is_on(sketch.trail) and every cell in @cells(sketch.trail) { sketch.allows(cell) }
+}
+
+pub spec fn Meeting.is_shown_by(self, sketch: Sketch) -> Bool {
+  @is_on(sketch.trail) and every cell in @cells(sketch.trail) { sketch.shows(cell) }
+}
+
+// The grid doesn't show how these two met.
+pub spec fn have_yet_to_meet(sketch: Sketch, one: Int, other: Int) -> Bool {
+  every meeting: Meeting {
+    not (meeting.is_between(one, other) and meeting.is_shown_by(sketch))
+  }
+}
+
 // Where the passer was a minute earlier.
 fn Meeting.approach(self, trail: Trail) -> Int {
   trail.place_after(@passer, trail.steps_to(@passer, @place) - 1)
@@ -15,6 +53,8 @@ fn Meeting.approach(self, trail: Trail) -> Int {
 
 // What the meeting looks like in the grid: one hiker waits, and the other walks up.
 pub fn Meeting.marks(self, trail: Trail) -> List<Mark> {
+  claim if @is_on(trail) { result == @cells(trail) }
+
   [
     Mark { hiker: @aside, minute: @minute - 1, place: @place },
     Mark { hiker: @aside, minute: @minute, place: @place },
@@ -24,6 +64,10 @@ pub fn Meeting.marks(self, trail: Trail) -> List<Mark> {
 }
 
 pub fn Meeting.verdict(self, sketch: Sketch) -> Verdict {
+  claim if sketch.is_whole() and @is_on(sketch.trail) {
+    (result != :no) == @is_allowed_by(sketch) and (result == :yes) == @is_shown_by(sketch)
+  }
+
   both(
     sketch.waits_at(@aside, @minute, @place),
     both(
@@ -42,18 +86,43 @@ fn could_be_level(sketch: Sketch, one: Int, other: Int, minute: Int) -> Bool {
     <= a.fastest[minute] + b.fastest[minute]
 }
 
+pub spec fn is_option(sketch: Sketch, one: Int, other: Int, meeting: Meeting) -> Bool {
+  meeting.is_between(one, other) and meeting.is_allowed_by(sketch)
+}
+
 // The ways in which a sketch still lets two opposed hikers meet, earliest first.
 pub fn options(sketch: Sketch, one: Int, other: Int) -> List<Meeting> {
+  spec is_sensible = sketch.is_whole() and sketch.trail.has_oncoming(one, other)
+  claim if is_sensible {
+    every meeting: Meeting {
+      result.has(meeting) == is_option(sketch, one, other, meeting)
+    }
+  }
+
   var found = List<Meeting>()
-  for minute in 1..=sketch.trail.last_minute {
+  for minute in 1..sketch.trail.last_minute + 1 {
+    invariant if is_sensible {
+      every way: Meeting {
+        found.has(way) == (is_option(sketch, one, other, way) and way.minute < minute)
+      }
+    }
+
     if not could_be_level(sketch, one, other, minute) { continue }
-    for place in sketch.trail.niches {
+    for at, place in sketch.trail.niches {
+      invariant if is_sensible {
+        every way: Meeting {
+          is_done = way.minute < minute
+            or (way.minute == minute and sketch.trail.niches[..at].has(way.place))
+          found.has(way) == (is_option(sketch, one, other, way) and is_done)
+        }
+      }
+
       if sketch.is_at(one, minute, place) == :no { continue }
       if sketch.is_at(other, minute, place) == :no { continue }
-      for (aside, passer) in [(one, other), (other, one)] {
-        meeting = Meeting { minute, place, aside, passer }
-        if meeting.verdict(sketch) != :no { found.push(meeting) }
-      }
+      one_aside = Meeting { minute, place, aside: one, passer: other }
+      other_aside = Meeting { minute, place, aside: other, passer: one }
+      if one_aside.verdict(sketch) != :no { found.push(one_aside) }
+      if other_aside.verdict(sketch) != :no { found.push(other_aside) }
     }
   }
 
@@ -78,6 +147,10 @@ pub fn minute_met(sketch: Sketch, one: Int, other: Int) -> Bounds? {
 
 // The meeting of two hikers, if it's already in the grid.
 pub fn drawn(sketch: Sketch, one: Int, other: Int) -> Meeting? {
+  claim if sketch.is_whole() and sketch.trail.has_oncoming(one, other) {
+    (result is none) == have_yet_to_meet(sketch, one, other)
+  }
+
   options(sketch, one, other).first_where(meeting => meeting.verdict(sketch) == :yes)
 }
 
@@ -89,5 +162,16 @@ pub fn all_drawn(sketch: Sketch) -> List<Meeting> {
 
 // The opposed hikers whose meeting isn't in the grid yet.
 pub fn open_pairs(sketch: Sketch) -> List<(Int, Int)> {
+  claim if sketch.is_whole() {
+    every one: Int {
+      every other: Int {
+        result.has((one, other))
+          == (one < other
+            and sketch.trail.has_oncoming(one, other)
+            and have_yet_to_meet(sketch, one, other))
+      }
+    }
+  }
+
   sketch.trail.opposed_pairs().filter(pair => drawn(sketch, pair.0, pair.1) is none)
 }

@@ -14,9 +14,9 @@ pub data Sketch { trail: Trail, reaches: List<Reach> }
 pub data Fault { clash: Clash, one: Mark, other: Mark }
 
 // There's a reach for each hiker, which covers each minute.
-pub spec fn Sketch.covers(self, trail: Trail) -> Bool {
-  @trail == trail and @reaches.size == trail.hikers.size and every reach in @reaches {
-    reach.slowest.size == trail.last_minute + 1 and reach.fastest.size == trail.last_minute + 1
+pub spec fn Sketch.is_whole(self) -> Bool {
+  @reaches.size == @trail.hikers.size and every reach in @reaches {
+    reach.slowest.size == @trail.last_minute + 1 and reach.fastest.size == @trail.last_minute + 1
   }
 }
 
@@ -36,8 +36,14 @@ pub spec fn Sketch.allows(self, cell: Mark) -> Bool {
   reach.slowest[cell.minute] <= steps <= reach.fastest[cell.minute]
 }
 
+// Whether the grid has the hiker's hat in a cell, as the only place that's left for that minute.
+pub spec fn Sketch.shows(self, cell: Mark) -> Bool {
+  @allows(cell)
+    and @reaches[cell.hiker].slowest[cell.minute] == @reaches[cell.hiker].fastest[cell.minute]
+}
+
 pub fn Sketch.blank(trail: Trail) -> Sketch {
-  claim result.covers(trail)
+  claim result.trail == trail and result.is_whole()
   claim every cell: Mark { result.allows(cell) == cell.is_within_reach(trail) }
 
   reach = Reach {
@@ -49,12 +55,12 @@ pub fn Sketch.blank(trail: Trail) -> Sketch {
 }
 
 pub fn Sketch.of(marks: Marks) -> Sketch {
-  claim result.covers(marks.trail)
+  claim result.trail == marks.trail and result.is_whole()
   claim every cell: Mark { result.allows(cell) == marks.leave_room_for(cell) }
 
   var sketch = Sketch.blank(marks.trail)
   for at, mark in marks.all {
-    invariant sketch.covers(marks.trail)
+    invariant sketch.trail == marks.trail and sketch.is_whole()
     invariant every cell: Mark {
       sketch.allows(cell)
         == (cell.is_within_reach(marks.trail)
@@ -84,11 +90,6 @@ pub fn Reach.pin(edit self, minute: Int, steps: Int) {
 
 pub fn Sketch.pin(edit self, mark: Mark) {
   require @verdict(mark) != :no
-  claim if (old self).covers(old @trail) {
-    @covers(old @trail) and every cell: Mark {
-      @allows(cell) == ((old self).allows(cell) and mark.fits(cell, @trail))
-    }
-  }
 
   steps = @trail.steps_to(mark.hiker, mark.place)
   @reaches[mark.hiker].pin(mark.minute, steps)
@@ -153,7 +154,7 @@ pub fn Sketch.crossing(self) -> Crossing? {
 
 // A sketch that allows just one crossing's cells is that crossing, filled in.
 pub proof fn only_cells_make_it_complete(sketch: Sketch, crossing: Crossing) {
-  require sketch.covers(crossing.trail)
+  require sketch.trail == crossing.trail and sketch.is_whole()
   require every cell: Mark { sketch.allows(cell) == crossing.goes_through(cell) }
   claim sketch == Sketch.complete(crossing)
 

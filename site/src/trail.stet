@@ -16,6 +16,7 @@ pub type Heading = east | west
 pub data Hiker { hat: Hat, heading: Heading }
 
 pub data Trail { planks: Size, niches: List<Int>, last_minute: Size, hikers: List<Hiker> }
+  where niches.all(place => 1 <= place <= planks)
 
 // How many steps a hiker has taken, by each minute from 0 to the last.
 pub type Route = List<Int>
@@ -29,7 +30,26 @@ pub fn Trail.everyone(self) -> List<Int> { List.filled_by(@hikers.size, hiker =>
 
 // Each two hikers, once.
 pub fn Trail.pairs(self) -> List<(Int, Int)> {
-  @everyone().flat_map(one => @everyone()[one + 1..].map(other => (one, other)))
+  claim every pair: (Int, Int) { result.has(pair) == (0 <= pair.0 < pair.1 < @hikers.size) }
+
+  var pairs = List<(Int, Int)>()
+  for one in 0..@hikers.size {
+    invariant every pair: (Int, Int) {
+      pairs.has(pair) == (0 <= pair.0 < pair.1 < @hikers.size and pair.0 < one)
+    }
+
+    for other in one + 1..@hikers.size {
+      invariant every pair: (Int, Int) {
+        pairs.has(pair)
+          == (0 <= pair.0 < pair.1 < @hikers.size
+            and (pair.0 < one or (pair.0 == one and pair.1 < other)))
+      }
+
+      pairs.push((one, other))
+    }
+  }
+
+  pairs
 }
 
 pub fn Trail.is_plank(self, place: Int) -> Bool { 1 <= place <= @planks }
@@ -44,6 +64,13 @@ pub fn Trail.bare_planks(self) -> List<Int> {
 
 pub fn Trail.are_opposed(self, one: Int, other: Int) -> Bool {
   @hikers[one].heading != @hikers[other].heading
+}
+
+// The two are hikers on this trail, who head opposite ways.
+pub spec fn Trail.has_oncoming(self, one: Int, other: Int) -> Bool {
+  0 <= one < @hikers.size
+    and 0 <= other < @hikers.size
+    and @hikers[one].heading != @hikers[other].heading
 }
 
 pub fn Trail.opposed_pairs(self) -> List<(Int, Int)> {
