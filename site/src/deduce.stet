@@ -92,6 +92,10 @@ pub fn settle(sketch: Sketch, remarks: [Remark], one: Int, other: Int) -> Meetin
 
 // Where a hiker was at some minute, if just one place leaves them a route.
 pub fn locate(sketch: Sketch, remarks: [Remark], hiker: Int, minute: Int) -> Mark? {
+  claim if result is some(mark) {
+    mark.hiker == hiker and mark.minute == minute and if sketch.is_whole() { sketch.allows(mark) }
+  }
+
   marks = sketch.trail.places().map(place => Mark { hiker, minute, place })
   only_one(
     marks,

@@ -1,8 +1,8 @@
 // Chooses what to tell a player who's stuck. A hint is worked out from their marks and the remarks,
 // and never read off the answer.
-import ./deduce { could_attend, locate, settle }
+import ./deduce { could_attend, is_settled, locate, settle }
 import ./marks { Mark, Marks }
-import ./meeting { Meeting, all_drawn, open_pairs, options }
+import ./meeting { Meeting, all_drawn, have_yet_to_meet, open_pairs, options }
 import ./puzzle { Puzzle }
 import ./remark { Remark }
 import ./sketch { Sketch }
@@ -29,11 +29,44 @@ pub fn Advice.marks(self) -> List<Mark> {
   }
 }
 
+// The meeting isn't in the grid yet, and the marks settle it.
+pub spec fn is_ripe(sketch: Sketch, remarks: [Remark], meeting: Meeting) -> Bool {
+  is_settled(sketch, remarks, meeting) and have_yet_to_meet(sketch, meeting.aside, meeting.passer)
+}
+
+// The hint's own remarks are enough to reach the marks that it gives.
+pub spec fn Hint.is_justified(self, sketch: Sketch) -> Bool {
+  match @insight {
+    :how_they_met(_, _) => {
+      is_settled(sketch, @remarks, @meeting) and @marks == @meeting.cells(sketch.trail)
+    }
+    :way_there(hiker) | :way_on(hiker) => {
+      @marks is [mark]
+        and sketch.allows(mark)
+        and locate(sketch, @remarks, hiker, mark.minute) == mark
+    }
+  }
+}
+
 // It's none only when the grid is finished.
 pub fn advise(puzzle: Puzzle, marks: Marks) -> Advice? {
-  claim (result is some(:mistake(_))) == marks.all.any(mark => is_wrong(puzzle, mark))
-  claim if not marks.all.any(mark => is_wrong(puzzle, mark)) {
-    result == hint_for(Sketch.of(marks), puzzle.remarks).map(hint => Advice.hint(hint))
+  spec sketch = Sketch.of(marks)
+  spec has_mistake = marks.all.any(mark => is_wrong(puzzle, mark))
+  claim (result is some(:mistake(_))) == has_mistake
+  claim if not has_mistake {
+    result == hint_for(sketch, puzzle.remarks).map(hint => Advice.hint(hint))
+  }
+
+  // Only the player's own wrong marks are ever called mistakes.
+  claim if result is some(:mistake(wrong)) {
+    not wrong.is_empty() and every mark in wrong { marks.all.has(mark) and is_wrong(puzzle, mark) }
+  }
+
+  // A hint's marks can all be added without rubbing any out.
+  claim if result is some(:hint(hint)) {
+    every one in hint.marks {
+      marks.leave_room_for(one) and every other in hint.marks { one.fits(other, marks.trail) }
+    }
   }
 
   wrong = marks.all.filter(mark => is_wrong(puzzle, mark))
@@ -49,33 +82,68 @@ fn is_wrong(puzzle: Puzzle, mark: Mark) -> Bool {
 }
 
 fn hint_for(sketch: Sketch, remarks: [Remark]) -> Hint? {
+  proved require sketch.is_whole()
+
   // If a meeting can be settled, the hint is about that one or an earlier one.
-  claim every pair in open_pairs(sketch) {
-    if settle(sketch, remarks, pair.0, pair.1) is some(settled) {
-      result is some(hint) and hint.meeting.minute <= settled.minute
+  claim every meeting: Meeting {
+    if is_ripe(sketch, remarks, meeting) {
+      result is some(hint) and hint.meeting.minute <= meeting.minute
     }
   }
 
   // While a meeting is missing from the grid, a hint only ever gives one that's been settled.
   claim if result is some(hint) and not open_pairs(sketch).is_empty() {
-    any pair in open_pairs(sketch) { settle(sketch, remarks, pair.0, pair.1) == hint.meeting }
+    is_ripe(sketch, remarks, hint.meeting) and hint.insight is :how_they_met(_, _)
   }
 
-  pairs = open_pairs(sketch)
-  if pairs.is_empty() { return loose_end(sketch, remarks) }
-  meeting = try earliest_settled(sketch, remarks, pairs)
+  // The remarks that it highlights are the puzzle's, and no others are needed.
+  claim if result is some(hint) {
+    hint.is_justified(sketch) and every remark in hint.remarks { remarks.has(remark) }
+  }
+
+  if open_pairs(sketch).is_empty() {
+    prove every meeting: Meeting { not is_ripe(sketch, remarks, meeting) } by {
+      prove not open_pairs(sketch)
+        .has((min(meeting.aside, meeting.passer), max(meeting.aside, meeting.passer)))
+    }
+
+    return loose_end(sketch, remarks)
+  }
+
+  meeting = try earliest_settled(sketch, remarks)
   needed = fewest(remarks, kept => settle(sketch, kept, meeting.aside, meeting.passer) == meeting)
   insight = explain(sketch, needed, meeting)
   Hint { meeting, insight, marks: meeting.marks(sketch.trail), remarks: needed }
 }
 
-fn earliest_settled(sketch: Sketch, remarks: [Remark], pairs: [(Int, Int)]) -> Meeting? {
+fn earliest_settled(sketch: Sketch, remarks: [Remark]) -> Meeting? {
+  proved require sketch.is_whole()
+  claim if result is some(earliest) { is_ripe(sketch, remarks, earliest) }
+  claim every meeting: Meeting {
+    if is_ripe(sketch, remarks, meeting) {
+      result is some(earliest) and earliest.minute <= meeting.minute
+    }
+  }
+
+  pairs = open_pairs(sketch)
   settled = pairs.filter_map(pair => settle(sketch, remarks, pair.0, pair.1))
+  prove every meeting in settled { is_ripe(sketch, remarks, meeting) }
+  prove every meeting: Meeting {
+    if is_ripe(sketch, remarks, meeting) { settled.has(meeting) }
+  } by {
+    spec pair = (min(meeting.aside, meeting.passer), max(meeting.aside, meeting.passer))
+    prove pairs.has(pair)
+    prove settle(sketch, remarks, pair.0, pair.1) == meeting
+  }
+
   settled.min_by(meeting => meeting.minute)
 }
 
 // Drops remarks one by one, for as long as the rest are enough.
 fn fewest(remarks: [Remark], are_enough: fn([Remark]) -> Bool) -> List<Remark> {
+  claim every remark in result { remarks.has(remark) }
+  claim identical(result, remarks) or are_enough(result)
+
   var kept: List<Remark> = remarks
   for remark in remarks {
     others = kept.filter(other => other != remark)
@@ -87,6 +155,8 @@ fn fewest(remarks: [Remark], are_enough: fn([Remark]) -> Bool) -> List<Remark> {
 
 // The argument is shortest from the side of the hiker who has the fewest ways to meet.
 fn explain(sketch: Sketch, remarks: [Remark], meeting: Meeting) -> Insight {
+  claim result is :how_they_met(witness, _) and meeting.involves(witness)
+
   ways = options(sketch, meeting.aside, meeting.passer)
   for_aside = ways.filter(way => could_attend(sketch, remarks, meeting.aside, way))
   for_passer = ways.filter(way => could_attend(sketch, remarks, meeting.passer, way))
@@ -100,6 +170,11 @@ fn explain(sketch: Sketch, remarks: [Remark], meeting: Meeting) -> Insight {
 // The earliest meeting that has a gap before it, or after it if it's the hiker's last, which the
 // marks can fill. Of the marks that would help, it gives the one that fills the most.
 fn loose_end(sketch: Sketch, remarks: [Remark]) -> Hint? {
+  proved require sketch.is_whole()
+  claim if result is some(hint) {
+    hint.is_justified(sketch) and every remark in hint.remarks { remarks.has(remark) }
+  }
+
   meetings = all_drawn(sketch)
   for meeting in meetings {
     for hiker in [meeting.aside, meeting.passer] {
