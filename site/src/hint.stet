@@ -29,6 +29,45 @@ pub fn Advice.marks(self) -> List<Mark> {
   }
 }
 
+// The marks can all be added without rubbing any out.
+spec fn can_join(marks: Marks, added: [Mark]) -> Bool {
+  every one in added {
+    marks.leave_room_for(one) and every other in added { one.fits(other, marks.trail) }
+  }
+}
+
+// Whether a mark should be in the grid once the advice has been followed.
+pub spec fn Advice.leaves(self, before: Marks, mark: Mark) -> Bool {
+  match self {
+    :hint(hint) => before.all.has(mark) or hint.marks.has(mark)
+    :mistake(wrong) => before.all.has(mark) and not wrong.has(mark)
+  }
+}
+
+pub fn Advice.applied_to(self, before: Marks) -> Marks {
+  spec does_fit = if self is :hint(hint) { can_join(before, hint.marks) }
+  claim result.trail == before.trail
+  claim if does_fit {
+    every mark: Mark { result.all.has(mark) == @leaves(before, mark) }
+  }
+
+  var marks = copy before
+  listed = @marks()
+  for at, mark in listed {
+    invariant marks.trail == before.trail
+    invariant if does_fit {
+      every other: Mark {
+        marks.all.has(other)
+          == if listed[..at].has(other) { self is :hint(_) } else { before.all.has(other) }
+      }
+    }
+
+    if self is :mistake(_) { marks.remove(mark) } else { marks.add(mark) }
+  }
+
+  marks
+}
+
 // The meeting isn't in the grid yet, and the marks settle it.
 pub spec fn is_ripe(sketch: Sketch, remarks: [Remark], meeting: Meeting) -> Bool {
   is_settled(sketch, remarks, meeting) and have_yet_to_meet(sketch, meeting.aside, meeting.passer)
@@ -62,12 +101,7 @@ pub fn advise(puzzle: Puzzle, marks: Marks) -> Advice? {
     not wrong.is_empty() and every mark in wrong { marks.all.has(mark) and is_wrong(puzzle, mark) }
   }
 
-  // A hint's marks can all be added without rubbing any out.
-  claim if result is some(:hint(hint)) {
-    every one in hint.marks {
-      marks.leave_room_for(one) and every other in hint.marks { one.fits(other, marks.trail) }
-    }
-  }
+  claim if result is some(:hint(hint)) { can_join(marks, hint.marks) }
 
   wrong = marks.all.filter(mark => is_wrong(puzzle, mark))
   if wrong.min_by(mark => mark.minute) is some(first) {

@@ -53,7 +53,7 @@ pub fn Marks.add(edit self, mark: Mark) -> ignorable Bool {
 }
 
 pub fn Marks.remove(edit self, mark: Mark) {
-  claim @all == (old @all).filter(kept => kept != mark)
+  claim @all == (old @all).filter(kept => kept != mark) and @trail == old @trail
 
   @all.retain(kept => kept != mark)
 }

@@ -4,6 +4,7 @@ import ./crossing { Crossing }
 import ./hint { Advice, advise }
 import ./marks { Mark, Marks }
 import ./puzzle { Puzzle }
+import ./remark { Remark }
 import ./sketch { Sketch, only_cells_make_it_complete }
 import ./stroke { Stroke }
 import ./trail { Trail }
@@ -27,6 +28,7 @@ pub type Session {
   stroke: Stroke? = none,
   asked: Help? = none,
 }
+  claim if @asked is some(help) { advise(@puzzle, help.marks) == help.advice }
 
 pub fn Session.new(puzzle: Puzzle, marks: [Mark] = []) -> Session {
   Session {
@@ -196,13 +198,47 @@ pub fn Session.start_over(edit self) {
 
 // Advice goes stale as soon as the marks change, and then it isn't shown.
 pub fn Session.help(self) -> Help? {
-  claim if result is some(help) { help.marks == @marks }
+  claim if result is some(help) {
+    help.marks == @marks and advise(@puzzle, @marks) == help.advice
+  }
+
+  claim if @asked is some(help) and help.marks == @marks { result == help }
 
   if @asked is some(help) and help.marks == @marks { help } else { none }
 }
 
+// The remarks to highlight, which are all that it takes to reach the hint that's shown.
+pub fn Session.cited(self) -> List<Remark> {
+  claim if @help()?.advice is some(:hint(hint)) {
+    result == hint.remarks and hint.is_justified(Sketch.of(@marks))
+  } else {
+    result.is_empty()
+  }
+
+  if @help()?.advice is some(:hint(hint)) { hint.remarks } else { [] }
+}
+
 // The first time gives a nudge, the second shows the reasoning, and the third writes it in.
 pub fn Session.ask_for_help(edit self) {
+  // A drag that's under way is dropped first.
+  spec before = old (@stroke?.before else @marks)
+  spec advice = advise(old @puzzle, before)
+  spec was_nudged = old @asked is some(help) and help.marks == before
+  spec was_shown = was_nudged and old @asked is some(help) and help.is_revealed
+  claim @puzzle == old @puzzle and @notice is none
+
+  claim if not was_shown {
+    @marks == before
+      and @help() == advice.map(it => Help { advice: it, marks: before, is_revealed: was_nudged })
+  }
+
+  // "Mark it" adds the hint's marks and keeps the player's own. "Rub it out" takes just the
+  // mistakes.
+  claim if was_shown {
+    advice is some(given)
+      and every mark: Mark { @marks.all.has(mark) == given.leaves(before, mark) }
+  }
+
   @cancel_stroke()
   @notice = none
   match @help() {
@@ -213,12 +249,7 @@ pub fn Session.ask_for_help(edit self) {
 }
 
 fn Session.follow(edit self, advice: Advice) {
-  var marks = copy @marks
-  for mark in advice.marks() {
-    if advice is :mistake(_) { marks.remove(mark) } else { marks.add(mark) }
-  }
-
-  @commit(marks)
+  @commit(advice.applied_to(@marks))
   @asked = none
   if advice.marks().last() is some(mark) {
     @cursor = Cell { minute: mark.minute, place: mark.place }

@@ -56,3 +56,62 @@ test "clearing one hiker leaves the others" {
   session.clear_hiker(yellow)
   expect session.marks.all == nearly_done[..4]
 }
+
+type Hiker = Int where 0 <= it <= 2
+type Minute = Int where 0 <= it <= 8
+type Place = Int where 0 <= it <= 5
+
+type Step =
+  | choose(Hiker)
+  | toggle(Minute, Place)
+  | drag(from: (Minute, Place), to: (Minute, Place), is_let_go: Bool)
+  | clear(Hiker)
+  | start_over
+  | ask
+  | take_advice
+  | undo
+  | redo
+
+fn take_step(edit session: Session, step: Step) {
+  match step {
+    :choose(hiker) => session.choose(hiker)
+    :toggle(minute, place) => session.toggle(cell(minute, place))
+    :drag(from, to, is_let_go) => {
+      session.begin_stroke(cell(from.0, from.1))
+      session.extend_stroke(cell(to.0, to.1))
+      if is_let_go { session.end_stroke() }
+    }
+    :clear(hiker) => session.clear_hiker(hiker)
+    :start_over => session.start_over()
+    :ask => session.ask_for_help()
+    :take_advice => for _ in 0..3 { session.ask_for_help() }
+    :undo => session.undo()
+    :redo => session.redo()
+  }
+}
+
+test "whatever the player does, each change is one step for Undo, and hints can finish the grid" (
+  steps: List<Step>,
+) {
+  var session = sample_session()
+  var versions: List<List<Mark>> = [[]], at = 0
+  for step in steps {
+    take_step(edit session, step)
+    match step {
+      :undo => at = max(at - 1, 0)
+      :redo => at = min(at + 1, versions.size - 1)
+      :drag(_, _, false) => continue
+      else => if session.marks.all != versions[at] {
+        expect step is not :choose(_)
+        at += 1
+        versions = versions[..at] + [session.marks.all]
+      }
+    }
+
+    expect session.marks.all == versions[at]
+    expect session.can_undo() == (at > 0) and session.can_redo() == (at < versions.size - 1)
+  }
+
+  for _ in 0..60 { session.ask_for_help() }
+  expect session.is_solved() and session.solution() == sample_crossing()
+}

@@ -9,6 +9,15 @@ pub type Tone = calm | helpful | worried | glad
 pub data Status { tone: Tone, text: Text }
 
 pub fn status_of(session: Session) -> Status {
+  // Advice is what's said, unless the grid is solved or the last press needs explaining.
+  claim if not session.is_solved() and session.notice is none and session.help() is some(help) {
+    trail = session.marks.trail
+    result.text
+      == if help.is_revealed { reasoning(trail, help.advice) } else { nudge(trail, help.advice) }
+  }
+
+  claim (result.tone == :glad) == session.is_solved()
+
   if session.is_solved() {
     return Status { tone: :glad, text: "Everyone is across, and every remark is true." }
   }

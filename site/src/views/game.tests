@@ -1,8 +1,11 @@
 import test_tabs { css, wait }
+import ../hint { advise }
+import ../hint_wording { nudge, reasoning }
+import ../marks { Mark, Marks }
 import ../plain { walks_of }
 import ../playing { await_puzzle, message, open_game, put, row_of, save_answer, solve, square }
 import ../puzzle { Puzzle }
-import ../wording { clock }
+import ../wording { clock, say }
 
 with test_tabs
 
@@ -54,6 +57,36 @@ test "hints alone finish the puzzle" {
   }
 
   expect row_of(tab, "blue") == "7765433210" and tab.count(css(".grid.solved")) == 1
+}
+
+test "with four hikers, the page says, highlights and marks just what's advised" {
+  set_time_limit(60s)
+  puzzle = Puzzle(:scramble, 1)
+  trail = puzzle.answer.trail
+  tab = open_game(address: "/?level=scramble&number=1")
+  put(tab, "Red", [(11, 1)])
+  var marks = Marks.of(trail, [Mark { hiker: 3, minute: 11, place: 1 }])
+  while advise(puzzle, marks) is some(:hint(hint)) {
+    tab.click("Hint")
+    expect message(tab) == nudge(trail, :hint(hint))
+    expect tab.texts(css(".party .cited q")) == hint.remarks.map(remark => say(trail, remark))
+    tab.click("Show me")
+    expect message(tab) == reasoning(trail, :hint(hint))
+    expect tab.count(css(".hinted")) == Set.of(hint.marks.map(it => (it.minute, it.place))).size
+    for mark in hint.marks {
+      expect tab.count(css("#cell-{mark.minute}-{mark.place}.hinted")) == 1
+      marks.add(mark)
+    }
+
+    tab.click("Mark it")
+    expect tab.count(css(".token.marked")) == marks.all.size
+    for mark in marks.all {
+      hat = trail.hikers[mark.hiker].hat.name
+      expect tab.count(css("#cell-{mark.minute}-{mark.place} .marked .hat-{hat}")) == 1
+    }
+  }
+
+  expect tab.count(css(".grid.solved")) == 1 and tab.count(css("#cell-11-1 .marked")) == 1
 }
 
 test "the finished grid plays back, and ends with everyone across" {

@@ -40,11 +40,7 @@ pub view Party(edit session: Session, sketch: Sketch) {
 }
 
 view Quotes(session: Session, sketch: Sketch, hiker: Int) {
-  live cited: List<Remark> = if session.help()?.advice is some(:hint(hint)) {
-    hint.remarks
-  } else {
-    []
-  }
+  live cited = session.cited()
 
   <ul>
     for at, remark in session.puzzle.remarks key at {
