@@ -1,6 +1,6 @@
 // What the brief says must always be true, proved of every Crossing. None of this runs.
 import ./crossing { Crossing, Move, clash }
-import ./trail { Trail }
+import ./trail { Route, Trail }
 
 spec fn has_hiker(crossing: Crossing, hiker: Int) -> Bool { 0 <= hiker < crossing.routes.size }
 
@@ -25,6 +25,15 @@ pub proof fn nobody_steps_backward(crossing: Crossing, hiker: Int, early: Int, l
   }
 
   if early < late { nobody_steps_backward(crossing, hiker, early, late - 1) }
+}
+
+pub proof fn everyone_gets_across(crossing: Crossing, hiker: Int) {
+  require has_hiker(crossing, hiker)
+
+  spec ends = (crossing.place(hiker, 0), crossing.place(hiker, crossing.trail.last_minute))
+  spec east_end = crossing.trail.planks + 1
+  claim ends
+    == if crossing.trail.hikers[hiker].heading == :east { (0, east_end) } else { (east_end, 0) }
 }
 
 // Two hikers at one place on the walkway are never both in its niche, or both on its plank.
@@ -68,6 +77,41 @@ pub proof fn passing_takes_a_niche(
   }
 }
 
+pub spec fn are_together(crossing: Crossing, one: Int, other: Int, minute: Int) -> Bool {
+  has_minute(crossing, minute) and crossing.place(one, minute) == crossing.place(other, minute)
+}
+
+pub proof fn oncoming_hikers_meet_at_a_niche(crossing: Crossing, one: Int, other: Int) {
+  require crossing.trail.has_oncoming(one, other)
+  claim any minute in 0..crossing.trail.last_minute { pass_at(crossing, one, other, minute) }
+
+  if crossing.trail.hikers[one].heading == :east {
+    passing_takes_a_niche(crossing, one, other, 0, crossing.trail.last_minute)
+  } else {
+    passing_takes_a_niche(crossing, other, one, 0, crossing.trail.last_minute)
+  }
+}
+
+pub proof fn oncoming_hikers_meet_only_once(
+  crossing: Crossing,
+  one: Int,
+  other: Int,
+  early: Int,
+  late: Int,
+) {
+  require crossing.trail.has_oncoming(one, other)
+  require early < late and are_together(crossing, one, other, early)
+  claim not are_together(crossing, one, other, late)
+
+  if has_minute(crossing, late) {
+    nobody_steps_backward(crossing, one, early + 1, late)
+    nobody_steps_backward(crossing, other, early + 1, late)
+    nobody_steps_backward(crossing, one, early, early + 1)
+    nobody_steps_backward(crossing, other, early, early + 1)
+    prove not are_together(crossing, one, other, early + 1)
+  }
+}
+
 // Rules that refused everything would keep the promises above, so this says what they must allow.
 pub proof fn a_proper_pass_is_allowed(trail: Trail, niche: Int, beside: Int, are_opposed: Bool) {
   require trail.has_niche(niche) and beside != niche
@@ -76,4 +120,49 @@ pub proof fn a_proper_pass_is_allowed(trail: Trail, niche: Int, beside: Int, are
   spec passer = Move { from: beside, to: niche }
   claim clash(trail, aside, passer, are_opposed) is none
   claim clash(trail, passer, aside, are_opposed) is none
+}
+
+// README.md's rules for two hikers in one minute, worded without `clash`.
+spec fn leave_each_other_room(
+  trail: Trail,
+  routes: [Route],
+  one: Int,
+  other: Int,
+  minute: Int,
+) -> Bool {
+  (one_was, one_is) =
+    (trail.place_after(one, routes[one][minute - 1]), trail.place_after(one, routes[one][minute]))
+  (other_was, other_is) = (
+    trail.place_after(other, routes[other][minute - 1]),
+    trail.place_after(other, routes[other][minute]),
+  )
+  if one_is != other_is {
+    not (one_is == other_was and other_is == one_was)
+  } else if 1 <= one_is <= trail.planks {
+    trail.niches.has(one_is) and (one_was == one_is) != (other_was == other_is)
+  } else {
+    trail.hikers[one].heading == trail.hikers[other].heading
+  }
+}
+
+pub proof fn whatever_keeps_the_rules_is_accepted(trail: Trail, routes: [Route]) {
+  require routes.size == trail.hikers.size
+  require every route in routes {
+    route.size == trail.last_minute + 1
+      and route[0] == 0
+      and route[trail.last_minute] == trail.planks + 1
+      and every minute in 1..route.size {
+        route[minute] == route[minute - 1] or route[minute] == route[minute - 1] + 1
+      }
+  }
+
+  require every one in 0..routes.size {
+    every other in 0..routes.size {
+      every minute in 1..=trail.last_minute {
+        one == other or leave_each_other_room(trail, routes, one, other, minute)
+      }
+    }
+  }
+
+  claim Crossing.of(trail, routes) is not none
 }
