@@ -131,16 +131,51 @@ pub fn options(sketch: Sketch, one: Int, other: Int) -> List<Meeting> {
 
 // Whether two hikers met in a way that fits a description.
 pub fn met(sketch: Sketch, one: Int, other: Int, fits: fn(Meeting) -> Bool) -> Verdict {
+  spec is_sensible = sketch.is_whole() and sketch.trail.has_oncoming(one, other)
+  claim if is_sensible {
+    (result != :no) == any way: Meeting { is_option(sketch, one, other, way) and fits(way) }
+  }
+
+  claim if is_sensible {
+    (result == :yes) == any way: Meeting {
+      is_option(sketch, one, other, way) and fits(way) and way.is_shown_by(sketch)
+    }
+  }
+
   var verdict = Verdict.no
-  for meeting in options(sketch, one, other) {
+  ways = options(sketch, one, other)
+  prove every way in ways {
+    if is_sensible { is_option(sketch, one, other, way) }
+  }
+
+  for at, meeting in ways {
+    invariant if is_sensible {
+      (verdict != :no) == (any way in ways[..at] { fits(way) })
+        and (verdict == :yes) == (any way in ways[..at] { fits(way) and way.is_shown_by(sketch) })
+    }
+
     if fits(meeting) { verdict = either(verdict, meeting.verdict(sketch)) }
   }
 
   verdict
 }
 
+// The bounds are the minutes of two of the ways to meet, and are only none if there's no way.
+pub spec fn spans_the_options(bounds: Bounds?, sketch: Sketch, one: Int, other: Int) -> Bool {
+  if not (sketch.is_whole() and sketch.trail.has_oncoming(one, other)) { return true }
+  known = bounds else return every way: Meeting { not is_option(sketch, one, other, way) }
+  (any way: Meeting {
+    is_option(sketch, one, other, way) and way.minute == known.least
+  })
+    and (any way: Meeting {
+      is_option(sketch, one, other, way) and way.minute == known.most
+    })
+}
+
 // When two hikers met, or none if the sketch leaves them no way to.
 pub fn minute_met(sketch: Sketch, one: Int, other: Int) -> Bounds? {
+  claim spans_the_options(result, sketch, one, other)
+
   meetings = options(sketch, one, other)
   Bounds { least: (try meetings.first()).minute, most: (try meetings.last()).minute }
 }

@@ -1,8 +1,13 @@
 // What the hikers say afterward, and whether a grid bears it out.
-import ./meeting { met, minute_met }
+import ./crossing { Crossing }
+import ./meeting { Meeting, is_option, met, minute_met, spans_the_options }
+import ./promises { are_together }
 import ./sketch { Sketch }
 import ./trail { Trail }
+import ./truth { is_still, is_true_of, makes_sense, takes_step, times_waited, turn_among }
 import ./verdict { Bounds, Verdict, both, opposite }
+
+part proofs/remark
 
 pub type Fact =
   | waited(times: Int)
@@ -90,6 +95,10 @@ fn waits_at(sketch: Sketch, hiker: Int, place: Int) -> Bounds {
 }
 
 fn never_waited(sketch: Sketch, hiker: Int, places: [Int]) -> Verdict {
+  claim (result == :yes)
+    == every place in places { waits_at(sketch, hiker, place).equals(0) == :yes }
+  claim (result == :no) == any place in places { waits_at(sketch, hiker, place).equals(0) == :no }
+
   var verdict = Verdict.yes
   for place in places {
     verdict = both(verdict, waits_at(sketch, hiker, place).equals(0))
@@ -98,13 +107,29 @@ fn never_waited(sketch: Sketch, hiker: Int, places: [Int]) -> Verdict {
   verdict
 }
 
+fn when_met(sketch: Sketch, me: Int, other: Int) -> Bounds? {
+  claim is_their_minute(result, sketch, me, other)
+
+  bounds = minute_met(sketch, me, other)
+  proof meeting_is_timed(bounds, sketch, me, other)
+  bounds
+}
+
 // Whether `other` was the first, second or third oncoming hiker that `me` met.
 fn rank_met(sketch: Sketch, me: Int, other: Int) -> Bounds? {
-  minute = try minute_met(sketch, me, other)
+  claim if sketch.trail.has_oncoming(me, other) {
+    is_their_turn(result, sketch, me, other, sketch.trail.oncoming(me))
+  }
+
+  minute = try when_met(sketch, me, other)
   var rank = Bounds { least: 1, most: 1 }
-  for rival in sketch.trail.oncoming(me) {
+  rivals = sketch.trail.oncoming(me)
+  for at, rival in rivals {
+    invariant is_their_turn(rank, sketch, me, other, rivals[..at])
+
+    proof count_one_more(rank, sketch, me, other, rivals, at)
     if rival == other { continue }
-    was_earlier = (try minute_met(sketch, me, rival)).is_below(minute)
+    was_earlier = (try when_met(sketch, me, rival)).is_below(minute)
     if was_earlier == :yes { rank.least += 1 }
     if was_earlier != :no { rank.most += 1 }
   }
@@ -114,17 +139,24 @@ fn rank_met(sketch: Sketch, me: Int, other: Int) -> Bounds? {
 
 // Everything that a hiker could say about a crossing on this trail, whether true or not.
 pub fn all_remarks(trail: Trail, speaker: Int) -> List<Remark> {
+  require 0 <= speaker < trail.hikers.size
+  claim every remark in result { makes_sense(remark, trail) }
+
   var facts: List<Fact> = [:never_froze, :never_in_niche]
   for minute in trail.minutes() {
+    invariant all_make_sense(facts, speaker, trail)
+
     facts.extend([:waited(minute), :set_off(minute), :arrived(minute)])
-    for place in 1..=trail.planks { facts.push(:seen(minute, place)) }
-    for place in trail.niches {
-      if minute > 0 { facts.push(:sheltered(place, minute)) }
+    facts.extend(List.filled_by(trail.planks, at => Fact.seen(minute, at + 1)))
+    if minute > 0 {
+      facts.extend(trail.niches.map(place => Fact.sheltered(place, minute)))
     }
   }
 
-  for place in trail.bare_planks() { facts.push(:froze(place)) }
+  facts.extend(trail.bare_planks().map(place => Fact.froze(place)))
   for other in trail.everyone() {
+    invariant all_make_sense(facts, speaker, trail)
+
     if other != speaker {
       facts.extend([:set_off_before(other), :arrived_before(other)])
     }
@@ -132,9 +164,11 @@ pub fn all_remarks(trail: Trail, speaker: Int) -> List<Remark> {
 
   oncoming = trail.oncoming(speaker)
   for other in oncoming {
+    invariant all_make_sense(facts, speaker, trail)
+
     facts.push(:stood_aside_for(other))
-    for place in trail.niches { facts.push(:met_at(other, place)) }
-    for rank in 1..=oncoming.size { facts.push(:met_nth(other, rank)) }
+    facts.extend(trail.niches.map(place => Fact.met_at(other, place)))
+    facts.extend(List.filled_by(oncoming.size, at => Fact.met_nth(other, at + 1)))
   }
 
   facts.map(fact => Remark { speaker, fact })

@@ -4,10 +4,11 @@ import ./crossing { Crossing }
 import ./hint { Advice, advise }
 import ./marks { Mark, Marks }
 import ./puzzle { Puzzle }
-import ./remark { Remark }
+import ./remark { Remark, a_full_grid_judges_rightly }
 import ./sketch { Sketch, only_cells_make_it_complete }
 import ./stroke { Stroke }
 import ./trail { Trail }
+import ./truth { is_true_of, makes_sense }
 import ./wording { name, where_and_when }
 
 pub data Cell { minute: Int, place: Int }
@@ -52,6 +53,13 @@ pub fn Session.solution(self) -> Crossing? {
     every remark in @puzzle.remarks { remark.verdict(Sketch.complete(crossing)) == :yes }
   }
 
+  // That holds by what each remark means, and not just by how it's judged.
+  claim if result is some(crossing) {
+    every remark in @puzzle.remarks {
+      if makes_sense(remark, crossing.trail) { is_true_of(remark, crossing) }
+    }
+  }
+
   // It's the crossing that the player marked.
   claim if result is some(crossing) {
     spell_out(@marks, crossing)
@@ -61,7 +69,7 @@ pub fn Session.solution(self) -> Crossing? {
   // No right answer is turned down.
   claim every crossing: Crossing {
     if spell_out(@marks, crossing)
-        and every remark in @puzzle.remarks { remark.verdict(Sketch.complete(crossing)) == :yes } {
+        and every remark in @puzzle.remarks { is_true_of(remark, crossing) } {
       result == crossing
     }
   }
@@ -71,6 +79,17 @@ pub fn Session.solution(self) -> Crossing? {
     if spell_out(@marks, crossing) { sketch == Sketch.complete(crossing) }
   } by {
     only_cells_make_it_complete(sketch, crossing)
+  }
+
+  prove every crossing: Crossing {
+    every remark in @puzzle.remarks {
+      if makes_sense(remark, crossing.trail)
+          and remark.verdict(Sketch.complete(crossing)) returns verdict {
+        (verdict == :yes) == is_true_of(remark, crossing)
+      }
+    }
+  } by {
+    a_full_grid_judges_rightly(remark, crossing)
   }
 
   if @puzzle.remarks.all(remark => remark.verdict(sketch) == :yes) {

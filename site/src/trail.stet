@@ -59,6 +59,10 @@ pub fn Trail.has_niche(self, place: Int) -> Bool { @is_plank(place) and @niches.
 pub fn Trail.places(self) -> List<Int> { List.filled_by(@planks + 2, place => place) }
 
 pub fn Trail.bare_planks(self) -> List<Int> {
+  claim every place: Int {
+    result.has(place) == (1 <= place <= @planks and not @niches.has(place))
+  }
+
   @places().filter(place => @is_plank(place) and not @has_niche(place))
 }
 
@@ -78,6 +82,9 @@ pub fn Trail.opposed_pairs(self) -> List<(Int, Int)> {
 }
 
 pub fn Trail.oncoming(self, hiker: Int) -> List<Int> {
+  claim result == range_list(0, @hikers.size).filter(other => @has_oncoming(hiker, other))
+
+  prove @everyone() == range_list(0, @hikers.size)
   @everyone().filter(other => @are_opposed(hiker, other))
 }
 
