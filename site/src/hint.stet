@@ -54,7 +54,6 @@ pub fn Advice.applied_to(self, before: Marks) -> Marks {
   var marks = copy before
   listed = @marks()
   for at, mark in listed {
-    invariant marks.trail == before.trail
     invariant if does_fit {
       every other: Mark {
         marks.all.has(other)

@@ -71,6 +71,8 @@ pub proof fn passing_takes_a_niche(
     nobody_steps_backward(crossing, other, 0, early)
     nobody_steps_backward(crossing, one, next, late)
     nobody_steps_backward(crossing, other, next, late)
+
+    // Neither has gone past an end.
     nobody_steps_backward(crossing, one, late, last)
     nobody_steps_backward(crossing, other, late, last)
     prove pass_at(crossing, one, other, next)
@@ -104,11 +106,10 @@ pub proof fn oncoming_hikers_meet_only_once(
   claim not are_together(crossing, one, other, late)
 
   if has_minute(crossing, late) {
+    // They can't both stay, and after that they only get further apart.
+    prove not are_together(crossing, one, other, early + 1)
     nobody_steps_backward(crossing, one, early + 1, late)
     nobody_steps_backward(crossing, other, early + 1, late)
-    nobody_steps_backward(crossing, one, early, early + 1)
-    nobody_steps_backward(crossing, other, early, early + 1)
-    prove not are_together(crossing, one, other, early + 1)
   }
 }
 

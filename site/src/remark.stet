@@ -125,6 +125,7 @@ fn rank_met(sketch: Sketch, me: Int, other: Int) -> Bounds? {
   var rank = Bounds { least: 1, most: 1 }
   rivals = sketch.trail.oncoming(me)
   for at, rival in rivals {
+    // In a full grid, the rank is exact among the rivals so far.
     invariant is_their_turn(rank, sketch, me, other, rivals[..at])
 
     proof count_one_more(rank, sketch, me, other, rivals, at)
@@ -144,8 +145,6 @@ pub fn all_remarks(trail: Trail, speaker: Int) -> List<Remark> {
 
   var facts: List<Fact> = [:never_froze, :never_in_niche]
   for minute in trail.minutes() {
-    invariant all_make_sense(facts, speaker, trail)
-
     facts.extend([:waited(minute), :set_off(minute), :arrived(minute)])
     facts.extend(List.filled_by(trail.planks, at => Fact.seen(minute, at + 1)))
     if minute > 0 {
@@ -155,8 +154,6 @@ pub fn all_remarks(trail: Trail, speaker: Int) -> List<Remark> {
 
   facts.extend(trail.bare_planks().map(place => Fact.froze(place)))
   for other in trail.everyone() {
-    invariant all_make_sense(facts, speaker, trail)
-
     if other != speaker {
       facts.extend([:set_off_before(other), :arrived_before(other)])
     }

@@ -60,7 +60,6 @@ pub fn Sketch.of(marks: Marks) -> Sketch {
 
   var sketch = Sketch.blank(marks.trail)
   for at, mark in marks.all {
-    invariant sketch.trail == marks.trail and sketch.is_whole()
     invariant every cell: Mark {
       sketch.allows(cell)
         == (cell.is_within_reach(marks.trail)
@@ -163,7 +162,6 @@ pub proof fn only_cells_make_it_complete(sketch: Sketch, crossing: Crossing) {
       reach.slowest[minute] == steps and reach.fastest[minute] == steps
     }
   } by {
-    promises.nobody_steps_backward(crossing, hiker, 0, minute)
     spec place = crossing.place(hiker, minute)
     prove sketch.allows(Mark { hiker, minute, place })
     prove not sketch.allows(Mark { hiker, minute, place: place - 1 })

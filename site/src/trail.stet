@@ -34,10 +34,6 @@ pub fn Trail.pairs(self) -> List<(Int, Int)> {
 
   var pairs = List<(Int, Int)>()
   for one in 0..@hikers.size {
-    invariant every pair: (Int, Int) {
-      pairs.has(pair) == (0 <= pair.0 < pair.1 < @hikers.size and pair.0 < one)
-    }
-
     for other in one + 1..@hikers.size {
       invariant every pair: (Int, Int) {
         pairs.has(pair)

@@ -12,13 +12,6 @@ proof fn steps_are_timed(crossing: Crossing, hiker: Int, step: Int) {
   spec when = minute_after(Sketch.complete(crossing), hiker, step)
   claim when.least == when.most and takes_step(crossing, hiker, step, when.least)
   claim every minute, steps in crossing.routes[hiker] { (steps < step) == (minute < when.least) }
-
-  spec route = crossing.routes[hiker]
-  prove every late in 0..route.size {
-    every early in 0..=late { route[early] <= route[late] }
-  } by {
-    promises.nobody_steps_backward(crossing, hiker, early, late)
-  }
 }
 
 proof fn waits_are_counted(crossing: Crossing, hiker: Int, west: Int, east: Int) {
@@ -227,6 +220,7 @@ proof fn waits_are_judged(remark: Remark, crossing: Crossing) {
     is_judged_rightly(remark, crossing, verdict)
   }
 
+  // The waits are counted rightly over the whole walkway, and at each place.
   waits_are_counted(crossing, remark.speaker, 1, crossing.trail.planks)
   prove every place in 1..=crossing.trail.planks {
     counted = waits_at(Sketch.complete(crossing), remark.speaker, place)
