@@ -4,8 +4,8 @@ import ./plain { all_answers, walks_of }
 import ./progress { last_number }
 
 test "a plain search finds the puzzle's answer and no other" {
-  set_time_limit(40s)
-  (level, count) = each((Level.stroll, 40), (Level.scramble, 8), (Level.vertigo, 2))
+  set_time_limit(120s)
+  (level, count) = each((Level.stroll, 200), (Level.scramble, 40), (Level.vertigo, 10))
   for number in 1..=count {
     puzzle = Puzzle(level, number)
     expect all_answers(puzzle.answer.trail, puzzle.remarks) == [puzzle.answer]
