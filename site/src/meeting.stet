@@ -164,12 +164,11 @@ pub fn met(sketch: Sketch, one: Int, other: Int, fits: fn(Meeting) -> Bool) -> V
 pub spec fn spans_the_options(bounds: Bounds?, sketch: Sketch, one: Int, other: Int) -> Bool {
   if not (sketch.is_whole() and sketch.trail.has_oncoming(one, other)) { return true }
   known = bounds else return every way: Meeting { not is_option(sketch, one, other, way) }
-  (any way: Meeting {
-    is_option(sketch, one, other, way) and way.minute == known.least
-  })
-    and (any way: Meeting {
-      is_option(sketch, one, other, way) and way.minute == known.most
-    })
+  can_meet_in(sketch, one, other, known.least) and can_meet_in(sketch, one, other, known.most)
+}
+
+spec fn can_meet_in(sketch: Sketch, one: Int, other: Int, minute: Int) -> Bool {
+  any way: Meeting { is_option(sketch, one, other, way) and way.minute == minute }
 }
 
 // When two hikers met, or none if the sketch leaves them no way to.

@@ -1,5 +1,6 @@
 // What the brief says must always be true, proved of every Crossing. None of this runs.
 import ./crossing { Crossing, Move, clash }
+import ./marks { Mark }
 import ./trail { Route, Trail }
 
 spec fn has_hiker(crossing: Crossing, hiker: Int) -> Bool { 0 <= hiker < crossing.routes.size }
@@ -166,4 +167,19 @@ pub proof fn whatever_keeps_the_rules_is_accepted(trail: Trail, routes: [Route])
   }
 
   claim Crossing.of(trail, routes) is not none
+}
+
+// Nor is the player ever stopped from marking a crossing, or made to rub out part of it.
+pub proof fn a_crossing_can_be_marked(crossing: Crossing, one: Mark, other: Mark) {
+  require crossing.goes_through(one) and crossing.goes_through(other)
+  claim one.is_within_reach(crossing.trail) and one.fits(other, crossing.trail)
+
+  nobody_steps_backward(crossing, one.hiker, 0, one.minute)
+  nobody_steps_backward(crossing, one.hiker, one.minute, crossing.trail.last_minute)
+  nobody_steps_backward(
+    crossing,
+    one.hiker,
+    min(one.minute, other.minute),
+    max(one.minute, other.minute),
+  )
 }

@@ -107,6 +107,7 @@ fn never_waited(sketch: Sketch, hiker: Int, places: [Int]) -> Verdict {
   verdict
 }
 
+// This is `minute_met`, with what's proved of it in a full grid.
 fn when_met(sketch: Sketch, me: Int, other: Int) -> Bounds? {
   claim is_their_minute(result, sketch, me, other)
 
