@@ -20,21 +20,28 @@ It's written in Stet, whose pages are experimental. It has only been tried in Ch
 The brief leaves some things open, and these are the readings that were chosen.
 - **The ends** hold any number of hikers who head the same way, but nobody passes there. So every two oncoming hikers meet exactly once, at a niche.
 - **A wait** in a remark is a minute spent still on a plank or in a niche. Time at the ends doesn't count. Only oncoming hikers **meet**.
-- **Marks settle a meeting** when just one place, minute and choice of who stood aside suits both hikers. Each is considered alone, against the remarks and everyone's marks. A cleverer player may see further than that.
+- **Marks settle a meeting** when just one place, minute and choice of who stood aside suits both hikers. Each is considered alone, against the remarks and everyone's marks. It suits a hiker if they have a route through it that breaks no rule with a hat that the grid shows, leaves them a way to meet each oncoming hiker, and leaves each remark about them possible. Who was met first is judged from the earliest and latest minute that each meeting could have. A cleverer player, who follows two routes at once, may see further than that.
 - **Once every meeting is in the grid,** a hint goes back to the earliest meeting that has a gap on the way to it or on from it which can be filled.
 - **A wrong mark** could settle a meeting that never happened, so it's pointed out in place of a hint. That's the only use that Hint makes of the answer.
 
 ## What's proved
-- In any crossing that the page accepts as solved or plays back, nobody steps backward or takes two steps in a minute, no niche or plank holds two people, and two hikers who change order were together at a niche with just one of them in it. The rules never refuse such a pass (promises.stet). A full grid is checked against the rules each time, and it's that check which is proved.
-- No set of the player's marks has a hiker going backward, and a new mark keeps every older one that it can be joined to (marks.stet).
-- A grid only counts as solved if every remark is judged true of it (session.stet). The judging is only tested.
-- When no mark is wrong and a meeting is missing from the grid, a hint gives a meeting that has been settled, and no missing meeting that can be settled is earlier. If any can be, there is a hint (hint.stet). Whether a meeting can be settled is worked out by code that's only tested.
+The proofs are about the rules' code, for any walkway and any number of hikers. They don't show that it never panics or always ends, and none says what a view draws.
+
+- **The rules** (promises.stet). In any crossing that the page accepts as solved or plays back, everyone gets across, nobody steps backward or takes two steps in a minute, and no niche or plank holds two people. Two hikers who change order were together at a niche with just one of them in it, and every two oncoming hikers meet exactly once. Any routes that keep the rules are accepted. A full grid is checked against the rules each time, and it's that check which is proved.
+- **Marks** (marks.stet, sketch.stet). No set of the player's marks has a hiker going backward, and a new mark keeps every older one that it can be joined to. The cells that stay open to a hiker are just those that their marks leave room for, and any crossing can be marked in full.
+- **Remarks** (truth.stet, proofs/remark.stet, puzzle.stet). In a full, lawful grid, each remark is judged true or false by what it means, and all of a puzzle's remarks are true of its answer. Judging a partly filled grid is only tested, and so are a remark's words.
+- **Solving** (session.stet). With no drag under way, a grid is solved just when its marks leave one crossing, which keeps the rules and makes every remark true. That crossing, and no other, is the one that's given to the playback. That the marks are always on the puzzle's own walkway is only tested.
+- **Which hint** (meeting.stet, deduce.stet, hint.stet). When no mark is wrong and a meeting is missing from the grid, a hint gives a missing meeting that the marks settle, and none that they settle is earlier. If they settle any, there is a hint. That covers every two oncoming hikers and every way to meet that the marks allow. The proof stops at whether one way suits one hiker, which is a search that's only tested.
+- **What a hint does** (hint.stet, session.stet, status.stet). The advice that's shown is the advice for the marks as they stand, and the marks only change at the third press. The highlighted remarks are enough by themselves, by that same search. **Mark it** adds just the meeting's four marks, or the one for a gap, and keeps all of the player's own. A mistake is pointed out just when a mark is wrong, and **Rub it out** takes only wrong marks.
 
 ## What's only tested
-- Remarks are judged rightly. They're compared with a plain reading of each kind, on every crossing of a small walkway.
-- A puzzle has exactly one answer. A separate, exhaustive search confirms that for 50 puzzles.
-- Hints are true, and lead to the answer from marks that are right, on 40 puzzles.
-- All that the page does and shows: marking, dragging, undo, warnings, hints, the picture, the playback, links, saving, two tabs and a phone's layout.
+- **A level and a number always make the same puzzle.** 274 are pinned in puzzle.tests, and the page is checked against two from each level.
+- **A puzzle has exactly one answer.** A separate, exhaustive search confirms that for 250 puzzles.
+- **What marks can settle.** It's compared on 124 puzzles with plain_reasoning.tests, which lists every route. The two have to agree on what isn't settled too.
+- **Hints are true, and lead to the answer** from marks that are right. On 81 puzzles, each hint on the way is also checked by that plain reasoning: it's the earliest, even once the meetings are all in, its argument lists the right ways to meet, and it highlights no remark that it could do without.
+- **A partly filled grid never misjudges a remark.** That's compared with a plain reading of each kind, on every crossing of a small walkway, and on 150 of each level's size.
+- **The playback** has everyone where the grid says on each minute, and nobody goes backward or walks through anyone in between, on 60 crossings of each level's size.
+- **All that the page does and shows:** marking, dragging, undo, warnings, hints, the picture, the playback, links, saving, two tabs and a phone's layout. Tests have no worker, so in them the page makes its puzzle by itself.
 
 ## The code
 It's all in site/src. The views are in views/, and only they, app.stet and journal.stet have any state.
@@ -43,11 +50,12 @@ It's all in site/src. The views are in views/, and only they, app.stet and journ
 |-|-|
 | trail, crossing, promises | The walkway, its rules, and what's proved of them |
 | marks, sketch, verdict, meeting, remark | What a partly filled grid does and doesn't say |
+| truth, proofs/remark | What each remark means, and the proof that it's judged so |
 | deduce, hint | The reasoning, and the choice of hint |
 | level, invent, puzzle | Making a crossing, and just enough remarks to find it by |
 | session, stroke, status, commands, progress, journal | A player's go, and what's saved |
 | wording, hint_wording, story, pose | The words, and the hikers' movements |
 
-Any change to how puzzles are made changes what each number means, for links and saved marks too.
+Any change to how puzzles are made changes what each number means, for links and saved marks too. That includes what deduce can settle and how a partly filled grid is judged, since those choose the remarks. If a pinned puzzle changes, undo the change, and don't pin the new one.
 
 The page uses Stet's look, icons, dialog, shortcuts and extra/undo. It leaves out extra/data_table and its grid, which are for records to sort and edit as text, where this grid is a board with routes drawn across it. It leaves out tabs, since the levels are links with addresses of their own, and toasts, since a warning has to stay for as long as its cause does.
