@@ -21,3 +21,8 @@ test "dragging back takes the path back, and restores what it had rubbed out" {
   expect drag([mark(red, 4, 4)], [(1, 1), (2, 2), (3, 2)]) == [(1, 1), (2, 2), (3, 2)]
   expect drag([mark(red, 4, 4)], [(1, 1), (2, 2), (3, 2), (2, 2)]) == [(1, 1), (2, 2), (4, 4)]
 }
+
+test "a slip that the drag goes on to correct rubs nothing out" {
+  expect drag([mark(red, 5, 2)], [(1, 1), (2, 2), (3, 3), (4, 2)])
+    == [(1, 1), (2, 2), (4, 2), (5, 2)]
+}
