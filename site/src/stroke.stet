@@ -21,6 +21,9 @@ pub fn Stroke.reach(edit self, mark: Mark) {
 }
 
 pub fn Stroke.marks(self) -> Marks {
+  // A drag only rubs out marks that can't be joined to those it leaves.
+  claim every kept in @before.all { result.all.has(kept) or not result.leave_room_for(kept) }
+
   var marks = copy @before
   if not @has_moved() { return marks }
   marks.add(@start)
