@@ -26,7 +26,17 @@ pub fn Stroke.marks(self) -> Marks {
 
   var marks = copy @before
   if not @has_moved() { return marks }
-  marks.add(@start)
-  for mark in @path { marks.add(mark) }
+
+  // The route is settled first, so that a cell which it later gave up rubs nothing out.
+  route = Marks.of(@before.trail, [@start] + @path)
+  for at, mark in route.all {
+    invariant every drawn in route.all[..at] { marks.all.has(drawn) }
+    invariant every kept in @before.all {
+      marks.all.has(kept) or any drawn in route.all[..at] { not kept.fits(drawn, marks.trail) }
+    }
+
+    marks.add(mark)
+  }
+
   marks
 }
