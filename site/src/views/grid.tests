@@ -1,5 +1,5 @@
 import test_tabs { css }
-import ../playing { drag_through, open_game, row_of, square }
+import ../playing { drag_through, open_game, put, row_of, square }
 
 with test_tabs
 
@@ -38,6 +38,15 @@ test "Escape abandons a drag" {
   tab.press("escape")
   tab.pointer_up()
   expect row_of(tab, "red") == "0........7" and tab.is_disabled("Undo")
+}
+
+test "an abandoned drag that's let go where it began leaves the hat there" {
+  tab = open_game()
+  put(tab, "Red", [(2, 1)])
+  drag_through(tab, [(2, 1), (3, 2), (2, 1)])
+  tab.press("escape")
+  tab.pointer_up()
+  expect row_of(tab, "red") == "0.1......7"
 }
 
 test "a finger that scrolls the page leaves no mark, and a tap does" {
