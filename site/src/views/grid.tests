@@ -1,5 +1,5 @@
 import test_tabs { css }
-import ../playing { drag_through, open_game, put, row_of, square }
+import ../playing { drag_through, message, open_game, put, row_of, square }
 
 with test_tabs
 
@@ -47,6 +47,23 @@ test "an abandoned drag that's let go where it began leaves the hat there" {
   tab.press("escape")
   tab.pointer_up()
   expect row_of(tab, "red") == "0.1......7"
+}
+
+test "whatever key cuts a press short, letting go changes nothing, and the next press counts" {
+  set_time_limit(2m)
+  key = each("escape", "2", "h", "ctrl+z")
+  cells: List<(Int, Int)> = each([(2, 2)], [(2, 2), (3, 2)], [(2, 2), (3, 2), (2, 2)])
+  tab = open_game()
+  put(tab, "Blue", [(1, 6)])
+  tab.click("Red")
+  drag_through(tab, cells)
+  tab.press(key)
+  before = (tab.stored(:local, "marks/stroll/1"), message(tab))
+  tab.pointer_up()
+  expect (tab.stored(:local, "marks/stroll/1"), message(tab)) == before
+  tab.press("1")
+  tab.tap(square(3, 3))
+  expect row_of(tab, "red") == "0123.....7"
 }
 
 test "a finger that scrolls the page leaves no mark, and a tap does" {
