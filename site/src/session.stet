@@ -179,10 +179,12 @@ fn Session.rub_out(edit self, mark: Mark) {
   }
 }
 
-pub fn Session.begin_stroke(edit self, cell: Cell) {
+// Returns false if no drag can start from the cell.
+pub fn Session.begin_stroke(edit self, cell: Cell) -> ignorable Bool {
   @cancel_stroke()
   mark = @mark_at(cell)
   if mark.is_within_reach(@trail()) and not @is_solved() { @stroke = Stroke(@marks, mark) }
+  @stroke is not none
 }
 
 pub fn Session.extend_stroke(edit self, cell: Cell) {
@@ -192,13 +194,14 @@ pub fn Session.extend_stroke(edit self, cell: Cell) {
   @stroke = stroke
 }
 
-// Keeps the whole drag as one step for Undo. Returns false if it was only a click.
+// Keeps the whole drag as one step for Undo. Returns true if it was only a click, which means that
+// it never moved and wasn't abandoned.
 pub fn Session.end_stroke(edit self) -> ignorable Bool {
   stroke = @stroke.take() else return false
-  if not stroke.has_moved() { return false }
+  if not stroke.has_moved() { return true }
   @marks = stroke.before
   @commit(stroke.marks())
-  true
+  false
 }
 
 pub fn Session.cancel_stroke(edit self) {

@@ -7,8 +7,10 @@ import ../wording { clock, name, ornament_at, place_name }
 import ./art { HatIcon, OrnamentIcon }
 
 pub view Grid(edit session: Session, sketch: Sketch, now: Int) {
-  // A drag that comes back to its first cell ends in a click, which shouldn't count as one.
-  var was_dragged = false
+  // The browser sends a click for any press that's let go in its first cell, even if it was a drag
+  // in between, or was abandoned.
+  var began_stroke = false
+  var was_click = true
   live trail = sketch.trail
   live faults = sketch.faults()
 
@@ -67,11 +69,12 @@ pub view Grid(edit session: Session, sketch: Sketch, now: Int) {
               is_faulty={@faults.any(fault => is_part_of(cell, fault))}
               on.pointerenter={@session.point_at(cell)}
               on.pointerdown={
-                if event.button == 0 and not event.touch { @session.begin_stroke(cell) }
+                @began_stroke =
+                  event.button == 0 and not event.touch and @session.begin_stroke(cell)
               }
               on.cross={@session.extend_stroke(cell)}
-              on.pointerup={@was_dragged = @session.end_stroke()}
-              on.click={if not @was_dragged { @session.toggle(cell) }}
+              on.pointerup={@was_click = @session.end_stroke() or not @began_stroke}
+              on.click={if @was_click { @session.toggle(cell) }}
             />
           }
         </div>
