@@ -1,6 +1,6 @@
 import test_tabs { css, wait }
 import ./level { Level }
-import ./playing { await_puzzle, message, open_game, put, row_of, save_answer, solve }
+import ./playing { await_puzzle, drag_through, message, open_game, put, row_of, save_answer, solve }
 import ./progress { last_number }
 import ./puzzle { Puzzle }
 import ./wording { say }
@@ -55,6 +55,16 @@ test "two tabs share their marks, and Undo in one can't erase the other's" {
   }
 
   expect first.is_disabled("Undo")
+}
+
+test "a reload in the middle of a drag keeps the marks from before it" {
+  tab = open_game()
+  put(tab, "Red", [(5, 3)])
+  drag_through(tab, [(3, 3), (4, 4)])
+  expect row_of(tab, "red") == "01234....7"
+  tab.reload()
+  await_puzzle(tab)
+  expect row_of(tab, "red") == "0....34567"
 }
 
 test "saved marks that make no sense are left out" {
