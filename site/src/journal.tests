@@ -67,6 +67,32 @@ test "a reload in the middle of a drag keeps the marks from before it" {
   expect row_of(tab, "red") == "0....34567"
 }
 
+test "nothing is saved until it's done, so another tab keeps its marks and its Undo" {
+  set_time_limit(60s)
+  (idle, busy) = (open_game(), open_game())
+  put(idle, "Red", [(5, 3)])
+  wait(1s)
+  before = busy.stored(:local, "marks/stroll/1")
+  cells: List<(Int, Int)> = each([(1, 1), (2, 2)], [(3, 3), (4, 4)], [(8, 6), (7, 6), (6, 6)])
+  always(
+    () => busy.stored(:local, "marks/stroll/1") == before,
+    () => {
+      busy.click("Hint")
+      busy.click("Show me")
+      drag_through(busy, cells)
+      busy.press("escape")
+      busy.pointer_up()
+      drag_through(busy, cells)
+      wait(1s)
+    },
+  )
+
+  expect row_of(idle, "red") == "0....34567" and not idle.is_disabled("Undo")
+  busy.pointer_up()
+  wait(1s)
+  expect row_of(idle, "red") == row_of(busy, "red") and row_of(idle, "red") != "0....34567"
+}
+
 test "saved marks that make no sense are left out" {
   tab = open_game()
   marks = [
