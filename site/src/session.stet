@@ -41,6 +41,9 @@ pub fn Session.new(puzzle: Puzzle, marks: [Mark] = []) -> Session {
 
 pub fn Session.trail(self) -> read Trail { @marks.trail }
 
+// The marks without any drag that's under way, which may yet be abandoned.
+pub fn Session.finished_marks(self) -> Marks { @stroke?.before else @marks }
+
 // For each hiker and minute, the marks leave room for their place in the crossing, and no other.
 spec fn spell_out(marks: Marks, crossing: Crossing) -> Bool {
   crossing.trail == marks.trail

@@ -32,10 +32,12 @@ pub view Game(id: PuzzleId, puzzle: Puzzle) {
 
   fn reload() { @session = Session(puzzle, marks: @saved.value) }
 
-  task save {
-    restart on @session.marks
+  live finished = @session.finished_marks().all
 
-    if @session.marks.all != @saved.value { @saved.set(@session.marks.all) }
+  task save {
+    restart on @finished
+
+    if @finished != @saved.value { @saved.set(@finished) }
   }
 
   // The picture stays where the playing stopped, unless that was to go back to marking.
