@@ -157,6 +157,14 @@ test "the shortcuts work before anything has the focus" {
   expect row_of(tab, "red") == "01233....7"
 }
 
+test "holding H down gives the nudge, and nothing more" {
+  tab = open_game()
+  tab.key_down("h")
+  for _ in 0..25 { tab.key_repeat("h") }
+  tab.key_up("h")
+  expect row_of(tab, "red") == "0........7" and tab.is_visible("Show me")
+}
+
 test "the guide opens and closes, and keeps the shortcuts from the grid behind it" {
   tab = open_game()
   tab.click("How to play")
