@@ -1,4 +1,4 @@
-import test_tabs { css, wait }
+import test_tabs { css, open_tab, wait }
 import ../hint { advise }
 import ../hint_wording { nudge, reasoning }
 import ../marks { Mark, Marks }
@@ -163,6 +163,45 @@ test "holding H down gives the nudge, and nothing more" {
   for _ in 0..25 { tab.key_repeat("h") }
   tab.key_up("h")
   expect row_of(tab, "red") == "0........7" and tab.is_visible("Show me")
+}
+
+test "a held key that hints or marks does just what one press does" {
+  set_time_limit(60s)
+  (target, key) = each(
+    ("#grid", "h"),
+    ("button.hint", "enter"),
+    ("button.hint", "space"),
+    ("#grid", "enter"),
+    ("#grid", "space"),
+  )
+
+  (pressed, held) = (open_game(), open_tab("/", browser: "other"))
+  await_puzzle(held)
+  for tab in [pressed, held] {
+    for arrow in ["down", "down", "right"] { tab.press_in(css("#grid"), arrow) }
+    tab.focus(css(target))
+  }
+
+  pressed.press(key)
+  held.key_down(key)
+  for _ in 0..each(1, 2) { held.key_repeat(key) }
+  held.key_up(key)
+  expect held.screen() == pressed.screen()
+  for tab in [pressed, held] { tab.press("ctrl+z") }
+  expect held.screen() == pressed.screen()
+}
+
+test "a held arrow or Undo goes on repeating" {
+  tab = open_game()
+  put(tab, "Red", [(1, 1), (2, 2), (3, 3)])
+  tab.key_down("down")
+  tab.key_repeat("down")
+  tab.key_up("down")
+  expect tab.attribute(css("#grid"), "aria-activedescendant") == "cell-5-3"
+  tab.key_down("ctrl")
+  tab.key_down("z")
+  tab.key_repeat("z")
+  expect row_of(tab, "red") == "01.......7"
 }
 
 test "the guide opens and closes, and keeps the shortcuts from the grid behind it" {
