@@ -70,12 +70,18 @@ pub view Game(id: PuzzleId, puzzle: Puzzle) {
     }
   }
 
+  // A key that's held asks for one hint, or it would soon give the whole puzzle away.
+  fn press(key: KeyEvent) {
+    command = @listener.press(key, @commands) else return
+    if not (key.repeat and command == :hint) { run(command) }
+  }
+
   <main
     class="game"
     tabindex="-1"
     autofocus
     style.--rows={@sketch.trail.last_minute + 1}
-    on.keydown={if @listener.press(event, @commands) is some(command) { run(command) }}
+    on.keydown={press(event)}
   >
     <section class="board" aria-label="The walkway">
       <Scene sketch={@sketch} time={@time} solution={@solution}/>

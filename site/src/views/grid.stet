@@ -36,7 +36,7 @@ pub view Grid(edit session: Session, sketch: Sketch, now: Int) {
       "ArrowDown" => @session.move_cursor(1, 0)
       "ArrowLeft" => @session.move_cursor(0, -1)
       "ArrowRight" => @session.move_cursor(0, 1)
-      " " | "Enter" => @session.toggle(copy @session.cursor)
+      " " | "Enter" => if not key.repeat { @session.toggle(copy @session.cursor) }
       "Escape" => @session.cancel_stroke()
       else => return
     }
