@@ -74,3 +74,11 @@ test "a finger that scrolls the page leaves no mark, and a tap does" {
   tab.tap(square(2, 1))
   expect row_of(tab, "red") == "0.1......7"
 }
+
+test "in a narrow window, the arrows don't take the cursor behind the dock" {
+  tab = open_game(address: "/?level=vertigo&number=1")
+  tab.resize(800, 700)
+  tab.focus(css("#grid"))
+  for _ in 0..12 { tab.press("down") }
+  expect not tab.bounding_box(css(".cursor")).overlaps(tab.bounding_box(css(".dock")))
+}
