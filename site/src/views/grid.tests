@@ -1,4 +1,4 @@
-import test_tabs { css }
+import test_tabs { css, wait }
 import ../playing { drag_through, message, open_game, put, row_of, square }
 
 with test_tabs
@@ -81,4 +81,27 @@ test "in a narrow window, the arrows don't take the cursor behind the dock" {
   tab.focus(css("#grid"))
   for _ in 0..12 { tab.press("down") }
   expect not tab.bounding_box(css(".cursor")).overlaps(tab.bounding_box(css(".dock")))
+}
+
+test "in any window, the cursor goes where the arrows say and stays in sight" {
+  set_time_limit(2m)
+  (width, height) = each((1280, 340), (800, 700), (640, 360), (320, 568))
+
+  // The first hiker has four remarks, which makes the dock tall.
+  tab = open_game(address: "/?level=vertigo&number=62")
+  tab.resize(width, height)
+  last_minute = tab.count(css(".minute")) - 1
+
+  // The mouse is left lying on the grid, which scrolls under it.
+  tab.hover(square(0, 4))
+  tab.focus(css("#grid"))
+  for step in 1..=2 * last_minute {
+    tab.press(if step <= last_minute { "down" } else { "up" })
+    wait(50ms)
+    minute = min(step, 2 * last_minute - step)
+    expect tab.attribute(css("#grid"), "aria-activedescendant") == "cell-{minute}-4"
+    cursor = tab.bounding_box(css(".cursor"))
+    expect -1.0 <= cursor.y and cursor.y + cursor.height <= F64(height) + 1.0
+    expect not tab.is_visible(css(".dock")) or not cursor.overlaps(tab.bounding_box(css(".dock")))
+  }
 }
