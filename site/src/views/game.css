@@ -41,4 +41,7 @@
 
 @media (max-width: 56rem) {
   .game { --row-height: clamp(1.8rem, (100dvh - 29rem) / var(--rows), 2.6rem); grid-template-columns: minmax(0, 1fr); gap: 0.6rem }
+
+  /* The dock covers this much of the window, with a line to spare for a remark that wraps. */
+  .game { --dock-height: calc(5.5rem + var(--quotes) * 1.5rem) }
 }

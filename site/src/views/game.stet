@@ -81,6 +81,7 @@ pub view Game(id: PuzzleId, puzzle: Puzzle) {
     tabindex="-1"
     autofocus
     style.--rows={@sketch.trail.last_minute + 1}
+    style.--quotes={puzzle.remarks.count(remark => remark.speaker == @session.hiker)}
     on.keydown={press(event)}
   >
     <section class="board" aria-label="The walkway">

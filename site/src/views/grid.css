@@ -32,6 +32,7 @@
   border-top: 1px solid var(--rule);
   border-left: 1px solid var(--rule);
   cursor: pointer;
+  scroll-margin-bottom: var(--dock-height, 0);
 }
 
 .middle { position: absolute; inset: 14% 18%; border-radius: 45% }

@@ -29,6 +29,12 @@ pub view Grid(edit session: Session, sketch: Sketch, now: Int) {
     }
   }
 
+  // The cursor follows a mouse that moves, and not a still one that the page scrolls under. A
+  // handler for pointermove would hold a drag in its first cell.
+  fn hover(cell: Cell) {
+    if cell != @session.cursor { @session.point_at(cell) }
+  }
+
   fn press(key: KeyEvent) {
     if key.ctrl or key.meta or key.alt { return }
     match key.key {
@@ -42,6 +48,7 @@ pub view Grid(edit session: Session, sketch: Sketch, now: Int) {
     }
 
     key.prevent_default()
+    Window.scroll_into_view(id_of(@session.cursor))
   }
 
   <div
@@ -51,7 +58,7 @@ pub view Grid(edit session: Session, sketch: Sketch, now: Int) {
     role="grid"
     aria-label="Places against minutes"
     tabindex="0"
-    aria-activedescendant="cell-{@session.cursor.minute}-{@session.cursor.place}"
+    aria-activedescendant={id_of(@session.cursor)}
     on.keydown={press(event)}
   >
     <Headings trail={@trail}/>
@@ -67,7 +74,7 @@ pub view Grid(edit session: Session, sketch: Sketch, now: Int) {
               session={@session}
               sketch={sketch}
               is_faulty={@faults.any(fault => is_part_of(cell, fault))}
-              on.pointerenter={@session.point_at(cell)}
+              on.mousemove={hover(cell)}
               on.pointerdown={
                 @began_stroke =
                   event.button == 0 and not event.touch and @session.begin_stroke(cell)
@@ -82,6 +89,8 @@ pub view Grid(edit session: Session, sketch: Sketch, now: Int) {
     </div>
   </div>
 }
+
+fn id_of(cell: Cell) -> HtmlName { "cell-{cell.minute}-{cell.place}" }
 
 fn is_part_of(cell: Cell, fault: Fault) -> Bool {
   cell.minute == fault.one.minute and [fault.one.place, fault.other.place].has(cell.place)
@@ -137,7 +146,7 @@ fn is_hinted(cell: Cell, session: Session) -> Bool {
 
 view Square(cell: Cell, session: Session, sketch: Sketch, is_faulty: Bool, on.cross, ...div) {
   <div
-    id="cell-{cell.minute}-{cell.place}"
+    id={id_of(cell)}
     class="square"
     class.ground={not sketch.trail.is_plank(cell.place)}
     class.niche={sketch.trail.has_niche(cell.place)}
