@@ -1,4 +1,4 @@
-import test_tabs { css, open_tab, wait }
+import test_tabs { BrowserTab, css, open_blank_tab, open_tab, wait }
 import ../hint { advise }
 import ../hint_wording { nudge, reasoning }
 import ../marks { Mark, Marks }
@@ -232,4 +232,17 @@ test "on a phone, the chosen hiker's remarks stay in sight and nothing spills si
   tab.click(square(2, 5))
   expect row_of(tab, "blue") == "765......0"
   expect not tab.overflows_horizontally(css("html"))
+}
+
+fn open_on_phone(address: Str, width: Int) -> BrowserTab {
+  tab = open_blank_tab()
+  tab.add_touch_screen()
+  tab.resize(width, 640)
+  tab.visit(address)
+  await_puzzle(tab)
+  tab
+}
+
+test "the bigger buttons of a touch screen fit a phone that's 360 wide" {
+  expect not open_on_phone("/", 360).overflows_horizontally(css("html"))
 }
