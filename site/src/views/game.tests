@@ -246,3 +246,19 @@ fn open_on_phone(address: Str, width: Int) -> BrowserTab {
 test "the bigger buttons of a touch screen fit a phone that's 360 wide" {
   expect not open_on_phone("/", 360).overflows_horizontally(css("html"))
 }
+
+test "nothing spills off any phone, at any stage of a puzzle" {
+  set_time_limit(2m)
+  tab = open_on_phone("/?level=vertigo&number=999999", each(320, 360, 390))
+  page = css("html")
+  expect not tab.overflows_horizontally(page)
+  for label in ["Hint", "Show me", "Mark it"] {
+    tab.tap(label)
+    expect not tab.overflows_horizontally(page)
+  }
+
+  save_answer(tab, "marks/vertigo/999999", Puzzle(:vertigo, 999_999).answer)
+  expect tab.is_visible("Next puzzle") and not tab.overflows_horizontally(page)
+  tab.tap("How to play")
+  expect not tab.overflows_horizontally(css("dialog"))
+}
