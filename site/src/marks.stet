@@ -60,8 +60,25 @@ pub fn Marks.remove(edit self, mark: Mark) {
 
 // Adds the marks in order, and leaves out any that can't be added.
 pub fn Marks.of(trail: Trail, marks: [Mark]) -> Marks {
+  spec belong_together = every one in marks {
+    one.is_within_reach(trail) and every other in marks { one.fits(other, trail) }
+  }
+
+  claim result.trail == trail and every mark in result.all { marks.has(mark) }
+  claim if belong_together {
+    every mark in marks { result.all.has(mark) }
+  }
+
   var added = Marks(trail)
-  for mark in marks { added.add(mark) }
+  for at, mark in marks {
+    invariant every present in added.all { marks.has(present) }
+    invariant if belong_together {
+      every done in marks[..at] { added.all.has(done) }
+    }
+
+    added.add(mark)
+  }
+
   added
 }
 
