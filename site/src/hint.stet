@@ -111,6 +111,10 @@ pub fn advise(puzzle: Puzzle, marks: Marks) -> Advice? {
 }
 
 fn is_wrong(puzzle: Puzzle, mark: Mark) -> Bool {
+  claim if mark.is_within_reach(puzzle.answer.trail) {
+    result == not puzzle.answer.goes_through(mark)
+  }
+
   puzzle.answer.place(mark.hiker, mark.minute) != mark.place
 }
 
