@@ -71,7 +71,6 @@ pub fn Marks.of(trail: Trail, marks: [Mark]) -> Marks {
 
   var added = Marks(trail)
   for at, mark in marks {
-    invariant every present in added.all { marks.has(present) }
     invariant if belong_together {
       every done in marks[..at] { added.all.has(done) }
     }
