@@ -2,7 +2,7 @@
 
 A logic puzzle. Some hikers crossed a cliff walkway that's one person wide, from both ends at once. From their remarks, such as "I waited twice" or "I met the red hat second", fill in a grid of places against minutes to show where everyone was. The finished grid plays back as a nervous little crossing.
 
-Choose a hiker, and press a cell to put their hat there, or drag out a route with the mouse. Whatever follows from your marks is filled in for you. **Hint** first names a meeting to think about, then shows the reasoning, and then marks it. There are three levels, for three, four and five hikers. A level and a number always make the same puzzle, so its address can be shared. Your marks are kept in the browser.
+Choose a hiker, and press a cell to put their hat there, or drag out a route with the mouse. A drag counts once it's let go, and Escape abandons it. Whatever follows from your marks is filled in for you. **Hint** first names a meeting to think about, then shows the reasoning, and then marks it. There are three levels, for three, four and five hikers. A level and a number always make the same puzzle, so its address can be shared. Your marks are kept in the browser.
 
     stet run --watch    # serves it at http://127.0.0.1:8080
     stet test           # runs the tests, some of them in Chromium
@@ -10,6 +10,14 @@ Choose a hiker, and press a cell to put their hat there, or drag out a route wit
     stet release        # writes the site to site/dist
 
 It's written in Stet, whose pages are experimental. It has only been tried in Chromium.
+
+## Questions for the owner
+- **How clever should a hint be?** Each puzzle has one answer, so a perfect player could settle every meeting from an empty grid, and a line has to be drawn. The one below misses two things that a good player may see, and then a hint is true but passes over an earlier meeting.
+  - A hiker can't meet two others in one minute. That would give an earlier meeting for 3 to 5% of the hints about meetings, such as the first in Stroll 2.
+  - Two routes can be followed at once. That would for under 1%, such as the first in Stroll 40.
+
+  Hints could use either without changing any puzzle, if making puzzles kept today's reasoning. They'd be harder to follow, and there would be two reasonings to maintain.
+- **Should the shortcuts work while a link in the header has the focus?** They work everywhere else but in the guide. So after a press on the level that's already open, they do nothing until the focus leaves it.
 
 ## The rules
 - Each minute, a hiker steps one place forward or waits. Nobody ever steps backward, and everyone is across by the last minute.
@@ -20,19 +28,19 @@ It's written in Stet, whose pages are experimental. It has only been tried in Ch
 The brief leaves some things open, and these are the readings that were chosen.
 - **The ends** hold any number of hikers who head the same way, but nobody passes there. So every two oncoming hikers meet exactly once, at a niche.
 - **A wait** in a remark is a minute spent still on a plank or in a niche. Time at the ends doesn't count. Only oncoming hikers **meet**.
-- **Marks settle a meeting** when just one place, minute and choice of who stood aside suits both hikers. Each is considered alone, against the remarks and everyone's marks. It suits a hiker if they have a route through it that breaks no rule with a hat that the grid shows, leaves them a way to meet each oncoming hiker, and leaves each remark about them possible. Who was met first is judged from the earliest and latest minute that each meeting could have. A cleverer player, who follows two routes at once, may see further than that.
+- **Marks settle a meeting** when just one place, minute and choice of who stood aside suits both hikers. Each is considered alone, against the remarks and everyone's marks. It suits a hiker if they have a route through it that breaks no rule with a hat that the grid shows, leaves them a way to meet each oncoming hiker, and leaves each remark about them possible. Who was met first is judged from the earliest and latest minute that each meeting could have.
 - **Once every meeting is in the grid,** a hint goes back to the earliest meeting that has a gap on the way to it or on from it which can be filled.
 - **A wrong mark** could settle a meeting that never happened, so it's pointed out in place of a hint. That's the only use that Hint makes of the answer.
 
 ## What's proved
 The proofs are about the rules' code, for any walkway and any number of hikers. They don't show that it never panics or always ends, and none says what a view draws.
 
-- **The rules** (promises.stet). In any crossing that the page accepts as solved or plays back, everyone gets across, nobody steps backward or takes two steps in a minute, and no niche or plank holds two people. Two hikers who change order were together at a niche with just one of them in it, and every two oncoming hikers meet exactly once. Any routes that keep the rules are accepted. A full grid is checked against the rules each time, and it's that check which is proved.
-- **Marks** (marks.stet, sketch.stet). No set of the player's marks has a hiker going backward, and a new mark keeps every older one that it can be joined to. The cells that stay open to a hiker are just those that their marks leave room for, and any crossing can be marked in full.
+- **The rules** (promises.stet). In any crossing that's accepted as solved, everyone gets across, nobody steps backward or takes two steps in a minute, and no niche or plank holds two people. Two hikers who change order were together at a niche with just one of them in it, and every two oncoming hikers meet exactly once. Any routes that keep the rules are accepted. A full grid is checked against the rules each time, and it's that check which is proved.
+- **Marks** (marks.stet, stroke.stet, sketch.stet). No set of the player's marks has a hiker going backward, and a new mark keeps every older one that it can be joined to. A drag only rubs out marks that can't be joined to those it leaves. Rebuilding a grid from its list of marks loses none and adds none. The cells that stay open to a hiker are just those that their marks leave room for, and any crossing can be marked in full.
 - **Remarks** (truth.stet, proofs/remark.stet, puzzle.stet). In a full, lawful grid, each remark is judged true or false by what it means, and all of a puzzle's remarks are true of its answer. Judging a partly filled grid is only tested, and so are a remark's words.
-- **Solving** (session.stet). With no drag under way, a grid is solved just when its marks leave one crossing, which keeps the rules and makes every remark true. That crossing, and no other, is the one that's given to the playback. That the marks are always on the puzzle's own walkway is only tested.
+- **Solving** (session.stet). With no drag under way, a grid is solved just when its marks leave one crossing, which keeps the rules and makes every remark true. That the playback shows that crossing is only tested, and so is that the marks are always on the puzzle's own walkway.
 - **Which hint** (meeting.stet, deduce.stet, hint.stet). When no mark is wrong and a meeting is missing from the grid, a hint gives a missing meeting that the marks settle, and none that they settle is earlier. If they settle any, there is a hint. That covers every two oncoming hikers and every way to meet that the marks allow. The proof stops at whether one way suits one hiker, which is a search that's only tested.
-- **What a hint does** (hint.stet, session.stet, status.stet). The advice that's shown is the advice for the marks as they stand, and the marks only change at the third press. The highlighted remarks are enough by themselves, by that same search. **Mark it** adds just the meeting's four marks, or the one for a gap, and keeps all of the player's own. A mistake is pointed out just when a mark is wrong, and **Rub it out** takes only wrong marks.
+- **What a hint does** (hint.stet, session.stet, status.stet). The advice that's shown is the advice for the marks as they stand, and the marks only change at the third press. The highlighted remarks are enough by themselves, by that same search. **Mark it** adds just the meeting's four marks, or the one for a gap, and keeps all of the player's own. A mistake is pointed out just when a mark is off the answer, and **Rub it out** takes only wrong marks.
 
 ## What's only tested
 - **A level and a number always make the same puzzle.** 274 are pinned in puzzle.tests, and the page is checked against two from each level.
@@ -41,7 +49,7 @@ The proofs are about the rules' code, for any walkway and any number of hikers. 
 - **Hints are true, and lead to the answer** from marks that are right. On 81 puzzles, each hint on the way is also checked by that plain reasoning: it's the earliest, even once the meetings are all in, its argument lists the right ways to meet, and it highlights no remark that it could do without.
 - **A partly filled grid never misjudges a remark.** That's compared with a plain reading of each kind, on every crossing of a small walkway, and on 150 of each level's size.
 - **The playback** has everyone where the grid says on each minute, and nobody goes backward or walks through anyone in between, on 60 crossings of each level's size.
-- **All that the page does and shows:** marking, dragging, undo, warnings, hints, the picture, the playback, links, saving, two tabs and a phone's layout. Tests have no worker, so in them the page makes its puzzle by itself.
+- **All that the page does and shows:** which marks a press or a drag makes, undo, the keys, warnings, hints, the picture, the playback, links, saving, two tabs and a phone's layout. Tests have no worker, so in them the page makes its puzzle by itself.
 
 ## The code
 It's all in site/src. The views are in views/, and only they, app.stet and journal.stet have any state.
