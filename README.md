@@ -2,7 +2,7 @@
 
 A logic puzzle. Some hikers crossed a cliff walkway that's one person wide, from both ends at once. From their remarks, such as "I waited twice" or "I met the red hat second", fill in a grid of places against minutes to show where everyone was. The finished grid plays back as a nervous little crossing.
 
-Choose a hiker, and press a cell to put their hat there, or drag out a route with the mouse. A drag counts once it's let go, and Escape abandons it. Whatever follows from your marks is filled in for you. **Hint** first names a meeting to think about, then shows the reasoning, and then marks it. There are three levels, for three, four and five hikers. A level and a number always make the same puzzle, so its address can be shared. Your marks are kept in the browser.
+Choose a hiker, and press a cell to put their hat there, or drag out a route with the mouse. A drag counts once it's let go, and Escape abandons it. Whatever follows from your hats is filled in for you. Under **Meetings**, open two hikers' list of the ways that they could have met, and strike ways out or mark one. **Hint** first names a meeting to think about, then shows the reasoning, and then marks it. There are three levels, for three, four and five hikers. A level and a number always make the same puzzle, so its address can be shared. Your marks are kept in the browser.
 
     stet run --watch    # serves it at http://127.0.0.1:8080
     stet test           # runs the tests, some of them in Chromium
@@ -11,26 +11,24 @@ Choose a hiker, and press a cell to put their hat there, or drag out a route wit
 
 It's written in Stet, whose pages are experimental. It has only been tried in Chromium.
 
-## Questions for the owner
-- **How clever should a hint be?** Each puzzle has one answer, so a perfect player could settle every meeting from an empty grid, and a line has to be drawn. The one below misses two things that a good player may see, and then a hint is true but passes over an earlier meeting.
-  - A hiker can't meet two others in one minute. That would give an earlier meeting for 3 to 5% of the hints about meetings, such as the first in Stroll 2.
-  - Two routes can be followed at once. That would for under 1%, such as the first in Stroll 40.
-
-  Hints could use either without changing any puzzle, if making puzzles kept today's reasoning. They'd be harder to follow, and there would be two reasonings to maintain.
-- **Should the shortcuts work while a link in the header has the focus?** They work everywhere else but in the guide. So after a press on the level that's already open, they do nothing until the focus leaves it.
-
 ## The rules
 - Each minute, a hiker steps one place forward or waits. Nobody ever steps backward, and everyone is across by the last minute.
 - A plank holds one person, and so does a niche. Whoever waits at a niche stands in it.
 - Two hikers pass only when one of them is in a niche. That goes for overtaking too.
-- Each hint uses the earliest meeting that the player's current marks can settle.
+- Each hint uses the earliest meeting that the player's current marks can settle. Marks are hats and strikes.
+- With the player's hats, each reason in a hint is enough by itself to rule its way out. While the hats are right, a missing meeting's true way is always listed, and is never given a reason.
+- A level and a number always make the same puzzle.
 
 The brief leaves some things open, and these are the readings that were chosen.
 - **The ends** hold any number of hikers who head the same way, but nobody passes there. So every two oncoming hikers meet exactly once, at a niche.
 - **A wait** in a remark is a minute spent still on a plank or in a niche. Time at the ends doesn't count. Only oncoming hikers **meet**.
-- **Marks settle a meeting** when just one place, minute and choice of who stood aside suits both hikers. Each is considered alone, against the remarks and everyone's marks. It suits a hiker if they have a route through it that breaks no rule with a hat that the grid shows, leaves them a way to meet each oncoming hiker, and leaves each remark about them possible. Who was met first is judged from the earliest and latest minute that each meeting could have.
+- **A way** to meet is a minute, a niche and who stood aside. Every two oncoming hikers have an entry, which lists the ways that their own hats leave room for, whatever the remarks say. They go by minute, then from the west, then with the eastbound hiker aside first. If no unstruck way is left, the entry warns that the two can't meet. Once the grid shows their meeting, it just says how they met, and their strikes count for nothing.
+- **Strikes** are saved and shared between tabs as hats are, and are cleared by Start over or by rubbing out either hiker. One is kept while hats hide its way. Marking a way puts in its four hats and lifts any strike on it. Striking, bringing back and marking are each one step for Undo. The filled-in hats, the dots, the ticks on remarks and solving go by hats alone.
+- **Marks settle a meeting** when just one unstruck way suits both hikers. Each is considered alone, against the remarks and everyone's hats. A way suits a hiker if they have a route through it that breaks no rule with a hat that the grid shows, leaves them a way to meet each oncoming hiker, and leaves each remark about them possible. Who was met first is judged from the earliest and latest minute that each meeting could have.
+- **Hints consider one hiker at a time.** They don't follow two routes at once, or use the fact that a hiker can't meet two others in one minute. A player who does may settle an earlier meeting than the hint's.
+- **Show me** opens a missing meeting's list, and gives every other unstruck way a reason, without striking it. A reason names a hiker whom the way doesn't suit, quotes highlighted remarks with none to spare, and says who is in the way or can't be met, if it rests on that. A hint and its reasons go as soon as a hat or a strike changes.
 - **Once every meeting is in the grid,** a hint goes back to the earliest meeting that has a gap on the way to it or on from it which can be filled.
-- **A wrong mark** could settle a meeting that never happened, so it's pointed out in place of a hint. That's the only use that Hint makes of the answer.
+- **A wrong mark** could settle a meeting that never happened, so it's pointed out in place of a hint. Wrong hats come first, and then the earliest strike on a missing meeting's true way, which **Rub it out** lifts alone. That's the only use that Hint makes of the answer.
 
 ## What's proved
 The proofs are about the rules' code, for any walkway and any number of hikers. They don't show that it never panics or always ends, and none says what a view draws.
