@@ -3,7 +3,7 @@ import ./hint { Advice }
 import ./marks { Mark }
 import ./meeting { Meeting }
 import ./trail { Trail }
-import ./wording { clock, listed, name, place_name, where_and_when }
+import ./wording { clock, listed, name, ornament_at, place_name, where_and_when }
 
 // A longer list of ways to meet is only counted.
 const most_ways_listed = 4
@@ -11,10 +11,9 @@ const most_ways_listed = 4
 pub fn nudge(trail: Trail, advice: Advice) -> Text {
   :hint(hint) =
     advice else return "Your marks can't settle a meeting, because one of them is wrong."
-  Meeting { aside, passer, .. } = hint.meeting
   prompt = match hint.insight {
     :how_they_met(_, _) => {
-      pair = "{name(trail, min(aside, passer))} and {name(trail, max(aside, passer))}"
+      pair = pair_name(trail, hint.meeting.pair(), "and")
       "The earliest meeting that you can settle now is between {pair}."
     }
     :way_there(hiker) => "Every meeting is in. See how {name(trail, hiker)} got to the one at {clock(hint.meeting.minute)}."
@@ -57,6 +56,15 @@ fn correction(trail: Trail, marks: [Mark]) -> Text {
 pub fn describe_meeting(trail: Trail, meeting: Meeting) -> Text {
   (aside, passer) = (name(trail, meeting.aside), name(trail, meeting.passer))
   "At {clock(meeting.minute)}, {aside} stood in {place_name(trail, meeting.place)} while {passer} edged past."
+}
+
+pub fn pair_name(trail: Trail, pair: (Int, Int), link: Str) -> Text {
+  "{name(trail, pair.0)} {link} {name(trail, pair.1)}"
+}
+
+pub fn way_name(trail: Trail, way: Meeting) -> Text {
+  ornament = ornament_at(trail, way.place) else panic("hikers only meet at a niche")
+  "{clock(way.minute)} {ornament.name}, {name(trail, way.aside)} aside"
 }
 
 fn argument(trail: Trail, meeting: Meeting, witness: Int, ways: [Meeting]) -> Text {

@@ -8,6 +8,9 @@ pub data Meeting { minute: Int, place: Int, aside: Int, passer: Int }
 
 pub fn Meeting.involves(self, hiker: Int) -> Bool { hiker == @aside or hiker == @passer }
 
+// The two hikers, in the order that the trail has them.
+pub fn Meeting.pair(self) -> (Int, Int) { (min(@aside, @passer), max(@aside, @passer)) }
+
 pub spec fn Meeting.is_between(self, one: Int, other: Int) -> Bool {
   (@aside == one and @passer == other) or (@aside == other and @passer == one)
 }

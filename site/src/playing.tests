@@ -68,3 +68,15 @@ pub fn row_of(tab: BrowserTab, hat: Str) -> Text {
 
   places
 }
+
+// Opens an entry under "Meetings", and returns a selector for it.
+pub fn open_list(tab: BrowserTab, title: Str) -> Text {
+  id = tab.attribute(css(".entry", showing: title), "id") else panic("an entry has an id")
+  tab.click(css("#{id} .opener[aria-expanded=false]"))
+  "#{id}"
+}
+
+// The ways that are listed in an entry, as in "9:04 fern, Red". `which` narrows them by a selector.
+pub fn ways_in(tab: BrowserTab, entry: Str, which: Str = "") -> List<Text> {
+  tab.texts(css("{entry} .way{which} .name")).map(name => name.replace(" aside", ""))
+}

@@ -20,7 +20,9 @@
   box-shadow: 0 8px 30px -14px rgb(60 35 10 / 0.35);
 }
 
-.desk { display: grid; gap: 0.6rem }
+.desk { display: flex; flex-direction: column; gap: 0.6rem }
+.desk > :global(*) { flex: none }
+.papers { display: grid; gap: 0.6rem }
 .primer { display: grid; gap: 0.4rem; justify-items: start; padding: 0.5rem 0.25rem }
 
 /* It has room for three lines, so that the remarks stay still as it changes. */
@@ -38,6 +40,12 @@
 .tone-helpful { background: var(--highlight) }
 .tone-worried { background: color-mix(in srgb, var(--false) 11%, var(--card)) }
 .tone-glad { min-height: 0; background: color-mix(in srgb, var(--true) 14%, var(--card)) }
+
+/* Beside the grid, a long list scrolls by itself, so the grid and the buttons stay in sight. */
+@media not (max-width: 56rem) {
+  .desk { max-height: max(100dvh - 4.5rem, 32rem) }
+  .desk > .papers { flex: initial; overflow-y: auto; margin: -3px; padding: 3px; scrollbar-width: thin }
+}
 
 @media (max-width: 56rem) {
   .game { --row-height: clamp(1.8rem, (100dvh - 29rem) / var(--rows), 2.6rem); grid-template-columns: minmax(0, 1fr); gap: 0.6rem }

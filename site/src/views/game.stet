@@ -12,6 +12,7 @@ import ../sketch { Sketch }
 import ../status { status_of }
 import ./grid { Grid }
 import ./guide { HowToPlay, Rules }
+import ./meetings { Meetings }
 import ./party { Dock, Party, Prose }
 import ./playback { Playback }
 import ./scene { Scene }
@@ -25,6 +26,7 @@ pub view Game(id: PuzzleId, puzzle: Puzzle) {
   live sketch = Sketch.of(@session.marks)
   live status = status_of(@session)
   live solution = if @session.is_solved() { @session.solution() } else { none }
+  live lists = meetings.lists(@sketch)
 
   live player = playback.player(puzzle.answer.trail.last_minute, on.stop: rest_at(value))
   live time = @player.time else F64(@session.cursor.minute)
@@ -95,11 +97,14 @@ pub view Game(id: PuzzleId, puzzle: Puzzle) {
       if @solution is some(crossing) {
         <Playback player={@player} crossing={crossing} minute={@minute}/>
       }
-      <Party session={edit @session} sketch={@sketch}/>
-      <section class="primer" aria-label="The rules">
-        <Rules/>
-        <button class="link" on.click={run(:explain)}>"How to play"</button>
-      </section>
+      <div class="papers">
+        <Party session={edit @session} sketch={@sketch}/>
+        <Meetings lists={@lists} sketch={@sketch}/>
+        <section class="primer" aria-label="The rules">
+          <Rules/>
+          <button class="link" on.click={run(:explain)}>"How to play"</button>
+        </section>
+      </div>
     </div>
     if @is_explaining {
       <HowToPlay trail={@sketch.trail} on.close={@is_explaining = false}/>

@@ -1,0 +1,41 @@
+import random
+import ./level { Level }
+import ./marks { Marks }
+import ./plain_reasoning { Walks }
+import ./samples { blue, invented, mark, red, sample_trail, sketch_of, yellow }
+import ./trail { Hiker }
+
+test "an entry lists nothing once the grid shows its meeting" {
+  meeting = Meeting { minute: 3, place: 2, aside: red, passer: blue }
+  [met, open] = entries(sketch_of(meeting.marks(sample_trail))) else panic("there are two pairs")
+  expect met == Entry { pair: (red, blue), met: meeting, ways: [] }
+  expect open.pair == (red, yellow) and open.met is none and not open.ways.is_empty()
+}
+
+test "the order doesn't depend on how the trail lists its niches and hikers" {
+  hikers: List<Hiker> = [Hiker { hat: :red, heading: :west }, Hiker { hat: :blue, heading: :east }]
+  trail = Trail { ..sample_trail, niches: [3, 2], hikers }
+  ways = entries(Sketch.blank(trail))[0].ways.filter(way => way.minute == 4)
+  expect ways.map(way => (way.place, way.aside)) == [(2, 1), (2, 0), (3, 1), (3, 0)]
+}
+
+test "with any hats, right or wrong, the lists are those that the plain reasoning finds" {
+  set_time_limit(60s)
+  var rng = random.new(1)
+  for crossing in invented(each(Level.all), 20) {
+    trail = crossing.trail
+    var marks = Marks(trail)
+    for _ in 0..rng.below(20) {
+      (hiker, minute) = (rng.below(trail.hikers.size), rng.below(trail.last_minute))
+      marks.add(mark(hiker, minute, rng.below(trail.far_end())))
+    }
+
+    (listed, walks) = (entries(Sketch.of(marks)), Walks(trail, marks.all))
+    expect listed.map(entry => entry.pair) == trail.opposed_pairs()
+    open = listed.filter(entry => entry.met is none)
+    expect open.map(entry => entry.pair) == walks.open_pairs()
+    for entry in open {
+      expect entry.ways == walks.ways_to_meet(entry.pair.0, entry.pair.1)
+    }
+  }
+}

@@ -1,0 +1,25 @@
+.meetings { display: grid; gap: 0.3rem }
+h2 { margin: 0.2rem 0.25rem 0; font-size: 1.05rem }
+
+.entry { border: 1px solid var(--rule); border-radius: var(--radius); background: var(--card); font-size: 0.9rem }
+.met { margin: 0; padding: 0.4rem 0.6rem; color: var(--muted-foreground); line-height: 1.3 }
+
+.opener { display: flex; align-items: center; gap: 0.3rem; width: 100%; min-height: 2.1rem; padding: 0 0.6rem 0 0.4rem; border-radius: inherit }
+.opener small { margin-left: auto; color: var(--muted-foreground) }
+
+ul { margin: 0; padding: 0; list-style: none }
+
+.way {
+  display: grid;
+  grid-template-columns: minmax(0, 1fr) auto auto;
+  align-items: center;
+  margin: 0;
+  padding: 0.1rem 0.25rem 0.1rem 0.6rem;
+  border-top: 1px solid var(--rule);
+  font-variant-numeric: tabular-nums;
+  line-height: 1.3;
+}
+
+@media (pointer: coarse) {
+  .opener { min-height: 2.75rem }
+}
