@@ -21,3 +21,8 @@ fn entry_for(sketch: Sketch, pair: (Int, Int)) -> Entry {
 pub fn order_of(trail: Trail, way: Meeting) -> (Int, Int, Bool) {
   (way.minute, way.place, trail.hikers[way.aside].heading == :west)
 }
+
+// The meeting isn't in the grid, and no unstruck way is left for it.
+pub fn Entry.is_impossible(self, struck: [Meeting]) -> Bool {
+  @met is none and @ways.all(way => struck.has(way))
+}

@@ -1,10 +1,12 @@
 // Two hikers who head opposite ways meet exactly once, with one of them in a niche.
+import json { Json }
 import ./marks { Mark }
 import ./sketch { Sketch }
 import ./trail { Trail }
 import ./verdict { Bounds, Verdict, both, either }
 
 pub data Meeting { minute: Int, place: Int, aside: Int, passer: Int }
+pub Meeting is Json
 
 pub fn Meeting.involves(self, hiker: Int) -> Bool { hiker == @aside or hiker == @passer }
 
@@ -20,6 +22,13 @@ pub spec fn Meeting.is_on(self, trail: Trail) -> Bool {
   trail.has_oncoming(@aside, @passer)
     and 1 <= @minute <= trail.last_minute
     and trail.has_niche(@place)
+}
+
+// A meeting that was saved in the browser may make no sense.
+pub fn Meeting.makes_sense_on(self, trail: Trail) -> Bool {
+  claim result == @is_on(trail)
+
+  trail.opposed_pairs().has(@pair()) and 1 <= @minute <= trail.last_minute and trail.has_niche(@place)
 }
 
 // The one who stands aside was there a minute before, when the passer was a place short of it.

@@ -3,6 +3,7 @@ import extra/undo
 import ./crossing { Crossing }
 import ./hint { Advice, advise }
 import ./marks { Mark, Marks }
+import ./meeting { Meeting }
 import ./puzzle { Puzzle }
 import ./remark { Remark, a_full_grid_judges_rightly }
 import ./sketch { Sketch, only_cells_make_it_complete }
@@ -31,10 +32,10 @@ pub type Session {
 }
   claim if @asked is some(help) { advise(@puzzle, help.marks) == help.advice }
 
-pub fn Session.new(puzzle: Puzzle, marks: [Mark] = []) -> Session {
+pub fn Session.new(puzzle: Puzzle, marks: [Mark] = [], struck: [Meeting] = []) -> Session {
   Session {
     puzzle,
-    marks: Marks.of(puzzle.answer.trail, marks),
+    marks: Marks.of(puzzle.answer.trail, marks, struck: struck),
     history: undo.History<Marks>.new(),
   }
 }
@@ -211,9 +212,25 @@ pub fn Session.cancel_stroke(edit self) {
   if @stroke.take() is some(stroke) { @marks = stroke.before }
 }
 
+// Strikes a way out, or brings it back.
+pub fn Session.toggle_strike(edit self, way: Meeting) {
+  @cancel_stroke()
+  var marks = copy @marks
+  if marks.struck.has(way) { marks.bring_back(way) } else { marks.strike(way) }
+  @commit(marks)
+}
+
+pub fn Session.mark_way(edit self, way: Meeting) {
+  @cancel_stroke()
+  var marks = copy @marks
+  marks.add_meeting(way)
+  @commit(marks)
+  @cursor = Cell { minute: way.minute, place: way.place }
+}
+
 pub fn Session.clear_hiker(edit self, hiker: Int) {
   @cancel_stroke()
-  @commit(Marks.of(@trail(), @marks.all.filter(mark => mark.hiker != hiker)))
+  @commit(@marks.without(hiker))
 }
 
 pub fn Session.start_over(edit self) {

@@ -1,3 +1,4 @@
+import ./entry { entries }
 import ./samples { blue, mark, red, sample_crossing, sample_remarks, yellow }
 
 fn sample_session(marks: [Mark] = []) -> Session {
@@ -57,20 +58,52 @@ test "clearing one hiker leaves the others" {
   expect session.marks.all == nearly_done[..4]
 }
 
+const blue_passes = Meeting { minute: 3, place: 2, aside: red, passer: blue }
+const yellow_passes = Meeting { minute: 5, place: 2, aside: red, passer: yellow }
+
+test "clearing a hiker lifts the strikes on their meetings, whoever stood aside" {
+  (hiker, left): (Int, List<Meeting>) =
+    each((red, []), (blue, [yellow_passes]), (yellow, [blue_passes]))
+  var session = sample_session()
+  for way in [blue_passes, yellow_passes] { session.toggle_strike(way) }
+  session.clear_hiker(hiker)
+  expect session.marks.struck == left
+}
+
+test "marking a way lifts its own strike, and a drag lifts none" {
+  var session = sample_session()
+  for way in [blue_passes, yellow_passes] { session.toggle_strike(way) }
+  session.mark_way(blue_passes)
+  expect session.marks.all == [mark(red, 2, 2), mark(red, 3, 2), mark(blue, 2, 3), mark(blue, 3, 2)]
+  session.begin_stroke(cell(4, 3))
+  session.extend_stroke(cell(5, 4))
+  session.end_stroke()
+  expect session.marks.all.size == 6 and session.marks.struck == [yellow_passes]
+}
+
 type Hiker = Int where 0 <= it <= 2
 type Minute = Int where 0 <= it <= 8
 type Place = Int where 0 <= it <= 5
+type Row = Int where 0 <= it <= 25
 
 type Step =
   | choose(Hiker)
   | toggle(Minute, Place)
   | drag(from: (Minute, Place), to: (Minute, Place), is_let_go: Bool)
+  | toggle_strike(Row)
+  | mark_way(Row)
   | clear(Hiker)
   | start_over
   | ask
   | take_advice
   | undo
   | redo
+
+// The way in one row of the lists, counting round and round.
+fn listed_way(session: Session, row: Row) -> Meeting? {
+  ways = entries(Sketch.of(session.finished_marks())).flat_map(entry => entry.ways)
+  if ways.is_empty() { none } else { ways[row % ways.size] }
+}
 
 fn take_step(edit session: Session, step: Step) {
   match step {
@@ -80,6 +113,14 @@ fn take_step(edit session: Session, step: Step) {
       session.begin_stroke(cell(from.0, from.1))
       session.extend_stroke(cell(to.0, to.1))
       if is_let_go { session.end_stroke() }
+    }
+    :toggle_strike(row) => match listed_way(session, row) {
+      some(way) => session.toggle_strike(way)
+      none => session.cancel_stroke()
+    }
+    :mark_way(row) => match listed_way(session, row) {
+      some(way) => session.mark_way(way)
+      none => session.cancel_stroke()
     }
     :clear(hiker) => session.clear_hiker(hiker)
     :start_over => session.start_over()
@@ -94,21 +135,21 @@ test "whatever the player does, each change is one step for Undo, and hints can 
   steps: List<Step>,
 ) {
   var session = sample_session()
-  var versions: List<List<Mark>> = [[]], at = 0
+  var versions: List<Marks> = [session.marks], at = 0
   for step in steps {
     take_step(edit session, step)
     match step {
       :undo => at = max(at - 1, 0)
       :redo => at = min(at + 1, versions.size - 1)
       :drag(_, _, false) => continue
-      else => if session.marks.all != versions[at] {
+      else => if session.marks != versions[at] {
         expect step is not :choose(_)
         at += 1
-        versions = versions[..at] + [session.marks.all]
+        versions = versions[..at] + [session.marks]
       }
     }
 
-    expect session.marks.all == versions[at]
+    expect session.marks == versions[at]
     expect session.can_undo() == (at > 0) and session.can_redo() == (at < versions.size - 1)
   }
 

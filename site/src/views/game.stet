@@ -99,7 +99,7 @@ pub view Game(id: PuzzleId, puzzle: Puzzle) {
       }
       <div class="papers">
         <Party session={edit @session} sketch={@sketch}/>
-        <Meetings lists={@lists} sketch={@sketch}/>
+        <Meetings session={edit @session} lists={@lists} sketch={@sketch}/>
         <section class="primer" aria-label="The rules">
           <Rules/>
           <button class="link" on.click={run(:explain)}>"How to play"</button>

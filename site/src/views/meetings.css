@@ -20,6 +20,12 @@ ul { margin: 0; padding: 0; list-style: none }
   line-height: 1.3;
 }
 
+.way button { padding-inline: 0.5rem }
+.struck .name { text-decoration: line-through; opacity: 0.65 }
+
+.impossible { margin: 0; padding: 0 0.6rem 0.4rem; color: var(--false); line-height: 1.3 }
+.entry:has(.impossible) { border-color: var(--false); background: color-mix(in srgb, var(--false) 7%, var(--card)) }
+
 @media (pointer: coarse) {
   .opener { min-height: 2.75rem }
 }

@@ -3,7 +3,9 @@ import icons { Icon }
 import ../entry { Entry, entries }
 import ../hint_wording { describe_meeting, pair_name, way_name }
 import ../meeting { Meeting }
+import ../session { Session }
 import ../sketch { Sketch }
+import ../wording { name }
 import ./party { Prose }
 
 // What the player is looking at in the lists. It's no part of their marks.
@@ -16,7 +18,7 @@ pub helper lists(sketch: Sketch) {
   }
 }
 
-pub view Meetings(lists: lists, sketch: Sketch) {
+pub view Meetings(edit session: Session, lists: lists, sketch: Sketch) {
   <section class="meetings" aria-labelledby="meetings-title">
     <h2 id="meetings-title">"Meetings"</h2>
     for entry in lists.all key entry.pair {
@@ -24,7 +26,7 @@ pub view Meetings(lists: lists, sketch: Sketch) {
         if entry.met is some(meeting) {
           <p class="met"><Prose text={describe_meeting(sketch.trail, meeting)}/></p>
         } else {
-          <Ways lists={lists} sketch={sketch} entry={entry}/>
+          <Ways session={edit @session} lists={lists} sketch={sketch} entry={entry}/>
         }
       </article>
     }
@@ -33,25 +35,51 @@ pub view Meetings(lists: lists, sketch: Sketch) {
 
 fn id_of(pair: (Int, Int)) -> HtmlName { "entry-{pair.0}-{pair.1}" }
 
-view Ways(lists: lists, sketch: Sketch, entry: Entry) {
+view Ways(edit session: Session, lists: lists, sketch: Sketch, entry: Entry) {
   live is_open = lists.open.has(entry.pair)
   live title = pair_name(sketch.trail, entry.pair, "with")
+  live struck = entry.ways.count(way => @session.marks.struck.has(way))
 
   <button class="plain opener" aria-expanded={@is_open} on.click={lists.toggle(entry.pair)}>
     <Icon name={if @is_open { icons.chevron_down } else { icons.chevron_right }}/>
     <span class="title"><Prose text={@title}/></span>
     " "
-    <small>{entry.ways.size.with_noun("way", "ways")}</small>
+    <small>
+      {entry.ways.size.with_noun("way", "ways")}
+      if @struck > 0 { ", {@struck} struck" }
+    </small>
   </button>
+  if entry.is_impossible(@session.marks.struck) {
+    <p class="impossible" role="alert">
+      <Prose text="{pair_name(sketch.trail, entry.pair, "and")} can't meet: your marks leave no way."/>
+    </p>
+  }
   if @is_open {
     <ul aria-label={@title}>
-      for way in entry.ways key way { <Way sketch={sketch} way={way}/> }
+      for way in entry.ways key way {
+        <Way session={edit @session} sketch={sketch} way={way}/>
+      }
     </ul>
   }
 }
 
-view Way(sketch: Sketch, way: Meeting) {
-  <li class="way">
-    <span class="name"><Prose text={way_name(sketch.trail, way)}/></span>
+view Way(edit session: Session, sketch: Sketch, way: Meeting) {
+  live is_struck = @session.marks.struck.has(way)
+  live verb = if @is_struck { "Bring back" } else { "Strike" }
+  live short_name = way_name(sketch.trail, way)
+  live full_name = "{@short_name} for {name(sketch.trail, way.passer)}"
+
+  <li class="way" class.struck={@is_struck}>
+    <span class="name"><Prose text={@short_name}/></span>
+    <button
+      class="ghost small"
+      aria-label="{@verb} {@full_name}"
+      on.click={@session.toggle_strike(way)}
+    >
+      {@verb}
+    </button>
+    <button class="ghost small" aria-label="Mark {@full_name}" on.click={@session.mark_way(way)}>
+      "Mark"
+    </button>
   </li>
 }

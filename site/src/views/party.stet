@@ -24,7 +24,7 @@ pub view Party(edit session: Session, sketch: Sketch) {
           </small>
         </button>
         <Quotes session={@session} sketch={sketch} hiker={hiker}/>
-        if @session.marks.all.any(mark => mark.hiker == hiker) and not @session.is_solved() {
+        if @session.marks.mention(hiker) and not @session.is_solved() {
           <button
             class="ghost icon small clear"
             aria-label="Rub out {who.hat.label}"

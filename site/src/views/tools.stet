@@ -38,7 +38,7 @@ pub view Tools(id: PuzzleId, edit session: Session) {
     >
       <Icon name={icons.redo_2}/>
     </button>
-    <button class="ghost" disabled={@session.marks.all.is_empty()} on.click={@session.start_over()}>
+    <button class="ghost" disabled={@session.marks.is_empty()} on.click={@session.start_over()}>
       "Start over"
     </button>
   </div>
