@@ -1,6 +1,9 @@
 import test_tabs { css, wait }
 import ./level { Level }
-import ./playing { await_puzzle, drag_through, message, open_game, put, row_of, save_answer, solve }
+import ./playing {
+  await_puzzle, drag_through, message, open_game, open_list, put, row_of, save_answer, solve,
+  square, ways_in,
+}
 import ./progress { last_number }
 import ./puzzle { Puzzle }
 import ./wording { say }
@@ -105,6 +108,64 @@ test "saved marks that make no sense are left out" {
   tab.reload()
   await_puzzle(tab)
   expect row_of(tab, "red") == "0...234567"
+}
+
+test "a strike is kept while hats hide its way, through a reload too" {
+  tab = open_game()
+  entry = open_list(tab, "Red with Yellow")
+  tab.click("Strike 9:05 fern, Red aside for Yellow")
+  tab.click("Strike 9:05 fern, Yellow aside for Red")
+  put(tab, "Red", [(4, 2)])
+  expect ways_in(tab, entry) == ["9:05 fern, Yellow"] and tab.count(css(".struck")) == 1
+  expect tab.count(css("{entry} .impossible")) == 1
+  tab.reload()
+  await_puzzle(tab)
+  tab.click(square(4, 2))
+  expect ways_in(tab, open_list(tab, "Red with Yellow")).size == 3
+  expect ways_in(tab, entry, which: ".struck") == ["9:05 fern, Red", "9:05 fern, Yellow"]
+  expect tab.count(css(".impossible")) == 0
+  tab.click("Rub out Yellow")
+  expect tab.count(css(".struck")) == 0
+  tab.click("Undo")
+  expect tab.count(css(".struck")) == 2
+}
+
+test "two tabs share their strikes, and a step that changes hats and strikes arrives whole" {
+  (first, second) = (open_game(), open_game())
+  entries = [first, second].map(tab => open_list(tab, "Red with Yellow"))
+  first.click("Strike 9:05 fern, Red aside for Yellow")
+  put(second, "Red", [(1, 1)])
+  second.click("Strike 9:05 fern, Yellow aside for Red")
+  wait(1s)
+  expect first.is_disabled("Undo")
+  for (step, struck, row) in [("Start over", 0, "0........7"), ("Undo", 2, "01.......7")] {
+    second.click(step)
+    wait(1s)
+    for at, tab in [first, second] {
+      expect ways_in(tab, entries[at], which: ".struck").size == struck
+        and row_of(tab, "red") == row
+    }
+  }
+}
+
+test "saved strikes that make no sense are left out, and each puzzle has its own" {
+  tab = open_game()
+  strikes = [
+    `{"minute":4,"place":3,"aside":9,"passer":0}`,
+    `{"minute":4,"place":3,"aside":1,"passer":2}`,
+    `{"minute":4,"place":2,"aside":0,"passer":1}`,
+    `{"minute":-9007199254740991,"place":3,"aside":0,"passer":1}`,
+    `{"minute":5,"place":3,"aside":0,"passer":2}`,
+    `{"minute":5,"place":3,"aside":0,"passer":2}`,
+  ]
+  tab.store(:local, "strikes/stroll/1", "[{strikes.join(",")}]")
+  tab.reload()
+  await_puzzle(tab)
+  expect tab.texts(css(".opener small")) == ["3 ways", "3 ways, 1 struck"]
+  expect tab.stored(:local, "strikes/stroll/1") == "[{strikes[4]}]"
+  tab.click("Next number")
+  await_puzzle(tab)
+  expect tab.is_disabled("Start over")
 }
 
 // The page runs as JavaScript, and puzzle.tests pins the puzzles that native code makes.

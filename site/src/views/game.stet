@@ -4,6 +4,7 @@ import widgets/shortcuts
 import ../commands { Command, commands_for }
 import ../journal
 import ../marks { Mark }
+import ../meeting { Meeting }
 import ../pose { minute_at }
 import ../progress { PuzzleId }
 import ../puzzle { Puzzle }
@@ -20,9 +21,11 @@ import ./tools { Tools }
 
 pub view Game(id: PuzzleId, puzzle: Puzzle) {
   // Another tab's marks replace these, history and all, so that Undo can't erase its work.
-  live saved =
+  live hats =
     storage.slot("marks/{id.level.name}/{id.number}", List<Mark>(), on.outside_change: reload())
-  var session = Session(puzzle, marks: @saved.value)
+  live strikes =
+    storage.slot("strikes/{id.level.name}/{id.number}", List<Meeting>(), on.outside_change: reload())
+  var session = Session(puzzle, marks: @hats.value, struck: @strikes.value)
   live sketch = Sketch.of(@session.marks)
   live status = status_of(@session)
   live solution = if @session.is_solved() { @session.solution() } else { none }
@@ -32,14 +35,15 @@ pub view Game(id: PuzzleId, puzzle: Puzzle) {
   live time = @player.time else F64(@session.cursor.minute)
   live minute = minute_at(@sketch.trail, @time)
 
-  fn reload() { @session = Session(puzzle, marks: @saved.value) }
+  fn reload() { @session = Session(puzzle, marks: @hats.value, struck: @strikes.value) }
 
-  live finished = @session.finished_marks().all
+  live finished = @session.finished_marks()
 
   task save {
     restart on @finished
 
-    if @finished != @saved.value { @saved.set(@finished) }
+    if @finished.all != @hats.value { @hats.set(@finished.all) }
+    if @finished.struck != @strikes.value { @strikes.set(@finished.struck) }
   }
 
   // The picture stays where the playing stopped, unless that was to go back to marking.

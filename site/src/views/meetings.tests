@@ -38,6 +38,7 @@ test "hats that were saved before there were lists open, and narrow them" {
   expect tab.count(css(".marked")) == 2
     and tab.count(css("#cell-3-3 .marked, #cell-5-3 .marked")) == 2
   expect ways_in(tab, open_list(tab, "Red with Yellow")) == ["9:04 fern, Red", "9:05 fern, Red"]
+  expect tab.count(css(".struck")) == 0 and tab.stored(:local, "marks/stroll/1") == saved
 }
 
 test "marking a way puts in its four hats, as one step for Undo" {
