@@ -60,7 +60,7 @@ pub fn row_of(tab: BrowserTab, hat: Str) -> Text {
   var places = ""
   for minute in 0..=9 {
     shown = [0, 1, 2, 3, 4, 5, 6, 7].filter(place => {
-      tab.count(css("#cell-{minute}-{place} .hat-{hat}")) == 1
+      tab.count(css("#cell-{minute}-{place} .token .hat-{hat}")) == 1
     })
 
     places.add(if shown.is_empty() { "." } else { shown.map(place => "{place}").join("+") })
@@ -79,4 +79,16 @@ pub fn open_list(tab: BrowserTab, title: Str) -> Text {
 // The ways that are listed in an entry, as in "9:04 fern, Red". `which` narrows them by a selector.
 pub fn ways_in(tab: BrowserTab, entry: Str, which: Str = "") -> List<Text> {
   tab.texts(css("{entry} .way{which} .name")).map(name => name.replace(" aside", ""))
+}
+
+// The cells in which the grid shows a hat faintly, as (minute, place).
+pub fn faint_cells(tab: BrowserTab, hat: Str) -> List<(Int, Int)> {
+  var cells = List<(Int, Int)>()
+  for minute in 0..=9 {
+    for place in 0..=7 {
+      if tab.count(css("#cell-{minute}-{place} .faint .hat-{hat}")) > 0 { cells.push((minute, place)) }
+    }
+  }
+
+  cells
 }

@@ -92,7 +92,7 @@ pub view Game(id: PuzzleId, puzzle: Puzzle) {
   >
     <section class="board" aria-label="The walkway">
       <Scene sketch={@sketch} time={@time} solution={@solution}/>
-      <Grid session={edit @session} sketch={@sketch} now={@minute}/>
+      <Grid session={edit @session} sketch={@sketch} now={@minute} previewed={@lists.previewed}/>
     </section>
     if @solution is none { <Dock session={edit @session} sketch={@sketch}/> }
     <div class="desk">

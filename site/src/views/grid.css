@@ -56,13 +56,16 @@
 .grid:focus-visible .cursor { z-index: 3; outline: 3px solid var(--hat); outline-offset: -2px; border-radius: 6px }
 .solved .square { cursor: default }
 
-.token {
+.token, .faint {
   position: relative;
   z-index: 2;
   flex: 0 1 calc(var(--row-height) * 0.95);
   min-width: 0;
   pointer-events: none;
 }
+
+.faint { opacity: 0.5 }
+.square.open:has(.faint)::before { content: none }
 
 /* A hat that follows from the marks is smaller than one that the player put there. */
 .grid:not(.solved) .token:not(.marked) > :global(svg) { scale: 0.74 }
@@ -98,5 +101,5 @@
 
 @media (max-width: 40rem) {
   .headings > div, .time { font-size: 0.68rem }
-  .token + .token { margin-left: -0.4rem }
+  .token + .token, .token + .faint, .faint + .faint { margin-left: -0.4rem }
 }

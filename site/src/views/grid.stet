@@ -1,18 +1,20 @@
 // The grid of places against minutes, where the player puts the hats.
 import ../marks { Mark }
+import ../meeting { Meeting }
 import ../session { Cell, Session }
 import ../sketch { Fault, Sketch }
 import ../trail { Trail }
 import ../wording { clock, name, ornament_at, place_name }
 import ./art { HatIcon, OrnamentIcon }
 
-pub view Grid(edit session: Session, sketch: Sketch, now: Int) {
+pub view Grid(edit session: Session, sketch: Sketch, now: Int, previewed: Meeting?) {
   // The browser sends a click for any press that's let go in its first cell, even if it was a drag
   // in between, or was abandoned.
   var began_stroke = false
   var was_click = true
   live trail = sketch.trail
   live faults = sketch.faults()
+  live supposed: List<Mark> = previewed?.marks(@trail) else []
 
   // A drag may be let go outside the grid.
   task finish_drag {
@@ -73,6 +75,7 @@ pub view Grid(edit session: Session, sketch: Sketch, now: Int) {
               cell={cell}
               session={@session}
               sketch={sketch}
+              supposed={hikers_of(@supposed, cell)}
               is_faulty={@faults.any(fault => is_part_of(cell, fault))}
               on.mousemove={hover(cell)}
               on.pointerdown={
@@ -124,6 +127,10 @@ fn hikers_in(cell: Cell, sketch: Sketch) -> List<Int> {
   sketch.trail.everyone().filter(hiker => sketch.place(hiker, cell.minute) == cell.place)
 }
 
+fn hikers_of(marks: [Mark], cell: Cell) -> List<Int> {
+  marks.filter(mark => Cell { minute: mark.minute, place: mark.place } == cell).map(it => it.hiker)
+}
+
 fn is_aside(sketch: Sketch, hiker: Int, minute: Int) -> Bool {
   sketch.move(hiker, minute)?.is_in_niche(sketch.trail) else false
 }
@@ -144,7 +151,8 @@ fn is_hinted(cell: Cell, session: Session) -> Bool {
     and help.advice.marks().any(mark => Cell { minute: mark.minute, place: mark.place } == cell)
 }
 
-view Square(cell: Cell, session: Session, sketch: Sketch, is_faulty: Bool, on.cross, ...div) {
+// The hats of the `supposed` hikers are drawn faintly, unless the cell has them already.
+view Square(cell: Cell, session: Session, sketch: Sketch, supposed: [Int], is_faulty: Bool, on.cross, ...div) {
   <div
     id={id_of(cell)}
     class="square"
@@ -168,6 +176,9 @@ view Square(cell: Cell, session: Session, sketch: Sketch, is_faulty: Bool, on.cr
       >
         <HatIcon hat={sketch.trail.hikers[hiker].hat}/>
       </span>
+    }
+    for hiker in supposed if sketch.place(hiker, cell.minute) != cell.place {
+      <span class="faint"><HatIcon hat={sketch.trail.hikers[hiker].hat}/></span>
     }
   </div>
 }

@@ -20,6 +20,8 @@ ul { margin: 0; padding: 0; list-style: none }
   line-height: 1.3;
 }
 
+.previewed { background: color-mix(in srgb, var(--muted) 60%, transparent) }
+.way:last-child { border-radius: 0 0 var(--radius) var(--radius) }
 .way button { padding-inline: 0.5rem }
 .struck .name { text-decoration: line-through; opacity: 0.65 }
 

@@ -16,6 +16,29 @@ pub helper lists(sketch: Sketch) {
   pub fn toggle(pair: (Int, Int)) {
     if @open.has(pair) { @open.retain(other => other != pair) } else { @open.push(pair) }
   }
+
+  var pointed: Meeting? = none
+  var focused: Meeting? = none
+
+  // The way whose hats are shown faintly in the grid.
+  pub live previewed = if @pointed is none { @focused } else { @pointed }
+
+  pub fn point_at(way: Meeting?) { @pointed = way }
+
+  pub fn focus(way: Meeting?) {
+    @focused = way
+    if way is not none { @pointed = none }
+  }
+
+  live in_sight = @all.filter(entry => @open.has(entry.pair)).flat_map(entry => entry.ways)
+
+  // A row that's removed isn't told that the pointer or the focus has left it.
+  task forget_hidden_ways {
+    restart on @in_sight
+
+    if @pointed is some(way) and not @in_sight.has(way) { @pointed = none }
+    if @focused is some(way) and not @in_sight.has(way) { @focused = none }
+  }
 }
 
 pub view Meetings(edit session: Session, lists: lists, sketch: Sketch) {
@@ -57,19 +80,29 @@ view Ways(edit session: Session, lists: lists, sketch: Sketch, entry: Entry) {
   if @is_open {
     <ul aria-label={@title}>
       for way in entry.ways key way {
-        <Way session={edit @session} sketch={sketch} way={way}/>
+        <Way session={edit @session} lists={lists} sketch={sketch} way={way}/>
       }
     </ul>
   }
 }
 
-view Way(edit session: Session, sketch: Sketch, way: Meeting) {
+view Way(edit session: Session, lists: lists, sketch: Sketch, way: Meeting) {
   live is_struck = @session.marks.struck.has(way)
   live verb = if @is_struck { "Bring back" } else { "Strike" }
   live short_name = way_name(sketch.trail, way)
   live full_name = "{@short_name} for {name(sketch.trail, way.passer)}"
 
-  <li class="way" class.struck={@is_struck}>
+  // A finger can't point, so a tap on the row gives it the focus.
+  <li
+    class="way"
+    class.struck={@is_struck}
+    class.previewed={lists.previewed == way}
+    tabindex="-1"
+    on.mousemove={lists.point_at(way)}
+    on.mouseleave={lists.point_at(none)}
+    on.focusin={lists.focus(way)}
+    on.focusout={lists.focus(none)}
+  >
     <span class="name"><Prose text={@short_name}/></span>
     <button
       class="ghost small"

@@ -1,5 +1,7 @@
 import test_tabs { css }
-import ../playing { await_puzzle, open_game, open_list, put, row_of, solve, square, ways_in }
+import ../playing {
+  await_puzzle, faint_cells, open_game, open_list, put, row_of, solve, square, ways_in,
+}
 
 with test_tabs
 
@@ -115,4 +117,34 @@ test "the keys strike, bring back and mark, once however long they're held" {
   // Marking lifted the strike, so it's gone when the hats are.
   tab.click(square(3, 3))
   expect ways_in(tab, entry) == ["9:04 fern, Red"] and tab.count(css(".struck")) == 0
+}
+
+test "pointing at a way or focusing it shows its four hats faintly, and the latest wins" {
+  tab = open_game()
+  _ = open_list(tab, "Red with Yellow")
+  expect tab.count(css(".faint")) == 0
+  tab.hover(css(".way:nth-child(1) .name"))
+  expect faint_cells(tab, "red") == [(3, 3), (4, 3)]
+    and faint_cells(tab, "yellow") == [(3, 4), (4, 3)]
+  expect row_of(tab, "red") == "0........7" and tab.is_disabled("Undo")
+  tab.focus("Mark 9:05 fern, Yellow aside for Red")
+  expect faint_cells(tab, "red") == [(4, 2), (5, 3)]
+    and faint_cells(tab, "yellow") == [(4, 3), (5, 3)]
+  tab.hover(css(".way:nth-child(2) .name"))
+  expect faint_cells(tab, "red") == [(4, 3), (5, 3)]
+  tab.hover(css("h1"))
+  expect faint_cells(tab, "red") == [(4, 2), (5, 3)]
+  tab.focus(css("#grid"))
+  expect tab.count(css(".faint")) == 0
+}
+
+test "a hat that's in the grid isn't shown twice, and a way that has gone isn't shown at all" {
+  tab = open_game()
+  put(tab, "Red", [(3, 3)])
+  _ = open_list(tab, "Red with Yellow")
+  tab.focus("Mark 9:04 fern, Red aside for Yellow")
+  expect faint_cells(tab, "red") == [(4, 3)] and tab.count(css(".faint")) == 3
+  tab.press("enter")
+  tab.press("ctrl+z")
+  expect tab.count(css(".way")) == 2 and tab.count(css(".faint")) == 0
 }
