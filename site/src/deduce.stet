@@ -1,7 +1,7 @@
 // The reasoning that a player is expected to manage.
 //
 // It thinks about one hiker at a time: is there a route for them that keeps the rules and the
-// remarks, given the marks for everyone else? It never searches two routes together, so what it
+// remarks, given the hats of everyone else? It never searches two routes together, so what it
 // settles, a person can too.
 import ./marks { Mark }
 import ./meeting { Meeting, open_pairs, options }
@@ -67,26 +67,29 @@ pub spec fn suits_both(sketch: Sketch, remarks: [Remark], meeting: Meeting) -> B
     and could_attend(sketch, remarks, meeting.passer, meeting)
 }
 
-// No other place, minute or choice of who stood aside suits both hikers.
-pub spec fn is_settled(sketch: Sketch, remarks: [Remark], meeting: Meeting) -> Bool {
-  suits_both(sketch, remarks, meeting) and every rival: Meeting {
+// It isn't struck, and no other unstruck way suits both hikers.
+pub spec fn is_settled(sketch: Sketch, remarks: [Remark], struck: [Meeting], meeting: Meeting) -> Bool {
+  not struck.has(meeting) and suits_both(sketch, remarks, meeting) and every rival: Meeting {
     if rival.is_between(meeting.aside, meeting.passer) and suits_both(sketch, remarks, rival) {
-      rival == meeting
+      rival == meeting or struck.has(rival)
     }
   }
 }
 
-// How two hikers met, if just one way suits them both.
-pub fn settle(sketch: Sketch, remarks: [Remark], one: Int, other: Int) -> Meeting? {
+// How two hikers met, if just one unstruck way suits them both. A strike only takes its own way
+// away, and has no bearing on what suits a hiker.
+pub fn settle(sketch: Sketch, remarks: [Remark], one: Int, other: Int, struck: [Meeting] = []) -> Meeting? {
   claim if sketch.is_whole() and sketch.trail.has_oncoming(one, other) {
     every meeting: Meeting {
       (result == meeting)
-        == (meeting.is_between(one, other) and is_settled(sketch, remarks, meeting))
+        == (meeting.is_between(one, other) and is_settled(sketch, remarks, struck, meeting))
     }
   }
 
   only_one(options(sketch, one, other), meeting => {
-    could_attend(sketch, remarks, one, meeting) and could_attend(sketch, remarks, other, meeting)
+    not struck.has(meeting)
+      and could_attend(sketch, remarks, one, meeting)
+      and could_attend(sketch, remarks, other, meeting)
   })
 }
 

@@ -2,7 +2,7 @@
 // and never read off the answer.
 import ./deduce { could_attend, is_settled, locate, settle }
 import ./marks { Mark, Marks }
-import ./meeting { Meeting, all_drawn, have_yet_to_meet, open_pairs, options }
+import ./meeting { Meeting, all_drawn, drawn, have_yet_to_meet, open_pairs, options }
 import ./puzzle { Puzzle }
 import ./remark { Remark }
 import ./sketch { Sketch }
@@ -18,14 +18,24 @@ pub type Insight =
 pub data Hint { meeting: Meeting, insight: Insight, marks: List<Mark>, remarks: List<Remark> }
 
 // A wrong mark could settle a meeting that never happened, so it's pointed out in place of a hint,
-// along with the same hiker's other wrong marks.
-pub type Advice = hint(Hint) | mistake(List<Mark>)
+// along with the same hiker's other wrong hats. A wrong strike is pointed out alone.
+pub type Advice = hint(Hint) | mistake(List<Mark>) | wrong_strike(Meeting)
 
-// The marks that the advice would add, or rub out.
+// The hats that the advice would add, or rub out.
 pub fn Advice.marks(self) -> List<Mark> {
   match self {
     :hint(hint) => hint.marks
     :mistake(marks) => marks
+    :wrong_strike(_) => []
+  }
+}
+
+// The way that the advice picks out of a list.
+pub fn Advice.way(self) -> Meeting? {
+  match self {
+    :hint(hint) if hint.insight is :how_they_met(_, _) => hint.meeting
+    :wrong_strike(way) => way
+    else => none
   }
 }
 
@@ -41,6 +51,7 @@ pub spec fn Advice.leaves(self, before: Marks, mark: Mark) -> Bool {
   match self {
     :hint(hint) => before.all.has(mark) or hint.marks.has(mark)
     :mistake(wrong) => before.all.has(mark) and not wrong.has(mark)
+    :wrong_strike(_) => before.all.has(mark)
   }
 }
 
@@ -49,6 +60,10 @@ pub fn Advice.applied_to(self, before: Marks) -> Marks {
   claim result.trail == before.trail
   claim if does_fit {
     every mark: Mark { result.all.has(mark) == @leaves(before, mark) }
+  }
+
+  claim every way: Meeting {
+    result.struck.has(way) == (before.struck.has(way) and self != :wrong_strike(way))
   }
 
   var marks = copy before
@@ -64,19 +79,26 @@ pub fn Advice.applied_to(self, before: Marks) -> Marks {
     if self is :mistake(_) { marks.remove(mark) } else { marks.add(mark) }
   }
 
+  if self is :wrong_strike(way) { marks.bring_back(way) }
   marks
 }
 
 // The meeting isn't in the grid yet, and the marks settle it.
-pub spec fn is_ripe(sketch: Sketch, remarks: [Remark], meeting: Meeting) -> Bool {
-  is_settled(sketch, remarks, meeting) and have_yet_to_meet(sketch, meeting.aside, meeting.passer)
+pub spec fn is_ripe(
+  sketch: Sketch,
+  remarks: [Remark],
+  struck: [Meeting],
+  meeting: Meeting,
+) -> Bool {
+  is_settled(sketch, remarks, struck, meeting)
+    and have_yet_to_meet(sketch, meeting.aside, meeting.passer)
 }
 
 // The hint's own remarks are enough to reach the marks that it gives.
-pub spec fn Hint.is_justified(self, sketch: Sketch) -> Bool {
+pub spec fn Hint.is_justified(self, sketch: Sketch, struck: [Meeting]) -> Bool {
   match @insight {
     :how_they_met(_, _) => {
-      is_settled(sketch, @remarks, @meeting) and @marks == @meeting.cells(sketch.trail)
+      is_settled(sketch, @remarks, struck, @meeting) and @marks == @meeting.cells(sketch.trail)
     }
     :way_there(hiker) | :way_on(hiker) => {
       @marks is [mark]
@@ -92,7 +114,10 @@ pub fn advise(puzzle: Puzzle, marks: Marks) -> Advice? {
   spec has_mistake = marks.all.any(mark => is_wrong(puzzle, mark))
   claim (result is some(:mistake(_))) == has_mistake
   claim if not has_mistake {
-    result == hint_for(sketch, puzzle.remarks).map(hint => Advice.hint(hint))
+    result == match first_wrong_strike(puzzle, marks) {
+      some(way) => Advice.wrong_strike(way)
+      none => hint_for(sketch, puzzle.remarks, marks.struck).map(hint => Advice.hint(hint))
+    }
   }
 
   // Only the player's own wrong marks are ever called mistakes.
@@ -107,7 +132,19 @@ pub fn advise(puzzle: Puzzle, marks: Marks) -> Advice? {
     return :mistake(wrong.filter(mark => mark.hiker == first.hiker).sorted_by(mark => mark.minute))
   }
 
-  :hint(try hint_for(Sketch.of(marks), puzzle.remarks))
+  if first_wrong_strike(puzzle, marks) is some(way) { return :wrong_strike(way) }
+  :hint(try hint_for(Sketch.of(marks), puzzle.remarks, marks.struck))
+}
+
+// Once the grid shows a meeting, its strikes count for nothing.
+fn first_wrong_strike(puzzle: Puzzle, marks: Marks) -> Meeting? {
+  sketch = Sketch.of(marks)
+  wrong = marks.struck.filter(way => {
+    way.marks(marks.trail).all(mark => puzzle.answer.place(mark.hiker, mark.minute) == mark.place)
+      and drawn(sketch, way.aside, way.passer) is none
+  })
+
+  wrong.min_by(way => (way.minute, way.place))
 }
 
 fn is_wrong(puzzle: Puzzle, mark: Mark) -> Bool {
@@ -118,28 +155,28 @@ fn is_wrong(puzzle: Puzzle, mark: Mark) -> Bool {
   puzzle.answer.place(mark.hiker, mark.minute) != mark.place
 }
 
-fn hint_for(sketch: Sketch, remarks: [Remark]) -> Hint? {
+fn hint_for(sketch: Sketch, remarks: [Remark], struck: [Meeting]) -> Hint? {
   proved require sketch.is_whole()
 
   // If a meeting can be settled, the hint is about that one or an earlier one.
   claim every meeting: Meeting {
-    if is_ripe(sketch, remarks, meeting) {
+    if is_ripe(sketch, remarks, struck, meeting) {
       result is some(hint) and hint.meeting.minute <= meeting.minute
     }
   }
 
   // While a meeting is missing from the grid, a hint only ever gives one that's been settled.
   claim if result is some(hint) and not open_pairs(sketch).is_empty() {
-    is_ripe(sketch, remarks, hint.meeting) and hint.insight is :how_they_met(_, _)
+    is_ripe(sketch, remarks, struck, hint.meeting) and hint.insight is :how_they_met(_, _)
   }
 
   // The remarks that it highlights are the puzzle's, and no others are needed.
   claim if result is some(hint) {
-    hint.is_justified(sketch) and every remark in hint.remarks { remarks.has(remark) }
+    hint.is_justified(sketch, struck) and every remark in hint.remarks { remarks.has(remark) }
   }
 
   if open_pairs(sketch).is_empty() {
-    prove every meeting: Meeting { not is_ripe(sketch, remarks, meeting) } by {
+    prove every meeting: Meeting { not is_ripe(sketch, remarks, struck, meeting) } by {
       prove not open_pairs(sketch)
         .has((min(meeting.aside, meeting.passer), max(meeting.aside, meeting.passer)))
     }
@@ -147,30 +184,33 @@ fn hint_for(sketch: Sketch, remarks: [Remark]) -> Hint? {
     return loose_end(sketch, remarks)
   }
 
-  meeting = try earliest_settled(sketch, remarks)
-  needed = fewest(remarks, kept => settle(sketch, kept, meeting.aside, meeting.passer) == meeting)
-  insight = explain(sketch, needed, meeting)
+  meeting = try earliest_settled(sketch, remarks, struck)
+  needed = fewest(
+    remarks,
+    kept => settle(sketch, kept, meeting.aside, meeting.passer, struck: struck) == meeting,
+  )
+  insight = explain(sketch, needed, struck, meeting)
   Hint { meeting, insight, marks: meeting.marks(sketch.trail), remarks: needed }
 }
 
-fn earliest_settled(sketch: Sketch, remarks: [Remark]) -> Meeting? {
+fn earliest_settled(sketch: Sketch, remarks: [Remark], struck: [Meeting]) -> Meeting? {
   proved require sketch.is_whole()
-  claim if result is some(earliest) { is_ripe(sketch, remarks, earliest) }
+  claim if result is some(earliest) { is_ripe(sketch, remarks, struck, earliest) }
   claim every meeting: Meeting {
-    if is_ripe(sketch, remarks, meeting) {
+    if is_ripe(sketch, remarks, struck, meeting) {
       result is some(earliest) and earliest.minute <= meeting.minute
     }
   }
 
   pairs = open_pairs(sketch)
-  settled = pairs.filter_map(pair => settle(sketch, remarks, pair.0, pair.1))
-  prove every meeting in settled { is_ripe(sketch, remarks, meeting) }
+  settled = pairs.filter_map(pair => settle(sketch, remarks, pair.0, pair.1, struck: struck))
+  prove every meeting in settled { is_ripe(sketch, remarks, struck, meeting) }
   prove every meeting: Meeting {
-    if is_ripe(sketch, remarks, meeting) { settled.has(meeting) }
+    if is_ripe(sketch, remarks, struck, meeting) { settled.has(meeting) }
   } by {
     spec pair = (min(meeting.aside, meeting.passer), max(meeting.aside, meeting.passer))
     prove pairs.has(pair)
-    prove settle(sketch, remarks, pair.0, pair.1) == meeting
+    prove settle(sketch, remarks, pair.0, pair.1, struck: struck) == meeting
   }
 
   settled.min_by(meeting => meeting.minute)
@@ -191,10 +231,10 @@ fn fewest(remarks: [Remark], are_enough: fn([Remark]) -> Bool) -> List<Remark> {
 }
 
 // The argument is shortest from the side of the hiker who has the fewest ways to meet.
-fn explain(sketch: Sketch, remarks: [Remark], meeting: Meeting) -> Insight {
+fn explain(sketch: Sketch, remarks: [Remark], struck: [Meeting], meeting: Meeting) -> Insight {
   claim result is :how_they_met(witness, _) and meeting.involves(witness)
 
-  ways = options(sketch, meeting.aside, meeting.passer)
+  ways = options(sketch, meeting.aside, meeting.passer).filter(way => not struck.has(way))
   for_aside = ways.filter(way => could_attend(sketch, remarks, meeting.aside, way))
   for_passer = ways.filter(way => could_attend(sketch, remarks, meeting.passer, way))
   if for_aside.size <= for_passer.size {
@@ -209,7 +249,9 @@ fn explain(sketch: Sketch, remarks: [Remark], meeting: Meeting) -> Insight {
 fn loose_end(sketch: Sketch, remarks: [Remark]) -> Hint? {
   proved require sketch.is_whole()
   claim if result is some(hint) {
-    hint.is_justified(sketch) and every remark in hint.remarks { remarks.has(remark) }
+    hint.insight is :way_there(_) | :way_on(_)
+      and hint.is_justified(sketch, [])
+      and every remark in hint.remarks { remarks.has(remark) }
   }
 
   meetings = all_drawn(sketch)

@@ -1,14 +1,15 @@
-import random
+import random { Rng }
+import ./crossing { Crossing }
 import ./level { Level }
 import ./plain_reasoning { Walks }
 import ./samples {
   blue, mark, red, right_marks, sample_crossing, sample_remarks, sample_trail, yellow,
 }
 
-fn advice_for(marks: [Mark]) -> Advice? {
+fn advice_for(marks: [Mark], struck: [Meeting] = []) -> Advice? {
   advise(
     Puzzle { answer: sample_crossing(), remarks: sample_remarks },
-    Marks.of(sample_trail, marks),
+    Marks.of(sample_trail, marks, struck: struck),
   )
 }
 
@@ -54,6 +55,21 @@ test "the earliest wrong mark is pointed out in place of a hint" {
   expect advice_for(marks) == :mistake([mark(blue, 2, 4), mark(blue, 4, 3)])
 }
 
+test "wrong hats come first, and then the earliest wrong strike, which is lifted alone" {
+  struck: List<Meeting> = [second_meeting, Meeting { ..first_meeting, minute: 4 }, first_meeting]
+  expect advice_for([mark(yellow, 7, 0)], struck: struck) == :mistake([mark(yellow, 7, 0)])
+  expect advice_for([], struck: struck) == :wrong_strike(first_meeting)
+  before = Marks.of(sample_trail, [mark(red, 1, 1)], struck: struck)
+  after = Advice.wrong_strike(first_meeting).applied_to(before)
+  expect after.struck == struck[..2] and after.all == before.all
+}
+
+test "a strike on a meeting that the grid shows counts for nothing" {
+  hats = first_meeting.marks(sample_trail)
+  expect advice_for(hats, struck: [first_meeting]) == advice_for(hats)
+  expect advice_for(hats, struck: [first_meeting, second_meeting]) == :wrong_strike(second_meeting)
+}
+
 test "from any right marks, the hints are true and lead to the answer" {
   set_time_limit(60s)
   (level, count) = each((Level.stroll, 30), (Level.scramble, 8), (Level.vertigo, 2))
@@ -79,21 +95,23 @@ test "from any right marks, the hints are true and lead to the answer" {
   }
 }
 
-fn check_meeting_hint(hint: Hint, walks: Walks, remarks: [Remark]) {
-  settled = walks.open_pairs().filter_map(((one, other)) => walks.settle(remarks, one, other))
+fn check_meeting_hint(hint: Hint, walks: Walks, remarks: [Remark], struck: [Meeting]) {
+  settled = walks.open_pairs()
+    .filter_map(((one, other)) => walks.settle(remarks, one, other, struck: struck))
   expect settled.has(hint.meeting) and settled.all(other => hint.meeting.minute <= other.minute)
   expect hint.marks == walks.cells_of(hint.meeting)
 
   Meeting { aside, passer, .. } = hint.meeting
-  expect walks.settle(hint.remarks, aside, passer) == hint.meeting
+  expect walks.settle(hint.remarks, aside, passer, struck: struck) == hint.meeting
   for spare in hint.remarks {
-    expect walks.settle(hint.remarks.filter(remark => remark != spare), aside, passer) is none
+    others = hint.remarks.filter(remark => remark != spare)
+    expect walks.settle(others, aside, passer, struck: struck) is none
   }
 
   :how_they_met(witness, ways) = hint.insight else panic("a meeting is missing")
   expect witness == aside or witness == passer
   expect ways == walks.ways_to_meet(aside, passer).filter(way => {
-    walks.through(walks.cells_of(way)).suit(hint.remarks, witness)
+    not struck.has(way) and walks.through(walks.cells_of(way)).suit(hint.remarks, witness)
   })
 }
 
@@ -124,20 +142,32 @@ fn meeting_by(meetings: [Meeting], hiker: Int, minute: Int) -> Meeting {
   own.first_where(meeting => minute < meeting.minute) else own[own.size - 1]
 }
 
+// Each way that the hikers didn't meet is struck with this chance.
+fn right_strikes(answer: Crossing, chance: F64, edit rng: Rng) -> List<Meeting> {
+  truths = all_drawn(Sketch.complete(answer))
+  blank = Sketch.blank(answer.trail)
+  ways = answer.trail.opposed_pairs().flat_map(pair => options(blank, pair.0, pair.1))
+  ways.filter(way => not truths.has(way) and rng.chance(chance))
+}
+
 test "each hint is the earliest that the plain reasoning finds, and cites just what it takes" {
   set_time_limit(120s)
   (level, count) = each((Level.stroll, 60), (Level.scramble, 16), (Level.vertigo, 5))
+  has_strikes = each(false, true)
   for number in 1..=count {
     puzzle = Puzzle(level, number)
     var rng = random.new(number)
     var marks = right_marks(puzzle.answer, 8, edit rng)
-    while advise(puzzle, Marks.of(puzzle.answer.trail, marks)) is some(:hint(hint)) {
+    chance = if has_strikes { rng.float() } else { 0.0 }
+    struck = right_strikes(puzzle.answer, chance, edit rng)
+    while advise(puzzle, Marks.of(puzzle.answer.trail, marks, struck: struck))
+        is some(:hint(hint)) {
       walks = Walks(puzzle.answer.trail, marks)
       expect hint.remarks.all(remark => puzzle.remarks.has(remark))
       if walks.open_pairs().is_empty() {
         check_gap_hint(hint, walks, puzzle)
       } else {
-        check_meeting_hint(hint, walks, puzzle.remarks)
+        check_meeting_hint(hint, walks, puzzle.remarks, struck)
       }
 
       marks.extend(hint.marks)

@@ -32,6 +32,9 @@ table what_it_takes(remarks: Int) -> Str {
 pub fn reasoning(trail: Trail, advice: Advice) -> Text {
   match advice {
     :mistake(marks) => correction(trail, marks)
+    :wrong_strike(way) => {
+      "The strike on “{way_name(trail, way)}” is wrong. That's how {pair_name(trail, way.pair(), "and")} met."
+    }
     :hint(hint) => match hint.insight {
       :how_they_met(witness, ways) => {
         "{argument(trail, hint.meeting, witness, ways)} {describe_meeting(trail, hint.meeting)}"

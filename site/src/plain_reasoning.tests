@@ -139,8 +139,8 @@ pub fn Walks.suit(self, remarks: [Remark], hiker: Int) -> Bool {
   false
 }
 
-pub fn Walks.settle(self, remarks: [Remark], one: Int, other: Int) -> Meeting? {
-  suitable = @ways_to_meet(one, other).filter(way => {
+pub fn Walks.settle(self, remarks: [Remark], one: Int, other: Int, struck: [Meeting] = []) -> Meeting? {
+  suitable = @ways_to_meet(one, other).filter(way => not struck.has(way)).filter(way => {
     supposed = @through(@cells_of(way))
     supposed.suit(remarks, one) and supposed.suit(remarks, other)
   })

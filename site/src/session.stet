@@ -249,10 +249,15 @@ pub fn Session.help(self) -> Help? {
   if @asked is some(help) and help.marks == @marks { help } else { none }
 }
 
+// The advice, once "Show me" has been pressed.
+pub fn Session.revealed(self) -> Advice? {
+  if @help() is some(help) and help.is_revealed { help.advice } else { none }
+}
+
 // The remarks to highlight, which are all that it takes to reach the hint that's shown.
 pub fn Session.cited(self) -> List<Remark> {
   claim if @help()?.advice is some(:hint(hint)) {
-    result == hint.remarks and hint.is_justified(Sketch.of(@marks))
+    result == hint.remarks and hint.is_justified(Sketch.of(@marks), @marks.struck)
   } else {
     result.is_empty()
   }
@@ -279,6 +284,9 @@ pub fn Session.ask_for_help(edit self) {
   claim if was_shown {
     advice is some(given)
       and every mark: Mark { @marks.all.has(mark) == given.leaves(before, mark) }
+      and every way: Meeting {
+        @marks.struck.has(way) == (before.struck.has(way) and given != :wrong_strike(way))
+      }
   }
 
   @cancel_stroke()

@@ -66,10 +66,15 @@ pub view Game(id: PuzzleId, puzzle: Puzzle) {
   var listener = shortcuts.Listener()
   live commands = commands_for(puzzle.answer.trail)
 
+  fn ask_for_help() {
+    @session.ask_for_help()
+    if @session.revealed()?.way() is some(way) { @lists.open_for(way) }
+  }
+
   fn run(command: Command) {
     match command {
       :choose(hiker) => @session.choose(hiker)
-      :hint => @session.ask_for_help()
+      :hint => ask_for_help()
       :undo => @session.undo()
       :redo => @session.redo()
       :explain => @is_explaining = true
@@ -96,7 +101,7 @@ pub view Game(id: PuzzleId, puzzle: Puzzle) {
     </section>
     if @solution is none { <Dock session={edit @session} sketch={@sketch}/> }
     <div class="desk">
-      <Tools id={id} session={edit @session}/>
+      <Tools id={id} session={edit @session} on.hint={ask_for_help()}/>
       <p class="message tone-{@status.tone.name}" role="status"><Prose text={@status.text}/></p>
       if @solution is some(crossing) {
         <Playback player={@player} crossing={crossing} minute={@minute}/>

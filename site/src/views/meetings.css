@@ -21,6 +21,7 @@ ul { margin: 0; padding: 0; list-style: none }
 }
 
 .previewed { background: color-mix(in srgb, var(--muted) 60%, transparent) }
+.picked { background: var(--highlight) }
 .way:last-child { border-radius: 0 0 var(--radius) var(--radius) }
 .way button { padding-inline: 0.5rem }
 .struck .name { text-decoration: line-through; opacity: 0.65 }

@@ -1,6 +1,7 @@
 // An entry for each two oncoming hikers, which opens to list the ways that they could have met.
 import icons { Icon }
 import ../entry { Entry, entries }
+import ../hint { Advice }
 import ../hint_wording { describe_meeting, pair_name, way_name }
 import ../meeting { Meeting }
 import ../session { Session }
@@ -15,6 +16,10 @@ pub helper lists(sketch: Sketch) {
 
   pub fn toggle(pair: (Int, Int)) {
     if @open.has(pair) { @open.retain(other => other != pair) } else { @open.push(pair) }
+  }
+
+  pub fn open_for(way: Meeting) {
+    if not @open.has(way.pair()) { @open.push(way.pair()) }
   }
 
   var pointed: Meeting? = none
@@ -61,6 +66,7 @@ fn id_of(pair: (Int, Int)) -> HtmlName { "entry-{pair.0}-{pair.1}" }
 view Ways(edit session: Session, lists: lists, sketch: Sketch, entry: Entry) {
   live is_open = lists.open.has(entry.pair)
   live title = pair_name(sketch.trail, entry.pair, "with")
+  live advice = @session.revealed()
   live struck = entry.ways.count(way => @session.marks.struck.has(way))
 
   <button class="plain opener" aria-expanded={@is_open} on.click={lists.toggle(entry.pair)}>
@@ -80,13 +86,13 @@ view Ways(edit session: Session, lists: lists, sketch: Sketch, entry: Entry) {
   if @is_open {
     <ul aria-label={@title}>
       for way in entry.ways key way {
-        <Way session={edit @session} lists={lists} sketch={sketch} way={way}/>
+        <Way session={edit @session} lists={lists} sketch={sketch} way={way} advice={@advice}/>
       }
     </ul>
   }
 }
 
-view Way(edit session: Session, lists: lists, sketch: Sketch, way: Meeting) {
+view Way(edit session: Session, lists: lists, sketch: Sketch, way: Meeting, advice: Advice?) {
   live is_struck = @session.marks.struck.has(way)
   live verb = if @is_struck { "Bring back" } else { "Strike" }
   live short_name = way_name(sketch.trail, way)
@@ -96,6 +102,7 @@ view Way(edit session: Session, lists: lists, sketch: Sketch, way: Meeting) {
   <li
     class="way"
     class.struck={@is_struck}
+    class.picked={advice?.way() == way}
     class.previewed={lists.previewed == way}
     tabindex="-1"
     on.mousemove={lists.point_at(way)}

@@ -1,6 +1,6 @@
 import test_tabs { css }
 import ../playing {
-  await_puzzle, faint_cells, open_game, open_list, put, row_of, solve, square, ways_in,
+  await_puzzle, faint_cells, message, open_game, open_list, put, row_of, solve, square, ways_in,
 }
 
 with test_tabs
@@ -147,4 +147,40 @@ test "a hat that's in the grid isn't shown twice, and a way that has gone isn't 
   tab.press("enter")
   tab.press("ctrl+z")
   expect tab.count(css(".way")) == 2 and tab.count(css(".faint")) == 0
+}
+
+test "a strike can settle an earlier meeting, until it's undone" {
+  tab = open_game(address: "/?level=stroll&number=2")
+  tab.click("Hint")
+  expect message(tab).contains("between Blue and Red.")
+  tab.click("Show me")
+  expect ways_in(tab, ".entry", which: ".picked")[0].starts_with("9:06")
+  entry = open_list(tab, "Blue with Yellow")
+  counts = (tab.count(css(".token")), tab.count(css(".square.open")))
+  tab.click("Strike 9:06 lantern, Yellow aside for Blue")
+  expect (tab.count(css(".token")), tab.count(css(".square.open"))) == counts
+  tab.click("Hint")
+  expect message(tab).contains("between Blue and Yellow.")
+  tab.click("Show me")
+  expect ways_in(tab, entry, which: ".picked") == ["9:05 lantern, Yellow"]
+  tab.click("Undo")
+  tab.click("Hint")
+  expect message(tab).contains("between Blue and Red.")
+}
+
+test "a strike on the true way is pointed out in its list, and rubbed out alone" {
+  tab = open_game()
+  entry = open_list(tab, "Red with Yellow")
+  for minute in [4, 5] { tab.click("Strike 9:0{minute} fern, Red aside for Yellow") }
+  tab.click(css("{entry} .opener"))
+  tab.click("Hint")
+  expect message(tab) == "Your marks can't settle a meeting, because one of them is wrong."
+  expect tab.count(css(".way")) == 0
+  tab.click("Show me")
+  expect message(tab)
+    == "The strike on “9:04 fern, Red aside” is wrong. That's how Red and Yellow met."
+  expect ways_in(tab, entry, which: ".picked.struck") == ["9:04 fern, Red"]
+  tab.click("Rub it out")
+  expect ways_in(tab, entry, which: ".struck") == ["9:05 fern, Red"]
+  expect tab.count(css(".picked, .marked")) == 0
 }

@@ -15,14 +15,14 @@ fn next_help(help: Help?) -> Str {
   }
 }
 
-pub view Tools(id: PuzzleId, edit session: Session) {
+pub view Tools(id: PuzzleId, edit session: Session, on.hint) {
   <div class="tools">
     if @session.is_solved() {
       <a class="button primary onward" href={address(journal.progress.first_unsolved(id))}>
         "Next puzzle"<Icon name={icons.arrow_right}/>
       </a>
     } else {
-      <button class="hint" on.click={@session.ask_for_help()}>
+      <button class="hint" on.click={on.hint()}>
         <Icon name={icons.lightbulb}/>{next_help(@session.help())}
       </button>
     }
