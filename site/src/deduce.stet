@@ -8,33 +8,55 @@ import ./meeting { Meeting, open_pairs, options }
 import ./remark { Remark }
 import ./sketch { Sketch }
 
-// False if a rule or a remark is already bound to fail for this hiker.
-pub fn holds_up(sketch: Sketch, remarks: [Remark], hiker: Int) -> Bool {
-  if remarks.any(remark => remark.verdict(sketch) == :no) { return false }
+// What another hiker can do to spoil a route: have a hat that it breaks a rule with, or be left
+// with no way to meet.
+pub type Obstacle = in_the_way(other: Int) | out_of_reach(other: Int)
+
+// False if a rule or a remark is already bound to fail for this hiker. Obstacles can be `waived`,
+// to find out which of them matter.
+pub fn holds_up(sketch: Sketch, remarks: [Remark], hiker: Int, waived: [Obstacle] = []) -> Bool {
+  if remarks.any(
+    remark => remark.verdict(sketch) == :no and not leans_on(waived, remark, sketch, hiker)
+  ) {
+    return false
+  }
+
   for other in 0..sketch.reaches.size {
     if other == hiker { continue }
-    if any minute in 1..=sketch.trail.last_minute {
-      sketch.fault(hiker, other, minute) is not none
-    } {
-      return false
-    }
-
-    if sketch.trail.are_opposed(hiker, other) and options(sketch, hiker, other).is_empty() {
-      return false
-    }
+    if not waived.has(:in_the_way(other)) and collide(sketch, hiker, other) { return false }
+    if not waived.has(:out_of_reach(other)) and miss(sketch, hiker, other) { return false }
   }
 
   true
 }
 
+fn collide(sketch: Sketch, one: Int, other: Int) -> Bool {
+  any minute in 1..=sketch.trail.last_minute { sketch.fault(one, other, minute) is not none }
+}
+
+fn miss(sketch: Sketch, one: Int, other: Int) -> Bool {
+  sketch.trail.are_opposed(one, other) and options(sketch, one, other).is_empty()
+}
+
+// "I met the blue hat second" is also judged false if the speaker can't meet Green. It's then the
+// obstacle that spoils the route, so the remark is waived along with it.
+fn leans_on(waived: [Obstacle], remark: Remark, sketch: Sketch, hiker: Int) -> Bool {
+  :met_nth(named, _) = remark.fact else return false
+  waived.any(obstacle => {
+    :out_of_reach(other) = obstacle else return false
+    pair = [hiker, other]
+    pair.has(remark.speaker) and not pair.has(named) and miss(sketch, hiker, other)
+  })
+}
+
 // Tries both choices at the hiker's first gap, and leaves the sketch as it found it.
-fn has_route(edit sketch: Sketch, remarks: [Remark], hiker: Int) -> Bool {
-  if not holds_up(sketch, remarks, hiker) { return false }
+fn has_route(edit sketch: Sketch, remarks: [Remark], hiker: Int, waived: [Obstacle]) -> Bool {
+  if not holds_up(sketch, remarks, hiker, waived: waived) { return false }
   minute = sketch.first_gap(hiker) else return true
   reach = copy sketch.reaches[hiker]
   for steps in reach.slowest[minute]..=reach.fastest[minute] {
     sketch.reaches[hiker].pin(minute, steps)
-    is_found = has_route(edit sketch, remarks, hiker)
+    is_found = has_route(edit sketch, remarks, hiker, waived)
     sketch.reaches[hiker] = reach
     if is_found { return true }
   }
@@ -43,17 +65,29 @@ fn has_route(edit sketch: Sketch, remarks: [Remark], hiker: Int) -> Bool {
 }
 
 // Whether the hiker would still have a route, if these marks were added.
-fn could_suppose(sketch: Sketch, remarks: [Remark], hiker: Int, marks: [Mark]) -> Bool {
+fn could_suppose(
+  sketch: Sketch,
+  remarks: [Remark],
+  hiker: Int,
+  marks: [Mark],
+  waived: [Obstacle] = [],
+) -> Bool {
   var supposed = copy sketch
   for mark in marks { supposed.pin(mark) }
 
   // Remarks about meetings take the longest to judge, so the others get the first chance to fail.
   relevant = remarks.filter(remark => remark.concerns(sketch, hiker))
-  has_route(edit supposed, relevant.sorted_by(remark => remark.is_about_meeting()), hiker)
+  has_route(edit supposed, relevant.sorted_by(remark => remark.is_about_meeting()), hiker, waived)
 }
 
-pub fn could_attend(sketch: Sketch, remarks: [Remark], hiker: Int, meeting: Meeting) -> Bool {
-  could_suppose(sketch, remarks, hiker, meeting.marks(sketch.trail))
+pub fn could_attend(
+  sketch: Sketch,
+  remarks: [Remark],
+  hiker: Int,
+  meeting: Meeting,
+  waived: [Obstacle] = [],
+) -> Bool {
+  could_suppose(sketch, remarks, hiker, meeting.marks(sketch.trail), waived: waived)
 }
 
 fn only_one<T: Copy + Equal>(items: [T], fits: fn(T) -> Bool) -> T? {
@@ -68,7 +102,12 @@ pub spec fn suits_both(sketch: Sketch, remarks: [Remark], meeting: Meeting) -> B
 }
 
 // It isn't struck, and no other unstruck way suits both hikers.
-pub spec fn is_settled(sketch: Sketch, remarks: [Remark], struck: [Meeting], meeting: Meeting) -> Bool {
+pub spec fn is_settled(
+  sketch: Sketch,
+  remarks: [Remark],
+  struck: [Meeting],
+  meeting: Meeting,
+) -> Bool {
   not struck.has(meeting) and suits_both(sketch, remarks, meeting) and every rival: Meeting {
     if rival.is_between(meeting.aside, meeting.passer) and suits_both(sketch, remarks, rival) {
       rival == meeting or struck.has(rival)
@@ -78,7 +117,13 @@ pub spec fn is_settled(sketch: Sketch, remarks: [Remark], struck: [Meeting], mee
 
 // How two hikers met, if just one unstruck way suits them both. A strike only takes its own way
 // away, and has no bearing on what suits a hiker.
-pub fn settle(sketch: Sketch, remarks: [Remark], one: Int, other: Int, struck: [Meeting] = []) -> Meeting? {
+pub fn settle(
+  sketch: Sketch,
+  remarks: [Remark],
+  one: Int,
+  other: Int,
+  struck: [Meeting] = [],
+) -> Meeting? {
   claim if sketch.is_whole() and sketch.trail.has_oncoming(one, other) {
     every meeting: Meeting {
       (result == meeting)
@@ -135,4 +180,18 @@ fn locate_some(edit sketch: Sketch, remarks: [Remark]) -> Bool {
   }
 
   has_located
+}
+
+// Drops items one by one, for as long as the rest are enough.
+pub fn fewest<T: Copy + Equal>(items: [T], are_enough: fn([T]) -> Bool) -> List<T> {
+  claim every item in result { items.has(item) }
+  claim identical(result, items) or are_enough(result)
+
+  var kept: List<T> = items
+  for item in items {
+    others = kept.filter(other => other != item)
+    if are_enough(others) { kept = others }
+  }
+
+  kept
 }

@@ -1,6 +1,6 @@
 // Chooses what to tell a player who's stuck. A hint is worked out from their marks and the remarks,
 // and never read off the answer.
-import ./deduce { could_attend, is_settled, locate, settle }
+import ./deduce { could_attend, fewest, is_settled, locate, settle }
 import ./marks { Mark, Marks }
 import ./meeting { Meeting, all_drawn, drawn, have_yet_to_meet, open_pairs, options }
 import ./puzzle { Puzzle }
@@ -214,20 +214,6 @@ fn earliest_settled(sketch: Sketch, remarks: [Remark], struck: [Meeting]) -> Mee
   }
 
   settled.min_by(meeting => meeting.minute)
-}
-
-// Drops remarks one by one, for as long as the rest are enough.
-fn fewest(remarks: [Remark], are_enough: fn([Remark]) -> Bool) -> List<Remark> {
-  claim every remark in result { remarks.has(remark) }
-  claim identical(result, remarks) or are_enough(result)
-
-  var kept: List<Remark> = remarks
-  for remark in remarks {
-    others = kept.filter(other => other != remark)
-    if are_enough(others) { kept = others }
-  }
-
-  kept
 }
 
 // The argument is shortest from the side of the hiker who has the fewest ways to meet.

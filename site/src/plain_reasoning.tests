@@ -125,15 +125,20 @@ fn Walks.could_be_true(self, remark: Remark, other: Int) -> Bool {
 
 // Whether one hiker, considered alone, has a walk that suits the remarks and everyone's marks.
 pub fn Walks.suit(self, remarks: [Remark], hiker: Int) -> Bool {
+  if @of[hiker].is_empty() { return false }
   others = @trail.everyone().filter(other => other != hiker)
-  grid = others.map(other => @trail.minutes().map(minute => @place(other, minute)))
+  @have_one_for(hiker, remarks, others, others.filter(other => @are_opposed(hiker, other)))
+}
+
+// The same, but the walk only has to keep clear of some hikers, and leave a way to meet some.
+pub fn Walks.have_one_for(self, hiker: Int, remarks: [Remark], in_the_way: [Int], to_meet: [Int]) -> Bool {
+  grid = in_the_way.map(other => @trail.minutes().map(minute => @place(other, minute)))
   var supposed = copy self
   for walk in @of[hiker] {
     supposed.of[hiker] = [walk]
     if grid.any(shown => runs_into(@trail, walk, shown)) { continue }
     if not remarks.all(remark => supposed.allow(remark, hiker)) { continue }
-    oncoming = others.filter(other => @are_opposed(hiker, other))
-    if oncoming.all(other => not supposed.ways_to_meet(hiker, other).is_empty()) { return true }
+    if to_meet.all(other => not supposed.ways_to_meet(hiker, other).is_empty()) { return true }
   }
 
   false
