@@ -1,15 +1,16 @@
 // Chooses what to tell a player who's stuck. A hint is worked out from their marks and the remarks,
 // and never read off the answer.
-import ./deduce { could_attend, fewest, is_settled, locate, settle }
+import ./deduce { fewest, is_settled, locate, settle }
 import ./marks { Mark, Marks }
 import ./meeting { Meeting, all_drawn, drawn, have_yet_to_meet, open_pairs, options }
 import ./puzzle { Puzzle }
+import ./reason { Reason, reason_against }
 import ./remark { Remark }
 import ./sketch { Sketch }
 
 pub type Insight =
-  // The witness has only these ways to meet the other hiker, who can make just one of them.
-  | how_they_met(witness: Int, ways: List<Meeting>)
+  // There's a reason against every other unstruck way for the two to meet.
+  | how_they_met(reasons: List<Reason>)
   // Every meeting is in the grid, and this hiker's way to or from one of them is forced.
   | way_there(hiker: Int)
   | way_on(hiker: Int)
@@ -33,10 +34,14 @@ pub fn Advice.marks(self) -> List<Mark> {
 // The way that the advice picks out of a list.
 pub fn Advice.way(self) -> Meeting? {
   match self {
-    :hint(hint) if hint.insight is :how_they_met(_, _) => hint.meeting
+    :hint(hint) if hint.insight is :how_they_met(_) => hint.meeting
     :wrong_strike(way) => way
     else => none
   }
+}
+
+pub fn Advice.reasons(self) -> List<Reason> {
+  if self is :hint(hint) and hint.insight is :how_they_met(reasons) { reasons } else { [] }
 }
 
 // The marks can all be added without rubbing any out.
@@ -97,7 +102,7 @@ pub spec fn is_ripe(
 // The hint's own remarks are enough to reach the marks that it gives.
 pub spec fn Hint.is_justified(self, sketch: Sketch, struck: [Meeting]) -> Bool {
   match @insight {
-    :how_they_met(_, _) => {
+    :how_they_met(_) => {
       is_settled(sketch, @remarks, struck, @meeting) and @marks == @meeting.cells(sketch.trail)
     }
     :way_there(hiker) | :way_on(hiker) => {
@@ -167,7 +172,7 @@ fn hint_for(sketch: Sketch, remarks: [Remark], struck: [Meeting]) -> Hint? {
 
   // While a meeting is missing from the grid, a hint only ever gives one that's been settled.
   claim if result is some(hint) and not open_pairs(sketch).is_empty() {
-    is_ripe(sketch, remarks, struck, hint.meeting) and hint.insight is :how_they_met(_, _)
+    is_ripe(sketch, remarks, struck, hint.meeting) and hint.insight is :how_they_met(_)
   }
 
   // The remarks that it highlights are the puzzle's, and no others are needed.
@@ -189,7 +194,7 @@ fn hint_for(sketch: Sketch, remarks: [Remark], struck: [Meeting]) -> Hint? {
     remarks,
     kept => settle(sketch, kept, meeting.aside, meeting.passer, struck: struck) == meeting,
   )
-  insight = explain(sketch, needed, struck, meeting)
+  insight = Insight.how_they_met(explain(sketch, needed, struck, meeting))
   Hint { meeting, insight, marks: meeting.marks(sketch.trail), remarks: needed }
 }
 
@@ -216,18 +221,12 @@ fn earliest_settled(sketch: Sketch, remarks: [Remark], struck: [Meeting]) -> Mee
   settled.min_by(meeting => meeting.minute)
 }
 
-// The argument is shortest from the side of the hiker who has the fewest ways to meet.
-fn explain(sketch: Sketch, remarks: [Remark], struck: [Meeting], meeting: Meeting) -> Insight {
-  claim result is :how_they_met(witness, _) and meeting.involves(witness)
-
-  ways = options(sketch, meeting.aside, meeting.passer).filter(way => not struck.has(way))
-  for_aside = ways.filter(way => could_attend(sketch, remarks, meeting.aside, way))
-  for_passer = ways.filter(way => could_attend(sketch, remarks, meeting.passer, way))
-  if for_aside.size <= for_passer.size {
-    :how_they_met(meeting.aside, for_aside)
-  } else {
-    :how_they_met(meeting.passer, for_passer)
-  }
+// A reason against each of the other ways that aren't struck.
+fn explain(sketch: Sketch, remarks: [Remark], struck: [Meeting], meeting: Meeting) -> List<Reason> {
+  ways = options(sketch, meeting.aside, meeting.passer)
+  ways.filter(way => way != meeting and not struck.has(way)).map(way => {
+    reason_against(sketch, remarks, way) else panic("just one way suits them both")
+  })
 }
 
 // The earliest meeting that has a gap before it, or after it if it's the hiker's last, which the

@@ -1,7 +1,7 @@
 import random { Rng }
 import ./crossing { Crossing }
 import ./level { Level }
-import ./plain_reasoning { Walks }
+import ./plain_reasoning { Walks, is_enough }
 import ./samples {
   blue, mark, red, right_marks, sample_crossing, sample_remarks, sample_trail, yellow,
 }
@@ -35,9 +35,16 @@ test "of two meetings that can be settled, the earlier is given" {
   expect hint_after(marks).meeting == first_meeting
 }
 
-test "the reasoning is given from the side of the hiker who has the fewest ways" {
-  hint = hint_after([])
-  expect hint.insight == :how_they_met(blue, [first_meeting])
+test "each other way gets a reason, unless it's struck" {
+  others = options(Sketch.blank(sample_trail), red, blue).filter(way => way != first_meeting)
+  for struck in 0..others.size {
+    advice = advice_for([], struck: others[..struck]) else panic("there should be a hint")
+    expect advice.reasons().map(reason => reason.way) == others[struck..]
+    expect advice.reasons().all(reason => reason.hiker == blue)
+  }
+
+  some(:hint(hint)) = advice_for([], struck: others) else panic("there should be a hint")
+  expect hint.meeting == first_meeting and hint.insight == :how_they_met([]) and hint.remarks == []
 }
 
 test "a meeting that's in the grid is passed over" {
@@ -108,11 +115,17 @@ fn check_meeting_hint(hint: Hint, walks: Walks, remarks: [Remark], struck: [Meet
     expect walks.settle(others, aside, passer, struck: struck) is none
   }
 
-  :how_they_met(witness, ways) = hint.insight else panic("a meeting is missing")
-  expect witness == aside or witness == passer
-  expect ways == walks.ways_to_meet(aside, passer).filter(way => {
-    not struck.has(way) and walks.through(walks.cells_of(way)).suit(hint.remarks, witness)
-  })
+  :how_they_met(reasons) = hint.insight else panic("a meeting is missing")
+  expect reasons.map(reason => reason.way)
+    == walks.ways_to_meet(aside, passer).filter(way => way != hint.meeting and not struck.has(way))
+  expect Set.of(reasons.flat_map(reason => reason.remarks)) == Set.of(hint.remarks)
+  for reason in reasons {
+    supposed = walks.through(walks.cells_of(reason.way))
+    expect [aside, passer].has(reason.hiker) and is_enough(reason, supposed)
+    for spare in reason.remarks {
+      expect supposed.suit(reason.remarks.filter(remark => remark != spare), reason.hiker)
+    }
+  }
 }
 
 fn check_gap_hint(hint: Hint, walks: Walks, puzzle: Puzzle) {

@@ -2,17 +2,15 @@
 import ./hint { Advice }
 import ./marks { Mark }
 import ./meeting { Meeting }
+import ./reason { Reason }
 import ./trail { Trail }
-import ./wording { clock, listed, name, ornament_at, place_name, where_and_when }
-
-// A longer list of ways to meet is only counted.
-const most_ways_listed = 4
+import ./wording { clock, listed, name, ornament_at, place_name, say, where_and_when }
 
 pub fn nudge(trail: Trail, advice: Advice) -> Text {
   :hint(hint) =
     advice else return "Your marks can't settle a meeting, because one of them is wrong."
   prompt = match hint.insight {
-    :how_they_met(_, _) => {
+    :how_they_met(_) => {
       pair = pair_name(trail, hint.meeting.pair(), "and")
       "The earliest meeting that you can settle now is between {pair}."
     }
@@ -36,8 +34,8 @@ pub fn reasoning(trail: Trail, advice: Advice) -> Text {
       "The strike on “{way_name(trail, way)}” is wrong. That's how {pair_name(trail, way.pair(), "and")} met."
     }
     :hint(hint) => match hint.insight {
-      :how_they_met(witness, ways) => {
-        "{argument(trail, hint.meeting, witness, ways)} {describe_meeting(trail, hint.meeting)}"
+      :how_they_met(reasons) => {
+        "{argument(trail, hint.meeting, reasons.size)} {describe_meeting(trail, hint.meeting)}"
       }
       :way_there(hiker) | :way_on(hiker) => {
         "{name(trail, hiker)} can only have been {where_and_when(trail, hint.marks[0])}. From anywhere else, no route fits."
@@ -70,26 +68,26 @@ pub fn way_name(trail: Trail, way: Meeting) -> Text {
   "{clock(way.minute)} {ornament.name}, {name(trail, way.aside)} aside"
 }
 
-fn argument(trail: Trail, meeting: Meeting, witness: Int, ways: [Meeting]) -> Text {
-  who = name(trail, witness)
-  other = name(trail, if witness == meeting.aside { meeting.passer } else { meeting.aside })
-  if ways.size == 1 { return "{who} has only one way to meet {other}." }
-  choices = if ways.size > most_ways_listed {
-    "has {ways.size} ways to meet {other}"
-  } else {
-    "can only meet {other} {list_ways(trail, witness, ways)}"
-  }
-
-  "{who} {choices}, and just one of those works for {other}."
+fn argument(trail: Trail, meeting: Meeting, ruled_out: Int) -> Text {
+  pair = pair_name(trail, meeting.pair(), "and")
+  if ruled_out == 0 { return "No other way is left for {pair} to meet." }
+  others = if ruled_out == 1 { "the other" } else { "the other {ruled_out}" }
+  "One way suits both {pair}, and their list below rules out {others}."
 }
 
-// Ways that differ only in their time share a phrase, as in "in the fern niche at 9:03 or 9:04".
-fn list_ways(trail: Trail, witness: Int, ways: [Meeting]) -> Text {
-  var times = Map<Text, List<Text>>()
-  for way in ways {
-    role = if way.aside == witness { "from inside" } else { "while passing" }
-    times.get_or_insert("{role} {place_name(trail, way.place)}", []).push(clock(way.minute))
-  }
+pub fn describe_reason(trail: Trail, reason: Reason) -> Text {
+  who = name(trail, reason.hiker)
+  quotes = reason.remarks.map(remark => "{name(trail, remark.speaker)} said “{say(trail, remark)}”")
+  obstacles = reason.obstacles.map(obstacle => match obstacle {
+    :in_the_way(other) => "{name(trail, other)} is in the way"
+    :out_of_reach(other) => "{name(trail, other)} is impossible to meet"
+  })
 
-  times.map((spot, clocks) => "{spot} at {listed(clocks, "or")}").join(", or ")
+  if obstacles.is_empty() { return "Doesn't suit {who}. {quotes.join(" ")}" }
+  either = listed(obstacles, "or")
+  if quotes.is_empty() {
+    "Doesn't suit {who}, because {if obstacles.size > 1 { "on any route, " } else { "" }}{either}."
+  } else {
+    "Doesn't suit {who}. {quotes.join(" ")} On any route that fits, {either}."
+  }
 }

@@ -1,29 +1,47 @@
-import ./hint { Hint }
-import ./samples { blue, mark, red, sample_trail }
+import ./hint { Hint, Insight }
+import ./deduce { Obstacle }
+import ./remark { Remark }
+import ./samples { blue, mark, red, sample_remarks, sample_trail, yellow }
 
 fn way(minute: Int, place: Int, aside: Int) -> Meeting {
   Meeting { minute, place, aside, passer: red + blue - aside }
 }
 
-fn hint_with(witness: Int, ways: List<Meeting>) -> Advice {
-  :hint(Hint { meeting: ways[0], insight: :how_they_met(witness, ways), marks: [], remarks: [] })
+fn hint_with(meeting: Meeting, ruled_out: Size) -> Advice {
+  reason = Reason { way: way(5, 2, red), hiker: red, remarks: [], obstacles: [] }
+  insight = Insight.how_they_met(List.filled(ruled_out, reason))
+  :hint(Hint { meeting, insight, marks: [], remarks: [] })
 }
 
 test "a nudge doesn't give away who stood aside" {
-  expect nudge(sample_trail, hint_with(red, [way(4, 3, each(red, blue))]))
+  expect nudge(sample_trail, hint_with(way(4, 3, each(red, blue)), 1))
     == "The earliest meeting that you can settle now is between Red and Blue. The rules are all that it takes."
 }
 
-test "a few ways to meet are listed, from the witness's side" {
-  ways: List<Meeting> = [way(3, 2, red), way(4, 2, red), way(4, 3, blue)]
-  expect reasoning(sample_trail, hint_with(red, ways))
-    == "Red can only meet Blue from inside the fern niche at 9:03 or 9:04, or while passing the lantern niche at 9:04, and just one of those works for Blue. At 9:03, Red stood in the fern niche while Blue edged past."
+test "the other ways are counted, and the hint says so if there are none" {
+  (ruled_out, argument): (Size, Text) = each(
+    (0, "No other way is left for Red and Blue to meet."),
+    (1, "One way suits both Red and Blue, and their list below rules out the other."),
+    (5, "One way suits both Red and Blue, and their list below rules out the other 5."),
+  )
+
+  expect reasoning(sample_trail, hint_with(way(3, 2, red), ruled_out))
+    == "{argument} At 9:03, Red stood in the fern niche while Blue edged past."
 }
 
-test "many ways to meet are counted" {
-  ways = List.filled_by(5, at => way(3 + at, 2, red))
-  expect reasoning(sample_trail, hint_with(blue, ways))
-    .starts_with("Blue has 5 ways to meet Red, and")
+fn words_for(remarks: [Remark], obstacles: [Obstacle]) -> Text {
+  describe_reason(sample_trail, Reason { way: way(3, 2, red), hiker: red, remarks, obstacles })
+}
+
+test "a reason names its hiker, each remark's speaker and each obstacle" {
+  expect words_for([sample_remarks[0], sample_remarks[3]], [])
+    == "Doesn't suit Red. Red said “I waited once.” Blue said “I reached solid ground at 9:05.”"
+  expect words_for([], [:out_of_reach(yellow)])
+    == "Doesn't suit Red, because Yellow is impossible to meet."
+  expect words_for([], [:out_of_reach(yellow), :in_the_way(blue)])
+    == "Doesn't suit Red, because on any route, Yellow is impossible to meet or Blue is in the way."
+  expect words_for([sample_remarks[0]], [:in_the_way(yellow)])
+    == "Doesn't suit Red. Red said “I waited once.” On any route that fits, Yellow is in the way."
 }
 
 expect reasoning(sample_trail, :mistake([mark(blue, 2, 4), mark(blue, 3, 4)]))

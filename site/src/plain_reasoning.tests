@@ -3,6 +3,7 @@
 import ./marks { Mark }
 import ./meeting { Meeting }
 import ./plain { Walk, all_walks, is_true, minute_together }
+import ./reason { Reason }
 import ./remark { Remark }
 import ./trail { Trail }
 
@@ -142,6 +143,13 @@ pub fn Walks.have_one_for(self, hiker: Int, remarks: [Remark], in_the_way: [Int]
   }
 
   false
+}
+
+// Whether a reason leaves its hiker none of these walks, going by just what it quotes and names.
+pub fn is_enough(reason: Reason, walks: Walks) -> Bool {
+  in_the_way = walks.trail.everyone().filter(it => reason.obstacles.has(:in_the_way(it)))
+  to_meet = walks.trail.everyone().filter(it => reason.obstacles.has(:out_of_reach(it)))
+  not walks.have_one_for(reason.hiker, reason.remarks, in_the_way, to_meet)
 }
 
 pub fn Walks.settle(self, remarks: [Remark], one: Int, other: Int, struck: [Meeting] = []) -> Meeting? {

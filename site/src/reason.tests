@@ -2,7 +2,7 @@ import random
 import ./level { Level }
 import ./marks { Marks }
 import ./meeting { all_drawn, open_pairs, options }
-import ./plain_reasoning { Walks }
+import ./plain_reasoning { Walks, is_enough }
 import ./puzzle { Puzzle }
 import ./samples { blue, mark, red, right_marks, sample_remarks, sample_trail, sketch_of, yellow }
 
@@ -28,12 +28,6 @@ test "a remark about who was met third doesn't hide that someone else can't be m
   reason = reason_against(sketch, puzzle.remarks, way) else panic("they didn't meet there")
   expect reason.remarks.has(Remark { speaker: 3, fact: :met_nth(1, 3) })
   expect reason.obstacles == [:out_of_reach(0)]
-}
-
-fn is_enough(reason: Reason, walks: Walks) -> Bool {
-  in_the_way = walks.trail.everyone().filter(it => reason.obstacles.has(:in_the_way(it)))
-  to_meet = walks.trail.everyone().filter(it => reason.obstacles.has(:out_of_reach(it)))
-  not walks.have_one_for(reason.hiker, reason.remarks, in_the_way, to_meet)
 }
 
 test "by the plain reasoning, each reason is enough by itself, and the true way has none" {

@@ -24,6 +24,7 @@ ul { margin: 0; padding: 0; list-style: none }
 .picked { background: var(--highlight) }
 .way:last-child { border-radius: 0 0 var(--radius) var(--radius) }
 .way button { padding-inline: 0.5rem }
+.reason { grid-column: 1 / -1; margin: 0 0.35rem 0.3rem 0; padding-left: 0.5rem; border-left: 3px solid var(--highlight); color: var(--muted-foreground); font-size: 0.85rem }
 .struck .name { text-decoration: line-through; opacity: 0.65 }
 
 .impossible { margin: 0; padding: 0 0.6rem 0.4rem; color: var(--false); line-height: 1.3 }

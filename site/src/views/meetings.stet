@@ -2,7 +2,7 @@
 import icons { Icon }
 import ../entry { Entry, entries }
 import ../hint { Advice }
-import ../hint_wording { describe_meeting, pair_name, way_name }
+import ../hint_wording { describe_meeting, describe_reason, pair_name, way_name }
 import ../meeting { Meeting }
 import ../session { Session }
 import ../sketch { Sketch }
@@ -121,5 +121,8 @@ view Way(edit session: Session, lists: lists, sketch: Sketch, way: Meeting, advi
     <button class="ghost small" aria-label="Mark {@full_name}" on.click={@session.mark_way(way)}>
       "Mark"
     </button>
+    if advice?.reasons().first_where(reason => reason.way == way) is some(reason) {
+      <p class="reason"><Prose text={describe_reason(sketch.trail, reason)}/></p>
+    }
   </li>
 }

@@ -184,3 +184,41 @@ test "a strike on the true way is pointed out in its list, and rubbed out alone"
   expect ways_in(tab, entry, which: ".struck") == ["9:05 fern, Red"]
   expect tab.count(css(".picked, .marked")) == 0
 }
+
+test "Show me opens the list, and gives each other way a reason without striking it" {
+  tab = open_game()
+  tab.click("Hint")
+  expect tab.count(css(".way")) == 0
+  tab.click("Show me")
+  expect tab.texts(css("[aria-expanded=true] .title")) == ["Red with Yellow"]
+  expect ways_in(tab, ".entry", which: ".picked") == ["9:04 fern, Red"]
+  expect ways_in(tab, ".entry", which: ":has(.reason)") == ["9:05 fern, Red", "9:05 fern, Yellow"]
+  expect tab.texts(css(".reason"))
+    == List.filled(2, "Doesn't suit Red. Red said “I met the blue hat second.”")
+  expect tab.count(css(".struck, .marked")) == 0 and tab.is_disabled("Undo")
+  for label in ["Mark it", "Hint", "Show me"] { tab.click(label) }
+  expect tab.texts(css("[aria-expanded=true] .title")) == ["Red with Blue"]
+  expect ways_in(tab, ".entry", which: ".picked") == ["9:05 fern, Red"]
+  expect ways_in(tab, ".entry", which: ":has(.reason)") == ["9:04 fern, Red"]
+  expect tab.texts(css(".reason")) == ["Doesn't suit Blue, because Yellow is in the way."]
+  tab.click("Strike 9:04 fern, Red aside for Blue")
+  for label in ["Hint", "Show me"] { tab.click(label) }
+  expect message(tab).starts_with("No other way is left for Red and Blue to meet.")
+  expect tab.count(css(".reason")) == 0
+}
+
+test "in Vertigo 3, a hint rules out 18 ways, and one strike settles another pair sooner" {
+  set_time_limit(60s)
+  tab = open_game(address: "/?level=vertigo&number=3")
+  expect tab.texts(css(".opener small")) == List.filled(6, "19 ways")
+  for label in ["Hint", "Show me"] { tab.click(label) }
+  expect tab.texts(css("[aria-expanded=true] .title")) == ["Blue with Green"]
+  expect ways_in(tab, ".entry", which: ".picked") == ["9:06 fern, Blue"]
+  expect tab.count(css(".way")) == 19 and tab.count(css(".way:not(.picked) .reason")) == 18
+  entry = open_list(tab, "Yellow with Green")
+  expect tab.count(css("{entry} .reason")) == 0
+  tab.click("Strike 9:06 fern, Yellow aside for Green")
+  for label in ["Hint", "Show me"] { tab.click(label) }
+  expect ways_in(tab, entry, which: ".picked") == ["9:05 lantern, Yellow"]
+  expect tab.count(css(".reason")) == 17
+}
