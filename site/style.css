@@ -15,6 +15,7 @@
   --niche: light-dark(#f6e7cc, #37312f);
   --hollow: light-dark(#5b4030, #0c0b10);
   --highlight: light-dark(#fdeea8, #4a4220);
+  --highlight-edge: light-dark(#6b6443, #cfc48c);
   --true: light-dark(#2a7a45, #6fce8f);
   --false: light-dark(#b3261e, #ff9d94);
 }

@@ -23,8 +23,11 @@ pub view Game(id: PuzzleId, puzzle: Puzzle) {
   // Another tab's marks replace these, history and all, so that Undo can't erase its work.
   live hats =
     storage.slot("marks/{id.level.name}/{id.number}", List<Mark>(), on.outside_change: reload())
-  live strikes =
-    storage.slot("strikes/{id.level.name}/{id.number}", List<Meeting>(), on.outside_change: reload())
+  live strikes = storage.slot(
+    "strikes/{id.level.name}/{id.number}",
+    List<Meeting>(),
+    on.outside_change: reload(),
+  )
   var session = Session(puzzle, marks: @hats.value, struck: @strikes.value)
   live sketch = Sketch.of(@session.marks)
   live status = status_of(@session)
@@ -35,7 +38,9 @@ pub view Game(id: PuzzleId, puzzle: Puzzle) {
   live time = @player.time else F64(@session.cursor.minute)
   live minute = minute_at(@sketch.trail, @time)
 
-  fn reload() { @session = Session(puzzle, marks: @hats.value, struck: @strikes.value) }
+  fn reload() {
+    @session = Session(puzzle, marks: @hats.value, struck: @strikes.value)
+  }
 
   live finished = @session.finished_marks()
 

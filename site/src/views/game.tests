@@ -3,7 +3,9 @@ import ../hint { advise }
 import ../hint_wording { nudge, reasoning }
 import ../marks { Mark, Marks }
 import ../plain { walks_of }
-import ../playing { await_puzzle, message, open_game, put, row_of, save_answer, solve, square }
+import ../playing {
+  await_puzzle, faint_cells, message, open_game, put, row_of, save_answer, solve, square,
+}
 import ../puzzle { Puzzle }
 import ../wording { clock, say }
 
@@ -19,10 +21,12 @@ test "a hint nudges, then explains, and only then marks the meeting" {
   tab.click("Show me")
   expect message(tab).ends_with("At 9:04, Red stood in the fern niche while Yellow edged past.")
   expect tab.count(css(".hinted")) == 3 and tab.count(css("#cell-4-3.hinted")) == 1
+  expect faint_cells(tab, "red") == [(3, 3), (4, 3)]
+    and faint_cells(tab, "yellow") == [(3, 4), (4, 3)]
   expect row_of(tab, "red") == "0........7"
   tab.click("Mark it")
   expect row_of(tab, "red") == "01233....7" and row_of(tab, "yellow") == "76543....0"
-  expect tab.count(css(".cited, .hinted")) == 0
+  expect tab.count(css(".cited, .hinted, .faint")) == 0
   tab.click("Undo")
   expect row_of(tab, "red") == "0........7" and tab.is_visible("Hint")
 }
@@ -45,7 +49,7 @@ test "a wrong mark is pointed out, and the right ones are kept" {
   expect message(tab) == "Your marks can't settle a meeting, because one of them is wrong."
   tab.click("Show me")
   expect message(tab) == "Red wasn't on plank 2 at 9:04."
-    and tab.count(css("#cell-4-2.hinted")) == 1
+    and tab.count(css("#cell-4-2.hinted .meant .hat-red")) == 1
   tab.click("Rub it out")
   expect row_of(tab, "red") == "01.......7"
 }
@@ -74,7 +78,9 @@ test "with four hikers, the page says, highlights and marks just what's advised"
     expect message(tab) == reasoning(trail, :hint(hint))
     expect tab.count(css(".hinted")) == Set.of(hint.marks.map(it => (it.minute, it.place))).size
     for mark in hint.marks {
-      expect tab.count(css("#cell-{mark.minute}-{mark.place}.hinted")) == 1
+      hat = trail.hikers[mark.hiker].hat.name
+      cell = "#cell-{mark.minute}-{mark.place}.hinted"
+      expect tab.count(css("{cell} .faint .hat-{hat}, {cell} .meant .hat-{hat}")) == 1
       marks.add(mark)
     }
 

@@ -51,7 +51,8 @@
 }
 
 .square.faulty { background: color-mix(in srgb, var(--destructive) 22%, transparent); box-shadow: inset 0 0 0 2px var(--destructive) }
-.square.hinted { background: var(--highlight); box-shadow: inset 0 0 0 2px var(--primary) }
+.square.hinted { background: var(--highlight); box-shadow: inset 0 0 0 2px var(--highlight-edge) }
+.square.hinted::before { display: none }
 .grid:focus-visible { outline: none }
 .grid:focus-visible .cursor { z-index: 3; outline: 3px solid var(--hat); outline-offset: -2px; border-radius: 6px }
 .solved .square { cursor: default }
@@ -65,6 +66,10 @@
 }
 
 .faint { opacity: 0.5 }
+.hinted .faint { opacity: 0.7 }
+
+/* Another hat in a hint's cell steps back, so it's clear whose the hint is about. */
+.hinted .token:not(.meant) { opacity: 0.3 }
 .square.open:has(.faint)::before { content: none }
 
 /* A hat that follows from the marks is smaller than one that the player put there. */

@@ -14,7 +14,12 @@ pub view Grid(edit session: Session, sketch: Sketch, now: Int, previewed: Meetin
   var was_click = true
   live trail = sketch.trail
   live faults = sketch.faults()
-  live supposed: List<Mark> = previewed?.marks(@trail) else []
+
+  // A hint makes room while the player looks at another way, so that their hats aren't mixed up.
+  live advice = @session.revealed()
+  live hinted: List<Mark> =
+    if previewed is none or previewed == @advice?.way() { @advice?.marks() else [] } else { [] }
+  live supposed: List<Mark> = previewed?.marks(@trail) else @hinted
 
   // A drag may be let go outside the grid.
   task finish_drag {
@@ -75,6 +80,7 @@ pub view Grid(edit session: Session, sketch: Sketch, now: Int, previewed: Meetin
               cell={cell}
               session={@session}
               sketch={sketch}
+              hinted={hikers_of(@hinted, cell)}
               supposed={hikers_of(@supposed, cell)}
               is_faulty={@faults.any(fault => is_part_of(cell, fault))}
               on.mousemove={hover(cell)}
@@ -145,14 +151,8 @@ fn describe(cell: Cell, sketch: Sketch) -> Text {
   if present.is_empty() { label } else { "{label}: {present.join(", ")}" }
 }
 
-fn is_hinted(cell: Cell, session: Session) -> Bool {
-  help = session.help() else return false
-  help.is_revealed
-    and help.advice.marks().any(mark => Cell { minute: mark.minute, place: mark.place } == cell)
-}
-
 // The hats of the `supposed` hikers are drawn faintly, unless the cell has them already.
-view Square(cell: Cell, session: Session, sketch: Sketch, supposed: [Int], is_faulty: Bool, on.cross, ...div) {
+view Square(cell: Cell, session: Session, sketch: Sketch, hinted: [Int], supposed: [Int], is_faulty: Bool, on.cross, ...div) {
   <div
     id={id_of(cell)}
     class="square"
@@ -160,7 +160,7 @@ view Square(cell: Cell, session: Session, sketch: Sketch, supposed: [Int], is_fa
     class.niche={sketch.trail.has_niche(cell.place)}
     class.open={sketch.is_at(session.hiker, cell.minute, cell.place) == :maybe}
     class.cursor={cell == session.cursor}
-    class.hinted={is_hinted(cell, session)}
+    class.hinted={not hinted.is_empty()}
     class.faulty={is_faulty}
     role="gridcell"
     aria-label={describe(cell, sketch)}
@@ -172,6 +172,7 @@ view Square(cell: Cell, session: Session, sketch: Sketch, supposed: [Int], is_fa
       <span
         class="token"
         class.marked={session.marks.all.has(Mark { hiker, minute: cell.minute, place: cell.place })}
+        class.meant={hinted.has(hiker)}
         class.aside={is_aside(sketch, hiker, cell.minute)}
       >
         <HatIcon hat={sketch.trail.hikers[hiker].hat}/>

@@ -20,6 +20,8 @@ pub helper lists(sketch: Sketch) {
 
   pub fn open_for(way: Meeting) {
     if not @open.has(way.pair()) { @open.push(way.pair()) }
+    @pointed = none
+    @focused = none
   }
 
   var pointed: Meeting? = none

@@ -222,3 +222,15 @@ test "in Vertigo 3, a hint rules out 18 ways, and one strike settles another pai
   expect ways_in(tab, entry, which: ".picked") == ["9:05 lantern, Yellow"]
   expect tab.count(css(".reason")) == 17
 }
+
+test "the grid shows the hint's hats or another way's, whichever was asked for last" {
+  tab = open_game()
+  _ = open_list(tab, "Red with Yellow")
+  tab.focus("Strike 9:05 fern, Yellow aside for Red")
+  for _ in 0..2 { tab.press("h") }
+  expect faint_cells(tab, "red") == [(3, 3), (4, 3)] and tab.count(css(".hinted")) == 3
+  tab.hover(css(".way:nth-child(2) .name"))
+  expect faint_cells(tab, "red") == [(4, 3), (5, 3)] and tab.count(css(".hinted")) == 0
+  tab.hover(css(".picked .name"))
+  expect faint_cells(tab, "red") == [(3, 3), (4, 3)] and tab.count(css(".hinted")) == 3
+}
