@@ -35,6 +35,7 @@
   font-size: 0.93rem;
   line-height: 1.38;
   align-content: center;
+  scroll-margin-block: 3.5rem 0.5rem;
 }
 
 .tone-helpful { background: var(--highlight) }

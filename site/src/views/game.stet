@@ -73,7 +73,16 @@ pub view Game(id: PuzzleId, puzzle: Puzzle) {
 
   fn ask_for_help() {
     @session.ask_for_help()
-    if @session.revealed()?.way() is some(way) { @lists.open_for(way) }
+    if @session.help() is none { return }
+    picked = @session.revealed()?.way()
+    if picked is some(way) { @lists.open_for(way) }
+
+    // Only beside the grid can the papers scroll without taking the words and the button with them.
+    if not Window.matches_media("(max-width: 56rem)") {
+      if picked is some(way) { meetings.scroll_to(way) } else { Window.scroll_into_view("party") }
+    }
+
+    Window.scroll_into_view("message")
   }
 
   fn run(command: Command) {
@@ -107,7 +116,7 @@ pub view Game(id: PuzzleId, puzzle: Puzzle) {
     if @solution is none { <Dock session={edit @session} sketch={@sketch}/> }
     <div class="desk">
       <Tools id={id} session={edit @session} on.hint={ask_for_help()}/>
-      <p class="message tone-{@status.tone.name}" role="status"><Prose text={@status.text}/></p>
+      <p id="message" class="message tone-{@status.tone.name}" role="status"><Prose text={@status.text}/></p>
       if @solution is some(crossing) {
         <Playback player={@player} crossing={crossing} minute={@minute}/>
       }

@@ -1,10 +1,10 @@
-import test_tabs { BrowserTab, css, open_blank_tab, open_tab, wait }
+import test_tabs { css, open_tab, wait }
 import ../hint { advise }
 import ../hint_wording { nudge, reasoning }
 import ../marks { Mark, Marks }
 import ../plain { walks_of }
 import ../playing {
-  await_puzzle, faint_cells, message, open_game, put, row_of, save_answer, solve, square,
+  await_puzzle, faint_cells, message, open_game, open_on_phone, put, row_of, save_answer, solve, square,
 }
 import ../puzzle { Puzzle }
 import ../wording { clock, say }
@@ -238,15 +238,6 @@ test "on a phone, the chosen hiker's remarks stay in sight and nothing spills si
   tab.click(square(2, 5))
   expect row_of(tab, "blue") == "765......0"
   expect not tab.overflows_horizontally(css("html"))
-}
-
-fn open_on_phone(address: Str, width: Int) -> BrowserTab {
-  tab = open_blank_tab()
-  tab.add_touch_screen()
-  tab.resize(width, 640)
-  tab.visit(address)
-  await_puzzle(tab)
-  tab
 }
 
 test "the bigger buttons of a touch screen fit a phone that's 360 wide" {

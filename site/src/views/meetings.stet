@@ -65,6 +65,14 @@ pub view Meetings(edit session: Session, lists: lists, sketch: Sketch) {
 
 fn id_of(pair: (Int, Int)) -> HtmlName { "entry-{pair.0}-{pair.1}" }
 
+fn row_id(way: Meeting) -> HtmlName { "way-{way.minute}-{way.place}-{way.aside}-{way.passer}" }
+
+// Shows a way, with as much of its list as there's room for.
+pub fn scroll_to(way: Meeting) {
+  Window.scroll_into_view(id_of(way.pair()))
+  Window.scroll_into_view(row_id(way))
+}
+
 view Ways(edit session: Session, lists: lists, sketch: Sketch, entry: Entry) {
   live is_open = lists.open.has(entry.pair)
   live title = pair_name(sketch.trail, entry.pair, "with")
@@ -102,6 +110,7 @@ view Way(edit session: Session, lists: lists, sketch: Sketch, way: Meeting, advi
 
   // A finger can't point, so a tap on the row gives it the focus.
   <li
+    id={row_id(way)}
     class="way"
     class.struck={@is_struck}
     class.picked={advice?.way() == way}

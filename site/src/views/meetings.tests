@@ -1,6 +1,7 @@
-import test_tabs { css }
+import test_tabs { BrowserTab, css, wait }
 import ../playing {
-  await_puzzle, faint_cells, message, open_game, open_list, put, row_of, solve, square, ways_in,
+  await_puzzle, faint_cells, message, open_game, open_list, open_on_phone, put, row_of, solve,
+  square, ways_in,
 }
 
 with test_tabs
@@ -233,4 +234,59 @@ test "the grid shows the hint's hats or another way's, whichever was asked for l
   expect faint_cells(tab, "red") == [(4, 3), (5, 3)] and tab.count(css(".hinted")) == 0
   tab.hover(css(".picked .name"))
   expect faint_cells(tab, "red") == [(3, 3), (4, 3)] and tab.count(css(".hinted")) == 3
+}
+
+fn is_in_sight(tab: BrowserTab, selector: Str, window_height: F64) -> Bool {
+  box = tab.bounding_box(css(selector))
+  is_covered = tab.is_visible(css(".dock")) and box.overlaps(tab.bounding_box(css(".dock")))
+  0.0 <= box.y and box.y + box.height <= window_height and not is_covered
+}
+
+test "on a phone, a hint's words and its button come into sight" {
+  set_time_limit(2m)
+  tab = open_on_phone("/?level=vertigo&number=3", 360)
+  uses_keys = each(false, true)
+  expect not is_in_sight(tab, ".message", 640.0)
+  for label in ["Hint", "Show me"] {
+    if uses_keys { tab.press("h") } else { tab.tap(label) }
+    wait(100ms)
+    expect is_in_sight(tab, ".message", 640.0) and is_in_sight(tab, "button.hint", 640.0)
+  }
+
+  expect tab.count(css(".reason")) == 18 and not tab.overflows_horizontally(css("html"))
+}
+
+test "beside the grid, Show me brings its list into sight, and the grid and the button stay put" {
+  set_time_limit(2m)
+  tab = open_game(address: "/?level=vertigo&number=3")
+  tab.resize(1280, 720)
+  before = tab.bounding_boxes(css("#grid, button.hint"))
+  for label in ["Hint", "Show me"] { tab.click(label) }
+  wait(100ms)
+  expect is_in_sight(tab, ".message", 720.0) and is_in_sight(tab, ".picked", 720.0)
+  expect is_in_sight(tab, ".way:nth-child(6)", 720.0)
+  tab.hover(css(".way:last-child .name"))
+  expect tab.bounding_boxes(css("#grid, button.hint")) == before
+
+  // The next nudge is about the remarks, which the list had pushed out of sight.
+  for label in ["Mark it", "Hint"] { tab.click(label) }
+  wait(100ms)
+  (papers, party) = (tab.bounding_box(css(".papers")), tab.bounding_box(css(".party")))
+  expect papers.y <= party.y and party.y + party.height <= papers.y + papers.height
+}
+
+test "on a phone, a finger can look at and strike every way of a long list" {
+  set_time_limit(4m)
+  tab = open_on_phone("/?level=vertigo&number=3", 360)
+  tab.tap(css("#entry-1-4 .opener"))
+  tab.tap(css(".way:first-child .name"))
+  expect tab.count(css(".faint")) == 4
+  for row in 1..=19 {
+    // Each row scrolls to where the last one was, and a tap there at once would be a double press.
+    wait(1s)
+    tab.tap(css(".way:nth-child({row}) button", text: "Strike"))
+  }
+
+  expect tab.count(css(".struck")) == 19 and tab.count(css(".impossible")) == 1
+  expect not tab.overflows_horizontally(css("html"))
 }

@@ -1,4 +1,4 @@
-.party { display: grid; gap: 0.4rem }
+.party { display: grid; gap: 0.4rem; scroll-margin: 3px }
 
 .hiker {
   position: relative;

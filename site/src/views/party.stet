@@ -8,7 +8,7 @@ import ../wording { say }
 import ./art { HatIcon }
 
 pub view Party(edit session: Session, sketch: Sketch) {
-  <section class="party" aria-label="What the hikers said">
+  <section id="party" class="party" aria-label="What the hikers said">
     for hiker, who in sketch.trail.hikers key hiker {
       <article class="hiker hat-{who.hat.name}" class.chosen={hiker == @session.hiker}>
         <button
