@@ -1,4 +1,5 @@
 // Puts advice into words: first a nudge that gives nothing away, and then the reasoning.
+import ./deduce { Obstacle }
 import ./hint { Advice }
 import ./marks { Mark }
 import ./meeting { Meeting }
@@ -76,18 +77,30 @@ fn argument(trail: Trail, meeting: Meeting, ruled_out: Int) -> Text {
 }
 
 pub fn describe_reason(trail: Trail, reason: Reason) -> Text {
-  who = name(trail, reason.hiker)
-  quotes = reason.remarks.map(remark => "{name(trail, remark.speaker)} said “{say(trail, remark)}”")
-  obstacles = reason.obstacles.map(obstacle => match obstacle {
+  opening = "Doesn't suit {name(trail, reason.hiker)}"
+  obstacles = listed(reason.obstacles.map(obstacle => describe_obstacle(trail, obstacle)), "or")
+  if reason.remarks.is_empty() {
+    return "{opening}, because {if reason.obstacles.size > 1 { "on any route, " } else { "" }}{obstacles}."
+  }
+
+  var words = opening
+    + if quotes(trail, reason, reason.hiker) is some(own) { ", who said {own}" } else { "." }
+  for other in trail.everyone().filter(other => other != reason.hiker) {
+    said = quotes(trail, reason, other) else continue
+    words.add(" {name(trail, other)} said {said}")
+  }
+
+  if reason.obstacles.is_empty() { words } else { "{words} On any route that fits, {obstacles}." }
+}
+
+fn quotes(trail: Trail, reason: Reason, speaker: Int) -> Text? {
+  said = reason.remarks.filter(remark => remark.speaker == speaker)
+  if said.is_empty() { none } else { listed(said.map(remark => "“{say(trail, remark)}”"), "and") }
+}
+
+fn describe_obstacle(trail: Trail, obstacle: Obstacle) -> Text {
+  match obstacle {
     :in_the_way(other) => "{name(trail, other)} is in the way"
     :out_of_reach(other) => "{name(trail, other)} is impossible to meet"
-  })
-
-  if obstacles.is_empty() { return "Doesn't suit {who}. {quotes.join(" ")}" }
-  either = listed(obstacles, "or")
-  if quotes.is_empty() {
-    "Doesn't suit {who}, because {if obstacles.size > 1 { "on any route, " } else { "" }}{either}."
-  } else {
-    "Doesn't suit {who}. {quotes.join(" ")} On any route that fits, {either}."
   }
 }

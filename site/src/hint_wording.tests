@@ -1,5 +1,4 @@
 import ./hint { Hint, Insight }
-import ./deduce { Obstacle }
 import ./remark { Remark }
 import ./samples { blue, mark, red, sample_remarks, sample_trail, yellow }
 
@@ -35,13 +34,15 @@ fn words_for(remarks: [Remark], obstacles: [Obstacle]) -> Text {
 
 test "a reason names its hiker, each remark's speaker and each obstacle" {
   expect words_for([sample_remarks[0], sample_remarks[3]], [])
-    == "Doesn't suit Red. Red said “I waited once.” Blue said “I reached solid ground at 9:05.”"
+    == "Doesn't suit Red, who said “I waited once.” Blue said “I reached solid ground at 9:05.”"
+  expect words_for(sample_remarks[4..], [])
+    == "Doesn't suit Red. Yellow said “I looked down on plank 1, and waited.” and “I stepped onto my first plank at 9:02.”"
   expect words_for([], [:out_of_reach(yellow)])
     == "Doesn't suit Red, because Yellow is impossible to meet."
   expect words_for([], [:out_of_reach(yellow), :in_the_way(blue)])
     == "Doesn't suit Red, because on any route, Yellow is impossible to meet or Blue is in the way."
   expect words_for([sample_remarks[0]], [:in_the_way(yellow)])
-    == "Doesn't suit Red. Red said “I waited once.” On any route that fits, Yellow is in the way."
+    == "Doesn't suit Red, who said “I waited once.” On any route that fits, Yellow is in the way."
 }
 
 expect reasoning(sample_trail, :mistake([mark(blue, 2, 4), mark(blue, 3, 4)]))

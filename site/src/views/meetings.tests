@@ -195,7 +195,7 @@ test "Show me opens the list, and gives each other way a reason without striking
   expect ways_in(tab, ".entry", which: ".picked") == ["9:04 fern, Red"]
   expect ways_in(tab, ".entry", which: ":has(.reason)") == ["9:05 fern, Red", "9:05 fern, Yellow"]
   expect tab.texts(css(".reason"))
-    == List.filled(2, "Doesn't suit Red. Red said “I met the blue hat second.”")
+    == List.filled(2, "Doesn't suit Red, who said “I met the blue hat second.”")
   expect tab.count(css(".struck, .marked")) == 0 and tab.is_disabled("Undo")
   for label in ["Mark it", "Hint", "Show me"] { tab.click(label) }
   expect tab.texts(css("[aria-expanded=true] .title")) == ["Red with Blue"]
