@@ -16,13 +16,14 @@ pub fn poses(sketch: Sketch, time: F64) -> List<Pose> {
   known.sorted_by(pose => pose.mood != :hiding)
 }
 
-// The minute that's under way: a time of 2.5 is halfway through the move that ends at minute 3.
+// The minute that the picture is nearest to, which is the one that the clock and the words are for.
 pub fn minute_at(trail: Trail, time: F64) -> Int {
-  time.ceil().to_int_clamped(0, trail.last_minute)
+  time.round().to_int_clamped(0, trail.last_minute)
 }
 
 fn pose_at(sketch: Sketch, hiker: Int, time: F64) -> Pose? {
-  minute = minute_at(sketch.trail, time)
+  // A time of 2.1 is early in the move that ends at minute 3.
+  minute = time.ceil().to_int_clamped(0, sketch.trail.last_minute)
   to = try still_pose(sketch, hiker, minute)
   progress = time - F64(minute - 1)
   if progress >= 1.0 { return to }

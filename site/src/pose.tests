@@ -97,3 +97,17 @@ test "in crossings of each level, nobody goes backward, jumps or bumps between t
     }
   }
 }
+
+test "in crossings of each level, the clock is never far ahead of the picture, or far behind" {
+  for crossing in invented(each(Level.all), 10) {
+    sketch = Sketch.complete(crossing)
+    for tick in 0..crossing.trail.last_minute * 20 + 4 {
+      time = F64(tick) / 20.0
+      on_the_minute = everyone_at(sketch, F64(minute_at(crossing.trail, time)))
+      for hiker, pose in everyone_at(sketch, time) {
+        // The longest step is 1.3 places, from the back of those who wait at an end.
+        expect (pose.x - on_the_minute[hiker].x).abs() < 0.6 * 1.3
+      }
+    }
+  }
+}

@@ -116,7 +116,9 @@ pub view Game(id: PuzzleId, puzzle: Puzzle) {
     if @solution is none { <Dock session={edit @session} sketch={@sketch}/> }
     <div class="desk">
       <Tools id={id} session={edit @session} on.hint={ask_for_help()}/>
-      <p id="message" class="message tone-{@status.tone.name}" role="status"><Prose text={@status.text}/></p>
+      <p id="message" class="message tone-{@status.tone.name}" role="status">
+        <Prose text={@status.text}/>
+      </p>
       if @solution is some(crossing) {
         <Playback player={@player} crossing={crossing} minute={@minute}/>
       }

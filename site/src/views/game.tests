@@ -4,7 +4,8 @@ import ../hint_wording { nudge, reasoning }
 import ../marks { Mark, Marks }
 import ../plain { walks_of }
 import ../playing {
-  await_puzzle, faint_cells, message, open_game, open_on_phone, put, row_of, save_answer, solve, square,
+  await_puzzle, faint_cells, message, open_game, open_on_phone, put, row_of, save_answer, solve,
+  square,
 }
 import ../puzzle { Puzzle }
 import ../wording { clock, say }
@@ -112,6 +113,20 @@ test "the finished grid plays back, and ends with everyone across" {
   tab.click("Stop")
   wait(5s)
   expect tab.texts(css(".clock text")) == ["9:01"]
+}
+
+test "the clock and the caption wait for Yellow to get past before they turn to Blue" {
+  tab = open_game()
+  tab.set_frame_rate(10)
+  solve(tab)
+
+  // A minute takes 1.4 seconds, so these are 9:04 and a quarter, and 9:04 and three quarters.
+  for (pause, now, passer) in [(6s, "9:04", "Yellow"), (700ms, "9:05", "Blue")] {
+    wait(pause)
+    expect tab.texts(css(".clock text")) == [now] and tab.texts(css(".now .time")) == [now]
+    expect tab.texts(css(".story"))
+      == ["At {now}, Red stood in the fern niche while {passer} edged past."]
+  }
 }
 
 test "five hikers play back, each over their own column at each minute" {
