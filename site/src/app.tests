@@ -114,7 +114,7 @@ test "the picture shows the minute under the pointer, with each hiker over their
   expect tab.attribute(css(".somewhere.hat-blue > path"), "d") == "M754 0 H570"
   tab.hover(square(4, 0))
   expect tab.attribute(css(".figure.mood-hiding"), "transform")
-    == "translate(386 110) scale(0.88 0.88)"
+    == "translate(386 88) scale(0.8 0.8)"
 }
 
 test "clicking at random never breaks the page" {

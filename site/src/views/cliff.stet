@@ -6,8 +6,9 @@ import ./art { OrnamentShape }
 pub const width = 800.0
 pub const deck = 140.0
 
-// How much higher the floor of a niche is than the planks.
-pub const niche_rise = 30.0
+// How much higher the floor of a niche is than the planks, so that a passer only hides the legs of
+// whoever is in it.
+pub const niche_rise = 52.0
 
 // The part of the width that the grid gives to its times.
 const gutter = 64.0
@@ -83,12 +84,12 @@ view Rock(west: F64, east: F64) {
 
 view Niche(trail: Trail, place: Int) {
   <g transform="translate({x_of(trail, F64(place))} {deck})">
-    <path class="niche-rim" d="M-28 0 V-70 C-28 -108 28 -108 28 -70 V0 Z"/>
-    <path class="niche" d="M-23 0 V-70 C-23 -101 23 -101 23 -70 V0 Z"/>
+    <path class="niche-rim" d="M-28 0 V-88 C-28 -124 28 -124 28 -88 V0 Z"/>
+    <path class="niche" d="M-23 0 V-88 C-23 -118 23 -118 23 -88 V0 Z"/>
     <path class="niche-step" d="M-23 0 V{-niche_rise} H23 V0 Z"/>
-    <path class="crack" d="M-22 -10 H22 M-22 -20 H22"/>
+    <path class="crack" d="M-22 -13 H22 M-22 -26 H22 M-22 -39 H22"/>
     if ornament_at(trail, place) is some(ornament) {
-      <g transform="translate(0 -128) scale(1.3)">
+      <g transform="translate(0 -139) scale(1.2)">
         if ornament == :lantern { <circle class="glow" cy="12" r="15"/> }
         <OrnamentShape ornament={ornament}/>
       </g>

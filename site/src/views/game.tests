@@ -144,13 +144,22 @@ test "five hikers play back, each over their own column at each minute" {
       place = walk[minute]
       if place == 0 or place == 9 { continue }
 
-      // The ten columns are 73.6 wide and start at 64, and a niche is 30 above the planks.
+      // The ten columns are 73.6 wide and start at 64, and a niche is 52 above the planks.
       x = (64.0 + 73.6 * (F64(place) + 0.5)).round()
-      y = if [2, 5, 6].has(place) and walk[minute - 1] == place { 110 } else { 140 }
+      y = if [2, 5, 6].has(place) and walk[minute - 1] == place { 88 } else { 140 }
       figure = css(".figure.hat-{answer.trail.hikers[hiker].hat.name}")
       expect (tab.attribute(figure, "transform") else "").starts_with("translate({x} {y})")
     }
   }
+}
+
+test "a passer leaves most of the hiker in the niche in sight" {
+  set_time_limit(60s)
+  tab = open_game()
+  put(tab, "Red", [(3, 3), (4, 3)])
+  put(tab, "Yellow", [(4, 3)])
+  (aside, passer) = (tab.bounding_box(css(".mood-hiding")), tab.bounding_box(css(".mood-walking")))
+  expect passer.overlaps(aside) and passer.y > aside.y + aside.height * 2.0 / 3.0
 }
 
 test "a solved grid can't be marked, and Undo stops the playback" {

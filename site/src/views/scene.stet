@@ -56,7 +56,7 @@ view Bubble(trail: Trail, pose: Pose, words: Str) {
   live half = F64(words.char_count()) * 3.8 + 9.0
   live x = min(cliff.x_of(trail, pose.x), cliff.width - @half - 2.0)
 
-  <g transform="translate({@x.round()} {(cliff.deck - 68.0 - pose.depth * 22.0).round()})">
+  <g transform="translate({@x.round()} {(cliff.deck - 68.0 - pose.depth * 40.0).round()})">
     <g class="bubble">
       <rect x={-@half} y="-28" width={@half * 2.0} height="23" rx="11"/>
       <path d="M-5 -6 L0 1 L5 -6 Z"/>
@@ -69,7 +69,7 @@ view Figure(trail: Trail, pose: Pose) {
   live who = trail.hikers[pose.hiker]
   live x = cliff.x_of(trail, pose.x).round()
   live y = (cliff.deck - pose.depth * cliff.niche_rise).round()
-  live size = 1.0 - pose.depth * 0.12
+  live size = 1.0 - pose.depth * 0.2
 
   <g
     class="figure hat-{@who.hat.name} mood-{pose.mood.name}"
