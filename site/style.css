@@ -27,6 +27,9 @@
 .hat-green { --hat: #35a05f; --hat-text: light-dark(#1c7340, #72d197) }
 .hat-purple { --hat: #9a62d6; --hat-text: light-dark(#763bb5, #c9a2f3) }
 
+/* Yellow's dots have to be darker than the hat, to show on a light page. */
+.hat-yellow { --dot: light-dark(#a37500, var(--hat)) }
+
 html, body { background: var(--paper) }
 
 body { max-width: 75rem; margin-inline: auto; padding: 0 1.25rem 1rem }

@@ -39,18 +39,14 @@
 .square.ground { background: var(--ground) }
 .square.niche { background: var(--niche) }
 
-/* A dot shows where the chosen hiker could still have been. Yellow's has to be darker than the hat
-   to show on a light page. */
-.grid { --dot: color-mix(in srgb, var(--hat) 65%, transparent) }
-.grid.hat-yellow { --dot: light-dark(#a37500, color-mix(in srgb, var(--hat) 65%, transparent)) }
-
+/* A dot shows where the chosen hiker could still have been. */
 .square.open::before {
   content: "";
   position: absolute;
   inset: 2px;
   border-radius: 6px;
   background:
-    radial-gradient(circle, var(--dot) 2.5px, transparent 3.2px),
+    radial-gradient(circle, var(--dot, color-mix(in srgb, var(--hat) 65%, transparent)) 2.5px, transparent 3.2px),
     color-mix(in srgb, var(--hat) 9%, transparent);
 }
 

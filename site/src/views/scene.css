@@ -6,7 +6,7 @@
 .bubble { fill: #fffdf7; filter: drop-shadow(0 1px 1px rgb(0 0 0 / 0.35)) }
 .bubble text { fill: #2b211c; font: italic 600 15px var(--font-heading); text-anchor: middle }
 
-.somewhere > path { stroke: var(--hat); stroke-width: 3.5; stroke-linecap: round; stroke-dasharray: 0.1 7 }
+.somewhere > path { stroke: var(--dot, var(--hat)); stroke-width: 3.5; stroke-linecap: round; stroke-dasharray: 0.1 7 }
 
 .legs, .arm, .mouth { fill: none; stroke-linecap: round; stroke-linejoin: round }
 .legs { stroke: light-dark(#33303d, #191722); stroke-width: 4.5 }
