@@ -1,5 +1,7 @@
 // What the page lists under "Meetings", for each two oncoming hikers.
-import ./meeting { Meeting, drawn, options }
+import ./crossing { Crossing }
+import ./marks { Mark, Marks }
+import ./meeting { Meeting, drawn, have_yet_to_meet, is_option, options }
 import ./sketch { Sketch }
 import ./trail { Trail }
 
@@ -7,22 +9,88 @@ import ./trail { Trail }
 // leave room for.
 pub data Entry { pair: (Int, Int), met: Meeting?, ways: List<Meeting> }
 
+spec fn Entry.is_right_for(self, sketch: Sketch) -> Bool {
+  (one, other) = @pair
+  if @met is some(met) {
+    return met.is_between(one, other) and met.is_shown_by(sketch) and @ways.is_empty()
+  }
+
+  have_yet_to_meet(sketch, one, other)
+    and every way: Meeting { @ways.has(way) == is_option(sketch, one, other, way) }
+}
+
 pub fn entries(sketch: Sketch) -> List<Entry> {
+  claim every pair: (Int, Int) {
+    result.any(entry => entry.pair == pair)
+      == (pair.0 < pair.1 and sketch.trail.has_oncoming(pair.0, pair.1))
+  }
+
+  claim if sketch.is_whole() {
+    every entry in result { entry.is_right_for(sketch) }
+  }
+
   sketch.trail.opposed_pairs().map(pair => entry_for(sketch, pair))
 }
 
 fn entry_for(sketch: Sketch, pair: (Int, Int)) -> Entry {
+  claim result.pair == pair
+  claim if sketch.is_whole() and sketch.trail.has_oncoming(pair.0, pair.1) {
+    result.is_right_for(sketch)
+  }
+
   if drawn(sketch, pair.0, pair.1) is some(met) { return Entry { pair, met, ways: [] } }
   ways = options(sketch, pair.0, pair.1).sorted_by(way => order_of(sketch.trail, way))
   Entry { pair, met: none, ways }
 }
 
 // Ways go by minute, then from the west, then with the eastbound hiker aside first.
-pub fn order_of(trail: Trail, way: Meeting) -> (Int, Int, Bool) {
+fn order_of(trail: Trail, way: Meeting) -> (Int, Int, Bool) {
   (way.minute, way.place, trail.hikers[way.aside].heading == :west)
 }
 
 // The meeting isn't in the grid, and no unstruck way is left for it.
 pub fn Entry.is_impossible(self, struck: [Meeting]) -> Bool {
   @met is none and @ways.all(way => struck.has(way))
+}
+
+// Right hats never hide how a missing meeting really went.
+pub proof fn the_true_way_is_listed(answer: Crossing, marks: Marks, entry: Entry, way: Meeting) {
+  require marks.trail == answer.trail and every mark in marks.all { answer.goes_through(mark) }
+  require entries(Sketch.of(marks)).has(entry) and entry.met is none
+  require way.is_between(entry.pair.0, entry.pair.1) and way.happens_in(answer)
+  claim entry.ways.has(way)
+
+  prove every cell in way.cells(answer.trail) { marks.leave_room_for(cell) } by {
+    true_cells_are_within_reach(answer, cell)
+    prove every mark in marks.all { mark.fits(cell, answer.trail) } by {
+      true_cells_fit(answer, mark, cell)
+    }
+  }
+}
+
+proof fn true_cells_are_within_reach(answer: Crossing, cell: Mark) {
+  require answer.goes_through(cell)
+  claim cell.is_within_reach(answer.trail)
+
+  steps_keep_pace(answer.trail, answer.routes[cell.hiker], 0, cell.minute)
+  steps_keep_pace(answer.trail, answer.routes[cell.hiker], cell.minute, answer.trail.last_minute)
+}
+
+proof fn true_cells_fit(answer: Crossing, one: Mark, other: Mark) {
+  require answer.goes_through(one) and answer.goes_through(other)
+  claim one.fits(other, answer.trail)
+
+  steps_keep_pace(
+    answer.trail,
+    answer.routes[one.hiker],
+    min(one.minute, other.minute),
+    max(one.minute, other.minute),
+  )
+}
+
+proof fn steps_keep_pace(trail: Trail, route: [Int], early: Int, late: Int) {
+  require trail.is_route(route) and 0 <= early <= late <= trail.last_minute
+  claim 0 <= route[late] - route[early] <= late - early
+
+  if early < late { steps_keep_pace(trail, route, early, late - 1) }
 }

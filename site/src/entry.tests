@@ -1,6 +1,5 @@
 import random
 import ./level { Level }
-import ./marks { Marks }
 import ./plain_reasoning { Walks }
 import ./samples { blue, invented, mark, red, sample_trail, sketch_of, yellow }
 import ./trail { Hiker }

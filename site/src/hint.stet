@@ -2,7 +2,7 @@
 // and never read off the answer.
 import ./deduce { fewest, is_settled, locate, settle }
 import ./marks { Mark, Marks }
-import ./meeting { Meeting, all_drawn, drawn, have_yet_to_meet, open_pairs, options }
+import ./meeting { Meeting, all_drawn, drawn, have_yet_to_meet, is_option, open_pairs, options }
 import ./puzzle { Puzzle }
 import ./reason { Reason, reason_against }
 import ./remark { Remark }
@@ -99,11 +99,33 @@ pub spec fn is_ripe(
     and have_yet_to_meet(sketch, meeting.aside, meeting.passer)
 }
 
+// Just the other unstruck ways have reasons, each of which is enough and only quotes these remarks.
+spec fn answer_the_rest(
+  reasons: [Reason],
+  sketch: Sketch,
+  remarks: [Remark],
+  struck: [Meeting],
+  meeting: Meeting,
+) -> Bool {
+  are_sound = every reason in reasons {
+    reason.is_enough(sketch) and every quoted in reason.remarks { remarks.has(quoted) }
+  }
+
+  are_sound and every way: Meeting {
+    reasons.any(reason => reason.way == way)
+      == (is_option(sketch, meeting.aside, meeting.passer, way)
+        and way != meeting
+        and not struck.has(way))
+  }
+}
+
 // The hint's own remarks are enough to reach the marks that it gives.
 pub spec fn Hint.is_justified(self, sketch: Sketch, struck: [Meeting]) -> Bool {
   match @insight {
-    :how_they_met(_) => {
-      is_settled(sketch, @remarks, struck, @meeting) and @marks == @meeting.cells(sketch.trail)
+    :how_they_met(reasons) => {
+      is_settled(sketch, @remarks, struck, @meeting)
+        and @marks == @meeting.cells(sketch.trail)
+        and answer_the_rest(reasons, sketch, @remarks, struck, @meeting)
     }
     :way_there(hiker) | :way_on(hiker) => {
       @marks is [mark]
@@ -142,7 +164,21 @@ pub fn advise(puzzle: Puzzle, marks: Marks) -> Advice? {
 }
 
 // Once the grid shows a meeting, its strikes count for nothing.
+spec fn is_wrongly_struck(puzzle: Puzzle, marks: Marks, way: Meeting) -> Bool {
+  marks.struck.has(way)
+    and way.happens_in(puzzle.answer)
+    and have_yet_to_meet(Sketch.of(marks), way.aside, way.passer)
+}
+
 fn first_wrong_strike(puzzle: Puzzle, marks: Marks) -> Meeting? {
+  spec is_sensible = marks.trail == puzzle.answer.trail
+  claim if is_sensible and result is some(first) { is_wrongly_struck(puzzle, marks, first) }
+  claim every way in marks.struck {
+    if is_sensible and is_wrongly_struck(puzzle, marks, way) {
+      result is some(first) and first.minute <= way.minute
+    }
+  }
+
   sketch = Sketch.of(marks)
   wrong = marks.struck.filter(way => {
     way.marks(marks.trail).all(mark => puzzle.answer.place(mark.hiker, mark.minute) == mark.place)
@@ -223,6 +259,9 @@ fn earliest_settled(sketch: Sketch, remarks: [Remark], struck: [Meeting]) -> Mee
 
 // A reason against each of the other ways that aren't struck.
 fn explain(sketch: Sketch, remarks: [Remark], struck: [Meeting], meeting: Meeting) -> List<Reason> {
+  proved require sketch.is_whole() and is_settled(sketch, remarks, struck, meeting)
+  claim answer_the_rest(result, sketch, remarks, struck, meeting)
+
   ways = options(sketch, meeting.aside, meeting.passer)
   ways.filter(way => way != meeting and not struck.has(way)).map(way => {
     reason_against(sketch, remarks, way) else panic("just one way suits them both")

@@ -92,12 +92,28 @@ pub fn Marks.bring_back(edit self, way: Meeting) {
 
 // Puts in the four hats of a way to meet, and lifts any strike on it.
 pub fn Marks.add_meeting(edit self, way: Meeting) {
+  spec is_listed = every cell in way.cells(old @trail) { (old self).leave_room_for(cell) }
+  claim @trail == old @trail and @struck == (old @struck).filter(kept => kept != way)
+  claim if way.is_on(@trail) and is_listed {
+    every mark: Mark {
+      @all.has(mark) == ((old @all).has(mark) or way.cells(@trail).has(mark))
+    }
+  }
+
   for mark in way.marks(@trail) { @add(mark) }
   @bring_back(way)
 }
 
 // The marks without a hiker's hats, or the strikes on any meeting of theirs.
 pub fn Marks.without(self, hiker: Int) -> Marks {
+  claim every mark: Mark {
+    result.all.has(mark) == (@all.has(mark) and mark.hiker != hiker)
+  }
+
+  claim every way: Meeting {
+    result.struck.has(way) == (@struck.has(way) and way.aside != hiker and way.passer != hiker)
+  }
+
   Marks {
     trail: @trail,
     all: @all.filter(mark => mark.hiker != hiker),
@@ -116,7 +132,9 @@ pub fn Marks.of(trail: Trail, marks: [Mark], struck: [Meeting] = []) -> Marks {
     every mark in marks { result.all.has(mark) }
   }
 
-  claim every way: Meeting { result.struck.has(way) == (struck.has(way) and way.is_on(trail)) }
+  claim every way: Meeting {
+    result.struck.has(way) == (struck.has(way) and way.is_on(trail))
+  }
 
   var added = Marks(trail)
   for way in struck { added.strike(way) }

@@ -1,5 +1,6 @@
 // Two hikers who head opposite ways meet exactly once, with one of them in a niche.
 import json { Json }
+import ./crossing { Crossing }
 import ./marks { Mark }
 import ./sketch { Sketch }
 import ./trail { Trail }
@@ -28,7 +29,9 @@ pub spec fn Meeting.is_on(self, trail: Trail) -> Bool {
 pub fn Meeting.makes_sense_on(self, trail: Trail) -> Bool {
   claim result == @is_on(trail)
 
-  trail.opposed_pairs().has(@pair()) and 1 <= @minute <= trail.last_minute and trail.has_niche(@place)
+  trail.opposed_pairs().has(@pair())
+    and 1 <= @minute <= trail.last_minute
+    and trail.has_niche(@place)
 }
 
 // The one who stands aside was there a minute before, when the passer was a place short of it.
@@ -49,6 +52,10 @@ pub spec fn Meeting.is_allowed_by(self, sketch: Sketch) -> Bool {
 
 pub spec fn Meeting.is_shown_by(self, sketch: Sketch) -> Bool {
   @is_on(sketch.trail) and every cell in @cells(sketch.trail) { sketch.shows(cell) }
+}
+
+pub spec fn Meeting.happens_in(self, crossing: Crossing) -> Bool {
+  @is_on(crossing.trail) and every cell in @cells(crossing.trail) { crossing.goes_through(cell) }
 }
 
 // The grid doesn't show how these two met.
@@ -195,6 +202,7 @@ pub fn minute_met(sketch: Sketch, one: Int, other: Int) -> Bounds? {
 pub fn drawn(sketch: Sketch, one: Int, other: Int) -> Meeting? {
   claim if sketch.is_whole() and sketch.trail.has_oncoming(one, other) {
     (result is none) == have_yet_to_meet(sketch, one, other)
+      and if result is some(met) { met.is_between(one, other) and met.is_shown_by(sketch) }
   }
 
   options(sketch, one, other).first_where(meeting => meeting.verdict(sketch) == :yes)

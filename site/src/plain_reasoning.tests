@@ -132,7 +132,13 @@ pub fn Walks.suit(self, remarks: [Remark], hiker: Int) -> Bool {
 }
 
 // The same, but the walk only has to keep clear of some hikers, and leave a way to meet some.
-pub fn Walks.have_one_for(self, hiker: Int, remarks: [Remark], in_the_way: [Int], to_meet: [Int]) -> Bool {
+pub fn Walks.have_one_for(
+  self,
+  hiker: Int,
+  remarks: [Remark],
+  in_the_way: [Int],
+  to_meet: [Int],
+) -> Bool {
   grid = in_the_way.map(other => @trail.minutes().map(minute => @place(other, minute)))
   var supposed = copy self
   for walk in @of[hiker] {
@@ -152,7 +158,13 @@ pub fn is_enough(reason: Reason, walks: Walks) -> Bool {
   not walks.have_one_for(reason.hiker, reason.remarks, in_the_way, to_meet)
 }
 
-pub fn Walks.settle(self, remarks: [Remark], one: Int, other: Int, struck: [Meeting] = []) -> Meeting? {
+pub fn Walks.settle(
+  self,
+  remarks: [Remark],
+  one: Int,
+  other: Int,
+  struck: [Meeting] = [],
+) -> Meeting? {
   suitable = @ways_to_meet(one, other).filter(way => not struck.has(way)).filter(way => {
     supposed = @through(@cells_of(way))
     supposed.suit(remarks, one) and supposed.suit(remarks, other)

@@ -95,7 +95,9 @@ pub fn faint_cells(tab: BrowserTab, hat: Str) -> List<(Int, Int)> {
   var cells = List<(Int, Int)>()
   for minute in 0..=9 {
     for place in 0..=7 {
-      if tab.count(css("#cell-{minute}-{place} .faint .hat-{hat}")) > 0 { cells.push((minute, place)) }
+      if tab.count(css("#cell-{minute}-{place} .faint .hat-{hat}")) > 0 {
+        cells.push((minute, place))
+      }
     }
   }
 

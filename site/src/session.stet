@@ -214,6 +214,14 @@ pub fn Session.cancel_stroke(edit self) {
 
 // Strikes a way out, or brings it back.
 pub fn Session.toggle_strike(edit self, way: Meeting) {
+  spec before = old (@stroke?.before else @marks)
+  claim @marks.all == before.all
+  claim if way.is_on(before.trail) {
+    every other: Meeting {
+      (@marks.struck.has(other) != before.struck.has(other)) == (other == way)
+    }
+  }
+
   @cancel_stroke()
   var marks = copy @marks
   if marks.struck.has(way) { marks.bring_back(way) } else { marks.strike(way) }

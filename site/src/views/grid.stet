@@ -17,8 +17,12 @@ pub view Grid(edit session: Session, sketch: Sketch, now: Int, previewed: Meetin
 
   // A hint makes room while the player looks at another way, so that their hats aren't mixed up.
   live advice = @session.revealed()
-  live hinted: List<Mark> =
-    if previewed is none or previewed == @advice?.way() { @advice?.marks() else [] } else { [] }
+  live hinted: List<Mark> = if previewed is none or previewed == @advice?.way() {
+    @advice?.marks() else []
+  } else {
+    []
+  }
+
   live supposed: List<Mark> = previewed?.marks(@trail) else @hinted
 
   // A drag may be let go outside the grid.
@@ -152,7 +156,16 @@ fn describe(cell: Cell, sketch: Sketch) -> Text {
 }
 
 // The hats of the `supposed` hikers are drawn faintly, unless the cell has them already.
-view Square(cell: Cell, session: Session, sketch: Sketch, hinted: [Int], supposed: [Int], is_faulty: Bool, on.cross, ...div) {
+view Square(
+  cell: Cell,
+  session: Session,
+  sketch: Sketch,
+  hinted: [Int],
+  supposed: [Int],
+  is_faulty: Bool,
+  on.cross,
+  ...div,
+) {
   <div
     id={id_of(cell)}
     class="square"
