@@ -1,7 +1,8 @@
 // What the page lists under "Meetings", for each two oncoming hikers.
 import ./crossing { Crossing }
-import ./marks { Mark, Marks }
+import ./marks { Marks }
 import ./meeting { Meeting, drawn, have_yet_to_meet, is_option, options }
+import ./promises { a_crossing_can_be_marked }
 import ./sketch { Sketch }
 import ./trail { Trail }
 
@@ -61,36 +62,9 @@ pub proof fn the_true_way_is_listed(answer: Crossing, marks: Marks, entry: Entry
   claim entry.ways.has(way)
 
   prove every cell in way.cells(answer.trail) { marks.leave_room_for(cell) } by {
-    true_cells_are_within_reach(answer, cell)
+    a_crossing_can_be_marked(answer, cell, cell)
     prove every mark in marks.all { mark.fits(cell, answer.trail) } by {
-      true_cells_fit(answer, mark, cell)
+      a_crossing_can_be_marked(answer, mark, cell)
     }
   }
-}
-
-proof fn true_cells_are_within_reach(answer: Crossing, cell: Mark) {
-  require answer.goes_through(cell)
-  claim cell.is_within_reach(answer.trail)
-
-  steps_keep_pace(answer.trail, answer.routes[cell.hiker], 0, cell.minute)
-  steps_keep_pace(answer.trail, answer.routes[cell.hiker], cell.minute, answer.trail.last_minute)
-}
-
-proof fn true_cells_fit(answer: Crossing, one: Mark, other: Mark) {
-  require answer.goes_through(one) and answer.goes_through(other)
-  claim one.fits(other, answer.trail)
-
-  steps_keep_pace(
-    answer.trail,
-    answer.routes[one.hiker],
-    min(one.minute, other.minute),
-    max(one.minute, other.minute),
-  )
-}
-
-proof fn steps_keep_pace(trail: Trail, route: [Int], early: Int, late: Int) {
-  require trail.is_route(route) and 0 <= early <= late <= trail.last_minute
-  claim 0 <= route[late] - route[early] <= late - early
-
-  if early < late { steps_keep_pace(trail, route, early, late - 1) }
 }

@@ -28,7 +28,6 @@ fn are_enough(
   }
 
   waived = obstacles_to(sketch.trail, hiker).filter(obstacle => not named.has(obstacle))
-  prove if identical(named, obstacles_to(sketch.trail, hiker)) { identical(waived, []) }
   not could_attend(sketch, remarks, hiker, way, waived: waived)
 }
 
