@@ -238,6 +238,7 @@ test "the guide opens and closes, and keeps the shortcuts from the grid behind i
   tab = open_game()
   tab.click("How to play")
   expect tab.has_text(css("dialog"), "Nobody ever steps backward.")
+  expect tab.has_text(css("dialog"), "Strike out those that can't be right")
   tab.press("2")
   tab.click("Back to the walkway")
   expect tab.count(css("dialog")) == 0 and tab.texts(css(".hiker.chosen strong")) == ["Red"]

@@ -62,6 +62,10 @@ pub view HowToPlay(trail: Trail, on.close) {
     <p>
       "Choose a hiker, and press a cell to put their hat there or take it out. With a mouse, you can drag out a whole route. Smaller hats are filled in for you, wherever your marks leave only one way. On a keyboard, move round the grid with the arrows, and mark with the space bar."
     </p>
+    <h3>"Working out a meeting"</h3>
+    <p>
+      "Under Meetings, open two hikers' list to see each way that their hats still let them meet: the minute, the niche and who stood aside. Point at a way to see it in the grid. Strike out those that can't be right, and mark the one that is."
+    </p>
     <shortcuts.Sheet class="keys" commands={commands_for(trail)}/>
     <footer><button class="primary" on.click={on.close()}>"Back to the walkway"</button></footer>
   </dialog.Dialog>
