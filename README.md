@@ -24,6 +24,7 @@ The brief leaves some things open, and these are the readings that were chosen.
 - **A wait** in a remark is a minute spent still on a plank or in a niche. Time at the ends doesn't count. Only oncoming hikers **meet**.
 - **A way** to meet is a minute, a niche and who stood aside. Every two oncoming hikers have an entry, which lists the ways that their own hats leave room for, whatever the remarks say. They go by minute, then from the west, then with the eastbound hiker aside first. If no unstruck way is left, the entry warns that the two can't meet. Once the grid shows their meeting, it just says how they met, and their strikes count for nothing.
 - **Strikes** are saved and shared between tabs as hats are, and are cleared by Start over or by rubbing out either hiker. One is kept while hats hide its way. Marking a way puts in its four hats and lifts any strike on it. Striking, bringing back and marking are each one step for Undo. The filled-in hats, the dots, the ticks on remarks and solving go by hats alone.
+- **Faint hats** show the way that was last pointed at, tapped or focused. A hint's hats give way to them meanwhile.
 - **Marks settle a meeting** when just one unstruck way suits both hikers. Each is considered alone, against the remarks and everyone's hats. A way suits a hiker if they have a route through it that breaks no rule with a hat that the grid shows, leaves them a way to meet each oncoming hiker, and leaves each remark about them possible. Who was met first is judged from the earliest and latest minute that each meeting could have.
 - **Hints consider one hiker at a time.** They don't follow two routes at once, or use the fact that a hiker can't meet two others in one minute. A player who does may settle an earlier meeting than the hint's.
 - **Show me** opens a missing meeting's list, and gives every other unstruck way a reason, without striking it. A reason names a hiker whom the way doesn't suit, quotes highlighted remarks with none to spare, and says who is in the way or can't be met, if it rests on that. A hint and its reasons go as soon as a hat or a strike changes.
@@ -34,20 +35,24 @@ The brief leaves some things open, and these are the readings that were chosen.
 The proofs are about the rules' code, for any walkway and any number of hikers. They don't show that it never panics or always ends, and none says what a view draws.
 
 - **The rules** (promises.stet). In any crossing that's accepted as solved, everyone gets across, nobody steps backward or takes two steps in a minute, and no niche or plank holds two people. Two hikers who change order were together at a niche with just one of them in it, and every two oncoming hikers meet exactly once. Any routes that keep the rules are accepted. A full grid is checked against the rules each time, and it's that check which is proved.
-- **Marks** (marks.stet, stroke.stet, sketch.stet). No set of the player's marks has a hiker going backward, and a new mark keeps every older one that it can be joined to. A drag only rubs out marks that can't be joined to those it leaves. Rebuilding a grid from its list of marks loses none and adds none. The cells that stay open to a hiker are just those that their marks leave room for, and any crossing can be marked in full.
+- **Marks** (marks.stet, stroke.stet, sketch.stet). No set of the player's hats has a hiker going backward, and a new hat keeps every older one that it can be joined to. A drag only rubs out hats that can't be joined to those it leaves. Rebuilding a grid from its lists of hats and strikes loses none that makes sense, and adds none. The cells that stay open to a hiker are just those that their hats leave room for, and any crossing can be marked in full.
+- **Lists** (entry.stet). Every two oncoming hikers have an entry. It gives their meeting if the grid shows it, and otherwise just the ways that their hats leave room for. While the hats are right, a missing meeting's true way is among them. The order and the warning are only tested.
+- **Strikes** (marks.stet, session.stet). Striking a way or bringing it back changes that one strike, and no hat. Putting in a hat or taking one out changes no strike. Marking a listed way adds just its four hats, and lifts just its own strike. Rubbing out a hiker takes just their hats and the strikes on their meetings. That the buttons for those last two do so is only tested.
 - **Remarks** (truth.stet, proofs/remark.stet, puzzle.stet). In a full, lawful grid, each remark is judged true or false by what it means, and all of a puzzle's remarks are true of its answer. Judging a partly filled grid is only tested, and so are a remark's words.
-- **Solving** (session.stet). With no drag under way, a grid is solved just when its marks leave one crossing, which keeps the rules and makes every remark true. That the playback shows that crossing is only tested, and so is that the marks are always on the puzzle's own walkway.
-- **Which hint** (meeting.stet, deduce.stet, hint.stet). When no mark is wrong and a meeting is missing from the grid, a hint gives a missing meeting that the marks settle, and none that they settle is earlier. If they settle any, there is a hint. That covers every two oncoming hikers and every way to meet that the marks allow. The proof stops at whether one way suits one hiker, which is a search that's only tested.
-- **What a hint does** (hint.stet, session.stet, status.stet). The advice that's shown is the advice for the marks as they stand, and the marks only change at the third press. The highlighted remarks are enough by themselves, by that same search. **Mark it** adds just the meeting's four marks, or the one for a gap, and keeps all of the player's own. A mistake is pointed out just when a mark is off the answer, and **Rub it out** takes only wrong marks.
+- **Solving** (session.stet). With no drag under way, a grid is solved just when its hats leave one crossing, which keeps the rules and makes every remark true. That the playback shows that crossing is only tested, and so is that the marks are always on the puzzle's own walkway.
+- **Which hint** (meeting.stet, deduce.stet, hint.stet). When no mark is wrong and a meeting is missing from the grid, a hint gives a missing meeting that the hats and strikes settle, and none that they settle is earlier. If they settle any, there is a hint. That covers every two oncoming hikers and every way to meet that the hats allow. The proof stops at whether one way suits one hiker, which is a search that's only tested.
+- **What a hint does** (hint.stet, session.stet, status.stet). The advice that's shown is the advice for the marks as they stand, and the marks only change at the third press. The highlighted remarks are enough by themselves, by that same search. **Mark it** adds just the meeting's four hats, or the one for a gap, and keeps all of the player's own marks. A wrong hat is pointed out just when one is off the answer. Failing that, the earliest strike on a missing meeting's true way is, if there is one. **Rub it out** takes only wrong hats, or that one strike.
+- **Reasons** (reason.stet, hint.stet). Every other unstruck way in the hint's list has a reason, and no other way has. A reason is about one of the two hikers, and quotes only highlighted remarks. By that same search, it leaves them no route, even when only the remarks that it quotes and the hikers that it names are heeded.
 
 ## What's only tested
 - **A level and a number always make the same puzzle.** 274 are pinned in puzzle.tests, and the page is checked against two from each level.
 - **A puzzle has exactly one answer.** A separate, exhaustive search confirms that for 250 puzzles.
 - **What marks can settle.** It's compared on 124 puzzles with plain_reasoning.tests, which lists every route. The two have to agree on what isn't settled too.
-- **Hints are true, and lead to the answer** from marks that are right. On 81 puzzles, each hint on the way is also checked by that plain reasoning: it's the earliest, even once the meetings are all in, its argument lists the right ways to meet, and it highlights no remark that it could do without.
+- **Hints are true, and lead to the answer** from marks that are right. On 81 puzzles, with strikes and without, each hint on the way is also checked by that plain reasoning: it's the earliest, even once the meetings are all in, each of its reasons is enough by itself, and it highlights no remark that it could do without.
+- **The true way is never given a reason, and a reason has no remark to spare.** That's checked by the plain reasoning for every listed way of those 81 puzzles. A reason's words are only tested too.
 - **A partly filled grid never misjudges a remark.** That's compared with a plain reading of each kind, on every crossing of a small walkway, and on 150 of each level's size.
-- **The playback** has everyone where the grid says on each minute, and nobody goes backward or walks through anyone in between, on 60 crossings of each level's size.
-- **All that the page does and shows:** which marks a press or a drag makes, undo, the keys, warnings, hints, the picture, the playback, links, saving, two tabs and a phone's layout. Tests have no worker, so in them the page makes its puzzle by itself.
+- **The playback** has everyone where the grid says on each minute, and nobody goes backward or walks through anyone in between, on 60 crossings of each level's size. Its clock and caption are for the minute that the picture is nearest to.
+- **All that the page does and shows:** which marks a press or a drag makes, undo, the keys, warnings, the lists and their faint hats, hints, the picture, the playback, links, saving, two tabs and a phone's layout. Tests have no worker, so in them the page makes its puzzle by itself.
 
 ## The code
 It's all in site/src. The views are in views/, and only they, app.stet and journal.stet have any state.
@@ -57,11 +62,12 @@ It's all in site/src. The views are in views/, and only they, app.stet and journ
 | trail, crossing, promises | The walkway, its rules, and what's proved of them |
 | marks, sketch, verdict, meeting, remark | What a partly filled grid does and doesn't say |
 | truth, proofs/remark | What each remark means, and the proof that it's judged so |
-| deduce, hint | The reasoning, and the choice of hint |
+| entry | The list of ways for each two oncoming hikers |
+| deduce, reason, hint | The reasoning, why a way is ruled out, and the choice of hint |
 | level, invent, puzzle | Making a crossing, and just enough remarks to find it by |
 | session, stroke, status, commands, progress, journal | A player's go, and what's saved |
 | wording, hint_wording, story, pose | The words, and the hikers' movements |
 
-Any change to how puzzles are made changes what each number means, for links and saved marks too. That includes what deduce can settle and how a partly filled grid is judged, since those choose the remarks. If a pinned puzzle changes, undo the change, and don't pin the new one.
+Any change to how puzzles are made changes what each number means, for links and saved marks too. That includes what deduce can settle and how a partly filled grid is judged, when nothing is struck or waived, since those choose the remarks. If a pinned puzzle changes, undo the change, and don't pin the new one.
 
-The page uses Stet's look, icons, dialog, shortcuts and extra/undo. It leaves out extra/data_table and its grid, which are for records to sort and edit as text, where this grid is a board with routes drawn across it. It leaves out tabs, since the levels are links with addresses of their own, and toasts, since a warning has to stay for as long as its cause does.
+The page uses Stet's look, icons, dialog, shortcuts and extra/undo. It leaves out extra/data_table and its grid, which are for records to sort and edit as text, where this grid is a board with routes drawn across it. The lists of ways leave out extra/data_table too, since their order is fixed and there's nothing to sort or filter, and extra/tree_view, since a row there is something to select, where a way has two buttons and a reason. It leaves out tabs, since the levels are links with addresses of their own, and toasts, since a warning has to stay for as long as its cause does.
