@@ -70,4 +70,4 @@ It's all in site/src. The views are in views/, and only they, app.stet and journ
 
 Any change to how puzzles are made changes what each number means, for links and saved marks too. That includes what deduce can settle and how a partly filled grid is judged, when nothing is struck or waived, since those choose the remarks. If a pinned puzzle changes, undo the change, and don't pin the new one.
 
-The page uses Stet's look, icons, dialog, shortcuts and extra/undo. It leaves out extra/data_table and its grid, which are for records to sort and edit as text, where this grid is a board with routes drawn across it. The lists of ways leave out extra/data_table too, since their order is fixed and there's nothing to sort or filter, and extra/tree_view, since a row there is something to select, where a way has two buttons and a reason. It leaves out tabs, since the levels are links with addresses of their own, and toasts, since a warning has to stay for as long as its cause does.
+The page uses Stet's look, icons, dialog, shortcuts and extra/undo. It leaves out extra/data_table and its grid, which are for records to sort and edit as text, where this grid is a board with routes drawn across it. The lists of ways leave out extra/data_table too, since their order is fixed and there's nothing to sort or filter, and extra/tree_view, since nothing in them is selected or nested. It leaves out tabs, since the levels are links with addresses of their own, and toasts, since a warning has to stay for as long as its cause does.
