@@ -2,7 +2,7 @@
 
 A logic puzzle. Some hikers crossed a cliff walkway that's one person wide, from both ends at once. From their remarks, such as "I waited twice" or "I met the red hat second", fill in a grid of places against minutes to show where everyone was. The finished grid plays back as a nervous little crossing.
 
-Choose a hiker, and press a cell to put their hat there, or drag out a route with the mouse. A drag counts once it's let go, and Escape abandons it. Whatever follows from your hats is filled in for you. Under **Meetings**, open two hikers' list of the ways that they could have met, and strike ways out or mark one. **Hint** first names a meeting to think about, then shows the reasoning, and then marks it. There are three levels, for three, four and five hikers. A level and a number always make the same puzzle, so its address can be shared. Your marks are kept in the browser.
+Choose a hiker, and press a cell to put their hat there, or drag out a route with the mouse. A drag counts once it's let go, and Escape abandons it. Whatever follows from your hats is filled in for you. Under **Meetings**, open two hikers' list of the ways that they could have met, and strike ways out or mark one. **Hint** helps with the list that you're working on, if it can. It first names a meeting to think about, then shows the reasoning, and then marks it. There are three levels, for three, four and five hikers. A level and a number always make the same puzzle, so its address can be shared. Your marks are kept in the browser.
 
     stet run --watch    # serves it at http://127.0.0.1:8080
     stet test           # runs the tests, some of them in Chromium
@@ -15,7 +15,9 @@ It's written in Stet, whose pages are experimental. It has only been tried in Ch
 - Each minute, a hiker steps one place forward or waits. Nobody ever steps backward, and everyone is across by the last minute.
 - A plank holds one person, and so does a niche. Whoever waits at a niche stands in it.
 - Two hikers pass only when one of them is in a niche. That goes for overtaking too.
-- Each hint uses the earliest meeting that the player's current marks can settle. Marks are hats and strikes.
+- A hint is about the list that the player is working on, if their current marks can settle its meeting. Otherwise it uses the earliest meeting that they can settle, which SPEC.md asked of every hint before there were lists. Marks are hats and strikes.
+- Whichever lists are open, hints from right marks are true and lead to the answer.
+- Hint says that the marks can't settle a meeting only when that's so, and its count of ways is exact.
 - With the player's hats, each reason in a hint is enough by itself to rule its way out. While the hats are right, a missing meeting's true way is always listed, and is never given a reason.
 - A level and a number always make the same puzzle.
 
@@ -27,9 +29,13 @@ The brief leaves some things open, and these are the readings that were chosen.
 - **Faint hats** show the way that was last pointed at, tapped or focused. A hint's hats give way to them meanwhile.
 - **Marks settle a meeting** when just one unstruck way suits both hikers. Each is considered alone, against the remarks and everyone's hats. A way suits a hiker if they have a route through it that breaks no rule with a hat that the grid shows, leaves them a way to meet each oncoming hiker, and leaves each remark about them possible. Who was met first is judged from the earliest and latest minute that each meeting could have.
 - **Hints consider one hiker at a time.** They don't follow two routes at once, or use the fact that a hiker can't meet two others in one minute. A player who does may settle an earlier meeting than the hint's.
+- **The list that's being worked on** is the one that was opened last, by the player or by Show me, of those that are still open and whose meeting is missing from the grid. A list that's already open keeps its turn when Show me points into it. All lists are closed after a reload.
+- **If the marks can't settle that list,** the first press says so, names its two hikers and counts the unstruck ways that suit them both, without saying which. The same message goes on to the earliest meeting, and Show me and Mark it follow that.
+- **Opening or closing a list** doesn't change a hint that's showing, or its words.
+- **An open list** keeps its title and its two hikers' remarks in sight above its ways, and they never cover a way that the keyboard moves to.
 - **Show me** opens a missing meeting's list, and gives every other unstruck way a reason, without striking it. A reason names a hiker whom the way doesn't suit, quotes highlighted remarks with none to spare, and says who is in the way or can't be met, if it rests on that. A hint and its reasons go as soon as a hat or a strike changes.
 - **Once every meeting is in the grid,** a hint goes back to the earliest meeting that has a gap on the way to it or on from it which can be filled.
-- **A wrong mark** could settle a meeting that never happened, so it's pointed out in place of a hint. Wrong hats come first, and then the earliest strike on a missing meeting's true way, which **Rub it out** lifts alone. That's the only use that Hint makes of the answer.
+- **A wrong mark** could settle a meeting that never happened, so it's pointed out in place of a hint or a count, whichever lists are open. Wrong hats come first, and then the earliest strike on a missing meeting's true way, which **Rub it out** lifts alone. That's the only use that Hint makes of the answer.
 
 ## What's proved
 The proofs are about the rules' code, for any walkway and any number of hikers. They don't show that it never panics or always ends, and none says what a view draws.
