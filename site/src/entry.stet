@@ -1,7 +1,7 @@
 // What the page lists under "Meetings", for each two oncoming hikers.
 import ./crossing { Crossing }
 import ./marks { Marks }
-import ./meeting { Meeting, drawn, have_yet_to_meet, is_option, options }
+import ./meeting { Meeting, drawn, have_yet_to_meet, is_option, open_pairs, options }
 import ./promises { a_crossing_can_be_marked }
 import ./sketch { Sketch }
 import ./trail { Trail }
@@ -52,6 +52,12 @@ fn order_of(trail: Trail, way: Meeting) -> (Int, Int, Bool) {
 // The meeting isn't in the grid, and no unstruck way is left for it.
 pub fn Entry.is_impossible(self, struck: [Meeting]) -> Bool {
   @met is none and @ways.all(way => struck.has(way))
+}
+
+// The list that the player is working on. `opened` has those that are open, with the latest last.
+pub fn worked_on(sketch: Sketch, opened: [(Int, Int)]) -> (Int, Int)? {
+  missing = open_pairs(sketch)
+  opened.last_where(pair => missing.has(pair))
 }
 
 // Right hats never hide how a missing meeting really went.

@@ -1,6 +1,7 @@
 // Chooses what to tell a player who's stuck. A hint is worked out from their marks and the remarks,
 // and never read off the answer.
 import ./deduce { fewest, is_settled, locate, settle }
+import ./entry { worked_on }
 import ./marks { Mark, Marks }
 import ./meeting { Meeting, all_drawn, drawn, have_yet_to_meet, is_option, open_pairs, options }
 import ./puzzle { Puzzle }
@@ -15,8 +16,17 @@ pub type Insight =
   | way_there(hiker: Int)
   | way_on(hiker: Int)
 
+// Why a hint is about its meeting, and not another.
+pub type Choice = earliest | worked_on
+
 // `marks` are what the hint adds to the grid, and `remarks` are the ones that it rests on.
-pub data Hint { meeting: Meeting, insight: Insight, marks: List<Mark>, remarks: List<Remark> }
+pub data Hint {
+  meeting: Meeting,
+  insight: Insight,
+  marks: List<Mark>,
+  remarks: List<Remark>,
+  choice: Choice = :earliest,
+}
 
 // A wrong mark could settle a meeting that never happened, so it's pointed out in place of a hint,
 // along with the same hiker's other wrong hats. A wrong strike is pointed out alone.
@@ -135,15 +145,16 @@ pub spec fn Hint.is_justified(self, sketch: Sketch, struck: [Meeting]) -> Bool {
   }
 }
 
-// It's none only when the grid is finished.
-pub fn advise(puzzle: Puzzle, marks: Marks) -> Advice? {
+// `opened` has the lists that are open, with the latest last. It's none only when the grid is
+// finished.
+pub fn advise(puzzle: Puzzle, marks: Marks, opened: [(Int, Int)] = []) -> Advice? {
   spec sketch = Sketch.of(marks)
   spec has_mistake = marks.all.any(mark => is_wrong(puzzle, mark))
   claim (result is some(:mistake(_))) == has_mistake
   claim if not has_mistake {
     result == match first_wrong_strike(puzzle, marks) {
       some(way) => Advice.wrong_strike(way)
-      none => hint_for(sketch, puzzle.remarks, marks.struck).map(hint => Advice.hint(hint))
+      none => hint_for(sketch, puzzle.remarks, marks.struck, opened).map(hint => Advice.hint(hint))
     }
   }
 
@@ -160,7 +171,7 @@ pub fn advise(puzzle: Puzzle, marks: Marks) -> Advice? {
   }
 
   if first_wrong_strike(puzzle, marks) is some(way) { return :wrong_strike(way) }
-  :hint(try hint_for(Sketch.of(marks), puzzle.remarks, marks.struck))
+  :hint(try hint_for(Sketch.of(marks), puzzle.remarks, marks.struck, opened))
 }
 
 // Once the grid shows a meeting, its strikes count for nothing.
@@ -196,7 +207,18 @@ fn is_wrong(puzzle: Puzzle, mark: Mark) -> Bool {
   puzzle.answer.place(mark.hiker, mark.minute) != mark.place
 }
 
-fn hint_for(sketch: Sketch, remarks: [Remark], struck: [Meeting]) -> Hint? {
+fn hint_for(sketch: Sketch, remarks: [Remark], struck: [Meeting], opened: [(Int, Int)]) -> Hint? {
+  proved require sketch.is_whole()
+
+  pair = worked_on(sketch, opened) else return earliest_hint(sketch, remarks, struck)
+  if settle(sketch, remarks, pair.0, pair.1, struck: struck) is some(meeting) {
+    return Hint { ..hint_about(sketch, remarks, struck, meeting), choice: :worked_on }
+  }
+
+  earliest_hint(sketch, remarks, struck)
+}
+
+fn earliest_hint(sketch: Sketch, remarks: [Remark], struck: [Meeting]) -> Hint? {
   proved require sketch.is_whole()
 
   // If a meeting can be settled, the hint is about that one or an earlier one.
@@ -225,7 +247,12 @@ fn hint_for(sketch: Sketch, remarks: [Remark], struck: [Meeting]) -> Hint? {
     return loose_end(sketch, remarks)
   }
 
-  meeting = try earliest_settled(sketch, remarks, struck)
+  hint_about(sketch, remarks, struck, try earliest_settled(sketch, remarks, struck))
+}
+
+fn hint_about(sketch: Sketch, remarks: [Remark], struck: [Meeting], meeting: Meeting) -> Hint {
+  proved require sketch.is_whole() and is_settled(sketch, remarks, struck, meeting)
+
   needed = fewest(
     remarks,
     kept => settle(sketch, kept, meeting.aside, meeting.passer, struck: struck) == meeting,

@@ -13,7 +13,10 @@ pub fn nudge(trail: Trail, advice: Advice) -> Text {
   prompt = match hint.insight {
     :how_they_met(_) => {
       pair = pair_name(trail, hint.meeting.pair(), "and")
-      "The earliest meeting that you can settle now is between {pair}."
+      match hint.choice {
+        :earliest => "The earliest meeting that you can settle now is between {pair}."
+        :worked_on => "Your marks can settle the meeting between {pair}."
+      }
     }
     :way_there(hiker) => "Every meeting is in. See how {name(trail, hiker)} got to the one at {clock(hint.meeting.minute)}."
     :way_on(hiker) => "Every meeting is in. See how {name(trail, hiker)} went on from the one at {clock(hint.meeting.minute)}."

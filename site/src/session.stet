@@ -14,8 +14,8 @@ import ./wording { name, where_and_when }
 
 pub data Cell { minute: Int, place: Int }
 
-// Advice, and the marks that it was worked out from.
-pub data Help { advice: Advice, marks: Marks, is_revealed: Bool = false }
+// Advice, and the marks and open lists that it was worked out from.
+pub data Help { advice: Advice, marks: Marks, opened: List<(Int, Int)>, is_revealed: Bool = false }
 
 pub type Session {
   pub readonly puzzle: Puzzle,
@@ -30,7 +30,9 @@ pub type Session {
   stroke: Stroke? = none,
   asked: Help? = none,
 }
-  claim if @asked is some(help) { advise(@puzzle, help.marks) == help.advice }
+  claim if @asked is some(help) {
+    advise(@puzzle, help.marks, opened: help.opened) == help.advice
+  }
 
 pub fn Session.new(puzzle: Puzzle, marks: [Mark] = [], struck: [Meeting] = []) -> Session {
   Session {
@@ -249,7 +251,7 @@ pub fn Session.start_over(edit self) {
 // Advice goes stale as soon as the marks change, and then it isn't shown.
 pub fn Session.help(self) -> Help? {
   claim if result is some(help) {
-    help.marks == @marks and advise(@puzzle, @marks) == help.advice
+    help.marks == @marks and advise(@puzzle, @marks, opened: help.opened) == help.advice
   }
 
   claim if @asked is some(help) and help.marks == @marks { result == help }
@@ -274,17 +276,27 @@ pub fn Session.cited(self) -> List<Remark> {
 }
 
 // The first time gives a nudge, the second shows the reasoning, and the third writes it in.
-pub fn Session.ask_for_help(edit self) {
+// `opened` has the lists that are open, with the latest last.
+pub fn Session.ask_for_help(edit self, opened: [(Int, Int)]) {
   // A drag that's under way is dropped first.
   spec before = old (@stroke?.before else @marks)
-  spec advice = advise(old @puzzle, before)
-  spec was_nudged = old @asked is some(help) and help.marks == before
-  spec was_shown = was_nudged and old @asked is some(help) and help.is_revealed
+  spec showing = if old @asked?.marks == before { old @asked } else { none }
+  spec was_nudged = showing is not none
+  spec was_shown = showing?.is_revealed else false
+
+  // Only the lists that were open at the first press count.
+  spec heeded = showing?.opened else opened
+  spec advice = advise(old @puzzle, before, opened: heeded)
   claim @puzzle == old @puzzle and @notice is none
 
   claim if not was_shown {
     @marks == before
-      and @help() == advice.map(it => Help { advice: it, marks: before, is_revealed: was_nudged })
+      and @help() == advice.map(it => Help {
+        advice: it,
+        marks: before,
+        opened: heeded,
+        is_revealed: was_nudged,
+      })
   }
 
   // "Mark it" adds the hint's marks and keeps the player's own. "Rub it out" takes just the
@@ -300,7 +312,10 @@ pub fn Session.ask_for_help(edit self) {
   @cancel_stroke()
   @notice = none
   match @help() {
-    none => @asked = advise(@puzzle, @marks).map(advice => Help { advice, marks: @marks })
+    none => {
+      given = advise(@puzzle, @marks, opened: opened)
+      @asked = given.map(it => Help { advice: it, marks: @marks, opened })
+    }
     some(help) if not help.is_revealed => @asked = Help { ..help, is_revealed: true }
     some(help) => @follow(help.advice)
   }

@@ -94,8 +94,8 @@ type Step =
   | mark_way(Row)
   | clear(Hiker)
   | start_over
-  | ask
-  | take_advice
+  | ask(opened: List<(Hiker, Hiker)>)
+  | take_advice(opened: List<(Hiker, Hiker)>)
   | undo
   | redo
 
@@ -103,6 +103,10 @@ type Step =
 fn listed_way(session: Session, row: Row) -> Meeting? {
   ways = entries(Sketch.of(session.finished_marks())).flat_map(entry => entry.ways)
   if ways.is_empty() { none } else { ways[row % ways.size] }
+}
+
+fn pairs_of(opened: [(Hiker, Hiker)]) -> List<(Int, Int)> {
+  opened.map(pair => (Int(pair.0), Int(pair.1)))
 }
 
 fn take_step(edit session: Session, step: Step) {
@@ -124,8 +128,8 @@ fn take_step(edit session: Session, step: Step) {
     }
     :clear(hiker) => session.clear_hiker(hiker)
     :start_over => session.start_over()
-    :ask => session.ask_for_help()
-    :take_advice => for _ in 0..3 { session.ask_for_help() }
+    :ask(opened) => session.ask_for_help(pairs_of(opened))
+    :take_advice(opened) => for _ in 0..3 { session.ask_for_help(pairs_of(opened)) }
     :undo => session.undo()
     :redo => session.redo()
   }
@@ -133,6 +137,7 @@ fn take_step(edit session: Session, step: Step) {
 
 test "whatever the player does, each change is one step for Undo, and hints can finish the grid" (
   steps: List<Step>,
+  opened: List<(Hiker, Hiker)>,
 ) {
   var session = sample_session()
   var versions: List<Marks> = [session.marks], at = 0
@@ -153,6 +158,6 @@ test "whatever the player does, each change is one step for Undo, and hints can 
     expect session.can_undo() == (at > 0) and session.can_redo() == (at < versions.size - 1)
   }
 
-  for _ in 0..60 { session.ask_for_help() }
+  for _ in 0..60 { session.ask_for_help(pairs_of(opened)) }
   expect session.is_solved() and session.solution() == sample_crossing()
 }

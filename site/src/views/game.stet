@@ -72,7 +72,7 @@ pub view Game(id: PuzzleId, puzzle: Puzzle) {
   live commands = commands_for(puzzle.answer.trail)
 
   fn ask_for_help() {
-    @session.ask_for_help()
+    @session.ask_for_help(@lists.open)
     if @session.help() is none { return }
     picked = @session.revealed()?.way()
     if picked is some(way) { @lists.open_for(way) }

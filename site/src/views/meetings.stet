@@ -12,6 +12,8 @@ import ./party { Prose }
 // What the player is looking at in the lists. It's no part of their marks.
 pub helper lists(sketch: Sketch) {
   pub live all = entries(sketch)
+
+  // The latest to be opened is last.
   pub var open = List<(Int, Int)>()
 
   pub fn toggle(pair: (Int, Int)) {

@@ -1,0 +1,101 @@
+// Which meeting Hint talks about, once lists are open.
+import test_tabs { BrowserTab, css }
+import ../playing { await_puzzle, message, open_game, open_list, ways_in }
+
+with test_tabs
+
+// From here, Green with Blue is the earliest that can be settled, and Red with Yellow can be too.
+fn scramble_with_one_meeting() -> BrowserTab {
+  tab = open_game(address: "/?level=scramble&number=3")
+  _ = open_list(tab, "Red with Blue")
+  tab.click("Mark 9:05 lantern, Red aside for Blue")
+  tab
+}
+
+fn open_titles(tab: BrowserTab) -> List<Text> { tab.texts(css("[aria-expanded=true] .title")) }
+
+const about_red_and_yellow = "Your marks can settle the meeting between Red and Yellow."
+
+const earliest_is_green_and_blue =
+  "The earliest meeting that you can settle now is between Green and Blue."
+
+test "a hint is about the open list, with the same three presses as any other" {
+  tab = scramble_with_one_meeting()
+  entry = open_list(tab, "Red with Yellow")
+  tab.click("Hint")
+  expect message(tab) == "{about_red_and_yellow} Use the highlighted remarks."
+  expect tab.texts(css(".party .cited q"))
+    == ["I was across before the green hat.", "I waited twice in the lantern niche."]
+  expect tab.count(css(".picked, .reason")) == 0
+  tab.click("Show me")
+  expect open_titles(tab) == ["Red with Yellow"]
+  expect ways_in(tab, entry, which: ".picked") == ["9:06 lantern, Red"]
+  expect tab.count(css(".way")) == 3 and tab.count(css(".way:not(.picked) .reason")) == 2
+  tab.click("Mark it")
+  expect tab.texts(css(entry))
+    == ["At 9:06, Red stood in the lantern niche while Yellow edged past."]
+  tab.click("Hint")
+  expect message(tab).starts_with(earliest_is_green_and_blue) and not message(tab).contains("ways")
+}
+
+test "of two open lists, the hint is about the one that was opened last" {
+  tab = scramble_with_one_meeting()
+  (first, last, pair) = each(
+    ("Green with Blue", "Red with Yellow", "Red and Yellow"),
+    ("Red with Yellow", "Green with Blue", "Green and Blue"),
+  )
+
+  for title in [first, last] { _ = open_list(tab, title) }
+  tab.click("Hint")
+  expect message(tab).starts_with("Your marks can settle the meeting between {pair}.")
+}
+
+test "a list that has been closed, or whose meeting is in the grid, is passed over" {
+  tab = scramble_with_one_meeting()
+  _ = open_list(tab, "Red with Yellow")
+  entry = open_list(tab, "Green with Blue")
+  tab.click(each(css("{entry} .opener"), "Mark 9:06 fern, Green aside for Blue"))
+  tab.click("Hint")
+  expect message(tab).starts_with(about_red_and_yellow)
+}
+
+test "opening a list doesn't change the hint that's showing" {
+  tab = scramble_with_one_meeting()
+  tab.click("Hint")
+  words = message(tab)
+  expect words.starts_with(earliest_is_green_and_blue)
+  _ = open_list(tab, "Red with Yellow")
+  expect message(tab) == words
+  tab.click("Show me")
+  expect Set.of(open_titles(tab)) == Set.of(["Red with Yellow", "Green with Blue"])
+  expect ways_in(tab, ".entry", which: ".picked") == ["9:06 fern, Green"]
+
+  // Show me opened Green with Blue, which makes it the list that's being worked on.
+  for label in ["Mark it", "Undo", "Hint"] { tab.click(label) }
+  expect message(tab).starts_with("Your marks can settle the meeting between Green and Blue.")
+}
+
+test "closing a list doesn't change the hint that's showing" {
+  tab = scramble_with_one_meeting()
+  entry = open_list(tab, "Red with Yellow")
+  tab.click("Hint")
+  words = message(tab)
+  tab.click(css("{entry} .opener"))
+  expect message(tab) == words
+  tab.click("Show me")
+  expect ways_in(tab, entry, which: ".picked") == ["9:06 lantern, Red"]
+  shown = message(tab)
+  tab.click(css("{entry} .opener"))
+  expect message(tab) == shown
+  tab.click("Mark it")
+  expect tab.count(css("{entry} .met")) == 1
+}
+
+test "after a reload no list is open, and the hint is the earliest" {
+  tab = scramble_with_one_meeting()
+  _ = open_list(tab, "Red with Yellow")
+  tab.reload()
+  await_puzzle(tab)
+  tab.click("Hint")
+  expect open_titles(tab) == [] and message(tab).starts_with(earliest_is_green_and_blue)
+}
