@@ -138,6 +138,21 @@ pub fn settle(
   })
 }
 
+// All the unstruck ways that suit both hikers.
+pub fn ways_left(
+  sketch: Sketch,
+  remarks: [Remark],
+  one: Int,
+  other: Int,
+  struck: [Meeting],
+) -> Set<Meeting> {
+  Set.of(options(sketch, one, other).filter(way => {
+    not struck.has(way)
+      and could_attend(sketch, remarks, one, way)
+      and could_attend(sketch, remarks, other, way)
+  }))
+}
+
 // Where a hiker was at some minute, if just one place leaves them a route.
 pub fn locate(sketch: Sketch, remarks: [Remark], hiker: Int, minute: Int) -> Mark? {
   claim if result is some(mark) {

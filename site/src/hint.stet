@@ -1,6 +1,6 @@
 // Chooses what to tell a player who's stuck. A hint is worked out from their marks and the remarks,
 // and never read off the answer.
-import ./deduce { fewest, is_settled, locate, settle }
+import ./deduce { fewest, is_settled, locate, settle, ways_left }
 import ./entry { worked_on }
 import ./marks { Mark, Marks }
 import ./meeting { Meeting, all_drawn, drawn, have_yet_to_meet, is_option, open_pairs, options }
@@ -17,7 +17,11 @@ pub type Insight =
   | way_on(hiker: Int)
 
 // Why a hint is about its meeting, and not another.
-pub type Choice = earliest | worked_on
+pub type Choice =
+  | earliest
+  | worked_on
+  // It's the earliest, since the marks can't settle the list that's being worked on.
+  | in_place_of(pair: (Int, Int), ways_left: Set<Meeting>)
 
 // `marks` are what the hint adds to the grid, and `remarks` are the ones that it rests on.
 pub data Hint {
@@ -215,7 +219,8 @@ fn hint_for(sketch: Sketch, remarks: [Remark], struck: [Meeting], opened: [(Int,
     return Hint { ..hint_about(sketch, remarks, struck, meeting), choice: :worked_on }
   }
 
-  earliest_hint(sketch, remarks, struck)
+  choice = Choice.in_place_of(pair, ways_left(sketch, remarks, pair.0, pair.1, struck))
+  Hint { ..try earliest_hint(sketch, remarks, struck), choice }
 }
 
 fn earliest_hint(sketch: Sketch, remarks: [Remark], struck: [Meeting]) -> Hint? {

@@ -71,6 +71,15 @@ test "wrong hats come first, and then the earliest wrong strike, which is lifted
   expect after.struck == struck[..2] and after.all == before.all
 }
 
+test "a wrong mark is pointed out, whichever list is open" {
+  puzzle = Puzzle { answer: sample_crossing(), remarks: sample_remarks }
+  opened = [each((red, blue), (red, yellow))]
+  wrong_hat = Marks.of(sample_trail, [mark(yellow, 7, 0)])
+  expect advise(puzzle, wrong_hat, opened: opened) == :mistake([mark(yellow, 7, 0)])
+  wrong_strike = Marks.of(sample_trail, [], struck: [second_meeting])
+  expect advise(puzzle, wrong_strike, opened: opened) == :wrong_strike(second_meeting)
+}
+
 test "a strike on a meeting that the grid shows counts for nothing" {
   hats = first_meeting.marks(sample_trail)
   expect advice_for(hats, struck: [first_meeting]) == advice_for(hats)
@@ -106,6 +115,10 @@ fn check_meeting_hint(hint: Hint, walks: Walks, remarks: [Remark], struck: [Meet
   settled = walks.open_pairs()
     .filter_map(((one, other)) => walks.settle(remarks, one, other, struck: struck))
   expect settled.has(hint.meeting) and settled.all(other => hint.meeting.minute <= other.minute)
+  check_argument(hint, walks, struck)
+}
+
+fn check_argument(hint: Hint, walks: Walks, struck: [Meeting]) {
   expect hint.marks == walks.cells_of(hint.meeting)
 
   Meeting { aside, passer, .. } = hint.meeting
@@ -188,4 +201,56 @@ test "each hint is the earliest that the plain reasoning finds, and cites just w
 
     expect Walks(puzzle.answer.trail, marks).of.all(left => left.size == 1)
   }
+}
+
+// Checks a hint against README.md's words on the list that's being worked on.
+fn check_choice(hint: Hint, puzzle: Puzzle, marks: Marks, opened: [(Int, Int)]) {
+  some(:hint(with_none_open)) = advise(puzzle, marks) else panic("there should be a hint")
+  expect with_none_open.choice == :earliest
+  walks = Walks(marks.trail, marks.all)
+  missing = walks.open_pairs()
+  pair = opened.reversed().first_where(it => missing.has(it)) else {
+    expect hint == with_none_open
+    return
+  }
+
+  suitable = walks.suitable(puzzle.remarks, pair.0, pair.1, marks.struck)
+  if suitable.size == 1 {
+    expect hint.meeting == suitable[0] and hint.choice == :worked_on
+    expect hint.remarks.all(remark => puzzle.remarks.has(remark))
+    check_argument(hint, walks, marks.struck)
+  } else {
+    expect suitable.size >= 2
+    expect hint == Hint { ..with_none_open, choice: :in_place_of(pair, Set.of(suitable)) }
+  }
+}
+
+test "whichever lists are open, hints are true, count exactly and lead to the answer" {
+  set_time_limit(120s)
+  (level, count) = each((Level.stroll, 60), (Level.scramble, 16), (Level.vertigo, 5))
+  has_strikes = each(false, true)
+  var choices = List<Choice>()
+  for number in 1..=count {
+    puzzle = Puzzle(level, number)
+    trail = puzzle.answer.trail
+    var rng = random.new(number)
+    hats = right_marks(puzzle.answer, 4, edit rng)
+    chance = if has_strikes { rng.float() } else { 0.0 }
+    var marks = Marks.of(trail, hats, struck: right_strikes(puzzle.answer, chance, edit rng))
+    loop {
+      var opened = trail.opposed_pairs().filter(_ => rng.chance(0.7))
+      rng.shuffle(edit opened)
+      advice = advise(puzzle, marks, opened: opened) else break
+      :hint(hint) = advice else panic("a hint gave a wrong mark")
+      expect all_drawn(Sketch.complete(puzzle.answer)).has(hint.meeting)
+      check_choice(hint, puzzle, marks, opened)
+      choices.push(hint.choice)
+      marks = advice.applied_to(marks)
+    }
+
+    expect Sketch.of(marks).crossing() == puzzle.answer
+  }
+
+  expect choices.has(:earliest) and choices.has(:worked_on)
+  expect choices.any(choice => choice is :in_place_of(_, _))
 }

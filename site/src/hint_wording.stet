@@ -13,9 +13,11 @@ pub fn nudge(trail: Trail, advice: Advice) -> Text {
   prompt = match hint.insight {
     :how_they_met(_) => {
       pair = pair_name(trail, hint.meeting.pair(), "and")
+      earliest = "The earliest meeting that you can settle now is between {pair}."
       match hint.choice {
-        :earliest => "The earliest meeting that you can settle now is between {pair}."
+        :earliest => earliest
         :worked_on => "Your marks can settle the meeting between {pair}."
+        :in_place_of(worked_on, ways) => "{not_yet(trail, worked_on, ways.size)} {earliest}"
       }
     }
     :way_there(hiker) => "Every meeting is in. See how {name(trail, hiker)} got to the one at {clock(hint.meeting.minute)}."
@@ -23,6 +25,11 @@ pub fn nudge(trail: Trail, advice: Advice) -> Text {
   }
 
   "{prompt} {what_it_takes(hint.remarks.size)}"
+}
+
+// Right marks always leave the true way, so a meeting that they can't settle has at least two.
+fn not_yet(trail: Trail, pair: (Int, Int), ways: Int) -> Text {
+  "Your marks can't settle {pair_name(trail, pair, "and")} yet: {ways} ways still suit them both."
 }
 
 table what_it_takes(remarks: Int) -> Str {

@@ -158,6 +158,20 @@ pub fn is_enough(reason: Reason, walks: Walks) -> Bool {
   not walks.have_one_for(reason.hiker, reason.remarks, in_the_way, to_meet)
 }
 
+// The unstruck ways that suit both hikers.
+pub fn Walks.suitable(
+  self,
+  remarks: [Remark],
+  one: Int,
+  other: Int,
+  struck: [Meeting],
+) -> List<Meeting> {
+  @ways_to_meet(one, other).filter(way => not struck.has(way)).filter(way => {
+    supposed = @through(@cells_of(way))
+    supposed.suit(remarks, one) and supposed.suit(remarks, other)
+  })
+}
+
 pub fn Walks.settle(
   self,
   remarks: [Remark],
@@ -165,11 +179,7 @@ pub fn Walks.settle(
   other: Int,
   struck: [Meeting] = [],
 ) -> Meeting? {
-  suitable = @ways_to_meet(one, other).filter(way => not struck.has(way)).filter(way => {
-    supposed = @through(@cells_of(way))
-    supposed.suit(remarks, one) and supposed.suit(remarks, other)
-  })
-
+  suitable = @suitable(remarks, one, other, struck)
   if suitable.size == 1 { suitable[0] } else { none }
 }
 

@@ -99,3 +99,64 @@ test "after a reload no list is open, and the hint is the earliest" {
   tab.click("Hint")
   expect open_titles(tab) == [] and message(tab).starts_with(earliest_is_green_and_blue)
 }
+
+fn not_yet(pair: Str, ways: Int, instead: Str) -> Text {
+  "Your marks can't settle {pair} yet: {ways} ways still suit them both. "
+    + "The earliest meeting that you can settle now is between {instead}."
+}
+
+test "a list that can't be settled has its ways counted, until strikes settle it" {
+  tab = open_game(address: "/?level=stroll&number=2")
+  entry = open_list(tab, "Blue with Yellow")
+  tab.click("Hint")
+  words = message(tab)
+  expect words.starts_with(not_yet("Blue and Yellow", 2, "Blue and Red"))
+
+  // This way never suited them, so it wasn't one of the two.
+  tab.click("Strike 9:04 lantern, Yellow aside for Blue")
+  tab.click("Hint")
+  expect message(tab) == words and tab.count(css(".picked, .reason, .hinted")) == 0
+  tab.click("Strike 9:06 lantern, Yellow aside for Blue")
+  tab.click("Hint")
+  expect message(tab).starts_with("Your marks can settle the meeting between Blue and Yellow.")
+  tab.click("Show me")
+  expect ways_in(tab, entry, which: ".picked") == ["9:05 lantern, Yellow"]
+}
+
+test "after a count, Show me and Mark it follow the earliest meeting, and give no way of the list away" {
+  set_time_limit(60s)
+  tab = open_game(address: "/?level=vertigo&number=3")
+  entry = open_list(tab, "Yellow with Purple")
+  tab.click("Hint")
+  expect message(tab).starts_with(not_yet("Yellow and Purple", 9, "Blue and Green"))
+  tab.click("Strike 9:05 lantern, Yellow aside for Purple")
+  tab.click("Hint")
+  words = message(tab)
+  expect words.starts_with(not_yet("Yellow and Purple", 8, "Blue and Green"))
+  tab.click(css("{entry} .opener"))
+  expect message(tab) == words
+  tab.click(css("{entry} .opener"))
+  tab.click("Show me")
+  expect open_titles(tab) == ["Yellow with Purple", "Blue with Green"]
+  expect ways_in(tab, ".entry", which: ".picked") == ["9:06 fern, Blue"]
+  expect tab.count(css(".reason")) == 18 and tab.count(css("{entry} .reason")) == 0
+  tab.click("Mark it")
+  expect tab.texts(css(".met")) == ["At 9:06, Blue stood in the fern niche while Green edged past."]
+}
+
+test "a wrong strike is pointed out in place of a count" {
+  tab = open_game(address: "/?level=stroll&number=2")
+  entry = open_list(tab, "Blue with Red")
+  tab.click("Strike 9:06 lantern, Blue aside for Red")
+  _ = open_list(tab, "Blue with Yellow")
+  tab.click("Hint")
+  expect message(tab) == "Your marks can't settle a meeting, because one of them is wrong."
+  tab.click("Show me")
+  expect message(tab)
+    == "The strike on “9:06 lantern, Blue aside” is wrong. That's how Blue and Red met."
+  expect ways_in(tab, entry, which: ".picked.struck") == ["9:06 lantern, Blue"]
+
+  // Blue with Red was open already, so Blue with Yellow is still the one that was opened last.
+  for label in ["Rub it out", "Hint"] { tab.click(label) }
+  expect message(tab).starts_with(not_yet("Blue and Yellow", 2, "Blue and Red"))
+}
