@@ -31,7 +31,7 @@ The brief leaves some things open, and these are the readings that were chosen.
 - **Hints consider one hiker at a time.** They don't follow two routes at once, or use the fact that a hiker can't meet two others in one minute. A player who does may settle an earlier meeting than the hint's.
 - **The list that's being worked on** is the one that was opened last, by the player or by Show me, of those that are still open and whose meeting is missing from the grid. A list that's already open keeps its turn when Show me points into it. All lists are closed after a reload.
 - **If the marks can't settle that list,** the first press says so, names its two hikers and counts the unstruck ways that suit them both, without saying which. The same message goes on to the earliest meeting, and Show me and Mark it follow that.
-- **Opening or closing a list** doesn't change a hint that's showing, or its words.
+- **Opening or closing a list** doesn't change a hint that's showing, or its words. A hint that has gone shows again if its marks come back, as by Undo, unless the player has turned to another list.
 - **An open list** keeps its title and its two hikers' remarks in sight above its ways, and they never cover a way that the keyboard moves to.
 - **Show me** opens a missing meeting's list, and gives every other unstruck way a reason, without striking it. A reason names a hiker whom the way doesn't suit, quotes highlighted remarks with none to spare, and says who is in the way or can't be met, if it rests on that. A hint and its reasons go as soon as a hat or a strike changes.
 - **Once every meeting is in the grid,** a hint goes back to the earliest meeting that has a gap on the way to it or on from it which can be filled.

@@ -1,6 +1,7 @@
 // One player's go at one puzzle, and what each thing that they do changes.
 import extra/undo
 import ./crossing { Crossing }
+import ./entry { worked_on }
 import ./hint { Advice, advise }
 import ./marks { Mark, Marks }
 import ./meeting { Meeting }
@@ -257,6 +258,20 @@ pub fn Session.help(self) -> Help? {
   claim if @asked is some(help) and help.marks == @marks { result == help }
 
   if @asked is some(help) and help.marks == @marks { help } else { none }
+}
+
+// Stale advice shows again if the marks come back. A hint shouldn't, once the player has turned to
+// another list than the one that they asked from, or the one that "Show me" opened.
+pub fn Session.forget_hint_left_behind(edit self, opened: [(Int, Int)]) {
+  claim @marks == old @marks and @help() == old @help()
+
+  help = @asked else return
+  :hint(hint) = help.advice else return
+  if help.marks == @marks or help.marks == @finished_marks() { return }
+  sketch = Sketch.of(help.marks)
+  pair = worked_on(sketch, opened)
+  was_shown = help.is_revealed and pair == hint.meeting.pair()
+  if pair != worked_on(sketch, help.opened) and not was_shown { @asked = none }
 }
 
 // The advice, once "Show me" has been pressed.

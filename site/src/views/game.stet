@@ -85,6 +85,12 @@ pub view Game(id: PuzzleId, puzzle: Puzzle) {
     Window.scroll_into_view("message")
   }
 
+  task follow_lists {
+    restart on @finished, @lists.open
+
+    @session.forget_hint_left_behind(@lists.open)
+  }
+
   fn run(command: Command) {
     match command {
       :choose(hiker) => @session.choose(hiker)

@@ -160,3 +160,28 @@ test "a wrong strike is pointed out in place of a count" {
   for label in ["Rub it out", "Hint"] { tab.click(label) }
   expect message(tab).starts_with(not_yet("Blue and Yellow", 2, "Blue and Red"))
 }
+
+test "Undo brings back a hint that has gone, while the player stays with its list" {
+  tab = scramble_with_one_meeting()
+  if each(false, true) { _ = open_list(tab, "Green with Blue") }
+  for label in ["Hint", "Show me"] { tab.click(label) }
+  words = message(tab)
+  tab.click("Strike 9:06 fern, Green aside for Blue")
+  expect tab.is_visible("Hint")
+  tab.click("Undo")
+  expect message(tab) == words and tab.is_visible("Mark it")
+}
+
+test "a hint that has gone stays gone, once the player has turned to another list" {
+  tab = scramble_with_one_meeting()
+  tab.click("Hint")
+  entry = open_list(tab, "Red with Yellow")
+  for verb in ["Strike", "Bring back"] { tab.click("{verb} 9:07 lantern, Red aside for Yellow") }
+  tab.click("Hint")
+  expect message(tab).starts_with(about_red_and_yellow)
+
+  tab.click("Strike 9:07 lantern, Red aside for Yellow")
+  tab.click(css("{entry} .opener"))
+  for label in ["Undo", "Hint"] { tab.click(label) }
+  expect message(tab).starts_with(earliest_is_green_and_blue)
+}
