@@ -45,7 +45,8 @@
 /* Beside the grid, a long list scrolls by itself, so the grid and the buttons stay in sight. */
 @media not (max-width: 56rem) {
   .desk { max-height: max(100dvh - 4.5rem, 32rem) }
-  .desk > .papers { flex: initial; overflow-y: auto; margin: -3px; padding: 3px; scrollbar-width: thin }
+  .papers { --papers-padding: 3px }
+  .desk > .papers { flex: initial; overflow-y: auto; margin: -3px; padding: var(--papers-padding); scrollbar-width: thin }
 }
 
 @media (max-width: 56rem) {

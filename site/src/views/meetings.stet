@@ -7,7 +7,7 @@ import ../meeting { Meeting }
 import ../session { Session }
 import ../sketch { Sketch }
 import ../wording { name }
-import ./party { Prose }
+import ./party { PairQuotes, Prose }
 
 // What the player is looking at in the lists. It's no part of their marks.
 pub helper lists(sketch: Sketch) {
@@ -54,7 +54,9 @@ pub view Meetings(edit session: Session, lists: lists, sketch: Sketch) {
   <section class="meetings" aria-labelledby="meetings-title">
     <h2 id="meetings-title">"Meetings"</h2>
     for entry in lists.all key entry.pair {
-      <article id={id_of(entry.pair)} class="entry" tabindex="-1">
+      (one, other) = entry.pair
+      quotes = @session.puzzle.remarks.count(remark => [one, other].has(remark.speaker))
+      <article id={id_of(entry.pair)} class="entry" tabindex="-1" style.--pair-quotes={quotes}>
         if entry.met is some(meeting) {
           <p class="met"><Prose text={describe_meeting(sketch.trail, meeting)}/></p>
         } else {
@@ -81,15 +83,26 @@ view Ways(edit session: Session, lists: lists, sketch: Sketch, entry: Entry) {
   live advice = @session.revealed()
   live struck = entry.ways.count(way => @session.marks.struck.has(way))
 
-  <button class="plain opener" aria-expanded={@is_open} on.click={lists.toggle(entry.pair)}>
-    <Icon name={if @is_open { icons.chevron_down } else { icons.chevron_right }}/>
-    <span class="title"><Prose text={@title}/></span>
-    " "
-    <small>
-      {entry.ways.size.with_noun("way", "ways")}
-      if @struck > 0 { ", {@struck} struck" }
-    </small>
-  </button>
+  // A list that's closed from partway down would leave its title scrolled away.
+  fn toggle() {
+    if @is_open { Window.scroll_into_view(id_of(entry.pair)) }
+    lists.toggle(entry.pair)
+  }
+
+  <div class="head" class.pinned={@is_open}>
+    <button class="plain opener" aria-expanded={@is_open} on.click={toggle()}>
+      <Icon name={if @is_open { icons.chevron_down } else { icons.chevron_right }}/>
+      <span class="title"><Prose text={@title}/></span>
+      " "
+      <small>
+        {entry.ways.size.with_noun("way", "ways")}
+        if @struck > 0 { ", {@struck} struck" }
+      </small>
+    </button>
+    if @is_open {
+      <PairQuotes session={@session} sketch={sketch} pair={entry.pair}/>
+    }
+  </div>
   if entry.is_impossible(@session.marks.struck) {
     <p class="impossible" role="alert">
       <Prose text="{pair_name(sketch.trail, entry.pair, "and")} can't meet: your marks leave no way."/>

@@ -47,6 +47,10 @@ ul { margin: 0; padding: 0.35rem 0; list-style: none }
 .verdict-no { color: var(--false); background: color-mix(in srgb, var(--false) 10%, transparent) }
 .cited { color: var(--foreground); background: var(--highlight) }
 
+.pair-quotes { display: grid; grid-template-columns: auto minmax(0, 1fr); gap: 0.25rem; overflow-y: auto; margin: 0; padding: 0 0.25rem 0.35rem 0.6rem; font-size: 0.88rem; line-height: 1.3; scrollbar-width: thin }
+.pair-quotes :is(dt, dd, ul) { margin: 0; padding: 0; font-size: inherit }
+.pair-quotes .remark { grid-template-columns: 1.1rem 1fr; padding-block: 0; font-size: inherit }
+
 .hat-name { color: var(--hat-text); font-weight: 700 }
 
 .dock { display: none }

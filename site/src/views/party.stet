@@ -4,7 +4,7 @@ import ../remark { Remark }
 import ../session { Session }
 import ../sketch { Sketch }
 import ../trail { Hat }
-import ../wording { say }
+import ../wording { name, say }
 import ./art { HatIcon }
 
 pub view Party(edit session: Session, sketch: Sketch) {
@@ -37,6 +37,16 @@ pub view Party(edit session: Session, sketch: Sketch) {
       </article>
     }
   </section>
+}
+
+// What two hikers said, in small, to go above their list of ways.
+pub view PairQuotes(session: Session, sketch: Sketch, pair: (Int, Int)) {
+  <dl class="pair-quotes">
+    for hiker in [pair.0, pair.1] {
+      <dt><Prose text={name(sketch.trail, hiker)}/></dt>
+      <dd><Quotes session={session} sketch={sketch} hiker={hiker}/></dd>
+    }
+  </dl>
 }
 
 view Quotes(session: Session, sketch: Sketch, hiker: Int) {
