@@ -146,6 +146,13 @@ pub fn ways_left(
   other: Int,
   struck: [Meeting],
 ) -> Set<Meeting> {
+  claim if sketch.is_whole() and sketch.trail.has_oncoming(one, other) {
+    every way: Meeting {
+      result.has(way)
+        == (way.is_between(one, other) and not struck.has(way) and suits_both(sketch, remarks, way))
+    }
+  }
+
   Set.of(options(sketch, one, other).filter(way => {
     not struck.has(way)
       and could_attend(sketch, remarks, one, way)

@@ -54,8 +54,26 @@ pub fn Entry.is_impossible(self, struck: [Meeting]) -> Bool {
   @met is none and @ways.all(way => struck.has(way))
 }
 
+// The two have a list, whose meeting is missing from the grid.
+pub spec fn is_missing(sketch: Sketch, pair: (Int, Int)) -> Bool {
+  pair.0 < pair.1
+    and sketch.trail.has_oncoming(pair.0, pair.1)
+    and have_yet_to_meet(sketch, pair.0, pair.1)
+}
+
 // The list that the player is working on. `opened` has those that are open, with the latest last.
 pub fn worked_on(sketch: Sketch, opened: [(Int, Int)]) -> (Int, Int)? {
+  claim if sketch.is_whole() {
+    (result is none) == every pair in opened { not is_missing(sketch, pair) }
+  }
+
+  claim if sketch.is_whole() and result is some(pair) {
+    is_missing(sketch, pair) and any at in 0..opened.size {
+      opened[at] == pair
+        and every later in at + 1..opened.size { not is_missing(sketch, opened[later]) }
+    }
+  }
+
   missing = open_pairs(sketch)
   opened.last_where(pair => missing.has(pair))
 }

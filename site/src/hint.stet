@@ -1,6 +1,6 @@
 // Chooses what to tell a player who's stuck. A hint is worked out from their marks and the remarks,
 // and never read off the answer.
-import ./deduce { fewest, is_settled, locate, settle, ways_left }
+import ./deduce { fewest, is_settled, locate, settle, suits_both, ways_left }
 import ./entry { worked_on }
 import ./marks { Mark, Marks }
 import ./meeting { Meeting, all_drawn, drawn, have_yet_to_meet, is_option, open_pairs, options }
@@ -21,7 +21,7 @@ pub type Choice =
   | earliest
   | worked_on
   // It's the earliest, since the marks can't settle the list that's being worked on.
-  | in_place_of(pair: (Int, Int), ways_left: Set<Meeting>)
+  | in_place_of(pair: (Int, Int), ways_left: Int)
 
 // `marks` are what the hint adds to the grid, and `remarks` are the ones that it rests on.
 pub data Hint {
@@ -149,6 +149,23 @@ pub spec fn Hint.is_justified(self, sketch: Sketch, struck: [Meeting]) -> Bool {
   }
 }
 
+// What holds of every hint, whichever lists are open.
+spec fn Hint.is_sound(self, sketch: Sketch, remarks: [Remark], struck: [Meeting]) -> Bool {
+  // While a meeting is missing from the grid, a hint only ever gives one that's been settled.
+  is_in_turn = if not open_pairs(sketch).is_empty() {
+    is_ripe(sketch, remarks, struck, @meeting) and @insight is :how_they_met(_)
+  }
+
+  // The remarks that it highlights are the puzzle's, and no others are needed.
+  is_in_turn and @is_justified(sketch, struck) and every remark in @remarks { remarks.has(remark) }
+}
+
+spec fn can_settle(sketch: Sketch, remarks: [Remark], struck: [Meeting], pair: (Int, Int)) -> Bool {
+  any meeting: Meeting {
+    meeting.pair() == pair and is_settled(sketch, remarks, struck, meeting)
+  }
+}
+
 // `opened` has the lists that are open, with the latest last. It's none only when the grid is
 // finished.
 pub fn advise(puzzle: Puzzle, marks: Marks, opened: [(Int, Int)] = []) -> Advice? {
@@ -168,6 +185,7 @@ pub fn advise(puzzle: Puzzle, marks: Marks, opened: [(Int, Int)] = []) -> Advice
   }
 
   claim if result is some(:hint(hint)) { can_join(marks, hint.marks) }
+  claim if result is some(:hint(hint)) { hint.is_justified(sketch, marks.struck) }
 
   wrong = marks.all.filter(mark => is_wrong(puzzle, mark))
   if wrong.min_by(mark => mark.minute) is some(first) {
@@ -213,13 +231,52 @@ fn is_wrong(puzzle: Puzzle, mark: Mark) -> Bool {
 
 fn hint_for(sketch: Sketch, remarks: [Remark], struck: [Meeting], opened: [(Int, Int)]) -> Hint? {
   proved require sketch.is_whole()
+  spec current = worked_on(sketch, opened)
+  spec earliest = earliest_hint(sketch, remarks, struck)
+
+  // With no list being worked on, the hint is the earliest.
+  claim if current is none { result == earliest }
+
+  // If the marks settle that list's meeting, the hint is about it.
+  claim every meeting: Meeting {
+    if current == meeting.pair() and is_settled(sketch, remarks, struck, meeting) {
+      result is some(hint) and hint.meeting == meeting and hint.choice == :worked_on
+    }
+  }
+
+  // If they don't, it says so of that list, and is the earliest in every other way.
+  claim if current is some(pair) and not can_settle(sketch, remarks, struck, pair) {
+    if result is some(hint) {
+      earliest == Hint { ..hint, choice: :earliest }
+        and hint.choice is :in_place_of(named, _)
+        and named == pair
+    } else {
+      earliest is none
+    }
+  }
+
+  // A player is never put off a meeting that they could settle, or told a wrong count.
+  claim if result?.choice is some(:in_place_of(pair, count)) {
+    ways = ways_left(sketch, remarks, pair.0, pair.1, struck)
+    not can_settle(sketch, remarks, struck, pair) and count == ways.size and every way: Meeting {
+      ways.has(way)
+        == (way.pair() == pair and not struck.has(way) and suits_both(sketch, remarks, way))
+    }
+  }
+
+  // Whichever lists are open, there's a hint if any meeting can be settled.
+  claim every meeting: Meeting {
+    if is_ripe(sketch, remarks, struck, meeting) { result is not none }
+  }
+
+  claim if result is some(hint) { hint.is_sound(sketch, remarks, struck) }
 
   pair = worked_on(sketch, opened) else return earliest_hint(sketch, remarks, struck)
   if settle(sketch, remarks, pair.0, pair.1, struck: struck) is some(meeting) {
     return Hint { ..hint_about(sketch, remarks, struck, meeting), choice: :worked_on }
   }
 
-  choice = Choice.in_place_of(pair, ways_left(sketch, remarks, pair.0, pair.1, struck))
+  choice = Choice.in_place_of(pair, ways_left(sketch, remarks, pair.0, pair.1, struck).size)
   Hint { ..try earliest_hint(sketch, remarks, struck), choice }
 }
 
@@ -233,14 +290,8 @@ fn earliest_hint(sketch: Sketch, remarks: [Remark], struck: [Meeting]) -> Hint? 
     }
   }
 
-  // While a meeting is missing from the grid, a hint only ever gives one that's been settled.
-  claim if result is some(hint) and not open_pairs(sketch).is_empty() {
-    is_ripe(sketch, remarks, struck, hint.meeting) and hint.insight is :how_they_met(_)
-  }
-
-  // The remarks that it highlights are the puzzle's, and no others are needed.
   claim if result is some(hint) {
-    hint.is_justified(sketch, struck) and every remark in hint.remarks { remarks.has(remark) }
+    hint.is_sound(sketch, remarks, struck) and hint.choice == :earliest
   }
 
   if open_pairs(sketch).is_empty() {
@@ -257,6 +308,11 @@ fn earliest_hint(sketch: Sketch, remarks: [Remark], struck: [Meeting]) -> Hint? 
 
 fn hint_about(sketch: Sketch, remarks: [Remark], struck: [Meeting], meeting: Meeting) -> Hint {
   proved require sketch.is_whole() and is_settled(sketch, remarks, struck, meeting)
+  claim result.meeting == meeting
+    and result.insight is :how_they_met(_)
+    and result.choice == :earliest
+  claim result.is_justified(sketch, struck)
+    and every remark in result.remarks { remarks.has(remark) }
 
   needed = fewest(
     remarks,
@@ -306,6 +362,7 @@ fn loose_end(sketch: Sketch, remarks: [Remark]) -> Hint? {
   proved require sketch.is_whole()
   claim if result is some(hint) {
     hint.insight is :way_there(_) | :way_on(_)
+      and hint.choice == :earliest
       and hint.is_justified(sketch, [])
       and every remark in hint.remarks { remarks.has(remark) }
   }

@@ -221,7 +221,7 @@ fn check_choice(hint: Hint, puzzle: Puzzle, marks: Marks, opened: [(Int, Int)]) 
     check_argument(hint, walks, marks.struck)
   } else {
     expect suitable.size >= 2
-    expect hint == Hint { ..with_none_open, choice: :in_place_of(pair, Set.of(suitable)) }
+    expect hint == Hint { ..with_none_open, choice: :in_place_of(pair, suitable.size) }
   }
 }
 

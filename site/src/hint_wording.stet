@@ -17,7 +17,7 @@ pub fn nudge(trail: Trail, advice: Advice) -> Text {
       match hint.choice {
         :earliest => earliest
         :worked_on => "Your marks can settle the meeting between {pair}."
-        :in_place_of(worked_on, ways) => "{not_yet(trail, worked_on, ways.size)} {earliest}"
+        :in_place_of(worked_on, ways) => "{not_yet(trail, worked_on, ways)} {earliest}"
       }
     }
     :way_there(hiker) => "Every meeting is in. See how {name(trail, hiker)} got to the one at {clock(hint.meeting.minute)}."
