@@ -32,7 +32,7 @@ The brief leaves some things open, and these are the readings that were chosen.
 - **The list that's being worked on** is the one that was opened last, by the player or by Show me, of those that are still open and whose meeting is missing from the grid. A list that's already open keeps its turn when Show me points into it. All lists are closed after a reload.
 - **If the marks can't settle that list,** the first press says so, names its two hikers and counts the unstruck ways that suit them both, without saying which. The same message goes on to the earliest meeting, and Show me and Mark it follow that.
 - **Opening or closing a list** doesn't change a hint that's showing, or its words. A hint that has gone shows again if its marks come back, as by Undo, unless the player has turned to another list.
-- **An open list** keeps its title and its two hikers' remarks in sight above its ways, and they never cover a way that the keyboard moves to.
+- **An open list** keeps its title and its two hikers' remarks in sight above its ways, and they never cover a way that the keyboard moves to. They take at most half of the window's height, so in a very low window the remarks scroll by themselves.
 - **Show me** opens a missing meeting's list, and gives every other unstruck way a reason, without striking it. A reason names a hiker whom the way doesn't suit, quotes highlighted remarks with none to spare, and says who is in the way or can't be met, if it rests on that. A hint and its reasons go as soon as a hat or a strike changes.
 - **Once every meeting is in the grid,** a hint goes back to the earliest meeting that has a gap on the way to it or on from it which can be filled.
 - **A wrong mark** could settle a meeting that never happened, so it's pointed out in place of a hint or a count, whichever lists are open. Wrong hats come first, and then the earliest strike on a missing meeting's true way, which **Rub it out** lifts alone. That's the only use that Hint makes of the answer.
@@ -46,19 +46,19 @@ The proofs are about the rules' code, for any walkway and any number of hikers. 
 - **Strikes** (marks.stet, session.stet). Striking a way or bringing it back changes that one strike, and no hat. Putting in a hat or taking one out changes no strike. Marking a listed way adds just its four hats, and lifts just its own strike. Rubbing out a hiker takes just their hats and the strikes on their meetings. That the buttons for those last two do so is only tested.
 - **Remarks** (truth.stet, proofs/remark.stet, puzzle.stet). In a full, lawful grid, each remark is judged true or false by what it means, and all of a puzzle's remarks are true of its answer. Judging a partly filled grid is only tested, and so are a remark's words.
 - **Solving** (session.stet). With no drag under way, a grid is solved just when its hats leave one crossing, which keeps the rules and makes every remark true. That the playback shows that crossing is only tested, and so is that the marks are always on the puzzle's own walkway.
-- **Which hint** (meeting.stet, deduce.stet, hint.stet). When no mark is wrong and a meeting is missing from the grid, a hint gives a missing meeting that the hats and strikes settle, and none that they settle is earlier. If they settle any, there is a hint. That covers every two oncoming hikers and every way to meet that the hats allow. The proof stops at whether one way suits one hiker, which is a search that's only tested.
-- **What a hint does** (hint.stet, session.stet, status.stet). The advice that's shown is the advice for the marks as they stand, and the marks only change at the third press. The highlighted remarks are enough by themselves, by that same search. **Mark it** adds just the meeting's four hats, or the one for a gap, and keeps all of the player's own marks. A wrong hat is pointed out just when one is off the answer. Failing that, the earliest strike on a missing meeting's true way is, if there is one. **Rub it out** takes only wrong hats, or that one strike.
+- **Which hint** (meeting.stet, entry.stet, deduce.stet, hint.stet). When no mark is wrong and a meeting is missing from the grid, a hint gives a missing meeting that the hats and strikes settle. If they settle any, there is a hint. It's about the list that's being worked on if they settle that. Otherwise it's the hint that would be given with no list open, and none that they settle is earlier. It says that they can't settle that list just when they can't, and then counts just the unstruck ways that suit both hikers. That covers every two oncoming hikers and every way to meet that the hats allow. The proof stops at whether one way suits one hiker, which is a search that's only tested. So are the hint's words, and that the page keeps the open lists in the order that they were opened.
+- **What a hint does** (hint.stet, session.stet, status.stet). The advice that's shown is the advice for the marks as they stand and the lists that were open at its first press. The marks only change at the third press. The highlighted remarks are enough by themselves, by that same search. **Mark it** adds just the meeting's four hats, or the one for a gap, and keeps all of the player's own marks. A wrong hat is pointed out just when one is off the answer. Failing that, the earliest strike on a missing meeting's true way is, if there is one. **Rub it out** takes only wrong hats, or that one strike.
 - **Reasons** (reason.stet, hint.stet). Every other unstruck way in the hint's list has a reason, and no other way has. A reason is about one of the two hikers, and quotes only highlighted remarks. By that same search, it leaves them no route, even when only the remarks that it quotes and the hikers that it names are heeded.
 
 ## What's only tested
 - **A level and a number always make the same puzzle.** 274 are pinned in puzzle.tests, and the page is checked against two from each level.
 - **A puzzle has exactly one answer.** A separate, exhaustive search confirms that for 250 puzzles.
 - **What marks can settle.** It's compared on 124 puzzles with plain_reasoning.tests, which lists every route. The two have to agree on what isn't settled too.
-- **Hints are true, and lead to the answer** from marks that are right. On 81 puzzles, with strikes and without, each hint on the way is also checked by that plain reasoning: it's the earliest, even once the meetings are all in, each of its reasons is enough by itself, and it highlights no remark that it could do without.
+- **Hints are true, and lead to the answer** from marks that are right. On 81 puzzles, with strikes and without, each hint on the way is also checked by that plain reasoning: with no list open it's the earliest, even once the meetings are all in, each of its reasons is enough by itself, and it highlights no remark that it could do without. They're played again with lists open at random, where the plain reasoning also says which meeting a hint should be about, and how many ways it should count.
 - **The true way is never given a reason, and a reason has no remark to spare.** That's checked by the plain reasoning for every listed way of those 81 puzzles. A reason's words are only tested too.
 - **A partly filled grid never misjudges a remark.** That's compared with a plain reading of each kind, on every crossing of a small walkway, and on 150 of each level's size.
 - **The playback** has everyone where the grid says on each minute, and nobody goes backward or walks through anyone in between, on 60 crossings of each level's size. Its clock and caption are for the minute that the picture is nearest to.
-- **All that the page does and shows:** which marks a press or a drag makes, undo, the keys, warnings, the lists and their faint hats, hints, the picture, the playback, links, saving, two tabs and a phone's layout. Tests have no worker, so in them the page makes its puzzle by itself.
+- **All that the page does and shows:** which marks a press or a drag makes, undo, the keys, warnings, the lists with their faint hats and the remarks above them, hints and when they come back, the picture, the playback, links, saving, two tabs and a phone's layout. Tests have no worker, so in them the page makes its puzzle by itself.
 
 ## The code
 It's all in site/src. The views are in views/, and only they, app.stet and journal.stet have any state.
@@ -68,7 +68,7 @@ It's all in site/src. The views are in views/, and only they, app.stet and journ
 | trail, crossing, promises | The walkway, its rules, and what's proved of them |
 | marks, sketch, verdict, meeting, remark | What a partly filled grid does and doesn't say |
 | truth, proofs/remark | What each remark means, and the proof that it's judged so |
-| entry | The list of ways for each two oncoming hikers |
+| entry | The list of ways for each two oncoming hikers, and which one is being worked on |
 | deduce, reason, hint | The reasoning, why a way is ruled out, and the choice of hint |
 | level, invent, puzzle | Making a crossing, and just enough remarks to find it by |
 | session, stroke, status, commands, progress, journal | A player's go, and what's saved |
