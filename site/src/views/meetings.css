@@ -9,6 +9,8 @@ h2 { margin: 0.2rem 0.25rem 0; font-size: 1.05rem }
 .entry { --head-room: min(3.5rem + var(--pair-quotes) * 2.3rem, 50dvh) }
 .head { display: flex; flex-direction: column; border-radius: inherit; background: inherit }
 .pinned { position: sticky; top: calc(-1 * var(--papers-padding, 0px)); z-index: 1; max-height: var(--head-room); border-radius: var(--radius) var(--radius) 0 0; box-shadow: 0 1px 0 var(--rule), 0 5px 6px -5px rgb(0 0 0 / 0.3) }
+.pinned .opener { outline-offset: -2px }
+.pinned + .impossible { padding-top: 0.4rem }
 .way, .way button { scroll-margin-block: calc(var(--head-room) + 0.5rem) 0.25rem }
 
 .opener { flex: none; display: flex; align-items: center; gap: 0.3rem; width: 100%; min-height: 2.1rem; padding: 0 0.6rem 0 0.4rem; border-radius: inherit }
