@@ -38,17 +38,25 @@ The brief leaves some things open, and these are the readings that were chosen.
 - **A wrong mark** could settle a meeting that never happened, so it's pointed out in place of a hint or a count, whichever lists are open. Wrong hats come first, and then the earliest strike on a missing meeting's true way, which **Rub it out** lifts alone. That's the only use that Hint makes of the answer.
 
 ## What's proved
-The proofs are about the rules' code, for any walkway and any number of hikers. They don't show that it never panics or always ends, and none says what a view draws.
+The proofs are about the rules' code, for any walkway and any number of hikers. They don't show that it never panics or always ends. They also stop at three things, which are only tested:
+
+- **The page.** That's what it draws and how it's worded, and that it hands the rules the right things: the cell or way that was pressed, the puzzle's own walkway, and the open lists in the order that they were opened.
+- **The search** for whether a way suits one hiker. Below, "suits", "settle" and "enough" mean by that search. So it isn't proved that a hint is true, or that right marks always get one.
+- **Judging a remark in a partly filled grid,** which the search relies on.
+
+These are proved:
 
 - **The rules** (promises.stet). In any crossing that's accepted as solved, everyone gets across, nobody steps backward or takes two steps in a minute, and no niche or plank holds two people. Two hikers who change order were together at a niche with just one of them in it, and every two oncoming hikers meet exactly once. Any routes that keep the rules are accepted. A full grid is checked against the rules each time, and it's that check which is proved.
-- **Marks** (marks.stet, stroke.stet, sketch.stet). No set of the player's hats has a hiker going backward, and a new hat keeps every older one that it can be joined to. A drag only rubs out hats that can't be joined to those it leaves. Rebuilding a grid from its lists of hats and strikes loses none that makes sense, and adds none. The cells that stay open to a hiker are just those that their hats leave room for, and any crossing can be marked in full.
+- **Hats** (marks.stet, stroke.stet, sketch.stet). The player's hats never have a hiker going backward. A new hat or a drag only rubs out hats that can't be joined to those it leaves. The cells that stay open to a hiker are just those that their hats leave room for, and any crossing can be marked in full. A grid that's rebuilt from the hats and strikes that it had loses none and gains none. Rebuilding one from a damaged save is only tested.
 - **Lists** (entry.stet). Every two oncoming hikers have an entry. It gives their meeting if the grid shows it, and otherwise just the ways that their hats leave room for. While the hats are right, a missing meeting's true way is among them. The order and the warning are only tested.
-- **Strikes** (marks.stet, session.stet). Striking a way or bringing it back changes that one strike, and no hat. Putting in a hat or taking one out changes no strike. Marking a listed way adds just its four hats, and lifts just its own strike. Rubbing out a hiker takes just their hats and the strikes on their meetings. That the buttons for those last two do so is only tested.
-- **Remarks** (truth.stet, proofs/remark.stet, puzzle.stet). In a full, lawful grid, each remark is judged true or false by what it means, and all of a puzzle's remarks are true of its answer. Judging a partly filled grid is only tested, and so are a remark's words.
-- **Solving** (session.stet). With no drag under way, a grid is solved just when its hats leave one crossing, which keeps the rules and makes every remark true. That the playback shows that crossing is only tested, and so is that the marks are always on the puzzle's own walkway.
-- **Which hint** (meeting.stet, entry.stet, deduce.stet, hint.stet). When no mark is wrong and a meeting is missing from the grid, a hint gives a missing meeting that the hats and strikes settle. If they settle any, there is a hint. It's about the list that's being worked on if they settle that. Otherwise it's the hint that would be given with no list open, and none that they settle is earlier. It says that they can't settle that list just when they can't, and then counts just the unstruck ways that suit both hikers. That covers every two oncoming hikers and every way to meet that the hats allow. The proof stops at whether one way suits one hiker, which is a search that's only tested. So are the hint's words, and that the page keeps the open lists in the order that they were opened.
-- **What a hint does** (hint.stet, session.stet, status.stet). The advice that's shown is the advice for the marks as they stand and the lists that were open at its first press. The marks only change at the third press. The highlighted remarks are enough by themselves, by that same search. **Mark it** adds just the meeting's four hats, or the one for a gap, and keeps all of the player's own marks. A wrong hat is pointed out just when one is off the answer. Failing that, the earliest strike on a missing meeting's true way is, if there is one. **Rub it out** takes only wrong hats, or that one strike.
-- **Reasons** (reason.stet, hint.stet). Every other unstruck way in the hint's list has a reason, and no other way has. A reason is about one of the two hikers, and quotes only highlighted remarks. By that same search, it leaves them no route, even when only the remarks that it quotes and the hikers that it names are heeded.
+- **Strikes** (marks.stet, session.stet). Striking a way or bringing it back changes that one strike, and no hat. Marking a listed way adds just its four hats, and lifts just its own strike. Rubbing out a hiker takes just their hats and the strikes on their meetings. Putting in one hat or taking one out changes no strike. The last three are proved of the changes themselves, and not of the presses that make them, or of a drag.
+- **Remarks** (truth.stet, proofs/remark.stet, puzzle.stet). In a full grid that keeps the rules, each remark is judged true or false by what it means. All of a puzzle's remarks are true of its answer.
+- **Solving** (session.stet). With no drag under way, a grid is solved just when its hats leave one crossing, which keeps the rules and makes every remark true.
+- **Wrong marks** (hint.stet). Hint points out a wrong hat just when one is off the answer. Failing that, it points out the earliest strike on a missing meeting's true way, if there is one. **Rub it out** takes only wrong hats, or that one strike.
+- **Which hint** (meeting.stet, entry.stet, deduce.stet, hint.stet). This is for when no mark is wrong and a meeting is missing from the grid. There's a hint just when the marks settle a missing meeting, and it's about one that they settle. If they settle the list that's being worked on, it's about that. Otherwise it's the hint that would be given with no list open, and none that they settle is earlier. Which gap is hinted once every meeting is in is only tested.
+- **The count of ways** (deduce.stet, hint.stet). A hint says that the marks can't settle the list that's being worked on just when they can't. It then counts exactly the unstruck ways that suit both hikers.
+- **What a hint does** (hint.stet, session.stet, status.stet). A hint that's showing is for the marks as they stand, and the lists that were open at its first press. Its highlighted remarks are enough by themselves. The marks only change at the third press: **Mark it** adds just the meeting's four hats, or one for a gap, and keeps all of the player's own marks.
+- **Reasons** (reason.stet, hint.stet). Every other unstruck way in the hint's list has a reason, and no other way has. A reason is about one of the two hikers, and quotes only highlighted remarks. With the player's hats, the remarks that it quotes and the hikers that it names are enough to rule its way out.
 
 ## What's only tested
 - **A level and a number always make the same puzzle.** 274 are pinned in puzzle.tests, and the page is checked against two from each level.
