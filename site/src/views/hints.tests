@@ -4,7 +4,8 @@ import ../playing { await_puzzle, message, open_game, open_list, ways_in }
 
 with test_tabs
 
-// From here, Green with Blue is the earliest that can be settled, and Red with Yellow can be too.
+// From here, Green with Blue and Red with Yellow are both settled at 9:06. With no list open, the
+// hint is about Green and Blue.
 fn scramble_with_one_meeting() -> BrowserTab {
   tab = open_game(address: "/?level=scramble&number=3")
   _ = open_list(tab, "Red with Blue")
@@ -19,7 +20,7 @@ const about_red_and_yellow = "Your marks can settle the meeting between Red and 
 const earliest_is_green_and_blue =
   "The earliest meeting that you can settle now is between Green and Blue."
 
-test "a hint is about the open list, with the same three presses as any other" {
+test "the open list wins a tie, and gets the same three presses as any other" {
   tab = scramble_with_one_meeting()
   entry = open_list(tab, "Red with Yellow")
   tab.click("Hint")
@@ -36,6 +37,40 @@ test "a hint is about the open list, with the same three presses as any other" {
     == ["At 9:06, Red stood in the lantern niche while Yellow edged past."]
   tab.click("Hint")
   expect message(tab).starts_with(earliest_is_green_and_blue) and not message(tab).contains("ways")
+}
+
+fn settled_too(pair: Str, instead: Str) -> Text {
+  "{pair} can be settled too, but another meeting comes first. "
+    + "The earliest meeting that you can settle now is between {instead}."
+}
+
+test "an earlier meeting comes before the open list, whose turn is next" {
+  tab = open_game()
+  entry = open_list(tab, "Red with Blue")
+  tab.click("Hint")
+  expect message(tab)
+    == "{settled_too("Red and Blue", "Red and Yellow")} Use the highlighted remark."
+  tab.click("Show me")
+  expect open_titles(tab) == ["Red with Blue", "Red with Yellow"]
+  expect ways_in(tab, "#entry-0-2", which: ".picked") == ["9:04 fern, Red"]
+  for label in ["Mark it", "Hint"] { tab.click(label) }
+  expect tab.texts(css(".met")) == ["At 9:04, Red stood in the fern niche while Yellow edged past."]
+  expect message(tab).starts_with("Your marks can settle the meeting between Red and Blue.")
+  tab.click("Show me")
+  expect ways_in(tab, entry, which: ".picked") == ["9:05 fern, Red"]
+}
+
+test "a list that has to wait for an earlier meeting has no way given away" {
+  set_time_limit(60s)
+  (title, pair) = each(("Blue with Red", "Blue and Red"), ("Yellow with Red", "Yellow and Red"))
+  tab = open_game(address: "/?level=vertigo&number=3")
+  entry = open_list(tab, title)
+  tab.click("Hint")
+  expect message(tab).starts_with(settled_too(pair, "Blue and Green"))
+  tab.click("Show me")
+  expect Set.of(open_titles(tab)) == Set.of([title, "Blue with Green"])
+  expect ways_in(tab, ".entry", which: ".picked") == ["9:06 fern, Blue"]
+  expect tab.count(css(".reason")) == 18 and tab.count(css("{entry} :is(.reason, .picked)")) == 0
 }
 
 test "of two open lists, the hint is about the one that was opened last" {
