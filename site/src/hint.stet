@@ -160,6 +160,16 @@ spec fn Hint.is_sound(self, sketch: Sketch, remarks: [Remark], struck: [Meeting]
   is_in_turn and @is_justified(sketch, struck) and every remark in @remarks { remarks.has(remark) }
 }
 
+// The brief's rule: of the missing meetings that the marks settle, the hint uses one of the
+// earliest.
+pub spec fn Hint.is_earliest(self, sketch: Sketch, remarks: [Remark], struck: [Meeting]) -> Bool {
+  every other: Meeting {
+    if is_ripe(sketch, remarks, struck, other) {
+      is_ripe(sketch, remarks, struck, @meeting) and @meeting.minute <= other.minute
+    }
+  }
+}
+
 spec fn can_settle(sketch: Sketch, remarks: [Remark], struck: [Meeting], pair: (Int, Int)) -> Bool {
   any meeting: Meeting {
     meeting.pair() == pair and is_settled(sketch, remarks, struck, meeting)
@@ -186,6 +196,7 @@ pub fn advise(puzzle: Puzzle, marks: Marks, opened: [(Int, Int)] = []) -> Advice
 
   claim if result is some(:hint(hint)) { can_join(marks, hint.marks) }
   claim if result is some(:hint(hint)) { hint.is_justified(sketch, marks.struck) }
+  claim if result is some(:hint(hint)) { hint.is_earliest(sketch, puzzle.remarks, marks.struck) }
 
   wrong = marks.all.filter(mark => is_wrong(puzzle, mark))
   if wrong.min_by(mark => mark.minute) is some(first) {

@@ -115,10 +115,6 @@ fn check_meeting_hint(hint: Hint, walks: Walks, remarks: [Remark], struck: [Meet
   settled = walks.open_pairs()
     .filter_map(((one, other)) => walks.settle(remarks, one, other, struck: struck))
   expect settled.has(hint.meeting) and settled.all(other => hint.meeting.minute <= other.minute)
-  check_argument(hint, walks, struck)
-}
-
-fn check_argument(hint: Hint, walks: Walks, struck: [Meeting]) {
   expect hint.marks == walks.cells_of(hint.meeting)
 
   Meeting { aside, passer, .. } = hint.meeting
@@ -209,6 +205,10 @@ fn check_choice(hint: Hint, puzzle: Puzzle, marks: Marks, opened: [(Int, Int)]) 
   expect with_none_open.choice == :earliest
   walks = Walks(marks.trail, marks.all)
   missing = walks.open_pairs()
+  if not missing.is_empty() {
+    check_meeting_hint(hint, walks, puzzle.remarks, marks.struck)
+  }
+
   pair = opened.reversed().first_where(it => missing.has(it)) else {
     expect hint == with_none_open
     return
@@ -218,14 +218,13 @@ fn check_choice(hint: Hint, puzzle: Puzzle, marks: Marks, opened: [(Int, Int)]) 
   if suitable.size == 1 {
     expect hint.meeting == suitable[0] and hint.choice == :worked_on
     expect hint.remarks.all(remark => puzzle.remarks.has(remark))
-    check_argument(hint, walks, marks.struck)
   } else {
     expect suitable.size >= 2
     expect hint == Hint { ..with_none_open, choice: :in_place_of(pair, suitable.size) }
   }
 }
 
-test "whichever lists are open, hints are true, count exactly and lead to the answer" {
+test "whichever lists are open, hints are true and the earliest, count exactly and lead to the answer" {
   set_time_limit(120s)
   (level, count) = each((Level.stroll, 60), (Level.scramble, 16), (Level.vertigo, 5))
   has_strikes = each(false, true)

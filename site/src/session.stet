@@ -257,6 +257,11 @@ pub fn Session.help(self) -> Help? {
 
   claim if @asked is some(help) and help.marks == @marks { result == help }
 
+  // The page takes every hint from here, so none skips an earlier meeting, whichever lists are open.
+  claim if result?.advice is some(:hint(hint)) {
+    hint.is_earliest(Sketch.of(@marks), @puzzle.remarks, @marks.struck)
+  }
+
   if @asked is some(help) and help.marks == @marks { help } else { none }
 }
 
