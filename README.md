@@ -2,7 +2,7 @@
 
 A logic puzzle. Some hikers crossed a cliff walkway that's one person wide, from both ends at once. From their remarks, such as "I waited twice" or "I met the red hat second", fill in a grid of places against minutes to show where everyone was. The finished grid plays back as a nervous little crossing.
 
-Choose a hiker, and press a cell to put their hat there, or drag out a route with the mouse. A drag counts once it's let go, and Escape abandons it. Whatever follows from your hats is filled in for you. Under **Meetings**, open two hikers' list of the ways that they could have met, and strike ways out or mark one. **Hint** helps with the list that you're working on, if it can. It first names a meeting to think about, then shows the reasoning, and then marks it. There are three levels, for three, four and five hikers. A level and a number always make the same puzzle, so its address can be shared. Your marks are kept in the browser.
+Choose a hiker, and press a cell to put their hat there, or drag out a route with the mouse. A drag counts once it's let go, and Escape abandons it. Whatever follows from your hats is filled in for you. Under **Meetings**, open two hikers' list of the ways that they could have met, and strike ways out or mark one. **Hint** uses the earliest meeting that your marks can settle. It first names a meeting to think about, then shows the reasoning, and then marks it. There are three levels, for three, four and five hikers. A level and a number always make the same puzzle, so its address can be shared. Your marks are kept in the browser.
 
     stet run --watch    # serves it at http://127.0.0.1:8080
     stet test           # runs the tests, some of them in Chromium
@@ -15,7 +15,7 @@ It's written in Stet, whose pages are experimental. It has only been tried in Ch
 - Each minute, a hiker steps one place forward or waits. Nobody ever steps backward, and everyone is across by the last minute.
 - A plank holds one person, and so does a niche. Whoever waits at a niche stands in it.
 - Two hikers pass only when one of them is in a niche. That goes for overtaking too.
-- A hint is about the list that the player is working on, if their current marks can settle its meeting. Otherwise it uses the earliest meeting that they can settle, which SPEC.md asked of every hint before there were lists. Marks are hats and strikes.
+- Whichever lists are open, each hint uses the earliest meeting that the player's current marks can settle. Marks are hats and strikes.
 - Whichever lists are open, hints from right marks are true and lead to the answer.
 - Hint says that the marks can't settle a meeting only when that's so, and its count of ways is exact.
 - With the player's hats, each reason in a hint is enough by itself to rule its way out. While the hats are right, a missing meeting's true way is always listed, and is never given a reason.
@@ -30,6 +30,7 @@ The brief leaves some things open, and these are the readings that were chosen.
 - **Marks settle a meeting** when just one unstruck way suits both hikers. Each is considered alone, against the remarks and everyone's hats. A way suits a hiker if they have a route through it that breaks no rule with a hat that the grid shows, leaves them a way to meet each oncoming hiker, and leaves each remark about them possible. Who was met first is judged from the earliest and latest minute that each meeting could have.
 - **Hints consider one hiker at a time.** They don't follow two routes at once, or use the fact that a hiker can't meet two others in one minute. A player who does may settle an earlier meeting than the hint's.
 - **The list that's being worked on** is the one that was opened last, by the player or by Show me, of those that are still open and whose meeting is missing from the grid. A list that's already open keeps its turn when Show me points into it. All lists are closed after a reload.
+- **That list gets the hint** only when the marks settle it and settle no earlier meeting, so it wins a tie. If they settle it but an earlier meeting wins, the first press names its two hikers and says that they can be settled too, with no count. The same message goes on to the hint that would be given with no list open, and Show me and Mark it follow that.
 - **If the marks can't settle that list,** the first press says so, names its two hikers and counts the unstruck ways that suit them both, without saying which. The same message goes on to the earliest meeting, and Show me and Mark it follow that.
 - **Opening or closing a list** doesn't change a hint that's showing, or its words. A hint that has gone shows again if its marks come back, as by Undo, unless the player has turned to another list.
 - **An open list** keeps its title and its two hikers' remarks in sight above its ways, and they never cover a way that the keyboard moves to. They take at most half of the window's height, so in a very low window the remarks scroll by themselves.
@@ -53,7 +54,7 @@ These are proved:
 - **Remarks** (truth.stet, proofs/remark.stet, puzzle.stet). In a full grid that keeps the rules, each remark is judged true or false by what it means. All of a puzzle's remarks are true of its answer.
 - **Solving** (session.stet). With no drag under way, a grid is solved just when its hats leave one crossing, which keeps the rules and makes every remark true.
 - **Wrong marks** (hint.stet). Hint points out a wrong hat just when one is off the answer. Failing that, it points out the earliest strike on a missing meeting's true way, if there is one. **Rub it out** takes only wrong hats, or that one strike.
-- **Which hint** (meeting.stet, entry.stet, deduce.stet, hint.stet). This is for when no mark is wrong and a meeting is missing from the grid. There's a hint just when the marks settle a missing meeting, and it's about one that they settle. If they settle the list that's being worked on, it's about that. Otherwise it's the hint that would be given with no list open, and none that they settle is earlier. Which gap is hinted once every meeting is in is only tested.
+- **Which hint** (meeting.stet, entry.stet, deduce.stet, hint.stet, session.stet). This is for when no mark is wrong and a meeting is missing from the grid. There's a hint just when the marks settle a missing meeting, and whichever lists are open, the hint that the page is given is about one that they settle, and none that they settle is earlier. If they settle the list that's being worked on and nothing earlier, it's about that. Otherwise it's the hint that would be given with no list open, and if they settle that list, it says so. Which gap is hinted once every meeting is in is only tested.
 - **The count of ways** (deduce.stet, hint.stet). A hint says that the marks can't settle the list that's being worked on just when they can't. It then counts exactly the unstruck ways that suit both hikers.
 - **What a hint does** (hint.stet, session.stet, status.stet). A hint that's showing is for the marks as they stand, and the lists that were open at its first press. Its highlighted remarks are enough by themselves. The marks only change at the third press: **Mark it** adds just the meeting's four hats, or one for a gap, and keeps all of the player's own marks.
 - **Reasons** (reason.stet, hint.stet). Every other unstruck way in the hint's list has a reason, and no other way has. A reason is about one of the two hikers, and quotes only highlighted remarks. With the player's hats, the remarks that it quotes and the hikers that it names are enough to rule its way out.
@@ -62,7 +63,7 @@ These are proved:
 - **A level and a number always make the same puzzle.** 274 are pinned in puzzle.tests, and the page is checked against two from each level.
 - **A puzzle has exactly one answer.** A separate, exhaustive search confirms that for 250 puzzles.
 - **What marks can settle.** It's compared on 124 puzzles with plain_reasoning.tests, which lists every route. The two have to agree on what isn't settled too.
-- **Hints are true, and lead to the answer** from marks that are right. On 81 puzzles, with strikes and without, each hint on the way is also checked by that plain reasoning: with no list open it's the earliest, even once the meetings are all in, each of its reasons is enough by itself, and it highlights no remark that it could do without. They're played again with lists open at random, where the plain reasoning also says which meeting a hint should be about, and how many ways it should count.
+- **Hints are true, and lead to the answer** from marks that are right. On 81 puzzles, with strikes and without, each hint on the way is also checked by that plain reasoning: with no list open it's the earliest, even once the meetings are all in, each of its reasons is enough by itself, and it highlights no remark that it could do without. They're played again with lists open at random, where the plain reasoning checks that it's still the earliest, and says which meeting it should be about, and how many ways it should count.
 - **The true way is never given a reason, and a reason has no remark to spare.** That's checked by the plain reasoning for every listed way of those 81 puzzles. A reason's words are only tested too.
 - **A partly filled grid never misjudges a remark.** That's compared with a plain reading of each kind, on every crossing of a small walkway, and on 150 of each level's size.
 - **The playback** has everyone where the grid says on each minute, and nobody goes backward or walks through anyone in between, on 60 crossings of each level's size. Its clock and caption are for the minute that the picture is nearest to.

@@ -19,8 +19,11 @@ pub type Insight =
 // Why a hint is about its meeting, and not another.
 pub type Choice =
   | earliest
+  // It's the list that's being worked on, and the marks settle nothing earlier.
   | worked_on
-  // It's the earliest, since the marks can't settle the list that's being worked on.
+  // The marks settle the list that's being worked on too, but at a later minute.
+  | ahead_of(pair: (Int, Int))
+  // The list that's being worked on has several ways that suit both hikers.
   | in_place_of(pair: (Int, Int), ways_left: Int)
 
 // `marks` are what the hint adds to the grid, and `remarks` are the ones that it rests on.
@@ -170,6 +173,17 @@ pub spec fn Hint.is_earliest(self, sketch: Sketch, remarks: [Remark], struck: [M
   }
 }
 
+spec fn is_preceded(
+  sketch: Sketch,
+  remarks: [Remark],
+  struck: [Meeting],
+  meeting: Meeting,
+) -> Bool {
+  any other: Meeting {
+    is_ripe(sketch, remarks, struck, other) and other.minute < meeting.minute
+  }
+}
+
 spec fn can_settle(sketch: Sketch, remarks: [Remark], struck: [Meeting], pair: (Int, Int)) -> Bool {
   any meeting: Meeting {
     meeting.pair() == pair and is_settled(sketch, remarks, struck, meeting)
@@ -248,14 +262,21 @@ fn hint_for(sketch: Sketch, remarks: [Remark], struck: [Meeting], opened: [(Int,
   // With no list being worked on, the hint is the earliest.
   claim if current is none { result == earliest }
 
-  // If the marks settle that list's meeting, the hint is about it.
+  // If the marks settle that list's meeting, the hint is about it, unless they settle an earlier
+  // one. Then it says so of that list, and is the earliest in every other way.
   claim every meeting: Meeting {
     if current == meeting.pair() and is_settled(sketch, remarks, struck, meeting) {
-      result is some(hint) and hint.meeting == meeting and hint.choice == :worked_on
+      result is some(hint)
+        and if is_preceded(sketch, remarks, struck, meeting) {
+          earliest == Hint { ..hint, choice: :earliest }
+            and hint.choice == :ahead_of(meeting.pair())
+        } else {
+          hint.meeting == meeting and hint.choice == :worked_on
+        }
     }
   }
 
-  // If they don't, it says so of that list, and is the earliest in every other way.
+  // If they don't settle it, the hint counts that list's ways, and is otherwise the earliest.
   claim if current is some(pair) and not can_settle(sketch, remarks, struck, pair) {
     if result is some(hint) {
       earliest == Hint { ..hint, choice: :earliest }
@@ -280,15 +301,20 @@ fn hint_for(sketch: Sketch, remarks: [Remark], struck: [Meeting], opened: [(Int,
     if is_ripe(sketch, remarks, struck, meeting) { result is not none }
   }
 
-  claim if result is some(hint) { hint.is_sound(sketch, remarks, struck) }
-
-  pair = worked_on(sketch, opened) else return earliest_hint(sketch, remarks, struck)
-  if settle(sketch, remarks, pair.0, pair.1, struck: struck) is some(meeting) {
-    return Hint { ..hint_about(sketch, remarks, struck, meeting), choice: :worked_on }
+  claim if result is some(hint) {
+    hint.is_sound(sketch, remarks, struck) and hint.is_earliest(sketch, remarks, struck)
   }
 
-  choice = Choice.in_place_of(pair, ways_left(sketch, remarks, pair.0, pair.1, struck).size)
-  Hint { ..try earliest_hint(sketch, remarks, struck), choice }
+  pair = worked_on(sketch, opened) else return earliest_hint(sketch, remarks, struck)
+  first = try earliest_settled(sketch, remarks, struck)
+  (meeting, choice) = match settle(sketch, remarks, pair.0, pair.1, struck: struck) {
+    some(own) if own.minute <= first.minute => (own, Choice.worked_on)
+    some(_) => (first, Choice.ahead_of(pair))
+    none =>
+      (first, Choice.in_place_of(pair, ways_left(sketch, remarks, pair.0, pair.1, struck).size))
+  }
+
+  Hint { ..hint_about(sketch, remarks, struck, meeting), choice }
 }
 
 fn earliest_hint(sketch: Sketch, remarks: [Remark], struck: [Meeting]) -> Hint? {

@@ -215,7 +215,9 @@ fn check_choice(hint: Hint, puzzle: Puzzle, marks: Marks, opened: [(Int, Int)]) 
   }
 
   suitable = walks.suitable(puzzle.remarks, pair.0, pair.1, marks.struck)
-  if suitable.size == 1 {
+  if suitable.size == 1 and with_none_open.meeting.minute < suitable[0].minute {
+    expect hint == Hint { ..with_none_open, choice: :ahead_of(pair) }
+  } else if suitable.size == 1 {
     expect hint.meeting == suitable[0] and hint.choice == :worked_on
     expect hint.remarks.all(remark => puzzle.remarks.has(remark))
   } else {
@@ -252,4 +254,5 @@ test "whichever lists are open, hints are true and the earliest, count exactly a
 
   expect choices.has(:earliest) and choices.has(:worked_on)
   expect choices.any(choice => choice is :in_place_of(_, _))
+  expect choices.any(choice => choice is :ahead_of(_))
 }

@@ -17,6 +17,7 @@ pub fn nudge(trail: Trail, advice: Advice) -> Text {
       match hint.choice {
         :earliest => earliest
         :worked_on => "Your marks can settle the meeting between {pair}."
+        :ahead_of(worked_on) => "{settled_too(trail, worked_on)} {earliest}"
         :in_place_of(worked_on, ways) => "{not_yet(trail, worked_on, ways)} {earliest}"
       }
     }
@@ -25,6 +26,10 @@ pub fn nudge(trail: Trail, advice: Advice) -> Text {
   }
 
   "{prompt} {what_it_takes(hint.remarks.size)}"
+}
+
+fn settled_too(trail: Trail, pair: (Int, Int)) -> Text {
+  "{pair_name(trail, pair, "and")} can be settled too, but another meeting comes first."
 }
 
 // Right marks always leave the true way, so a meeting that they can't settle has at least two.

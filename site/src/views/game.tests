@@ -239,7 +239,8 @@ test "the guide opens and closes, and keeps the shortcuts from the grid behind i
   tab.click("How to play")
   expect tab.has_text(css("dialog"), "Nobody ever steps backward.")
   expect tab.has_text(css("dialog"), "Strike out those that can't be right")
-  expect tab.has_text(css("dialog"), "Hint helps with the list that you opened last")
+  expect tab.has_text(css("dialog"), "always uses the earliest meeting that your marks can settle")
+  expect tab.has_text(css("dialog"), "gets the hint if your marks settle it and nothing earlier")
   tab.press("2")
   tab.click("Back to the walkway")
   expect tab.count(css("dialog")) == 0 and tab.texts(css(".hiker.chosen strong")) == ["Red"]

@@ -64,7 +64,11 @@ pub view HowToPlay(trail: Trail, on.close) {
     </p>
     <h3>"Working out a meeting"</h3>
     <p>
-      "Under Meetings, open two hikers' list to see each way that their hats still let them meet: the minute, the niche and who stood aside. Point at a way to see it in the grid. Strike out those that can't be right, and mark the one that is. If you get stuck, Hint helps with the list that you opened last, or says that your marks can't settle it yet."
+      "Under Meetings, open two hikers' list to see each way that their hats still let them meet: the minute, the niche and who stood aside. Point at a way to see it in the grid. Strike out those that can't be right, and mark the one that is."
+    </p>
+    <h3>"Hints"</h3>
+    <p>
+      "Hint always uses the earliest meeting that your marks can settle. The list that you opened last gets the hint if your marks settle it and nothing earlier. Otherwise Hint first says that it can be settled too, or that your marks can't settle it yet."
     </p>
     <shortcuts.Sheet class="keys" commands={commands_for(trail)}/>
     <footer><button class="primary" on.click={on.close()}>"Back to the walkway"</button></footer>
