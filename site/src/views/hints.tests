@@ -140,6 +140,11 @@ fn not_yet(pair: Str, ways: Int, instead: Str) -> Text {
     + "The earliest meeting that you can settle now is between {instead}."
 }
 
+fn counted(pair: Str, ways: Int, instead: Str) -> Text {
+  "For {pair}, taking one hiker at a time, {ways} ways still suit them both. "
+    + "The earliest meeting that you can settle now is between {instead}."
+}
+
 test "a list that can't be settled has its ways counted, until strikes settle it" {
   tab = open_game(address: "/?level=stroll&number=2")
   entry = open_list(tab, "Blue with Yellow")
@@ -177,6 +182,29 @@ test "after a count, Show me and Mark it follow the earliest meeting, and give n
   expect tab.count(css(".reason")) == 18 and tab.count(css("{entry} .reason")) == 0
   tab.click("Mark it")
   expect tab.texts(css(".met")) == ["At 9:06, Blue stood in the fern niche while Green edged past."]
+}
+
+test "Hint says how far it looked, where the two hikers' routes together would settle their list" {
+  tab = open_game(address: "/?level=stroll&number=205")
+  _ = open_list(tab, "Red with Blue")
+  tab.click("Hint")
+  expect message(tab).starts_with(counted("Red and Blue", 2, "Red and Yellow"))
+  expect not message(tab).contains("can't")
+}
+
+test "Hint says how far it looked, where the strikes in another list would settle this one" {
+  tab = open_game(address: "/?level=scramble&number=3")
+  entry = open_list(tab, "Red with Blue")
+  for at, way in ways_in(tab, entry) {
+    if way == "9:05 lantern, Red" { continue }
+    tab.click(css("{entry} .way:nth-child({at + 1}) button", text: "Strike"))
+  }
+
+  expect tab.count(css(".struck")) == 6
+  _ = open_list(tab, "Red with Yellow")
+  tab.click("Hint")
+  expect message(tab).starts_with(counted("Red and Yellow", 4, "Red and Blue"))
+  expect not message(tab).contains("can't")
 }
 
 test "a wrong strike is pointed out in place of a count" {
