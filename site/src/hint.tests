@@ -1,10 +1,12 @@
 import random { Rng }
 import ./crossing { Crossing }
+import ./hint_wording { nudge, reasoning }
 import ./level { Level }
 import ./plain_reasoning { Walks, is_enough }
 import ./samples {
   blue, mark, red, right_marks, sample_crossing, sample_remarks, sample_trail, yellow,
 }
+import ./trail { Trail }
 
 fn advice_for(marks: [Mark], struck: [Meeting] = []) -> Advice? {
   advise(
@@ -226,6 +228,20 @@ fn check_choice(hint: Hint, puzzle: Puzzle, marks: Marks, opened: [(Int, Int)]) 
   }
 }
 
+// A puzzle has one answer, so a player who reasons further than Hint can settle any meeting from
+// right marks. Hint may only say what its own reasoning leaves, and has to say that it's that.
+fn check_words(hint: Hint, trail: Trail) {
+  first = nudge(trail, :hint(hint))
+  for words in [first, reasoning(trail, :hint(hint))] {
+    expect not ["can't", "cannot", "impossible"].any(denial => words.contains(denial))
+  }
+
+  expect first.contains(" ways ") == (hint.choice is :in_place_of(_, _))
+  if hint.choice is :in_place_of(_, count) {
+    expect first.contains("taking one hiker at a time, {count} ways")
+  }
+}
+
 test "whichever lists are open, hints are true and the earliest, count exactly and lead to the answer" {
   set_time_limit(120s)
   (level, count) = each((Level.stroll, 60), (Level.scramble, 16), (Level.vertigo, 5))
@@ -245,6 +261,7 @@ test "whichever lists are open, hints are true and the earliest, count exactly a
       :hint(hint) = advice else panic("a hint gave a wrong mark")
       expect all_drawn(Sketch.complete(puzzle.answer)).has(hint.meeting)
       check_choice(hint, puzzle, marks, opened)
+      check_words(hint, trail)
       choices.push(hint.choice)
       marks = advice.applied_to(marks)
     }
