@@ -17,7 +17,7 @@ It's written in Stet, whose pages are experimental. It has only been tried in Ch
 - Two hikers pass only when one of them is in a niche. That goes for overtaking too.
 - Whichever lists are open, each hint uses the earliest meeting that the player's current marks can settle. Marks are hats and strikes.
 - Whichever lists are open, hints from right marks are true and lead to the answer.
-- Hint says that the marks can't settle a meeting only when that's so, and its count of ways is exact.
+- Hint never says that right marks can't settle a meeting. Its count of ways is exact, and it says that the count takes one hiker at a time.
 - With the player's hats, each reason in a hint is enough by itself to rule its way out. While the hats are right, a missing meeting's true way is always listed, and is never given a reason.
 - A level and a number always make the same puzzle.
 
@@ -28,10 +28,10 @@ The brief leaves some things open, and these are the readings that were chosen.
 - **Strikes** are saved and shared between tabs as hats are, and are cleared by Start over or by rubbing out either hiker. One is kept while hats hide its way. Marking a way puts in its four hats and lifts any strike on it. Striking, bringing back and marking are each one step for Undo. The filled-in hats, the dots, the ticks on remarks and solving go by hats alone.
 - **Faint hats** show the way that was last pointed at, tapped or focused. A hint's hats give way to them meanwhile.
 - **Marks settle a meeting** when just one unstruck way suits both hikers. Each is considered alone, against the remarks and everyone's hats. A way suits a hiker if they have a route through it that breaks no rule with a hat that the grid shows, leaves them a way to meet each oncoming hiker, and leaves each remark about them possible. Who was met first is judged from the earliest and latest minute that each meeting could have.
-- **Hints consider one hiker at a time.** They don't follow two routes at once, or use the fact that a hiker can't meet two others in one minute. A player who does may settle an earlier meeting than the hint's.
+- **Hints take one hiker at a time, and a strike counts only in its own list.** They don't follow two routes at once, carry a list's last unstruck way over to another list, or use the fact that a hiker can't meet two others in one minute. A player who does may settle an earlier meeting than the hint's.
 - **The list that's being worked on** is the one that was opened last, by the player or by Show me, of those that are still open and whose meeting is missing from the grid. A list that's already open keeps its turn when Show me points into it. All lists are closed after a reload.
 - **That list gets the hint** only when the marks settle it and settle no earlier meeting, so it wins a tie. If they settle it but an earlier meeting wins, the first press names its two hikers and says that they can be settled too, with no count. The same message goes on to the hint that would be given with no list open, and Show me and Mark it follow that.
-- **If the marks can't settle that list,** the first press says so, names its two hikers and counts the unstruck ways that suit them both, without saying which. The same message goes on to the earliest meeting, and Show me and Mark it follow that.
+- **If the marks don't settle that list,** the first press names its two hikers and says that, taking one hiker at a time, so many unstruck ways still suit them both, without saying which. The same message goes on to the earliest meeting, and Show me and Mark it follow that.
 - **Opening or closing a list** doesn't change a hint that's showing, or its words. A hint that has gone shows again if its marks come back, as by Undo, unless the player has turned to another list.
 - **An open list** keeps its title and its two hikers' remarks in sight above its ways, and they never cover a way that the keyboard moves to. They take at most half of the window's height, so in a very low window the remarks scroll by themselves.
 - **Show me** opens a missing meeting's list, and gives every other unstruck way a reason, without striking it. A reason names a hiker whom the way doesn't suit, quotes highlighted remarks with none to spare, and says who is in the way or can't be met, if it rests on that. A hint and its reasons go as soon as a hat or a strike changes.
@@ -55,7 +55,7 @@ These are proved:
 - **Solving** (session.stet). With no drag under way, a grid is solved just when its hats leave one crossing, which keeps the rules and makes every remark true.
 - **Wrong marks** (hint.stet). Hint points out a wrong hat just when one is off the answer. Failing that, it points out the earliest strike on a missing meeting's true way, if there is one. **Rub it out** takes only wrong hats, or that one strike.
 - **Which hint** (meeting.stet, entry.stet, deduce.stet, hint.stet, session.stet). This is for when no mark is wrong and a meeting is missing from the grid. There's a hint just when the marks settle a missing meeting, and whichever lists are open, the hint that the page is given is about one that they settle, and none that they settle is earlier. If they settle the list that's being worked on and nothing earlier, it's about that. Otherwise it's the hint that would be given with no list open, and if they settle that list, it says so. Which gap is hinted once every meeting is in is only tested.
-- **The count of ways** (deduce.stet, hint.stet). A hint says that the marks can't settle the list that's being worked on just when they can't. It then counts exactly the unstruck ways that suit both hikers.
+- **The count of ways** (deduce.stet, hint.stet). A hint gives a count just when the marks don't settle the list that's being worked on. It counts exactly the unstruck ways that suit both hikers.
 - **What a hint does** (hint.stet, session.stet, status.stet). A hint that's showing is for the marks as they stand, and the lists that were open at its first press. Its highlighted remarks are enough by themselves. The marks only change at the third press: **Mark it** adds just the meeting's four hats, or one for a gap, and keeps all of the player's own marks.
 - **Reasons** (reason.stet, hint.stet). Every other unstruck way in the hint's list has a reason, and no other way has. A reason is about one of the two hikers, and quotes only highlighted remarks. With the player's hats, the remarks that it quotes and the hikers that it names are enough to rule its way out.
 
@@ -63,7 +63,7 @@ These are proved:
 - **A level and a number always make the same puzzle.** 274 are pinned in puzzle.tests, and the page is checked against two from each level.
 - **A puzzle has exactly one answer.** A separate, exhaustive search confirms that for 250 puzzles.
 - **What marks can settle.** It's compared on 124 puzzles with plain_reasoning.tests, which lists every route. The two have to agree on what isn't settled too.
-- **Hints are true, and lead to the answer** from marks that are right. On 81 puzzles, with strikes and without, each hint on the way is also checked by that plain reasoning: with no list open it's the earliest, even once the meetings are all in, each of its reasons is enough by itself, and it highlights no remark that it could do without. They're played again with lists open at random, where the plain reasoning checks that it's still the earliest, and says which meeting it should be about, and how many ways it should count.
+- **Hints are true, and lead to the answer** from marks that are right. On 81 puzzles, with strikes and without, each hint on the way is also checked by that plain reasoning: with no list open it's the earliest, even once the meetings are all in, each of its reasons is enough by itself, and it highlights no remark that it could do without. They're played again with lists open at random, where the plain reasoning checks that it's still the earliest, and says which meeting it should be about, and how many ways it should count. None of those hints may say that the player can't settle something.
 - **The true way is never given a reason, and a reason has no remark to spare.** That's checked by the plain reasoning for every listed way of those 81 puzzles. A reason's words are only tested too.
 - **A partly filled grid never misjudges a remark.** That's compared with a plain reading of each kind, on every crossing of a small walkway, and on 150 of each level's size.
 - **The playback** has everyone where the grid says on each minute, and nobody goes backward or walks through anyone in between, on 60 crossings of each level's size. Its clock and caption are for the minute that the picture is nearest to.

@@ -18,7 +18,7 @@ pub fn nudge(trail: Trail, advice: Advice) -> Text {
         :earliest => earliest
         :worked_on => "Your marks can settle the meeting between {pair}."
         :ahead_of(worked_on) => "{settled_too(trail, worked_on)} {earliest}"
-        :in_place_of(worked_on, ways) => "{not_yet(trail, worked_on, ways)} {earliest}"
+        :in_place_of(worked_on, ways) => "{count_of_ways(trail, worked_on, ways)} {earliest}"
       }
     }
     :way_there(hiker) => "Every meeting is in. See how {name(trail, hiker)} got to the one at {clock(hint.meeting.minute)}."
@@ -32,9 +32,10 @@ fn settled_too(trail: Trail, pair: (Int, Int)) -> Text {
   "{pair_name(trail, pair, "and")} can be settled too, but another meeting comes first."
 }
 
-// Right marks always leave the true way, so a meeting that they can't settle has at least two.
-fn not_yet(trail: Trail, pair: (Int, Int), ways: Int) -> Text {
-  "Your marks can't settle {pair_name(trail, pair, "and")} yet: {ways} ways still suit them both."
+// A player who reasons further may get it down to one, so this only says how far Hint looked. Right
+// marks always leave the true way, so there are at least two.
+fn count_of_ways(trail: Trail, pair: (Int, Int), ways: Int) -> Text {
+  "For {pair_name(trail, pair, "and")}, taking one hiker at a time, {ways} ways still suit them both."
 }
 
 table what_it_takes(remarks: Int) -> Str {

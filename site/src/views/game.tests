@@ -241,6 +241,8 @@ test "the guide opens and closes, and keeps the shortcuts from the grid behind i
   expect tab.has_text(css("dialog"), "Strike out those that can't be right")
   expect tab.has_text(css("dialog"), "always uses the earliest meeting that your marks can settle")
   expect tab.has_text(css("dialog"), "gets the hint if your marks settle it and nothing earlier")
+  expect tab.has_text(css("dialog"), "Hint takes one hiker at a time")
+  expect tab.has_text(css("dialog"), "a strike counts only in its own list")
   tab.press("2")
   tab.click("Back to the walkway")
   expect tab.count(css("dialog")) == 0 and tab.texts(css(".hiker.chosen strong")) == ["Red"]

@@ -68,7 +68,10 @@ pub view HowToPlay(trail: Trail, on.close) {
     </p>
     <h3>"Hints"</h3>
     <p>
-      "Hint always uses the earliest meeting that your marks can settle. The list that you opened last gets the hint if your marks settle it and nothing earlier. Otherwise Hint first says that it can be settled too, or that your marks can't settle it yet."
+      "Hint always uses the earliest meeting that your marks can settle. The list that you opened last gets the hint if your marks settle it and nothing earlier. Otherwise Hint first says that it can be settled too, or how many ways still suit both hikers."
+    </p>
+    <p>
+      "You may be able to settle more than Hint does, since it has two limits. Hint takes one hiker at a time, and never follows two routes together. And a strike counts only in its own list, so if just one way is left there, mark it to help with the others."
     </p>
     <shortcuts.Sheet class="keys" commands={commands_for(trail)}/>
     <footer><button class="primary" on.click={on.close()}>"Back to the walkway"</button></footer>

@@ -135,22 +135,17 @@ test "after a reload no list is open, and the hint is the earliest" {
   expect open_titles(tab) == [] and message(tab).starts_with(earliest_is_green_and_blue)
 }
 
-fn not_yet(pair: Str, ways: Int, instead: Str) -> Text {
-  "Your marks can't settle {pair} yet: {ways} ways still suit them both. "
-    + "The earliest meeting that you can settle now is between {instead}."
-}
-
 fn counted(pair: Str, ways: Int, instead: Str) -> Text {
   "For {pair}, taking one hiker at a time, {ways} ways still suit them both. "
     + "The earliest meeting that you can settle now is between {instead}."
 }
 
-test "a list that can't be settled has its ways counted, until strikes settle it" {
+test "a list that isn't settled has its ways counted, until strikes settle it" {
   tab = open_game(address: "/?level=stroll&number=2")
   entry = open_list(tab, "Blue with Yellow")
   tab.click("Hint")
   words = message(tab)
-  expect words.starts_with(not_yet("Blue and Yellow", 2, "Blue and Red"))
+  expect words.starts_with(counted("Blue and Yellow", 2, "Blue and Red"))
 
   // This way never suited them, so it wasn't one of the two.
   tab.click("Strike 9:04 lantern, Yellow aside for Blue")
@@ -168,11 +163,11 @@ test "after a count, Show me and Mark it follow the earliest meeting, and give n
   tab = open_game(address: "/?level=vertigo&number=3")
   entry = open_list(tab, "Yellow with Purple")
   tab.click("Hint")
-  expect message(tab).starts_with(not_yet("Yellow and Purple", 9, "Blue and Green"))
+  expect message(tab).starts_with(counted("Yellow and Purple", 9, "Blue and Green"))
   tab.click("Strike 9:05 lantern, Yellow aside for Purple")
   tab.click("Hint")
   words = message(tab)
-  expect words.starts_with(not_yet("Yellow and Purple", 8, "Blue and Green"))
+  expect words.starts_with(counted("Yellow and Purple", 8, "Blue and Green"))
   tab.click(css("{entry} .opener"))
   expect message(tab) == words
   tab.click(css("{entry} .opener"))
@@ -221,7 +216,7 @@ test "a wrong strike is pointed out in place of a count" {
 
   // Blue with Red was open already, so Blue with Yellow is still the one that was opened last.
   for label in ["Rub it out", "Hint"] { tab.click(label) }
-  expect message(tab).starts_with(not_yet("Blue and Yellow", 2, "Blue and Red"))
+  expect message(tab).starts_with(counted("Blue and Yellow", 2, "Blue and Red"))
 }
 
 test "Undo brings back a hint that has gone, while the player stays with its list" {
