@@ -1,6 +1,6 @@
-// Which meeting Hint talks about, once lists are open.
+// Which meeting Hint talks about once lists are open, and when a hint comes back.
 import test_tabs { BrowserTab, css }
-import ../playing { await_puzzle, message, open_game, open_list, ways_in }
+import ../playing { await_puzzle, message, open_game, open_list, put, solve, ways_in }
 
 with test_tabs
 
@@ -242,4 +242,26 @@ test "a hint that has gone stays gone, once the player has turned to another lis
   tab.click(css("{entry} .opener"))
   for label in ["Undo", "Hint"] { tab.click(label) }
   expect message(tab).starts_with(earliest_is_green_and_blue)
+}
+
+test "Start over shows no hint until one is asked for, and that starts from its first press" {
+  tab = open_game()
+  opening = message(tab)
+  for label in ["Hint", "Show me"] { tab.click(label) }
+  if each(false, true) { solve(tab) } else { put(tab, "Red", [(3, 3)]) }
+  for label in ["Start over", "Red"] { tab.click(label) }
+  expect message(tab) == opening and tab.is_visible("Hint")
+  expect tab.count(css(".cited, .reason, .picked, .hinted, .faint")) == 0
+  tab.click("Hint")
+  expect tab.is_visible("Show me") and tab.count(css(".party .cited")) == 1
+  expect tab.count(css(".reason, .picked, .hinted")) == 0
+}
+
+test "Undo in place of Start over brings the hint back" {
+  tab = open_game()
+  for label in ["Hint", "Show me"] { tab.click(label) }
+  words = message(tab)
+  put(tab, "Red", [(3, 3)])
+  tab.click("Undo")
+  expect message(tab) == words and tab.is_visible("Mark it") and tab.count(css(".reason")) == 2
 }
