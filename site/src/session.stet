@@ -245,6 +245,8 @@ pub fn Session.clear_hiker(edit self, hiker: Int) {
 }
 
 pub fn Session.start_over(edit self) {
+  claim @marks.is_empty() and @help() is none and @notice is none
+
   @cancel_stroke()
   @commit(Marks(@trail()))
 }
@@ -257,7 +259,8 @@ pub fn Session.help(self) -> Help? {
 
   claim if @asked is some(help) and help.marks == @marks { result == help }
 
-  // The page takes every hint from here, so none skips an earlier meeting, whichever lists are open.
+  // The page takes every hint from here, so none skips an earlier meeting, whichever lists are
+  // open.
   claim if result?.advice is some(:hint(hint)) {
     hint.is_earliest(Sketch.of(@marks), @puzzle.remarks, @marks.struck)
   }

@@ -161,3 +161,22 @@ test "whatever the player does, each change is one step for Undo, and hints can 
   for _ in 0..60 { session.ask_for_help(pairs_of(opened)) }
   expect session.is_solved() and session.solution() == sample_crossing()
 }
+
+test "whatever the player does, a hint shows just with the marks that it was asked for since Start over" (
+  steps: List<Step>,
+) {
+  var session = sample_session()
+  var asked_with: Marks? = none
+
+  // The last steps go back through every version of the marks.
+  for step in [Step.ask([])] + steps + List.filled(steps.size * 3, Step.undo) {
+    take_step(edit session, step)
+    match step {
+      :ask(_) | :take_advice(_) => asked_with = session.help()?.marks
+      :start_over => asked_with = none
+      else => {}
+    }
+
+    expect (session.help() is not none) == (asked_with == session.marks)
+  }
+}
