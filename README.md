@@ -33,6 +33,7 @@ The brief leaves some things open, and these are the readings that were chosen.
 - **That list gets the hint** only when the marks settle it and settle no earlier meeting, so it wins a tie. If they settle it but an earlier meeting wins, the first press names its two hikers and says that they can be settled too, with no count. The same message goes on to the hint that would be given with no list open, and Show me and Mark it follow that.
 - **If the marks don't settle that list,** the first press names its two hikers and says that, taking one hiker at a time, so many unstruck ways still suit them both, without saying which. The same message goes on to the earliest meeting, and Show me and Mark it follow that.
 - **Opening or closing a list** doesn't change a hint that's showing, or its words. A hint that has gone shows again if its marks come back, as by Undo, unless the player has turned to another list.
+- **After Start over,** no hint shows until the player asks for one, even if they undo it.
 - **An open list** keeps its title and its two hikers' remarks in sight above its ways, and they never cover a way that the keyboard moves to. They take at most half of the window's height, so in a very low window the remarks scroll by themselves.
 - **Show me** opens a missing meeting's list, and gives every other unstruck way a reason, without striking it. A reason names a hiker whom the way doesn't suit, quotes highlighted remarks with none to spare, and says who is in the way or can't be met, if it rests on that. A hint and its reasons go as soon as a hat or a strike changes.
 - **Once every meeting is in the grid,** a hint goes back to the earliest meeting that has a gap on the way to it or on from it which can be filled.
@@ -56,7 +57,7 @@ These are proved:
 - **Wrong marks** (hint.stet). Hint points out a wrong hat just when one is off the answer. Failing that, it points out the earliest strike on a missing meeting's true way, if there is one. **Rub it out** takes only wrong hats, or that one strike.
 - **Which hint** (meeting.stet, entry.stet, deduce.stet, hint.stet, session.stet). This is for when no mark is wrong and a meeting is missing from the grid. There's a hint just when the marks settle a missing meeting, and whichever lists are open, the hint that the page is given is about one that they settle, and none that they settle is earlier. If they settle the list that's being worked on and nothing earlier, it's about that. Otherwise it's the hint that would be given with no list open, and if they settle that list, it says so. Which gap is hinted once every meeting is in is only tested.
 - **The count of ways** (deduce.stet, hint.stet). A hint gives a count just when the marks don't settle the list that's being worked on. It counts exactly the unstruck ways that suit both hikers.
-- **What a hint does** (hint.stet, session.stet, status.stet). A hint that's showing is for the marks as they stand, and the lists that were open at its first press. Its highlighted remarks are enough by themselves. The marks only change at the third press: **Mark it** adds just the meeting's four hats, or one for a gap, and keeps all of the player's own marks.
+- **What a hint does** (hint.stet, session.stet, status.stet). A hint that's showing is for the marks as they stand, and the lists that were open at its first press. Its highlighted remarks are enough by themselves. The marks only change at the third press: **Mark it** adds just the meeting's four hats, or one for a gap, and keeps all of the player's own marks. Start over leaves no mark, and no hint showing. That Undo can't then bring one back is only tested.
 - **Reasons** (reason.stet, hint.stet). Every other unstruck way in the hint's list has a reason, and no other way has. A reason is about one of the two hikers, and quotes only highlighted remarks. With the player's hats, the remarks that it quotes and the hikers that it names are enough to rule its way out.
 
 ## What's only tested

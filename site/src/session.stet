@@ -244,11 +244,13 @@ pub fn Session.clear_hiker(edit self, hiker: Int) {
   @commit(@marks.without(hiker))
 }
 
+// Advice is forgotten, or it would show again along with the marks that it was for.
 pub fn Session.start_over(edit self) {
   claim @marks.is_empty() and @help() is none and @notice is none
 
   @cancel_stroke()
   @commit(Marks(@trail()))
+  @asked = none
 }
 
 // Advice goes stale as soon as the marks change, and then it isn't shown.
