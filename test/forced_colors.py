@@ -103,6 +103,56 @@ def check_the_highlighted_remark(browser):
         yield f"Hint should change the look of just the first remark, and changed {changed}"
 
 
+# Classes that begin like this only tint what an element's words, icon or place already say.
+DECORATION = ("hat-", "tone-", "verdict-", "niche", "ground", "plain", "ghost")
+
+# One element for each class and each pressed button, in each part of the page.
+FIND_STATES = """
+    window.states = new Map();
+    for (const element of document.querySelectorAll('main *:not(svg *)')) {
+      if (!element.checkVisibility() || !element.clientWidth || !element.clientHeight) continue;
+      const part = element.closest('.board, .dock, .party, .meetings, .desk').classList[0];
+      for (const name of element.classList) {
+        states.set(`${name} in ${part}`, [element, () => element.classList.toggle(name)]);
+      }
+      if (element.ariaPressed == 'true') {
+        states.set(`pressed in ${part}`, [element, () => element.ariaPressed = element.ariaPressed != 'true']);
+      }
+    }
+    [...states.keys()]"""
+
+
+def makes_a_difference(browser, state, are_forced):
+    browser.force_colors(are_forced)
+    element, toggle = (f"states.get('{state}')[{at}]" for at in [0, 1])
+    box = browser.run(f"{element}.getBoundingClientRect().toJSON()")
+    before = browser.picture(box)
+    browser.run(f"{toggle}()")
+    after = browser.picture(box)
+    browser.run(f"{toggle}()")
+    return before != after
+
+
+def check_every_state(browser):
+    """Whatever changes how something looks in ordinary colors has to change it in forced colors."""
+    tried = set()
+    for width, presses in [
+        (360, ["button.hint", "button.hint"]),
+        (360, [".opener", ".way:first-child button", ".way:last-child button:last-child"]),
+        (360, ["#cell-4-4", ".hiker.hat-yellow .choose", "#cell-4-3"]),
+    ]:
+        browser.open_stroll_1(width)
+        browser.click(*presses)
+        for state in browser.run(FIND_STATES):
+            if state in tried or state.startswith(DECORATION):
+                continue
+            tried.add(state)
+            if not makes_a_difference(browser, state, True) and makes_a_difference(browser, state, False):
+                yield f"'{state}' doesn't show in forced colors"
+
+    assert {"cited in party", "cited in dock", "cited in meetings", "open in board", "faulty in board"} <= tried
+
+
 class QuietHandler(http.server.SimpleHTTPRequestHandler):
     def log_message(self, *_):
         pass
@@ -123,7 +173,7 @@ origin = f"http://127.0.0.1:{server.server_port}"
 with tempfile.TemporaryDirectory(ignore_cleanup_errors=True) as profile:
     browser = Chromium(program, profile)
     try:
-        faults = [*check_the_dots(browser), *check_the_highlighted_remark(browser)]
+        faults = [*check_the_dots(browser), *check_the_highlighted_remark(browser), *check_every_state(browser)]
     finally:
         browser.close()
 

@@ -15,3 +15,21 @@ test "a screen reader is told which remark is highlighted, until the hint is mar
   tab.click("Mark it")
   expect tab.count(told) == 0
 }
+
+test "wherever remarks are shown, a screen reader is told of just those that are highlighted" {
+  set_time_limit(2m)
+  tab = open_game(address: "/?level={each("stroll", "scramble")}&number=3")
+  tab.resize(360, 640)
+  var places = Set<Text>()
+  for turn in 0..9 {
+    tab.press("h")
+    tab.press("{turn / 3 + 1}")
+    for place in [".party", ".dock", ".pair-quotes"] {
+      told = tab.texts(css("{place} .remark", showing: "Highlighted"))
+      expect told == tab.texts(css("{place} .cited q")).map(words => "Highlighted: {words}")
+      if not told.is_empty() { places.add(place) }
+    }
+  }
+
+  expect places.size == 3
+}
