@@ -6,6 +6,7 @@ Choose a hiker, and press a cell to put their hat there, or drag out a route wit
 
     stet run --watch    # serves it at http://127.0.0.1:8080
     stet test           # runs the tests, some of them in Chromium
+    stet test --scripts # also looks at the built page in forced colors, with Python 3
     stet prove          # proves the claims
     stet release        # writes the site to site/dist
 
@@ -35,6 +36,7 @@ The brief leaves some things open, and these are the readings that were chosen.
 - **Opening or closing a list** doesn't change a hint that's showing, or its words. A hint that has gone shows again if its marks come back, as by Undo, unless the player has turned to another list.
 - **After Start over,** no hint shows until the player asks for one, even if they undo it.
 - **An open list** keeps its title and its two hikers' remarks in sight above its ways, and they never cover a way that the keyboard moves to. They take at most half of the window's height, so in a very low window the remarks scroll by themselves.
+- **A highlighted remark** stands out in forced colors too, and a screen reader says "Highlighted" before it, wherever it's shown. The dots, a hint's cells and way, and cells that break a rule also show in forced colors.
 - **Show me** opens a missing meeting's list, and gives every other unstruck way a reason, without striking it. A reason names a hiker whom the way doesn't suit, quotes highlighted remarks with none to spare, and says who is in the way or can't be met, if it rests on that. A hint and its reasons go as soon as a hat or a strike changes.
 - **Once every meeting is in the grid,** a hint goes back to the earliest meeting that has a gap on the way to it or on from it which can be filled.
 - **A wrong mark** could settle a meeting that never happened, so it's pointed out in place of a hint or a count, whichever lists are open. Wrong hats come first, and then the earliest strike on a missing meeting's true way, which **Rub it out** lifts alone. That's the only use that Hint makes of the answer.
@@ -69,6 +71,7 @@ These are proved:
 - **A partly filled grid never misjudges a remark.** That's compared with a plain reading of each kind, on every crossing of a small walkway, and on 150 of each level's size.
 - **The playback** has everyone where the grid says on each minute, and nobody goes backward or walks through anyone in between, on 60 crossings of each level's size. Its clock and caption are for the minute that the picture is nearest to.
 - **All that the page does and shows:** which marks a press or a drag makes, undo, the keys, warnings, the lists with their faint hats and the remarks above them, hints and when they come back, the picture, the playback, links, saving, two tabs and a phone's layout. Tests have no worker, so in them the page makes its puzzle by itself.
+- **Forced colors.** test/forced_colors.py has Chromium emulate them, and compares pictures of the built page with and without each of its states. No real screen reader has been tried.
 
 ## The code
 It's all in site/src. The views are in views/, and only they, app.stet and journal.stet have any state.

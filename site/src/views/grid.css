@@ -104,6 +104,14 @@
 
 .tracks .chosen, .solved .tracks path { stroke-width: 3.5; opacity: 0.85 }
 
+/* Forced colors take away tints, gradients and shadows. */
+@media (forced-colors: active) {
+  .square.open::before { forced-color-adjust: none; background: radial-gradient(circle, CanvasText 2.5px, transparent 3.2px) }
+  .square.faulty { outline: 3px dashed CanvasText; outline-offset: -3px }
+  .square.hinted { outline: 5px double Highlight; outline-offset: -4px }
+  .token.aside::before { border: 2px solid CanvasText }
+}
+
 @media (max-width: 40rem) {
   .headings > div, .time { font-size: 0.68rem }
   .token + .token, .token + .faint, .faint + .faint { margin-left: -0.4rem }

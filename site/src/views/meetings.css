@@ -39,6 +39,10 @@ ul { margin: 0; padding: 0; list-style: none }
 .impossible { margin: 0; padding: 0 0.6rem 0.4rem; color: var(--false); line-height: 1.3 }
 .entry:has(.impossible) { border-color: var(--false); background: color-mix(in srgb, var(--false) 7%, var(--card)) }
 
+@media (forced-colors: active) {
+  .picked { outline: 3px solid Highlight; outline-offset: -3px }
+}
+
 @media (pointer: coarse) {
   .opener { min-height: 2.75rem }
 }

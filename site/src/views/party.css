@@ -53,6 +53,15 @@ ul { margin: 0; padding: 0.35rem 0; list-style: none }
 
 .hat-name { color: var(--hat-text); font-weight: 700 }
 
+/* Forced colors take away tints and shadows. */
+@media (forced-colors: active) {
+  .cited { forced-color-adjust: none; background: Highlight }
+  .cited, .cited :is(span, .hat-name) { color: HighlightText }
+  .cited .undecided::before { border-color: currentColor }
+  .hiker.chosen { outline: 2px solid CanvasText }
+  .chosen small { color: inherit }
+}
+
 .dock { display: none }
 
 @media (max-width: 56rem) {

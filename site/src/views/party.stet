@@ -69,6 +69,7 @@ view Quote(remark: Remark, sketch: Sketch, is_cited: Bool) {
       :no => <span role="img" aria-label="False in the grid"><Icon name={icons.x}/></span>
       :maybe => <span class="undecided"></span>
     }
+    if is_cited { <span class="sr-only">"Highlighted: "</span> }
     <q><Prose text={say(sketch.trail, remark)}/></q>
   </li>
 }

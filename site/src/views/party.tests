@@ -21,9 +21,10 @@ test "wherever remarks are shown, a screen reader is told of just those that are
   tab = open_game(address: "/?level={each("stroll", "scramble")}&number=3")
   tab.resize(360, 640)
   var places = Set<Text>()
-  for turn in 0..9 {
-    tab.press("h")
-    tab.press("{turn / 3 + 1}")
+
+  // Each press of Hint is looked at with each hiker in the dock.
+  for key in "h1234".repeat(6).chars {
+    tab.press("{key}")
     for place in [".party", ".dock", ".pair-quotes"] {
       told = tab.texts(css("{place} .remark", showing: "Highlighted"))
       expect told == tab.texts(css("{place} .cited q")).map(words => "Highlighted: {words}")
