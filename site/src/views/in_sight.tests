@@ -1,6 +1,8 @@
 // What the page says about a tap, and the playback, in a window that's too small for everything.
 import test_tabs { BoundingBox, BrowserTab, css, wait }
-import ../playing { message, open_on_phone, square }
+import ../level { Level }
+import ../playing { message, open_list, open_on_phone, save_answer, square }
+import ../puzzle { Puzzle }
 
 with test_tabs
 
@@ -53,6 +55,60 @@ test "on a phone, a refusal, rubbed-out hats and a ruled-out remark are told in 
   expect message(tab) == words and tab.bounding_box(css("h1")).y > 0.0
 }
 
+// Phones upright and on their sides. The last is wide enough to have the message beside the grid.
+const windows: List<(Int, Int)> = [(360, 640), (320, 568), (640, 360), (915, 412)]
+
+test "in any window, however it's scrolled, a tap on any row is answered in sight" {
+  set_time_limit(4m)
+  (width, height) = windows[each(0..windows.size)]
+
+  // The first hiker has four remarks, which makes the dock tall.
+  tab = open_on_phone("/?level=vertigo&number=62", width)
+  tab.resize(width, height)
+  var tapped = Set<Int>()
+  for _ in 0..7 {
+    rows = tab.bounding_boxes(css(".minute"))
+    in_sight = List.filled_by(rows.size, at => at).filter(at => is_in_sight(tab, rows[at], height))
+    for at, minute in in_sight {
+      // Only the rows near the window's edges could be covered.
+      if 3 <= at < in_sight.size - 2 { continue }
+
+      // Choosing the hiker clears the last message. They can't be across early, or at home late.
+      tab.press("1")
+      check_tap(tab, square(minute, if minute < 7 { 9 } else { 0 }), height)
+      tapped.add(minute)
+    }
+
+    tab.scroll_by(css("main"), 0.0, 75.0)
+    wait(500ms)
+  }
+
+  expect tapped.has(0) and tapped.has(tab.count(css(".minute")) - 1)
+}
+
+test "on a phone, a warning about a way that's marked is in sight, and covers no way that has the focus" {
+  set_time_limit(2m)
+  tab = open_on_phone(vertigo_3, 360)
+  _ = open_list(tab, "Blue with Red")
+  tab.tap("Mark 9:08 bell, Red aside for Blue")
+  wait(50ms)
+  expect message(tab).ends_with("These marks rule that out.")
+  expect places_of_message(tab).count(box => is_in_sight(tab, box, 640)) == 1
+
+  _ = open_list(tab, "Yellow with Purple")
+  for _ in 0..2 * tab.count(css(".way")) {
+    tab.press("tab")
+    wait(50ms)
+    covered = tab.bounding_boxes(css(".pinned, .way:focus-within"))
+    expect not places_of_message(tab).any(box => covered.any(other => box.overlaps(other)))
+  }
+
+  tab.scroll_by(css(".way:focus-within"), 0.0, 5000.0)
+  wait(500ms)
+  last = tab.bounding_box(css(".primer button"))
+  expect is_in_sight(tab, last, 640) and not places_of_message(tab).any(box => box.overlaps(last))
+}
+
 fn check_playback(tab: BrowserTab, window_height: Int) {
   (picture, caption) = (tab.bounding_box(css("#scene")), tab.bounding_box(css(".story")))
   stop = tab.bounding_box("Stop")
@@ -72,4 +128,19 @@ test "on a phone, Vertigo 3 plays back with its picture, its caption and Stop in
 
   tab.tap("Stop")
   expect tab.is_visible("Watch again")
+}
+
+test "in any window, each level plays back with its picture, its caption and Stop in sight" {
+  set_time_limit(4m)
+  (width, height) = windows[each(0..windows.size)]
+  level = each(Level.stroll, Level.scramble, Level.vertigo)
+  tab = open_on_phone("/?level={level.name}&number=3", width)
+  tab.resize(width, height)
+  tab.set_frame_rate(4)
+  save_answer(tab, "marks/{level.name}/3", Puzzle(level, 3).answer)
+  tab.tap("Watch again")
+  for _ in 0..3 {
+    wait(2800ms)
+    check_playback(tab, height)
+  }
 }
