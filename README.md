@@ -37,6 +37,8 @@ The brief leaves some things open, and these are the readings that were chosen.
 - **After Start over,** no hint shows until the player asks for one, even if they undo it.
 - **An open list** keeps its title and its two hikers' remarks in sight above its ways, and they never cover a way that the keyboard moves to. They take at most half of the window's height, so in a very low window the remarks scroll by themselves.
 - **A highlighted remark** stands out in forced colors too, and a screen reader says "Highlighted" before it, wherever it's shown. The dots, a hint's cells and way, and cells that break a rule also show in forced colors.
+- **A warning** is in sight without scrolling: why a tap was refused, that it rubbed out other hats, or that the marks break a rule or rule out a remark. While the message isn't wholly in the window, a copy floats over the picture, or at the top of the window once that has scrolled away. If it would cover the cell that was pressed, it moves down to the chosen hiker's remarks. Below the grid, it's at the bottom of the window. It never moves the grid.
+- **On a phone, the playback's caption and Stop** come under the grid, and stay in sight with the picture.
 - **Show me** opens a missing meeting's list, and gives every other unstruck way a reason, without striking it. A reason names a hiker whom the way doesn't suit, quotes highlighted remarks with none to spare, and says who is in the way or can't be met, if it rests on that. A hint and its reasons go as soon as a hat or a strike changes.
 - **Once every meeting is in the grid,** a hint goes back to the earliest meeting that has a gap on the way to it or on from it which can be filled.
 - **A wrong mark** could settle a meeting that never happened, so it's pointed out in place of a hint or a count, whichever lists are open. Wrong hats come first, and then the earliest strike on a missing meeting's true way, which **Rub it out** lifts alone. That's the only use that Hint makes of the answer.
@@ -61,6 +63,7 @@ These are proved:
 - **The count of ways** (deduce.stet, hint.stet). A hint gives a count just when the marks don't settle the list that's being worked on. It counts exactly the unstruck ways that suit both hikers.
 - **What a hint does** (hint.stet, session.stet, status.stet). A hint that's showing is for the marks as they stand, and the lists that were open at its first press. Its highlighted remarks are enough by themselves. The marks only change at the third press: **Mark it** adds just the meeting's four hats, or one for a gap, and keeps all of the player's own marks. Start over leaves no mark, and no hint showing. That Undo can't then bring one back is only tested.
 - **Reasons** (reason.stet, hint.stet). Every other unstruck way in the hint's list has a reason, and no other way has. A reason is about one of the two hikers, and quotes only highlighted remarks. With the player's hats, the remarks that it quotes and the hikers that it names are enough to rule its way out.
+- **Where a warning floats** (warning_place.stet). Given their measurements, it's clear of the pressed cell. It's also between the top of the board and the chosen hiker's remarks, if what shows of the board has room for that cell and two warnings. The measuring is only tested.
 
 ## What's only tested
 - **A level and a number always make the same puzzle.** 274 are pinned in puzzle.tests, and the page is checked against two from each level.
@@ -70,7 +73,7 @@ These are proved:
 - **The true way is never given a reason, and a reason has no remark to spare.** That's checked by the plain reasoning for every listed way of those 81 puzzles. A reason's words are only tested too.
 - **A partly filled grid never misjudges a remark.** That's compared with a plain reading of each kind, on every crossing of a small walkway, and on 150 of each level's size.
 - **The playback** has everyone where the grid says on each minute, and nobody goes backward or walks through anyone in between, on 60 crossings of each level's size. Its clock and caption are for the minute that the picture is nearest to.
-- **All that the page does and shows:** which marks a press or a drag makes, undo, the keys, warnings, the lists with their faint hats and the remarks above them, hints and when they come back, the picture, the playback, links, saving, two tabs and a phone's layout. Tests have no worker, so in them the page makes its puzzle by itself.
+- **All that the page does and shows:** which marks a press or a drag makes, undo, the keys, warnings, the lists with their faint hats and the remarks above them, hints and when they come back, the picture, the playback, links, saving, two tabs and a phone's layout. That warnings and the playback are in sight is tried in four small windows. Tests have no worker, so in them the page makes its puzzle by itself.
 - **Forced colors.** test/forced_colors.py has Chromium emulate them, and compares pictures of the built page with and without each of its states. No real screen reader has been tried.
 
 ## The code
@@ -85,8 +88,8 @@ It's all in site/src. The views are in views/, and only they, app.stet and journ
 | deduce, reason, hint | The reasoning, why a way is ruled out, and the choice of hint |
 | level, invent, puzzle | Making a crossing, and just enough remarks to find it by |
 | session, stroke, status, commands, progress, journal | A player's go, and what's saved |
-| wording, hint_wording, story, pose | The words, and the hikers' movements |
+| wording, hint_wording, story, pose, warning_place | The words, the hikers' movements, and where a warning floats |
 
 Any change to how puzzles are made changes what each number means, for links and saved marks too. That includes what deduce can settle and how a partly filled grid is judged, when nothing is struck or waived, since those choose the remarks. If a pinned puzzle changes, undo the change, and don't pin the new one.
 
-The page uses Stet's look, icons, dialog, shortcuts and extra/undo. It leaves out extra/data_table and its grid, which are for records to sort and edit as text, where this grid is a board with routes drawn across it. The lists of ways leave out extra/data_table too, since their order is fixed and there's nothing to sort or filter, and extra/tree_view, since nothing in them is selected or nested. It leaves out tabs, since the levels are links with addresses of their own, and toasts, since a warning has to stay for as long as its cause does.
+The page uses Stet's look, icons, dialog, shortcuts and extra/undo. It leaves out extra/data_table and its grid, which are for records to sort and edit as text, where this grid is a board with routes drawn across it. The lists of ways leave out extra/data_table too, since their order is fixed and there's nothing to sort or filter, and extra/tree_view, since nothing in them is selected or nested. It leaves out tabs, since the levels are links with addresses of their own, and toasts, since a warning has to stay for as long as its cause does. The warning's copy leaves out widgets/floating, which would put it beside the pressed cell, over the cells that are wanted next.

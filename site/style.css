@@ -18,6 +18,7 @@
   --highlight-edge: light-dark(#6b6443, #cfc48c);
   --true: light-dark(#2a7a45, #6fce8f);
   --false: light-dark(#b3261e, #ff9d94);
+  --worry: color-mix(in srgb, var(--false) 11%, var(--card));
 }
 
 /* A hat has one color for drawing, and one that can be read as text. */

@@ -39,7 +39,7 @@
 }
 
 .tone-helpful { background: var(--highlight) }
-.tone-worried { background: color-mix(in srgb, var(--false) 11%, var(--card)) }
+.tone-worried { background: var(--worry) }
 .tone-glad { min-height: 0; background: color-mix(in srgb, var(--true) 14%, var(--card)) }
 
 /* Beside the grid, a long list scrolls by itself, so the grid and the buttons stay in sight. */
@@ -54,4 +54,12 @@
 
   /* The dock covers this much of the window, with a line to spare for a remark that wraps. */
   .game { --dock-height: calc(5.5rem + var(--quotes) * 1.5rem) }
+
+  /* Among the papers, a warning floats at the bottom of the window, and they keep clear of it. */
+  .warned .papers { --warning-room: 5.5rem; padding-bottom: var(--warning-room) }
+  .warned .papers :global(:is(button, .way)) { scroll-margin-bottom: var(--warning-room) }
+
+  /* The playback takes the dock's place under the board, and can stick to the window from there. */
+  .desk { display: contents }
+  .board { order: -2 }
 }

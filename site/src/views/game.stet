@@ -18,6 +18,7 @@ import ./party { Dock, Party, Prose }
 import ./playback { Playback }
 import ./scene { Scene }
 import ./tools { Tools }
+import ./warning { Warning }
 
 pub view Game(id: PuzzleId, puzzle: Puzzle) {
   // Another tab's marks replace these, history and all, so that Undo can't erase its work.
@@ -109,6 +110,7 @@ pub view Game(id: PuzzleId, puzzle: Puzzle) {
 
   <main
     class="game"
+    class.warned={@status.tone == :worried}
     tabindex="-1"
     autofocus
     style.--rows={@sketch.trail.last_minute + 1}
@@ -120,6 +122,7 @@ pub view Game(id: PuzzleId, puzzle: Puzzle) {
       <Grid session={edit @session} sketch={@sketch} now={@minute} previewed={@lists.previewed}/>
     </section>
     if @solution is none { <Dock session={edit @session} sketch={@sketch}/> }
+    if @status.tone == :worried { <Warning text={@status.text} session={@session}/> }
     <div class="desk">
       <Tools id={id} session={edit @session} on.hint={ask_for_help()}/>
       <p id="message" class="message tone-{@status.tone.name}" role="status">

@@ -19,14 +19,18 @@ fn places_of_message(tab: BrowserTab) -> List<BoundingBox> {
   tab.bounding_boxes(css("main p", text: message(tab)))
 }
 
-fn check_tap(tab: BrowserTab, cell: Str, window_height: Int) {
-  grid = tab.bounding_box(css("#grid"))
-  tab.tap(cell)
+fn check_tap(tab: BrowserTab, minute: Int, place: Int, window_height: Int) {
+  (grid, cell) = (tab.bounding_box(css("#grid")), tab.bounding_box(square(minute, place)))
+
+  // It aims at the row, since a step that aims at a cell first scrolls the cell's margin into view.
+  row = css(".minute:has(#cell-{minute}-{place})")
+  tab.finger_down(row, cell.x - grid.x + cell.width / 2.0, cell.height / 2.0)
+  tab.finger_up()
   wait(50ms)
   expect tab.count(css(".message.tone-worried")) == 1 and tab.bounding_box(css("#grid")) == grid
   places = places_of_message(tab)
   expect places.count(box => is_in_sight(tab, box, window_height)) == 1
-  expect not places.any(box => box.overlaps(tab.bounding_box(cell)))
+  expect not places.any(box => box.overlaps(cell))
 }
 
 test "on a phone, a refusal, rubbed-out hats and a ruled-out remark are told in sight" {
@@ -48,11 +52,34 @@ test "on a phone, a refusal, rubbed-out hats and a ruled-out remark are told in 
 
   tab = open_on_phone(address, 360)
   for at, (minute, place) in cells {
-    cell = square(minute, place)
-    if at < cells.size - 1 { tab.tap(cell) } else { check_tap(tab, cell, 640) }
+    if at < cells.size - 1 {
+      tab.tap(square(minute, place))
+    } else {
+      check_tap(tab, minute, place, 640)
+    }
   }
 
   expect message(tab) == words and tab.bounding_box(css("h1")).y > 0.0
+  for control in tab.bounding_boxes(css(".masthead > *, #grid, .dock, .tools")) {
+    expect not places_of_message(tab).any(box => box.overlaps(control))
+  }
+}
+
+test "a warning stays in sight when another hiker's remarks push the message out of the window" {
+  set_time_limit(2m)
+  tab = open_on_phone("/?level=vertigo&number=3", 360)
+  tab.tap(square(5, 5))
+  words = message(tab)
+  own = tab.bounding_box(css(".message"))
+  tab.scroll_by(css("main"), 0.0, own.y + own.height - 635.0)
+  wait(500ms)
+  expect places_of_message(tab).size == 1
+  tab.press("5")
+  wait(50ms)
+  expect message(tab) == words and not is_in_sight(tab, tab.bounding_box(css(".message")), 640)
+  expect places_of_message(tab).count(box => is_in_sight(tab, box, 640)) == 1
+  tab.press("ctrl+z")
+  expect tab.texts(css("main p", text: words)) == []
 }
 
 // Phones upright and on their sides. The last is wide enough to have the message beside the grid.
@@ -66,7 +93,7 @@ test "in any window, however it's scrolled, a tap on any row is answered in sigh
   tab = open_on_phone("/?level=vertigo&number=62", width)
   tab.resize(width, height)
   var tapped = Set<Int>()
-  for _ in 0..7 {
+  for _ in 0..8 {
     rows = tab.bounding_boxes(css(".minute"))
     in_sight = List.filled_by(rows.size, at => at).filter(at => is_in_sight(tab, rows[at], height))
     for at, minute in in_sight {
@@ -75,7 +102,7 @@ test "in any window, however it's scrolled, a tap on any row is answered in sigh
 
       // Choosing the hiker clears the last message. They can't be across early, or at home late.
       tab.press("1")
-      check_tap(tab, square(minute, if minute < 7 { 9 } else { 0 }), height)
+      check_tap(tab, minute, if minute < 7 { 9 } else { 0 }, height)
       tapped.add(minute)
     }
 
