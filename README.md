@@ -4,11 +4,11 @@ A logic puzzle. Some hikers crossed a cliff walkway that's one person wide, from
 
 Choose a hiker, and press a cell to put their hat there, or drag out a route with the mouse. A drag counts once it's let go, and Escape abandons it. Whatever follows from your hats is filled in for you. Under **Meetings**, open two hikers' list of the ways that they could have met, and strike ways out or mark one. **Hint** uses the earliest meeting that your marks can settle. It first names a meeting to think about, then shows the reasoning, and then marks it. There are three levels, for three, four and five hikers. A level and a number always make the same puzzle, so its address can be shared. Your marks are kept in the browser.
 
-    stet run --watch    # serves it at http://127.0.0.1:8080
-    stet test           # runs the tests, some of them in Chromium
-    stet test --scripts # also looks at the built page in forced colors, with Python 3
-    stet prove          # proves the claims
-    stet release        # writes the site to site/dist
+    stet run --watch     # serves it at http://127.0.0.1:8080
+    stet test            # runs the tests, some of them in Chromium
+    stet test --scripts  # also looks at the built page in forced colors, with Python 3
+    stet prove           # proves the claims
+    stet release         # writes the site to site/dist
 
 It's written in Stet, whose pages are experimental. It has only been tried in Chromium.
 
@@ -59,11 +59,11 @@ These are proved:
 - **Remarks** (truth.stet, proofs/remark.stet, puzzle.stet). In a full grid that keeps the rules, each remark is judged true or false by what it means. All of a puzzle's remarks are true of its answer.
 - **Solving** (session.stet). With no drag under way, a grid is solved just when its hats leave one crossing, which keeps the rules and makes every remark true.
 - **Wrong marks** (hint.stet). Hint points out a wrong hat just when one is off the answer. Failing that, it points out the earliest strike on a missing meeting's true way, if there is one. **Rub it out** takes only wrong hats, or that one strike.
-- **Which hint** (meeting.stet, entry.stet, deduce.stet, hint.stet, session.stet). This is for when no mark is wrong and a meeting is missing from the grid. There's a hint just when the marks settle a missing meeting, and whichever lists are open, the hint that the page is given is about one that they settle, and none that they settle is earlier. If they settle the list that's being worked on and nothing earlier, it's about that. Otherwise it's the hint that would be given with no list open, and if they settle that list, it says so. Which gap is hinted once every meeting is in is only tested.
+- **Which hint** (meeting.stet, entry.stet, deduce.stet, hint.stet, session.stet). This is for when no mark is wrong and a meeting is missing from the grid. There's a hint just when the marks settle a missing meeting, and whichever lists are open, the hint that the page is given is about one that they settle, and none that they settle is earlier. If they settle the list that's being worked on and nothing earlier, it's about that. Otherwise it's the hint that would be given with no list open, and it notes that the list can be settled too just when that's so. Which gap is hinted once every meeting is in is only tested.
 - **The count of ways** (deduce.stet, hint.stet). A hint gives a count just when the marks don't settle the list that's being worked on. It counts exactly the unstruck ways that suit both hikers.
 - **What a hint does** (hint.stet, session.stet, status.stet). A hint that's showing is for the marks as they stand, and the lists that were open at its first press. Its highlighted remarks are enough by themselves. The marks only change at the third press: **Mark it** adds just the meeting's four hats, or one for a gap, and keeps all of the player's own marks. Start over leaves no mark, and no hint showing. That Undo can't then bring one back is only tested.
 - **Reasons** (reason.stet, hint.stet). Every other unstruck way in the hint's list has a reason, and no other way has. A reason is about one of the two hikers, and quotes only highlighted remarks. With the player's hats, the remarks that it quotes and the hikers that it names are enough to rule its way out.
-- **Where a warning floats** (warning_place.stet). Given their measurements, it's clear of the pressed cell. It's also between the top of the board and the chosen hiker's remarks, if what shows of the board has room for that cell and two warnings. The measuring is only tested.
+- **Where a warning floats** (warning_place.stet). Over the grid, the place that's worked out for it is clear of the pressed cell. It's also in the window and above the chosen hiker's remarks, if there's room there for that cell and two warnings. Measuring the page, and whether it floats at all, are only tested.
 
 ## What's only tested
 - **A level and a number always make the same puzzle.** 274 are pinned in puzzle.tests, and the page is checked against two from each level.
