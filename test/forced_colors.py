@@ -111,7 +111,7 @@ FIND_STATES = """
     window.states = new Map();
     for (const element of document.querySelectorAll('main *:not(svg *)')) {
       if (!element.checkVisibility() || !element.clientWidth || !element.clientHeight) continue;
-      const part = element.closest('.board, .dock, .party, .meetings, .desk').classList[0];
+      const part = element.closest('.board, .dock, .party, .meetings, main').classList[0];
       for (const name of element.classList) {
         states.set(`${name} in ${part}`, [element, () => element.classList.toggle(name)]);
       }
