@@ -28,6 +28,23 @@ test "a mark fills in what follows from it, and narrows the dots" {
   expect row_of(tab, "red") == "0........7"
 }
 
+test "a hat that's taken out stays filled in, if the other hats leave no other route" {
+  tab = open_game()
+  put(tab, "Red", [(1, 1), (3, 3), (1, 1)])
+  expect message(tab) == "That hat stays, since Red has no other way through the rest of the marks."
+  expect tab.count(css("#cell-1-1 .token:not(.marked) .hat-red")) == 1
+  tab.click("Undo")
+  expect tab.count(css("#cell-1-1 .marked .hat-red")) == 1
+}
+
+test "the message counts down to a hiker's last minute, and then asks for another hiker" {
+  tab = open_game()
+  put(tab, "Red", [(3, 3), (4, 3), (6, 4)])
+  expect message(tab) == "Red has 1 minute left to account for."
+  tab.click(square(5, 3))
+  expect message(tab) == "Red is all the way across. Choose another hiker."
+}
+
 test "the right marks solve it, and show who stood in the niche" {
   tab = open_game()
   solve(tab)

@@ -55,6 +55,29 @@ test "a wrong mark is pointed out, and the right ones are kept" {
   expect row_of(tab, "red") == "01.......7"
 }
 
+test "a hiker's later wrong hats are counted, and rubbed out with the first" {
+  tab = open_game()
+  put(tab, "Red", [(1, 0), (2, 1), (3, 2), (5, 3)])
+  for label in ["Hint", "Show me"] { tab.click(label) }
+  expect message(tab) == "Red wasn't at the west end at 9:01. 2 later marks are wrong too."
+  tab.click("Rub it out")
+  expect tab.count(css(".marked")) == 1 and tab.count(css("#cell-5-3 .marked .hat-red")) == 1
+}
+
+test "once every meeting is in, a hint fills a gap before one" {
+  tab = open_game(address: "/?level=stroll&number=2")
+  for _ in 0..3 {
+    for label in ["Hint", "Show me", "Mark it"] { tab.click(label) }
+  }
+
+  tab.click("Hint")
+  expect message(tab)
+    == "Every meeting is in. See how Yellow got to the one at 9:05. Use the highlighted remarks."
+  tab.click("Show me")
+  expect message(tab)
+    == "Yellow can only have been at the lantern niche at 9:03. From anywhere else, no route fits."
+}
+
 test "hints alone finish the puzzle" {
   tab = open_game()
   for _ in 0..30 {
@@ -127,6 +150,19 @@ test "the clock and the caption wait for Yellow to get past before they turn to 
     expect tab.texts(css(".story"))
       == ["At {now}, Red stood in the fern niche while {passer} edged past."]
   }
+}
+
+test "a caption tells of a quiet minute, a hiker who huddles, and one who's overtaken" {
+  (number, minute, caption) = each(
+    (1, 3, "At 9:03, the planks creaked."),
+    (1, 6, "At 9:06, Blue huddled in the fern niche."),
+    (12, 3, "At 9:03, Blue made room in the lantern niche."),
+  )
+
+  tab = open_game(address: "/?level=stroll&number={number}")
+  save_answer(tab, "marks/stroll/{number}", Puzzle(:stroll, number).answer)
+  tab.hover(square(minute, 0))
+  expect tab.texts(css(".story")) == [caption]
 }
 
 test "five hikers play back, each over their own column at each minute" {
@@ -246,6 +282,16 @@ test "the guide opens and closes, and keeps the shortcuts from the grid behind i
   tab.press("2")
   tab.click("Back to the walkway")
   expect tab.count(css("dialog")) == 0 and tab.texts(css(".hiker.chosen strong")) == ["Red"]
+}
+
+test "? opens the guide and Escape closes it, and the shortcuts then work with no click" {
+  tab = open_game()
+  tab.press("?")
+  expect tab.texts(css("dialog h2")) == ["How to play"]
+  tab.press("escape")
+  expect tab.count(css("dialog")) == 0
+  tab.press("h")
+  expect message(tab).starts_with("The earliest meeting") and tab.is_visible("Show me")
 }
 
 test "the shortcuts work straight after going to another puzzle" {

@@ -126,6 +126,18 @@ test "closing a list doesn't change the hint that's showing" {
   expect tab.count(css("{entry} .met")) == 1
 }
 
+test "a refused press hides a hint's words only until a hiker is chosen" {
+  tab = open_game()
+  _ = open_list(tab, "Red with Blue")
+  tab.click("Hint")
+  words = message(tab)
+  put(tab, "Red", [(1, 6)])
+  expect message(tab) == "Red can't be on plank 6 at 9:01: that's more than a step a minute."
+  expect tab.is_visible("Show me")
+  tab.click("Blue")
+  expect message(tab) == words and words.starts_with(settled_too("Red and Blue", "Red and Yellow"))
+}
+
 test "after a reload no list is open, and the hint is the earliest" {
   tab = scramble_with_one_meeting()
   _ = open_list(tab, "Red with Yellow")

@@ -1,7 +1,7 @@
 // What the page says about a tap, and the playback, in a window that's too small for everything.
 import test_tabs { BoundingBox, BrowserTab, css, wait }
 import ../level { Level }
-import ../playing { message, open_list, open_on_phone, save_answer, square }
+import ../playing { message, open_game, open_list, open_on_phone, save_answer, square }
 import ../puzzle { Puzzle }
 
 with test_tabs
@@ -169,5 +169,22 @@ test "in any window, each level plays back with its picture, its caption and Sto
   for _ in 0..3 {
     wait(2800ms)
     check_playback(tab, height)
+  }
+}
+
+test "the layout and a hint's scrolling both change between 896 and 897 pixels" {
+  set_time_limit(2m)
+  (width, is_narrow) = each((896, true), (897, false))
+  tab = open_game()
+  tab.resize(width, 800)
+  for label in ["Hint", "Show me"] { tab.click(label) }
+  wait(100ms)
+  (grid, words) = (tab.bounding_box(css("#grid")), tab.bounding_box(css(".message")))
+  way = tab.bounding_box(css(".picked"))
+  expect tab.is_visible(css(".dock")) == is_narrow and is_in_sight(tab, words, 800)
+  if is_narrow {
+    expect words.y >= grid.y + grid.height and way.y >= 800.0
+  } else {
+    expect words.x >= grid.x + grid.width and is_in_sight(tab, way, 800)
   }
 }
