@@ -150,7 +150,7 @@ def check_every_state(browser):
             if not makes_a_difference(browser, state, True) and makes_a_difference(browser, state, False):
                 yield f"'{state}' doesn't show in forced colors"
 
-    assert {"cited in party", "cited in dock", "cited in meetings", "open in board", "faulty in board"} <= tried
+    assert {"cited in party", "cited in dock", "cited in meetings", "dotted in board", "faulty in board"} <= tried
 
 
 class QuietHandler(http.server.SimpleHTTPRequestHandler):

@@ -17,10 +17,10 @@ test "the first screen has the remarks, and everyone at the two ends" {
 
 test "a mark fills in what follows from it, and narrows the dots" {
   tab = open_game()
-  expect tab.count(css(".square.open")) == 22
+  expect tab.count(css(".square.dotted")) == 22
   put(tab, "Red", [(3, 3)])
   expect row_of(tab, "red") == "0123.....7"
-  expect tab.count(css(".square.open")) == 13
+  expect tab.count(css(".square.dotted")) == 13
   expect tab.count(css(".token.marked")) == 1
   expect tab.attribute(css(".tracks .hat-red"), "d") == "M5 5L15 15M15 15L25 25M25 25L35 35"
   expect message(tab) == "Red has 5 minutes left to account for."

@@ -13,13 +13,13 @@ pub fn Move.is_in_niche(self, trail: Trail) -> Bool { @from == @to and trail.has
 
 // The rule that two hikers break in one minute. A rule that depends on where one of them came from
 // isn't counted as broken until that's known.
-pub fn clash(trail: Trail, one: Move, other: Move, are_opposed: Bool) -> Clash? {
+pub fn clash(trail: Trail, one: Move, other: Move, are_oncoming: Bool) -> Clash? {
   if one.to != other.to {
     return if one.from == other.to and other.from == one.to { :head_on } else { none }
   }
 
   if not trail.is_plank(one.to) {
-    return if are_opposed { :at_an_end } else { none }
+    return if are_oncoming { :at_an_end } else { none }
   }
 
   if not trail.has_niche(one.to) { return :no_room }
@@ -40,7 +40,7 @@ fn move_at(trail: Trail, routes: [Route], hiker: Int, minute: Int) -> Move {
 
 fn get_along(trail: Trail, routes: [Route], one: Int, other: Int, minute: Int) -> Bool {
   moves = (move_at(trail, routes, one, minute), move_at(trail, routes, other, minute))
-  one == other or clash(trail, moves.0, moves.1, trail.are_opposed(one, other)) is none
+  one == other or clash(trail, moves.0, moves.1, trail.are_oncoming(one, other)) is none
 }
 
 fn is_lawful(trail: Trail, routes: [Route]) -> Bool {

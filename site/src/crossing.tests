@@ -1,8 +1,8 @@
 import ./samples { blue, red, sample_routes, sample_trail, yellow }
 
-fn clash_of(one: (Int?, Int), other: (Int?, Int), are_opposed: Bool = true) -> Clash? {
+fn clash_of(one: (Int?, Int), other: (Int?, Int), are_oncoming: Bool = true) -> Clash? {
   moves = (Move { from: one.0, to: one.1 }, Move { from: other.0, to: other.1 })
-  clash(sample_trail, moves.0, moves.1, are_opposed)
+  clash(sample_trail, moves.0, moves.1, are_oncoming)
 }
 
 test "each way of breaking the rules has its own name" {
@@ -16,8 +16,8 @@ test "each way of breaking the rules has its own name" {
 
 test "hikers may pass at a niche, follow each other, and share the end that they start from" {
   expect clash_of((2, 2), (3, 2)) is none
-  expect clash_of((1, 2), (2, 3), are_opposed: false) is none
-  expect clash_of((0, 0), (0, 0), are_opposed: false) is none
+  expect clash_of((1, 2), (2, 3), are_oncoming: false) is none
+  expect clash_of((0, 0), (0, 0), are_oncoming: false) is none
 }
 
 test "a niche gets the benefit of the doubt, and a bare plank doesn't" {

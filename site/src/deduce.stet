@@ -4,7 +4,7 @@
 // remarks, given the hats of everyone else? It never searches two routes together, so what it
 // settles, a person can too.
 import ./marks { Mark }
-import ./meeting { Meeting, open_pairs, options }
+import ./meeting { Meeting, missing_pairs, ways_to_meet }
 import ./remark { Remark }
 import ./sketch { Sketch }
 
@@ -35,7 +35,7 @@ fn collide(sketch: Sketch, one: Int, other: Int) -> Bool {
 }
 
 fn miss(sketch: Sketch, one: Int, other: Int) -> Bool {
-  sketch.trail.are_opposed(one, other) and options(sketch, one, other).is_empty()
+  sketch.trail.are_oncoming(one, other) and ways_to_meet(sketch, one, other).is_empty()
 }
 
 // "I met the blue hat second" is also judged false if the speaker can't meet Green. It's then the
@@ -131,7 +131,7 @@ pub fn settle(
     }
   }
 
-  only_one(options(sketch, one, other), meeting => {
+  only_one(ways_to_meet(sketch, one, other), meeting => {
     not struck.has(meeting)
       and could_attend(sketch, remarks, one, meeting)
       and could_attend(sketch, remarks, other, meeting)
@@ -153,7 +153,7 @@ pub fn ways_left(
     }
   }
 
-  Set.of(options(sketch, one, other).filter(way => {
+  Set.of(ways_to_meet(sketch, one, other).filter(way => {
     not struck.has(way)
       and could_attend(sketch, remarks, one, way)
       and could_attend(sketch, remarks, other, way)
@@ -176,14 +176,14 @@ pub fn locate(sketch: Sketch, remarks: [Remark], hiker: Int, minute: Int) -> Mar
 // Settles meetings for as long as it can. Once they're all in, it fills the gaps between them.
 pub fn advance(edit sketch: Sketch, remarks: [Remark]) {
   while settle_some(edit sketch, remarks) {}
-  if open_pairs(sketch).is_empty() {
+  if missing_pairs(sketch).is_empty() {
     while locate_some(edit sketch, remarks) {}
   }
 }
 
 fn settle_some(edit sketch: Sketch, remarks: [Remark]) -> Bool {
   var has_settled = false
-  for (one, other) in open_pairs(sketch) {
+  for (one, other) in missing_pairs(sketch) {
     settled = settle(sketch, remarks, one, other) else continue
     for mark in settled.marks(sketch.trail) { sketch.pin(mark) }
     has_settled = true

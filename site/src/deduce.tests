@@ -61,7 +61,7 @@ test "just the meetings and places that the plain reasoning settles are settled"
     for remarks in [puzzle.remarks, puzzle.remarks.filter(_ => rng.chance(0.6))] {
       marks = right_marks(puzzle.answer, 12, edit rng)
       (sketch, walks) = (Sketch.of(Marks.of(trail, marks)), Walks(trail, marks))
-      for (one, other) in trail.opposed_pairs() {
+      for (one, other) in trail.oncoming_pairs() {
         settled = settle(sketch, remarks, one, other)
         expect settled == walks.settle(remarks, one, other)
         expect settled == settle(sketch, remarks, other, one)
@@ -76,5 +76,5 @@ test "just the meetings and places that the plain reasoning settles are settled"
   }
 
   // There were enough puzzles to see each two oncoming hikers both settled and not.
-  for (one, other, is_open) in outcomes { expect outcomes.has((one, other, not is_open)) }
+  for (one, other, is_unsettled) in outcomes { expect outcomes.has((one, other, not is_unsettled)) }
 }

@@ -1,7 +1,7 @@
 // What the page lists under "Meetings", for each two oncoming hikers.
 import ./crossing { Crossing }
 import ./marks { Marks }
-import ./meeting { Meeting, drawn, have_yet_to_meet, is_option, open_pairs, options }
+import ./meeting { Meeting, drawn, have_yet_to_meet, is_way_for, missing_pairs, ways_to_meet }
 import ./promises { a_crossing_can_be_marked }
 import ./sketch { Sketch }
 import ./trail { Trail }
@@ -17,7 +17,7 @@ spec fn Entry.is_right_for(self, sketch: Sketch) -> Bool {
   }
 
   have_yet_to_meet(sketch, one, other)
-    and every way: Meeting { @ways.has(way) == is_option(sketch, one, other, way) }
+    and every way: Meeting { @ways.has(way) == is_way_for(sketch, one, other, way) }
 }
 
 pub fn entries(sketch: Sketch) -> List<Entry> {
@@ -30,7 +30,7 @@ pub fn entries(sketch: Sketch) -> List<Entry> {
     every entry in result { entry.is_right_for(sketch) }
   }
 
-  sketch.trail.opposed_pairs().map(pair => entry_for(sketch, pair))
+  sketch.trail.oncoming_pairs().map(pair => entry_for(sketch, pair))
 }
 
 fn entry_for(sketch: Sketch, pair: (Int, Int)) -> Entry {
@@ -40,7 +40,7 @@ fn entry_for(sketch: Sketch, pair: (Int, Int)) -> Entry {
   }
 
   if drawn(sketch, pair.0, pair.1) is some(met) { return Entry { pair, met, ways: [] } }
-  ways = options(sketch, pair.0, pair.1).sorted_by(way => order_of(sketch.trail, way))
+  ways = ways_to_meet(sketch, pair.0, pair.1).sorted_by(way => order_of(sketch.trail, way))
   Entry { pair, met: none, ways }
 }
 
@@ -61,21 +61,22 @@ pub spec fn is_missing(sketch: Sketch, pair: (Int, Int)) -> Bool {
     and have_yet_to_meet(sketch, pair.0, pair.1)
 }
 
-// The list that the player is working on. `opened` has those that are open, with the latest last.
-pub fn worked_on(sketch: Sketch, opened: [(Int, Int)]) -> (Int, Int)? {
+// The list that the player is working on. `open_lists` has those that are open, with the latest
+// last.
+pub fn worked_on(sketch: Sketch, open_lists: [(Int, Int)]) -> (Int, Int)? {
   claim if sketch.is_whole() {
-    (result is none) == every pair in opened { not is_missing(sketch, pair) }
+    (result is none) == every pair in open_lists { not is_missing(sketch, pair) }
   }
 
   claim if sketch.is_whole() and result is some(pair) {
-    is_missing(sketch, pair) and any at in 0..opened.size {
-      opened[at] == pair
-        and every later in at + 1..opened.size { not is_missing(sketch, opened[later]) }
+    is_missing(sketch, pair) and any at in 0..open_lists.size {
+      open_lists[at] == pair
+        and every later in at + 1..open_lists.size { not is_missing(sketch, open_lists[later]) }
     }
   }
 
-  missing = open_pairs(sketch)
-  opened.last_where(pair => missing.has(pair))
+  missing = missing_pairs(sketch)
+  open_lists.last_where(pair => missing.has(pair))
 }
 
 // Right hats never hide how a missing meeting really went.

@@ -6,9 +6,9 @@ import ./trail { Hiker }
 
 test "an entry lists nothing once the grid shows its meeting" {
   meeting = Meeting { minute: 3, place: 2, aside: red, passer: blue }
-  [met, open] = entries(sketch_of(meeting.marks(sample_trail))) else panic("there are two pairs")
+  [met, missing] = entries(sketch_of(meeting.marks(sample_trail))) else panic("there are two pairs")
   expect met == Entry { pair: (red, blue), met: meeting, ways: [] }
-  expect open.pair == (red, yellow) and open.met is none and not open.ways.is_empty()
+  expect missing.pair == (red, yellow) and missing.met is none and not missing.ways.is_empty()
 }
 
 test "the order doesn't depend on how the trail lists its niches and hikers" {
@@ -30,10 +30,10 @@ test "with any hats, right or wrong, the lists are those that the plain reasonin
     }
 
     (listed, walks) = (entries(Sketch.of(marks)), Walks(trail, marks.all))
-    expect listed.map(entry => entry.pair) == trail.opposed_pairs()
-    open = listed.filter(entry => entry.met is none)
-    expect open.map(entry => entry.pair) == walks.open_pairs()
-    for entry in open {
+    expect listed.map(entry => entry.pair) == trail.oncoming_pairs()
+    missing = listed.filter(entry => entry.met is none)
+    expect missing.map(entry => entry.pair) == walks.missing_pairs()
+    for entry in missing {
       expect entry.ways == walks.ways_to_meet(entry.pair.0, entry.pair.1)
     }
   }

@@ -3,7 +3,9 @@
 import ./deduce { fewest, is_settled, locate, settle, suits_both, ways_left }
 import ./entry { worked_on }
 import ./marks { Mark, Marks }
-import ./meeting { Meeting, all_drawn, drawn, have_yet_to_meet, is_option, open_pairs, options }
+import ./meeting {
+  Meeting, all_drawn, drawn, have_yet_to_meet, is_way_for, missing_pairs, ways_to_meet,
+}
 import ./puzzle { Puzzle }
 import ./reason { Reason, reason_against }
 import ./remark { Remark }
@@ -12,9 +14,9 @@ import ./sketch { Sketch }
 pub type Insight =
   // There's a reason against every other unstruck way for the two to meet.
   | how_they_met(reasons: List<Reason>)
-  // Every meeting is in the grid, and this hiker's way to or from one of them is forced.
-  | way_there(hiker: Int)
-  | way_on(hiker: Int)
+  // Every meeting is in the grid, and a gap in this hiker's route to or from one can be filled.
+  | gap_before(hiker: Int)
+  | gap_after(hiker: Int)
 
 // Why a hint is about its meeting, and not another.
 pub type Choice =
@@ -130,7 +132,7 @@ spec fn answer_the_rest(
 
   are_sound and every way: Meeting {
     reasons.any(reason => reason.way == way)
-      == (is_option(sketch, meeting.aside, meeting.passer, way)
+      == (is_way_for(sketch, meeting.aside, meeting.passer, way)
         and way != meeting
         and not struck.has(way))
   }
@@ -144,7 +146,7 @@ pub spec fn Hint.is_justified(self, sketch: Sketch, struck: [Meeting]) -> Bool {
         and @marks == @meeting.cells(sketch.trail)
         and answer_the_rest(reasons, sketch, @remarks, struck, @meeting)
     }
-    :way_there(hiker) | :way_on(hiker) => {
+    :gap_before(hiker) | :gap_after(hiker) => {
       @marks is [mark]
         and sketch.allows(mark)
         and locate(sketch, @remarks, hiker, mark.minute) == mark
@@ -155,7 +157,7 @@ pub spec fn Hint.is_justified(self, sketch: Sketch, struck: [Meeting]) -> Bool {
 // What holds of every hint, whichever lists are open.
 spec fn Hint.is_sound(self, sketch: Sketch, remarks: [Remark], struck: [Meeting]) -> Bool {
   // While a meeting is missing from the grid, a hint only ever gives one that's been settled.
-  is_in_turn = if not open_pairs(sketch).is_empty() {
+  is_in_turn = if not missing_pairs(sketch).is_empty() {
     is_ripe(sketch, remarks, struck, @meeting) and @insight is :how_they_met(_)
   }
 
@@ -190,16 +192,17 @@ spec fn can_settle(sketch: Sketch, remarks: [Remark], struck: [Meeting], pair: (
   }
 }
 
-// `opened` has the lists that are open, with the latest last. It's none only when the grid is
+// `open_lists` has the lists that are open, with the latest last. It's none only when the grid is
 // finished.
-pub fn advise(puzzle: Puzzle, marks: Marks, opened: [(Int, Int)] = []) -> Advice? {
+pub fn advise(puzzle: Puzzle, marks: Marks, open_lists: [(Int, Int)] = []) -> Advice? {
   spec sketch = Sketch.of(marks)
   spec has_mistake = marks.all.any(mark => is_wrong(puzzle, mark))
   claim (result is some(:mistake(_))) == has_mistake
   claim if not has_mistake {
     result == match first_wrong_strike(puzzle, marks) {
       some(way) => Advice.wrong_strike(way)
-      none => hint_for(sketch, puzzle.remarks, marks.struck, opened).map(hint => Advice.hint(hint))
+      none =>
+        hint_for(sketch, puzzle.remarks, marks.struck, open_lists).map(hint => Advice.hint(hint))
     }
   }
 
@@ -218,7 +221,7 @@ pub fn advise(puzzle: Puzzle, marks: Marks, opened: [(Int, Int)] = []) -> Advice
   }
 
   if first_wrong_strike(puzzle, marks) is some(way) { return :wrong_strike(way) }
-  :hint(try hint_for(Sketch.of(marks), puzzle.remarks, marks.struck, opened))
+  :hint(try hint_for(Sketch.of(marks), puzzle.remarks, marks.struck, open_lists))
 }
 
 // Once the grid shows a meeting, its strikes count for nothing.
@@ -254,9 +257,14 @@ fn is_wrong(puzzle: Puzzle, mark: Mark) -> Bool {
   puzzle.answer.place(mark.hiker, mark.minute) != mark.place
 }
 
-fn hint_for(sketch: Sketch, remarks: [Remark], struck: [Meeting], opened: [(Int, Int)]) -> Hint? {
+fn hint_for(
+  sketch: Sketch,
+  remarks: [Remark],
+  struck: [Meeting],
+  open_lists: [(Int, Int)],
+) -> Hint? {
   proved require sketch.is_whole()
-  spec current = worked_on(sketch, opened)
+  spec current = worked_on(sketch, open_lists)
   spec earliest = earliest_hint(sketch, remarks, struck)
 
   // With no list being worked on, the hint is the earliest.
@@ -305,7 +313,7 @@ fn hint_for(sketch: Sketch, remarks: [Remark], struck: [Meeting], opened: [(Int,
     hint.is_sound(sketch, remarks, struck) and hint.is_earliest(sketch, remarks, struck)
   }
 
-  pair = worked_on(sketch, opened) else return earliest_hint(sketch, remarks, struck)
+  pair = worked_on(sketch, open_lists) else return earliest_hint(sketch, remarks, struck)
   first = try earliest_settled(sketch, remarks, struck)
   (meeting, choice) = match settle(sketch, remarks, pair.0, pair.1, struck: struck) {
     some(own) if own.minute <= first.minute => (own, Choice.worked_on)
@@ -331,9 +339,9 @@ fn earliest_hint(sketch: Sketch, remarks: [Remark], struck: [Meeting]) -> Hint? 
     hint.is_sound(sketch, remarks, struck) and hint.choice == :earliest
   }
 
-  if open_pairs(sketch).is_empty() {
+  if missing_pairs(sketch).is_empty() {
     prove every meeting: Meeting { not is_ripe(sketch, remarks, struck, meeting) } by {
-      prove not open_pairs(sketch)
+      prove not missing_pairs(sketch)
         .has((min(meeting.aside, meeting.passer), max(meeting.aside, meeting.passer)))
     }
 
@@ -368,7 +376,7 @@ fn earliest_settled(sketch: Sketch, remarks: [Remark], struck: [Meeting]) -> Mee
     }
   }
 
-  pairs = open_pairs(sketch)
+  pairs = missing_pairs(sketch)
   settled = pairs.filter_map(pair => settle(sketch, remarks, pair.0, pair.1, struck: struck))
   prove every meeting in settled { is_ripe(sketch, remarks, struck, meeting) }
   prove every meeting: Meeting {
@@ -387,7 +395,7 @@ fn explain(sketch: Sketch, remarks: [Remark], struck: [Meeting], meeting: Meetin
   proved require sketch.is_whole() and is_settled(sketch, remarks, struck, meeting)
   claim answer_the_rest(result, sketch, remarks, struck, meeting)
 
-  ways = options(sketch, meeting.aside, meeting.passer)
+  ways = ways_to_meet(sketch, meeting.aside, meeting.passer)
   ways.filter(way => way != meeting and not struck.has(way)).map(way => {
     reason_against(sketch, remarks, way) else panic("just one way suits them both")
   })
@@ -398,7 +406,7 @@ fn explain(sketch: Sketch, remarks: [Remark], struck: [Meeting], meeting: Meetin
 fn loose_end(sketch: Sketch, remarks: [Remark]) -> Hint? {
   proved require sketch.is_whole()
   claim if result is some(hint) {
-    hint.insight is :way_there(_) | :way_on(_)
+    hint.insight is :gap_before(_) | :gap_after(_)
       and hint.choice == :earliest
       and hint.is_justified(sketch, [])
       and every remark in hint.remarks { remarks.has(remark) }
@@ -413,7 +421,7 @@ fn loose_end(sketch: Sketch, remarks: [Remark]) -> Hint? {
       mark = forced.min_by(it => gaps_left_by(sketch, it)) else continue
       return Hint {
         meeting,
-        insight: if mark.minute < meeting.minute { :way_there(hiker) } else { :way_on(hiker) },
+        insight: if mark.minute < meeting.minute { :gap_before(hiker) } else { :gap_after(hiker) },
         marks: [mark],
         remarks: fewest(remarks, kept => locate(sketch, kept, hiker, mark.minute) == mark),
       }

@@ -38,7 +38,7 @@ test "of two meetings that can be settled, the earlier is given" {
 }
 
 test "each other way gets a reason, unless it's struck" {
-  others = options(Sketch.blank(sample_trail), red, blue).filter(way => way != first_meeting)
+  others = ways_to_meet(Sketch.blank(sample_trail), red, blue).filter(way => way != first_meeting)
   for struck in 0..others.size {
     advice = advice_for([], struck: others[..struck]) else panic("there should be a hint")
     expect advice.reasons().map(reason => reason.way) == others[struck..]
@@ -55,7 +55,7 @@ test "a meeting that's in the grid is passed over" {
 
 test "once the meetings are in, a hint fills the way on from one" {
   hint = hint_after(first_meeting.marks(sample_trail) + second_meeting.marks(sample_trail))
-  expect hint.meeting == first_meeting and hint.insight == :way_on(blue)
+  expect hint.meeting == first_meeting and hint.insight == :gap_after(blue)
   expect hint.marks == [mark(blue, 5, 0)]
 }
 
@@ -75,11 +75,11 @@ test "wrong hats come first, and then the earliest wrong strike, which is lifted
 
 test "a wrong mark is pointed out, whichever list is open" {
   puzzle = Puzzle { answer: sample_crossing(), remarks: sample_remarks }
-  opened = [each((red, blue), (red, yellow))]
+  open_lists = [each((red, blue), (red, yellow))]
   wrong_hat = Marks.of(sample_trail, [mark(yellow, 7, 0)])
-  expect advise(puzzle, wrong_hat, opened: opened) == :mistake([mark(yellow, 7, 0)])
+  expect advise(puzzle, wrong_hat, open_lists: open_lists) == :mistake([mark(yellow, 7, 0)])
   wrong_strike = Marks.of(sample_trail, [], struck: [second_meeting])
-  expect advise(puzzle, wrong_strike, opened: opened) == :wrong_strike(second_meeting)
+  expect advise(puzzle, wrong_strike, open_lists: open_lists) == :wrong_strike(second_meeting)
 }
 
 test "a strike on a meeting that the grid shows counts for nothing" {
@@ -114,7 +114,7 @@ test "from any right marks, the hints are true and lead to the answer" {
 }
 
 fn check_meeting_hint(hint: Hint, walks: Walks, remarks: [Remark], struck: [Meeting]) {
-  settled = walks.open_pairs()
+  settled = walks.missing_pairs()
     .filter_map(((one, other)) => walks.settle(remarks, one, other, struck: struck))
   expect settled.has(hint.meeting) and settled.all(other => hint.meeting.minute <= other.minute)
   expect hint.marks == walks.cells_of(hint.meeting)
@@ -151,7 +151,7 @@ fn check_gap_hint(hint: Hint, walks: Walks, puzzle: Puzzle) {
   meetings = all_drawn(Sketch.complete(puzzle.answer))
   expect hint.meeting == meeting_by(meetings, added.hiker, added.minute)
   is_before = added.minute < hint.meeting.minute
-  expect hint.insight == if is_before { :way_there(added.hiker) } else { :way_on(added.hiker) }
+  expect hint.insight == if is_before { :gap_before(added.hiker) } else { :gap_after(added.hiker) }
   for hiker in walks.trail.everyone() {
     for minute in walks.trail.minutes().filter(it => walks.place(hiker, it) is none) {
       is_earlier = meeting_by(meetings, hiker, minute).minute < hint.meeting.minute
@@ -170,7 +170,7 @@ fn meeting_by(meetings: [Meeting], hiker: Int, minute: Int) -> Meeting {
 fn right_strikes(answer: Crossing, chance: F64, edit rng: Rng) -> List<Meeting> {
   truths = all_drawn(Sketch.complete(answer))
   blank = Sketch.blank(answer.trail)
-  ways = answer.trail.opposed_pairs().flat_map(pair => options(blank, pair.0, pair.1))
+  ways = answer.trail.oncoming_pairs().flat_map(pair => ways_to_meet(blank, pair.0, pair.1))
   ways.filter(way => not truths.has(way) and rng.chance(chance))
 }
 
@@ -188,7 +188,7 @@ test "each hint is the earliest that the plain reasoning finds, and cites just w
         is some(:hint(hint)) {
       walks = Walks(puzzle.answer.trail, marks)
       expect hint.remarks.all(remark => puzzle.remarks.has(remark))
-      if walks.open_pairs().is_empty() {
+      if walks.missing_pairs().is_empty() {
         check_gap_hint(hint, walks, puzzle)
       } else {
         check_meeting_hint(hint, walks, puzzle.remarks, struck)
@@ -202,16 +202,16 @@ test "each hint is the earliest that the plain reasoning finds, and cites just w
 }
 
 // Checks a hint against README.md's words on the list that's being worked on.
-fn check_choice(hint: Hint, puzzle: Puzzle, marks: Marks, opened: [(Int, Int)]) {
+fn check_choice(hint: Hint, puzzle: Puzzle, marks: Marks, open_lists: [(Int, Int)]) {
   some(:hint(with_none_open)) = advise(puzzle, marks) else panic("there should be a hint")
   expect with_none_open.choice == :earliest
   walks = Walks(marks.trail, marks.all)
-  missing = walks.open_pairs()
+  missing = walks.missing_pairs()
   if not missing.is_empty() {
     check_meeting_hint(hint, walks, puzzle.remarks, marks.struck)
   }
 
-  pair = opened.reversed().first_where(it => missing.has(it)) else {
+  pair = open_lists.reversed().first_where(it => missing.has(it)) else {
     expect hint == with_none_open
     return
   }
@@ -255,12 +255,12 @@ test "whichever lists are open, hints are true and the earliest, count exactly a
     chance = if has_strikes { rng.float() } else { 0.0 }
     var marks = Marks.of(trail, hats, struck: right_strikes(puzzle.answer, chance, edit rng))
     loop {
-      var opened = trail.opposed_pairs().filter(_ => rng.chance(0.7))
-      rng.shuffle(edit opened)
-      advice = advise(puzzle, marks, opened: opened) else break
+      var open_lists = trail.oncoming_pairs().filter(_ => rng.chance(0.7))
+      rng.shuffle(edit open_lists)
+      advice = advise(puzzle, marks, open_lists: open_lists) else break
       :hint(hint) = advice else panic("a hint gave a wrong mark")
       expect all_drawn(Sketch.complete(puzzle.answer)).has(hint.meeting)
-      check_choice(hint, puzzle, marks, opened)
+      check_choice(hint, puzzle, marks, open_lists)
       check_words(hint, trail)
       choices.push(hint.choice)
       marks = advice.applied_to(marks)

@@ -21,8 +21,8 @@ pub fn nudge(trail: Trail, advice: Advice) -> Text {
         :in_place_of(worked_on, ways) => "{count_of_ways(trail, worked_on, ways)} {earliest}"
       }
     }
-    :way_there(hiker) => "Every meeting is in. See how {name(trail, hiker)} got to the one at {clock(hint.meeting.minute)}."
-    :way_on(hiker) => "Every meeting is in. See how {name(trail, hiker)} went on from the one at {clock(hint.meeting.minute)}."
+    :gap_before(hiker) => "Every meeting is in. See how {name(trail, hiker)} got to the one at {clock(hint.meeting.minute)}."
+    :gap_after(hiker) => "Every meeting is in. See how {name(trail, hiker)} went on from the one at {clock(hint.meeting.minute)}."
   }
 
   "{prompt} {what_it_takes(hint.remarks.size)}"
@@ -54,7 +54,7 @@ pub fn reasoning(trail: Trail, advice: Advice) -> Text {
       :how_they_met(reasons) => {
         "{argument(trail, hint.meeting, reasons.size)} {describe_meeting(trail, hint.meeting)}"
       }
-      :way_there(hiker) | :way_on(hiker) => {
+      :gap_before(hiker) | :gap_after(hiker) => {
         "{name(trail, hiker)} can only have been {where_and_when(trail, hint.marks[0])}. From anywhere else, no route fits."
       }
     }

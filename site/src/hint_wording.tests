@@ -51,7 +51,7 @@ expect reasoning(sample_trail, :mistake([mark(blue, 2, 4), mark(blue, 3, 4)]))
 test "a hint about the way on from a meeting names the meeting, and then the place" {
   hint = Hint {
     meeting: way(3, 2, red),
-    insight: :way_on(blue),
+    insight: :gap_after(blue),
     marks: [mark(blue, 5, 0)],
     remarks: [],
   }

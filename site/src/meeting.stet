@@ -6,6 +6,7 @@ import ./sketch { Sketch }
 import ./trail { Trail }
 import ./verdict { Bounds, Verdict, both, either }
 
+// One that may or may not have happened is called a way to meet.
 pub data Meeting { minute: Int, place: Int, aside: Int, passer: Int }
 pub Meeting is Json
 
@@ -29,7 +30,7 @@ pub spec fn Meeting.is_on(self, trail: Trail) -> Bool {
 pub fn Meeting.makes_sense_on(self, trail: Trail) -> Bool {
   claim result == @is_on(trail)
 
-  trail.opposed_pairs().has(@pair())
+  trail.oncoming_pairs().has(@pair())
     and 1 <= @minute <= trail.last_minute
     and trail.has_niche(@place)
 }
@@ -96,7 +97,7 @@ pub fn Meeting.verdict(self, sketch: Sketch) -> Verdict {
   )
 }
 
-// Opposed hikers are level with each other when their steps add up to the whole way across.
+// Oncoming hikers are level with each other when their steps add up to the whole way across.
 fn could_be_level(sketch: Sketch, one: Int, other: Int, minute: Int) -> Bool {
   a = sketch.reaches[one]
   b = sketch.reaches[other]
@@ -105,16 +106,16 @@ fn could_be_level(sketch: Sketch, one: Int, other: Int, minute: Int) -> Bool {
     <= a.fastest[minute] + b.fastest[minute]
 }
 
-pub spec fn is_option(sketch: Sketch, one: Int, other: Int, meeting: Meeting) -> Bool {
+pub spec fn is_way_for(sketch: Sketch, one: Int, other: Int, meeting: Meeting) -> Bool {
   meeting.is_between(one, other) and meeting.is_allowed_by(sketch)
 }
 
-// The ways in which a sketch still lets two opposed hikers meet, earliest first.
-pub fn options(sketch: Sketch, one: Int, other: Int) -> List<Meeting> {
+// The ways in which a sketch still lets two oncoming hikers meet, earliest first.
+pub fn ways_to_meet(sketch: Sketch, one: Int, other: Int) -> List<Meeting> {
   spec is_sensible = sketch.is_whole() and sketch.trail.has_oncoming(one, other)
   claim if is_sensible {
     every meeting: Meeting {
-      result.has(meeting) == is_option(sketch, one, other, meeting)
+      result.has(meeting) == is_way_for(sketch, one, other, meeting)
     }
   }
 
@@ -122,7 +123,7 @@ pub fn options(sketch: Sketch, one: Int, other: Int) -> List<Meeting> {
   for minute in 1..sketch.trail.last_minute + 1 {
     invariant if is_sensible {
       every way: Meeting {
-        found.has(way) == (is_option(sketch, one, other, way) and way.minute < minute)
+        found.has(way) == (is_way_for(sketch, one, other, way) and way.minute < minute)
       }
     }
 
@@ -132,7 +133,7 @@ pub fn options(sketch: Sketch, one: Int, other: Int) -> List<Meeting> {
         every way: Meeting {
           is_done = way.minute < minute
             or (way.minute == minute and sketch.trail.niches[..at].has(way.place))
-          found.has(way) == (is_option(sketch, one, other, way) and is_done)
+          found.has(way) == (is_way_for(sketch, one, other, way) and is_done)
         }
       }
 
@@ -152,19 +153,19 @@ pub fn options(sketch: Sketch, one: Int, other: Int) -> List<Meeting> {
 pub fn met(sketch: Sketch, one: Int, other: Int, fits: fn(Meeting) -> Bool) -> Verdict {
   spec is_sensible = sketch.is_whole() and sketch.trail.has_oncoming(one, other)
   claim if is_sensible {
-    (result != :no) == any way: Meeting { is_option(sketch, one, other, way) and fits(way) }
+    (result != :no) == any way: Meeting { is_way_for(sketch, one, other, way) and fits(way) }
   }
 
   claim if is_sensible {
     (result == :yes) == any way: Meeting {
-      is_option(sketch, one, other, way) and fits(way) and way.is_shown_by(sketch)
+      is_way_for(sketch, one, other, way) and fits(way) and way.is_shown_by(sketch)
     }
   }
 
   var verdict = Verdict.no
-  ways = options(sketch, one, other)
+  ways = ways_to_meet(sketch, one, other)
   prove every way in ways {
-    if is_sensible { is_option(sketch, one, other, way) }
+    if is_sensible { is_way_for(sketch, one, other, way) }
   }
 
   for at, meeting in ways {
@@ -180,22 +181,22 @@ pub fn met(sketch: Sketch, one: Int, other: Int, fits: fn(Meeting) -> Bool) -> V
 }
 
 // The bounds are the minutes of two of the ways to meet, and are only none if there's no way.
-pub spec fn spans_the_options(bounds: Bounds?, sketch: Sketch, one: Int, other: Int) -> Bool {
+pub spec fn spans_the_ways(bounds: Bounds?, sketch: Sketch, one: Int, other: Int) -> Bool {
   if not (sketch.is_whole() and sketch.trail.has_oncoming(one, other)) { return true }
-  known = bounds else return every way: Meeting { not is_option(sketch, one, other, way) }
+  known = bounds else return every way: Meeting { not is_way_for(sketch, one, other, way) }
   can_meet_in(sketch, one, other, known.least) and can_meet_in(sketch, one, other, known.most)
 }
 
 spec fn can_meet_in(sketch: Sketch, one: Int, other: Int, minute: Int) -> Bool {
-  any way: Meeting { is_option(sketch, one, other, way) and way.minute == minute }
+  any way: Meeting { is_way_for(sketch, one, other, way) and way.minute == minute }
 }
 
 // When two hikers met, or none if the sketch leaves them no way to.
 pub fn minute_met(sketch: Sketch, one: Int, other: Int) -> Bounds? {
-  claim spans_the_options(result, sketch, one, other)
+  claim spans_the_ways(result, sketch, one, other)
 
-  meetings = options(sketch, one, other)
-  Bounds { least: (try meetings.first()).minute, most: (try meetings.last()).minute }
+  ways = ways_to_meet(sketch, one, other)
+  Bounds { least: (try ways.first()).minute, most: (try ways.last()).minute }
 }
 
 // The meeting of two hikers, if it's already in the grid.
@@ -205,17 +206,17 @@ pub fn drawn(sketch: Sketch, one: Int, other: Int) -> Meeting? {
       and if result is some(met) { met.is_between(one, other) and met.is_shown_by(sketch) }
   }
 
-  options(sketch, one, other).first_where(meeting => meeting.verdict(sketch) == :yes)
+  ways_to_meet(sketch, one, other).first_where(meeting => meeting.verdict(sketch) == :yes)
 }
 
 // All the meetings that are in the grid, earliest first.
 pub fn all_drawn(sketch: Sketch) -> List<Meeting> {
-  meetings = sketch.trail.opposed_pairs().filter_map(pair => drawn(sketch, pair.0, pair.1))
+  meetings = sketch.trail.oncoming_pairs().filter_map(pair => drawn(sketch, pair.0, pair.1))
   meetings.sorted_by(meeting => (meeting.minute, meeting.place))
 }
 
-// The opposed hikers whose meeting isn't in the grid yet.
-pub fn open_pairs(sketch: Sketch) -> List<(Int, Int)> {
+// The oncoming hikers whose meeting isn't in the grid yet.
+pub fn missing_pairs(sketch: Sketch) -> List<(Int, Int)> {
   claim if sketch.is_whole() {
     every one: Int {
       every other: Int {
@@ -227,5 +228,5 @@ pub fn open_pairs(sketch: Sketch) -> List<(Int, Int)> {
     }
   }
 
-  sketch.trail.opposed_pairs().filter(pair => drawn(sketch, pair.0, pair.1) is none)
+  sketch.trail.oncoming_pairs().filter(pair => drawn(sketch, pair.0, pair.1) is none)
 }

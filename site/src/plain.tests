@@ -30,7 +30,7 @@ pub fn minute_together(one: [Int], other: [Int]) -> Int {
     if one[minute] == other[minute] { return minute }
   }
 
-  panic("opposed hikers always meet")
+  panic("oncoming hikers always meet")
 }
 
 pub fn walks_of(crossing: Crossing) -> List<Walk> {
@@ -108,19 +108,19 @@ fn search(
   placed: [Int],
   choices: [(Int, List<Route>)],
 ) -> List<Crossing> {
-  left = choices.map(((hiker, open)) => {
+  left = choices.map(((hiker, candidates)) => {
     (
       hiker,
-      open.filter(route => {
+      candidates.filter(route => {
         agree(trail, remarks, with_route(routes, hiker, route), placed + [hiker])
       }),
     )
   })
 
-  (hiker, open) = left.min_by(choice => choice.1.size)
+  (hiker, candidates) = left.min_by(choice => choice.1.size)
     else return [Crossing.of(trail, routes) else panic("these routes agree")]
   rest = left.filter(choice => choice.0 != hiker)
-  open.flat_map(route => {
+  candidates.flat_map(route => {
     search(trail, remarks, with_route(routes, hiker, route), placed + [hiker], rest)
   })
 }

@@ -30,7 +30,7 @@ pub fn Walks.place(self, hiker: Int, minute: Int) -> Int? {
   if @of[hiker].all(walk => walk[minute] == place) { place } else { none }
 }
 
-fn Walks.are_opposed(self, one: Int, other: Int) -> Bool { @of[one][0][0] != @of[other][0][0] }
+fn Walks.are_oncoming(self, one: Int, other: Int) -> Bool { @of[one][0][0] != @of[other][0][0] }
 
 // The four cells of a meeting. The passer came from the side that they started on.
 pub fn Walks.cells_of(self, meeting: Meeting) -> List<Mark> {
@@ -81,7 +81,7 @@ fn runs_into(trail: Trail, walk: [Int], shown: [Int?]) -> Bool {
 // Whether the speaker could have met `other` in that turn, going by the earliest and the latest
 // minute at which each of their meetings could be.
 fn Walks.could_be_nth(self, speaker: Int, other: Int, rank: Int) -> Bool {
-  oncoming = @trail.everyone().filter(hiker => @are_opposed(speaker, hiker))
+  oncoming = @trail.everyone().filter(hiker => @are_oncoming(speaker, hiker))
   minutes = Map.of(oncoming, it => (it, @ways_to_meet(speaker, it).map(way => way.minute)))
   if minutes.any((_, list) => list.is_empty()) { return false }
   own = minutes.get(other) else panic("only oncoming hikers meet")
@@ -96,7 +96,7 @@ fn Walks.allow(self, remark: Remark, hiker: Int) -> Bool {
   me = remark.speaker
   match remark.fact {
     :met_nth(other, rank) => {
-      (hiker != me and not @are_opposed(hiker, me)) or @could_be_nth(me, other, rank)
+      (hiker != me and not @are_oncoming(hiker, me)) or @could_be_nth(me, other, rank)
     }
     :met_at(other, place) => {
       not [me, other].has(hiker) or @ways_to_meet(me, other).any(way => way.place == place)
@@ -128,7 +128,7 @@ fn Walks.could_be_true(self, remark: Remark, other: Int) -> Bool {
 pub fn Walks.suit(self, remarks: [Remark], hiker: Int) -> Bool {
   if @of[hiker].is_empty() { return false }
   others = @trail.everyone().filter(other => other != hiker)
-  @have_one_for(hiker, remarks, others, others.filter(other => @are_opposed(hiker, other)))
+  @have_one_for(hiker, remarks, others, others.filter(other => @are_oncoming(hiker, other)))
 }
 
 // The same, but the walk only has to keep clear of some hikers, and leave a way to meet some.
@@ -191,17 +191,17 @@ pub fn Walks.locate(self, remarks: [Remark], hiker: Int, minute: Int) -> Mark? {
 }
 
 // The oncoming hikers whose meeting the grid doesn't show in full.
-pub fn Walks.open_pairs(self) -> List<(Int, Int)> {
-  var open = List<(Int, Int)>()
+pub fn Walks.missing_pairs(self) -> List<(Int, Int)> {
+  var missing = List<(Int, Int)>()
   for one in 0..@of.size {
     for other in one + 1..@of.size {
       is_shown = @ways_to_meet(one, other).any(way => {
         @cells_of(way).all(cell => @place(cell.hiker, cell.minute) == cell.place)
       })
 
-      if @are_opposed(one, other) and not is_shown { open.push((one, other)) }
+      if @are_oncoming(one, other) and not is_shown { missing.push((one, other)) }
     }
   }
 
-  open
+  missing
 }

@@ -115,13 +115,13 @@ pub proof fn oncoming_hikers_meet_only_once(
 }
 
 // Rules that refused everything would keep the promises above, so this says what they must allow.
-pub proof fn a_proper_pass_is_allowed(trail: Trail, niche: Int, beside: Int, are_opposed: Bool) {
+pub proof fn a_proper_pass_is_allowed(trail: Trail, niche: Int, beside: Int, are_oncoming: Bool) {
   require trail.has_niche(niche) and beside != niche
 
   spec aside = Move { from: niche, to: niche }
   spec passer = Move { from: beside, to: niche }
-  claim clash(trail, aside, passer, are_opposed) is none
-  claim clash(trail, passer, aside, are_opposed) is none
+  claim clash(trail, aside, passer, are_oncoming) is none
+  claim clash(trail, passer, aside, are_oncoming) is none
 }
 
 // README.md's rules for two hikers in one minute, worded without `clash`.

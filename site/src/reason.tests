@@ -1,7 +1,7 @@
 import random
 import ./level { Level }
 import ./marks { Marks }
-import ./meeting { all_drawn, open_pairs, options }
+import ./meeting { all_drawn, missing_pairs, ways_to_meet }
 import ./plain_reasoning { Walks, is_enough }
 import ./puzzle { Puzzle }
 import ./samples { blue, mark, red, right_marks, sample_remarks, sample_trail, sketch_of, yellow }
@@ -41,8 +41,8 @@ test "by the plain reasoning, each reason is enough by itself, and the true way 
     marks = right_marks(puzzle.answer, 8, edit rng)
     (sketch, walks) = (Sketch.of(Marks.of(trail, marks)), Walks(trail, marks))
     truths = all_drawn(Sketch.complete(puzzle.answer))
-    for (one, other) in open_pairs(sketch) {
-      ways = options(sketch, one, other)
+    for (one, other) in missing_pairs(sketch) {
+      ways = ways_to_meet(sketch, one, other)
       expect ways.count(way => truths.has(way)) == 1
       for way in ways {
         supposed = walks.through(walks.cells_of(way))

@@ -1,6 +1,6 @@
 // What the hikers say afterward, and whether a grid bears it out.
 import ./crossing { Crossing }
-import ./meeting { Meeting, is_option, met, minute_met, spans_the_options }
+import ./meeting { Meeting, is_way_for, met, minute_met, spans_the_ways }
 import ./promises { are_together }
 import ./sketch { Sketch }
 import ./trail { Trail }
@@ -57,7 +57,7 @@ pub fn Remark.concerns(self, sketch: Sketch, hiker: Int) -> Bool {
   hiker == @speaker or match @fact {
     :set_off_before(other) | :arrived_before(other) => hiker == other
     :met_at(other, _) | :stood_aside_for(other) => hiker == other
-    :met_nth(_, _) => sketch.trail.are_opposed(@speaker, hiker)
+    :met_nth(_, _) => sketch.trail.are_oncoming(@speaker, hiker)
     else => false
   }
 }

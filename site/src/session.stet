@@ -16,7 +16,12 @@ import ./wording { name, where_and_when }
 pub data Cell { minute: Int, place: Int }
 
 // Advice, and the marks and open lists that it was worked out from.
-pub data Help { advice: Advice, marks: Marks, opened: List<(Int, Int)>, is_revealed: Bool = false }
+pub data Help {
+  advice: Advice,
+  marks: Marks,
+  open_lists: List<(Int, Int)>,
+  is_revealed: Bool = false,
+}
 
 pub type Session {
   pub readonly puzzle: Puzzle,
@@ -32,7 +37,7 @@ pub type Session {
   asked: Help? = none,
 }
   claim if @asked is some(help) {
-    advise(@puzzle, help.marks, opened: help.opened) == help.advice
+    advise(@puzzle, help.marks, open_lists: help.open_lists) == help.advice
   }
 
 pub fn Session.new(puzzle: Puzzle, marks: [Mark] = [], struck: [Meeting] = []) -> Session {
@@ -256,7 +261,7 @@ pub fn Session.start_over(edit self) {
 // Advice goes stale as soon as the marks change, and then it isn't shown.
 pub fn Session.help(self) -> Help? {
   claim if result is some(help) {
-    help.marks == @marks and advise(@puzzle, @marks, opened: help.opened) == help.advice
+    help.marks == @marks and advise(@puzzle, @marks, open_lists: help.open_lists) == help.advice
   }
 
   claim if @asked is some(help) and help.marks == @marks { result == help }
@@ -272,16 +277,16 @@ pub fn Session.help(self) -> Help? {
 
 // Stale advice shows again if the marks come back. A hint shouldn't, once the player has turned to
 // another list than the one that they asked from, or the one that "Show me" opened.
-pub fn Session.forget_hint_left_behind(edit self, opened: [(Int, Int)]) {
+pub fn Session.forget_hint_left_behind(edit self, open_lists: [(Int, Int)]) {
   claim @marks == old @marks and @help() == old @help()
 
   help = @asked else return
   :hint(hint) = help.advice else return
   if help.marks == @marks or help.marks == @finished_marks() { return }
   sketch = Sketch.of(help.marks)
-  pair = worked_on(sketch, opened)
+  pair = worked_on(sketch, open_lists)
   was_shown = help.is_revealed and pair == hint.meeting.pair()
-  if pair != worked_on(sketch, help.opened) and not was_shown { @asked = none }
+  if pair != worked_on(sketch, help.open_lists) and not was_shown { @asked = none }
 }
 
 // The advice, once "Show me" has been pressed.
@@ -301,8 +306,8 @@ pub fn Session.cited(self) -> List<Remark> {
 }
 
 // The first time gives a nudge, the second shows the reasoning, and the third writes it in.
-// `opened` has the lists that are open, with the latest last.
-pub fn Session.ask_for_help(edit self, opened: [(Int, Int)]) {
+// `open_lists` has the lists that are open, with the latest last.
+pub fn Session.ask_for_help(edit self, open_lists: [(Int, Int)]) {
   // A drag that's under way is dropped first.
   spec before = old (@stroke?.before else @marks)
   spec showing = if old @asked?.marks == before { old @asked } else { none }
@@ -310,8 +315,8 @@ pub fn Session.ask_for_help(edit self, opened: [(Int, Int)]) {
   spec was_shown = showing?.is_revealed else false
 
   // Only the lists that were open at the first press count.
-  spec heeded = showing?.opened else opened
-  spec advice = advise(old @puzzle, before, opened: heeded)
+  spec heeded = showing?.open_lists else open_lists
+  spec advice = advise(old @puzzle, before, open_lists: heeded)
   claim @puzzle == old @puzzle and @notice is none
 
   claim if not was_shown {
@@ -319,7 +324,7 @@ pub fn Session.ask_for_help(edit self, opened: [(Int, Int)]) {
       and @help() == advice.map(it => Help {
         advice: it,
         marks: before,
-        opened: heeded,
+        open_lists: heeded,
         is_revealed: was_nudged,
       })
   }
@@ -338,8 +343,8 @@ pub fn Session.ask_for_help(edit self, opened: [(Int, Int)]) {
   @notice = none
   match @help() {
     none => {
-      given = advise(@puzzle, @marks, opened: opened)
-      @asked = given.map(it => Help { advice: it, marks: @marks, opened })
+      given = advise(@puzzle, @marks, open_lists: open_lists)
+      @asked = given.map(it => Help { advice: it, marks: @marks, open_lists })
     }
     some(help) if not help.is_revealed => @asked = Help { ..help, is_revealed: true }
     some(help) => @follow(help.advice)

@@ -94,8 +94,8 @@ type Step =
   | mark_way(Row)
   | clear(Hiker)
   | start_over
-  | ask(opened: List<(Hiker, Hiker)>)
-  | take_advice(opened: List<(Hiker, Hiker)>)
+  | ask(open_lists: List<(Hiker, Hiker)>)
+  | take_advice(open_lists: List<(Hiker, Hiker)>)
   | undo
   | redo
 
@@ -105,8 +105,8 @@ fn listed_way(session: Session, row: Row) -> Meeting? {
   if ways.is_empty() { none } else { ways[row % ways.size] }
 }
 
-fn pairs_of(opened: [(Hiker, Hiker)]) -> List<(Int, Int)> {
-  opened.map(pair => (Int(pair.0), Int(pair.1)))
+fn pairs_of(open_lists: [(Hiker, Hiker)]) -> List<(Int, Int)> {
+  open_lists.map(pair => (Int(pair.0), Int(pair.1)))
 }
 
 fn take_step(edit session: Session, step: Step) {
@@ -128,8 +128,8 @@ fn take_step(edit session: Session, step: Step) {
     }
     :clear(hiker) => session.clear_hiker(hiker)
     :start_over => session.start_over()
-    :ask(opened) => session.ask_for_help(pairs_of(opened))
-    :take_advice(opened) => for _ in 0..3 { session.ask_for_help(pairs_of(opened)) }
+    :ask(open_lists) => session.ask_for_help(pairs_of(open_lists))
+    :take_advice(open_lists) => for _ in 0..3 { session.ask_for_help(pairs_of(open_lists)) }
     :undo => session.undo()
     :redo => session.redo()
   }
@@ -137,7 +137,7 @@ fn take_step(edit session: Session, step: Step) {
 
 test "whatever the player does, each change is one step for Undo, and hints can finish the grid" (
   steps: List<Step>,
-  opened: List<(Hiker, Hiker)>,
+  open_lists: List<(Hiker, Hiker)>,
 ) {
   var session = sample_session()
   var versions: List<Marks> = [session.marks], at = 0
@@ -158,7 +158,7 @@ test "whatever the player does, each change is one step for Undo, and hints can 
     expect session.can_undo() == (at > 0) and session.can_redo() == (at < versions.size - 1)
   }
 
-  for _ in 0..60 { session.ask_for_help(pairs_of(opened)) }
+  for _ in 0..60 { session.ask_for_help(pairs_of(open_lists)) }
   expect session.is_solved() and session.solution() == sample_crossing()
 }
 

@@ -117,7 +117,7 @@ pub fn Sketch.move(self, hiker: Int, minute: Int) -> Move? {
   Move { to: try @place(hiker, minute), from: @place(hiker, max(minute - 1, 0)) }
 }
 
-// The minutes at which a hiker's place is still open.
+// The minutes at which a hiker's place isn't known yet.
 pub fn Sketch.gaps(self, hiker: Int) -> List<Int> {
   @trail.minutes().filter(minute => @place(hiker, minute) is none)
 }
@@ -133,7 +133,7 @@ pub fn Sketch.first_gap(self, hiker: Int) -> Int? {
 pub fn Sketch.fault(self, one: Int, other: Int, minute: Int) -> Fault? {
   moves = (try @move(one, minute), try @move(other, minute))
   Fault {
-    clash: try clash(@trail, moves.0, moves.1, @trail.are_opposed(one, other)),
+    clash: try clash(@trail, moves.0, moves.1, @trail.are_oncoming(one, other)),
     one: Mark { hiker: one, minute, place: moves.0.to },
     other: Mark { hiker: other, minute, place: moves.1.to },
   }

@@ -62,7 +62,7 @@ pub fn Trail.bare_planks(self) -> List<Int> {
   @places().filter(place => @is_plank(place) and not @has_niche(place))
 }
 
-pub fn Trail.are_opposed(self, one: Int, other: Int) -> Bool {
+pub fn Trail.are_oncoming(self, one: Int, other: Int) -> Bool {
   @hikers[one].heading != @hikers[other].heading
 }
 
@@ -73,15 +73,15 @@ pub spec fn Trail.has_oncoming(self, one: Int, other: Int) -> Bool {
     and @hikers[one].heading != @hikers[other].heading
 }
 
-pub fn Trail.opposed_pairs(self) -> List<(Int, Int)> {
-  @pairs().filter(pair => @are_opposed(pair.0, pair.1))
+pub fn Trail.oncoming_pairs(self) -> List<(Int, Int)> {
+  @pairs().filter(pair => @are_oncoming(pair.0, pair.1))
 }
 
 pub fn Trail.oncoming(self, hiker: Int) -> List<Int> {
   claim result == range_list(0, @hikers.size).filter(other => @has_oncoming(hiker, other))
 
   prove @everyone() == range_list(0, @hikers.size)
-  @everyone().filter(other => @are_opposed(hiker, other))
+  @everyone().filter(other => @are_oncoming(hiker, other))
 }
 
 // Where a hiker is after so many steps.

@@ -40,7 +40,7 @@
 .square.niche { background: var(--niche) }
 
 /* A dot shows where the chosen hiker could still have been. */
-.square.open::before {
+.square.dotted::before {
   content: "";
   position: absolute;
   inset: 2px;
@@ -70,7 +70,7 @@
 
 /* Another hat in a hint's cell steps back, so it's clear whose the hint is about. */
 .hinted .token:not(.meant) { opacity: 0.3 }
-.square.open:has(.faint)::before { content: none }
+.square.dotted:has(.faint)::before { content: none }
 
 /* A hat that follows from the marks is smaller than one that the player put there. */
 .grid:not(.solved) .token:not(.marked) > :global(svg) { scale: 0.74 }
@@ -106,7 +106,7 @@
 
 /* Forced colors take away tints, gradients and shadows. */
 @media (forced-colors: active) {
-  .square.open::before { forced-color-adjust: none; background: radial-gradient(circle, CanvasText 2.5px, transparent 3.2px) }
+  .square.dotted::before { forced-color-adjust: none; background: radial-gradient(circle, CanvasText 2.5px, transparent 3.2px) }
   .square.faulty { outline: 3px dashed CanvasText; outline-offset: -3px }
   .square.hinted { outline: 5px double Highlight; outline-offset: -4px }
   .token.aside::before { border: 2px solid CanvasText }

@@ -171,7 +171,7 @@ view Square(
     class="square"
     class.ground={not sketch.trail.is_plank(cell.place)}
     class.niche={sketch.trail.has_niche(cell.place)}
-    class.open={sketch.is_at(session.hiker, cell.minute, cell.place) == :maybe}
+    class.dotted={sketch.is_at(session.hiker, cell.minute, cell.place) == :maybe}
     class.cursor={cell == session.cursor}
     class.hinted={not hinted.is_empty()}
     class.faulty={is_faulty}

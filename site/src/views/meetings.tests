@@ -65,7 +65,7 @@ test "a strike changes no hat, dot or tick, and Start over lifts it" {
   }
 
   expect tab.texts(css("{entry} .opener")) == ["Red with Yellow 3 ways, 2 struck"]
-  expect row_of(tab, "red") == "0........7" and tab.count(css(".square.open")) == 22
+  expect row_of(tab, "red") == "0........7" and tab.count(css(".square.dotted")) == 22
   expect tab.count(css(".party .verdict-maybe")) == 6
   tab.click("Bring back 9:05 fern, Red aside for Yellow")
   expect ways_in(tab, entry, which: ".struck") == ["9:05 fern, Yellow"]
@@ -157,9 +157,9 @@ test "a strike can settle an earlier meeting, until it's undone" {
   tab.click("Show me")
   expect ways_in(tab, ".entry", which: ".picked")[0].starts_with("9:06")
   entry = open_list(tab, "Blue with Yellow")
-  counts = (tab.count(css(".token")), tab.count(css(".square.open")))
+  counts = (tab.count(css(".token")), tab.count(css(".square.dotted")))
   tab.click("Strike 9:06 lantern, Yellow aside for Blue")
-  expect (tab.count(css(".token")), tab.count(css(".square.open"))) == counts
+  expect (tab.count(css(".token")), tab.count(css(".square.dotted"))) == counts
   tab.click("Hint")
   expect message(tab).contains("between Blue and Yellow.")
   tab.click("Show me")
