@@ -9,7 +9,7 @@ pub fn commands_for(trail: Trail) -> List<shortcuts.Command<Command>> {
   for hiker, who in trail.hikers {
     commands.push(shortcuts.Command {
       id: Command.choose(hiker),
-      label: "Choose {who.hat.label}",
+      label: "Choose {who.color.label}",
       keys: "{hiker + 1}",
     })
   }

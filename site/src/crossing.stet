@@ -1,5 +1,5 @@
 // The rules of the walkway, and a crossing that keeps them.
-import ./marks { Mark }
+import ./marks { Hat }
 import ./trail { Route, Trail }
 
 // Where a hiker is, and where they were a minute before, if that's known.
@@ -70,7 +70,7 @@ pub fn Crossing.place(self, hiker: Int, minute: Int) -> Int {
   @trail.place_after(hiker, @routes[hiker][minute])
 }
 
-pub spec fn Crossing.goes_through(self, cell: Mark) -> Bool {
+pub spec fn Crossing.goes_through(self, cell: Hat) -> Bool {
   0 <= cell.hiker < @routes.size
     and 0 <= cell.minute <= @trail.last_minute
     and @place(cell.hiker, cell.minute) == cell.place

@@ -3,7 +3,7 @@
 // It thinks about one hiker at a time: is there a route for them that keeps the rules and the
 // remarks, given the hats of everyone else? It never searches two routes together, so what it
 // settles, a person can too.
-import ./marks { Mark }
+import ./marks { Hat }
 import ./meeting { Meeting, missing_pairs, ways_to_meet }
 import ./remark { Remark }
 import ./sketch { Sketch }
@@ -64,16 +64,16 @@ fn has_route(edit sketch: Sketch, remarks: [Remark], hiker: Int, waived: [Obstac
   false
 }
 
-// Whether the hiker would still have a route, if these marks were added.
+// Whether the hiker would still have a route, if these hats were added.
 fn could_suppose(
   sketch: Sketch,
   remarks: [Remark],
   hiker: Int,
-  marks: [Mark],
+  hats: [Hat],
   waived: [Obstacle] = [],
 ) -> Bool {
   var supposed = copy sketch
-  for mark in marks { supposed.pin(mark) }
+  for hat in hats { supposed.pin(hat) }
 
   // Remarks about meetings take the longest to judge, so the others get the first chance to fail.
   relevant = remarks.filter(remark => remark.concerns(sketch, hiker))
@@ -87,7 +87,7 @@ pub fn could_attend(
   meeting: Meeting,
   waived: [Obstacle] = [],
 ) -> Bool {
-  could_suppose(sketch, remarks, hiker, meeting.marks(sketch.trail), waived: waived)
+  could_suppose(sketch, remarks, hiker, meeting.hats(sketch.trail), waived: waived)
 }
 
 fn only_one<T: Copy + Equal>(items: [T], fits: fn(T) -> Bool) -> T? {
@@ -161,16 +161,13 @@ pub fn ways_left(
 }
 
 // Where a hiker was at some minute, if just one place leaves them a route.
-pub fn locate(sketch: Sketch, remarks: [Remark], hiker: Int, minute: Int) -> Mark? {
-  claim if result is some(mark) {
-    mark.hiker == hiker and mark.minute == minute and if sketch.is_whole() { sketch.allows(mark) }
+pub fn locate(sketch: Sketch, remarks: [Remark], hiker: Int, minute: Int) -> Hat? {
+  claim if result is some(hat) {
+    hat.hiker == hiker and hat.minute == minute and if sketch.is_whole() { sketch.allows(hat) }
   }
 
-  marks = sketch.trail.places().map(place => Mark { hiker, minute, place })
-  only_one(
-    marks,
-    mark => sketch.verdict(mark) != :no and could_suppose(sketch, remarks, hiker, [mark]),
-  )
+  hats = sketch.trail.places().map(place => Hat { hiker, minute, place })
+  only_one(hats, hat => sketch.verdict(hat) != :no and could_suppose(sketch, remarks, hiker, [hat]))
 }
 
 // Settles meetings for as long as it can. Once they're all in, it fills the gaps between them.
@@ -185,7 +182,7 @@ fn settle_some(edit sketch: Sketch, remarks: [Remark]) -> Bool {
   var has_settled = false
   for (one, other) in missing_pairs(sketch) {
     settled = settle(sketch, remarks, one, other) else continue
-    for mark in settled.marks(sketch.trail) { sketch.pin(mark) }
+    for hat in settled.hats(sketch.trail) { sketch.pin(hat) }
     has_settled = true
   }
 

@@ -6,7 +6,7 @@ import ./plain_reasoning { Walks }
 import ./puzzle { Puzzle }
 import ./remark { all_remarks }
 import ./samples {
-  blue, mark, red, right_marks, sample_crossing, sample_remarks, sample_trail, sketch_of, yellow,
+  blue, hat, red, right_hats, sample_crossing, sample_remarks, sample_trail, sketch_of, yellow,
 }
 
 test "Blue never stopped, so Red must have stood aside at the first niche" {
@@ -19,8 +19,8 @@ test "with no remarks, nothing is settled" {
   expect locate(sketch_of([]), [], yellow, 1) is none
 }
 
-test "a mark can settle what the remarks alone don't" {
-  expect settle(sketch_of([mark(blue, 5, 0)]), [], red, blue) is not none
+test "a hat can settle what the remarks alone don't" {
+  expect settle(sketch_of([hat(blue, 5, 0)]), [], red, blue) is not none
 }
 
 test "the sample's remarks lead all the way to its crossing" {
@@ -59,8 +59,8 @@ test "just the meetings and places that the plain reasoning settles are settled"
 
     // Hints also ask what can be settled without some of the remarks.
     for remarks in [puzzle.remarks, puzzle.remarks.filter(_ => rng.chance(0.6))] {
-      marks = right_marks(puzzle.answer, 12, edit rng)
-      (sketch, walks) = (Sketch.of(Marks.of(trail, marks)), Walks(trail, marks))
+      hats = right_hats(puzzle.answer, 12, edit rng)
+      (sketch, walks) = (Sketch.of(Marks.of(trail, hats)), Walks(trail, hats))
       for (one, other) in trail.oncoming_pairs() {
         settled = settle(sketch, remarks, one, other)
         expect settled == walks.settle(remarks, one, other)

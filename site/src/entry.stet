@@ -81,15 +81,15 @@ pub fn worked_on(sketch: Sketch, open_lists: [(Int, Int)]) -> (Int, Int)? {
 
 // Right hats never hide how a missing meeting really went.
 pub proof fn the_true_way_is_listed(answer: Crossing, marks: Marks, entry: Entry, way: Meeting) {
-  require marks.trail == answer.trail and every mark in marks.all { answer.goes_through(mark) }
+  require marks.trail == answer.trail and every hat in marks.hats { answer.goes_through(hat) }
   require entries(Sketch.of(marks)).has(entry) and entry.met is none
   require way.is_between(entry.pair.0, entry.pair.1) and way.happens_in(answer)
   claim entry.ways.has(way)
 
   prove every cell in way.cells(answer.trail) { marks.leave_room_for(cell) } by {
     a_crossing_can_be_marked(answer, cell, cell)
-    prove every mark in marks.all { mark.fits(cell, answer.trail) } by {
-      a_crossing_can_be_marked(answer, mark, cell)
+    prove every hat in marks.hats { hat.fits(cell, answer.trail) } by {
+      a_crossing_can_be_marked(answer, hat, cell)
     }
   }
 }

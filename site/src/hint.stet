@@ -2,7 +2,7 @@
 // and never read off the answer.
 import ./deduce { fewest, is_settled, locate, settle, suits_both, ways_left }
 import ./entry { worked_on }
-import ./marks { Mark, Marks }
+import ./marks { Hat, Marks }
 import ./meeting {
   Meeting, all_drawn, drawn, have_yet_to_meet, is_way_for, missing_pairs, ways_to_meet,
 }
@@ -28,24 +28,24 @@ pub type Choice =
   // The list that's being worked on has several ways that suit both hikers.
   | in_place_of(pair: (Int, Int), ways_left: Int)
 
-// `marks` are what the hint adds to the grid, and `remarks` are the ones that it rests on.
+// `hats` are what the hint adds to the grid, and `remarks` are the ones that it rests on.
 pub data Hint {
   meeting: Meeting,
   insight: Insight,
-  marks: List<Mark>,
+  hats: List<Hat>,
   remarks: List<Remark>,
   choice: Choice = :earliest,
 }
 
 // A wrong mark could settle a meeting that never happened, so it's pointed out in place of a hint,
 // along with the same hiker's other wrong hats. A wrong strike is pointed out alone.
-pub type Advice = hint(Hint) | mistake(List<Mark>) | wrong_strike(Meeting)
+pub type Advice = hint(Hint) | wrong_hats(List<Hat>) | wrong_strike(Meeting)
 
 // The hats that the advice would add, or rub out.
-pub fn Advice.marks(self) -> List<Mark> {
+pub fn Advice.hats(self) -> List<Hat> {
   match self {
-    :hint(hint) => hint.marks
-    :mistake(marks) => marks
+    :hint(hint) => hint.hats
+    :wrong_hats(hats) => hats
     :wrong_strike(_) => []
   }
 }
@@ -63,27 +63,27 @@ pub fn Advice.reasons(self) -> List<Reason> {
   if self is :hint(hint) and hint.insight is :how_they_met(reasons) { reasons } else { [] }
 }
 
-// The marks can all be added without rubbing any out.
-spec fn can_join(marks: Marks, added: [Mark]) -> Bool {
+// The hats can all be added without rubbing any out.
+spec fn can_join(marks: Marks, added: [Hat]) -> Bool {
   every one in added {
     marks.leave_room_for(one) and every other in added { one.fits(other, marks.trail) }
   }
 }
 
-// Whether a mark should be in the grid once the advice has been followed.
-pub spec fn Advice.leaves(self, before: Marks, mark: Mark) -> Bool {
+// Whether a hat should be in the grid once the advice has been followed.
+pub spec fn Advice.leaves(self, before: Marks, hat: Hat) -> Bool {
   match self {
-    :hint(hint) => before.all.has(mark) or hint.marks.has(mark)
-    :mistake(wrong) => before.all.has(mark) and not wrong.has(mark)
-    :wrong_strike(_) => before.all.has(mark)
+    :hint(hint) => before.hats.has(hat) or hint.hats.has(hat)
+    :wrong_hats(wrong) => before.hats.has(hat) and not wrong.has(hat)
+    :wrong_strike(_) => before.hats.has(hat)
   }
 }
 
 pub fn Advice.applied_to(self, before: Marks) -> Marks {
-  spec does_fit = if self is :hint(hint) { can_join(before, hint.marks) }
+  spec does_fit = if self is :hint(hint) { can_join(before, hint.hats) }
   claim result.trail == before.trail
   claim if does_fit {
-    every mark: Mark { result.all.has(mark) == @leaves(before, mark) }
+    every hat: Hat { result.hats.has(hat) == @leaves(before, hat) }
   }
 
   claim every way: Meeting {
@@ -91,16 +91,16 @@ pub fn Advice.applied_to(self, before: Marks) -> Marks {
   }
 
   var marks = copy before
-  listed = @marks()
-  for at, mark in listed {
+  listed = @hats()
+  for at, hat in listed {
     invariant if does_fit {
-      every other: Mark {
-        marks.all.has(other)
-          == if listed[..at].has(other) { self is :hint(_) } else { before.all.has(other) }
+      every other: Hat {
+        marks.hats.has(other)
+          == if listed[..at].has(other) { self is :hint(_) } else { before.hats.has(other) }
       }
     }
 
-    if self is :mistake(_) { marks.remove(mark) } else { marks.add(mark) }
+    if self is :wrong_hats(_) { marks.remove(hat) } else { marks.add(hat) }
   }
 
   if self is :wrong_strike(way) { marks.bring_back(way) }
@@ -138,18 +138,16 @@ spec fn answer_the_rest(
   }
 }
 
-// The hint's own remarks are enough to reach the marks that it gives.
+// The hint's own remarks are enough to reach the hats that it gives.
 pub spec fn Hint.is_justified(self, sketch: Sketch, struck: [Meeting]) -> Bool {
   match @insight {
     :how_they_met(reasons) => {
       is_settled(sketch, @remarks, struck, @meeting)
-        and @marks == @meeting.cells(sketch.trail)
+        and @hats == @meeting.cells(sketch.trail)
         and answer_the_rest(reasons, sketch, @remarks, struck, @meeting)
     }
     :gap_before(hiker) | :gap_after(hiker) => {
-      @marks is [mark]
-        and sketch.allows(mark)
-        and locate(sketch, @remarks, hiker, mark.minute) == mark
+      @hats is [hat] and sketch.allows(hat) and locate(sketch, @remarks, hiker, hat.minute) == hat
     }
   }
 }
@@ -196,9 +194,9 @@ spec fn can_settle(sketch: Sketch, remarks: [Remark], struck: [Meeting], pair: (
 // finished.
 pub fn advise(puzzle: Puzzle, marks: Marks, open_lists: [(Int, Int)] = []) -> Advice? {
   spec sketch = Sketch.of(marks)
-  spec has_mistake = marks.all.any(mark => is_wrong(puzzle, mark))
-  claim (result is some(:mistake(_))) == has_mistake
-  claim if not has_mistake {
+  spec has_wrong_hat = marks.hats.any(hat => is_wrong(puzzle, hat))
+  claim (result is some(:wrong_hats(_))) == has_wrong_hat
+  claim if not has_wrong_hat {
     result == match first_wrong_strike(puzzle, marks) {
       some(way) => Advice.wrong_strike(way)
       none =>
@@ -206,18 +204,18 @@ pub fn advise(puzzle: Puzzle, marks: Marks, open_lists: [(Int, Int)] = []) -> Ad
     }
   }
 
-  // Only the player's own wrong marks are ever called mistakes.
-  claim if result is some(:mistake(wrong)) {
-    not wrong.is_empty() and every mark in wrong { marks.all.has(mark) and is_wrong(puzzle, mark) }
+  // Only the player's own wrong hats are ever pointed out.
+  claim if result is some(:wrong_hats(wrong)) {
+    not wrong.is_empty() and every hat in wrong { marks.hats.has(hat) and is_wrong(puzzle, hat) }
   }
 
-  claim if result is some(:hint(hint)) { can_join(marks, hint.marks) }
+  claim if result is some(:hint(hint)) { can_join(marks, hint.hats) }
   claim if result is some(:hint(hint)) { hint.is_justified(sketch, marks.struck) }
   claim if result is some(:hint(hint)) { hint.is_earliest(sketch, puzzle.remarks, marks.struck) }
 
-  wrong = marks.all.filter(mark => is_wrong(puzzle, mark))
-  if wrong.min_by(mark => mark.minute) is some(first) {
-    return :mistake(wrong.filter(mark => mark.hiker == first.hiker).sorted_by(mark => mark.minute))
+  wrong = marks.hats.filter(hat => is_wrong(puzzle, hat))
+  if wrong.min_by(hat => hat.minute) is some(first) {
+    return :wrong_hats(wrong.filter(hat => hat.hiker == first.hiker).sorted_by(hat => hat.minute))
   }
 
   if first_wrong_strike(puzzle, marks) is some(way) { return :wrong_strike(way) }
@@ -242,19 +240,19 @@ fn first_wrong_strike(puzzle: Puzzle, marks: Marks) -> Meeting? {
 
   sketch = Sketch.of(marks)
   wrong = marks.struck.filter(way => {
-    way.marks(marks.trail).all(mark => puzzle.answer.place(mark.hiker, mark.minute) == mark.place)
+    way.hats(marks.trail).all(hat => puzzle.answer.place(hat.hiker, hat.minute) == hat.place)
       and drawn(sketch, way.aside, way.passer) is none
   })
 
   wrong.min_by(way => (way.minute, way.place))
 }
 
-fn is_wrong(puzzle: Puzzle, mark: Mark) -> Bool {
-  claim if mark.is_within_reach(puzzle.answer.trail) {
-    result == not puzzle.answer.goes_through(mark)
+fn is_wrong(puzzle: Puzzle, hat: Hat) -> Bool {
+  claim if hat.is_within_reach(puzzle.answer.trail) {
+    result == not puzzle.answer.goes_through(hat)
   }
 
-  puzzle.answer.place(mark.hiker, mark.minute) != mark.place
+  puzzle.answer.place(hat.hiker, hat.minute) != hat.place
 }
 
 fn hint_for(
@@ -364,7 +362,7 @@ fn hint_about(sketch: Sketch, remarks: [Remark], struck: [Meeting], meeting: Mee
     kept => settle(sketch, kept, meeting.aside, meeting.passer, struck: struck) == meeting,
   )
   insight = Insight.how_they_met(explain(sketch, needed, struck, meeting))
-  Hint { meeting, insight, marks: meeting.marks(sketch.trail), remarks: needed }
+  Hint { meeting, insight, hats: meeting.hats(sketch.trail), remarks: needed }
 }
 
 fn earliest_settled(sketch: Sketch, remarks: [Remark], struck: [Meeting]) -> Meeting? {
@@ -402,7 +400,7 @@ fn explain(sketch: Sketch, remarks: [Remark], struck: [Meeting], meeting: Meetin
 }
 
 // The earliest meeting that has a gap before it, or after it if it's the hiker's last, which the
-// marks can fill. Of the marks that would help, it gives the one that fills the most.
+// marks can fill. Of the hats that would help, it gives the one that fills the most.
 fn loose_end(sketch: Sketch, remarks: [Remark]) -> Hint? {
   proved require sketch.is_whole()
   claim if result is some(hint) {
@@ -418,12 +416,12 @@ fn loose_end(sketch: Sketch, remarks: [Remark]) -> Hint? {
       is_last = meetings.last_where(other => other.involves(hiker)) == meeting
       gaps = sketch.gaps(hiker).filter(minute => minute < meeting.minute or is_last)
       forced = gaps.filter_map(minute => locate(sketch, remarks, hiker, minute))
-      mark = forced.min_by(it => gaps_left_by(sketch, it)) else continue
+      hat = forced.min_by(it => gaps_left_by(sketch, it)) else continue
       return Hint {
         meeting,
-        insight: if mark.minute < meeting.minute { :gap_before(hiker) } else { :gap_after(hiker) },
-        marks: [mark],
-        remarks: fewest(remarks, kept => locate(sketch, kept, hiker, mark.minute) == mark),
+        insight: if hat.minute < meeting.minute { :gap_before(hiker) } else { :gap_after(hiker) },
+        hats: [hat],
+        remarks: fewest(remarks, kept => locate(sketch, kept, hiker, hat.minute) == hat),
       }
     }
   }
@@ -431,8 +429,8 @@ fn loose_end(sketch: Sketch, remarks: [Remark]) -> Hint? {
   none
 }
 
-fn gaps_left_by(sketch: Sketch, mark: Mark) -> Int {
+fn gaps_left_by(sketch: Sketch, hat: Hat) -> Int {
   var supposed = copy sketch
-  supposed.pin(mark)
-  supposed.gaps(mark.hiker).size
+  supposed.pin(hat)
+  supposed.gaps(hat.hiker).size
 }

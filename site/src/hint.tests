@@ -4,19 +4,19 @@ import ./hint_wording { nudge, reasoning }
 import ./level { Level }
 import ./plain_reasoning { Walks, is_enough }
 import ./samples {
-  blue, mark, red, right_marks, sample_crossing, sample_remarks, sample_trail, yellow,
+  blue, hat, red, right_hats, sample_crossing, sample_remarks, sample_trail, yellow,
 }
 import ./trail { Trail }
 
-fn advice_for(marks: [Mark], struck: [Meeting] = []) -> Advice? {
+fn advice_for(hats: [Hat], struck: [Meeting] = []) -> Advice? {
   advise(
     Puzzle { answer: sample_crossing(), remarks: sample_remarks },
-    Marks.of(sample_trail, marks, struck: struck),
+    Marks.of(sample_trail, hats, struck: struck),
   )
 }
 
-fn hint_after(marks: [Mark]) -> Hint {
-  some(:hint(hint)) = advice_for(marks) else panic("there should be a hint")
+fn hint_after(hats: [Hat]) -> Hint {
+  some(:hint(hint)) = advice_for(hats) else panic("there should be a hint")
   hint
 }
 
@@ -27,14 +27,14 @@ test "the first hint is the first meeting, and rests on one remark" {
   hint = hint_after([])
   expect hint.meeting == first_meeting
   expect hint.remarks == [Remark { speaker: blue, fact: :arrived(5) }]
-  expect hint.marks == [mark(red, 2, 2), mark(red, 3, 2), mark(blue, 2, 3), mark(blue, 3, 2)]
+  expect hint.hats == [hat(red, 2, 2), hat(red, 3, 2), hat(blue, 2, 3), hat(blue, 3, 2)]
 }
 
 test "of two meetings that can be settled, the earlier is given" {
-  marks = [mark(yellow, 3, 3), mark(red, 4, 3)]
-  sketch = Sketch.of(Marks.of(sample_trail, marks))
+  hats = [hat(yellow, 3, 3), hat(red, 4, 3)]
+  sketch = Sketch.of(Marks.of(sample_trail, hats))
   expect settle(sketch, sample_remarks, red, yellow) == second_meeting
-  expect hint_after(marks).meeting == first_meeting
+  expect hint_after(hats).meeting == first_meeting
 }
 
 test "each other way gets a reason, unless it's struck" {
@@ -50,40 +50,40 @@ test "each other way gets a reason, unless it's struck" {
 }
 
 test "a meeting that's in the grid is passed over" {
-  expect hint_after(first_meeting.marks(sample_trail)).meeting == second_meeting
+  expect hint_after(first_meeting.hats(sample_trail)).meeting == second_meeting
 }
 
 test "once the meetings are in, a hint fills the way on from one" {
-  hint = hint_after(first_meeting.marks(sample_trail) + second_meeting.marks(sample_trail))
+  hint = hint_after(first_meeting.hats(sample_trail) + second_meeting.hats(sample_trail))
   expect hint.meeting == first_meeting and hint.insight == :gap_after(blue)
-  expect hint.marks == [mark(blue, 5, 0)]
+  expect hint.hats == [hat(blue, 5, 0)]
 }
 
-test "the earliest wrong mark is pointed out in place of a hint" {
-  marks = [mark(yellow, 7, 0), mark(blue, 4, 3), mark(red, 1, 1), mark(blue, 2, 4)]
-  expect advice_for(marks) == :mistake([mark(blue, 2, 4), mark(blue, 4, 3)])
+test "the earliest wrong hat is pointed out in place of a hint" {
+  hats = [hat(yellow, 7, 0), hat(blue, 4, 3), hat(red, 1, 1), hat(blue, 2, 4)]
+  expect advice_for(hats) == :wrong_hats([hat(blue, 2, 4), hat(blue, 4, 3)])
 }
 
 test "wrong hats come first, and then the earliest wrong strike, which is lifted alone" {
   struck: List<Meeting> = [second_meeting, Meeting { ..first_meeting, minute: 4 }, first_meeting]
-  expect advice_for([mark(yellow, 7, 0)], struck: struck) == :mistake([mark(yellow, 7, 0)])
+  expect advice_for([hat(yellow, 7, 0)], struck: struck) == :wrong_hats([hat(yellow, 7, 0)])
   expect advice_for([], struck: struck) == :wrong_strike(first_meeting)
-  before = Marks.of(sample_trail, [mark(red, 1, 1)], struck: struck)
+  before = Marks.of(sample_trail, [hat(red, 1, 1)], struck: struck)
   after = Advice.wrong_strike(first_meeting).applied_to(before)
-  expect after.struck == struck[..2] and after.all == before.all
+  expect after.struck == struck[..2] and after.hats == before.hats
 }
 
 test "a wrong mark is pointed out, whichever list is open" {
   puzzle = Puzzle { answer: sample_crossing(), remarks: sample_remarks }
   open_lists = [each((red, blue), (red, yellow))]
-  wrong_hat = Marks.of(sample_trail, [mark(yellow, 7, 0)])
-  expect advise(puzzle, wrong_hat, open_lists: open_lists) == :mistake([mark(yellow, 7, 0)])
+  wrong_hat = Marks.of(sample_trail, [hat(yellow, 7, 0)])
+  expect advise(puzzle, wrong_hat, open_lists: open_lists) == :wrong_hats([hat(yellow, 7, 0)])
   wrong_strike = Marks.of(sample_trail, [], struck: [second_meeting])
   expect advise(puzzle, wrong_strike, open_lists: open_lists) == :wrong_strike(second_meeting)
 }
 
 test "a strike on a meeting that the grid shows counts for nothing" {
-  hats = first_meeting.marks(sample_trail)
+  hats = first_meeting.hats(sample_trail)
   expect advice_for(hats, struck: [first_meeting]) == advice_for(hats)
   expect advice_for(hats, struck: [first_meeting, second_meeting]) == :wrong_strike(second_meeting)
 }
@@ -98,14 +98,14 @@ test "from any right marks, the hints are true and lead to the answer" {
     var marks = Marks(trail)
     for _ in 0..rng.below(6) {
       (hiker, minute) = (rng.below(trail.hikers.size), rng.below(trail.last_minute))
-      marks.add(mark(hiker, minute, puzzle.answer.place(hiker, minute)))
+      marks.add(hat(hiker, minute, puzzle.answer.place(hiker, minute)))
     }
 
     while advise(puzzle, marks) is some(advice) {
       :hint(hint) = advice else panic("a hint gave a wrong mark")
       expect all_drawn(Sketch.complete(puzzle.answer)).has(hint.meeting)
       before = Sketch.of(marks)
-      for added in hint.marks { marks.add(added) }
+      for added in hint.hats { marks.add(added) }
       expect Sketch.of(marks) != before
     }
 
@@ -117,7 +117,7 @@ fn check_meeting_hint(hint: Hint, walks: Walks, remarks: [Remark], struck: [Meet
   settled = walks.missing_pairs()
     .filter_map(((one, other)) => walks.settle(remarks, one, other, struck: struck))
   expect settled.has(hint.meeting) and settled.all(other => hint.meeting.minute <= other.minute)
-  expect hint.marks == walks.cells_of(hint.meeting)
+  expect hint.hats == walks.cells_of(hint.meeting)
 
   Meeting { aside, passer, .. } = hint.meeting
   expect walks.settle(hint.remarks, aside, passer, struck: struck) == hint.meeting
@@ -140,7 +140,7 @@ fn check_meeting_hint(hint: Hint, walks: Walks, remarks: [Remark], struck: [Meet
 }
 
 fn check_gap_hint(hint: Hint, walks: Walks, puzzle: Puzzle) {
-  [added] = hint.marks else panic("a gap takes one mark")
+  [added] = hint.hats else panic("a gap takes one hat")
   expect walks.place(added.hiker, added.minute) is none
   expect walks.locate(hint.remarks, added.hiker, added.minute) == added
   for spare in hint.remarks {
@@ -181,12 +181,11 @@ test "each hint is the earliest that the plain reasoning finds, and cites just w
   for number in 1..=count {
     puzzle = Puzzle(level, number)
     var rng = random.new(number)
-    var marks = right_marks(puzzle.answer, 8, edit rng)
+    var hats = right_hats(puzzle.answer, 8, edit rng)
     chance = if has_strikes { rng.float() } else { 0.0 }
     struck = right_strikes(puzzle.answer, chance, edit rng)
-    while advise(puzzle, Marks.of(puzzle.answer.trail, marks, struck: struck))
-        is some(:hint(hint)) {
-      walks = Walks(puzzle.answer.trail, marks)
+    while advise(puzzle, Marks.of(puzzle.answer.trail, hats, struck: struck)) is some(:hint(hint)) {
+      walks = Walks(puzzle.answer.trail, hats)
       expect hint.remarks.all(remark => puzzle.remarks.has(remark))
       if walks.missing_pairs().is_empty() {
         check_gap_hint(hint, walks, puzzle)
@@ -194,10 +193,10 @@ test "each hint is the earliest that the plain reasoning finds, and cites just w
         check_meeting_hint(hint, walks, puzzle.remarks, struck)
       }
 
-      marks.extend(hint.marks)
+      hats.extend(hint.hats)
     }
 
-    expect Walks(puzzle.answer.trail, marks).of.all(left => left.size == 1)
+    expect Walks(puzzle.answer.trail, hats).of.all(left => left.size == 1)
   }
 }
 
@@ -205,7 +204,7 @@ test "each hint is the earliest that the plain reasoning finds, and cites just w
 fn check_choice(hint: Hint, puzzle: Puzzle, marks: Marks, open_lists: [(Int, Int)]) {
   some(:hint(with_none_open)) = advise(puzzle, marks) else panic("there should be a hint")
   expect with_none_open.choice == :earliest
-  walks = Walks(marks.trail, marks.all)
+  walks = Walks(marks.trail, marks.hats)
   missing = walks.missing_pairs()
   if not missing.is_empty() {
     check_meeting_hint(hint, walks, puzzle.remarks, marks.struck)
@@ -251,7 +250,7 @@ test "whichever lists are open, hints are true and the earliest, count exactly a
     puzzle = Puzzle(level, number)
     trail = puzzle.answer.trail
     var rng = random.new(number)
-    hats = right_marks(puzzle.answer, 4, edit rng)
+    hats = right_hats(puzzle.answer, 4, edit rng)
     chance = if has_strikes { rng.float() } else { 0.0 }
     var marks = Marks.of(trail, hats, struck: right_strikes(puzzle.answer, chance, edit rng))
     loop {

@@ -1,7 +1,7 @@
 // Puts advice into words: first a nudge that gives nothing away, and then the reasoning.
 import ./deduce { Obstacle }
 import ./hint { Advice }
-import ./marks { Mark }
+import ./marks { Hat }
 import ./meeting { Meeting }
 import ./reason { Reason }
 import ./trail { Trail }
@@ -46,7 +46,7 @@ table what_it_takes(remarks: Int) -> Str {
 
 pub fn reasoning(trail: Trail, advice: Advice) -> Text {
   match advice {
-    :mistake(marks) => correction(trail, marks)
+    :wrong_hats(hats) => correction(trail, hats)
     :wrong_strike(way) => {
       "The strike on “{way_name(trail, way)}” is wrong. That's how {pair_name(trail, way.pair(), "and")} met."
     }
@@ -55,15 +55,15 @@ pub fn reasoning(trail: Trail, advice: Advice) -> Text {
         "{argument(trail, hint.meeting, reasons.size)} {describe_meeting(trail, hint.meeting)}"
       }
       :gap_before(hiker) | :gap_after(hiker) => {
-        "{name(trail, hiker)} can only have been {where_and_when(trail, hint.marks[0])}. From anywhere else, no route fits."
+        "{name(trail, hiker)} can only have been {where_and_when(trail, hint.hats[0])}. From anywhere else, no route fits."
       }
     }
   }
 }
 
-fn correction(trail: Trail, marks: [Mark]) -> Text {
-  first = "{name(trail, marks[0].hiker)} wasn't {where_and_when(trail, marks[0])}."
-  later = marks.size - 1
+fn correction(trail: Trail, hats: [Hat]) -> Text {
+  first = "{name(trail, hats[0].hiker)} wasn't {where_and_when(trail, hats[0])}."
+  later = hats.size - 1
   if later == 0 {
     first
   } else {

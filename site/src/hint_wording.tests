@@ -1,6 +1,6 @@
 import ./hint { Hint, Insight }
 import ./remark { Remark }
-import ./samples { blue, mark, red, sample_remarks, sample_trail, yellow }
+import ./samples { blue, hat, red, sample_remarks, sample_trail, yellow }
 
 fn way(minute: Int, place: Int, aside: Int) -> Meeting {
   Meeting { minute, place, aside, passer: red + blue - aside }
@@ -9,7 +9,7 @@ fn way(minute: Int, place: Int, aside: Int) -> Meeting {
 fn hint_with(meeting: Meeting, ruled_out: Size) -> Advice {
   reason = Reason { way: way(5, 2, red), hiker: red, remarks: [], obstacles: [] }
   insight = Insight.how_they_met(List.filled(ruled_out, reason))
-  :hint(Hint { meeting, insight, marks: [], remarks: [] })
+  :hint(Hint { meeting, insight, hats: [], remarks: [] })
 }
 
 test "a nudge doesn't give away who stood aside" {
@@ -45,14 +45,14 @@ test "a reason names its hiker, each remark's speaker and each obstacle" {
     == "Doesn't suit Red, who said “I waited once.” On any route that fits, Yellow is in the way."
 }
 
-expect reasoning(sample_trail, :mistake([mark(blue, 2, 4), mark(blue, 3, 4)]))
+expect reasoning(sample_trail, :wrong_hats([hat(blue, 2, 4), hat(blue, 3, 4)]))
   == "Blue wasn't on plank 4 at 9:02. 1 later mark is wrong too."
 
 test "a hint about the way on from a meeting names the meeting, and then the place" {
   hint = Hint {
     meeting: way(3, 2, red),
     insight: :gap_after(blue),
-    marks: [mark(blue, 5, 0)],
+    hats: [hat(blue, 5, 0)],
     remarks: [],
   }
 

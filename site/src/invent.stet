@@ -4,7 +4,7 @@ import ./crossing { Crossing }
 import ./deduce { holds_up }
 import ./level { Level }
 import ./sketch { Sketch }
-import ./trail { Hat, Heading, Hiker, Trail }
+import ./trail { Color, Heading, Hiker, Trail }
 
 pub fn invent_crossing(level: Level, edit rng: Rng) -> Crossing {
   // The first hikers often leave no way through for the last, and then it's quickest to start over.
@@ -21,8 +21,8 @@ pub fn invent_crossing(level: Level, edit rng: Rng) -> Crossing {
 fn invent_trail(level: Level, edit rng: Rng) -> Trail {
   eastbound = (level.hikers + rng.below(2)) / 2
   var hikers = List<Hiker>()
-  for at, hat in rng.sample(Hat.all[..level.hikers], level.hikers) {
-    hikers.push(Hiker { hat, heading: if at < eastbound { Heading.east } else { :west } })
+  for at, color in rng.sample(Color.all[..level.hikers], level.hikers) {
+    hikers.push(Hiker { color, heading: if at < eastbound { Heading.east } else { :west } })
   }
 
   Trail {

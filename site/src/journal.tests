@@ -176,7 +176,7 @@ test "a link opens the published puzzle, and marks that were saved for it still 
   puzzle = Puzzle(level, number)
   trail = puzzle.answer.trail
   tab = open_game(address: "/?level={word}&number={number}")
-  expect tab.texts(css(".choose strong")) == trail.hikers.map(hiker => copy hiker.hat.label)
+  expect tab.texts(css(".choose strong")) == trail.hikers.map(hiker => copy hiker.color.label)
   expect tab.texts(css(".party q")) == puzzle.remarks.map(remark => say(trail, remark))
   save_answer(tab, "marks/{word}/{number}", puzzle.answer)
   expect message(tab) == "Everyone is across, and every remark is true."

@@ -1,7 +1,7 @@
 // Two hikers who head opposite ways meet exactly once, with one of them in a niche.
 import json { Json }
 import ./crossing { Crossing }
-import ./marks { Mark }
+import ./marks { Hat }
 import ./sketch { Sketch }
 import ./trail { Trail }
 import ./verdict { Bounds, Verdict, both, either }
@@ -36,14 +36,14 @@ pub fn Meeting.makes_sense_on(self, trail: Trail) -> Bool {
 }
 
 // The one who stands aside was there a minute before, when the passer was a place short of it.
-pub spec fn Meeting.cells(self, trail: Trail) -> [Mark] {
+pub spec fn Meeting.cells(self, trail: Trail) -> [Hat] {
   if not @is_on(trail) { return [] }
   short = if trail.hikers[@passer].heading == :east { @place - 1 } else { @place + 1 }
   [
-    Mark { hiker: @aside, minute: @minute - 1, place: @place },
-    Mark { hiker: @aside, minute: @minute, place: @place },
-    Mark { hiker: @passer, minute: @minute - 1, place: short },
-    Mark { hiker: @passer, minute: @minute, place: @place },
+    Hat { hiker: @aside, minute: @minute - 1, place: @place },
+    Hat { hiker: @aside, minute: @minute, place: @place },
+    Hat { hiker: @passer, minute: @minute - 1, place: short },
+    Hat { hiker: @passer, minute: @minute, place: @place },
   ]
 }
 
@@ -72,14 +72,14 @@ fn Meeting.approach(self, trail: Trail) -> Int {
 }
 
 // What the meeting looks like in the grid: one hiker waits, and the other walks up.
-pub fn Meeting.marks(self, trail: Trail) -> List<Mark> {
+pub fn Meeting.hats(self, trail: Trail) -> List<Hat> {
   claim if @is_on(trail) { result == @cells(trail) }
 
   [
-    Mark { hiker: @aside, minute: @minute - 1, place: @place },
-    Mark { hiker: @aside, minute: @minute, place: @place },
-    Mark { hiker: @passer, minute: @minute - 1, place: @approach(trail) },
-    Mark { hiker: @passer, minute: @minute, place: @place },
+    Hat { hiker: @aside, minute: @minute - 1, place: @place },
+    Hat { hiker: @aside, minute: @minute, place: @place },
+    Hat { hiker: @passer, minute: @minute - 1, place: @approach(trail) },
+    Hat { hiker: @passer, minute: @minute, place: @place },
   ]
 }
 

@@ -1,4 +1,4 @@
-import ./samples { blue, mark, red, sample_crossing, sketch_of, yellow }
+import ./samples { blue, hat, red, sample_crossing, sketch_of, yellow }
 
 test "the sample's meetings are found, earliest first" {
   expect all_drawn(Sketch.complete(sample_crossing())) == [
@@ -8,11 +8,11 @@ test "the sample's meetings are found, earliest first" {
 }
 
 test "a meeting isn't in the grid until it's clear who stood aside" {
-  together = [mark(red, 3, 2), mark(blue, 3, 2)]
+  together = [hat(red, 3, 2), hat(blue, 3, 2)]
   expect drawn(sketch_of(together), red, blue) is none
-  expect drawn(sketch_of(together + [mark(red, 2, 2)]), red, blue) is not none
+  expect drawn(sketch_of(together + [hat(red, 2, 2)]), red, blue) is not none
 }
 
 test "two hikers who never wait have no way to meet" {
-  expect minute_met(sketch_of([mark(red, 5, 5), mark(blue, 5, 0)]), red, blue) is none
+  expect minute_met(sketch_of([hat(red, 5, 5), hat(blue, 5, 0)]), red, blue) is none
 }

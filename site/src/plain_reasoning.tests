@@ -1,23 +1,23 @@
 // README.md's words on what marks can settle, done the slow way, to check deduce and hint against.
-// It lists every walk that each hiker's marks allow, and knows nothing of sketches or verdicts.
-import ./marks { Mark }
+// It lists every walk that each hiker's hats allow, and knows nothing of sketches or verdicts.
+import ./marks { Hat }
 import ./meeting { Meeting }
 import ./plain { Walk, all_walks, is_true, minute_together }
 import ./reason { Reason }
 import ./remark { Remark }
 import ./trail { Trail }
 
-// For each hiker, the walks that go through their marks.
+// For each hiker, the walks that go through their hats.
 pub data Walks { trail: Trail, of: List<List<Walk>> }
 
-pub fn Walks.new(trail: Trail, marks: [Mark]) -> Walks {
-  Walks { trail, of: trail.everyone().map(hiker => all_walks(trail, hiker)) }.through(marks)
+pub fn Walks.new(trail: Trail, hats: [Hat]) -> Walks {
+  Walks { trail, of: trail.everyone().map(hiker => all_walks(trail, hiker)) }.through(hats)
 }
 
-pub fn Walks.through(self, marks: [Mark]) -> Walks {
+pub fn Walks.through(self, hats: [Hat]) -> Walks {
   of = @trail.everyone().map(hiker => {
     @of[hiker].filter(walk => {
-      marks.all(mark => mark.hiker != hiker or walk[mark.minute] == mark.place)
+      hats.all(hat => hat.hiker != hiker or walk[hat.minute] == hat.place)
     })
   })
 
@@ -33,14 +33,14 @@ pub fn Walks.place(self, hiker: Int, minute: Int) -> Int? {
 fn Walks.are_oncoming(self, one: Int, other: Int) -> Bool { @of[one][0][0] != @of[other][0][0] }
 
 // The four cells of a meeting. The passer came from the side that they started on.
-pub fn Walks.cells_of(self, meeting: Meeting) -> List<Mark> {
+pub fn Walks.cells_of(self, meeting: Meeting) -> List<Hat> {
   Meeting { minute, place, aside, passer } = meeting
   approach = if @of[passer][0][0] == 0 { place - 1 } else { place + 1 }
   [
-    Mark { hiker: aside, minute: minute - 1, place },
-    Mark { hiker: aside, minute, place },
-    Mark { hiker: passer, minute: minute - 1, place: approach },
-    Mark { hiker: passer, minute, place },
+    Hat { hiker: aside, minute: minute - 1, place },
+    Hat { hiker: aside, minute, place },
+    Hat { hiker: passer, minute: minute - 1, place: approach },
+    Hat { hiker: passer, minute, place },
   ]
 }
 
@@ -124,7 +124,7 @@ fn Walks.could_be_true(self, remark: Remark, other: Int) -> Bool {
   false
 }
 
-// Whether one hiker, considered alone, has a walk that suits the remarks and everyone's marks.
+// Whether one hiker, considered alone, has a walk that suits the remarks and everyone's hats.
 pub fn Walks.suit(self, remarks: [Remark], hiker: Int) -> Bool {
   if @of[hiker].is_empty() { return false }
   others = @trail.everyone().filter(other => other != hiker)
@@ -183,10 +183,10 @@ pub fn Walks.settle(
   if suitable.size == 1 { suitable[0] } else { none }
 }
 
-pub fn Walks.locate(self, remarks: [Remark], hiker: Int, minute: Int) -> Mark? {
+pub fn Walks.locate(self, remarks: [Remark], hiker: Int, minute: Int) -> Hat? {
   suitable = @trail.places()
-    .map(place => Mark { hiker, minute, place })
-    .filter(mark => @through([mark]).suit(remarks, hiker))
+    .map(place => Hat { hiker, minute, place })
+    .filter(hat => @through([hat]).suit(remarks, hiker))
   if suitable.size == 1 { suitable[0] } else { none }
 }
 

@@ -30,8 +30,8 @@ pub fn open_on_phone(address: Str, width: Int) -> BrowserTab {
 
 pub fn square(minute: Int, place: Int) -> Text { css("#cell-{minute}-{place}") }
 
-pub fn put(tab: BrowserTab, hat: Str, cells: [(Int, Int)]) {
-  tab.click(hat)
+pub fn put(tab: BrowserTab, color: Str, cells: [(Int, Int)]) {
+  tab.click(color)
   for (minute, place) in cells { tab.click(square(minute, place)) }
 }
 
@@ -51,25 +51,25 @@ pub fn solve(tab: BrowserTab) {
 
 // Fills in the whole grid, as if another tab had saved it.
 pub fn save_answer(tab: BrowserTab, key: Str, answer: Crossing) {
-  var marks = List<Text>()
+  var hats = List<Text>()
   for hiker, walk in walks_of(answer) {
     for minute, place in walk {
-      marks.push("\{\"hiker\":{hiker},\"minute\":{minute},\"place\":{place}}")
+      hats.push("\{\"hiker\":{hiker},\"minute\":{minute},\"place\":{place}}")
     }
   }
 
-  tab.store(:local, key, "[{marks.join(",")}]")
+  tab.store(:local, key, "[{hats.join(",")}]")
   wait(1s)
 }
 
 pub fn message(tab: BrowserTab) -> Text { tab.texts(css(".message")).join("") }
 
 // The places in which the grid shows a hat, minute by minute, with a dot for each gap.
-pub fn row_of(tab: BrowserTab, hat: Str) -> Text {
+pub fn row_of(tab: BrowserTab, color: Str) -> Text {
   var places = ""
   for minute in 0..=9 {
     shown = [0, 1, 2, 3, 4, 5, 6, 7].filter(place => {
-      tab.count(css("#cell-{minute}-{place} .token .hat-{hat}")) == 1
+      tab.count(css("#cell-{minute}-{place} .token .hat-{color}")) == 1
     })
 
     places.add(if shown.is_empty() { "." } else { shown.map(place => "{place}").join("+") })
@@ -91,11 +91,11 @@ pub fn ways_in(tab: BrowserTab, entry: Str, which: Str = "") -> List<Text> {
 }
 
 // The cells in which the grid shows a hat faintly, as (minute, place).
-pub fn faint_cells(tab: BrowserTab, hat: Str) -> List<(Int, Int)> {
+pub fn faint_cells(tab: BrowserTab, color: Str) -> List<(Int, Int)> {
   var cells = List<(Int, Int)>()
   for minute in 0..=9 {
     for place in 0..=7 {
-      if tab.count(css("#cell-{minute}-{place} .faint .hat-{hat}")) > 0 {
+      if tab.count(css("#cell-{minute}-{place} .faint .hat-{color}")) > 0 {
         cells.push((minute, place))
       }
     }

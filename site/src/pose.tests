@@ -1,6 +1,6 @@
 import ./level { Level }
 import ./plain { walks_of }
-import ./samples { blue, invented, mark, red, sample_crossing, sketch_of, yellow }
+import ./samples { blue, invented, hat, red, sample_crossing, sketch_of, yellow }
 
 fn pose_of(hiker: Int, time: F64) -> Pose {
   pose_at(Sketch.complete(sample_crossing()), hiker, time) else panic("the grid is full")
@@ -30,7 +30,7 @@ test "nobody drifts backward between the minutes" {
 }
 
 test "a hiker whose place is open isn't shown" {
-  expect poses(sketch_of([mark(blue, 2, 3)]), 2.0).map(pose => pose.hiker) == [blue]
+  expect poses(sketch_of([hat(blue, 2, 3)]), 2.0).map(pose => pose.hiker) == [blue]
 }
 
 fn everyone_at(sketch: Sketch, time: F64) -> List<Pose> {

@@ -1,6 +1,6 @@
 // What the brief says must always be true, proved of every Crossing. None of this runs.
 import ./crossing { Crossing, Move, clash }
-import ./marks { Mark }
+import ./marks { Hat }
 import ./trail { Route, Trail }
 
 spec fn has_hiker(crossing: Crossing, hiker: Int) -> Bool { 0 <= hiker < crossing.routes.size }
@@ -170,7 +170,7 @@ pub proof fn whatever_keeps_the_rules_is_accepted(trail: Trail, routes: [Route])
 }
 
 // Nor is the player ever stopped from marking a crossing, or made to rub out part of it.
-pub proof fn a_crossing_can_be_marked(crossing: Crossing, one: Mark, other: Mark) {
+pub proof fn a_crossing_can_be_marked(crossing: Crossing, one: Hat, other: Hat) {
   require crossing.goes_through(one) and crossing.goes_through(other)
   claim one.is_within_reach(crossing.trail) and one.fits(other, crossing.trail)
 

@@ -17,7 +17,7 @@ test "a puzzle has its level's size, and everyone has their say" {
   puzzle = Puzzle(level, each(1..=5))
   trail = puzzle.answer.trail
   expect trail.hikers.size == level.hikers and trail.niches.size == level.niches
-  expect Set.of(trail.hikers.map(hiker => hiker.hat)).size == level.hikers
+  expect Set.of(trail.hikers.map(hiker => hiker.color)).size == level.hikers
   for hiker in trail.everyone() {
     expect not trail.oncoming(hiker).is_empty()
     expect puzzle.remarks.count(remark => remark.speaker == hiker) >= level.chatter
@@ -35,7 +35,7 @@ fn written_out(puzzle: Puzzle) -> Text {
   trail = puzzle.answer.trail
   var lines: List<Text> = ["{trail.planks} planks, niches at {spaced(trail.niches)}"]
   for hiker, walk in walks_of(puzzle.answer) {
-    lines.push("{trail.hikers[hiker].hat.label}: {spaced(walk)}")
+    lines.push("{trail.hikers[hiker].color.label}: {spaced(walk)}")
   }
 
   for remark in puzzle.remarks { lines.push("{remark.speaker} {spelled(remark.fact)}") }

@@ -4,7 +4,7 @@ import ./marks { Marks }
 import ./meeting { all_drawn, missing_pairs, ways_to_meet }
 import ./plain_reasoning { Walks, is_enough }
 import ./puzzle { Puzzle }
-import ./samples { blue, mark, red, right_marks, sample_remarks, sample_trail, sketch_of, yellow }
+import ./samples { blue, hat, red, right_hats, sample_remarks, sample_trail, sketch_of, yellow }
 
 test "a reason quotes just the remark that rules a way out" {
   way = Meeting { minute: 4, place: 2, aside: red, passer: blue }
@@ -14,7 +14,7 @@ test "a reason quotes just the remark that rules a way out" {
 }
 
 test "a reason quotes no remark if someone is in the way" {
-  sketch = sketch_of(Meeting { minute: 3, place: 2, aside: red, passer: blue }.marks(sample_trail))
+  sketch = sketch_of(Meeting { minute: 3, place: 2, aside: red, passer: blue }.hats(sample_trail))
   way = Meeting { minute: 3, place: 2, aside: red, passer: yellow }
   expect reason_against(sketch, sample_remarks, way)
     == Reason { way, hiker: yellow, remarks: [], obstacles: [:in_the_way(blue)] }
@@ -22,8 +22,8 @@ test "a reason quotes no remark if someone is in the way" {
 
 test "a remark about who was met third doesn't hide that someone else can't be met" {
   puzzle = Puzzle(:vertigo, 25)
-  marks = [mark(0, 5, 4), mark(0, 7, 5), mark(0, 8, 6), mark(1, 4, 2), mark(2, 3, 2), mark(3, 4, 6)]
-  sketch = Sketch.of(Marks.of(puzzle.answer.trail, marks))
+  hats = [hat(0, 5, 4), hat(0, 7, 5), hat(0, 8, 6), hat(1, 4, 2), hat(2, 3, 2), hat(3, 4, 6)]
+  sketch = Sketch.of(Marks.of(puzzle.answer.trail, hats))
   way = Meeting { minute: 8, place: 4, aside: 3, passer: 2 }
   reason = reason_against(sketch, puzzle.remarks, way) else panic("they didn't meet there")
   expect reason.remarks.has(Remark { speaker: 3, fact: :met_nth(1, 3) })
@@ -38,8 +38,8 @@ test "by the plain reasoning, each reason is enough by itself, and the true way 
     puzzle = Puzzle(level, number)
     trail = puzzle.answer.trail
     var rng = random.new(number)
-    marks = right_marks(puzzle.answer, 8, edit rng)
-    (sketch, walks) = (Sketch.of(Marks.of(trail, marks)), Walks(trail, marks))
+    hats = right_hats(puzzle.answer, 8, edit rng)
+    (sketch, walks) = (Sketch.of(Marks.of(trail, hats)), Walks(trail, hats))
     truths = all_drawn(Sketch.complete(puzzle.answer))
     for (one, other) in missing_pairs(sketch) {
       ways = ways_to_meet(sketch, one, other)

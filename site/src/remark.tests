@@ -4,7 +4,7 @@ import ./marks { Marks }
 import ./plain { all_crossings, is_true, walks_of }
 import ./puzzle { Puzzle }
 import ./samples {
-  blue, invented, mark, red, right_marks, sample_crossing, sample_trail, sketch_of, yellow,
+  blue, invented, hat, red, right_hats, sample_crossing, sample_trail, sketch_of, yellow,
 }
 
 test "these are all the true things that Yellow can say, apart from where they were seen" {
@@ -25,9 +25,9 @@ test "Red met Blue first and Yellow second" {
 
 test "a remark is judged as soon as the marks decide it" {
   once = Remark { speaker: red, fact: :waited(1) }
-  expect once.verdict(sketch_of([mark(red, 1, 1)])) == :maybe
-  expect once.verdict(sketch_of([mark(red, 1, 1), mark(red, 3, 1)])) == :no
-  expect once.verdict(sketch_of([mark(red, 1, 1), mark(red, 5, 4), mark(red, 6, 5)])) == :yes
+  expect once.verdict(sketch_of([hat(red, 1, 1)])) == :maybe
+  expect once.verdict(sketch_of([hat(red, 1, 1), hat(red, 3, 1)])) == :no
+  expect once.verdict(sketch_of([hat(red, 1, 1), hat(red, 5, 4), hat(red, 6, 5)])) == :yes
 }
 
 test "in every crossing of the sample trail, a verdict agrees with the plain reading" {
@@ -38,7 +38,7 @@ test "in every crossing of the sample trail, a verdict agrees with the plain rea
     full = Sketch.complete(crossing)
     partial = sketch_of(List.filled_by(rng.below(12), _ => {
       (hiker, minute) = (rng.below(3), rng.below(9))
-      mark(hiker, minute, walks[hiker][minute])
+      hat(hiker, minute, walks[hiker][minute])
     }))
 
     for remark in remarks {
@@ -68,7 +68,7 @@ test "in crossings of each level, a verdict agrees with the plain reading" {
     walks = walks_of(crossing)
     full = Sketch.complete(crossing)
     partials = [8, 25, 60].map(most => {
-      Sketch.of(Marks.of(trail, right_marks(crossing, most, edit rng)))
+      Sketch.of(Marks.of(trail, right_hats(crossing, most, edit rng)))
     })
 
     for remark in trail.everyone().flat_map(hiker => all_remarks(trail, hiker)) {

@@ -8,7 +8,7 @@ import random { Rng }
 import ./crossing { Crossing }
 import ./invent { invent_crossing }
 import ./level { Level }
-import ./marks { Mark, Marks }
+import ./marks { Hat, Marks }
 import ./remark { Remark }
 import ./sketch { Sketch }
 import ./trail { Hiker, Route, Trail }
@@ -22,9 +22,9 @@ pub const sample_trail = Trail {
   niches: [2, 3],
   last_minute: 8,
   hikers: [
-    Hiker { hat: :red, heading: :east },
-    Hiker { hat: :blue, heading: :west },
-    Hiker { hat: :yellow, heading: :west },
+    Hiker { color: :red, heading: :east },
+    Hiker { color: :blue, heading: :west },
+    Hiker { color: :yellow, heading: :west },
   ],
 }
 
@@ -48,9 +48,9 @@ pub fn sample_crossing() -> Crossing {
   Crossing.of(sample_trail, sample_routes) else panic("the sample is lawful")
 }
 
-pub fn mark(hiker: Int, minute: Int, place: Int) -> Mark { Mark { hiker, minute, place } }
+pub fn hat(hiker: Int, minute: Int, place: Int) -> Hat { Hat { hiker, minute, place } }
 
-pub fn sketch_of(marks: [Mark]) -> Sketch { Sketch.of(Marks.of(sample_trail, marks)) }
+pub fn sketch_of(hats: [Hat]) -> Sketch { Sketch.of(Marks.of(sample_trail, hats)) }
 
 // Every route along a trail, found by trying each choice of the minutes in which to step.
 pub fn all_routes(trail: Trail) -> List<Route> {
@@ -64,12 +64,12 @@ pub fn all_routes(trail: Trail) -> List<Route> {
   routes
 }
 
-// Up to `most` marks that are right, in cells chosen at random.
-pub fn right_marks(crossing: Crossing, most: Int, edit rng: Rng) -> List<Mark> {
+// Up to `most` hats that are right, in cells chosen at random.
+pub fn right_hats(crossing: Crossing, most: Int, edit rng: Rng) -> List<Hat> {
   trail = crossing.trail
   List.filled_by(rng.below(most + 1), _ => {
     (hiker, minute) = (rng.below(trail.hikers.size), rng.below(trail.last_minute + 1))
-    mark(hiker, minute, crossing.place(hiker, minute))
+    hat(hiker, minute, crossing.place(hiker, minute))
   })
 }
 

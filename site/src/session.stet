@@ -3,7 +3,7 @@ import extra/undo
 import ./crossing { Crossing }
 import ./entry { worked_on }
 import ./hint { Advice, advise }
-import ./marks { Mark, Marks }
+import ./marks { Hat, Marks }
 import ./meeting { Meeting }
 import ./puzzle { Puzzle }
 import ./remark { Remark, a_full_grid_judges_rightly }
@@ -40,10 +40,10 @@ pub type Session {
     advise(@puzzle, help.marks, open_lists: help.open_lists) == help.advice
   }
 
-pub fn Session.new(puzzle: Puzzle, marks: [Mark] = [], struck: [Meeting] = []) -> Session {
+pub fn Session.new(puzzle: Puzzle, hats: [Hat] = [], struck: [Meeting] = []) -> Session {
   Session {
     puzzle,
-    marks: Marks.of(puzzle.answer.trail, marks, struck: struck),
+    marks: Marks.of(puzzle.answer.trail, hats, struck: struck),
     history: undo.History<Marks>.new(),
   }
 }
@@ -56,7 +56,7 @@ pub fn Session.finished_marks(self) -> Marks { @stroke?.before else @marks }
 // For each hiker and minute, the marks leave room for their place in the crossing, and no other.
 spec fn spell_out(marks: Marks, crossing: Crossing) -> Bool {
   crossing.trail == marks.trail
-    and every cell: Mark { marks.leave_room_for(cell) == crossing.goes_through(cell) }
+    and every cell: Hat { marks.leave_room_for(cell) == crossing.goes_through(cell) }
 }
 
 // The crossing in the grid, once it keeps every rule and bears out every remark.
@@ -75,7 +75,7 @@ pub fn Session.solution(self) -> Crossing? {
   // It's the crossing that the player marked.
   claim if result is some(crossing) {
     spell_out(@marks, crossing)
-      and every mark in @marks.all { crossing.place(mark.hiker, mark.minute) == mark.place }
+      and every hat in @marks.hats { crossing.place(hat.hiker, hat.minute) == hat.place }
   }
 
   // No right answer is turned down.
@@ -133,8 +133,8 @@ pub fn Session.move_cursor(edit self, minutes: Int, places: Int) {
   }
 }
 
-fn Session.mark_at(self, cell: Cell) -> Mark {
-  Mark { hiker: @hiker, minute: cell.minute, place: cell.place }
+fn Session.hat_at(self, cell: Cell) -> Hat {
+  Hat { hiker: @hiker, minute: cell.minute, place: cell.place }
 }
 
 // Makes a change to the marks, as one step for Undo.
@@ -149,59 +149,59 @@ pub fn Session.toggle(edit self, cell: Cell) {
   @cancel_stroke()
   @cursor = cell
   if @is_solved() { return }
-  mark = @mark_at(cell)
-  if not mark.is_within_reach(@trail()) {
-    @notice = why_out_of_reach(@trail(), mark)
-  } else if Sketch.blank(@trail()).verdict(mark) == :yes {
-    @notice = "{name(@trail(), @hiker)} has to be {where_and_when(@trail(), mark)}, so that's filled in already."
-  } else if @marks.all.has(mark) {
-    @rub_out(mark)
+  hat = @hat_at(cell)
+  if not hat.is_within_reach(@trail()) {
+    @notice = why_out_of_reach(@trail(), hat)
+  } else if Sketch.blank(@trail()).verdict(hat) == :yes {
+    @notice = "{name(@trail(), @hiker)} has to be {where_and_when(@trail(), hat)}, so that's filled in already."
+  } else if @marks.hats.has(hat) {
+    @rub_out(hat)
   } else {
-    @write(mark)
+    @write(hat)
   }
 }
 
-fn why_out_of_reach(trail: Trail, mark: Mark) -> Text {
-  is_too_soon = trail.steps_to(mark.hiker, mark.place) > mark.minute
+fn why_out_of_reach(trail: Trail, hat: Hat) -> Text {
+  is_too_soon = trail.steps_to(hat.hiker, hat.place) > hat.minute
   reason = if is_too_soon {
     "that's more than a step a minute"
   } else {
     "they'd never get across in time"
   }
 
-  "{name(trail, mark.hiker)} can't be {where_and_when(trail, mark)}: {reason}."
+  "{name(trail, hat.hiker)} can't be {where_and_when(trail, hat)}: {reason}."
 }
 
-fn Session.write(edit self, mark: Mark) {
+fn Session.write(edit self, hat: Hat) {
   var marks = copy @marks
-  marks.add(mark)
-  lost = @marks.all.count(kept => kept.minute != mark.minute and not marks.all.has(kept))
+  marks.add(hat)
+  lost = @marks.hats.count(kept => kept.minute != hat.minute and not marks.hats.has(kept))
   @commit(marks)
   if lost > 0 {
     @notice = "That rubbed out {lost.with_noun("other mark", "other marks")}, since nobody runs or steps backward."
   }
 }
 
-fn Session.rub_out(edit self, mark: Mark) {
+fn Session.rub_out(edit self, hat: Hat) {
   var marks = copy @marks
-  marks.remove(mark)
+  marks.remove(hat)
   @commit(marks)
-  if Sketch.of(marks).verdict(mark) == :yes {
-    @notice = "That hat stays, since {name(@trail(), mark.hiker)} has no other way through the rest of the marks."
+  if Sketch.of(marks).verdict(hat) == :yes {
+    @notice = "That hat stays, since {name(@trail(), hat.hiker)} has no other way through the rest of the marks."
   }
 }
 
 // Returns false if no drag can start from the cell.
 pub fn Session.begin_stroke(edit self, cell: Cell) -> ignorable Bool {
   @cancel_stroke()
-  mark = @mark_at(cell)
-  if mark.is_within_reach(@trail()) and not @is_solved() { @stroke = Stroke(@marks, mark) }
+  hat = @hat_at(cell)
+  if hat.is_within_reach(@trail()) and not @is_solved() { @stroke = Stroke(@marks, hat) }
   @stroke is not none
 }
 
 pub fn Session.extend_stroke(edit self, cell: Cell) {
   var stroke = @stroke.take() else return
-  stroke.reach(@mark_at(cell))
+  stroke.reach(@hat_at(cell))
   @marks = stroke.marks()
   @stroke = stroke
 }
@@ -223,7 +223,7 @@ pub fn Session.cancel_stroke(edit self) {
 // Strikes a way out, or brings it back.
 pub fn Session.toggle_strike(edit self, way: Meeting) {
   spec before = old (@stroke?.before else @marks)
-  claim @marks.all == before.all
+  claim @marks.hats == before.hats
   claim if way.is_on(before.trail) {
     every other: Meeting {
       (@marks.struck.has(other) != before.struck.has(other)) == (other == way)
@@ -329,11 +329,11 @@ pub fn Session.ask_for_help(edit self, open_lists: [(Int, Int)]) {
       })
   }
 
-  // "Mark it" adds the hint's marks and keeps the player's own. "Rub it out" takes just the
-  // mistakes.
+  // "Mark it" adds the hint's hats and keeps the player's own. "Rub it out" takes just the
+  // wrong marks.
   claim if was_shown {
     advice is some(given)
-      and every mark: Mark { @marks.all.has(mark) == given.leaves(before, mark) }
+      and every hat: Hat { @marks.hats.has(hat) == given.leaves(before, hat) }
       and every way: Meeting {
         @marks.struck.has(way) == (before.struck.has(way) and given != :wrong_strike(way))
       }
@@ -354,9 +354,7 @@ pub fn Session.ask_for_help(edit self, open_lists: [(Int, Int)]) {
 fn Session.follow(edit self, advice: Advice) {
   @commit(advice.applied_to(@marks))
   @asked = none
-  if advice.marks().last() is some(mark) {
-    @cursor = Cell { minute: mark.minute, place: mark.place }
-  }
+  if advice.hats().last() is some(hat) { @cursor = Cell { minute: hat.minute, place: hat.place } }
 }
 
 pub fn Session.can_undo(self) -> Bool { @history.can_undo() }

@@ -1,24 +1,24 @@
 import ./entry { entries }
-import ./samples { blue, mark, red, sample_crossing, sample_remarks, yellow }
+import ./samples { blue, hat, red, sample_crossing, sample_remarks, yellow }
 
-fn sample_session(marks: [Mark] = []) -> Session {
-  Session(Puzzle { answer: sample_crossing(), remarks: sample_remarks }, marks: marks)
+fn sample_session(hats: [Hat] = []) -> Session {
+  Session(Puzzle { answer: sample_crossing(), remarks: sample_remarks }, hats: hats)
 }
 
 fn cell(minute: Int, place: Int) -> Cell { Cell { minute, place } }
 
 // All of the sample's answer, but for where Yellow was at minute 7.
-const nearly_done: List<Mark> = [
-  mark(red, 2, 2), mark(red, 3, 2), mark(red, 6, 5), mark(blue, 5, 0),
-  mark(yellow, 1, 5), mark(yellow, 3, 3), mark(yellow, 4, 3), mark(yellow, 6, 1),
+const nearly_done: List<Hat> = [
+  hat(red, 2, 2), hat(red, 3, 2), hat(red, 6, 5), hat(blue, 5, 0),
+  hat(yellow, 1, 5), hat(yellow, 3, 3), hat(yellow, 4, 3), hat(yellow, 6, 1),
 ]
 
 test "a second press takes the hat out again" {
   var session = sample_session()
   session.toggle(cell(3, 2))
-  expect session.marks.all == [mark(red, 3, 2)]
+  expect session.marks.hats == [hat(red, 3, 2)]
   session.toggle(cell(3, 2))
-  expect session.marks.all == [] and session.notice is none
+  expect session.marks.hats == [] and session.notice is none
 }
 
 test "a cell that's out of reach is refused, with the reason" {
@@ -30,19 +30,19 @@ test "a cell that's out of reach is refused, with the reason" {
   expect not session.can_undo()
 }
 
-test "a step backward rubs out the older mark, says so, and can be undone" {
-  var session = sample_session(marks: [mark(red, 3, 3)])
+test "a step backward rubs out the older hat, says so, and can be undone" {
+  var session = sample_session(hats: [hat(red, 3, 3)])
   session.toggle(cell(4, 2))
-  expect session.marks.all == [mark(red, 4, 2)]
+  expect session.marks.hats == [hat(red, 4, 2)]
   expect session.notice == "That rubbed out 1 other mark, since nobody runs or steps backward."
   session.undo()
-  expect session.marks.all == [mark(red, 3, 3)] and session.notice is none
+  expect session.marks.hats == [hat(red, 3, 3)] and session.notice is none
   session.redo()
-  expect session.marks.all == [mark(red, 4, 2)]
+  expect session.marks.hats == [hat(red, 4, 2)]
 }
 
 test "a lawful grid isn't solved until it suits the remarks, and is then left alone" {
-  var session = sample_session(marks: nearly_done)
+  var session = sample_session(hats: nearly_done)
   session.choose(yellow)
   session.toggle(cell(7, 0))
   expect Sketch.of(session.marks).crossing() is not none and not session.is_solved()
@@ -53,9 +53,9 @@ test "a lawful grid isn't solved until it suits the remarks, and is then left al
 }
 
 test "clearing one hiker leaves the others" {
-  var session = sample_session(marks: nearly_done)
+  var session = sample_session(hats: nearly_done)
   session.clear_hiker(yellow)
-  expect session.marks.all == nearly_done[..4]
+  expect session.marks.hats == nearly_done[..4]
 }
 
 const blue_passes = Meeting { minute: 3, place: 2, aside: red, passer: blue }
@@ -74,11 +74,11 @@ test "marking a way lifts its own strike, and a drag lifts none" {
   var session = sample_session()
   for way in [blue_passes, yellow_passes] { session.toggle_strike(way) }
   session.mark_way(blue_passes)
-  expect session.marks.all == [mark(red, 2, 2), mark(red, 3, 2), mark(blue, 2, 3), mark(blue, 3, 2)]
+  expect session.marks.hats == [hat(red, 2, 2), hat(red, 3, 2), hat(blue, 2, 3), hat(blue, 3, 2)]
   session.begin_stroke(cell(4, 3))
   session.extend_stroke(cell(5, 4))
   session.end_stroke()
-  expect session.marks.all.size == 6 and session.marks.struck == [yellow_passes]
+  expect session.marks.hats.size == 6 and session.marks.struck == [yellow_passes]
 }
 
 type Hiker = Int where 0 <= it <= 2

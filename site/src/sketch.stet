@@ -1,17 +1,17 @@
-// All that some marks say about where each hiker could have been.
+// All that some hats say about where each hiker could have been.
 import ./crossing { Clash, Crossing, Move, clash }
-import ./marks { Mark, Marks }
+import ./marks { Hat, Marks }
 import ./promises
 import ./trail { Route, Trail }
 import ./verdict { Bounds, Verdict, both }
 
-// The two extreme routes through a hiker's marks. Every other route lies between them.
+// The two extreme routes through a hiker's hats. Every other route lies between them.
 pub data Reach { slowest: Route, fastest: Route }
 
 pub data Sketch { trail: Trail, reaches: List<Reach> }
 
 // A rule that's broken however the rest of the grid is filled in.
-pub data Fault { clash: Clash, one: Mark, other: Mark }
+pub data Fault { clash: Clash, one: Hat, other: Hat }
 
 // There's a reach for each hiker, which covers each minute.
 pub spec fn Sketch.is_whole(self) -> Bool {
@@ -21,7 +21,7 @@ pub spec fn Sketch.is_whole(self) -> Bool {
 }
 
 // Whether a cell is in the grid, and between its hiker's two extreme routes.
-pub spec fn Sketch.allows(self, cell: Mark) -> Bool {
+pub spec fn Sketch.allows(self, cell: Hat) -> Bool {
   if not (0 <= cell.hiker < @reaches.size and 0 <= cell.minute <= @trail.last_minute) {
     return false
   }
@@ -37,14 +37,14 @@ pub spec fn Sketch.allows(self, cell: Mark) -> Bool {
 }
 
 // Whether the grid has the hiker's hat in a cell, as the only place that's left for that minute.
-pub spec fn Sketch.shows(self, cell: Mark) -> Bool {
+pub spec fn Sketch.shows(self, cell: Hat) -> Bool {
   @allows(cell)
     and @reaches[cell.hiker].slowest[cell.minute] == @reaches[cell.hiker].fastest[cell.minute]
 }
 
 pub fn Sketch.blank(trail: Trail) -> Sketch {
   claim result.trail == trail and result.is_whole()
-  claim every cell: Mark { result.allows(cell) == cell.is_within_reach(trail) }
+  claim every cell: Hat { result.allows(cell) == cell.is_within_reach(trail) }
 
   reach = Reach {
     slowest: trail.minutes().map(minute => max(0, trail.far_end() - (trail.last_minute - minute))),
@@ -56,17 +56,17 @@ pub fn Sketch.blank(trail: Trail) -> Sketch {
 
 pub fn Sketch.of(marks: Marks) -> Sketch {
   claim result.trail == marks.trail and result.is_whole()
-  claim every cell: Mark { result.allows(cell) == marks.leave_room_for(cell) }
+  claim every cell: Hat { result.allows(cell) == marks.leave_room_for(cell) }
 
   var sketch = Sketch.blank(marks.trail)
-  for at, mark in marks.all {
-    invariant every cell: Mark {
+  for at, hat in marks.hats {
+    invariant every cell: Hat {
       sketch.allows(cell)
         == (cell.is_within_reach(marks.trail)
-          and every done in marks.all[..at] { done.fits(cell, marks.trail) })
+          and every done in marks.hats[..at] { done.fits(cell, marks.trail) })
     }
 
-    sketch.pin(mark)
+    sketch.pin(hat)
   }
 
   sketch
@@ -87,11 +87,11 @@ pub fn Reach.pin(edit self, minute: Int, steps: Int) {
   for at, edit fast in @fastest { fast = min(fast, steps + max(0, at - minute)) }
 }
 
-pub fn Sketch.pin(edit self, mark: Mark) {
-  require @verdict(mark) != :no
+pub fn Sketch.pin(edit self, hat: Hat) {
+  require @verdict(hat) != :no
 
-  steps = @trail.steps_to(mark.hiker, mark.place)
-  @reaches[mark.hiker].pin(mark.minute, steps)
+  steps = @trail.steps_to(hat.hiker, hat.place)
+  @reaches[hat.hiker].pin(hat.minute, steps)
 }
 
 pub fn Sketch.is_at(self, hiker: Int, minute: Int, place: Int) -> Verdict {
@@ -104,9 +104,9 @@ pub fn Sketch.waits_at(self, hiker: Int, minute: Int, place: Int) -> Verdict {
   both(@is_at(hiker, minute - 1, place), @is_at(hiker, minute, place))
 }
 
-pub fn Sketch.verdict(self, mark: Mark) -> Verdict { @is_at(mark.hiker, mark.minute, mark.place) }
+pub fn Sketch.verdict(self, hat: Hat) -> Verdict { @is_at(hat.hiker, hat.minute, hat.place) }
 
-// Where a hiker was, if the marks leave only one place.
+// Where a hiker was, if the hats leave only one place.
 pub fn Sketch.place(self, hiker: Int, minute: Int) -> Int? {
   reach = @reaches[hiker]
   if reach.slowest[minute] != reach.fastest[minute] { return none }
@@ -134,8 +134,8 @@ pub fn Sketch.fault(self, one: Int, other: Int, minute: Int) -> Fault? {
   moves = (try @move(one, minute), try @move(other, minute))
   Fault {
     clash: try clash(@trail, moves.0, moves.1, @trail.are_oncoming(one, other)),
-    one: Mark { hiker: one, minute, place: moves.0.to },
-    other: Mark { hiker: other, minute, place: moves.1.to },
+    one: Hat { hiker: one, minute, place: moves.0.to },
+    other: Hat { hiker: other, minute, place: moves.1.to },
   }
 }
 
@@ -154,7 +154,7 @@ pub fn Sketch.crossing(self) -> Crossing? {
 // A sketch that allows just one crossing's cells is that crossing, filled in.
 pub proof fn only_cells_make_it_complete(sketch: Sketch, crossing: Crossing) {
   require sketch.trail == crossing.trail and sketch.is_whole()
-  require every cell: Mark { sketch.allows(cell) == crossing.goes_through(cell) }
+  require every cell: Hat { sketch.allows(cell) == crossing.goes_through(cell) }
   claim sketch == Sketch.complete(crossing)
 
   prove every hiker, reach in sketch.reaches {
@@ -163,8 +163,8 @@ pub proof fn only_cells_make_it_complete(sketch: Sketch, crossing: Crossing) {
     }
   } by {
     spec place = crossing.place(hiker, minute)
-    prove sketch.allows(Mark { hiker, minute, place })
-    prove not sketch.allows(Mark { hiker, minute, place: place - 1 })
-    prove not sketch.allows(Mark { hiker, minute, place: place + 1 })
+    prove sketch.allows(Hat { hiker, minute, place })
+    prove not sketch.allows(Hat { hiker, minute, place: place - 1 })
+    prove not sketch.allows(Hat { hiker, minute, place: place + 1 })
   }
 }

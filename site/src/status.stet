@@ -48,7 +48,7 @@ fn next_step(session: Session) -> Text {
   sketch = Sketch.of(session.marks)
   who = name(sketch.trail, session.hiker)
   gaps = sketch.gaps(session.hiker).size
-  if session.marks.all.is_empty() {
+  if session.marks.hats.is_empty() {
     "How did they get past each other? Work it out from their remarks, and mark the grid. The dots show where {who} could have been."
   } else if gaps == 0 {
     "{who} is all the way across. Choose another hiker."

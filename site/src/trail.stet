@@ -3,17 +3,18 @@
 // Places are numbered from the west. Place 0 and the far end are solid ground, and the places
 // between them are planks. A hiker is known by their position in `hikers`.
 
-pub table Hat | label: Str {
-  red         | "Red"
-  blue        | "Blue"
-  yellow      | "Yellow"
-  green       | "Green"
-  purple      | "Purple"
+// The color of a hiker's hat, which is also their name.
+pub table Color | label: Str {
+  red           | "Red"
+  blue          | "Blue"
+  yellow        | "Yellow"
+  green         | "Green"
+  purple        | "Purple"
 }
 
 pub type Heading = east | west
 
-pub data Hiker { hat: Hat, heading: Heading }
+pub data Hiker { color: Color, heading: Heading }
 
 pub data Trail { planks: Size, niches: List<Int>, last_minute: Size, hikers: List<Hiker> }
   where niches.all(place => 1 <= place <= planks)

@@ -1,5 +1,5 @@
 // Puts times, places, remarks and faults into words.
-import ./marks { Mark }
+import ./marks { Hat }
 import ./remark { Remark }
 import ./sketch { Fault }
 import ./trail { Trail }
@@ -13,9 +13,9 @@ pub fn ornament_at(trail: Trail, place: Int) -> Ornament? {
 
 pub fn clock(minute: Int) -> Text { "9:{minute.zero_pad(2)}" }
 
-pub fn name(trail: Trail, hiker: Int) -> Text { trail.hikers[hiker].hat.label }
+pub fn name(trail: Trail, hiker: Int) -> Text { trail.hikers[hiker].color.label }
 
-fn hat(trail: Trail, hiker: Int) -> Text { "the {trail.hikers[hiker].hat.name} hat" }
+fn hat_name(trail: Trail, hiker: Int) -> Text { "the {trail.hikers[hiker].color.name} hat" }
 
 pub fn place_name(trail: Trail, place: Int) -> Text {
   if ornament_at(trail, place) is some(ornament) { return "the {ornament.name} niche" }
@@ -33,8 +33,8 @@ pub fn at_place(trail: Trail, place: Int) -> Text {
   "{if is_bare { "on" } else { "at" }} {place_name(trail, place)}"
 }
 
-pub fn where_and_when(trail: Trail, mark: Mark) -> Text {
-  "{at_place(trail, mark.place)} at {clock(mark.minute)}"
+pub fn where_and_when(trail: Trail, hat: Hat) -> Text {
+  "{at_place(trail, hat.place)} at {clock(hat.minute)}"
 }
 
 // Joins phrases as in "a, b or c".
@@ -64,16 +64,16 @@ pub fn say(trail: Trail, remark: Remark) -> Text {
     :waited(times) => "I waited {how_often(times)}."
     :set_off(minute) => "I stepped onto my first plank at {clock(minute)}."
     :arrived(minute) => "I reached solid ground at {clock(minute)}."
-    :set_off_before(other) => "I set off before {hat(trail, other)}."
-    :arrived_before(other) => "I was across before {hat(trail, other)}."
+    :set_off_before(other) => "I set off before {hat_name(trail, other)}."
+    :arrived_before(other) => "I was across before {hat_name(trail, other)}."
     :froze(place) => "I looked down on plank {place}, and waited."
     :sheltered(place, times) => "I waited {how_often(times)} in {place_name(trail, place)}."
     :never_froze => "I never waited on a bare plank."
     :never_in_niche => "I never stood in a niche."
     :seen(minute, place) => "At {clock(minute)} I was {at_place(trail, place)}."
-    :met_nth(other, rank) => "I met {hat(trail, other)} {ordinal(rank)}."
-    :met_at(other, place) => "I met {hat(trail, other)} {at_place(trail, place)}."
-    :stood_aside_for(other) => "I stood aside for {hat(trail, other)}."
+    :met_nth(other, rank) => "I met {hat_name(trail, other)} {ordinal(rank)}."
+    :met_at(other, place) => "I met {hat_name(trail, other)} {at_place(trail, place)}."
+    :stood_aside_for(other) => "I stood aside for {hat_name(trail, other)}."
   }
 }
 

@@ -1,7 +1,7 @@
 import ./crossing { Clash }
 import ./level { Level }
 import ./remark { Fact, all_remarks }
-import ./samples { blue, invented, mark, red, sample_trail, yellow }
+import ./samples { blue, invented, hat, red, sample_trail, yellow }
 
 fn said(fact: Fact) -> Text { say(sample_trail, Remark { speaker: red, fact }) }
 
@@ -38,7 +38,7 @@ test "no two things that a hiker could say have the same words" {
 }
 
 fn fault_at(place: Int, clash: Clash) -> Text {
-  fault = Fault { clash, one: mark(red, 5, place), other: mark(yellow, 5, place) }
+  fault = Fault { clash, one: hat(red, 5, place), other: hat(yellow, 5, place) }
   describe_fault(sample_trail, fault)
 }
 

@@ -1,11 +1,11 @@
 // The small drawings that both the grid and the cliff use.
-import ../trail { Hat }
+import ../trail { Color }
 import ../wording { Ornament }
 
 // Each hat has its own shape as well as its own color. The middle of its brim is at the origin.
-pub view HatShape(hat: Hat) {
-  <g class="hat-shape hat-{hat.name}">
-    match hat {
+pub view HatShape(color: Color) {
+  <g class="hat-shape hat-{color.name}">
+    match color {
       :red => {
         <circle cy="-16" r="3.4" class="trim"/>
         <path d="M-10 -2 C-10 -18 10 -18 10 -2 Z"/>
@@ -33,8 +33,8 @@ pub view HatShape(hat: Hat) {
   </g>
 }
 
-pub view HatIcon(hat: Hat) {
-  <svg class="hat-icon" viewBox="-17 -21 34 25" aria-hidden="true"><HatShape hat={hat}/></svg>
+pub view HatIcon(color: Color) {
+  <svg class="hat-icon" viewBox="-17 -21 34 25" aria-hidden="true"><HatShape color={color}/></svg>
 }
 
 // An ornament hangs from the origin.

@@ -3,7 +3,7 @@ import storage
 import widgets/shortcuts
 import ../commands { Command, commands_for }
 import ../journal
-import ../marks { Mark }
+import ../marks { Hat }
 import ../meeting { Meeting }
 import ../pose { minute_at }
 import ../progress { PuzzleId }
@@ -23,13 +23,13 @@ import ./warning { Warning }
 pub view Game(id: PuzzleId, puzzle: Puzzle) {
   // Another tab's marks replace these, history and all, so that Undo can't erase its work.
   live hats =
-    storage.slot("marks/{id.level.name}/{id.number}", List<Mark>(), on.outside_change: reload())
+    storage.slot("marks/{id.level.name}/{id.number}", List<Hat>(), on.outside_change: reload())
   live strikes = storage.slot(
     "strikes/{id.level.name}/{id.number}",
     List<Meeting>(),
     on.outside_change: reload(),
   )
-  var session = Session(puzzle, marks: @hats.value, struck: @strikes.value)
+  var session = Session(puzzle, hats: @hats.value, struck: @strikes.value)
   live sketch = Sketch.of(@session.marks)
   live status = status_of(@session)
   live solution = if @session.is_solved() { @session.solution() } else { none }
@@ -40,7 +40,7 @@ pub view Game(id: PuzzleId, puzzle: Puzzle) {
   live minute = minute_at(@sketch.trail, @time)
 
   fn reload() {
-    @session = Session(puzzle, marks: @hats.value, struck: @strikes.value)
+    @session = Session(puzzle, hats: @hats.value, struck: @strikes.value)
   }
 
   live finished = @session.finished_marks()
@@ -48,7 +48,7 @@ pub view Game(id: PuzzleId, puzzle: Puzzle) {
   task save {
     restart on @finished
 
-    if @finished.all != @hats.value { @hats.set(@finished.all) }
+    if @finished.hats != @hats.value { @hats.set(@finished.hats) }
     if @finished.struck != @strikes.value { @strikes.set(@finished.struck) }
   }
 

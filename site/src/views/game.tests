@@ -1,7 +1,7 @@
 import test_tabs { css, open_tab, wait }
 import ../hint { advise }
 import ../hint_wording { nudge, reasoning }
-import ../marks { Mark, Marks }
+import ../marks { Hat, Marks }
 import ../plain { walks_of }
 import ../playing {
   await_puzzle, faint_cells, message, open_game, open_on_phone, put, row_of, save_answer, solve,
@@ -93,26 +93,26 @@ test "with four hikers, the page says, highlights and marks just what's advised"
   trail = puzzle.answer.trail
   tab = open_game(address: "/?level=scramble&number=1")
   put(tab, "Red", [(11, 1)])
-  var marks = Marks.of(trail, [Mark { hiker: 3, minute: 11, place: 1 }])
+  var marks = Marks.of(trail, [Hat { hiker: 3, minute: 11, place: 1 }])
   while advise(puzzle, marks) is some(:hint(hint)) {
     tab.click("Hint")
     expect message(tab) == nudge(trail, :hint(hint))
     expect tab.texts(css(".party .cited q")) == hint.remarks.map(remark => say(trail, remark))
     tab.click("Show me")
     expect message(tab) == reasoning(trail, :hint(hint))
-    expect tab.count(css(".hinted")) == Set.of(hint.marks.map(it => (it.minute, it.place))).size
-    for mark in hint.marks {
-      hat = trail.hikers[mark.hiker].hat.name
-      cell = "#cell-{mark.minute}-{mark.place}.hinted"
-      expect tab.count(css("{cell} .faint .hat-{hat}, {cell} .meant .hat-{hat}")) == 1
-      marks.add(mark)
+    expect tab.count(css(".hinted")) == Set.of(hint.hats.map(it => (it.minute, it.place))).size
+    for hat in hint.hats {
+      color = trail.hikers[hat.hiker].color.name
+      cell = "#cell-{hat.minute}-{hat.place}.hinted"
+      expect tab.count(css("{cell} .faint .hat-{color}, {cell} .meant .hat-{color}")) == 1
+      marks.add(hat)
     }
 
     tab.click("Mark it")
-    expect tab.count(css(".token.marked")) == marks.all.size
-    for mark in marks.all {
-      hat = trail.hikers[mark.hiker].hat.name
-      expect tab.count(css("#cell-{mark.minute}-{mark.place} .marked .hat-{hat}")) == 1
+    expect tab.count(css(".token.marked")) == marks.hats.size
+    for hat in marks.hats {
+      color = trail.hikers[hat.hiker].color.name
+      expect tab.count(css("#cell-{hat.minute}-{hat.place} .marked .hat-{color}")) == 1
     }
   }
 
@@ -183,7 +183,7 @@ test "five hikers play back, each over their own column at each minute" {
       // The ten columns are 73.6 wide and start at 64, and a niche is 52 above the planks.
       x = (64.0 + 73.6 * (F64(place) + 0.5)).round()
       y = if [2, 5, 6].has(place) and walk[minute - 1] == place { 88 } else { 140 }
-      figure = css(".figure.hat-{answer.trail.hikers[hiker].hat.name}")
+      figure = css(".figure.hat-{answer.trail.hikers[hiker].color.name}")
       expect (tab.attribute(figure, "transform") else "").starts_with("translate({x} {y})")
     }
   }

@@ -1,5 +1,5 @@
 // The grid of places against minutes, where the player puts the hats.
-import ../marks { Mark }
+import ../marks { Hat }
 import ../meeting { Meeting }
 import ../session { Cell, Session }
 import ../sketch { Fault, Sketch }
@@ -17,13 +17,13 @@ pub view Grid(edit session: Session, sketch: Sketch, now: Int, previewed: Meetin
 
   // A hint makes room while the player looks at another way, so that their hats aren't mixed up.
   live advice = @session.revealed()
-  live hinted: List<Mark> = if previewed is none or previewed == @advice?.way() {
-    @advice?.marks() else []
+  live hinted: List<Hat> = if previewed is none or previewed == @advice?.way() {
+    @advice?.hats() else []
   } else {
     []
   }
 
-  live supposed: List<Mark> = previewed?.marks(@trail) else @hinted
+  live supposed: List<Hat> = previewed?.hats(@trail) else @hinted
 
   // A drag may be let go outside the grid.
   task finish_drag {
@@ -64,7 +64,7 @@ pub view Grid(edit session: Session, sketch: Sketch, now: Int, previewed: Meetin
 
   <div
     id="grid"
-    class="grid hat-{@trail.hikers[@session.hiker].hat.name}"
+    class="grid hat-{@trail.hikers[@session.hiker].color.name}"
     class.solved={@session.is_solved()}
     role="grid"
     aria-label="Places against minutes"
@@ -137,8 +137,8 @@ fn hikers_in(cell: Cell, sketch: Sketch) -> List<Int> {
   sketch.trail.everyone().filter(hiker => sketch.place(hiker, cell.minute) == cell.place)
 }
 
-fn hikers_of(marks: [Mark], cell: Cell) -> List<Int> {
-  marks.filter(mark => Cell { minute: mark.minute, place: mark.place } == cell).map(it => it.hiker)
+fn hikers_of(hats: [Hat], cell: Cell) -> List<Int> {
+  hats.filter(hat => Cell { minute: hat.minute, place: hat.place } == cell).map(it => it.hiker)
 }
 
 fn is_aside(sketch: Sketch, hiker: Int, minute: Int) -> Bool {
@@ -184,15 +184,15 @@ view Square(
     for hiker in hikers_in(cell, sketch) {
       <span
         class="token"
-        class.marked={session.marks.all.has(Mark { hiker, minute: cell.minute, place: cell.place })}
+        class.marked={session.marks.hats.has(Hat { hiker, minute: cell.minute, place: cell.place })}
         class.meant={hinted.has(hiker)}
         class.aside={is_aside(sketch, hiker, cell.minute)}
       >
-        <HatIcon hat={sketch.trail.hikers[hiker].hat}/>
+        <HatIcon color={sketch.trail.hikers[hiker].color}/>
       </span>
     }
     for hiker in supposed if sketch.place(hiker, cell.minute) != cell.place {
-      <span class="faint"><HatIcon hat={sketch.trail.hikers[hiker].hat}/></span>
+      <span class="faint"><HatIcon color={sketch.trail.hikers[hiker].color}/></span>
     }
   </div>
 }
@@ -217,7 +217,7 @@ view Tracks(sketch: Sketch, chosen: Int) {
     aria-hidden="true"
   >
     for hiker, who in sketch.trail.hikers key hiker {
-      <path class="hat-{who.hat.name}" class.chosen={hiker == chosen} d={track(sketch, hiker)}/>
+      <path class="hat-{who.color.name}" class.chosen={hiker == chosen} d={track(sketch, hiker)}/>
     }
   </svg>
 }

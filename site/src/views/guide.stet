@@ -41,10 +41,10 @@ view Example() {
       <path class="track hat-blue" d="M113 45 L80 75 L19 105"/>
       <path class="hollow" d="M40 88 V76 C40 58 66 58 66 76 V88 Z"/>
       for (x, y) in [(19, 21), (66, 51), (53, 83), (113, 111)] key y {
-        <g transform="translate({x} {y}) scale(0.85)"><HatShape hat={:red}/></g>
+        <g transform="translate({x} {y}) scale(0.85)"><HatShape color={:red}/></g>
       }
       for (x, y) in [(113, 51), (80, 82), (19, 111)] key y {
-        <g transform="translate({x} {y}) scale(-0.85 0.85)"><HatShape hat={:blue}/></g>
+        <g transform="translate({x} {y}) scale(-0.85 0.85)"><HatShape color={:blue}/></g>
       }
     </svg>
     <figcaption>"Red arrives first and waits for Blue."</figcaption>

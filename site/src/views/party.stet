@@ -3,22 +3,22 @@ import icons { Icon }
 import ../remark { Remark }
 import ../session { Session }
 import ../sketch { Sketch }
-import ../trail { Hat }
+import ../trail { Color }
 import ../wording { name, say }
 import ./art { HatIcon }
 
 pub view Party(edit session: Session, sketch: Sketch) {
   <section id="party" class="party" aria-label="What the hikers said">
     for hiker, who in sketch.trail.hikers key hiker {
-      <article class="hiker hat-{who.hat.name}" class.chosen={hiker == @session.hiker}>
+      <article class="hiker hat-{who.color.name}" class.chosen={hiker == @session.hiker}>
         <button
           class="plain choose"
-          aria-label={who.hat.label}
+          aria-label={who.color.label}
           aria-pressed={hiker == @session.hiker}
           on.click={@session.choose(hiker)}
         >
-          <span class="portrait"><HatIcon hat={who.hat}/></span>
-          <strong>{who.hat.label}</strong>
+          <span class="portrait"><HatIcon color={who.color}/></span>
+          <strong>{who.color.label}</strong>
           <small>
             if who.heading == :east { "east →" } else { "← west" }
           </small>
@@ -27,8 +27,8 @@ pub view Party(edit session: Session, sketch: Sketch) {
         if @session.marks.mention(hiker) and not @session.is_solved() {
           <button
             class="ghost icon small clear"
-            aria-label="Rub out {who.hat.label}"
-            title="Rub out {who.hat.label}"
+            aria-label="Rub out {who.color.label}"
+            title="Rub out {who.color.label}"
             on.click={@session.clear_hiker(hiker)}
           >
             <Icon name={icons.eraser}/>
@@ -74,17 +74,17 @@ view Quote(remark: Remark, sketch: Sketch, is_cited: Bool) {
   </li>
 }
 
-fn hat_in(word: Str) -> Hat? {
-  Hat.all.first_where(hat => word.lower_ascii().starts_with(hat.name))
+fn color_in(word: Str) -> Color? {
+  Color.all.first_where(color => word.lower_ascii().starts_with(color.name))
 }
 
 // Text in which each hat's name has its color.
 pub view Prose(text: Str) {
   for at, word in text.split(' ').list() key at {
     if at > 0 { " " }
-    if hat_in(word) is some(hat) {
-      <b class="hat-name hat-{hat.name}">{word[..hat.name.size]}</b>
-      {word[hat.name.size..]}
+    if color_in(word) is some(color) {
+      <b class="hat-name hat-{color.name}">{word[..color.name.size]}</b>
+      {word[color.name.size..]}
     } else {
       {word}
     }
@@ -98,13 +98,13 @@ pub view Dock(edit session: Session, sketch: Sketch) {
     <div class="hats">
       for hiker, who in sketch.trail.hikers key hiker {
         <button
-          class="plain hat-{who.hat.name}"
-          aria-label="Choose {who.hat.label}"
+          class="plain hat-{who.color.name}"
+          aria-label="Choose {who.color.label}"
           aria-pressed={hiker == @session.hiker}
           on.click={@session.choose(hiker)}
         >
           if who.heading == :west { "←" }
-          <span class="portrait"><HatIcon hat={who.hat}/></span>
+          <span class="portrait"><HatIcon color={who.color}/></span>
           if who.heading == :east { "→" }
         </button>
       }

@@ -40,15 +40,15 @@ pub view Scene(sketch: Sketch, time: F64, solution: Crossing?) {
 // Under the planks, a line shows the stretch that a missing hiker is somewhere on.
 view Somewhere(sketch: Sketch, hiker: Int, minute: Int) {
   live trail = sketch.trail
-  live hat = @trail.hikers[hiker].hat
+  live color = @trail.hikers[hiker].color
   live from =
     cliff.x_of(@trail, F64(@trail.place_after(hiker, sketch.reaches[hiker].slowest[minute])))
   live to =
     cliff.x_of(@trail, F64(@trail.place_after(hiker, sketch.reaches[hiker].fastest[minute])))
 
-  <g class="somewhere hat-{@hat.name}" transform="translate(0 {160 + hiker * 8})">
+  <g class="somewhere hat-{@color.name}" transform="translate(0 {160 + hiker * 8})">
     <path d="M{@from} 0 H{@to}"/>
-    <g transform="translate({@to} 3) scale(0.7)"><HatShape hat={@hat}/></g>
+    <g transform="translate({@to} 3) scale(0.7)"><HatShape color={@color}/></g>
   </g>
 }
 
@@ -72,7 +72,7 @@ view Figure(trail: Trail, pose: Pose) {
   live size = 1.0 - pose.depth * 0.2
 
   <g
-    class="figure hat-{@who.hat.name} mood-{pose.mood.name}"
+    class="figure hat-{@who.color.name} mood-{pose.mood.name}"
     transform="translate({@x} {@y}) scale({if @who.heading == :east { @size } else { -@size }} {@size})"
   >
     <Body who={@who} pose={pose}/>
@@ -98,7 +98,7 @@ view Body(who: Hiker, pose: Pose) {
     />
     <circle class="face" cy="-46" r="9"/>
     <Face pose={pose}/>
-    <g transform="translate(0 -51) scale(0.92)"><HatShape hat={who.hat}/></g>
+    <g transform="translate(0 -51) scale(0.92)"><HatShape color={who.color}/></g>
   </g>
 }
 
