@@ -1,6 +1,6 @@
 // The rules of the walkway, and a crossing that keeps them.
 import ./marks { Hat }
-import ./trail { Route, Trail }
+import ./trail { Pair, Route, Trail }
 
 // Where a hiker is, and where they were a minute before, if that's known.
 pub data Move { from: Int?, to: Int }
@@ -40,7 +40,7 @@ fn move_at(trail: Trail, routes: [Route], hiker: Int, minute: Int) -> Move {
 
 fn get_along(trail: Trail, routes: [Route], one: Int, other: Int, minute: Int) -> Bool {
   moves = (move_at(trail, routes, one, minute), move_at(trail, routes, other, minute))
-  one == other or clash(trail, moves.0, moves.1, trail.are_oncoming(one, other)) is none
+  one == other or clash(trail, moves.0, moves.1, trail.are_oncoming(Pair(one, other))) is none
 }
 
 fn is_lawful(trail: Trail, routes: [Route]) -> Bool {

@@ -7,6 +7,7 @@ import ./marks { Hat }
 import ./meeting { Meeting, missing_pairs, ways_to_meet }
 import ./remark { Remark }
 import ./sketch { Sketch }
+import ./trail { Pair }
 
 // What another hiker can do to spoil a route: have a hat that it breaks a rule with, or be left
 // with no way to meet.
@@ -23,19 +24,20 @@ pub fn holds_up(sketch: Sketch, remarks: [Remark], hiker: Int, waived: [Obstacle
 
   for other in 0..sketch.reaches.size {
     if other == hiker { continue }
-    if not waived.has(:in_the_way(other)) and collide(sketch, hiker, other) { return false }
-    if not waived.has(:out_of_reach(other)) and miss(sketch, hiker, other) { return false }
+    pair = Pair(hiker, other)
+    if not waived.has(:in_the_way(other)) and collide(sketch, pair) { return false }
+    if not waived.has(:out_of_reach(other)) and miss(sketch, pair) { return false }
   }
 
   true
 }
 
-fn collide(sketch: Sketch, one: Int, other: Int) -> Bool {
-  any minute in 1..=sketch.trail.last_minute { sketch.fault(one, other, minute) is not none }
+fn collide(sketch: Sketch, pair: Pair) -> Bool {
+  any minute in 1..=sketch.trail.last_minute { sketch.fault(pair, minute) is not none }
 }
 
-fn miss(sketch: Sketch, one: Int, other: Int) -> Bool {
-  sketch.trail.are_oncoming(one, other) and ways_to_meet(sketch, one, other).is_empty()
+fn miss(sketch: Sketch, pair: Pair) -> Bool {
+  sketch.trail.are_oncoming(pair) and ways_to_meet(sketch, pair).is_empty()
 }
 
 // "I met the blue hat second" is also judged false if the speaker can't meet Green. It's then the
@@ -44,8 +46,8 @@ fn leans_on(waived: [Obstacle], remark: Remark, sketch: Sketch, hiker: Int) -> B
   :met_nth(named, _) = remark.fact else return false
   waived.any(obstacle => {
     :out_of_reach(other) = obstacle else return false
-    pair = [hiker, other]
-    pair.has(remark.speaker) and not pair.has(named) and miss(sketch, hiker, other)
+    pair = Pair(hiker, other)
+    pair.has(remark.speaker) and not pair.has(named) and miss(sketch, pair)
   })
 }
 
@@ -109,7 +111,7 @@ pub spec fn is_settled(
   meeting: Meeting,
 ) -> Bool {
   not struck.has(meeting) and suits_both(sketch, remarks, meeting) and every rival: Meeting {
-    if rival.is_between(meeting.aside, meeting.passer) and suits_both(sketch, remarks, rival) {
+    if rival.pair() == meeting.pair() and suits_both(sketch, remarks, rival) {
       rival == meeting or struck.has(rival)
     }
   }
@@ -117,46 +119,34 @@ pub spec fn is_settled(
 
 // How two hikers met, if just one unstruck way suits them both. A strike only takes its own way
 // away, and has no bearing on what suits a hiker.
-pub fn settle(
-  sketch: Sketch,
-  remarks: [Remark],
-  one: Int,
-  other: Int,
-  struck: [Meeting] = [],
-) -> Meeting? {
-  claim if sketch.is_whole() and sketch.trail.has_oncoming(one, other) {
+pub fn settle(sketch: Sketch, remarks: [Remark], pair: Pair, struck: [Meeting] = []) -> Meeting? {
+  claim if sketch.is_whole() and pair.meets_on(sketch.trail) {
     every meeting: Meeting {
       (result == meeting)
-        == (meeting.is_between(one, other) and is_settled(sketch, remarks, struck, meeting))
+        == (meeting.pair() == pair and is_settled(sketch, remarks, struck, meeting))
     }
   }
 
-  only_one(ways_to_meet(sketch, one, other), meeting => {
+  only_one(ways_to_meet(sketch, pair), meeting => {
     not struck.has(meeting)
-      and could_attend(sketch, remarks, one, meeting)
-      and could_attend(sketch, remarks, other, meeting)
+      and could_attend(sketch, remarks, pair.one, meeting)
+      and could_attend(sketch, remarks, pair.other, meeting)
   })
 }
 
 // All the unstruck ways that suit both hikers.
-pub fn ways_left(
-  sketch: Sketch,
-  remarks: [Remark],
-  one: Int,
-  other: Int,
-  struck: [Meeting],
-) -> Set<Meeting> {
-  claim if sketch.is_whole() and sketch.trail.has_oncoming(one, other) {
+pub fn ways_left(sketch: Sketch, remarks: [Remark], pair: Pair, struck: [Meeting]) -> Set<Meeting> {
+  claim if sketch.is_whole() and pair.meets_on(sketch.trail) {
     every way: Meeting {
       result.has(way)
-        == (way.is_between(one, other) and not struck.has(way) and suits_both(sketch, remarks, way))
+        == (way.pair() == pair and not struck.has(way) and suits_both(sketch, remarks, way))
     }
   }
 
-  Set.of(ways_to_meet(sketch, one, other).filter(way => {
+  Set.of(ways_to_meet(sketch, pair).filter(way => {
     not struck.has(way)
-      and could_attend(sketch, remarks, one, way)
-      and could_attend(sketch, remarks, other, way)
+      and could_attend(sketch, remarks, pair.one, way)
+      and could_attend(sketch, remarks, pair.other, way)
   }))
 }
 
@@ -180,8 +170,8 @@ pub fn advance(edit sketch: Sketch, remarks: [Remark]) {
 
 fn settle_some(edit sketch: Sketch, remarks: [Remark]) -> Bool {
   var has_settled = false
-  for (one, other) in missing_pairs(sketch) {
-    settled = settle(sketch, remarks, one, other) else continue
+  for pair in missing_pairs(sketch) {
+    settled = settle(sketch, remarks, pair) else continue
     for hat in settled.hats(sketch.trail) { sketch.pin(hat) }
     has_settled = true
   }

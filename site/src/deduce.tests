@@ -10,17 +10,17 @@ import ./samples {
 }
 
 test "Blue never stopped, so Red must have stood aside at the first niche" {
-  expect settle(sketch_of([]), sample_remarks, red, blue)
+  expect settle(sketch_of([]), sample_remarks, Pair(red, blue))
     == Meeting { minute: 3, place: 2, aside: red, passer: blue }
 }
 
 test "with no remarks, nothing is settled" {
-  expect settle(sketch_of([]), [], red, blue) is none
+  expect settle(sketch_of([]), [], Pair(red, blue)) is none
   expect locate(sketch_of([]), [], yellow, 1) is none
 }
 
 test "a hat can settle what the remarks alone don't" {
-  expect settle(sketch_of([hat(blue, 5, 0)]), [], red, blue) is not none
+  expect settle(sketch_of([hat(blue, 5, 0)]), [], Pair(red, blue)) is not none
 }
 
 test "the sample's remarks lead all the way to its crossing" {
@@ -51,7 +51,7 @@ test "whatever is deduced holds in every crossing that the remarks allow" {
 test "just the meetings and places that the plain reasoning settles are settled" {
   set_time_limit(120s)
   (level, count) = each((Level.stroll, 80), (Level.scramble, 30), (Level.vertigo, 14))
-  var outcomes = Set<(Int, Int, Bool)>()
+  var outcomes = Set<(Pair, Bool)>()
   for number in 1..=count {
     puzzle = Puzzle(level, number)
     trail = puzzle.answer.trail
@@ -61,11 +61,10 @@ test "just the meetings and places that the plain reasoning settles are settled"
     for remarks in [puzzle.remarks, puzzle.remarks.filter(_ => rng.chance(0.6))] {
       hats = right_hats(puzzle.answer, 12, edit rng)
       (sketch, walks) = (Sketch.of(Marks.of(trail, hats)), Walks(trail, hats))
-      for (one, other) in trail.oncoming_pairs() {
-        settled = settle(sketch, remarks, one, other)
-        expect settled == walks.settle(remarks, one, other)
-        expect settled == settle(sketch, remarks, other, one)
-        outcomes.add((one, other, settled is none))
+      for pair in trail.oncoming_pairs() {
+        settled = settle(sketch, remarks, pair)
+        expect settled == walks.settle(remarks, pair)
+        outcomes.add((pair, settled is none))
       }
 
       for hiker in trail.everyone() {
@@ -76,5 +75,5 @@ test "just the meetings and places that the plain reasoning settles are settled"
   }
 
   // There were enough puzzles to see each two oncoming hikers both settled and not.
-  for (one, other, is_unsettled) in outcomes { expect outcomes.has((one, other, not is_unsettled)) }
+  for (pair, is_unsettled) in outcomes { expect outcomes.has((pair, not is_unsettled)) }
 }

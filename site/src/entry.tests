@@ -7,8 +7,8 @@ import ./trail { Hiker }
 test "an entry lists nothing once the grid shows its meeting" {
   meeting = Meeting { minute: 3, place: 2, aside: red, passer: blue }
   [met, missing] = entries(sketch_of(meeting.hats(sample_trail))) else panic("there are two pairs")
-  expect met == Entry { pair: (red, blue), met: meeting, ways: [] }
-  expect missing.pair == (red, yellow) and missing.met is none and not missing.ways.is_empty()
+  expect met == Entry { pair: Pair(red, blue), met: meeting, ways: [] }
+  expect missing.pair == Pair(red, yellow) and missing.met is none and not missing.ways.is_empty()
 }
 
 test "the order doesn't depend on how the trail lists its niches and hikers" {
@@ -36,8 +36,6 @@ test "with any hats, right or wrong, the lists are those that the plain reasonin
     expect listed.map(entry => entry.pair) == trail.oncoming_pairs()
     missing = listed.filter(entry => entry.met is none)
     expect missing.map(entry => entry.pair) == walks.missing_pairs()
-    for entry in missing {
-      expect entry.ways == walks.ways_to_meet(entry.pair.0, entry.pair.1)
-    }
+    for entry in missing { expect entry.ways == walks.ways_to_meet(entry.pair) }
   }
 }

@@ -3,13 +3,12 @@
 import ./deduce { fewest, is_settled, locate, settle, suits_both, ways_left }
 import ./entry { worked_on }
 import ./marks { Hat, Marks }
-import ./meeting {
-  Meeting, all_drawn, drawn, have_yet_to_meet, is_way_for, missing_pairs, ways_to_meet,
-}
+import ./meeting { Meeting, all_drawn, drawn, is_missing, is_way_for, missing_pairs, ways_to_meet }
 import ./puzzle { Puzzle }
 import ./reason { Reason, reason_against }
 import ./remark { Remark }
 import ./sketch { Sketch }
+import ./trail { Pair }
 
 pub type Insight =
   // There's a reason against every other unstruck way for the two to meet.
@@ -24,9 +23,9 @@ pub type Choice =
   // It's the list that's being worked on, and the marks settle nothing earlier.
   | worked_on
   // The marks settle the list that's being worked on too, but at a later minute.
-  | ahead_of(pair: (Int, Int))
+  | ahead_of(pair: Pair)
   // The list that's being worked on has several ways that suit both hikers.
-  | in_place_of(pair: (Int, Int), ways_left: Int)
+  | in_place_of(pair: Pair, ways_left: Int)
 
 // `hats` are what the hint adds to the grid, and `remarks` are the ones that it rests on.
 pub data Hint {
@@ -114,8 +113,7 @@ pub spec fn is_ripe(
   struck: [Meeting],
   meeting: Meeting,
 ) -> Bool {
-  is_settled(sketch, remarks, struck, meeting)
-    and have_yet_to_meet(sketch, meeting.aside, meeting.passer)
+  is_settled(sketch, remarks, struck, meeting) and is_missing(sketch, meeting.pair())
 }
 
 // Just the other unstruck ways have reasons, each of which is enough and only quotes these remarks.
@@ -132,9 +130,7 @@ spec fn answer_the_rest(
 
   are_sound and every way: Meeting {
     reasons.any(reason => reason.way == way)
-      == (is_way_for(sketch, meeting.aside, meeting.passer, way)
-        and way != meeting
-        and not struck.has(way))
+      == (is_way_for(sketch, meeting.pair(), way) and way != meeting and not struck.has(way))
   }
 }
 
@@ -184,7 +180,7 @@ spec fn is_preceded(
   }
 }
 
-spec fn can_settle(sketch: Sketch, remarks: [Remark], struck: [Meeting], pair: (Int, Int)) -> Bool {
+spec fn can_settle(sketch: Sketch, remarks: [Remark], struck: [Meeting], pair: Pair) -> Bool {
   any meeting: Meeting {
     meeting.pair() == pair and is_settled(sketch, remarks, struck, meeting)
   }
@@ -192,7 +188,7 @@ spec fn can_settle(sketch: Sketch, remarks: [Remark], struck: [Meeting], pair: (
 
 // `open_lists` has the lists that are open, with the latest last. It's none only when the grid is
 // finished.
-pub fn advise(puzzle: Puzzle, marks: Marks, open_lists: [(Int, Int)] = []) -> Advice? {
+pub fn advise(puzzle: Puzzle, marks: Marks, open_lists: [Pair] = []) -> Advice? {
   spec sketch = Sketch.of(marks)
   spec has_wrong_hat = marks.hats.any(hat => is_wrong(puzzle, hat))
   claim (result is some(:wrong_hats(_))) == has_wrong_hat
@@ -226,7 +222,7 @@ pub fn advise(puzzle: Puzzle, marks: Marks, open_lists: [(Int, Int)] = []) -> Ad
 spec fn is_wrongly_struck(puzzle: Puzzle, marks: Marks, way: Meeting) -> Bool {
   marks.struck.has(way)
     and way.happens_in(puzzle.answer)
-    and have_yet_to_meet(Sketch.of(marks), way.aside, way.passer)
+    and is_missing(Sketch.of(marks), way.pair())
 }
 
 fn first_wrong_strike(puzzle: Puzzle, marks: Marks) -> Meeting? {
@@ -241,7 +237,7 @@ fn first_wrong_strike(puzzle: Puzzle, marks: Marks) -> Meeting? {
   sketch = Sketch.of(marks)
   wrong = marks.struck.filter(way => {
     way.hats(marks.trail).all(hat => puzzle.answer.place(hat.hiker, hat.minute) == hat.place)
-      and drawn(sketch, way.aside, way.passer) is none
+      and drawn(sketch, way.pair()) is none
   })
 
   wrong.min_by(way => (way.minute, way.place))
@@ -255,12 +251,7 @@ fn is_wrong(puzzle: Puzzle, hat: Hat) -> Bool {
   puzzle.answer.place(hat.hiker, hat.minute) != hat.place
 }
 
-fn hint_for(
-  sketch: Sketch,
-  remarks: [Remark],
-  struck: [Meeting],
-  open_lists: [(Int, Int)],
-) -> Hint? {
+fn hint_for(sketch: Sketch, remarks: [Remark], struck: [Meeting], open_lists: [Pair]) -> Hint? {
   proved require sketch.is_whole()
   spec current = worked_on(sketch, open_lists)
   spec earliest = earliest_hint(sketch, remarks, struck)
@@ -295,7 +286,7 @@ fn hint_for(
 
   // A player is never put off a meeting that they could settle, or told a wrong count.
   claim if result?.choice is some(:in_place_of(pair, count)) {
-    ways = ways_left(sketch, remarks, pair.0, pair.1, struck)
+    ways = ways_left(sketch, remarks, pair, struck)
     not can_settle(sketch, remarks, struck, pair) and count == ways.size and every way: Meeting {
       ways.has(way)
         == (way.pair() == pair and not struck.has(way) and suits_both(sketch, remarks, way))
@@ -313,11 +304,10 @@ fn hint_for(
 
   pair = worked_on(sketch, open_lists) else return earliest_hint(sketch, remarks, struck)
   first = try earliest_settled(sketch, remarks, struck)
-  (meeting, choice) = match settle(sketch, remarks, pair.0, pair.1, struck: struck) {
+  (meeting, choice) = match settle(sketch, remarks, pair, struck: struck) {
     some(own) if own.minute <= first.minute => (own, Choice.worked_on)
     some(_) => (first, Choice.ahead_of(pair))
-    none =>
-      (first, Choice.in_place_of(pair, ways_left(sketch, remarks, pair.0, pair.1, struck).size))
+    none => (first, Choice.in_place_of(pair, ways_left(sketch, remarks, pair, struck).size))
   }
 
   Hint { ..hint_about(sketch, remarks, struck, meeting), choice }
@@ -339,8 +329,7 @@ fn earliest_hint(sketch: Sketch, remarks: [Remark], struck: [Meeting]) -> Hint? 
 
   if missing_pairs(sketch).is_empty() {
     prove every meeting: Meeting { not is_ripe(sketch, remarks, struck, meeting) } by {
-      prove not missing_pairs(sketch)
-        .has((min(meeting.aside, meeting.passer), max(meeting.aside, meeting.passer)))
+      prove not missing_pairs(sketch).has(meeting.pair())
     }
 
     return loose_end(sketch, remarks)
@@ -357,10 +346,7 @@ fn hint_about(sketch: Sketch, remarks: [Remark], struck: [Meeting], meeting: Mee
   claim result.is_justified(sketch, struck)
     and every remark in result.remarks { remarks.has(remark) }
 
-  needed = fewest(
-    remarks,
-    kept => settle(sketch, kept, meeting.aside, meeting.passer, struck: struck) == meeting,
-  )
+  needed = fewest(remarks, kept => settle(sketch, kept, meeting.pair(), struck: struck) == meeting)
   insight = Insight.how_they_met(explain(sketch, needed, struck, meeting))
   Hint { meeting, insight, hats: meeting.hats(sketch.trail), remarks: needed }
 }
@@ -375,14 +361,14 @@ fn earliest_settled(sketch: Sketch, remarks: [Remark], struck: [Meeting]) -> Mee
   }
 
   pairs = missing_pairs(sketch)
-  settled = pairs.filter_map(pair => settle(sketch, remarks, pair.0, pair.1, struck: struck))
+  settled = pairs.filter_map(pair => settle(sketch, remarks, pair, struck: struck))
   prove every meeting in settled { is_ripe(sketch, remarks, struck, meeting) }
   prove every meeting: Meeting {
     if is_ripe(sketch, remarks, struck, meeting) { settled.has(meeting) }
   } by {
-    spec pair = (min(meeting.aside, meeting.passer), max(meeting.aside, meeting.passer))
+    spec pair = meeting.pair()
     prove pairs.has(pair)
-    prove settle(sketch, remarks, pair.0, pair.1, struck: struck) == meeting
+    prove settle(sketch, remarks, pair, struck: struck) == meeting
   }
 
   settled.min_by(meeting => meeting.minute)
@@ -393,7 +379,7 @@ fn explain(sketch: Sketch, remarks: [Remark], struck: [Meeting], meeting: Meetin
   proved require sketch.is_whole() and is_settled(sketch, remarks, struck, meeting)
   claim answer_the_rest(result, sketch, remarks, struck, meeting)
 
-  ways = ways_to_meet(sketch, meeting.aside, meeting.passer)
+  ways = ways_to_meet(sketch, meeting.pair())
   ways.filter(way => way != meeting and not struck.has(way)).map(way => {
     reason_against(sketch, remarks, way) else panic("just one way suits them both")
   })

@@ -33,12 +33,13 @@ test "the first hint is the first meeting, and rests on one remark" {
 test "of two meetings that can be settled, the earlier is given" {
   hats = [hat(yellow, 3, 3), hat(red, 4, 3)]
   sketch = Sketch.of(Marks.of(sample_trail, hats))
-  expect settle(sketch, sample_remarks, red, yellow) == second_meeting
+  expect settle(sketch, sample_remarks, Pair(red, yellow)) == second_meeting
   expect hint_after(hats).meeting == first_meeting
 }
 
 test "each other way gets a reason, unless it's struck" {
-  others = ways_to_meet(Sketch.blank(sample_trail), red, blue).filter(way => way != first_meeting)
+  others =
+    ways_to_meet(Sketch.blank(sample_trail), Pair(red, blue)).filter(way => way != first_meeting)
   for struck in 0..others.size {
     advice = advice_for([], struck: others[..struck]) else panic("there should be a hint")
     expect advice.reasons().map(reason => reason.way) == others[struck..]
@@ -75,7 +76,7 @@ test "wrong hats come first, and then the earliest wrong strike, which is lifted
 
 test "a wrong mark is pointed out, whichever list is open" {
   puzzle = Puzzle { answer: sample_crossing(), remarks: sample_remarks }
-  open_lists = [each((red, blue), (red, yellow))]
+  open_lists = [each(Pair(red, blue), Pair(red, yellow))]
   wrong_hat = Marks.of(sample_trail, [hat(yellow, 7, 0)])
   expect advise(puzzle, wrong_hat, open_lists: open_lists) == :wrong_hats([hat(yellow, 7, 0)])
   wrong_strike = Marks.of(sample_trail, [], struck: [second_meeting])
@@ -114,25 +115,24 @@ test "from any right marks, the hints are true and lead to the answer" {
 }
 
 fn check_meeting_hint(hint: Hint, walks: Walks, remarks: [Remark], struck: [Meeting]) {
-  settled = walks.missing_pairs()
-    .filter_map(((one, other)) => walks.settle(remarks, one, other, struck: struck))
+  settled = walks.missing_pairs().filter_map(pair => walks.settle(remarks, pair, struck: struck))
   expect settled.has(hint.meeting) and settled.all(other => hint.meeting.minute <= other.minute)
   expect hint.hats == walks.cells_of(hint.meeting)
 
-  Meeting { aside, passer, .. } = hint.meeting
-  expect walks.settle(hint.remarks, aside, passer, struck: struck) == hint.meeting
+  pair = hint.meeting.pair()
+  expect walks.settle(hint.remarks, pair, struck: struck) == hint.meeting
   for spare in hint.remarks {
     others = hint.remarks.filter(remark => remark != spare)
-    expect walks.settle(others, aside, passer, struck: struck) is none
+    expect walks.settle(others, pair, struck: struck) is none
   }
 
   :how_they_met(reasons) = hint.insight else panic("a meeting is missing")
   expect reasons.map(reason => reason.way)
-    == walks.ways_to_meet(aside, passer).filter(way => way != hint.meeting and not struck.has(way))
+    == walks.ways_to_meet(pair).filter(way => way != hint.meeting and not struck.has(way))
   expect Set.of(reasons.flat_map(reason => reason.remarks)) == Set.of(hint.remarks)
   for reason in reasons {
     supposed = walks.through(walks.cells_of(reason.way))
-    expect [aside, passer].has(reason.hiker) and is_enough(reason, supposed)
+    expect pair.has(reason.hiker) and is_enough(reason, supposed)
     for spare in reason.remarks {
       expect supposed.suit(reason.remarks.filter(remark => remark != spare), reason.hiker)
     }
@@ -170,7 +170,7 @@ fn meeting_by(meetings: [Meeting], hiker: Int, minute: Int) -> Meeting {
 fn right_strikes(answer: Crossing, chance: F64, edit rng: Rng) -> List<Meeting> {
   truths = all_drawn(Sketch.complete(answer))
   blank = Sketch.blank(answer.trail)
-  ways = answer.trail.oncoming_pairs().flat_map(pair => ways_to_meet(blank, pair.0, pair.1))
+  ways = answer.trail.oncoming_pairs().flat_map(pair => ways_to_meet(blank, pair))
   ways.filter(way => not truths.has(way) and rng.chance(chance))
 }
 
@@ -201,7 +201,7 @@ test "each hint is the earliest that the plain reasoning finds, and cites just w
 }
 
 // Checks a hint against README.md's words on the list that's being worked on.
-fn check_choice(hint: Hint, puzzle: Puzzle, marks: Marks, open_lists: [(Int, Int)]) {
+fn check_choice(hint: Hint, puzzle: Puzzle, marks: Marks, open_lists: [Pair]) {
   some(:hint(with_none_open)) = advise(puzzle, marks) else panic("there should be a hint")
   expect with_none_open.choice == :earliest
   walks = Walks(marks.trail, marks.hats)
@@ -215,7 +215,7 @@ fn check_choice(hint: Hint, puzzle: Puzzle, marks: Marks, open_lists: [(Int, Int
     return
   }
 
-  suitable = walks.suitable(puzzle.remarks, pair.0, pair.1, marks.struck)
+  suitable = walks.suitable(puzzle.remarks, pair, marks.struck)
   if suitable.size == 1 and with_none_open.meeting.minute < suitable[0].minute {
     expect hint == Hint { ..with_none_open, choice: :ahead_of(pair) }
   } else if suitable.size == 1 {

@@ -4,7 +4,7 @@ import ./hint { Advice }
 import ./marks { Hat }
 import ./meeting { Meeting }
 import ./reason { Reason }
-import ./trail { Trail }
+import ./trail { Pair, Trail }
 import ./wording { clock, listed, name, ornament_at, place_name, say, where_and_when }
 
 pub fn nudge(trail: Trail, advice: Advice) -> Text {
@@ -28,13 +28,13 @@ pub fn nudge(trail: Trail, advice: Advice) -> Text {
   "{prompt} {what_it_takes(hint.remarks.size)}"
 }
 
-fn settled_too(trail: Trail, pair: (Int, Int)) -> Text {
+fn settled_too(trail: Trail, pair: Pair) -> Text {
   "{pair_name(trail, pair, "and")} can be settled too, but another meeting comes first."
 }
 
 // A player who reasons further may get it down to one, so this only says how far Hint looked. Right
 // marks always leave the true way, so there are at least two.
-fn count_of_ways(trail: Trail, pair: (Int, Int), ways: Int) -> Text {
+fn count_of_ways(trail: Trail, pair: Pair, ways: Int) -> Text {
   "For {pair_name(trail, pair, "and")}, taking one hiker at a time, {ways} ways still suit them both."
 }
 
@@ -76,8 +76,8 @@ pub fn describe_meeting(trail: Trail, meeting: Meeting) -> Text {
   "At {clock(meeting.minute)}, {aside} stood in {place_name(trail, meeting.place)} while {passer} edged past."
 }
 
-pub fn pair_name(trail: Trail, pair: (Int, Int), link: Str) -> Text {
-  "{name(trail, pair.0)} {link} {name(trail, pair.1)}"
+pub fn pair_name(trail: Trail, pair: Pair, link: Str) -> Text {
+  "{name(trail, pair.one)} {link} {name(trail, pair.other)}"
 }
 
 pub fn way_name(trail: Trail, way: Meeting) -> Text {

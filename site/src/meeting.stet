@@ -3,7 +3,7 @@ import json { Json }
 import ./crossing { Crossing }
 import ./marks { Hat }
 import ./sketch { Sketch }
-import ./trail { Trail }
+import ./trail { Pair, Trail }
 import ./verdict { Bounds, Verdict, both, either }
 
 // One that may or may not have happened is called a way to meet.
@@ -12,12 +12,7 @@ pub Meeting is Json
 
 pub fn Meeting.involves(self, hiker: Int) -> Bool { hiker == @aside or hiker == @passer }
 
-// The two hikers, in the order that the trail has them.
-pub fn Meeting.pair(self) -> (Int, Int) { (min(@aside, @passer), max(@aside, @passer)) }
-
-pub spec fn Meeting.is_between(self, one: Int, other: Int) -> Bool {
-  (@aside == one and @passer == other) or (@aside == other and @passer == one)
-}
+pub fn Meeting.pair(self) -> Pair { Pair(@aside, @passer) }
 
 // The hikers are oncoming, and the place is a niche.
 pub spec fn Meeting.is_on(self, trail: Trail) -> Bool {
@@ -59,11 +54,10 @@ pub spec fn Meeting.happens_in(self, crossing: Crossing) -> Bool {
   @is_on(crossing.trail) and every cell in @cells(crossing.trail) { crossing.goes_through(cell) }
 }
 
-// The grid doesn't show how these two met.
-pub spec fn have_yet_to_meet(sketch: Sketch, one: Int, other: Int) -> Bool {
-  every meeting: Meeting {
-    not (meeting.is_between(one, other) and meeting.is_shown_by(sketch))
-  }
+// The two have a meeting, and the grid doesn't show it.
+pub spec fn is_missing(sketch: Sketch, pair: Pair) -> Bool {
+  pair.meets_on(sketch.trail)
+    and every meeting: Meeting { not (meeting.pair() == pair and meeting.is_shown_by(sketch)) }
 }
 
 // Where the passer was a minute earlier.
@@ -98,49 +92,47 @@ pub fn Meeting.verdict(self, sketch: Sketch) -> Verdict {
 }
 
 // Oncoming hikers are level with each other when their steps add up to the whole way across.
-fn could_be_level(sketch: Sketch, one: Int, other: Int, minute: Int) -> Bool {
-  a = sketch.reaches[one]
-  b = sketch.reaches[other]
+fn could_be_level(sketch: Sketch, pair: Pair, minute: Int) -> Bool {
+  a = sketch.reaches[pair.one]
+  b = sketch.reaches[pair.other]
   a.slowest[minute] + b.slowest[minute]
     <= sketch.trail.far_end()
     <= a.fastest[minute] + b.fastest[minute]
 }
 
-pub spec fn is_way_for(sketch: Sketch, one: Int, other: Int, meeting: Meeting) -> Bool {
-  meeting.is_between(one, other) and meeting.is_allowed_by(sketch)
+pub spec fn is_way_for(sketch: Sketch, pair: Pair, way: Meeting) -> Bool {
+  way.pair() == pair and way.is_allowed_by(sketch)
 }
 
 // The ways in which a sketch still lets two oncoming hikers meet, earliest first.
-pub fn ways_to_meet(sketch: Sketch, one: Int, other: Int) -> List<Meeting> {
-  spec is_sensible = sketch.is_whole() and sketch.trail.has_oncoming(one, other)
+pub fn ways_to_meet(sketch: Sketch, pair: Pair) -> List<Meeting> {
+  spec is_sensible = sketch.is_whole() and pair.meets_on(sketch.trail)
   claim if is_sensible {
-    every meeting: Meeting {
-      result.has(meeting) == is_way_for(sketch, one, other, meeting)
-    }
+    every meeting: Meeting { result.has(meeting) == is_way_for(sketch, pair, meeting) }
   }
 
   var found = List<Meeting>()
   for minute in 1..sketch.trail.last_minute + 1 {
     invariant if is_sensible {
       every way: Meeting {
-        found.has(way) == (is_way_for(sketch, one, other, way) and way.minute < minute)
+        found.has(way) == (is_way_for(sketch, pair, way) and way.minute < minute)
       }
     }
 
-    if not could_be_level(sketch, one, other, minute) { continue }
+    if not could_be_level(sketch, pair, minute) { continue }
     for at, place in sketch.trail.niches {
       invariant if is_sensible {
         every way: Meeting {
           is_done = way.minute < minute
             or (way.minute == minute and sketch.trail.niches[..at].has(way.place))
-          found.has(way) == (is_way_for(sketch, one, other, way) and is_done)
+          found.has(way) == (is_way_for(sketch, pair, way) and is_done)
         }
       }
 
-      if sketch.is_at(one, minute, place) == :no { continue }
-      if sketch.is_at(other, minute, place) == :no { continue }
-      one_aside = Meeting { minute, place, aside: one, passer: other }
-      other_aside = Meeting { minute, place, aside: other, passer: one }
+      if sketch.is_at(pair.one, minute, place) == :no { continue }
+      if sketch.is_at(pair.other, minute, place) == :no { continue }
+      one_aside = Meeting { minute, place, aside: pair.one, passer: pair.other }
+      other_aside = Meeting { minute, place, aside: pair.other, passer: pair.one }
       if one_aside.verdict(sketch) != :no { found.push(one_aside) }
       if other_aside.verdict(sketch) != :no { found.push(other_aside) }
     }
@@ -150,22 +142,22 @@ pub fn ways_to_meet(sketch: Sketch, one: Int, other: Int) -> List<Meeting> {
 }
 
 // Whether two hikers met in a way that fits a description.
-pub fn met(sketch: Sketch, one: Int, other: Int, fits: fn(Meeting) -> Bool) -> Verdict {
-  spec is_sensible = sketch.is_whole() and sketch.trail.has_oncoming(one, other)
+pub fn met(sketch: Sketch, pair: Pair, fits: fn(Meeting) -> Bool) -> Verdict {
+  spec is_sensible = sketch.is_whole() and pair.meets_on(sketch.trail)
   claim if is_sensible {
-    (result != :no) == any way: Meeting { is_way_for(sketch, one, other, way) and fits(way) }
+    (result != :no) == any way: Meeting { is_way_for(sketch, pair, way) and fits(way) }
   }
 
   claim if is_sensible {
     (result == :yes) == any way: Meeting {
-      is_way_for(sketch, one, other, way) and fits(way) and way.is_shown_by(sketch)
+      is_way_for(sketch, pair, way) and fits(way) and way.is_shown_by(sketch)
     }
   }
 
   var verdict = Verdict.no
-  ways = ways_to_meet(sketch, one, other)
+  ways = ways_to_meet(sketch, pair)
   prove every way in ways {
-    if is_sensible { is_way_for(sketch, one, other, way) }
+    if is_sensible { is_way_for(sketch, pair, way) }
   }
 
   for at, meeting in ways {
@@ -181,52 +173,45 @@ pub fn met(sketch: Sketch, one: Int, other: Int, fits: fn(Meeting) -> Bool) -> V
 }
 
 // The bounds are the minutes of two of the ways to meet, and are only none if there's no way.
-pub spec fn spans_the_ways(bounds: Bounds?, sketch: Sketch, one: Int, other: Int) -> Bool {
-  if not (sketch.is_whole() and sketch.trail.has_oncoming(one, other)) { return true }
-  known = bounds else return every way: Meeting { not is_way_for(sketch, one, other, way) }
-  can_meet_in(sketch, one, other, known.least) and can_meet_in(sketch, one, other, known.most)
+pub spec fn spans_the_ways(bounds: Bounds?, sketch: Sketch, pair: Pair) -> Bool {
+  if not (sketch.is_whole() and pair.meets_on(sketch.trail)) { return true }
+  known = bounds else return every way: Meeting { not is_way_for(sketch, pair, way) }
+  can_meet_in(sketch, pair, known.least) and can_meet_in(sketch, pair, known.most)
 }
 
-spec fn can_meet_in(sketch: Sketch, one: Int, other: Int, minute: Int) -> Bool {
-  any way: Meeting { is_way_for(sketch, one, other, way) and way.minute == minute }
+spec fn can_meet_in(sketch: Sketch, pair: Pair, minute: Int) -> Bool {
+  any way: Meeting { is_way_for(sketch, pair, way) and way.minute == minute }
 }
 
 // When two hikers met, or none if the sketch leaves them no way to.
-pub fn minute_met(sketch: Sketch, one: Int, other: Int) -> Bounds? {
-  claim spans_the_ways(result, sketch, one, other)
+pub fn minute_met(sketch: Sketch, pair: Pair) -> Bounds? {
+  claim spans_the_ways(result, sketch, pair)
 
-  ways = ways_to_meet(sketch, one, other)
+  ways = ways_to_meet(sketch, pair)
   Bounds { least: (try ways.first()).minute, most: (try ways.last()).minute }
 }
 
 // The meeting of two hikers, if it's already in the grid.
-pub fn drawn(sketch: Sketch, one: Int, other: Int) -> Meeting? {
-  claim if sketch.is_whole() and sketch.trail.has_oncoming(one, other) {
-    (result is none) == have_yet_to_meet(sketch, one, other)
-      and if result is some(met) { met.is_between(one, other) and met.is_shown_by(sketch) }
+pub fn drawn(sketch: Sketch, pair: Pair) -> Meeting? {
+  claim if sketch.is_whole() and pair.meets_on(sketch.trail) {
+    (result is none) == is_missing(sketch, pair)
+      and if result is some(met) { met.pair() == pair and met.is_shown_by(sketch) }
   }
 
-  ways_to_meet(sketch, one, other).first_where(meeting => meeting.verdict(sketch) == :yes)
+  ways_to_meet(sketch, pair).first_where(meeting => meeting.verdict(sketch) == :yes)
 }
 
 // All the meetings that are in the grid, earliest first.
 pub fn all_drawn(sketch: Sketch) -> List<Meeting> {
-  meetings = sketch.trail.oncoming_pairs().filter_map(pair => drawn(sketch, pair.0, pair.1))
+  meetings = sketch.trail.oncoming_pairs().filter_map(pair => drawn(sketch, pair))
   meetings.sorted_by(meeting => (meeting.minute, meeting.place))
 }
 
 // The oncoming hikers whose meeting isn't in the grid yet.
-pub fn missing_pairs(sketch: Sketch) -> List<(Int, Int)> {
+pub fn missing_pairs(sketch: Sketch) -> List<Pair> {
   claim if sketch.is_whole() {
-    every one: Int {
-      every other: Int {
-        result.has((one, other))
-          == (one < other
-            and sketch.trail.has_oncoming(one, other)
-            and have_yet_to_meet(sketch, one, other))
-      }
-    }
+    every pair: Pair { result.has(pair) == is_missing(sketch, pair) }
   }
 
-  sketch.trail.oncoming_pairs().filter(pair => drawn(sketch, pair.0, pair.1) is none)
+  sketch.trail.oncoming_pairs().filter(pair => drawn(sketch, pair) is none)
 }

@@ -9,10 +9,10 @@ test "the sample's meetings are found, earliest first" {
 
 test "a meeting isn't in the grid until it's clear who stood aside" {
   together = [hat(red, 3, 2), hat(blue, 3, 2)]
-  expect drawn(sketch_of(together), red, blue) is none
-  expect drawn(sketch_of(together + [hat(red, 2, 2)]), red, blue) is not none
+  expect drawn(sketch_of(together), Pair(red, blue)) is none
+  expect drawn(sketch_of(together + [hat(red, 2, 2)]), Pair(red, blue)) is not none
 }
 
 test "two hikers who never wait have no way to meet" {
-  expect minute_met(sketch_of([hat(red, 5, 5), hat(blue, 5, 0)]), red, blue) is none
+  expect minute_met(sketch_of([hat(red, 5, 5), hat(blue, 5, 0)]), Pair(red, blue)) is none
 }

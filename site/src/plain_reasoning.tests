@@ -5,7 +5,7 @@ import ./meeting { Meeting }
 import ./plain { Walk, all_walks, is_true, minute_together }
 import ./reason { Reason }
 import ./remark { Remark }
-import ./trail { Trail }
+import ./trail { Pair, Trail }
 
 // For each hiker, the walks that go through their hats.
 pub data Walks { trail: Trail, of: List<List<Walk>> }
@@ -45,7 +45,8 @@ pub fn Walks.cells_of(self, meeting: Meeting) -> List<Hat> {
 }
 
 // Every place, minute and choice of who stood aside that the two hikers have walks for.
-pub fn Walks.ways_to_meet(self, one: Int, other: Int) -> List<Meeting> {
+pub fn Walks.ways_to_meet(self, pair: Pair) -> List<Meeting> {
+  Pair { one, other } = pair
   fewer = if @of[one].size < @of[other].size { one } else { other }
   var ways = List<Meeting>()
   for minute in 1..=@trail.last_minute {
@@ -82,7 +83,7 @@ fn runs_into(trail: Trail, walk: [Int], shown: [Int?]) -> Bool {
 // minute at which each of their meetings could be.
 fn Walks.could_be_nth(self, speaker: Int, other: Int, rank: Int) -> Bool {
   oncoming = @trail.everyone().filter(hiker => @are_oncoming(speaker, hiker))
-  minutes = Map.of(oncoming, it => (it, @ways_to_meet(speaker, it).map(way => way.minute)))
+  minutes = Map.of(oncoming, it => (it, @ways_to_meet(Pair(speaker, it)).map(way => way.minute)))
   if minutes.any((_, list) => list.is_empty()) { return false }
   own = minutes.get(other) else panic("only oncoming hikers meet")
   rivals = oncoming.filter(hiker => hiker != other).filter_map(hiker => minutes.get(hiker))
@@ -99,10 +100,10 @@ fn Walks.allow(self, remark: Remark, hiker: Int) -> Bool {
       (hiker != me and not @are_oncoming(hiker, me)) or @could_be_nth(me, other, rank)
     }
     :met_at(other, place) => {
-      not [me, other].has(hiker) or @ways_to_meet(me, other).any(way => way.place == place)
+      not [me, other].has(hiker) or @ways_to_meet(Pair(me, other)).any(way => way.place == place)
     }
     :stood_aside_for(other) => {
-      not [me, other].has(hiker) or @ways_to_meet(me, other).any(way => way.aside == me)
+      not [me, other].has(hiker) or @ways_to_meet(Pair(me, other)).any(way => way.aside == me)
     }
     :set_off_before(other) | :arrived_before(other) => {
       not [me, other].has(hiker) or @could_be_true(remark, other)
@@ -145,7 +146,9 @@ pub fn Walks.have_one_for(
     supposed.of[hiker] = [walk]
     if grid.any(shown => runs_into(@trail, walk, shown)) { continue }
     if not remarks.all(remark => supposed.allow(remark, hiker)) { continue }
-    if to_meet.all(other => not supposed.ways_to_meet(hiker, other).is_empty()) { return true }
+    if to_meet.all(other => not supposed.ways_to_meet(Pair(hiker, other)).is_empty()) {
+      return true
+    }
   }
 
   false
@@ -159,27 +162,15 @@ pub fn is_enough(reason: Reason, walks: Walks) -> Bool {
 }
 
 // The unstruck ways that suit both hikers.
-pub fn Walks.suitable(
-  self,
-  remarks: [Remark],
-  one: Int,
-  other: Int,
-  struck: [Meeting],
-) -> List<Meeting> {
-  @ways_to_meet(one, other).filter(way => not struck.has(way)).filter(way => {
+pub fn Walks.suitable(self, remarks: [Remark], pair: Pair, struck: [Meeting]) -> List<Meeting> {
+  @ways_to_meet(pair).filter(way => not struck.has(way)).filter(way => {
     supposed = @through(@cells_of(way))
-    supposed.suit(remarks, one) and supposed.suit(remarks, other)
+    supposed.suit(remarks, pair.one) and supposed.suit(remarks, pair.other)
   })
 }
 
-pub fn Walks.settle(
-  self,
-  remarks: [Remark],
-  one: Int,
-  other: Int,
-  struck: [Meeting] = [],
-) -> Meeting? {
-  suitable = @suitable(remarks, one, other, struck)
+pub fn Walks.settle(self, remarks: [Remark], pair: Pair, struck: [Meeting] = []) -> Meeting? {
+  suitable = @suitable(remarks, pair, struck)
   if suitable.size == 1 { suitable[0] } else { none }
 }
 
@@ -191,15 +182,16 @@ pub fn Walks.locate(self, remarks: [Remark], hiker: Int, minute: Int) -> Hat? {
 }
 
 // The oncoming hikers whose meeting the grid doesn't show in full.
-pub fn Walks.missing_pairs(self) -> List<(Int, Int)> {
-  var missing = List<(Int, Int)>()
+pub fn Walks.missing_pairs(self) -> List<Pair> {
+  var missing = List<Pair>()
   for one in 0..@of.size {
     for other in one + 1..@of.size {
-      is_shown = @ways_to_meet(one, other).any(way => {
+      pair = Pair { one, other }
+      is_shown = @ways_to_meet(pair).any(way => {
         @cells_of(way).all(cell => @place(cell.hiker, cell.minute) == cell.place)
       })
 
-      if @are_oncoming(one, other) and not is_shown { missing.push((one, other)) }
+      if @are_oncoming(one, other) and not is_shown { missing.push(pair) }
     }
   }
 

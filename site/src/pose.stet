@@ -1,6 +1,6 @@
 // How each hiker looks at any moment, including those between the minutes.
 import ./sketch { Sketch }
-import ./trail { Trail }
+import ./trail { Pair, Trail }
 
 pub type Mood = resting | walking | hiding | frozen
 
@@ -60,6 +60,6 @@ fn still_pose(sketch: Sketch, hiker: Int, minute: Int) -> Pose? {
 }
 
 fn offset_at_end(trail: Trail, hiker: Int) -> F64 {
-  party = trail.everyone().filter(other => not trail.are_oncoming(hiker, other))
+  party = trail.everyone().filter(other => not trail.are_oncoming(Pair(hiker, other)))
   elbow_room * (F64(party.count(other => other < hiker)) - F64(party.size - 1) / 2.0)
 }

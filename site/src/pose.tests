@@ -81,7 +81,7 @@ test "in crossings of each level, nobody goes backward, jumps or bumps between t
         expect 0.0 <= forward < 0.12 and (next[hiker].depth - now[hiker].depth).abs() < 0.17
       }
 
-      for (one, other) in trail.pairs() {
+      for Pair { one, other } in trail.pairs() {
         (a, b) = (now[one], now[other])
         distance = (a.x - b.x).abs()
         if distance > 0.35 or not (1.0 <= a.x <= F64(trail.planks)) { continue }

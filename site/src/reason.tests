@@ -41,17 +41,18 @@ test "by the plain reasoning, each reason is enough by itself, and the true way 
     hats = right_hats(puzzle.answer, 8, edit rng)
     (sketch, walks) = (Sketch.of(Marks.of(trail, hats)), Walks(trail, hats))
     truths = all_drawn(Sketch.complete(puzzle.answer))
-    for (one, other) in missing_pairs(sketch) {
-      ways = ways_to_meet(sketch, one, other)
+    for pair in missing_pairs(sketch) {
+      ways = ways_to_meet(sketch, pair)
       expect ways.count(way => truths.has(way)) == 1
       for way in ways {
         supposed = walks.through(walks.cells_of(way))
         reason = reason_against(sketch, puzzle.remarks, way) else {
-          expect supposed.suit(puzzle.remarks, one) and supposed.suit(puzzle.remarks, other)
+          expect supposed.suit(puzzle.remarks, pair.one)
+            and supposed.suit(puzzle.remarks, pair.other)
           continue
         }
 
-        expect reason.way == way and [one, other].has(reason.hiker) and not truths.has(way)
+        expect reason.way == way and pair.has(reason.hiker) and not truths.has(way)
         expect is_enough(reason, supposed)
         for spare in reason.remarks {
           expect supposed.suit(reason.remarks.filter(it => it != spare), reason.hiker)

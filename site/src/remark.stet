@@ -3,7 +3,7 @@ import ./crossing { Crossing }
 import ./meeting { Meeting, is_way_for, met, minute_met, spans_the_ways }
 import ./promises { are_together }
 import ./sketch { Sketch }
-import ./trail { Trail }
+import ./trail { Pair, Trail }
 import ./truth { is_still, is_true_of, makes_sense, takes_step, times_waited, turn_among }
 import ./verdict { Bounds, Verdict, both, opposite }
 
@@ -43,8 +43,8 @@ pub fn Remark.verdict(self, sketch: Sketch) -> Verdict {
     :never_in_niche => never_waited(sketch, me, trail.niches)
     :seen(minute, place) => sketch.is_at(me, minute, place)
     :met_nth(other, rank) => rank_met(sketch, me, other)?.equals(rank) else :no
-    :met_at(other, place) => met(sketch, me, other, meeting => meeting.place == place)
-    :stood_aside_for(other) => met(sketch, me, other, meeting => meeting.aside == me)
+    :met_at(other, place) => met(sketch, Pair(me, other), meeting => meeting.place == place)
+    :stood_aside_for(other) => met(sketch, Pair(me, other), meeting => meeting.aside == me)
   }
 }
 
@@ -57,7 +57,7 @@ pub fn Remark.concerns(self, sketch: Sketch, hiker: Int) -> Bool {
   hiker == @speaker or match @fact {
     :set_off_before(other) | :arrived_before(other) => hiker == other
     :met_at(other, _) | :stood_aside_for(other) => hiker == other
-    :met_nth(_, _) => sketch.trail.are_oncoming(@speaker, hiker)
+    :met_nth(_, _) => sketch.trail.are_oncoming(Pair(@speaker, hiker))
     else => false
   }
 }
@@ -111,7 +111,7 @@ fn never_waited(sketch: Sketch, hiker: Int, places: [Int]) -> Verdict {
 fn when_met(sketch: Sketch, me: Int, other: Int) -> Bounds? {
   claim is_their_minute(result, sketch, me, other)
 
-  bounds = minute_met(sketch, me, other)
+  bounds = minute_met(sketch, Pair(me, other))
   proof meeting_is_timed(bounds, sketch, me, other)
   bounds
 }

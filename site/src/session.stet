@@ -9,19 +9,14 @@ import ./puzzle { Puzzle }
 import ./remark { Remark, a_full_grid_judges_rightly }
 import ./sketch { Sketch, only_cells_make_it_complete }
 import ./stroke { Stroke }
-import ./trail { Trail }
+import ./trail { Pair, Trail }
 import ./truth { is_true_of, makes_sense }
 import ./wording { name, where_and_when }
 
 pub data Cell { minute: Int, place: Int }
 
 // Advice, and the marks and open lists that it was worked out from.
-pub data Help {
-  advice: Advice,
-  marks: Marks,
-  open_lists: List<(Int, Int)>,
-  is_revealed: Bool = false,
-}
+pub data Help { advice: Advice, marks: Marks, open_lists: List<Pair>, is_revealed: Bool = false }
 
 pub type Session {
   pub readonly puzzle: Puzzle,
@@ -277,7 +272,7 @@ pub fn Session.help(self) -> Help? {
 
 // Stale advice shows again if the marks come back. A hint shouldn't, once the player has turned to
 // another list than the one that they asked from, or the one that "Show me" opened.
-pub fn Session.forget_hint_left_behind(edit self, open_lists: [(Int, Int)]) {
+pub fn Session.forget_hint_left_behind(edit self, open_lists: [Pair]) {
   claim @marks == old @marks and @help() == old @help()
 
   help = @asked else return
@@ -307,7 +302,7 @@ pub fn Session.cited(self) -> List<Remark> {
 
 // The first time gives a nudge, the second shows the reasoning, and the third writes it in.
 // `open_lists` has the lists that are open, with the latest last.
-pub fn Session.ask_for_help(edit self, open_lists: [(Int, Int)]) {
+pub fn Session.ask_for_help(edit self, open_lists: [Pair]) {
   // A drag that's under way is dropped first.
   spec before = old (@stroke?.before else @marks)
   spec showing = if old @asked?.marks == before { old @asked } else { none }

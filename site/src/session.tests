@@ -105,8 +105,8 @@ fn listed_way(session: Session, row: Row) -> Meeting? {
   if ways.is_empty() { none } else { ways[row % ways.size] }
 }
 
-fn pairs_of(open_lists: [(Hiker, Hiker)]) -> List<(Int, Int)> {
-  open_lists.map(pair => (Int(pair.0), Int(pair.1)))
+fn pairs_of(open_lists: [(Hiker, Hiker)]) -> List<Pair> {
+  open_lists.map(pair => Pair(pair.0, pair.1))
 }
 
 fn take_step(edit session: Session, step: Step) {

@@ -2,7 +2,7 @@
 import ./crossing { Clash, Crossing, Move, clash }
 import ./marks { Hat, Marks }
 import ./promises
-import ./trail { Route, Trail }
+import ./trail { Pair, Route, Trail }
 import ./verdict { Bounds, Verdict, both }
 
 // The two extreme routes through a hiker's hats. Every other route lies between them.
@@ -130,19 +130,19 @@ pub fn Sketch.first_gap(self, hiker: Int) -> Int? {
   none
 }
 
-pub fn Sketch.fault(self, one: Int, other: Int, minute: Int) -> Fault? {
-  moves = (try @move(one, minute), try @move(other, minute))
+pub fn Sketch.fault(self, pair: Pair, minute: Int) -> Fault? {
+  moves = (try @move(pair.one, minute), try @move(pair.other, minute))
   Fault {
-    clash: try clash(@trail, moves.0, moves.1, @trail.are_oncoming(one, other)),
-    one: Hat { hiker: one, minute, place: moves.0.to },
-    other: Hat { hiker: other, minute, place: moves.1.to },
+    clash: try clash(@trail, moves.0, moves.1, @trail.are_oncoming(pair)),
+    one: Hat { hiker: pair.one, minute, place: moves.0.to },
+    other: Hat { hiker: pair.other, minute, place: moves.1.to },
   }
 }
 
 // Every fault, earliest first.
 pub fn Sketch.faults(self) -> List<Fault> {
   pairs = @trail.pairs()
-  @trail.minutes().flat_map(minute => pairs.filter_map(pair => @fault(pair.0, pair.1, minute)))
+  @trail.minutes().flat_map(minute => pairs.filter_map(pair => @fault(pair, minute)))
 }
 
 // The crossing that's been drawn, if the grid is full and no rule is broken.

@@ -46,7 +46,7 @@ pub fn narrate(crossing: Crossing, minute: Int) -> Text {
 
   events =
     trail.everyone().filter_map(hiker => event_for(crossing, hiker, minute).map(it => (hiker, it)))
-  (hiker, event) = events.min_by(pair => Int(pair.1)) else {
+  (hiker, event) = events.min_by(it => Int(it.1)) else {
     return "At {clock(minute)}, {if minute == 0 { "nobody wanted to go first" } else { "the planks creaked" }}."
   }
 

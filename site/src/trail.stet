@@ -19,6 +19,21 @@ pub data Hiker { color: Color, heading: Heading }
 pub data Trail { planks: Size, niches: List<Int>, last_minute: Size, hikers: List<Hiker> }
   where niches.all(place => 1 <= place <= planks)
 
+// Two hikers, in the order that the trail has them, so that it doesn't matter which is named first.
+pub data Pair { one: Int, other: Int } where one <= other
+
+pub fn Pair.new(one: Int, other: Int) -> Pair {
+  claim (result.one == one and result.other == other)
+    or (result.one == other and result.other == one)
+
+  Pair { one: min(one, other), other: max(one, other) }
+}
+
+pub fn Pair.has(self, hiker: Int) -> Bool { hiker == @one or hiker == @other }
+
+// The two are oncoming hikers on the trail, so they have a meeting.
+pub spec fn Pair.meets_on(self, trail: Trail) -> Bool { trail.has_oncoming(@one, @other) }
+
 // How many steps a hiker has taken, by each minute from 0 to the last.
 pub type Route = List<Int>
 
@@ -30,19 +45,21 @@ pub fn Trail.minutes(self) -> List<Int> { List.filled_by(@last_minute + 1, minut
 pub fn Trail.everyone(self) -> List<Int> { List.filled_by(@hikers.size, hiker => hiker) }
 
 // Each two hikers, once.
-pub fn Trail.pairs(self) -> List<(Int, Int)> {
-  claim every pair: (Int, Int) { result.has(pair) == (0 <= pair.0 < pair.1 < @hikers.size) }
+pub fn Trail.pairs(self) -> List<Pair> {
+  claim every pair: Pair {
+    result.has(pair) == (0 <= pair.one < pair.other < @hikers.size)
+  }
 
-  var pairs = List<(Int, Int)>()
+  var pairs = List<Pair>()
   for one in 0..@hikers.size {
     for other in one + 1..@hikers.size {
-      invariant every pair: (Int, Int) {
+      invariant every pair: Pair {
         pairs.has(pair)
-          == (0 <= pair.0 < pair.1 < @hikers.size
-            and (pair.0 < one or (pair.0 == one and pair.1 < other)))
+          == (0 <= pair.one < pair.other < @hikers.size
+            and (pair.one < one or (pair.one == one and pair.other < other)))
       }
 
-      pairs.push((one, other))
+      pairs.push(Pair { one, other })
     }
   }
 
@@ -63,8 +80,8 @@ pub fn Trail.bare_planks(self) -> List<Int> {
   @places().filter(place => @is_plank(place) and not @has_niche(place))
 }
 
-pub fn Trail.are_oncoming(self, one: Int, other: Int) -> Bool {
-  @hikers[one].heading != @hikers[other].heading
+pub fn Trail.are_oncoming(self, pair: Pair) -> Bool {
+  @hikers[pair.one].heading != @hikers[pair.other].heading
 }
 
 // The two are hikers on this trail, who head opposite ways.
@@ -74,15 +91,13 @@ pub spec fn Trail.has_oncoming(self, one: Int, other: Int) -> Bool {
     and @hikers[one].heading != @hikers[other].heading
 }
 
-pub fn Trail.oncoming_pairs(self) -> List<(Int, Int)> {
-  @pairs().filter(pair => @are_oncoming(pair.0, pair.1))
-}
+pub fn Trail.oncoming_pairs(self) -> List<Pair> { @pairs().filter(pair => @are_oncoming(pair)) }
 
 pub fn Trail.oncoming(self, hiker: Int) -> List<Int> {
   claim result == range_list(0, @hikers.size).filter(other => @has_oncoming(hiker, other))
 
   prove @everyone() == range_list(0, @hikers.size)
-  @everyone().filter(other => @are_oncoming(hiker, other))
+  @everyone().filter(other => @are_oncoming(Pair(hiker, other)))
 }
 
 // Where a hiker is after so many steps.

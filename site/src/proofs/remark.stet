@@ -110,9 +110,9 @@ proof fn one_way_is_left(crossing: Crossing, one: Int, other: Int) {
 
   spec sketch = Sketch.complete(crossing)
   spec when = minute_together(crossing, one, other)
-  claim sketch.is_whole() and any way: Meeting { is_way_for(sketch, one, other, way) }
+  claim sketch.is_whole() and any way: Meeting { is_way_for(sketch, Pair(one, other), way) }
   claim every way: Meeting {
-    if is_way_for(sketch, one, other, way) {
+    if is_way_for(sketch, Pair(one, other), way) {
       way.minute == when
         and way.place == crossing.place(one, when)
         and (way.aside == one) == crossing.is_in_niche(one, when)
@@ -124,9 +124,9 @@ proof fn one_way_is_left(crossing: Crossing, one: Int, other: Int) {
   spec (aside, passer) = if crossing.is_in_niche(one, when) { (one, other) } else { (other, one) }
   spec actual = Meeting { minute: when, place: crossing.place(one, when), aside, passer }
   promises.nobody_steps_backward(crossing, passer, when - 1, when)
-  prove is_way_for(sketch, one, other, actual)
+  prove is_way_for(sketch, Pair(one, other), actual)
   prove every way: Meeting {
-    if is_way_for(sketch, one, other, way) { way == actual and way.is_shown_by(sketch) }
+    if is_way_for(sketch, Pair(one, other), way) { way == actual and way.is_shown_by(sketch) }
   } by {
     prove every cell in way.cells(crossing.trail) {
       crossing.goes_through(cell) and sketch.shows(cell)
@@ -147,7 +147,7 @@ spec fn is_their_minute(bounds: Bounds?, sketch: Sketch, one: Int, other: Int) -
 }
 
 proof fn meeting_is_timed(bounds: Bounds?, sketch: Sketch, one: Int, other: Int) {
-  require spans_the_ways(bounds, sketch, one, other)
+  require spans_the_ways(bounds, sketch, Pair(one, other))
   claim is_their_minute(bounds, sketch, one, other)
 
   prove every crossing: Crossing {

@@ -6,6 +6,7 @@ import ../hint_wording { describe_meeting, describe_reason, pair_name, way_name 
 import ../meeting { Meeting }
 import ../session { Session }
 import ../sketch { Sketch }
+import ../trail { Pair }
 import ../wording { name }
 import ./party { PairQuotes, Prose }
 
@@ -14,9 +15,9 @@ pub helper lists(sketch: Sketch) {
   pub live all = entries(sketch)
 
   // The latest to be opened is last.
-  pub var open = List<(Int, Int)>()
+  pub var open = List<Pair>()
 
-  pub fn toggle(pair: (Int, Int)) {
+  pub fn toggle(pair: Pair) {
     if @open.has(pair) { @open.retain(other => other != pair) } else { @open.push(pair) }
   }
 
@@ -54,8 +55,7 @@ pub view Meetings(edit session: Session, lists: lists, sketch: Sketch) {
   <section class="meetings" aria-labelledby="meetings-title">
     <h2 id="meetings-title">"Meetings"</h2>
     for entry in lists.all key entry.pair {
-      (one, other) = entry.pair
-      quotes = @session.puzzle.remarks.count(remark => [one, other].has(remark.speaker))
+      quotes = @session.puzzle.remarks.count(remark => entry.pair.has(remark.speaker))
       <article id={id_of(entry.pair)} class="entry" tabindex="-1" style.--pair-quotes={quotes}>
         if entry.met is some(meeting) {
           <p class="met"><Prose text={describe_meeting(sketch.trail, meeting)}/></p>
@@ -67,7 +67,7 @@ pub view Meetings(edit session: Session, lists: lists, sketch: Sketch) {
   </section>
 }
 
-fn id_of(pair: (Int, Int)) -> HtmlName { "entry-{pair.0}-{pair.1}" }
+fn id_of(pair: Pair) -> HtmlName { "entry-{pair.one}-{pair.other}" }
 
 fn row_id(way: Meeting) -> HtmlName { "way-{way.minute}-{way.place}-{way.aside}-{way.passer}" }
 

@@ -3,7 +3,7 @@ import icons { Icon }
 import ../remark { Remark }
 import ../session { Session }
 import ../sketch { Sketch }
-import ../trail { Color }
+import ../trail { Color, Pair }
 import ../wording { name, say }
 import ./art { HatIcon }
 
@@ -40,9 +40,9 @@ pub view Party(edit session: Session, sketch: Sketch) {
 }
 
 // What two hikers said, in small, to go above their list of ways.
-pub view PairQuotes(session: Session, sketch: Sketch, pair: (Int, Int)) {
+pub view PairQuotes(session: Session, sketch: Sketch, pair: Pair) {
   <dl class="pair-quotes">
-    for hiker in [pair.0, pair.1] {
+    for hiker in [pair.one, pair.other] {
       <dt><Prose text={name(sketch.trail, hiker)}/></dt>
       <dd><Quotes session={session} sketch={sketch} hiker={hiker}/></dd>
     }
