@@ -103,51 +103,49 @@ pub spec fn suits_both(sketch: Sketch, remarks: [Remark], meeting: Meeting) -> B
     and could_attend(sketch, remarks, meeting.passer, meeting)
 }
 
-// It isn't struck, and no other unstruck way suits both hikers.
-pub spec fn is_settled(
-  sketch: Sketch,
-  remarks: [Remark],
-  struck: [Meeting],
-  meeting: Meeting,
-) -> Bool {
-  not struck.has(meeting) and suits_both(sketch, remarks, meeting) and every rival: Meeting {
-    if rival.pair() == meeting.pair() and suits_both(sketch, remarks, rival) {
-      rival == meeting or struck.has(rival)
-    }
+// All that a meeting is settled from: the hats, the remarks and the strikes. The answer isn't here.
+pub data Evidence { sketch: read Sketch, remarks: [Remark], struck: [Meeting] }
+
+pub fn Evidence.going_by(self, remarks: [Remark]) -> Evidence { Evidence { ..self, remarks } }
+
+// The way isn't struck, and suits both hikers. A strike only takes its own way away, and has no
+// bearing on what suits a hiker.
+pub spec fn Evidence.leaves(self, way: Meeting) -> Bool {
+  not @struck.has(way) and suits_both(@sketch, @remarks, way)
+}
+
+// It's the only way that's left for its two hikers.
+pub spec fn Evidence.settles(self, meeting: Meeting) -> Bool {
+  @leaves(meeting) and every rival: Meeting {
+    if rival.pair() == meeting.pair() and @leaves(rival) { rival == meeting }
   }
 }
 
-// How two hikers met, if just one unstruck way suits them both. A strike only takes its own way
-// away, and has no bearing on what suits a hiker.
-pub fn settle(sketch: Sketch, remarks: [Remark], pair: Pair, struck: [Meeting] = []) -> Meeting? {
-  claim if sketch.is_whole() and pair.meets_on(sketch.trail) {
+// This is for a way that the hats leave room for.
+fn Evidence.rules_out(self, way: Meeting) -> Bool {
+  pair = way.pair()
+  @struck.has(way)
+    or not could_attend(@sketch, @remarks, pair.one, way)
+    or not could_attend(@sketch, @remarks, pair.other, way)
+}
+
+// How two hikers met, if just one way is left. It stops looking once it has found a second.
+pub fn Evidence.settle(self, pair: Pair) -> Meeting? {
+  claim if @sketch.is_whole() and pair.meets_on(@sketch.trail) {
     every meeting: Meeting {
-      (result == meeting)
-        == (meeting.pair() == pair and is_settled(sketch, remarks, struck, meeting))
+      (result == meeting) == (meeting.pair() == pair and @settles(meeting))
     }
   }
 
-  only_one(ways_to_meet(sketch, pair), meeting => {
-    not struck.has(meeting)
-      and could_attend(sketch, remarks, pair.one, meeting)
-      and could_attend(sketch, remarks, pair.other, meeting)
-  })
+  only_one(ways_to_meet(@sketch, pair), way => not @rules_out(way))
 }
 
-// All the unstruck ways that suit both hikers.
-pub fn ways_left(sketch: Sketch, remarks: [Remark], pair: Pair, struck: [Meeting]) -> Set<Meeting> {
-  claim if sketch.is_whole() and pair.meets_on(sketch.trail) {
-    every way: Meeting {
-      result.has(way)
-        == (way.pair() == pair and not struck.has(way) and suits_both(sketch, remarks, way))
-    }
+pub fn Evidence.ways_left(self, pair: Pair) -> Set<Meeting> {
+  claim if @sketch.is_whole() and pair.meets_on(@sketch.trail) {
+    every way: Meeting { result.has(way) == (way.pair() == pair and @leaves(way)) }
   }
 
-  Set.of(ways_to_meet(sketch, pair).filter(way => {
-    not struck.has(way)
-      and could_attend(sketch, remarks, pair.one, way)
-      and could_attend(sketch, remarks, pair.other, way)
-  }))
+  Set.of(ways_to_meet(@sketch, pair).filter(way => not @rules_out(way)))
 }
 
 // Where a hiker was at some minute, if just one place leaves them a route.
@@ -171,7 +169,7 @@ pub fn advance(edit sketch: Sketch, remarks: [Remark]) {
 fn settle_some(edit sketch: Sketch, remarks: [Remark]) -> Bool {
   var has_settled = false
   for pair in missing_pairs(sketch) {
-    settled = settle(sketch, remarks, pair) else continue
+    settled = Evidence { sketch, remarks, struck: [] }.settle(pair) else continue
     for hat in settled.hats(sketch.trail) { sketch.pin(hat) }
     has_settled = true
   }

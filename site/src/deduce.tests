@@ -9,6 +9,10 @@ import ./samples {
   blue, hat, red, right_hats, sample_crossing, sample_remarks, sample_trail, sketch_of, yellow,
 }
 
+fn settle(sketch: Sketch, remarks: [Remark], pair: Pair) -> Meeting? {
+  Evidence { sketch, remarks, struck: [] }.settle(pair)
+}
+
 test "Blue never stopped, so Red must have stood aside at the first niche" {
   expect settle(sketch_of([]), sample_remarks, Pair(red, blue))
     == Meeting { minute: 3, place: 2, aside: red, passer: blue }

@@ -1,6 +1,6 @@
 // Chooses what to tell a player who's stuck. A hint is worked out from their marks and the remarks,
 // and never read off the answer.
-import ./deduce { fewest, is_settled, locate, settle, suits_both, ways_left }
+import ./deduce { Evidence, fewest, locate }
 import ./entry { worked_on }
 import ./marks { Hat, Marks }
 import ./meeting { Meeting, all_drawn, drawn, is_missing, is_way_for, missing_pairs, ways_to_meet }
@@ -17,14 +17,15 @@ pub type Insight =
   | gap_before(hiker: Int)
   | gap_after(hiker: Int)
 
-// Why a hint is about its meeting, and not another.
+// A hint is always about one of the earliest meetings. This says how it stands to the list that's
+// being worked on.
 pub type Choice =
-  | earliest
-  // It's the list that's being worked on, and the marks settle nothing earlier.
+  | no_list
+  // It's that list's meeting, and the marks settle nothing earlier.
   | worked_on
-  // The marks settle the list that's being worked on too, but at a later minute.
+  // The marks settle that list too, but at a later minute.
   | ahead_of(pair: Pair)
-  // The list that's being worked on has several ways that suit both hikers.
+  // That list has several ways that suit both hikers.
   | in_place_of(pair: Pair, ways_left: Int)
 
 // `hats` are what the hint adds to the grid, and `remarks` are the ones that it rests on.
@@ -33,7 +34,7 @@ pub data Hint {
   insight: Insight,
   hats: List<Hat>,
   remarks: List<Remark>,
-  choice: Choice = :earliest,
+  choice: Choice = :no_list,
 }
 
 // A wrong mark could settle a meeting that never happened, so it's pointed out in place of a hint,
@@ -106,97 +107,78 @@ pub fn Advice.applied_to(self, before: Marks) -> Marks {
   marks
 }
 
-// The meeting isn't in the grid yet, and the marks settle it.
-pub spec fn is_ripe(
-  sketch: Sketch,
-  remarks: [Remark],
-  struck: [Meeting],
-  meeting: Meeting,
-) -> Bool {
-  is_settled(sketch, remarks, struck, meeting) and is_missing(sketch, meeting.pair())
+// The meeting is missing from the grid, and the marks settle it.
+pub spec fn is_ripe(evidence: Evidence, meeting: Meeting) -> Bool {
+  evidence.settles(meeting) and is_missing(evidence.sketch, meeting.pair())
 }
 
-// Just the other unstruck ways have reasons, each of which is enough and only quotes these remarks.
-spec fn answer_the_rest(
-  reasons: [Reason],
-  sketch: Sketch,
-  remarks: [Remark],
-  struck: [Meeting],
-  meeting: Meeting,
-) -> Bool {
+// The brief's rule: if the marks settle any missing meeting, this is one of the earliest.
+pub spec fn is_earliest(evidence: Evidence, meeting: Meeting) -> Bool {
+  every other: Meeting {
+    if is_ripe(evidence, other) {
+      is_ripe(evidence, meeting) and meeting.minute <= other.minute
+    }
+  }
+}
+
+spec fn can_settle(evidence: Evidence, pair: Pair) -> Bool {
+  any meeting: Meeting { meeting.pair() == pair and evidence.settles(meeting) }
+}
+
+// Just the other unstruck ways have reasons, each of which is enough and only quotes the evidence.
+spec fn answer_the_rest(reasons: [Reason], evidence: Evidence, meeting: Meeting) -> Bool {
   are_sound = every reason in reasons {
-    reason.is_enough(sketch) and every quoted in reason.remarks { remarks.has(quoted) }
+    reason.is_enough(evidence.sketch)
+      and every quoted in reason.remarks { evidence.remarks.has(quoted) }
   }
 
   are_sound and every way: Meeting {
     reasons.any(reason => reason.way == way)
-      == (is_way_for(sketch, meeting.pair(), way) and way != meeting and not struck.has(way))
+      == (is_way_for(evidence.sketch, meeting.pair(), way)
+        and way != meeting
+        and not evidence.struck.has(way))
   }
 }
 
-// The hint's own remarks are enough to reach the hats that it gives.
-pub spec fn Hint.is_justified(self, sketch: Sketch, struck: [Meeting]) -> Bool {
-  match @insight {
+// The remarks that the hint highlights are the puzzle's, and are enough to reach its hats.
+pub spec fn Hint.is_justified(self, evidence: Evidence) -> Bool {
+  sketch = evidence.sketch
+  is_reached = match @insight {
     :how_they_met(reasons) => {
-      is_settled(sketch, @remarks, struck, @meeting)
+      evidence.going_by(@remarks).settles(@meeting)
         and @hats == @meeting.cells(sketch.trail)
-        and answer_the_rest(reasons, sketch, @remarks, struck, @meeting)
+        and answer_the_rest(reasons, evidence.going_by(@remarks), @meeting)
     }
     :gap_before(hiker) | :gap_after(hiker) => {
       @hats is [hat] and sketch.allows(hat) and locate(sketch, @remarks, hiker, hat.minute) == hat
     }
   }
+
+  is_reached and every remark in @remarks { evidence.remarks.has(remark) }
 }
 
-// What holds of every hint, whichever lists are open.
-spec fn Hint.is_sound(self, sketch: Sketch, remarks: [Remark], struck: [Meeting]) -> Bool {
-  // While a meeting is missing from the grid, a hint only ever gives one that's been settled.
-  is_in_turn = if not missing_pairs(sketch).is_empty() {
-    is_ripe(sketch, remarks, struck, @meeting) and @insight is :how_they_met(_)
-  }
-
-  // The remarks that it highlights are the puzzle's, and no others are needed.
-  is_in_turn and @is_justified(sketch, struck) and every remark in @remarks { remarks.has(remark) }
-}
-
-// The brief's rule: of the missing meetings that the marks settle, the hint uses one of the
-// earliest.
-pub spec fn Hint.is_earliest(self, sketch: Sketch, remarks: [Remark], struck: [Meeting]) -> Bool {
-  every other: Meeting {
-    if is_ripe(sketch, remarks, struck, other) {
-      is_ripe(sketch, remarks, struck, @meeting) and @meeting.minute <= other.minute
-    }
+// Unless the list that's being worked on gets the hint, it's the one for when no list is open.
+pub proof fn other_lists_change_only_the_choice(evidence: Evidence, open_lists: [Pair]) {
+  require evidence.sketch.is_whole()
+  claim if hint_for(evidence, open_lists) returns given and hint_for(evidence, []) returns plain {
+    given?.choice == :worked_on or plain == given.map(hint => Hint { ..hint, choice: :no_list })
   }
 }
 
-spec fn is_preceded(
-  sketch: Sketch,
-  remarks: [Remark],
-  struck: [Meeting],
-  meeting: Meeting,
-) -> Bool {
-  any other: Meeting {
-    is_ripe(sketch, remarks, struck, other) and other.minute < meeting.minute
-  }
-}
-
-spec fn can_settle(sketch: Sketch, remarks: [Remark], struck: [Meeting], pair: Pair) -> Bool {
-  any meeting: Meeting {
-    meeting.pair() == pair and is_settled(sketch, remarks, struck, meeting)
-  }
+pub spec fn evidence_in(puzzle: Puzzle, marks: Marks) -> Evidence {
+  Evidence { sketch: Sketch.of(marks), remarks: puzzle.remarks, struck: marks.struck }
 }
 
 // `open_lists` has the lists that are open, with the latest last. It's none only when the grid is
 // finished.
 pub fn advise(puzzle: Puzzle, marks: Marks, open_lists: [Pair] = []) -> Advice? {
-  spec sketch = Sketch.of(marks)
+  spec evidence = evidence_in(puzzle, marks)
   spec has_wrong_hat = marks.hats.any(hat => is_wrong(puzzle, hat))
   claim (result is some(:wrong_hats(_))) == has_wrong_hat
   claim if not has_wrong_hat {
     result == match first_wrong_strike(puzzle, marks) {
       some(way) => Advice.wrong_strike(way)
-      none =>
-        hint_for(sketch, puzzle.remarks, marks.struck, open_lists).map(hint => Advice.hint(hint))
+      none => hint_for(evidence, open_lists).map(hint => Advice.hint(hint))
     }
   }
 
@@ -206,8 +188,8 @@ pub fn advise(puzzle: Puzzle, marks: Marks, open_lists: [Pair] = []) -> Advice? 
   }
 
   claim if result is some(:hint(hint)) { can_join(marks, hint.hats) }
-  claim if result is some(:hint(hint)) { hint.is_justified(sketch, marks.struck) }
-  claim if result is some(:hint(hint)) { hint.is_earliest(sketch, puzzle.remarks, marks.struck) }
+  claim if result is some(:hint(hint)) { hint.is_justified(evidence) }
+  claim if result is some(:hint(hint)) { is_earliest(evidence, hint.meeting) }
 
   wrong = marks.hats.filter(hat => is_wrong(puzzle, hat))
   if wrong.min_by(hat => hat.minute) is some(first) {
@@ -215,7 +197,10 @@ pub fn advise(puzzle: Puzzle, marks: Marks, open_lists: [Pair] = []) -> Advice? 
   }
 
   if first_wrong_strike(puzzle, marks) is some(way) { return :wrong_strike(way) }
-  :hint(try hint_for(Sketch.of(marks), puzzle.remarks, marks.struck, open_lists))
+  sketch = Sketch.of(marks)
+  :hint(
+    try hint_for(Evidence { sketch, remarks: puzzle.remarks, struck: marks.struck }, open_lists)
+  )
 }
 
 // Once the grid shows a meeting, its strikes count for nothing.
@@ -251,151 +236,122 @@ fn is_wrong(puzzle: Puzzle, hat: Hat) -> Bool {
   puzzle.answer.place(hat.hiker, hat.minute) != hat.place
 }
 
-fn hint_for(sketch: Sketch, remarks: [Remark], struck: [Meeting], open_lists: [Pair]) -> Hint? {
-  proved require sketch.is_whole()
-  spec current = worked_on(sketch, open_lists)
-  spec earliest = earliest_hint(sketch, remarks, struck)
+// `open_lists` has the latest to be opened last.
+pub fn hint_for(evidence: Evidence, open_lists: [Pair]) -> Hint? {
+  proved require evidence.sketch.is_whole()
+  spec current = worked_on(evidence.sketch, open_lists)
 
-  // With no list being worked on, the hint is the earliest.
-  claim if current is none { result == earliest }
-
-  // If the marks settle that list's meeting, the hint is about it, unless they settle an earlier
-  // one. Then it says so of that list, and is the earliest in every other way.
+  // Whichever lists are open, there's a hint if any meeting can be settled, and it's the earliest.
   claim every meeting: Meeting {
-    if current == meeting.pair() and is_settled(sketch, remarks, struck, meeting) {
+    if is_ripe(evidence, meeting) { result is not none }
+  }
+
+  claim if result is some(hint) {
+    hint.is_justified(evidence) and is_earliest(evidence, hint.meeting)
+  }
+
+  // While a meeting is missing from the grid, a hint only ever gives one that's been settled.
+  claim if result is some(hint) and not missing_pairs(evidence.sketch).is_empty() {
+    is_ripe(evidence, hint.meeting) and hint.insight is :how_they_met(_)
+  }
+
+  claim if result is some(hint) { (hint.choice == :no_list) == (current is none) }
+
+  // If the marks settle the list that's being worked on, it gets the hint or is told why not.
+  claim every own: Meeting {
+    if current == own.pair() and evidence.settles(own) {
       result is some(hint)
-        and if is_preceded(sketch, remarks, struck, meeting) {
-          earliest == Hint { ..hint, choice: :earliest }
-            and hint.choice == :ahead_of(meeting.pair())
+        and if is_earliest(evidence, own) {
+          hint.meeting == own and hint.choice == :worked_on
         } else {
-          hint.meeting == meeting and hint.choice == :worked_on
+          hint.choice == :ahead_of(own.pair())
         }
     }
   }
 
-  // If they don't settle it, the hint counts that list's ways, and is otherwise the earliest.
-  claim if current is some(pair) and not can_settle(sketch, remarks, struck, pair) {
-    if result is some(hint) {
-      earliest == Hint { ..hint, choice: :earliest }
-        and hint.choice is :in_place_of(named, _)
-        and named == pair
-    } else {
-      earliest is none
-    }
+  // If they don't settle it, the hint counts that list's ways.
+  claim if result is some(hint) and current is some(pair) and not can_settle(evidence, pair) {
+    hint.choice is :in_place_of(named, _) and named == pair
   }
 
   // A player is never put off a meeting that they could settle, or told a wrong count.
   claim if result?.choice is some(:in_place_of(pair, count)) {
-    ways = ways_left(sketch, remarks, pair, struck)
-    not can_settle(sketch, remarks, struck, pair) and count == ways.size and every way: Meeting {
-      ways.has(way)
-        == (way.pair() == pair and not struck.has(way) and suits_both(sketch, remarks, way))
+    ways = evidence.ways_left(pair)
+    not can_settle(evidence, pair) and count == ways.size and every way: Meeting {
+      ways.has(way) == (way.pair() == pair and evidence.leaves(way))
     }
   }
 
-  // Whichever lists are open, there's a hint if any meeting can be settled.
-  claim every meeting: Meeting {
-    if is_ripe(sketch, remarks, struck, meeting) { result is not none }
-  }
-
-  claim if result is some(hint) {
-    hint.is_sound(sketch, remarks, struck) and hint.is_earliest(sketch, remarks, struck)
-  }
-
-  pair = worked_on(sketch, open_lists) else return earliest_hint(sketch, remarks, struck)
-  first = try earliest_settled(sketch, remarks, struck)
-  (meeting, choice) = match settle(sketch, remarks, pair, struck: struck) {
-    some(own) if own.minute <= first.minute => (own, Choice.worked_on)
-    some(_) => (first, Choice.ahead_of(pair))
-    none => (first, Choice.in_place_of(pair, ways_left(sketch, remarks, pair, struck).size))
-  }
-
-  Hint { ..hint_about(sketch, remarks, struck, meeting), choice }
+  if missing_pairs(evidence.sketch).is_empty() { return gap_hint(evidence) }
+  first = try earliest_settled(evidence)
+  (meeting, choice) = choose(evidence, first, worked_on(evidence.sketch, open_lists))
+  Hint { ..hint_about(evidence, meeting), choice }
 }
 
-fn earliest_hint(sketch: Sketch, remarks: [Remark], struck: [Meeting]) -> Hint? {
-  proved require sketch.is_whole()
-
-  // If a meeting can be settled, the hint is about that one or an earlier one.
-  claim every meeting: Meeting {
-    if is_ripe(sketch, remarks, struck, meeting) {
-      result is some(hint) and hint.meeting.minute <= meeting.minute
-    }
+fn earliest_settled(evidence: Evidence) -> Meeting? {
+  proved require evidence.sketch.is_whole()
+  claim match result {
+    some(first) => is_ripe(evidence, first) and is_earliest(evidence, first)
+    none => every meeting: Meeting { not is_ripe(evidence, meeting) }
   }
 
-  claim if result is some(hint) {
-    hint.is_sound(sketch, remarks, struck) and hint.choice == :earliest
-  }
-
-  if missing_pairs(sketch).is_empty() {
-    prove every meeting: Meeting { not is_ripe(sketch, remarks, struck, meeting) } by {
-      prove not missing_pairs(sketch).has(meeting.pair())
-    }
-
-    return loose_end(sketch, remarks)
-  }
-
-  hint_about(sketch, remarks, struck, try earliest_settled(sketch, remarks, struck))
-}
-
-fn hint_about(sketch: Sketch, remarks: [Remark], struck: [Meeting], meeting: Meeting) -> Hint {
-  proved require sketch.is_whole() and is_settled(sketch, remarks, struck, meeting)
-  claim result.meeting == meeting
-    and result.insight is :how_they_met(_)
-    and result.choice == :earliest
-  claim result.is_justified(sketch, struck)
-    and every remark in result.remarks { remarks.has(remark) }
-
-  needed = fewest(remarks, kept => settle(sketch, kept, meeting.pair(), struck: struck) == meeting)
-  insight = Insight.how_they_met(explain(sketch, needed, struck, meeting))
-  Hint { meeting, insight, hats: meeting.hats(sketch.trail), remarks: needed }
-}
-
-fn earliest_settled(sketch: Sketch, remarks: [Remark], struck: [Meeting]) -> Meeting? {
-  proved require sketch.is_whole()
-  claim if result is some(earliest) { is_ripe(sketch, remarks, struck, earliest) }
-  claim every meeting: Meeting {
-    if is_ripe(sketch, remarks, struck, meeting) {
-      result is some(earliest) and earliest.minute <= meeting.minute
-    }
-  }
-
-  pairs = missing_pairs(sketch)
-  settled = pairs.filter_map(pair => settle(sketch, remarks, pair, struck: struck))
-  prove every meeting in settled { is_ripe(sketch, remarks, struck, meeting) }
+  pairs = missing_pairs(evidence.sketch)
+  settled = pairs.filter_map(pair => evidence.settle(pair))
+  prove every meeting in settled { is_ripe(evidence, meeting) }
   prove every meeting: Meeting {
-    if is_ripe(sketch, remarks, struck, meeting) { settled.has(meeting) }
+    if is_ripe(evidence, meeting) { settled.has(meeting) }
   } by {
-    spec pair = meeting.pair()
-    prove pairs.has(pair)
-    prove settle(sketch, remarks, pair, struck: struck) == meeting
+    prove pairs.has(meeting.pair())
+    prove evidence.settle(meeting.pair()) == meeting
   }
 
   settled.min_by(meeting => meeting.minute)
 }
 
-// A reason against each of the other ways that aren't struck.
-fn explain(sketch: Sketch, remarks: [Remark], struck: [Meeting], meeting: Meeting) -> List<Reason> {
-  proved require sketch.is_whole() and is_settled(sketch, remarks, struck, meeting)
-  claim answer_the_rest(result, sketch, remarks, struck, meeting)
+// The list that's being worked on wins a tie with the first meeting that's settled.
+fn choose(evidence: Evidence, first: Meeting, current: Pair?) -> (Meeting, Choice) {
+  pair = current else return (first, :no_list)
+  match evidence.settle(pair) {
+    some(own) if own.minute <= first.minute => (own, :worked_on)
+    some(_) => (first, :ahead_of(pair))
+    none => (first, :in_place_of(pair, evidence.ways_left(pair).size))
+  }
+}
 
-  ways = ways_to_meet(sketch, meeting.pair())
-  ways.filter(way => way != meeting and not struck.has(way)).map(way => {
-    reason_against(sketch, remarks, way) else panic("just one way suits them both")
+fn hint_about(evidence: Evidence, meeting: Meeting) -> Hint {
+  proved require evidence.sketch.is_whole() and evidence.settles(meeting)
+  claim result.meeting == meeting and result.insight is :how_they_met(_)
+  claim result.is_justified(evidence)
+
+  needed =
+    fewest(evidence.remarks, kept => evidence.going_by(kept).settle(meeting.pair()) == meeting)
+  insight = Insight.how_they_met(explain(evidence.going_by(needed), meeting))
+  Hint { meeting, insight, hats: meeting.hats(evidence.sketch.trail), remarks: needed }
+}
+
+// A reason against each of the other ways that aren't struck.
+fn explain(evidence: Evidence, meeting: Meeting) -> List<Reason> {
+  proved require evidence.sketch.is_whole() and evidence.settles(meeting)
+  claim answer_the_rest(result, evidence, meeting)
+
+  ways = ways_to_meet(evidence.sketch, meeting.pair())
+  ways.filter(way => way != meeting and not evidence.struck.has(way)).map(way => {
+    reason_against(evidence.sketch, evidence.remarks, way)
+      else panic("just one way suits them both")
   })
 }
 
 // The earliest meeting that has a gap before it, or after it if it's the hiker's last, which the
 // marks can fill. Of the hats that would help, it gives the one that fills the most.
-fn loose_end(sketch: Sketch, remarks: [Remark]) -> Hint? {
-  proved require sketch.is_whole()
+fn gap_hint(evidence: Evidence) -> Hint? {
+  proved require evidence.sketch.is_whole()
   claim if result is some(hint) {
     hint.insight is :gap_before(_) | :gap_after(_)
-      and hint.choice == :earliest
-      and hint.is_justified(sketch, [])
-      and every remark in hint.remarks { remarks.has(remark) }
+      and hint.choice == :no_list
+      and hint.is_justified(evidence)
   }
 
+  Evidence { sketch, remarks, .. } = evidence
   meetings = all_drawn(sketch)
   for meeting in meetings {
     for hiker in [meeting.aside, meeting.passer] {

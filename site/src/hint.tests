@@ -33,7 +33,8 @@ test "the first hint is the first meeting, and rests on one remark" {
 test "of two meetings that can be settled, the earlier is given" {
   hats = [hat(yellow, 3, 3), hat(red, 4, 3)]
   sketch = Sketch.of(Marks.of(sample_trail, hats))
-  expect settle(sketch, sample_remarks, Pair(red, yellow)) == second_meeting
+  evidence = Evidence { sketch, remarks: sample_remarks, struck: [] }
+  expect evidence.settle(Pair(red, yellow)) == second_meeting
   expect hint_after(hats).meeting == first_meeting
 }
 
@@ -203,7 +204,7 @@ test "each hint is the earliest that the plain reasoning finds, and cites just w
 // Checks a hint against README.md's words on the list that's being worked on.
 fn check_choice(hint: Hint, puzzle: Puzzle, marks: Marks, open_lists: [Pair]) {
   some(:hint(with_none_open)) = advise(puzzle, marks) else panic("there should be a hint")
-  expect with_none_open.choice == :earliest
+  expect with_none_open.choice == :no_list
   walks = Walks(marks.trail, marks.hats)
   missing = walks.missing_pairs()
   if not missing.is_empty() {
@@ -268,7 +269,7 @@ test "whichever lists are open, hints are true and the earliest, count exactly a
     expect Sketch.of(marks).crossing() == puzzle.answer
   }
 
-  expect choices.has(:earliest) and choices.has(:worked_on)
+  expect choices.has(:no_list) and choices.has(:worked_on)
   expect choices.any(choice => choice is :in_place_of(_, _))
   expect choices.any(choice => choice is :ahead_of(_))
 }

@@ -15,7 +15,7 @@ pub fn nudge(trail: Trail, advice: Advice) -> Text {
       pair = pair_name(trail, hint.meeting.pair(), "and")
       earliest = "The earliest meeting that you can settle now is between {pair}."
       match hint.choice {
-        :earliest => earliest
+        :no_list => earliest
         :worked_on => "Your marks can settle the meeting between {pair}."
         :ahead_of(worked_on) => "{settled_too(trail, worked_on)} {earliest}"
         :in_place_of(worked_on, ways) => "{count_of_ways(trail, worked_on, ways)} {earliest}"

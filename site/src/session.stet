@@ -2,7 +2,7 @@
 import extra/undo
 import ./crossing { Crossing }
 import ./entry { worked_on }
-import ./hint { Advice, advise }
+import ./hint { Advice, advise, evidence_in, is_earliest }
 import ./marks { Hat, Marks }
 import ./meeting { Meeting }
 import ./puzzle { Puzzle }
@@ -264,7 +264,7 @@ pub fn Session.help(self) -> Help? {
   // The page takes every hint from here, so none skips an earlier meeting, whichever lists are
   // open.
   claim if result?.advice is some(:hint(hint)) {
-    hint.is_earliest(Sketch.of(@marks), @puzzle.remarks, @marks.struck)
+    is_earliest(evidence_in(@puzzle, @marks), hint.meeting)
   }
 
   if @asked is some(help) and help.marks == @marks { help } else { none }
@@ -292,7 +292,7 @@ pub fn Session.revealed(self) -> Advice? {
 // The remarks to highlight, which are all that it takes to reach the hint that's shown.
 pub fn Session.cited(self) -> List<Remark> {
   claim if @help()?.advice is some(:hint(hint)) {
-    result == hint.remarks and hint.is_justified(Sketch.of(@marks), @marks.struck)
+    result == hint.remarks and hint.is_justified(evidence_in(@puzzle, @marks))
   } else {
     result.is_empty()
   }
