@@ -1,27 +1,23 @@
 import random { Rng }
+import ./advice { advise }
 import ./crossing { Crossing }
 import ./hint_wording { nudge, reasoning }
 import ./level { Level }
+import ./marks { Marks }
+import ./meeting { all_drawn }
 import ./plain_reasoning { Walks, is_enough }
+import ./puzzle { Puzzle }
 import ./samples {
-  blue, hat, red, right_hats, sample_crossing, sample_remarks, sample_trail, yellow,
+  advice_for, blue, first_meeting, hat, red, right_hats, sample_remarks, sample_trail,
+  second_meeting, yellow,
 }
 import ./trail { Trail }
-
-fn advice_for(hats: [Hat], struck: [Meeting] = []) -> Advice? {
-  advise(
-    Puzzle { answer: sample_crossing(), remarks: sample_remarks },
-    Marks.of(sample_trail, hats, struck: struck),
-  )
-}
+import ./sketch { Sketch }
 
 fn hint_after(hats: [Hat]) -> Hint {
   some(:hint(hint)) = advice_for(hats) else panic("there should be a hint")
   hint
 }
-
-const first_meeting = Meeting { minute: 3, place: 2, aside: red, passer: blue }
-const second_meeting = Meeting { minute: 4, place: 3, aside: yellow, passer: red }
 
 test "the first hint is the first meeting, and rests on one remark" {
   hint = hint_after([])
@@ -59,35 +55,6 @@ test "once the meetings are in, a hint fills the way on from one" {
   hint = hint_after(first_meeting.hats(sample_trail) + second_meeting.hats(sample_trail))
   expect hint.meeting == first_meeting and hint.insight == :gap_after(blue)
   expect hint.hats == [hat(blue, 5, 0)]
-}
-
-test "the earliest wrong hat is pointed out in place of a hint" {
-  hats = [hat(yellow, 7, 0), hat(blue, 4, 3), hat(red, 1, 1), hat(blue, 2, 4)]
-  expect advice_for(hats) == :wrong_hats([hat(blue, 2, 4), hat(blue, 4, 3)])
-}
-
-test "wrong hats come first, and then the earliest wrong strike, which is lifted alone" {
-  struck: List<Meeting> = [second_meeting, Meeting { ..first_meeting, minute: 4 }, first_meeting]
-  expect advice_for([hat(yellow, 7, 0)], struck: struck) == :wrong_hats([hat(yellow, 7, 0)])
-  expect advice_for([], struck: struck) == :wrong_strike(first_meeting)
-  before = Marks.of(sample_trail, [hat(red, 1, 1)], struck: struck)
-  after = Advice.wrong_strike(first_meeting).applied_to(before)
-  expect after.struck == struck[..2] and after.hats == before.hats
-}
-
-test "a wrong mark is pointed out, whichever list is open" {
-  puzzle = Puzzle { answer: sample_crossing(), remarks: sample_remarks }
-  open_lists = [each(Pair(red, blue), Pair(red, yellow))]
-  wrong_hat = Marks.of(sample_trail, [hat(yellow, 7, 0)])
-  expect advise(puzzle, wrong_hat, open_lists: open_lists) == :wrong_hats([hat(yellow, 7, 0)])
-  wrong_strike = Marks.of(sample_trail, [], struck: [second_meeting])
-  expect advise(puzzle, wrong_strike, open_lists: open_lists) == :wrong_strike(second_meeting)
-}
-
-test "a strike on a meeting that the grid shows counts for nothing" {
-  hats = first_meeting.hats(sample_trail)
-  expect advice_for(hats, struck: [first_meeting]) == advice_for(hats)
-  expect advice_for(hats, struck: [first_meeting, second_meeting]) == :wrong_strike(second_meeting)
 }
 
 test "from any right marks, the hints are true and lead to the answer" {

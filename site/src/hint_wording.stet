@@ -1,6 +1,6 @@
 // Puts advice into words: first a nudge that gives nothing away, and then the reasoning.
+import ./advice { Advice }
 import ./deduce { Obstacle }
-import ./hint { Advice }
 import ./marks { Hat }
 import ./meeting { Meeting }
 import ./reason { Reason }

@@ -5,10 +5,13 @@
 //   Blue     5 4 3 2 1 0 0 0 0      Yellow stands aside for Red at minute 4.
 //   Yellow   5 5 4 3 3 2 1 1 0      Yellow also waits on plank 1.
 import random { Rng }
+import ./advice { Advice, advise }
 import ./crossing { Crossing }
 import ./invent { invent_crossing }
 import ./level { Level }
 import ./marks { Hat, Marks }
+import ./meeting { Meeting }
+import ./puzzle { Puzzle }
 import ./remark { Remark }
 import ./sketch { Sketch }
 import ./trail { Hiker, Route, Trail }
@@ -77,4 +80,15 @@ pub fn right_hats(crossing: Crossing, most: Int, edit rng: Rng) -> List<Hat> {
 pub fn invented(level: Level, count: Int) -> List<Crossing> {
   var rng = random.new(1)
   List.filled_by(count, _ => invent_crossing(level, edit rng))
+}
+
+pub const first_meeting = Meeting { minute: 3, place: 2, aside: red, passer: blue }
+pub const second_meeting = Meeting { minute: 4, place: 3, aside: yellow, passer: red }
+
+pub fn sample_puzzle() -> Puzzle {
+  Puzzle { answer: sample_crossing(), remarks: sample_remarks }
+}
+
+pub fn advice_for(hats: [Hat], struck: [Meeting] = []) -> Advice? {
+  advise(sample_puzzle(), Marks.of(sample_trail, hats, struck: struck))
 }

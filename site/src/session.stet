@@ -1,8 +1,9 @@
 // One player's go at one puzzle, and what each thing that they do changes.
 import extra/undo
+import ./advice { Advice, advise, evidence_in }
 import ./crossing { Crossing }
 import ./entry { worked_on }
-import ./hint { Advice, advise, evidence_in, is_earliest }
+import ./hint { is_earliest }
 import ./marks { Hat, Marks }
 import ./meeting { Meeting }
 import ./puzzle { Puzzle }

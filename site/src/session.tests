@@ -1,9 +1,7 @@
 import ./entry { entries }
-import ./samples { blue, hat, red, sample_crossing, sample_remarks, yellow }
+import ./samples { blue, hat, red, sample_crossing, sample_puzzle, yellow }
 
-fn sample_session(hats: [Hat] = []) -> Session {
-  Session(Puzzle { answer: sample_crossing(), remarks: sample_remarks }, hats: hats)
-}
+fn sample_session(hats: [Hat] = []) -> Session { Session(sample_puzzle(), hats: hats) }
 
 fn cell(minute: Int, place: Int) -> Cell { Cell { minute, place } }
 

@@ -1,5 +1,5 @@
 import test_tabs { css, open_tab, wait }
-import ../hint { advise }
+import ../advice { advise }
 import ../hint_wording { nudge, reasoning }
 import ../marks { Hat, Marks }
 import ../plain { walks_of }

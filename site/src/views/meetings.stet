@@ -1,7 +1,7 @@
 // An entry for each two oncoming hikers, which opens to list the ways that they could have met.
 import icons { Icon }
+import ../advice { Advice }
 import ../entry { Entry, entries }
-import ../hint { Advice }
 import ../hint_wording { describe_meeting, describe_reason, pair_name, way_name }
 import ../meeting { Meeting }
 import ../session { Session }
