@@ -2,7 +2,7 @@
 import extra/undo
 import ./advice { Advice, advise, evidence_in }
 import ./crossing { Crossing }
-import ./entry { worked_on }
+import ./help { Adviser, Help }
 import ./hint { is_earliest }
 import ./marks { Hat, Marks }
 import ./meeting { Meeting }
@@ -16,9 +16,6 @@ import ./wording { name, where_and_when }
 
 pub data Cell { minute: Int, place: Int }
 
-// Advice, and the marks and open lists that it was worked out from.
-pub data Help { advice: Advice, marks: Marks, open_lists: List<Pair>, is_revealed: Bool = false }
-
 pub type Session {
   pub readonly puzzle: Puzzle,
   pub readonly marks: Marks,
@@ -30,11 +27,9 @@ pub type Session {
   pub readonly notice: Text? = none,
   history: undo.History<Marks>,
   stroke: Stroke? = none,
-  asked: Help? = none,
+  adviser: Adviser = Adviser(),
 }
-  claim if @asked is some(help) {
-    advise(@puzzle, help.marks, open_lists: help.open_lists) == help.advice
-  }
+  claim @adviser.is_about(@puzzle)
 
 pub fn Session.new(puzzle: Puzzle, hats: [Hat] = [], struck: [Meeting] = []) -> Session {
   Session {
@@ -245,22 +240,37 @@ pub fn Session.clear_hiker(edit self, hiker: Int) {
   @commit(@marks.without(hiker))
 }
 
-// Advice is forgotten, or it would show again along with the marks that it was for.
 pub fn Session.start_over(edit self) {
   claim @marks.is_empty() and @help() is none and @notice is none
 
   @cancel_stroke()
   @commit(Marks(@trail()))
-  @asked = none
+  @adviser.start_over()
 }
 
-// Advice goes stale as soon as the marks change, and then it isn't shown.
+pub fn Session.can_undo(self) -> Bool { @history.can_undo() }
+
+pub fn Session.can_redo(self) -> Bool { @history.can_redo() }
+
+pub fn Session.undo(edit self) {
+  @cancel_stroke()
+  @notice = none
+  @history.undo(edit @marks)
+}
+
+pub fn Session.redo(edit self) {
+  @cancel_stroke()
+  @notice = none
+  @history.redo(edit @marks)
+}
+
+// The help that's showing. help.stet says when it shows, goes and comes back.
 pub fn Session.help(self) -> Help? {
   claim if result is some(help) {
     help.marks == @marks and advise(@puzzle, @marks, open_lists: help.open_lists) == help.advice
   }
 
-  claim if @asked is some(help) and help.marks == @marks { result == help }
+  claim if @adviser.asked is some(help) and help.marks == @marks { result == help }
 
   // The page takes every hint from here, so none skips an earlier meeting, whichever lists are
   // open.
@@ -268,21 +278,7 @@ pub fn Session.help(self) -> Help? {
     is_earliest(evidence_in(@puzzle, @marks), hint.meeting)
   }
 
-  if @asked is some(help) and help.marks == @marks { help } else { none }
-}
-
-// Stale advice shows again if the marks come back. A hint shouldn't, once the player has turned to
-// another list than the one that they asked from, or the one that "Show me" opened.
-pub fn Session.forget_hint_left_behind(edit self, open_lists: [Pair]) {
-  claim @marks == old @marks and @help() == old @help()
-
-  help = @asked else return
-  :hint(hint) = help.advice else return
-  if help.marks == @marks or help.marks == @finished_marks() { return }
-  sketch = Sketch.of(help.marks)
-  pair = worked_on(sketch, open_lists)
-  was_shown = help.is_revealed and pair == hint.meeting.pair()
-  if pair != worked_on(sketch, help.open_lists) and not was_shown { @asked = none }
+  @adviser.showing(@marks)
 }
 
 // The advice, once "Show me" has been pressed.
@@ -301,23 +297,22 @@ pub fn Session.cited(self) -> List<Remark> {
   if @help()?.advice is some(:hint(hint)) { hint.remarks } else { [] }
 }
 
-// The first time gives a nudge, the second shows the reasoning, and the third writes it in.
-// `open_lists` has the lists that are open, with the latest last.
+// One press of the button for hints. `open_lists` has the latest to be opened last.
 pub fn Session.ask_for_help(edit self, open_lists: [Pair]) {
   // A drag that's under way is dropped first.
   spec before = old (@stroke?.before else @marks)
-  spec showing = if old @asked?.marks == before { old @asked } else { none }
+  spec showing = if old @adviser.asked?.marks == before { old @adviser.asked } else { none }
   spec was_nudged = showing is not none
   spec was_shown = showing?.is_revealed else false
 
   // Only the lists that were open at the first press count.
   spec heeded = showing?.open_lists else open_lists
-  spec advice = advise(old @puzzle, before, open_lists: heeded)
+  spec expected = advise(old @puzzle, before, open_lists: heeded)
   claim @puzzle == old @puzzle and @notice is none
 
   claim if not was_shown {
     @marks == before
-      and @help() == advice.map(it => Help {
+      and @help() == expected.map(it => Help {
         advice: it,
         marks: before,
         open_lists: heeded,
@@ -328,7 +323,7 @@ pub fn Session.ask_for_help(edit self, open_lists: [Pair]) {
   // "Mark it" adds the hint's hats and keeps the player's own. "Rub it out" takes just the
   // wrong marks.
   claim if was_shown {
-    advice is some(given)
+    expected is some(given)
       and every hat: Hat { @marks.hats.has(hat) == given.leaves(before, hat) }
       and every way: Meeting {
         @marks.struck.has(way) == (before.struck.has(way) and given != :wrong_strike(way))
@@ -337,34 +332,15 @@ pub fn Session.ask_for_help(edit self, open_lists: [Pair]) {
 
   @cancel_stroke()
   @notice = none
-  match @help() {
-    none => {
-      given = advise(@puzzle, @marks, open_lists: open_lists)
-      @asked = given.map(it => Help { advice: it, marks: @marks, open_lists })
-    }
-    some(help) if not help.is_revealed => @asked = Help { ..help, is_revealed: true }
-    some(help) => @follow(help.advice)
-  }
-}
-
-fn Session.follow(edit self, advice: Advice) {
+  advice = @adviser.press(@puzzle, @marks, open_lists) else return
   @commit(advice.applied_to(@marks))
-  @asked = none
   if advice.hats().last() is some(hat) { @cursor = Cell { minute: hat.minute, place: hat.place } }
 }
 
-pub fn Session.can_undo(self) -> Bool { @history.can_undo() }
+// The page calls this whenever the finished marks or the open lists change.
+pub fn Session.follow_lists(edit self, open_lists: [Pair]) {
+  claim @marks == old @marks and @help() == old @help()
 
-pub fn Session.can_redo(self) -> Bool { @history.can_redo() }
-
-pub fn Session.undo(edit self) {
-  @cancel_stroke()
-  @notice = none
-  @history.undo(edit @marks)
-}
-
-pub fn Session.redo(edit self) {
-  @cancel_stroke()
-  @notice = none
-  @history.redo(edit @marks)
+  // A drag may yet be abandoned, so help has only gone if it shows neither with it nor without.
+  if @help() is none { @adviser.follow_lists(@finished_marks(), open_lists) }
 }

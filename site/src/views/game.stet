@@ -89,7 +89,7 @@ pub view Game(id: PuzzleId, puzzle: Puzzle) {
   task follow_lists {
     restart on @finished, @lists.open
 
-    @session.forget_hint_left_behind(@lists.open)
+    @session.follow_lists(@lists.open)
   }
 
   fn run(command: Command) {

@@ -1,8 +1,9 @@
 // The row of buttons that act on the whole grid.
 import icons { Icon }
+import ../help { Help }
 import ../journal { address }
 import ../progress { PuzzleId }
-import ../session { Help, Session }
+import ../session { Session }
 
 fn next_help(help: Help?) -> Str {
   some(given) = help else return "Hint"
