@@ -12,9 +12,18 @@ import ./sketch { Sketch, only_cells_make_it_complete }
 import ./stroke { Stroke }
 import ./trail { Pair, Trail }
 import ./truth { is_true_of, makes_sense }
-import ./wording { name, where_and_when }
 
 pub data Cell { minute: Int, place: Int }
+
+// Why the last thing that the player did had no effect, or had more than they'd expect.
+pub type Notice =
+  | too_soon(Hat)
+  | too_late(Hat)
+  // Every route has the hat, even in an empty grid.
+  | given(Hat)
+  | rubbed_out(others: Int)
+  // The hat was taken out, but it follows from the rest.
+  | stays(Hat)
 
 pub type Session {
   pub readonly puzzle: Puzzle,
@@ -23,8 +32,7 @@ pub type Session {
   pub readonly hiker: Int = 0,
   // The cell that the keys act on, whose minute is also the one in the picture.
   pub readonly cursor: Cell = Cell { minute: 0, place: 0 },
-  // Why the last thing that the player did had no effect, or had more than they'd expect.
-  pub readonly notice: Text? = none,
+  pub readonly notice: Notice? = none,
   history: undo.History<Marks>,
   stroke: Stroke? = none,
   adviser: Adviser = Adviser(),
@@ -142,9 +150,10 @@ pub fn Session.toggle(edit self, cell: Cell) {
   if @is_solved() { return }
   hat = @hat_at(cell)
   if not hat.is_within_reach(@trail()) {
-    @notice = why_out_of_reach(@trail(), hat)
+    is_too_soon = @trail().steps_to(hat.hiker, hat.place) > hat.minute
+    @notice = if is_too_soon { :too_soon(hat) } else { :too_late(hat) }
   } else if Sketch.blank(@trail()).verdict(hat) == :yes {
-    @notice = "{name(@trail(), @hiker)} has to be {where_and_when(@trail(), hat)}, so that's filled in already."
+    @notice = :given(hat)
   } else if @marks.hats.has(hat) {
     @rub_out(hat)
   } else {
@@ -152,34 +161,19 @@ pub fn Session.toggle(edit self, cell: Cell) {
   }
 }
 
-fn why_out_of_reach(trail: Trail, hat: Hat) -> Text {
-  is_too_soon = trail.steps_to(hat.hiker, hat.place) > hat.minute
-  reason = if is_too_soon {
-    "that's more than a step a minute"
-  } else {
-    "they'd never get across in time"
-  }
-
-  "{name(trail, hat.hiker)} can't be {where_and_when(trail, hat)}: {reason}."
-}
-
 fn Session.write(edit self, hat: Hat) {
   var marks = copy @marks
   marks.add(hat)
   lost = @marks.hats.count(kept => kept.minute != hat.minute and not marks.hats.has(kept))
   @commit(marks)
-  if lost > 0 {
-    @notice = "That rubbed out {lost.with_noun("other mark", "other marks")}, since nobody runs or steps backward."
-  }
+  if lost > 0 { @notice = :rubbed_out(lost) }
 }
 
 fn Session.rub_out(edit self, hat: Hat) {
   var marks = copy @marks
   marks.remove(hat)
   @commit(marks)
-  if Sketch.of(marks).verdict(hat) == :yes {
-    @notice = "That hat stays, since {name(@trail(), hat.hiker)} has no other way through the rest of the marks."
-  }
+  if Sketch.of(marks).verdict(hat) == :yes { @notice = :stays(hat) }
 }
 
 // Returns false if no drag can start from the cell.

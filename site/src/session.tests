@@ -1,9 +1,14 @@
 import ./entry { entries }
 import ./samples { blue, hat, red, sample_crossing, sample_puzzle, yellow }
+import ./wording { describe_notice }
 
 fn sample_session(hats: [Hat] = []) -> Session { Session(sample_puzzle(), hats: hats) }
 
 fn cell(minute: Int, place: Int) -> Cell { Cell { minute, place } }
+
+fn words_of_notice(session: Session) -> Text? {
+  describe_notice(session.trail(), try session.notice)
+}
 
 // All of the sample's answer, but for where Yellow was at minute 7.
 const nearly_done: List<Hat> = [
@@ -22,9 +27,11 @@ test "a second press takes the hat out again" {
 test "a cell that's out of reach is refused, with the reason" {
   var session = sample_session()
   session.toggle(cell(1, 4))
-  expect session.notice == "Red can't be on plank 4 at 9:01: that's more than a step a minute."
+  expect words_of_notice(session)
+    == "Red can't be on plank 4 at 9:01: that's more than a step a minute."
   session.toggle(cell(7, 1))
-  expect session.notice == "Red can't be on plank 1 at 9:07: they'd never get across in time."
+  expect words_of_notice(session)
+    == "Red can't be on plank 1 at 9:07: they'd never get across in time."
   expect not session.can_undo()
 }
 
@@ -32,7 +39,8 @@ test "a step backward rubs out the older hat, says so, and can be undone" {
   var session = sample_session(hats: [hat(red, 3, 3)])
   session.toggle(cell(4, 2))
   expect session.marks.hats == [hat(red, 4, 2)]
-  expect session.notice == "That rubbed out 1 other mark, since nobody runs or steps backward."
+  expect words_of_notice(session)
+    == "That rubbed out 1 other mark, since nobody runs or steps backward."
   session.undo()
   expect session.marks.hats == [hat(red, 3, 3)] and session.notice is none
   session.redo()

@@ -2,7 +2,7 @@
 import ./hint_wording { nudge, reasoning }
 import ./session { Session }
 import ./sketch { Sketch }
-import ./wording { describe_fault, name, say }
+import ./wording { describe_fault, describe_notice, name, say }
 
 pub type Tone = calm | helpful | worried | glad
 
@@ -22,7 +22,10 @@ pub fn status_of(session: Session) -> Status {
     return Status { tone: :glad, text: "Everyone is across, and every remark is true." }
   }
 
-  if session.notice is some(text) { return Status { tone: :worried, text } }
+  if session.notice is some(notice) {
+    return Status { tone: :worried, text: describe_notice(session.trail(), notice) }
+  }
+
   if session.help() is some(help) {
     trail = session.trail()
     text = if help.is_revealed { reasoning(trail, help.advice) } else { nudge(trail, help.advice) }

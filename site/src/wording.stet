@@ -1,6 +1,7 @@
-// Puts times, places, remarks and faults into words.
+// Puts times, places, remarks, faults and notices into words.
 import ./marks { Hat }
 import ./remark { Remark }
+import ./session { Notice }
 import ./sketch { Fault }
 import ./trail { Trail }
 
@@ -88,4 +89,18 @@ pub fn describe_fault(trail: Trail, fault: Fault) -> Text {
     :nobody_aside =>
       "{both} reach {place} together. One has to be there a minute earlier, to stand aside."
   }
+}
+
+pub fn describe_notice(trail: Trail, notice: Notice) -> Text {
+  match notice {
+    :too_soon(hat) => "{cannot_be(trail, hat)}: that's more than a step a minute."
+    :too_late(hat) => "{cannot_be(trail, hat)}: they'd never get across in time."
+    :given(hat) => "{name(trail, hat.hiker)} has to be {where_and_when(trail, hat)}, so that's filled in already."
+    :rubbed_out(others) => "That rubbed out {others.with_noun("other mark", "other marks")}, since nobody runs or steps backward."
+    :stays(hat) => "That hat stays, since {name(trail, hat.hiker)} has no other way through the rest of the marks."
+  }
+}
+
+fn cannot_be(trail: Trail, hat: Hat) -> Text {
+  "{name(trail, hat.hiker)} can't be {where_and_when(trail, hat)}"
 }
