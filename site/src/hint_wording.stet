@@ -5,7 +5,7 @@ import ./marks { Hat }
 import ./meeting { Meeting }
 import ./reason { Reason }
 import ./trail { Pair, Trail }
-import ./wording { clock, listed, name, ornament_at, place_name, say, where_and_when }
+import ./wording { clock, describe_meeting, listed, name, pair_name, say, way_name, where_and_when }
 
 pub fn nudge(trail: Trail, advice: Advice) -> Text {
   :hint(hint) =
@@ -69,20 +69,6 @@ fn correction(trail: Trail, hats: [Hat]) -> Text {
   } else {
     "{first} {later.with_noun("later mark is", "later marks are")} wrong too."
   }
-}
-
-pub fn describe_meeting(trail: Trail, meeting: Meeting) -> Text {
-  (aside, passer) = (name(trail, meeting.aside), name(trail, meeting.passer))
-  "At {clock(meeting.minute)}, {aside} stood in {place_name(trail, meeting.place)} while {passer} edged past."
-}
-
-pub fn pair_name(trail: Trail, pair: Pair, link: Str) -> Text {
-  "{name(trail, pair.one)} {link} {name(trail, pair.other)}"
-}
-
-pub fn way_name(trail: Trail, way: Meeting) -> Text {
-  ornament = ornament_at(trail, way.place) else panic("hikers only meet at a niche")
-  "{clock(way.minute)} {ornament.name}, {name(trail, way.aside)} aside"
 }
 
 fn argument(trail: Trail, meeting: Meeting, ruled_out: Int) -> Text {

@@ -1,9 +1,8 @@
 // What's said while a finished crossing plays back.
 import ./crossing { Crossing }
-import ./hint_wording { describe_meeting }
 import ./meeting { all_drawn }
 import ./sketch { Sketch }
-import ./wording { clock, name, place_name }
+import ./wording { clock, describe_meeting, name, place_name }
 
 type Event = lets_by | freezes | hides | arrives | sets_off
 

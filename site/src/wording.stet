@@ -1,9 +1,10 @@
-// Puts times, places, remarks, faults and notices into words.
+// Puts times, places, meetings, remarks, faults and notices into words.
 import ./marks { Hat }
+import ./meeting { Meeting }
 import ./remark { Remark }
 import ./session { Notice }
 import ./sketch { Fault }
-import ./trail { Trail }
+import ./trail { Pair, Trail }
 
 // Each niche is known by what hangs over it, from west to east.
 pub type Ornament = fern | lantern | bell
@@ -36,6 +37,20 @@ pub fn at_place(trail: Trail, place: Int) -> Text {
 
 pub fn where_and_when(trail: Trail, hat: Hat) -> Text {
   "{at_place(trail, hat.place)} at {clock(hat.minute)}"
+}
+
+pub fn pair_name(trail: Trail, pair: Pair, link: Str) -> Text {
+  "{name(trail, pair.one)} {link} {name(trail, pair.other)}"
+}
+
+pub fn way_name(trail: Trail, way: Meeting) -> Text {
+  ornament = ornament_at(trail, way.place) else panic("hikers only meet at a niche")
+  "{clock(way.minute)} {ornament.name}, {name(trail, way.aside)} aside"
+}
+
+pub fn describe_meeting(trail: Trail, meeting: Meeting) -> Text {
+  (aside, passer) = (name(trail, meeting.aside), name(trail, meeting.passer))
+  "At {clock(meeting.minute)}, {aside} stood in {place_name(trail, meeting.place)} while {passer} edged past."
 }
 
 // Joins phrases as in "a, b or c".

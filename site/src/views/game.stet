@@ -14,8 +14,9 @@ import ../status { status_of }
 import ./grid { Grid }
 import ./guide { HowToPlay, Rules }
 import ./meetings { Meetings }
-import ./party { Dock, Party, Prose }
+import ./party { Dock, Party }
 import ./playback { Playback }
+import ./prose { Prose }
 import ./scene { Scene }
 import ./tools { Tools }
 import ./warning { Warning }

@@ -2,13 +2,14 @@
 import icons { Icon }
 import ../advice { Advice }
 import ../entry { Entry, entries }
-import ../hint_wording { describe_meeting, describe_reason, pair_name, way_name }
+import ../hint_wording { describe_reason }
 import ../meeting { Meeting }
 import ../session { Session }
 import ../sketch { Sketch }
 import ../trail { Pair }
-import ../wording { name }
-import ./party { PairQuotes, Prose }
+import ../wording { describe_meeting, name, pair_name, way_name }
+import ./party { PairQuotes }
+import ./prose { Prose }
 
 // What the player is looking at in the lists. It's no part of their marks.
 pub helper lists(sketch: Sketch) {

@@ -51,12 +51,10 @@ ul { margin: 0; padding: 0.35rem 0; list-style: none }
 .pair-quotes :is(dt, dd, ul) { margin: 0; padding: 0; font-size: inherit }
 .pair-quotes .remark { grid-template-columns: 1.1rem 1fr; padding-block: 0; font-size: inherit }
 
-.hat-name { color: var(--hat-text); font-weight: 700 }
-
 /* Forced colors take away tints and shadows. */
 @media (forced-colors: active) {
   .cited { forced-color-adjust: none; background: Highlight }
-  .cited, .cited :is(span, .hat-name) { color: HighlightText }
+  .cited, .cited span, .cited :global(.hat-name) { color: HighlightText }
   .cited .undecided::before { border-color: currentColor }
   .hiker.chosen { outline: 2px solid CanvasText }
   .chosen small { color: inherit }

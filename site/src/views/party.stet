@@ -3,9 +3,10 @@ import icons { Icon }
 import ../remark { Remark }
 import ../session { Session }
 import ../sketch { Sketch }
-import ../trail { Color, Pair }
+import ../trail { Pair }
 import ../wording { name, say }
 import ./art { HatIcon }
+import ./prose { Prose }
 
 pub view Party(edit session: Session, sketch: Sketch) {
   <section id="party" class="party" aria-label="What the hikers said">
@@ -72,23 +73,6 @@ view Quote(remark: Remark, sketch: Sketch, is_cited: Bool) {
     if is_cited { <span class="sr-only">"Highlighted: "</span> }
     <q><Prose text={say(sketch.trail, remark)}/></q>
   </li>
-}
-
-fn color_in(word: Str) -> Color? {
-  Color.all.first_where(color => word.lower_ascii().starts_with(color.name))
-}
-
-// Text in which each hat's name has its color.
-pub view Prose(text: Str) {
-  for at, word in text.split(' ').list() key at {
-    if at > 0 { " " }
-    if color_in(word) is some(color) {
-      <b class="hat-name hat-{color.name}">{word[..color.name.size]}</b>
-      {word[color.name.size..]}
-    } else {
-      {word}
-    }
-  }
 }
 
 // On a phone the remarks are below the fold, so the hats and the chosen hiker's remarks stay in

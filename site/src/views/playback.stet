@@ -2,7 +2,7 @@
 import icons { Icon }
 import ../crossing { Crossing }
 import ../story { narrate }
-import ./party { Prose }
+import ./prose { Prose }
 
 // How long a minute of the crossing lasts on the screen.
 const ms_a_minute = 1400.0

@@ -2,7 +2,7 @@
 import page
 import ../session { Session }
 import ../warning_place { Span, warning_top }
-import ./party { Prose }
+import ./prose { Prose }
 
 // A screen reader hears the message itself, so the copy is hidden from it.
 pub view Warning(text: Str, session: Session) {

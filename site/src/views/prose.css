@@ -1,0 +1,1 @@
+.hat-name { color: var(--hat-text); font-weight: 700 }
