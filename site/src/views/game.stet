@@ -13,6 +13,7 @@ import ../sketch { Sketch }
 import ../status { status_of }
 import ./grid { Grid }
 import ./guide { HowToPlay, Rules }
+import ./layout { Landmark, scroll_to_hint }
 import ./meetings { Meetings }
 import ./party { Dock, Party }
 import ./playback { Playback }
@@ -78,13 +79,7 @@ pub view Game(id: PuzzleId, puzzle: Puzzle) {
     if @session.help() is none { return }
     picked = @session.revealed()?.way()
     if picked is some(way) { @lists.open_for(way) }
-
-    // Only beside the grid can the papers scroll without taking the words and the button with them.
-    if not Window.matches_media("(max-width: 56rem)") {
-      if picked is some(way) { meetings.scroll_to(way) } else { Window.scroll_into_view("party") }
-    }
-
-    Window.scroll_into_view("message")
+    scroll_to_hint(picked)
   }
 
   task follow_lists {
@@ -118,19 +113,23 @@ pub view Game(id: PuzzleId, puzzle: Puzzle) {
     style.--quotes={puzzle.remarks.count(remark => remark.speaker == @session.hiker)}
     on.keydown={press(event)}
   >
-    <section class="board" aria-label="The walkway">
+    <section id={Landmark.board.id} class="board" aria-label="The walkway">
       <Scene sketch={@sketch} time={@time} solution={@solution}/>
       <Grid session={edit @session} sketch={@sketch} now={@minute} previewed={@lists.previewed}/>
     </section>
-    if @solution is none { <Dock session={edit @session} sketch={@sketch}/> }
-    if @status.tone == :worried { <Warning text={@status.text} session={@session}/> }
+    if @solution is none {
+      <Dock class="dock bar" session={edit @session} sketch={@sketch}/>
+    }
+    if @status.tone == :worried {
+      <Warning class="overlay" text={@status.text} session={@session}/>
+    }
     <div class="desk">
       <Tools id={id} session={edit @session} on.hint={ask_for_help()}/>
-      <p id="message" class="message tone-{@status.tone.name}" role="status">
+      <p id={Landmark.message.id} class="message tone-{@status.tone.name}" role="status">
         <Prose text={@status.text}/>
       </p>
       if @solution is some(crossing) {
-        <Playback player={@player} crossing={crossing} minute={@minute}/>
+        <Playback class="player bar" player={@player} crossing={crossing} minute={@minute}/>
       }
       <div class="papers">
         <Party session={edit @session} sketch={@sketch}/>

@@ -59,7 +59,7 @@ pub view Grid(edit session: Session, sketch: Sketch, now: Int, previewed: Meetin
     }
 
     key.prevent_default()
-    Window.scroll_into_view(id_of(@session.cursor))
+    Window.scroll_into_view(cell_id(@session.cursor))
   }
 
   <div
@@ -69,7 +69,7 @@ pub view Grid(edit session: Session, sketch: Sketch, now: Int, previewed: Meetin
     role="grid"
     aria-label="Places against minutes"
     tabindex="0"
-    aria-activedescendant={id_of(@session.cursor)}
+    aria-activedescendant={cell_id(@session.cursor)}
     on.keydown={press(event)}
   >
     <Headings trail={@trail}/>
@@ -103,7 +103,7 @@ pub view Grid(edit session: Session, sketch: Sketch, now: Int, previewed: Meetin
   </div>
 }
 
-fn id_of(cell: Cell) -> HtmlName { "cell-{cell.minute}-{cell.place}" }
+pub fn cell_id(cell: Cell) -> HtmlName { "cell-{cell.minute}-{cell.place}" }
 
 fn is_part_of(cell: Cell, fault: Fault) -> Bool {
   cell.minute == fault.one.minute and [fault.one.place, fault.other.place].has(cell.place)
@@ -167,7 +167,7 @@ view Square(
   ...div,
 ) {
   <div
-    id={id_of(cell)}
+    id={cell_id(cell)}
     class="square"
     class.ground={not sketch.trail.is_plank(cell.place)}
     class.niche={sketch.trail.has_niche(cell.place)}

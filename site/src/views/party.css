@@ -51,6 +51,11 @@ ul { margin: 0; padding: 0.35rem 0; list-style: none }
 .pair-quotes :is(dt, dd, ul) { margin: 0; padding: 0; font-size: inherit }
 .pair-quotes .remark { grid-template-columns: 1.1rem 1fr; padding-block: 0; font-size: inherit }
 
+/* The dock has a button for each hat. */
+.hats { display: grid; grid-auto-flow: column; grid-auto-columns: 1fr; gap: 0.25rem }
+.hats button { display: flex; align-items: center; justify-content: center; min-height: 2.6rem; border-radius: 8px; color: var(--muted-foreground) }
+.hats [aria-pressed="true"] { background: color-mix(in srgb, var(--hat) 14%, transparent); box-shadow: inset 0 0 0 2px var(--hat) }
+
 /* Forced colors take away tints and shadows. */
 @media (forced-colors: active) {
   .cited { forced-color-adjust: none; background: Highlight }
@@ -58,24 +63,4 @@ ul { margin: 0; padding: 0.35rem 0; list-style: none }
   .cited .undecided::before { border-color: currentColor }
   .hiker.chosen { outline: 2px solid CanvasText }
   .chosen small { color: inherit }
-}
-
-.dock { display: none }
-
-@media (max-width: 56rem) {
-  .dock {
-    display: block;
-    position: sticky;
-    bottom: 0;
-    z-index: 5;
-    padding: 0.35rem 0.4rem 0;
-    border: 1px solid var(--rule);
-    border-radius: var(--radius);
-    background: var(--card);
-    box-shadow: 0 -4px 14px -8px rgb(0 0 0 / 0.3);
-  }
-
-  .hats { display: grid; grid-auto-flow: column; grid-auto-columns: 1fr; gap: 0.25rem }
-  .hats button { display: flex; align-items: center; justify-content: center; min-height: 2.6rem; border-radius: 8px; color: var(--muted-foreground) }
-  .hats [aria-pressed="true"] { background: color-mix(in srgb, var(--hat) 14%, transparent); box-shadow: inset 0 0 0 2px var(--hat) }
 }

@@ -6,10 +6,11 @@ import ../sketch { Sketch }
 import ../trail { Pair }
 import ../wording { name, say }
 import ./art { HatIcon }
+import ./layout { Landmark }
 import ./prose { Prose }
 
 pub view Party(edit session: Session, sketch: Sketch) {
-  <section id="party" class="party" aria-label="What the hikers said">
+  <section id={Landmark.party.id} class="party" aria-label="What the hikers said">
     for hiker, who in sketch.trail.hikers key hiker {
       <article class="hiker hat-{who.color.name}" class.chosen={hiker == @session.hiker}>
         <button
@@ -77,8 +78,8 @@ view Quote(remark: Remark, sketch: Sketch, is_cited: Bool) {
 
 // On a phone the remarks are below the fold, so the hats and the chosen hiker's remarks stay in
 // sight at the bottom of the window.
-pub view Dock(edit session: Session, sketch: Sketch) {
-  <section class="dock" aria-label="The chosen hiker">
+pub view Dock(edit session: Session, sketch: Sketch, ...section) {
+  <section id={Landmark.dock.id} aria-label="The chosen hiker" ...>
     <div class="hats">
       for hiker, who in sketch.trail.hikers key hiker {
         <button

@@ -2,6 +2,7 @@
 import icons { Icon }
 import ../crossing { Crossing }
 import ../story { narrate }
+import ./layout { Landmark }
 import ./prose { Prose }
 
 // How long a minute of the crossing lasts on the screen.
@@ -14,7 +15,7 @@ pub helper player(last_minute: Int, on.stop: F64) {
 
   pub fn start() {
     @time = 0.0
-    Window.scroll_into_view("scene")
+    Window.scroll_into_view(Landmark.scene.id)
   }
 
   pub fn stop() {
@@ -39,8 +40,8 @@ pub helper player(last_minute: Int, on.stop: F64) {
   }
 }
 
-pub view Playback(player: player, crossing: Crossing, minute: Int) {
-  <div class="playback">
+pub view Playback(player: player, crossing: Crossing, minute: Int, ...div) {
+  <div class="playback" ...>
     <button on.click={if player.time is none { player.start() } else { player.stop() }}>
       if player.time is none {
         <Icon name={icons.play}/>"Watch again"

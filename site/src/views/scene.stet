@@ -7,13 +7,14 @@ import ../trail { Hiker, Trail }
 import ../wording { clock }
 import ./art { HatShape }
 import ./cliff { Cliff }
+import ./layout { Landmark }
 
 pub view Scene(sketch: Sketch, time: F64, solution: Crossing?) {
   live minute = minute_at(sketch.trail, time)
   live now = clock(@minute)
 
   <svg
-    id="scene"
+    id={Landmark.scene.id}
     class="scene"
     viewBox="0 0 {cliff.width} 200"
     role="img"

@@ -1,8 +1,6 @@
 /* It's laid out even while it's hidden, so that it can be measured. */
 .copy {
   position: fixed;
-  z-index: 6;
-  width: 25rem;
   margin: 0;
   padding: 0.4rem 0.7rem;
   border: 1px solid var(--false);
@@ -14,7 +12,3 @@
 }
 
 .copy:not(.shown) { visibility: hidden }
-
-@media (max-width: 56rem) {
-  .copy { inset-inline: 0.5rem; width: auto }
-}
