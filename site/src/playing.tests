@@ -4,7 +4,7 @@
 //   Red      0 1 2 3 3 3 4 5 6 7      Red stands aside for Yellow, and then for Blue.
 //   Blue     7 7 6 5 4 3 3 2 1 0      Blue takes over the niche as Red leaves it.
 //   Yellow   7 6 5 4 3 2 1 0 0 0
-import test_tabs { BrowserTab, becomes_true, css, open_blank_tab, open_tab, wait }
+import test_tabs { BrowserTab, becomes_true, css, open_tab, wait }
 import ./crossing { Crossing }
 import ./plain { walks_of }
 
@@ -15,15 +15,6 @@ pub fn await_puzzle(tab: BrowserTab) {
 
 pub fn open_game(address: Str = "/") -> BrowserTab {
   tab = open_tab(address)
-  await_puzzle(tab)
-  tab
-}
-
-pub fn open_on_phone(address: Str, width: Int) -> BrowserTab {
-  tab = open_blank_tab()
-  tab.add_touch_screen()
-  tab.resize(width, 640)
-  tab.visit(address)
   await_puzzle(tab)
   tab
 }

@@ -4,10 +4,10 @@ import ../hint_wording { nudge, reasoning }
 import ../marks { Hat, Marks }
 import ../plain { walks_of }
 import ../playing {
-  await_puzzle, faint_cells, message, open_game, open_on_phone, put, row_of, save_answer, solve,
-  square,
+  await_puzzle, faint_cells, message, open_game, put, row_of, save_answer, solve, square,
 }
 import ../puzzle { Puzzle }
+import ../screens { Screen, box_of, open_on, phone }
 import ../wording { clock, say }
 
 with test_tabs
@@ -194,7 +194,7 @@ test "a passer leaves most of the hiker in the niche in sight" {
   tab = open_game()
   put(tab, "Red", [(3, 3), (4, 3)])
   put(tab, "Yellow", [(4, 3)])
-  (aside, passer) = (tab.bounding_box(css(".mood-hiding")), tab.bounding_box(css(".mood-walking")))
+  (aside, passer) = (box_of(tab, ".mood-hiding"), box_of(tab, ".mood-walking"))
   expect passer.overlaps(aside) and passer.y > aside.y + aside.height * 2.0 / 3.0
 }
 
@@ -305,7 +305,7 @@ test "the shortcuts work straight after going to another puzzle" {
 test "on a phone, the chosen hiker's remarks stay in sight and nothing spills sideways" {
   tab = open_game()
   expect not tab.is_visible(css(".dock"))
-  tab.resize(360, 640)
+  tab.resize(phone.width, phone.height)
   expect tab.is_visible(css(".dock"))
   tab.click("Choose Blue")
   expect tab.texts(css(".dock q"))
@@ -316,12 +316,12 @@ test "on a phone, the chosen hiker's remarks stay in sight and nothing spills si
 }
 
 test "the bigger buttons of a touch screen fit a phone that's 360 wide" {
-  expect not open_on_phone("/", 360).overflows_horizontally(css("html"))
+  expect not open_on(phone, "/").overflows_horizontally(css("html"))
 }
 
 test "nothing spills off any phone, at any stage of a puzzle" {
   set_time_limit(2m)
-  tab = open_on_phone("/?level=vertigo&number=999999", each(320, 360, 390))
+  tab = open_on(Screen { ..phone, width: each(320, 360, 390) }, "/?level=vertigo&number=999999")
   page = css("html")
   expect not tab.overflows_horizontally(page)
   for label in ["Hint", "Show me", "Mark it"] {

@@ -1,5 +1,6 @@
 import test_tabs { css, wait }
 import ../playing { drag_through, message, open_game, put, row_of, square }
+import ../screens { Screen, box_of, is_in_sight, open_on, phone_on_its_side, small_phone }
 
 with test_tabs
 
@@ -76,20 +77,23 @@ test "a finger that scrolls the page leaves no mark, and a tap does" {
 }
 
 test "in a narrow window, the arrows don't take the cursor behind the dock" {
-  tab = open_game(address: "/?level=vertigo&number=1")
-  tab.resize(800, 700)
+  tab = open_on(Screen { width: 800, height: 700 }, "/?level=vertigo&number=1")
   tab.focus(css("#grid"))
   for _ in 0..12 { tab.press("down") }
-  expect not tab.bounding_box(css(".cursor")).overlaps(tab.bounding_box(css(".dock")))
+  expect not box_of(tab, ".cursor").overlaps(box_of(tab, ".dock"))
 }
 
 test "in any window, the cursor goes where the arrows say and stays in sight" {
   set_time_limit(2m)
-  (width, height) = each((1280, 340), (800, 700), (640, 360), (320, 568))
+  screen = each(
+    Screen { width: 1280, height: 340 },
+    Screen { width: 800, height: 700 },
+    Screen { ..phone_on_its_side, is_touched: false },
+    Screen { ..small_phone, is_touched: false },
+  )
 
   // The first hiker has four remarks, which makes the dock tall.
-  tab = open_game(address: "/?level=vertigo&number=62")
-  tab.resize(width, height)
+  tab = open_on(screen, "/?level=vertigo&number=62")
   last_minute = tab.count(css(".minute")) - 1
 
   // The mouse is left lying on the grid, which scrolls under it.
@@ -100,8 +104,6 @@ test "in any window, the cursor goes where the arrows say and stays in sight" {
     wait(50ms)
     minute = min(step, 2 * last_minute - step)
     expect tab.attribute(css("#grid"), "aria-activedescendant") == "cell-{minute}-4"
-    cursor = tab.bounding_box(css(".cursor"))
-    expect -1.0 <= cursor.y and cursor.y + cursor.height <= F64(height) + 1.0
-    expect not tab.is_visible(css(".dock")) or not cursor.overlaps(tab.bounding_box(css(".dock")))
+    expect is_in_sight(tab, screen, box_of(tab, ".cursor"), slack: 1.0)
   }
 }

@@ -1,35 +1,33 @@
 // What the page says about a tap, and the playback, in a window that's too small for everything.
 import test_tabs { BoundingBox, BrowserTab, css, wait }
 import ../level { Level }
-import ../playing { message, open_game, open_list, open_on_phone, save_answer, square }
+import ../playing { message, open_list, save_answer, square }
 import ../puzzle { Puzzle }
+import ../screens {
+  Screen, bottom, box_of, is_in_sight, long_phone_on_its_side, open_on, phone, phone_on_its_side,
+  small_phone,
+}
 
 with test_tabs
 
 const vertigo_3 = "/?level=vertigo&number=3"
-
-// It's wholly in the window, and not behind the dock.
-fn is_in_sight(tab: BrowserTab, box: BoundingBox, window_height: Int) -> Bool {
-  is_covered = tab.is_visible(css(".dock")) and box.overlaps(tab.bounding_box(css(".dock")))
-  0.0 <= box.y and box.y + box.height <= F64(window_height) + 1.0 and not is_covered
-}
 
 // Where the message's words are shown.
 fn places_of_message(tab: BrowserTab) -> List<BoundingBox> {
   tab.bounding_boxes(css("main p", text: message(tab)))
 }
 
-fn check_tap(tab: BrowserTab, minute: Int, place: Int, window_height: Int) {
-  (grid, cell) = (tab.bounding_box(css("#grid")), tab.bounding_box(square(minute, place)))
+fn check_tap(tab: BrowserTab, screen: Screen, minute: Int, place: Int) {
+  (grid, cell) = (box_of(tab, "#grid"), tab.bounding_box(square(minute, place)))
 
   // It aims at the row, since a step that aims at a cell first scrolls the cell's margin into view.
   row = css(".minute:has(#cell-{minute}-{place})")
   tab.finger_down(row, cell.x - grid.x + cell.width / 2.0, cell.height / 2.0)
   tab.finger_up()
   wait(50ms)
-  expect tab.count(css(".message.tone-worried")) == 1 and tab.bounding_box(css("#grid")) == grid
+  expect tab.count(css(".message.tone-worried")) == 1 and box_of(tab, "#grid") == grid
   places = places_of_message(tab)
-  expect places.count(box => is_in_sight(tab, box, window_height)) == 1
+  expect places.count(box => is_in_sight(tab, screen, box)) == 1
   expect not places.any(box => box.overlaps(cell))
 }
 
@@ -50,16 +48,16 @@ test "on a phone, a refusal, rubbed-out hats and a ruled-out remark are told in 
     ),
   )
 
-  tab = open_on_phone(address, 360)
+  tab = open_on(phone, address)
   for at, (minute, place) in cells {
     if at < cells.size - 1 {
       tab.tap(square(minute, place))
     } else {
-      check_tap(tab, minute, place, 640)
+      check_tap(tab, phone, minute, place)
     }
   }
 
-  expect message(tab) == words and tab.bounding_box(css("h1")).y > 0.0
+  expect message(tab) == words and box_of(tab, "h1").y > 0.0
   for control in tab.bounding_boxes(css(".masthead > *, #grid, .dock, .tools")) {
     expect not places_of_message(tab).any(box => box.overlaps(control))
   }
@@ -67,42 +65,40 @@ test "on a phone, a refusal, rubbed-out hats and a ruled-out remark are told in 
 
 test "a warning stays in sight when another hiker's remarks push the message out of the window" {
   set_time_limit(2m)
-  tab = open_on_phone("/?level=vertigo&number=3", 360)
+  tab = open_on(phone, vertigo_3)
   tab.tap(square(5, 5))
   words = message(tab)
-  own = tab.bounding_box(css(".message"))
-  tab.scroll_by(css("main"), 0.0, own.y + own.height - 635.0)
+  own = box_of(tab, ".message")
+  tab.scroll_by(css("main"), 0.0, bottom(own) - 635.0)
   wait(500ms)
   expect places_of_message(tab).size == 1
   tab.press("5")
   wait(50ms)
-  expect message(tab) == words and not is_in_sight(tab, tab.bounding_box(css(".message")), 640)
-  expect places_of_message(tab).count(box => is_in_sight(tab, box, 640)) == 1
+  expect message(tab) == words and not is_in_sight(tab, phone, box_of(tab, ".message"), slack: 1.0)
+  expect places_of_message(tab).count(box => is_in_sight(tab, phone, box)) == 1
   tab.press("ctrl+z")
   expect tab.texts(css("main p", text: words)) == []
 }
 
-// Phones upright and on their sides. The last is wide enough to have the message beside the grid.
-const windows: List<(Int, Int)> = [(360, 640), (320, 568), (640, 360), (915, 412)]
-
 test "in any window, however it's scrolled, a tap on any row is answered in sight" {
   set_time_limit(4m)
-  (width, height) = windows[each(0..windows.size)]
+  screen = each(phone, small_phone, phone_on_its_side, long_phone_on_its_side)
 
   // The first hiker has four remarks, which makes the dock tall.
-  tab = open_on_phone("/?level=vertigo&number=62", width)
-  tab.resize(width, height)
+  tab = open_on(screen, "/?level=vertigo&number=62")
   var tapped = Set<Int>()
   for _ in 0..8 {
     rows = tab.bounding_boxes(css(".minute"))
-    in_sight = List.filled_by(rows.size, at => at).filter(at => is_in_sight(tab, rows[at], height))
+    in_sight = List
+      .filled_by(rows.size, at => at)
+      .filter(at => is_in_sight(tab, screen, rows[at], slack: 1.0))
     for at, minute in in_sight {
       // Only the rows near the window's edges could be covered.
       if 3 <= at < in_sight.size - 2 { continue }
 
       // Choosing the hiker clears the last message. They can't be across early, or at home late.
       tab.press("1")
-      check_tap(tab, minute, if minute < 7 { 9 } else { 0 }, height)
+      check_tap(tab, screen, minute, if minute < 7 { 9 } else { 0 })
       tapped.add(minute)
     }
 
@@ -115,12 +111,12 @@ test "in any window, however it's scrolled, a tap on any row is answered in sigh
 
 test "on a phone, a warning about a way that's marked is in sight, and covers no way that has the focus" {
   set_time_limit(2m)
-  tab = open_on_phone(vertigo_3, 360)
+  tab = open_on(phone, vertigo_3)
   _ = open_list(tab, "Blue with Red")
   tab.tap("Mark 9:08 bell, Red aside for Blue")
   wait(50ms)
   expect message(tab).ends_with("These marks rule that out.")
-  expect places_of_message(tab).count(box => is_in_sight(tab, box, 640)) == 1
+  expect places_of_message(tab).count(box => is_in_sight(tab, phone, box)) == 1
 
   _ = open_list(tab, "Yellow with Purple")
   for _ in 0..2 * tab.count(css(".way")) {
@@ -132,25 +128,25 @@ test "on a phone, a warning about a way that's marked is in sight, and covers no
 
   tab.scroll_by(css(".way:focus-within"), 0.0, 5000.0)
   wait(500ms)
-  last = tab.bounding_box(css(".primer button"))
-  expect is_in_sight(tab, last, 640) and not places_of_message(tab).any(box => box.overlaps(last))
+  last = box_of(tab, ".primer button")
+  expect is_in_sight(tab, phone, last) and not places_of_message(tab).any(box => box.overlaps(last))
 }
 
-fn check_playback(tab: BrowserTab, window_height: Int) {
-  (picture, caption) = (tab.bounding_box(css("#scene")), tab.bounding_box(css(".story")))
+fn check_playback(tab: BrowserTab, screen: Screen) {
+  (picture, caption) = (box_of(tab, "#scene"), box_of(tab, ".story"))
   stop = tab.bounding_box("Stop")
-  for box in [picture, caption, stop] { expect is_in_sight(tab, box, window_height) }
+  for box in [picture, caption, stop] { expect is_in_sight(tab, screen, box) }
   expect not picture.overlaps(caption) and not picture.overlaps(stop)
 }
 
 test "on a phone, Vertigo 3 plays back with its picture, its caption and Stop in sight" {
   set_time_limit(3m)
-  tab = open_on_phone(vertigo_3, 360)
+  tab = open_on(phone, vertigo_3)
   tab.set_frame_rate(4)
   while tab.count(css("button.hint")) == 1 { tab.tap(css("button.hint")) }
   for _ in 0..13 {
     wait(1400ms)
-    check_playback(tab, 640)
+    check_playback(tab, phone)
   }
 
   tab.tap("Stop")
@@ -159,32 +155,31 @@ test "on a phone, Vertigo 3 plays back with its picture, its caption and Stop in
 
 test "in any window, each level plays back with its picture, its caption and Stop in sight" {
   set_time_limit(4m)
-  (width, height) = windows[each(0..windows.size)]
+  screen = each(phone, small_phone, phone_on_its_side, long_phone_on_its_side)
   level = each(Level.stroll, Level.scramble, Level.vertigo)
-  tab = open_on_phone("/?level={level.name}&number=3", width)
-  tab.resize(width, height)
+  tab = open_on(screen, "/?level={level.name}&number=3")
   tab.set_frame_rate(4)
   save_answer(tab, "marks/{level.name}/3", Puzzle(level, 3).answer)
   tab.tap("Watch again")
   for _ in 0..3 {
     wait(2800ms)
-    check_playback(tab, height)
+    check_playback(tab, screen)
   }
 }
 
 test "the layout and a hint's scrolling both change between 896 and 897 pixels" {
   set_time_limit(2m)
   (width, is_narrow) = each((896, true), (897, false))
-  tab = open_game()
-  tab.resize(width, 800)
+  screen = Screen { width, height: 800 }
+  tab = open_on(screen, "/")
   for label in ["Hint", "Show me"] { tab.click(label) }
   wait(100ms)
-  (grid, words) = (tab.bounding_box(css("#grid")), tab.bounding_box(css(".message")))
-  way = tab.bounding_box(css(".picked"))
-  expect tab.is_visible(css(".dock")) == is_narrow and is_in_sight(tab, words, 800)
+  (grid, words) = (box_of(tab, "#grid"), box_of(tab, ".message"))
+  way = box_of(tab, ".picked")
+  expect tab.is_visible(css(".dock")) == is_narrow and is_in_sight(tab, screen, words)
   if is_narrow {
-    expect words.y >= grid.y + grid.height and way.y >= 800.0
+    expect words.y >= bottom(grid) and way.y >= 800.0
   } else {
-    expect words.x >= grid.x + grid.width and is_in_sight(tab, way, 800)
+    expect words.x >= grid.x + grid.width and is_in_sight(tab, screen, way)
   }
 }

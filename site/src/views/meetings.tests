@@ -1,8 +1,8 @@
-import test_tabs { BrowserTab, css, wait }
+import test_tabs { css, wait }
 import ../playing {
-  await_puzzle, faint_cells, message, open_game, open_list, open_on_phone, put, row_of, solve,
-  square, ways_in,
+  await_puzzle, faint_cells, message, open_game, open_list, put, row_of, solve, square, ways_in,
 }
+import ../screens { Screen, bottom, box_of, is_in_sight, open_on, phone }
 
 with test_tabs
 
@@ -236,21 +236,16 @@ test "the grid shows the hint's hats or another way's, whichever was asked for l
   expect faint_cells(tab, "red") == [(3, 3), (4, 3)] and tab.count(css(".hinted")) == 3
 }
 
-fn is_in_sight(tab: BrowserTab, selector: Str, window_height: F64) -> Bool {
-  box = tab.bounding_box(css(selector))
-  is_covered = tab.is_visible(css(".dock")) and box.overlaps(tab.bounding_box(css(".dock")))
-  0.0 <= box.y and box.y + box.height <= window_height and not is_covered
-}
-
 test "on a phone, a hint's words and its button come into sight" {
   set_time_limit(2m)
-  tab = open_on_phone("/?level=vertigo&number=3", 360)
+  tab = open_on(phone, "/?level=vertigo&number=3")
   uses_keys = each(false, true)
-  expect not is_in_sight(tab, ".message", 640.0)
+  expect not is_in_sight(tab, phone, box_of(tab, ".message"))
   for label in ["Hint", "Show me"] {
     if uses_keys { tab.press("h") } else { tab.tap(label) }
     wait(100ms)
-    expect is_in_sight(tab, ".message", 640.0) and is_in_sight(tab, "button.hint", 640.0)
+    expect is_in_sight(tab, phone, box_of(tab, ".message"))
+      and is_in_sight(tab, phone, box_of(tab, "button.hint"))
   }
 
   expect tab.count(css(".reason")) == 18 and not tab.overflows_horizontally(css("html"))
@@ -258,26 +253,27 @@ test "on a phone, a hint's words and its button come into sight" {
 
 test "beside the grid, Show me brings its list into sight, and the grid and the button stay put" {
   set_time_limit(2m)
-  tab = open_game(address: "/?level=vertigo&number=3")
-  tab.resize(1280, 720)
+  screen = Screen { width: 1280, height: 720 }
+  tab = open_on(screen, "/?level=vertigo&number=3")
   before = tab.bounding_boxes(css("#grid, button.hint"))
   for label in ["Hint", "Show me"] { tab.click(label) }
   wait(100ms)
-  expect is_in_sight(tab, ".message", 720.0) and is_in_sight(tab, ".picked", 720.0)
-  expect is_in_sight(tab, ".way:nth-child(6)", 720.0)
+  expect is_in_sight(tab, screen, box_of(tab, ".message"))
+    and is_in_sight(tab, screen, box_of(tab, ".picked"))
+  expect is_in_sight(tab, screen, box_of(tab, ".way:nth-child(6)"))
   tab.hover(css(".way:last-child .name"))
   expect tab.bounding_boxes(css("#grid, button.hint")) == before
 
   // The next nudge is about the remarks, which the list had pushed out of sight.
   for label in ["Mark it", "Hint"] { tab.click(label) }
   wait(100ms)
-  (papers, party) = (tab.bounding_box(css(".papers")), tab.bounding_box(css(".party")))
-  expect papers.y <= party.y and party.y + party.height <= papers.y + papers.height
+  (papers, party) = (box_of(tab, ".papers"), box_of(tab, ".party"))
+  expect papers.y <= party.y and bottom(party) <= bottom(papers)
 }
 
 test "on a phone, a finger can look at and strike every way of a long list" {
   set_time_limit(4m)
-  tab = open_on_phone("/?level=vertigo&number=3", 360)
+  tab = open_on(phone, "/?level=vertigo&number=3")
   tab.tap(css("#entry-1-4 .opener"))
   tab.tap(css(".way:first-child .name"))
   expect tab.count(css(".faint")) == 4

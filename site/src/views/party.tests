@@ -1,5 +1,6 @@
 import test_tabs { css }
 import ../playing { open_game }
+import ../screens { Screen, open_on, phone }
 
 with test_tabs
 
@@ -18,8 +19,10 @@ test "a screen reader is told which remark is highlighted, until the hint is mar
 
 test "wherever remarks are shown, a screen reader is told of just those that are highlighted" {
   set_time_limit(2m)
-  tab = open_game(address: "/?level={each("stroll", "scramble")}&number=3")
-  tab.resize(360, 640)
+  tab = open_on(
+    Screen { ..phone, is_touched: false },
+    "/?level={each("stroll", "scramble")}&number=3",
+  )
   var places = Set<Text>()
 
   // Each press of Hint is looked at with each hiker in the dock.

@@ -1,6 +1,9 @@
 // An open list's title and remarks, which stay in sight above its ways.
-import test_tabs { BrowserTab, css, wait }
-import ../playing { open_game, open_list, open_on_phone, put }
+import test_tabs { BoundingBox, BrowserTab, css, wait }
+import ../playing { open_game, open_list, put }
+import ../screens {
+  Screen, bottom, box_of, is_in_sight_in_papers, laptop, open_on, phone, phone_on_its_side,
+}
 
 with test_tabs
 
@@ -20,39 +23,15 @@ test "an open list has just its two hikers' remarks, judged and highlighted like
   expect crossed == tab.texts(css(".party .verdict-no q"))
 }
 
-data Screen { width: Int, height: Int, is_touched: Bool }
-
-const laptop = Screen { width: 1366, height: 650, is_touched: false }
-const phone = Screen { width: 360, height: 640, is_touched: true }
-const phone_on_its_side = Screen { width: 640, height: 360, is_touched: true }
-
 const vertigo_3 = "/?level=vertigo&number=3"
 
 // Green and Yellow have eleven remarks, which is the most that were found in 6,500 puzzles.
 const talkative = "/?level=scramble&number=248"
 
-fn open_on(screen: Screen, address: Str) -> BrowserTab {
-  tab = if screen.is_touched {
-    open_on_phone(address, screen.width)
-  } else {
-    open_game(address: address)
-  }
-
-  tab.resize(screen.width, screen.height)
-  tab
-}
-
-// The top and bottom of what can be seen of the papers, to within a pixel.
-fn sight(tab: BrowserTab, screen: Screen) -> (F64, F64) {
-  papers = tab.bounding_box(css(".papers"))
-  (max(papers.y, 0.0) - 1.0, min(papers.y + papers.height, F64(screen.height)) + 1.0)
-}
-
 // The head is in sight, and the way is in sight below it.
 fn is_clear(tab: BrowserTab, screen: Screen, way: Str) -> Bool {
-  (top, bottom) = sight(tab, screen)
-  (head, row) = (tab.bounding_box(css(".pinned")), tab.bounding_box(css(way)))
-  top <= head.y and head.y + head.height <= row.y + 1.0 and row.y + row.height <= bottom
+  (head, row) = (box_of(tab, ".pinned"), tab.bounding_box(css(way)))
+  [head, row].all(box => is_in_sight_in_papers(tab, screen, box)) and bottom(head) <= row.y + 1.0
 }
 
 test "at a list's last way, its title and all its remarks are in sight, with room to work" {
@@ -64,14 +43,15 @@ test "at a list's last way, its title and all its remarks are in sight, with roo
   _ = open_list(tab, title)
   tab.hover(css(".way:last-child"))
   expect tab.texts(css(".pinned .title")) == [title] and tab.count(css(".pinned q")) == remarks
-  head = tab.bounding_box(css(".pinned"))
+  head = box_of(tab, ".pinned")
   for box in tab.bounding_boxes(css(".pinned .title, .pinned q")) {
-    expect head.y <= box.y and box.y + box.height <= head.y + head.height
+    expect head.y <= box.y and bottom(box) <= bottom(head)
   }
 
   expect is_clear(tab, screen, ".way:last-child")
-  row_height = tab.bounding_box(css(".way:last-child")).height
-  expect sight(tab, screen).1 - (head.y + head.height) >= 6.0 * row_height
+  row_height = box_of(tab, ".way:last-child").height
+  six_rows = BoundingBox { ..head, y: bottom(head), height: 6.0 * row_height }
+  expect is_in_sight_in_papers(tab, screen, six_rows)
   expect not tab.overflows_horizontally(css("html"))
 }
 
@@ -127,8 +107,6 @@ test "a list that's closed from partway down keeps its title in sight" {
   tab.hover(css("{entry} .way:last-child .name"))
   tab.click(css("{entry} .opener"))
   wait(100ms)
-  (top, bottom) = sight(tab, screen)
-  title = tab.bounding_box(css("{entry} .opener"))
   expect tab.count(css("{entry} .way")) == 0
-  expect top <= title.y and title.y + title.height <= bottom
+  expect is_in_sight_in_papers(tab, screen, box_of(tab, "{entry} .opener"))
 }
