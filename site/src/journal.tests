@@ -1,3 +1,4 @@
+// Links, what's saved, and two tabs at once.
 import test_tabs { css, wait }
 import ./level { Level }
 import ./playing {
@@ -108,6 +109,18 @@ test "saved marks that make no sense are left out" {
   tab.reload()
   await_puzzle(tab)
   expect row_of(tab, "red") == "0...234567"
+}
+
+test "hats that were saved before there were lists open, and narrow them" {
+  tab = open_game()
+  hats = `[{"hiker":0,"minute":3,"place":3},{"hiker":0,"minute":5,"place":3}]`
+  tab.store(:local, "marks/stroll/1", hats)
+  tab.reload()
+  await_puzzle(tab)
+  expect tab.count(css(".marked")) == 2
+    and tab.count(css("#cell-3-3 .marked, #cell-5-3 .marked")) == 2
+  expect ways_in(tab, open_list(tab, "Red with Yellow")) == ["9:04 fern, Red", "9:05 fern, Red"]
+  expect tab.count(css(".struck")) == 0 and tab.stored(:local, "marks/stroll/1") == hats
 }
 
 test "a strike is kept while hats hide its way, through a reload too" {

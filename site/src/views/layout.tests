@@ -1,16 +1,245 @@
-// What the page says about a tap, and the playback, in a window that's too small for everything.
+// Whatever depends on the window's size: what fits in it, and what stays in sight.
 import test_tabs { BoundingBox, BrowserTab, css, wait }
 import ../level { Level }
-import ../playing { message, open_list, save_answer, square }
+import ../playing { message, open_game, open_list, row_of, save_answer, square }
 import ../puzzle { Puzzle }
 import ../screens {
-  Screen, bottom, box_of, is_in_sight, long_phone_on_its_side, open_on, phone, phone_on_its_side,
-  small_phone,
+  Screen, bottom, box_of, is_in_sight, is_in_sight_in_papers, laptop, long_phone_on_its_side,
+  open_on, phone, phone_on_its_side, small_phone,
 }
 
 with test_tabs
 
 const vertigo_3 = "/?level=vertigo&number=3"
+
+// Green and Yellow have eleven remarks, which is the most that were found in 6,500 puzzles.
+const talkative = "/?level=scramble&number=248"
+
+// What fits.
+
+test "the layout and a hint's scrolling both change between 896 and 897 pixels" {
+  set_time_limit(2m)
+  (width, is_narrow) = each((896, true), (897, false))
+  screen = Screen { width, height: 800 }
+  tab = open_on(screen, "/")
+  for label in ["Hint", "Show me"] { tab.click(label) }
+  wait(100ms)
+  (grid, words) = (box_of(tab, "#grid"), box_of(tab, ".message"))
+  way = box_of(tab, ".picked")
+  expect tab.is_visible(css(".dock")) == is_narrow and is_in_sight(tab, screen, words)
+  if is_narrow {
+    expect words.y >= bottom(grid) and way.y >= 800.0
+  } else {
+    expect words.x >= grid.x + grid.width and is_in_sight(tab, screen, way)
+  }
+}
+
+test "on a phone, the chosen hiker's remarks stay in sight and nothing spills sideways" {
+  tab = open_game()
+  expect not tab.is_visible(css(".dock"))
+  tab.resize(phone.width, phone.height)
+  expect tab.is_visible(css(".dock"))
+  tab.click("Choose Blue")
+  expect tab.texts(css(".dock q"))
+    == ["I waited once in the fern niche.", "I met the red hat at the fern niche."]
+  tab.click(square(2, 5))
+  expect row_of(tab, "blue") == "765......0"
+  expect not tab.overflows_horizontally(css("html"))
+}
+
+test "the bigger buttons of a touch screen fit a phone that's 360 wide" {
+  expect not open_on(phone, "/").overflows_horizontally(css("html"))
+}
+
+test "nothing spills off any phone, at any stage of a puzzle" {
+  set_time_limit(2m)
+  tab = open_on(Screen { ..phone, width: each(320, 360, 390) }, "/?level=vertigo&number=999999")
+  page = css("html")
+  expect not tab.overflows_horizontally(page)
+  for label in ["Hint", "Show me", "Mark it"] {
+    tab.tap(label)
+    expect not tab.overflows_horizontally(page)
+  }
+
+  save_answer(tab, "marks/vertigo/999999", Puzzle(:vertigo, 999_999).answer)
+  expect tab.is_visible("Next puzzle") and not tab.overflows_horizontally(page)
+  tab.tap("How to play")
+  expect not tab.overflows_horizontally(css("dialog"))
+}
+
+test "on a phone, a finger can look at and strike every way of a long list" {
+  set_time_limit(4m)
+  tab = open_on(phone, vertigo_3)
+  tab.tap(css("#entry-1-4 .opener"))
+  tab.tap(css(".way:first-child .name"))
+  expect tab.count(css(".faint")) == 4
+  for row in 1..=19 {
+    // Each row scrolls to where the last one was, and a tap there at once would be a double press.
+    wait(1s)
+    tab.tap(css(".way:nth-child({row}) button", text: "Strike"))
+  }
+
+  expect tab.count(css(".struck")) == 19 and tab.count(css(".impossible")) == 1
+  expect not tab.overflows_horizontally(css("html"))
+}
+
+// The cursor.
+
+test "in a narrow window, the arrows don't take the cursor behind the dock" {
+  tab = open_on(Screen { width: 800, height: 700 }, "/?level=vertigo&number=1")
+  tab.focus(css("#grid"))
+  for _ in 0..12 { tab.press("down") }
+  expect not box_of(tab, ".cursor").overlaps(box_of(tab, ".dock"))
+}
+
+test "in any window, the cursor goes where the arrows say and stays in sight" {
+  set_time_limit(2m)
+  screen = each(
+    Screen { width: 1280, height: 340 },
+    Screen { width: 800, height: 700 },
+    Screen { ..phone_on_its_side, is_touched: false },
+    Screen { ..small_phone, is_touched: false },
+  )
+
+  // The first hiker has four remarks, which makes the dock tall.
+  tab = open_on(screen, "/?level=vertigo&number=62")
+  last_minute = tab.count(css(".minute")) - 1
+
+  // The mouse is left lying on the grid, which scrolls under it.
+  tab.hover(square(0, 4))
+  tab.focus(css("#grid"))
+  for step in 1..=2 * last_minute {
+    tab.press(if step <= last_minute { "down" } else { "up" })
+    wait(50ms)
+    minute = min(step, 2 * last_minute - step)
+    expect tab.attribute(css("#grid"), "aria-activedescendant") == "cell-{minute}-4"
+    expect is_in_sight(tab, screen, box_of(tab, ".cursor"), slack: 1.0)
+  }
+}
+
+// Hints.
+
+test "on a phone, a hint's words and its button come into sight" {
+  set_time_limit(2m)
+  tab = open_on(phone, vertigo_3)
+  uses_keys = each(false, true)
+  expect not is_in_sight(tab, phone, box_of(tab, ".message"))
+  for label in ["Hint", "Show me"] {
+    if uses_keys { tab.press("h") } else { tab.tap(label) }
+    wait(100ms)
+    expect is_in_sight(tab, phone, box_of(tab, ".message"))
+      and is_in_sight(tab, phone, box_of(tab, "button.hint"))
+  }
+
+  expect tab.count(css(".reason")) == 18 and not tab.overflows_horizontally(css("html"))
+}
+
+test "beside the grid, Show me brings its list into sight, and the grid and the button stay put" {
+  set_time_limit(2m)
+  screen = Screen { width: 1280, height: 720 }
+  tab = open_on(screen, vertigo_3)
+  before = tab.bounding_boxes(css("#grid, button.hint"))
+  for label in ["Hint", "Show me"] { tab.click(label) }
+  wait(100ms)
+  expect is_in_sight(tab, screen, box_of(tab, ".message"))
+    and is_in_sight(tab, screen, box_of(tab, ".picked"))
+  expect is_in_sight(tab, screen, box_of(tab, ".way:nth-child(6)"))
+  tab.hover(css(".way:last-child .name"))
+  expect tab.bounding_boxes(css("#grid, button.hint")) == before
+
+  // The next nudge is about the remarks, which the list had pushed out of sight.
+  for label in ["Mark it", "Hint"] { tab.click(label) }
+  wait(100ms)
+  (papers, party) = (box_of(tab, ".papers"), box_of(tab, ".party"))
+  expect papers.y <= party.y and bottom(party) <= bottom(papers)
+}
+
+// An open list's head, which has its title and remarks.
+
+// The head is in sight, and the way is in sight below it.
+fn is_clear(tab: BrowserTab, screen: Screen, way: Str) -> Bool {
+  (head, row) = (box_of(tab, ".pinned"), tab.bounding_box(css(way)))
+  [head, row].all(box => is_in_sight_in_papers(tab, screen, box)) and bottom(head) <= row.y + 1.0
+}
+
+test "at a list's last way, its title and all its remarks are in sight, with room to work" {
+  set_time_limit(2m)
+  screen = each(laptop, phone)
+  (address, title, remarks) =
+    each((vertigo_3, "Yellow with Purple", 3), (talkative, "Green with Yellow", 11))
+  tab = open_on(screen, address)
+  _ = open_list(tab, title)
+  tab.hover(css(".way:last-child"))
+  expect tab.texts(css(".pinned .title")) == [title] and tab.count(css(".pinned q")) == remarks
+  head = box_of(tab, ".pinned")
+  for box in tab.bounding_boxes(css(".pinned .title, .pinned q")) {
+    expect head.y <= box.y and bottom(box) <= bottom(head)
+  }
+
+  expect is_clear(tab, screen, ".way:last-child")
+  row_height = box_of(tab, ".way:last-child").height
+  six_rows = BoundingBox { ..head, y: bottom(head), height: 6.0 * row_height }
+  expect is_in_sight_in_papers(tab, screen, six_rows)
+  expect not tab.overflows_horizontally(css("html"))
+}
+
+test "the keyboard can strike each of 19 ways and bring it back, and none is ever covered" {
+  set_time_limit(4m)
+  screen = each(laptop, phone)
+  tab = open_on(screen, vertigo_3)
+  _ = open_list(tab, "Yellow with Purple")
+  for row in 1..=19 {
+    tab.press("tab")
+    expect is_clear(tab, screen, ".way:nth-child({row}):focus-within")
+    for key in ["enter", "tab"] { tab.press(key) }
+  }
+
+  expect tab.count(css(".struck")) == 19
+  for row in reverse 1..=19 {
+    expect is_clear(tab, screen, ".way:nth-child({row}):focus-within")
+    for key in ["shift+tab", "enter", "shift+tab"] { tab.press(key) }
+  }
+
+  expect tab.count(css(".struck")) == 0
+}
+
+test "nor is one covered by the tallest head, even where that has to scroll" {
+  set_time_limit(4m)
+  screen = each(laptop, phone, phone_on_its_side)
+  tab = open_on(screen, talkative)
+  _ = open_list(tab, "Green with Yellow")
+  tab.focus(css(".way:last-child button", text: "Mark"))
+  for row in reverse 1..=14 {
+    expect is_clear(tab, screen, ".way:nth-child({row}):focus-within")
+    for _ in 0..2 { tab.press("shift+tab") }
+  }
+}
+
+test "Show me leaves its way clear of the head, even from further down the list" {
+  set_time_limit(2m)
+  tab = open_on(laptop, vertigo_3)
+  _ = open_list(tab, "Blue with Green")
+  tab.click("Hint")
+  tab.hover(css(".way:last-child .name"))
+  tab.click("Show me")
+  wait(100ms)
+  expect is_clear(tab, laptop, ".picked")
+}
+
+test "a list that's closed from partway down keeps its title in sight" {
+  set_time_limit(2m)
+  screen = each(laptop, phone)
+  tab = open_on(screen, vertigo_3)
+  _ = open_list(tab, "Blue with Green")
+  entry = open_list(tab, "Yellow with Purple")
+  tab.hover(css("{entry} .way:last-child .name"))
+  tab.click(css("{entry} .opener"))
+  wait(100ms)
+  expect tab.count(css("{entry} .way")) == 0
+  expect is_in_sight_in_papers(tab, screen, box_of(tab, "{entry} .opener"))
+}
+
+// Warnings.
 
 // Where the message's words are shown.
 fn places_of_message(tab: BrowserTab) -> List<BoundingBox> {
@@ -132,6 +361,8 @@ test "on a phone, a warning about a way that's marked is in sight, and covers no
   expect is_in_sight(tab, phone, last) and not places_of_message(tab).any(box => box.overlaps(last))
 }
 
+// The playback.
+
 fn check_playback(tab: BrowserTab, screen: Screen) {
   (picture, caption) = (box_of(tab, "#scene"), box_of(tab, ".story"))
   stop = tab.bounding_box("Stop")
@@ -164,22 +395,5 @@ test "in any window, each level plays back with its picture, its caption and Sto
   for _ in 0..3 {
     wait(2800ms)
     check_playback(tab, screen)
-  }
-}
-
-test "the layout and a hint's scrolling both change between 896 and 897 pixels" {
-  set_time_limit(2m)
-  (width, is_narrow) = each((896, true), (897, false))
-  screen = Screen { width, height: 800 }
-  tab = open_on(screen, "/")
-  for label in ["Hint", "Show me"] { tab.click(label) }
-  wait(100ms)
-  (grid, words) = (box_of(tab, "#grid"), box_of(tab, ".message"))
-  way = box_of(tab, ".picked")
-  expect tab.is_visible(css(".dock")) == is_narrow and is_in_sight(tab, screen, words)
-  if is_narrow {
-    expect words.y >= bottom(grid) and way.y >= 800.0
-  } else {
-    expect words.x >= grid.x + grid.width and is_in_sight(tab, screen, way)
   }
 }

@@ -1,8 +1,33 @@
+// The hikers' remarks, and how they're judged and highlighted wherever they're shown.
 import test_tabs { css }
-import ../playing { open_game }
+import ../playing { message, open_game, open_list, put }
 import ../screens { Screen, open_on, phone }
 
 with test_tabs
+
+test "a remark that the marks rule out is crossed" {
+  tab = open_game()
+  put(tab, "Yellow", [(1, 6), (2, 6)])
+  expect tab.texts(css(".hat-yellow .verdict-no q")) == ["Once I'd set off, I never waited."]
+  expect message(tab)
+    == "Yellow said “Once I'd set off, I never waited.” These marks rule that out."
+}
+
+test "an open list has just its two hikers' remarks, judged and highlighted like the others" {
+  tab = open_game()
+  expect tab.count(css(".entry q")) == 0
+  entry = open_list(tab, "Red with Yellow")
+  expect tab.texts(css("{entry} dt")) == ["Red", "Yellow"]
+  expect tab.texts(css("{entry} dd:nth-of-type(1) q"))
+    == ["I met the blue hat second.", "I waited twice."]
+  expect tab.texts(css("{entry} dd:nth-of-type(2) q")) == tab.texts(css(".hiker.hat-yellow q"))
+  tab.click("Hint")
+  expect tab.texts(css("{entry} .cited q")) == ["I met the blue hat second."]
+  put(tab, "Yellow", [(1, 6), (2, 6)])
+  crossed = tab.texts(css("{entry} .verdict-no q"))
+  expect crossed == ["I met the blue hat second.", "Once I'd set off, I never waited."]
+  expect crossed == tab.texts(css(".party .verdict-no q"))
+}
 
 test "a screen reader is told which remark is highlighted, until the hint is marked" {
   tab = open_game()
