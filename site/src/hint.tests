@@ -57,31 +57,6 @@ test "once the meetings are in, a hint fills the way on from one" {
   expect hint.hats == [hat(blue, 5, 0)]
 }
 
-test "from any right marks, the hints are true and lead to the answer" {
-  set_time_limit(60s)
-  (level, count) = each((Level.stroll, 30), (Level.scramble, 8), (Level.vertigo, 2))
-  for number in 1..=count {
-    puzzle = Puzzle(level, number)
-    trail = puzzle.answer.trail
-    var rng = random.new(number)
-    var marks = Marks(trail)
-    for _ in 0..rng.below(6) {
-      (hiker, minute) = (rng.below(trail.hikers.size), rng.below(trail.last_minute))
-      marks.add(hat(hiker, minute, puzzle.answer.place(hiker, minute)))
-    }
-
-    while advise(puzzle, marks) is some(advice) {
-      :hint(hint) = advice else panic("a hint gave a wrong mark")
-      expect all_drawn(Sketch.complete(puzzle.answer)).has(hint.meeting)
-      before = Sketch.of(marks)
-      for added in hint.hats { marks.add(added) }
-      expect Sketch.of(marks) != before
-    }
-
-    expect Sketch.of(marks).crossing() == puzzle.answer
-  }
-}
-
 fn check_meeting_hint(hint: Hint, walks: Walks, remarks: [Remark], struck: [Meeting]) {
   settled = walks.missing_pairs().filter_map(pair => walks.settle(remarks, pair, struck: struck))
   expect settled.has(hint.meeting) and settled.all(other => hint.meeting.minute <= other.minute)
@@ -134,50 +109,11 @@ fn meeting_by(meetings: [Meeting], hiker: Int, minute: Int) -> Meeting {
   own.first_where(meeting => minute < meeting.minute) else own[own.size - 1]
 }
 
-// Each way that the hikers didn't meet is struck with this chance.
-fn right_strikes(answer: Crossing, chance: F64, edit rng: Rng) -> List<Meeting> {
-  truths = all_drawn(Sketch.complete(answer))
-  blank = Sketch.blank(answer.trail)
-  ways = answer.trail.oncoming_pairs().flat_map(pair => ways_to_meet(blank, pair))
-  ways.filter(way => not truths.has(way) and rng.chance(chance))
-}
-
-test "each hint is the earliest that the plain reasoning finds, and cites just what it takes" {
-  set_time_limit(120s)
-  (level, count) = each((Level.stroll, 60), (Level.scramble, 16), (Level.vertigo, 5))
-  has_strikes = each(false, true)
-  for number in 1..=count {
-    puzzle = Puzzle(level, number)
-    var rng = random.new(number)
-    var hats = right_hats(puzzle.answer, 8, edit rng)
-    chance = if has_strikes { rng.float() } else { 0.0 }
-    struck = right_strikes(puzzle.answer, chance, edit rng)
-    while advise(puzzle, Marks.of(puzzle.answer.trail, hats, struck: struck)) is some(:hint(hint)) {
-      walks = Walks(puzzle.answer.trail, hats)
-      expect hint.remarks.all(remark => puzzle.remarks.has(remark))
-      if walks.missing_pairs().is_empty() {
-        check_gap_hint(hint, walks, puzzle)
-      } else {
-        check_meeting_hint(hint, walks, puzzle.remarks, struck)
-      }
-
-      hats.extend(hint.hats)
-    }
-
-    expect Walks(puzzle.answer.trail, hats).of.all(left => left.size == 1)
-  }
-}
-
 // Checks a hint against README.md's words on the list that's being worked on.
-fn check_choice(hint: Hint, puzzle: Puzzle, marks: Marks, open_lists: [Pair]) {
+fn check_choice(hint: Hint, walks: Walks, puzzle: Puzzle, marks: Marks, open_lists: [Pair]) {
   some(:hint(with_none_open)) = advise(puzzle, marks) else panic("there should be a hint")
   expect with_none_open.choice == :no_list
-  walks = Walks(marks.trail, marks.hats)
   missing = walks.missing_pairs()
-  if not missing.is_empty() {
-    check_meeting_hint(hint, walks, puzzle.remarks, marks.struck)
-  }
-
   pair = open_lists.reversed().first_where(it => missing.has(it)) else {
     expect hint == with_none_open
     return
@@ -188,7 +124,6 @@ fn check_choice(hint: Hint, puzzle: Puzzle, marks: Marks, open_lists: [Pair]) {
     expect hint == Hint { ..with_none_open, choice: :ahead_of(pair) }
   } else if suitable.size == 1 {
     expect hint.meeting == suitable[0] and hint.choice == :worked_on
-    expect hint.remarks.all(remark => puzzle.remarks.has(remark))
   } else {
     expect suitable.size >= 2
     expect hint == Hint { ..with_none_open, choice: :in_place_of(pair, suitable.size) }
@@ -209,34 +144,68 @@ fn check_words(hint: Hint, trail: Trail) {
   }
 }
 
-test "whichever lists are open, hints are true and the earliest, count exactly and lead to the answer" {
+// Each way that the hikers didn't meet is struck with this chance.
+fn right_strikes(answer: Crossing, chance: F64, edit rng: Rng) -> List<Meeting> {
+  truths = all_drawn(Sketch.complete(answer))
+  blank = Sketch.blank(answer.trail)
+  ways = answer.trail.oncoming_pairs().flat_map(pair => ways_to_meet(blank, pair))
+  ways.filter(way => not truths.has(way) and rng.chance(chance))
+}
+
+// Plays a puzzle to the end by hints, and checks each one. Before each, every list is open with the
+// chance `openness`. Returns the hints' choices.
+fn play_by_hints(puzzle: Puzzle, start: Marks, openness: F64, edit rng: Rng) -> List<Choice> {
+  trail = start.trail
+  truths = all_drawn(Sketch.complete(puzzle.answer))
+  var marks = copy start, walks = Walks(trail, start.hats), choices = List<Choice>()
+  loop {
+    var open_lists = trail.oncoming_pairs().filter(_ => rng.chance(openness))
+    rng.shuffle(edit open_lists)
+    advice = advise(puzzle, marks, open_lists: open_lists) else break
+    :hint(hint) = advice else panic("a hint gave a wrong mark")
+    expect truths.has(hint.meeting) and hint.remarks.all(remark => puzzle.remarks.has(remark))
+    if walks.missing_pairs().is_empty() {
+      check_gap_hint(hint, walks, puzzle)
+    } else {
+      check_meeting_hint(hint, walks, puzzle.remarks, start.struck)
+    }
+
+    check_choice(hint, walks, puzzle, marks, open_lists)
+    check_words(hint, trail)
+    choices.push(hint.choice)
+
+    before = Sketch.of(marks)
+    marks = advice.applied_to(marks)
+    walks = walks.through(hint.hats)
+    expect Sketch.of(marks) != before
+  }
+
+  expect Sketch.of(marks).crossing() == puzzle.answer and walks.of.all(left => left.size == 1)
+  choices
+}
+
+test "from any right marks and open lists, hints are true, the earliest and lead to the answer" {
   set_time_limit(120s)
   (level, count) = each((Level.stroll, 60), (Level.scramble, 16), (Level.vertigo, 5))
   has_strikes = each(false, true)
+
+  // Fewer hats leave more lists to open.
+  (most_hats, openness) = each((8, 0.0), (4, 0.7))
   var choices = List<Choice>()
   for number in 1..=count {
     puzzle = Puzzle(level, number)
-    trail = puzzle.answer.trail
     var rng = random.new(number)
-    hats = right_hats(puzzle.answer, 4, edit rng)
+    hats = right_hats(puzzle.answer, most_hats, edit rng)
     chance = if has_strikes { rng.float() } else { 0.0 }
-    var marks = Marks.of(trail, hats, struck: right_strikes(puzzle.answer, chance, edit rng))
-    loop {
-      var open_lists = trail.oncoming_pairs().filter(_ => rng.chance(0.7))
-      rng.shuffle(edit open_lists)
-      advice = advise(puzzle, marks, open_lists: open_lists) else break
-      :hint(hint) = advice else panic("a hint gave a wrong mark")
-      expect all_drawn(Sketch.complete(puzzle.answer)).has(hint.meeting)
-      check_choice(hint, puzzle, marks, open_lists)
-      check_words(hint, trail)
-      choices.push(hint.choice)
-      marks = advice.applied_to(marks)
-    }
-
-    expect Sketch.of(marks).crossing() == puzzle.answer
+    struck = right_strikes(puzzle.answer, chance, edit rng)
+    start = Marks.of(puzzle.answer.trail, hats, struck: struck)
+    choices.extend(play_by_hints(puzzle, start, openness, edit rng))
   }
 
-  expect choices.has(:no_list) and choices.has(:worked_on)
-  expect choices.any(choice => choice is :in_place_of(_, _))
-  expect choices.any(choice => choice is :ahead_of(_))
+  expect choices.has(:no_list)
+  if openness > 0.0 {
+    expect choices.has(:worked_on)
+    expect choices.any(choice => choice is :in_place_of(_, _))
+    expect choices.any(choice => choice is :ahead_of(_))
+  }
 }
