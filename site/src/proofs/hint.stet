@@ -36,6 +36,8 @@ spec fn answer_the_rest(reasons: [Reason], evidence: Evidence, meeting: Meeting)
 
 // The remarks that the hint highlights are the puzzle's, and are enough to reach its hats.
 pub spec fn Hint.is_justified(self, evidence: Evidence) -> Bool {
+  opaque
+
   sketch = evidence.sketch
   is_reached = match @insight {
     :how_they_met(reasons) => {
