@@ -121,7 +121,7 @@ pub spec fn Evidence.settles(self, meeting: Meeting) -> Bool {
   }
 }
 
-// This is for a way that the hats leave room for.
+// The way has to be one that the hats leave room for.
 fn Evidence.rules_out(self, way: Meeting) -> Bool {
   pair = way.pair()
   @struck.has(way)

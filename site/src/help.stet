@@ -2,7 +2,8 @@
 //
 // - It shows from the first press of Hint. The second press reveals it, and the third uses it up.
 // - It goes as soon as the marks change, and comes back if they do, as by Undo.
-// - It never comes back after Start over, or once the player has turned to another list.
+// - It never comes back after Start over, and nor does a hint once the player has turned to another
+//   list. Game's task `follow_lists` reports each change of list.
 import ./advice { Advice, advise }
 import ./entry { worked_on }
 import ./marks { Marks }
